@@ -1,0 +1,143 @@
+// Follows a path as the kernel does, a name at a time, and watches each name on the way. A path can
+// come to mean something else through any of them: a folder is renamed, a link is repointed, or a
+// missing name is created.
+import file_details
+import system { FileTime }
+import unix
+
+// The folder that holds our own files, which change with every run.
+pub const own_folder = ".rerun"
+
+const max_links = 40  // Linux follows no more.
+
+// What a path leads to. Any change to a file, or to the names in a folder, gives it a new stamp.
+pub type Stamp =
+  | absent
+  | stored(Version)
+  | special  // a device, a pipe or a socket, which has no contents to compare
+  | unreachable
+  | ignored
+
+pub data Version { device: Int, inode: Int, size: Int, modified: FileTime, changed: FileTime }
+
+// A name in a watched folder. The empty name is the watched file or folder itself.
+pub data Spot { watch: Int, name: Text }
+
+pub data Lookup {
+  stamp: Stamp = :absent,
+  spots: List<Spot> = [],
+  is_fully_watched: Bool = true,
+  // The latest that the file, or the way to it, can have changed, going by the disk's own times.
+  last_change: Moment = Moment.epoch(),
+}
+
+// Each watch is set before the look that it covers, so no change can fall between the two.
+pub fn look_up(watcher: unix.Watcher, path: Str) -> Lookup {
+  var lookup = Lookup {}
+  end = lookup.walk(watcher, path)
+  lookup.stamp = if end.is_ignored() { :ignored } else { stamp_of(path) }
+  if lookup.stamp is :stored(version) { lookup.note_time(version.changed) }
+  lookup
+}
+
+pub fn stamp_of(path: Str) -> Stamp {
+  found = file_details.metadata(on_disk(path), true) catch _ { return :unreachable }
+  some(file) = found else return :absent
+  if file.kind is not :file | :folder { return :special }
+  :stored(Version {
+    device: file.device,
+    inode: file.inode,
+    size: file.size,
+    modified: file.modified,
+    changed: file.changed,
+  })
+}
+
+// A test may read any file on the machine. Only its metadata is read here.
+fn on_disk(path: Str) -> Path { system.any_path(path) }
+
+// Returns the last place that it reached. It stops at a failure, which `stamp_of` then meets too.
+fn Lookup.walk(edit self, watcher: unix.Watcher, path: Str) -> Place {
+  var place = Place { is_absolute: path.starts_with("/") }
+  var ahead = names_last_first(path)
+  var links = 0
+  while ahead.pop() is some(name) {
+    if name == ".." {
+      place.go_up()
+      continue
+    }
+
+    folder = place.text()
+    @watch(watcher, folder, name)
+    place.names.push(name)
+    entry = metadata_at(place.text()) else return place
+    match entry.kind {
+      :folder => {
+        // Moving a folder into place touches both it and its parent. Either may have been touched
+        // again since, by a file that was saved there, so the earlier time is the closer bound.
+        parent = metadata_at(folder) else return place
+        @note_time(min(entry.changed, parent.changed))
+      }
+      :link => {
+        @note_time(entry.changed)
+        links += 1
+        if links > max_links { return place }
+        stored = file_details.link_target(on_disk(place.text())) catch _ { return place }
+        target = system.decode_file_name(stored)
+        if target.starts_with("/") { place = Place { is_absolute: true } } else { place.go_up() }
+        ahead.append(names_last_first(target))
+      }
+      else => {
+        // A write through another hard link isn't reported to this folder's watch.
+        if entry.kind is :file and entry.links > 1 { @watch(watcher, place.text(), "") }
+        return place
+      }
+    }
+  }
+
+  @watch(watcher, place.text(), "")  // The path names a folder, so its listing is what was read.
+  place
+}
+
+fn names_last_first(path: Str) -> List<Text> {
+  path.split('/').filter(name => name != "" and name != ".").map(name => copy name).reversed()
+}
+
+fn metadata_at(path: Str) -> unix.Metadata? {
+  file_details.metadata(on_disk(path), false) catch _ { none }
+}
+
+fn Lookup.watch(edit self, watcher: unix.Watcher, path: Str, name: Str) {
+  match Watch.add(watcher, on_disk(path)) {
+    :ok(watch) => @spots.push(Spot { watch, name })
+    :failed(_) => @is_fully_watched = false
+  }
+}
+
+// The kernel takes a file's times from a clock that ticks every few milliseconds, and some disks
+// round them down by as much as two seconds.
+fn Lookup.note_time(edit self, time: FileTime) {
+  rounding = if time.subsecond_nanos == 0 { 2s } else { 0s }
+  @last_change = max(@last_change, time.moment() + rounding + 20ms)
+}
+
+// A path with no links before its last name, so `..` can be worked out from its text.
+data Place { is_absolute: Bool, names: List<Text> = [] }
+
+fn Place.text(self) -> Text {
+  if @is_absolute { return "/{@names.join("/")}" }
+  if @names.is_empty() { "." } else { @names.join("/") }
+}
+
+fn Place.go_up(edit self) {
+  if @names.last() is some(name) and name != ".." {
+    _ = @names.pop()
+  } else if not @is_absolute {
+    @names.push("..")
+  }
+}
+
+// The kernel's own files differ for each process that looks, and their times mean nothing.
+fn Place.is_ignored(self) -> Bool {
+  @names.has(own_folder) or (@is_absolute and @names.first() is some("proc" | "sys"))
+}
