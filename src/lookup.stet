@@ -6,7 +6,7 @@ import system { FileTime }
 import unix
 
 // The folder that holds our own files, which change with every run.
-pub const own_folder = ".rerun"
+pub const own_path: Path = ".rerun"
 
 const max_links = 40  // Linux follows no more.
 
@@ -139,5 +139,5 @@ fn Place.go_up(edit self) {
 
 // The kernel's own files differ for each process that looks, and their times mean nothing.
 fn Place.is_ignored(self) -> Bool {
-  @names.has(own_folder) or (@is_absolute and @names.first() is some("proc" | "sys"))
+  @names.has(own_path.display()) or (@is_absolute and @names.first() is some("proc" | "sys"))
 }

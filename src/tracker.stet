@@ -1,0 +1,234 @@
+// Says which of the paths that tests depend on have changed. Only the folders on the way to those
+// paths are watched, so a huge build folder costs nothing.
+import error
+import io
+import system
+import tasks
+import unix
+import ./lookup { Lookup, Spot, Stamp }
+
+pub type Tracker {
+  watcher: unix.Watcher,
+  entries: Map<Text, Entry> = Map(),
+  // The paths that go through each spot, by its watch and then by its name.
+  paths_by_spot: Map<Int, Map<Text, Set<Text>>> = Map(),
+  // The paths that only the sweep looks after, because a watch was refused.
+  pub readonly unwatched: Set<Text> = Set(),
+  unswept: List<Text> = [],
+  marks_made: Int = 0,
+}
+
+// Every change after `since` is reported. For earlier ones, there's only the lookup's
+// `last_change`.
+data Entry { lookup: Lookup, since: MonotonicTime }
+
+// When a run began, by both clocks.
+pub data Start { wall: Moment, monotonic: MonotonicTime }
+
+pub fn Start.now() -> Start { Start { wall: Clock.now(), monotonic: Clock.monotonic() } }
+
+// If the clock has been set back since, files now get earlier times than they would have.
+fn Start.earliest_file_time(self) -> Moment {
+  min(@wall, Clock.now() - (Clock.monotonic() - @monotonic))
+}
+
+pub fn Tracker.open() -> Tracker {
+  var tracker = match Watch.open() {
+    :ok(watcher) => Tracker { watcher }
+    :failed(cause) => fail error.other("can't watch files: {cause}")
+  }
+
+  _ = tracker.catch_up()  // This takes the watch that it needs, before they can run out.
+  tracker
+}
+
+// Starts to track a path, or looks again at one that's tracked. Returns true if it has changed.
+pub fn Tracker.check(edit self, path: Str) -> Bool {
+  entry = @entries.get(path) else {
+    @store(path, @new_entry(path))
+    return false
+  }
+
+  stamp = entry.lookup.stamp
+  stamp != :ignored and lookup.stamp_of(path) != stamp and @refresh(path)
+}
+
+pub fn Tracker.forget(edit self, path: Str) {
+  if @entries.swap_remove(path) is some(entry) { @unlink(path, entry.lookup.spots) }
+  @unwatched.swap_remove(path)
+}
+
+pub fn Tracker.stamp(self, path: Str) -> Stamp { @entry(path).lookup.stamp }
+
+// A run's paths are only known once it has ended, so some weren't tracked when it began. Returns
+// true if this one may have changed in that gap. A false alarm costs just one more run, since by
+// then the path is tracked.
+pub fn Tracker.may_have_missed(self, path: Str, start: Start, was_found: Bool) -> Bool {
+  entry = @entry(path)
+  if entry.since < start.monotonic { return false }
+  match entry.lookup.stamp {
+    :stored(_) => not was_found or entry.lookup.last_change >= start.earliest_file_time()
+    :special => not was_found
+    :absent | :unreachable => was_found
+    :ignored => false
+  }
+}
+
+// Waits for events. It loses none if it's canceled.
+pub fn Tracker.wait(self) -> List<unix.Change> {
+  match Watch.read(@watcher) {
+    :ok(events) => events
+    :timed_out | :canceled => []
+    :failed(_) | :malformed => [events_lost()]
+  }
+}
+
+// Returns the events for everything that has happened so far. They arrive in order, so it makes one
+// of its own and reads as far as that.
+pub fn Tracker.catch_up(edit self) -> List<unix.Change> {
+  @marks_made += 1
+  mark = "mark-{@marks_made}"
+  watch = @make_mark(mark) else return [events_lost()]
+  var events = List<unix.Change>()
+  loop {
+    more = tasks.limit_waits(5s, () => @wait())
+    if more.is_empty() { return events + [events_lost()] }
+    is_done = more.any(event => {
+      event.kind is :events_lost or (event.id == watch and event.name == mark.bytes)
+    })
+
+    events.append(more)
+    if is_done { return events }
+  }
+}
+
+// Returns the watch that will report the mark.
+fn Tracker.make_mark(self, name: Str) -> Int? {
+  path: Path = "{lookup.own_path}/{name}"
+  io.make_folders(path, durable: false) catch _ { return none }
+  added = Watch.add(@watcher, lookup.own_path)
+  io.remove(path, durable: false) catch _ { return none }
+  if added is :ok(watch) { watch } else { none }
+}
+
+// This is always safe to report, since every path is then looked at again.
+fn events_lost() -> unix.Change { unix.Change { id: -1, kind: :events_lost } }
+
+// Returns the paths that these events changed.
+pub fn Tracker.apply(edit self, events: [unix.Change]) -> Set<Text> {
+  var touched = Set<Text>(), changed = Set<Text>()
+  for event in events {
+    for path in @paths_touched_by(event) {
+      if is_sure_change(event, path, @stamp(path)) { changed.add(path) }
+      touched.add(path)
+    }
+  }
+
+  if events.any(event => event.kind is :events_lost) { changed.add_all(@start_over()) }
+  for path in touched {
+    if @refresh(path) { changed.add(path) }
+  }
+
+  changed
+}
+
+// Looks at the next few paths, and returns those that have changed. The kernel doesn't report a
+// write through a mapping, a new mount, or a change that another machine makes to a shared disk.
+pub fn Tracker.sweep(edit self, max_paths: Size) -> Set<Text> {
+  if @unswept.is_empty() { @unswept = @entries.keys() }
+  due = @unswept.split_off(max(@unswept.size - max_paths, 0))
+  var changed = Set<Text>()
+  for path in due {
+    if @entries.has(path) and @check(path) { changed.add(path) }
+  }
+
+  changed
+}
+
+fn Tracker.paths_touched_by(self, event: unix.Change) -> List<Text> {
+  paths_by_name = @paths_by_spot.get(event.id) else return []
+  var names: List<Text> = [system.decode_file_name(event.name)]
+  if event.kind is :watch_ended { names = paths_by_name.keys() }
+  if changes_listing(event) { names.push("") }
+  names.flat_map(name => paths_by_name.get(name)?.keys() else [])
+}
+
+fn changes_listing(event: unix.Change) -> Bool {
+  event.kind is :created | :removed | :moved_away | :moved_here
+}
+
+// Some events count even if the stamp is the same afterward, since a change may have been undone,
+// or made within one tick of the disk's clock.
+fn is_sure_change(event: unix.Change, path: Str, stamp: Stamp) -> Bool {
+  match stamp {
+    :stored(_) => changes_listing(event) or event.kind is :written
+    :absent =>
+      changes_listing(event) and "/{path}".ends_with("/{system.decode_file_name(event.name)}")
+    :special | :unreachable | :ignored => false
+  }
+}
+
+// Follows the path again. Returns true if its stamp has changed.
+fn Tracker.refresh(edit self, path: Str) -> Bool {
+  before = copy @entry(path)
+  var after = @new_entry(path)
+  has_changed = after.lookup.stamp != before.lookup.stamp
+
+  // A missing file may have come and gone with its folder, so that one's history starts again.
+  if not has_changed and after.lookup.stamp != :absent {
+    after.since = before.since
+    after.lookup.last_change = before.lookup.last_change
+  }
+
+  @store(path, after)
+  has_changed
+}
+
+// After events were lost, every path is as good as newly tracked.
+fn Tracker.start_over(edit self) -> Set<Text> {
+  var changed = Set<Text>()
+  for path in @entries.keys() {
+    entry = @new_entry(path)
+    if entry.lookup.stamp != @stamp(path) { changed.add(path) }
+    @store(path, entry)
+  }
+
+  changed
+}
+
+fn Tracker.entry(self, path: Str) -> read Entry {
+  @entries.get(path) else panic("the path is tracked")
+}
+
+fn Tracker.new_entry(self, path: Str) -> Entry {
+  found = lookup.look_up(@watcher, path)
+  Entry { lookup: found, since: Clock.monotonic() }
+}
+
+// The new spots are linked first, so that a watch that's still needed is never removed.
+fn Tracker.store(edit self, path: Str, take entry: Entry) {
+  for spot in entry.lookup.spots {
+    @paths_by_spot.get_or_insert(spot.watch, Map()).get_or_insert(spot.name, Set()).add(path)
+  }
+
+  if @entries.get(path) is some(before) {
+    @unlink(path, before.lookup.spots.filter(spot => not entry.lookup.spots.has(spot)))
+  }
+
+  if entry.lookup.is_fully_watched { @unwatched.swap_remove(path) } else { @unwatched.add(path) }
+  @entries[path] = entry
+}
+
+fn Tracker.unlink(edit self, path: Str, spots: [Spot]) {
+  for spot in spots {
+    // A path such as a/../a/b passes a spot twice, so it may be gone already.
+    edit paths_by_name = @paths_by_spot.get(spot.watch) else continue
+    edit paths = paths_by_name.get(spot.name) else continue
+    paths.swap_remove(path)
+    if paths.is_empty() { paths_by_name.swap_remove(spot.name) }
+    if paths_by_name.is_empty() {
+      @paths_by_spot.swap_remove(spot.watch)
+      _ = Watch.remove(@watcher, spot.watch)  // It has already ended if its folder was removed.
+    }
+  }
+}

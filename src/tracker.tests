@@ -1,0 +1,120 @@
+import file_details
+import io
+import system { Disks, FakeDisk }
+import unix { FakeWatch }
+
+fn project() -> FakeDisk {
+  var disk = FakeDisk.new()
+  for path in ["src/a", "src/b", "other/a"] { disk.files[path] = [] }
+  disk
+}
+
+with Fs, Disk, Disks, FileInfo, FileControl = project(), Watch = FakeWatch.new()
+
+fn tracking(paths: [Str]) -> Tracker {
+  var tracker = Tracker.open()
+  for path in paths { expect not tracker.check(path) }
+  tracker
+}
+
+fn Tracker.changes(edit self) -> List<Text> { @apply(@catch_up()).keys().sorted() }
+
+fn pause() { _ = tasks.sleep(1m) }
+
+test "a save changes its own path and its folder's listing, and nothing else" {
+  var tracker = tracking(["src/a", "src/b", "src", "other/a"])
+  io.save("src/a", "new")
+  expect tracker.changes() == ["src", "src/a"]
+  io.open_to_write("src/b").add("more")
+  expect tracker.changes() == ["src/b"]
+  _ = io.open_to_write("src/b")
+  expect tracker.changes().is_empty()
+}
+
+test "a missing path changes when it's created, and not when its folders are" {
+  var tracker = tracking(["x/y/z"])
+  io.make_folders("x/y")
+  expect tracker.changes().is_empty()
+  io.save("x/y/z", "")
+  if each(false, true) { io.remove("x/y/z") }
+  expect tracker.changes() == ["x/y/z"]
+}
+
+test "a folder that's swapped is followed, and one that's put back still counts" {
+  var tracker = tracking(["src/a"])
+  io.rename("src", "old")
+  io.rename("old", "src")
+  expect tracker.changes() == ["src/a"]
+  io.rename("src", "old")
+  io.rename("other", "src")
+  expect tracker.changes() == ["src/a"]
+  io.save("old/a", "new")
+  expect tracker.changes().is_empty()
+  io.save("src/a", "new")
+  expect tracker.changes() == ["src/a"]
+}
+
+test "a link changes with its target, and when it's repointed" {
+  file_details.make_symlink("src/a", "link")
+  var tracker = tracking(["link"])
+  io.save("src/a", "new")
+  expect tracker.changes() == ["link"]
+  io.remove("link")
+  file_details.make_symlink("other/a", "link")
+  expect tracker.changes() == ["link"]
+  io.save("src/a", "newer")
+  expect tracker.changes().is_empty()
+}
+
+test "after events are lost, only what really changed is reported" {
+  var tracker = tracking(["src/a", "src/b"])
+  io.save("src/a", "new")
+  expect tracker.apply([events_lost()]) == Set.of(["src/a"])
+}
+
+test "the sweep gets to every path, with no watches at all" {
+  Fs.max_watches = 0
+  var tracker = tracking(["src/a", "src/b", "src/c"])
+  for path in ["src/a", "src/c"] { io.save(system.any_path(path), "new") }
+  expect tracker.unwatched.size == 3
+  expect tracker.sweep(2).union(tracker.sweep(2)) == Set.of(["src/a", "src/c"])
+}
+
+test "a forgotten path gives back the watches that only it needed" {
+  var tracker = tracking(["src/../src/a", "other/a"])
+  tracker.forget("src/../src/a")
+  expect tracker.paths_by_spot.size == 2 and Watch.remove.calls.size == 1
+  io.save("other/a", "new")
+  expect tracker.changes() == ["other/a"]
+}
+
+test "a path that wasn't tracked when the run began is judged by its times" {
+  pause()
+  start = Start.now()
+  io.save("src/a", "new")
+  io.remove("src/b")
+  pause()
+  tracker = tracking(["src/a", "src/b", "other/a"])
+  expect tracker.may_have_missed("src/a", start, was_found: true)
+  expect tracker.may_have_missed("src/b", start, was_found: true)
+  expect tracker.may_have_missed("other/a", start, was_found: false)
+  expect not tracker.may_have_missed("other/a", start, was_found: true)
+  expect not tracker.may_have_missed("src/b", start, was_found: false)
+}
+
+test "a file that's dated in the future is trusted once it's tracked" {
+  Fs.time += 24h.micros() * 1000
+  io.save("src/a", "new")
+  first = Start.now()
+  tracker = tracking(["src/a"])
+  expect tracker.may_have_missed("src/a", first, was_found: true)
+  pause()
+  expect not tracker.may_have_missed("src/a", Start.now(), was_found: true)
+}
+
+test "catching up still works after our own folder has been removed" {
+  var tracker = tracking(["src/a"])
+  io.remove_tree(".rerun")
+  io.save("src/a", "new")
+  expect tracker.catch_up().all(event => event.kind is not :events_lost)
+}
