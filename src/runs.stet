@@ -1,0 +1,98 @@
+// The test commands that are running, and the files that they write.
+import children
+import exec
+import io
+import ./lookup
+import ./record { Failure, Outcome }
+import ./report { Report }
+
+// How long a command has to clean up, between SIGTERM and SIGKILL.
+pub const grace = 2s
+
+pub type Runs { commands: children.Children<Text>, time_limit: Duration }
+
+pub data Ended { name: Text, outcome: Outcome, report: Report }
+
+// This is a subfolder so that a test's output doesn't wake the watch on our own folder.
+pub fn folder() -> Path { "{lookup.own_path}/tests" }
+
+pub fn file_of(name: Str, extension: Str) -> Path {
+  file_name = "{name.percent_encode()}.{extension}"
+  "{folder()}/{file_name}"
+}
+
+pub fn Runs.new(time_limit: Duration) -> Runs {
+  Runs { commands: children.Children<Text>.new(0), time_limit }
+}
+
+// If the command can't be started, that's reported as its failure.
+pub fn Runs.start(edit self, name: Str, command: Str) {
+  started: exec.StartResult = start_command(name, command) catch e { :failed(e.reason) }
+  if not @commands.add(name, started, @time_limit, exec.StopOptions { grace }) {
+    panic("the schedule never starts a test that's running")
+  }
+}
+
+fn start_command(name: Str, command: Str) -> exec.StartResult {
+  report_file = file_of(name, "report")
+  io.make_folders(folder(), durable: false)
+  io.remove(report_file, durable: false)
+
+  // The report's path is absolute, since the command may move to another folder.
+  report_path = "{io.real_path(folder())}/{name.percent_encode()}.report"
+  options = exec.Start {
+    output: :file(file_of(name, "log"), :truncate),
+    error: :same_as_output,
+    // Nothing that the command started outlives it, to go on reading files after the report.
+    group: :tree(0s),
+    env: [exec.Variable { name: "RERUN_REPORT", value: report_path }],
+  }
+
+  exec.start(exec.any_program("sh", ["-c", command]), options)
+}
+
+// Waits until a command ends. It loses nothing if it's canceled.
+pub fn Runs.wait(edit self) { @commands.wait() }
+
+pub fn Runs.stop_all(edit self) { @commands.stop_all() }
+
+pub fn Runs.next_ended(edit self) -> Ended? {
+  while @commands.next() is some(event) {
+    if event is :exited(name, result) { return collect(name, result.status) }
+  }
+
+  none
+}
+
+// A command that succeeds without a sound report fails, since no save would ever run it again.
+fn collect(name: Str, status: exec.ExitStatus) -> Ended {
+  var problem = problem_with(status)
+  contents = io.read(file_of(name, "report")) catch e {
+    unread = if e.reason is :missing { "wrote no report" } else { "its report: {e.reason}" }
+    problem = problem else unread
+    []
+  }
+
+  paths = report.parse(contents)
+  if paths.bad_line is some(number) {
+    problem = problem else "line {number} of its report isn't `read PATH` or `missing PATH`"
+  }
+
+  outcome = if problem is some(reason) { failed(reason) } else { Outcome.passed }
+  Ended { name, outcome, report: paths }
+}
+
+pub fn failed(reason: Str) -> Outcome { :failed(Failure { reason, time: Clock.now() }) }
+
+fn problem_with(status: exec.ExitStatus) -> Text? {
+  match status {
+    :exited(0) => none
+    :exited(code) => "exit code {code}"
+    :killed(signal) => "killed by signal {signal}"
+    :timed_out => "took too long"
+    :needs_terminal => "needed the terminal"
+    :too_large | :canceled => "was stopped"
+    :not_runnable => "couldn't start: sh can't be run"
+    :failed(cause) => "couldn't start: {cause}"
+  }
+}
