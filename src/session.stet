@@ -1,0 +1,163 @@
+// Ties the parts together: changes put results out of date, those tests are scheduled, and each run
+// that ends says which paths to track.
+import tasks
+import unix
+import ./record { Record }
+import ./runs { Ended, Runs }
+import ./schedule { Schedule }
+import ./summary { Row }
+import ./tracker { Start, Tracker }
+
+// The sweep takes about a hundredth of a core at this rate.
+const sweep_interval = 500ms
+const paths_per_sweep = 2500
+
+pub data Limits { max_running: Size, time_limit: Duration }
+
+type Test { command: Text, record: Record }
+
+pub type Session {
+  tests: Map<Text, Test> = Map(),
+  starts: Map<Text, Start> = Map(),  // for the tests that are running
+  schedule: Schedule,
+  tracker: Tracker,
+  runs: Runs,
+  events: List<unix.Change> = [],
+  next_sweep: MonotonicTime,
+  has_news: Bool = true,
+}
+
+pub fn Session.open(commands: Map<Text, Text>, limits: Limits) -> Session {
+  var session = Session {
+    schedule: Schedule.new(limits.max_running),
+    tracker: Tracker.open(),
+    runs: Runs.new(limits.time_limit),
+    next_sweep: Clock.monotonic(),
+  }
+
+  for name, command in commands {
+    session.tests[name] = Test { command, record: Record.new() }
+    session.request_run(name)
+  }
+
+  session
+}
+
+pub fn Session.close(edit self) { @runs.stop_all() }
+
+// Waits until there may be something for `advance` to do. It loses nothing if it's canceled.
+pub fn Session.wait(edit self) {
+  deadline = min(@next_sweep, @schedule.burst_deadline() else @next_sweep)
+  (_, events, _) = tasks.race(
+    () => @runs.wait(),
+    () => @tracker.wait(),
+    () => tasks.sleep(max(deadline - Clock.monotonic(), 0s)),
+  )
+  @events.append(events)
+}
+
+// Deals with all that has happened. Returns true if the summary may have changed.
+pub fn Session.advance(edit self) -> Bool {
+  @note_changes(@tracker.apply(replace(edit @events, [])))
+  while @runs.next_ended() is some(ended) { @finish(ended) }
+  if Clock.monotonic() >= @next_sweep {
+    @note_changes(@tracker.sweep(paths_per_sweep))
+    @next_sweep = Clock.monotonic() + sweep_interval
+  }
+
+  @schedule.end_burst_if_due(Clock.monotonic())
+  while @schedule.start_next() is some(name) { @start(name) }
+  replace(edit @has_news, false)
+}
+
+pub fn Session.rows(self) -> List<Row> {
+  @tests.map((name, test) => summary.row(name, test.record))
+}
+
+// Returns what the developer should know about, apart from the tests.
+pub fn Session.warnings(self) -> List<Text> {
+  var warnings = List<Text>()
+  if not @tracker.unwatched.is_empty() {
+    warnings.push("some paths can't be watched, so their changes are noticed late")
+  }
+
+  warnings
+}
+
+fn Session.test(self, name: Str) -> edit Test {
+  @tests.get(name) else panic("the test is on the list")
+}
+
+fn Session.request_run(edit self, name: Str) {
+  @schedule.add(name, @test(name).record.failure()?.time, Clock.monotonic())
+  @has_news = true
+}
+
+fn Session.note_changes(edit self, paths: Set<Text>) {
+  if paths.is_empty() { return }
+  for name in @tests.keys() {
+    edit record = @test(name).record
+    var is_affected = false
+    for path in paths {
+      if record.note_change(path) { is_affected = true }
+    }
+
+    if is_affected { @request_run(name) }
+  }
+}
+
+fn Session.start(edit self, name: Str) {
+  @test(name).record.begin_run()
+  @starts[name] = Start.now()
+  @runs.start(name, @test(name).command)
+  @has_news = true
+}
+
+// The test counts as running until every change so far has been noted, so its outcome can't show
+// even for a moment if it's already out of date.
+fn Session.finish(edit self, ended: Ended) {
+  Ended { name, outcome, report } = ended
+  start = @starts.swap_remove(name) else panic("the test was started")
+  @look_at(report.found.union(report.missing))
+
+  edit record = @test(name).record
+  for path in report.found {
+    if @tracker.may_have_missed(path, start, was_found: true) { _ = record.note_change(path) }
+  }
+
+  for path in report.missing {
+    if @tracker.may_have_missed(path, start, was_found: false) { _ = record.note_change(path) }
+  }
+
+  hidden = report.found.keys().first_where(path => @tracker.stamp(path) == :unreachable)
+  earlier_inputs = copy record.inputs
+  if outcome is :passed and hidden is some(path) {
+    record.finish_run(runs.failed("it read {path}, which can't be looked at"), report)
+  } else {
+    record.finish_run(outcome, report)
+  }
+
+  @schedule.finish(name)
+  if record.status() is :out_of_date { @request_run(name) }
+  @release(earlier_inputs.difference(@test(name).record.inputs))
+  @has_news = true
+}
+
+// Tracks these paths, and notes every change that has happened so far.
+fn Session.look_at(edit self, paths: Set<Text>) {
+  var changed = Set<Text>()
+  for path in paths {
+    if @tracker.check(path) { changed.add(path) }
+  }
+
+  events = @tracker.catch_up()
+  changed.add_all(@tracker.apply(events))
+  @note_changes(changed)
+}
+
+// Stops tracking those of the paths that no test depends on.
+fn Session.release(edit self, paths: Set<Text>) {
+  for path in paths {
+    if not @tests.any((_, test) => test.record.inputs.has(path)) { @tracker.forget(path) }
+  }
+}

@@ -1,0 +1,21 @@
+// What's shown of each test.
+import ./record { Record, Status }
+
+pub data Row { name: Text, status: Status, detail: Text }
+
+pub fn row(name: Str, record: Record) -> Row {
+  claim result.name == name and result.status == record.status()
+
+  Row { name, status: record.status(), detail: detail(record) }
+}
+
+fn detail(record: Record) -> Text {
+  if record.is_running { return "running" }
+  for path in record.changed { return "{path} changed" }
+  if record.outcome is none { return "not run yet" }
+  record.failure()?.reason else ""
+}
+
+pub fn totals(rows: [Row]) -> Text {
+  Status.all.map(status => "{rows.count(row => row.status == status)} {status.label}").join(", ")
+}
