@@ -1,0 +1,101 @@
+"""Helps the scripts beside it to run the built program in a project of their own."""
+import contextlib
+import os
+import pathlib
+import re
+import subprocess
+import tempfile
+import threading
+import time
+
+PROGRAM = os.path.abspath(os.environ["PROGRAM"])
+TOP = os.getcwd()
+
+# `sh check NAME PATH...` logs its start, reports and reads each path, and fails if one says "bad".
+# It then stays running for as long as there's a file called hold.
+CHECK = """
+echo "$1" >> logs/starts; shift
+: > "$RERUN_REPORT"
+code=0
+for path; do
+  if [ -e "$path" ]; then echo "read $path"; else echo "missing $path"; fi >> "$RERUN_REPORT"
+  if grep -s bad "$path"; then code=1; fi
+done
+while [ -e hold ]; do : > logs/held; sleep 0.02; done
+exit $code
+"""
+
+
+def write(path, text="good"):
+    path = pathlib.Path(path)
+    path.parent.mkdir(parents=True, exist_ok=True)
+    path.write_text(text)
+
+
+def write_list(tests):
+    write("tests.txt", "".join(f"{name}: sh check {name} {paths}\n" for name, paths in tests.items()))
+
+
+def new_project(tests, files=()):
+    """Moves to a new project. `tests` has the paths that each test looks at."""
+    os.chdir(tempfile.mkdtemp(dir=TOP))
+    write("check", CHECK)
+    write("logs/starts", "")
+    write_list(tests)
+    for path in files:
+        write(path)
+
+
+def until(condition, why, seconds=30):
+    deadline = time.monotonic() + seconds
+    while not condition():
+        assert time.monotonic() < deadline, f"gave up waiting: {why()}"
+        time.sleep(0.005)
+
+
+def starts():
+    return pathlib.Path("logs/starts").read_text().split()
+
+
+class Watcher:
+    def __init__(self, arguments):
+        self.process = subprocess.Popen([PROGRAM, *arguments], stdout=subprocess.PIPE, text=True)
+        self.lines = []
+        self.starts_seen = len(starts())
+        self.reader = threading.Thread(target=self.read)
+        self.reader.start()
+
+    def read(self):
+        for line in self.process.stdout:
+            self.lines.append(line.rstrip("\n"))
+
+    def shown(self, name):
+        """Returns each status that a test has been shown with."""
+        matches = (re.match(rf"(passing|failing|out of date): {name}( |$)", line) for line in self.lines)
+        return [match[1] for match in matches if match]
+
+    def is_settled(self):
+        totals = [line for line in self.lines if line.startswith("total:")]
+        return totals and " 0 out of date" in totals[-1]
+
+    def expect_runs(self, names):
+        """Checks that just these tests start, in this order, and waits for their results."""
+        expected = names.split()
+        new = lambda: starts()[self.starts_seen:]
+        until(lambda: len(new()) >= len(expected), lambda: (expected, new(), self.lines))
+        time.sleep(0.3)  # Long enough for a run that shouldn't happen to be called for.
+        until(self.is_settled, lambda: self.lines)
+        assert new() == expected, (expected, new(), self.lines)
+        self.starts_seen += len(expected)
+
+
+@contextlib.contextmanager
+def watching(*arguments):
+    watcher = Watcher(arguments or ["--jobs", "1"])
+    try:
+        yield watcher
+        assert watcher.process.poll() is None, "the watcher ended by itself"
+    finally:
+        watcher.process.kill()
+        watcher.process.wait()
+        watcher.reader.join()
