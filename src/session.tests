@@ -1,0 +1,141 @@
+// These tests play both the developer and the test commands, and compare the summary with a plain
+// count of each file's changes.
+import exec { FakeExec, FakeStreams, Script, Scripts }
+import io
+import sim
+import system { Disks, FakeDisk }
+import unix { FakeWatch }
+
+with Fs, Disk, Disks, FileInfo, FileControl = FakeDisk.new(),
+  Watch = FakeWatch.new(),
+  Exec, Scripts = FakeExec.new(),
+  Net = FakeStreams.new()
+
+table File    | path: Str {
+  shared_file | "lib/shared"
+  own         | "lib/deep/own"
+  extra       | "extra"
+}
+
+table Player | duration: Duration | always_reads: List<File> {
+  quick      | 30ms               | [:shared_file]
+  slow       | 700ms              | [:shared_file, :own]
+  picky      | 200ms              | [:own]
+}
+
+// What a run saw of a file: how often it had changed, and whether it was there.
+data Sighting { file: File, changes: Int, was_there: Bool }
+
+type World {
+  session: Session,
+  changes: Map<File, Int> = Map(),
+  seen: Map<Text, List<Sighting>> = Map(),  // by each test's latest run
+  started: List<Text> = [],
+}
+
+fn World.new(max_running: Size) -> World {
+  for player in Player.all {
+    Exec.register("sh", Script { steps: [:sleep(player.duration)] }, [player.name])
+  }
+
+  commands = Map.of(Player.all, player => (copy player.name, copy player.name))
+  World { session: Session.open(commands, Limits { max_running, time_limit: forever }) }
+}
+
+fn File.on_disk(self) -> Path { system.any_path(@path) }
+
+fn World.save(edit self, file: File) {
+  io.make_folders("lib/deep")
+  io.save(file.on_disk(), "saved", durable: false)
+  @changes.increment(file)
+}
+
+fn World.remove(edit self, file: File) {
+  if io.exists(file.on_disk()) { @changes.increment(file) }
+  io.remove(file.on_disk(), durable: false)
+}
+
+// Does what a command that has just started would do. Picky's paths depend on what it finds.
+fn World.play(edit self, name: Str) {
+  player = Player.from_name(name) else panic("the command is a player's name")
+  var files = copy player.always_reads
+  if player is :picky and io.exists(File.own.on_disk()) { files.push(:extra) }
+  seen = files.map(file => {
+    Sighting { file, changes: @changes.get(file) else 0, was_there: io.exists(file.on_disk()) }
+  })
+
+  lines = seen.map(it => "{if it.was_there { "read" } else { "missing" }} {it.file.path}\n")
+  io.save(runs.file_of(name, "report"), lines.join(""), durable: false)
+  @seen[name] = seen
+  @started.push(copy name)
+}
+
+// Lets the session work for a while, and checks every summary that it shows.
+fn World.pass(edit self, time: Duration) {
+  end = Clock.monotonic() + time
+  while Clock.monotonic() < end {
+    tasks.limit_waits(max(end - Clock.monotonic(), 1ms), () => @session.wait())
+    _ = @session.advance()
+    while @started.size < Exec.calls.size { @play(copy Exec.calls[@started.size][2]) }
+    expect @session.starts.size <= @session.schedule.max_running
+    for row in @session.rows() {
+      if row.status is :passing {
+        expect @seen[row.name].all(sighting => @still_holds(sighting))
+      }
+    }
+  }
+}
+
+fn World.still_holds(self, sighting: Sighting) -> Bool {
+  if not sighting.was_there { return not io.exists(sighting.file.on_disk()) }
+  sighting.changes == (@changes.get(sighting.file) else 0)
+}
+
+fn World.has_all_passing(self) -> Bool { @session.rows().all(row => row.status is :passing) }
+
+type Step = save(File) | remove(File) | lose_events | pass(u8)
+
+test "no summary shows a stale pass, and every test catches up" (steps: List<Step>, is_busy: Bool) {
+  sim.set_max_delay(0ms)  // The summary is checked at once, with no time for an event to be late.
+  var world = World.new(if is_busy { 1 } else { 3 })
+  for step in steps {
+    match step {
+      :save(file) => world.save(file)
+      :remove(file) => world.remove(file)
+      :lose_events => {
+        _ = world.session.tracker.catch_up()
+        world.session.events = [unix.Change { id: -1, kind: :events_lost }]
+      }
+      :pass(ticks) => world.pass(5ms * Int(ticks))
+    }
+  }
+
+  world.pass(5s)
+  expect world.has_all_passing()
+}
+
+test "a burst of saves reruns just the tests that it affects, once each" {
+  var world = World.new(2)
+  world.pass(5s)
+  for _ in 0..10 {
+    world.save(:shared_file)
+    world.pass(20ms)
+  }
+
+  world.pass(5s)
+  expect world.started[3..] == ["quick", "slow"] and world.has_all_passing()
+}
+
+test "constant saving doesn't hold up a test elsewhere" {
+  var world = World.new(1)
+  world.save(:own)
+  world.pass(5s)
+  for tick in 0..200 {
+    world.save(:shared_file)
+    if tick == 100 { world.save(:extra) }
+    world.pass(30ms)
+  }
+
+  expect world.started[3..].count(name => name == "picky") == 1
+  expect world.session.rows()[2].status == :passing
+}
