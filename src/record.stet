@@ -51,6 +51,11 @@ pub fn Record.failure(self) -> Failure? {
   if @outcome is some(:failed(failure)) { failure } else { none }
 }
 
+pub fn Record.first_change(self) -> Text? {
+  for path in @changed { return path }
+  none
+}
+
 // Returns true if the test should run again. For a test that's running, that's decided at its end.
 pub fn Record.note_change(edit self, path: Str) -> Bool {
   claim @history == old @history + [copy path]

@@ -2,6 +2,8 @@
 // that ends says which paths to track.
 import tasks
 import unix
+import ./lookup { Stamp }
+import ./memory { Memory }
 import ./record { Record }
 import ./runs { Ended, Runs }
 import ./schedule { Schedule }
@@ -24,6 +26,7 @@ pub type Session {
   runs: Runs,
   events: List<unix.Change> = [],
   next_sweep: MonotonicTime,
+  save_problem: Text? = none,
   has_news: Bool = true,
 }
 
@@ -35,11 +38,7 @@ pub fn Session.open(commands: Map<Text, Text>, limits: Limits) -> Session {
     next_sweep: Clock.monotonic(),
   }
 
-  for name, command in commands {
-    session.tests[name] = Test { command, record: Record.new() }
-    session.request_run(name)
-  }
-
+  for name, command in commands { session.add_test(name, command) }
   session
 }
 
@@ -81,11 +80,49 @@ pub fn Session.warnings(self) -> List<Text> {
     warnings.push("some paths can't be watched, so their changes are noticed late")
   }
 
+  if @save_problem is some(problem) { warnings.push("results aren't being saved: {problem}") }
   warnings
 }
 
 fn Session.test(self, name: Str) -> edit Test {
   @tests.get(name) else panic("the test is on the list")
+}
+
+// A failure from an earlier session runs again, in case its cause wasn't in a file.
+fn Session.add_test(edit self, name: Str, command: Str) {
+  var record = Record.new()
+  if memory.load(name, command) is some(saved) {
+    paths = Set.of(saved.stamps.keys())
+    @look_at(paths)
+    record = saved.restore(@stamps(paths))
+    if saved.changed.is_empty() { @remember_change(name, record.first_change()) }
+  }
+
+  is_passing = record.status() is :passing
+  @tests[name] = Test { command, record }
+  if not is_passing { @request_run(name) }
+}
+
+fn Session.remember(edit self, name: Str) {
+  Test { command, record } = @test(name)
+  saved = Memory {
+    command,
+    outcome: record.outcome else panic("the test has run"),
+    stamps: @stamps(record.inputs),
+    unfound: record.unfound,
+    changed: record.changed,
+  }
+
+  @save_problem = none
+  memory.save(name, saved) catch e { @save_problem = "{e.reason}" }
+}
+
+fn Session.remember_change(edit self, name: Str, path: Text?) {
+  memory.note_change(name, path else return) catch e { @save_problem = "{e.reason}" }
+}
+
+fn Session.stamps(self, paths: Set<Text>) -> Map<Text, Stamp> {
+  Map.of(paths.keys(), path => (copy path, @tracker.stamp(path)))
 }
 
 fn Session.request_run(edit self, name: Str) {
@@ -97,12 +134,15 @@ fn Session.note_changes(edit self, paths: Set<Text>) {
   if paths.is_empty() { return }
   for name in @tests.keys() {
     edit record = @test(name).record
+    was_current = record.status() is not :out_of_date
     var is_affected = false
     for path in paths {
       if record.note_change(path) { is_affected = true }
     }
 
-    if is_affected { @request_run(name) }
+    if not is_affected { continue }
+    if was_current { @remember_change(name, record.first_change()) }
+    @request_run(name)
   }
 }
 
@@ -139,6 +179,7 @@ fn Session.finish(edit self, ended: Ended) {
 
   @schedule.finish(name)
   if record.status() is :out_of_date { @request_run(name) }
+  @remember(name)
   @release(earlier_inputs.difference(@test(name).record.inputs))
   @has_news = true
 }

@@ -38,8 +38,12 @@ fn World.new(max_running: Size) -> World {
     Exec.register("sh", Script { steps: [:sleep(player.duration)] }, [player.name])
   }
 
+  World { session: open_session(max_running) }
+}
+
+fn open_session(max_running: Size) -> Session {
   commands = Map.of(Player.all, player => (copy player.name, copy player.name))
-  World { session: Session.open(commands, Limits { max_running, time_limit: forever }) }
+  Session.open(commands, Limits { max_running, time_limit: forever })
 }
 
 fn File.on_disk(self) -> Path { system.any_path(@path) }
@@ -93,7 +97,7 @@ fn World.still_holds(self, sighting: Sighting) -> Bool {
 
 fn World.has_all_passing(self) -> Bool { @session.rows().all(row => row.status is :passing) }
 
-type Step = save(File) | remove(File) | lose_events | pass(u8)
+type Step = save(File) | remove(File) | lose_events | restart | pass(u8)
 
 test "no summary shows a stale pass, and every test catches up" (steps: List<Step>, is_busy: Bool) {
   sim.set_max_delay(0ms)  // The summary is checked at once, with no time for an event to be late.
@@ -106,6 +110,7 @@ test "no summary shows a stale pass, and every test catches up" (steps: List<Ste
         _ = world.session.tracker.catch_up()
         world.session.events = [unix.Change { id: -1, kind: :events_lost }]
       }
+      :restart => world.session = open_session(world.session.schedule.max_running)
       :pass(ticks) => world.pass(5ms * Int(ticks))
     }
   }
@@ -138,4 +143,21 @@ test "constant saving doesn't hold up a test elsewhere" {
 
   expect world.started[3..].count(name => name == "picky") == 1
   expect world.session.rows()[2].status == :passing
+}
+
+test "a result that can't be saved is still shown, with a warning" {
+  io.make_folders(runs.file_of("slow", "result"))
+  var world = World.new(3)
+  world.pass(5s)
+  expect world.has_all_passing() and world.session.warnings().size == 1
+}
+
+test "a restart remembers that a result was out of date, even if the change is undone" {
+  var world = World.new(3)
+  world.pass(5s)
+  world.save(:own)
+  world.pass(200ms)
+  world.remove(:own)
+  world.session = open_session(3)
+  expect world.session.rows().map(row => row.status) == [:passing, :out_of_date, :out_of_date]
 }

@@ -11,7 +11,7 @@ pub fn row(name: Str, record: Record) -> Row {
 
 fn detail(record: Record) -> Text {
   if record.is_running { return "running" }
-  for path in record.changed { return "{path} changed" }
+  if record.first_change() is some(path) { return "{path} changed" }
   if record.outcome is none { return "not run yet" }
   record.failure()?.reason else ""
 }

@@ -1,0 +1,43 @@
+#!/usr/bin/env python3
+"""A restart runs only failures and what has changed, and no test outlives the watcher."""
+import os
+import pathlib
+import signal
+from harness import Watcher, new_project, until, watching, write
+
+
+def results_are_kept():
+    new_project({"same": "same", "edited": "edited", "created": "created", "bad": "bad"}, ["same", "edited"])
+    write("bad", "bad")
+    with watching() as watcher:
+        watcher.expect_runs("same edited created bad")
+
+    # It has the same size and modification time afterward.
+    before = os.stat("edited")
+    write("edited", "fine")
+    os.utime("edited", ns=(before.st_atime_ns, before.st_mtime_ns))
+    write("created")
+    with watching() as watcher:
+        watcher.expect_runs("bad edited created")
+        assert watcher.shown("same") == ["passing"]
+        assert watcher.shown("edited")[0] == "out of date"
+        write("same")
+        watcher.expect_runs("same")
+
+
+def nothing_is_left_running(how):
+    new_project({})
+    write("tests.txt", "stuck: setsid sleep 60 & echo $! > logs/new; mv logs/new logs/pid; wait\n")
+    watcher = Watcher([])
+    try:
+        until(lambda: os.path.exists("logs/pid"), lambda: watcher.lines)
+    finally:
+        watcher.process.send_signal(how)
+    assert watcher.process.wait(30) == -how
+    pid = int(pathlib.Path("logs/pid").read_text())
+    until(lambda: not os.path.exists(f"/proc/{pid}"), lambda: f"{pid} is still running")
+
+
+results_are_kept()
+nothing_is_left_running(signal.SIGTERM)
+nothing_is_left_running(signal.SIGKILL)
