@@ -26,10 +26,11 @@ type Jobs = Size where it >= 1
 type Timeout = Duration where it > 0s
 
 fn watch(options: Options) {
-  commands = suite.parse(io.read_text(options.list?.path() else "tests.txt"))
+  list = options.list?.path() else "tests.txt"
+  _ = suite.read(list)  // If this is the wrong folder, leave nothing in it.
   _lock = claim_own_folder()
   limits = Limits { max_running: options.jobs, time_limit: options.timeout else forever }
-  var session = Session.open(commands, limits)
+  var session = Session.open(list, limits)
   plain.run(edit session) catch e {
     session.close()
     fail e

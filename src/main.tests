@@ -38,8 +38,11 @@ test "it doesn't start without a sound list of tests" with scenarios {
     expect run_command("")
       == CommandResult { exit_code: 1, stderr: "rerun: \"tests.txt\": no such file or folder\n" }
     write_file("list", "a: true\nb\n")
-    expect run_command("list")
-      == CommandResult { exit_code: 1, stderr: "rerun: line 2: expected NAME: COMMAND\n" }
+    expect run_command("list") == CommandResult {
+      exit_code: 1,
+      stderr: "rerun: line 2 of the list: expected NAME: COMMAND\n",
+    }
+
     expect run_command("--jobs 0").exit_code == 2 and read_file(".rerun/.gitignore") is none
   })
 }

@@ -54,6 +54,9 @@ fn start_command(name: Str, command: Str) -> exec.StartResult {
 // Waits until a command ends. It loses nothing if it's canceled.
 pub fn Runs.wait(edit self) { @commands.wait() }
 
+// The command still ends through `next_ended`.
+pub fn Runs.stop(edit self, name: Str) { @commands.stop(name) }
+
 pub fn Runs.stop_all(edit self) { @commands.stop_all() }
 
 pub fn Runs.next_ended(edit self) -> Ended? {

@@ -7,6 +7,7 @@ import ./memory { Memory }
 import ./record { Record }
 import ./runs { Ended, Runs }
 import ./schedule { Schedule }
+import ./suite
 import ./summary { Row }
 import ./tracker { Start, Tracker }
 
@@ -14,13 +15,20 @@ import ./tracker { Start, Tracker }
 const sweep_interval = 500ms
 const paths_per_sweep = 2500
 
+// An editor may empty the list of tests before it writes the new one.
+const reload_delay = 100ms
+
 pub data Limits { max_running: Size, time_limit: Duration }
 
 type Test { command: Text, record: Record }
 
 pub type Session {
+  list: Path,
+  reload_at: MonotonicTime? = none,
+  list_problem: Text? = none,
   tests: Map<Text, Test> = Map(),
-  starts: Map<Text, Start> = Map(),  // for the tests that are running
+  order: List<Text> = [],            // their names, as the list has them
+  starts: Map<Text, Start> = Map(),  // for the runs whose results are still wanted
   schedule: Schedule,
   tracker: Tracker,
   runs: Runs,
@@ -30,15 +38,17 @@ pub type Session {
   has_news: Bool = true,
 }
 
-pub fn Session.open(commands: Map<Text, Text>, limits: Limits) -> Session {
+pub fn Session.open(list: Path, limits: Limits) -> Session {
   var session = Session {
+    list,
     schedule: Schedule.new(limits.max_running),
     tracker: Tracker.open(),
     runs: Runs.new(limits.time_limit),
     next_sweep: Clock.monotonic(),
   }
 
-  for name, command in commands { session.add_test(name, command) }
+  _ = session.tracker.check(list.display())
+  session.set_tests(suite.read(list))
   session
 }
 
@@ -46,7 +56,11 @@ pub fn Session.close(edit self) { @runs.stop_all() }
 
 // Waits until there may be something for `advance` to do. It loses nothing if it's canceled.
 pub fn Session.wait(edit self) {
-  deadline = min(@next_sweep, @schedule.burst_deadline() else @next_sweep)
+  var deadline = @next_sweep
+  for time in [@schedule.burst_deadline(), @reload_at] {
+    deadline = min(deadline, time else deadline)
+  }
+
   (_, events, _) = tasks.race(
     () => @runs.wait(),
     () => @tracker.wait(),
@@ -64,14 +78,13 @@ pub fn Session.advance(edit self) -> Bool {
     @next_sweep = Clock.monotonic() + sweep_interval
   }
 
+  if @reload_at is some(time) and Clock.monotonic() >= time { @reload() }
   @schedule.end_burst_if_due(Clock.monotonic())
   while @schedule.start_next() is some(name) { @start(name) }
   replace(edit @has_news, false)
 }
 
-pub fn Session.rows(self) -> List<Row> {
-  @tests.map((name, test) => summary.row(name, test.record))
-}
+pub fn Session.rows(self) -> List<Row> { @order.map(name => summary.row(name, @test(name).record)) }
 
 // Returns what the developer should know about, apart from the tests.
 pub fn Session.warnings(self) -> List<Text> {
@@ -80,12 +93,43 @@ pub fn Session.warnings(self) -> List<Text> {
     warnings.push("some paths can't be watched, so their changes are noticed late")
   }
 
+  if @list_problem is some(problem) { warnings.push("keeping the old list of tests: {problem}") }
   if @save_problem is some(problem) { warnings.push("results aren't being saved: {problem}") }
   warnings
 }
 
 fn Session.test(self, name: Str) -> edit Test {
   @tests.get(name) else panic("the test is on the list")
+}
+
+fn Session.reload(edit self) {
+  @reload_at = none
+  @list_problem = none
+  @has_news = true
+  commands = suite.read(@list) catch e {
+    @list_problem = "{e}"
+    return
+  }
+
+  @set_tests(commands)
+}
+
+// A test whose command has changed counts as a new test.
+fn Session.set_tests(edit self, commands: Map<Text, Text>) {
+  var unneeded = Set<Text>()
+  for name in @tests.keys() {
+    if commands.get(name) == @test(name).command { continue }
+    unneeded.add_all(@test(name).record.inputs)
+    @tests.swap_remove(name)
+    if @starts.swap_remove(name) is not none { @runs.stop(name) }
+  }
+
+  for name, command in commands {
+    if not @tests.has(name) { @add_test(name, command) }
+  }
+
+  @order = commands.keys()
+  @release(unneeded)
 }
 
 // A failure from an earlier session runs again, in case its cause wasn't in a file.
@@ -126,12 +170,18 @@ fn Session.stamps(self, paths: Set<Text>) -> Map<Text, Stamp> {
 }
 
 fn Session.request_run(edit self, name: Str) {
+  // Its old command may still be stopping. If so, `finish` asks again.
+  if @schedule.running.has(name) { return }
   @schedule.add(name, @test(name).record.failure()?.time, Clock.monotonic())
   @has_news = true
 }
 
 fn Session.note_changes(edit self, paths: Set<Text>) {
   if paths.is_empty() { return }
+  if paths.has(@list.display()) {
+    @reload_at = @reload_at else Clock.monotonic() + reload_delay
+  }
+
   for name in @tests.keys() {
     edit record = @test(name).record
     was_current = record.status() is not :out_of_date
@@ -147,6 +197,11 @@ fn Session.note_changes(edit self, paths: Set<Text>) {
 }
 
 fn Session.start(edit self, name: Str) {
+  if not @tests.has(name) {  // It was taken off the list while it waited.
+    @schedule.finish(name)
+    return
+  }
+
   @test(name).record.begin_run()
   @starts[name] = Start.now()
   @runs.start(name, @test(name).command)
@@ -157,7 +212,12 @@ fn Session.start(edit self, name: Str) {
 // even for a moment if it's already out of date.
 fn Session.finish(edit self, ended: Ended) {
   Ended { name, outcome, report } = ended
-  start = @starts.swap_remove(name) else panic("the test was started")
+  @schedule.finish(name)
+  start = @starts.swap_remove(name) else {  // It was changed or removed while it ran.
+    if @tests.has(name) { @request_run(name) }
+    return
+  }
+
   @look_at(report.found.union(report.missing))
 
   edit record = @test(name).record
@@ -177,7 +237,6 @@ fn Session.finish(edit self, ended: Ended) {
     record.finish_run(outcome, report)
   }
 
-  @schedule.finish(name)
   if record.status() is :out_of_date { @request_run(name) }
   @remember(name)
   @release(earlier_inputs.difference(@test(name).record.inputs))
@@ -199,6 +258,7 @@ fn Session.look_at(edit self, paths: Set<Text>) {
 // Stops tracking those of the paths that no test depends on.
 fn Session.release(edit self, paths: Set<Text>) {
   for path in paths {
+    if path == @list.display() { continue }
     if not @tests.any((_, test) => test.record.inputs.has(path)) { @tracker.forget(path) }
   }
 }

@@ -38,12 +38,17 @@ fn World.new(max_running: Size) -> World {
     Exec.register("sh", Script { steps: [:sleep(player.duration)] }, [player.name])
   }
 
+  write_list(Player.all)
   World { session: open_session(max_running) }
 }
 
+fn write_list(players: [Player]) {
+  lines = players.map(player => "{player.name}: {player.name}\n")
+  io.save("tests.txt", lines.join(""), durable: false)
+}
+
 fn open_session(max_running: Size) -> Session {
-  commands = Map.of(Player.all, player => (copy player.name, copy player.name))
-  Session.open(commands, Limits { max_running, time_limit: forever })
+  Session.open("tests.txt", Limits { max_running, time_limit: forever })
 }
 
 fn File.on_disk(self) -> Path { system.any_path(@path) }
@@ -97,7 +102,7 @@ fn World.still_holds(self, sighting: Sighting) -> Bool {
 
 fn World.has_all_passing(self) -> Bool { @session.rows().all(row => row.status is :passing) }
 
-type Step = save(File) | remove(File) | lose_events | restart | pass(u8)
+type Step = save(File) | remove(File) | list_without(Player?) | lose_events | restart | pass(u8)
 
 test "no summary shows a stale pass, and every test catches up" (steps: List<Step>, is_busy: Bool) {
   sim.set_max_delay(0ms)  // The summary is checked at once, with no time for an event to be late.
@@ -106,6 +111,7 @@ test "no summary shows a stale pass, and every test catches up" (steps: List<Ste
     match step {
       :save(file) => world.save(file)
       :remove(file) => world.remove(file)
+      :list_without(dropped) => write_list(Player.all.filter(player => player != dropped))
       :lose_events => {
         _ = world.session.tracker.catch_up()
         world.session.events = [unix.Change { id: -1, kind: :events_lost }]
@@ -160,4 +166,25 @@ test "a restart remembers that a result was out of date, even if the change is u
   world.remove(:own)
   world.session = open_session(3)
   expect world.session.rows().map(row => row.status) == [:passing, :out_of_date, :out_of_date]
+}
+
+test "an edit of the list runs only new commands, and stops the run of an old one" {
+  var world = World.new(3)
+  world.pass(500ms)
+  io.save("tests.txt", "slow: quick\npicky: picky\n")
+  world.pass(5s)
+  expect world.started[3..] == ["quick"] and Exec.signals.has(:term)
+  expect world.session.rows().map(row => copy row.name) == ["slow", "picky"]
+}
+
+test "a broken list is reported, and the old one is kept until it's mended" {
+  var world = World.new(3)
+  io.save("tests.txt", "oops")
+  world.pass(5s)
+  expect world.session.rows().size == 3 and world.has_all_passing()
+  expect world.session.warnings()
+    == ["keeping the old list of tests: line 1 of the list: expected NAME: COMMAND"]
+  write_list([:picky])
+  world.pass(5s)
+  expect world.session.rows().size == 1 and world.session.warnings().is_empty()
 }

@@ -1,4 +1,5 @@
 // The list of tests, which has a line such as `parser: ./check parser` for each.
+import io
 
 data Test { name: Text, command: Text }
 
@@ -10,11 +11,13 @@ pub table Problem | message: LogLine {
 }
 
 Invalid is Shown {
-  fn text(self) -> LogLine { "line {@line_number}: {@problem.message}" }
+  fn text(self) -> LogLine { "line {@line_number} of the list: {@problem.message}" }
 }
 
 // Returns each test's command by its name, in the order of the lines.
-pub fn parse(text: Str) -> Map<Text, Text> {
+pub fn read(list: Path) -> Map<Text, Text> { parse(io.read_text(list)) }
+
+fn parse(text: Str) -> Map<Text, Text> {
   var commands = Map<Text, Text>()
   for index, line in text.lines() {
     if line.is_blank() or line.trim().starts_with("#") { continue }
