@@ -1,12 +1,12 @@
 // What's shown of each test.
 import ./record { Record, Status }
 
-pub data Row { name: Text, status: Status, detail: Text }
+pub data Row { name: Text, status: Status, is_running: Bool, detail: Text }
 
 pub fn row(name: Str, record: Record) -> Row {
   claim result.name == name and result.status == record.status()
 
-  Row { name, status: record.status(), detail: detail(record) }
+  Row { name, status: record.status(), is_running: record.is_running, detail: detail(record) }
 }
 
 fn detail(record: Record) -> Text {
