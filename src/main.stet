@@ -4,9 +4,12 @@ import error
 import io
 import sockets
 import tasks
+import terminal
+import unix
 import ./lookup
 import ./plain
 import ./runs
+import ./screen
 import ./session { Limits, Session }
 import ./suite
 
@@ -25,15 +28,36 @@ Options is cli.Cli {
 type Jobs = Size where it >= 1
 type Timeout = Duration where it > 0s
 
-fn watch(options: Options) {
+// Returns the signal that ended it, if one did.
+fn watch(options: Options) -> unix.SignalKind? {
   list = options.list?.path() else "tests.txt"
   _ = suite.read(list)  // If this is the wrong folder, leave nothing in it.
   _lock = claim_own_folder()
   limits = Limits { max_running: options.jobs, time_limit: options.timeout else forever }
   var session = Session.open(list, limits)
-  plain.run(edit session) catch e {
-    session.close()
-    fail e
+  grace = runs.grace * 2  // The commands need time to stop.
+  (_, received) = if has_screen() {
+    terminal.full_screen(grace, window => show(edit session, window))
+  } else {
+    sockets.until_signal([:int, :term, :hup], grace, () => show(edit session, none))
+  }
+
+  received
+}
+
+fn has_screen() -> Bool {
+  Terminal.is_terminal(:input) and Terminal.is_terminal(:output) and Env.get("TERM") != "dumb"
+}
+
+fn show(edit session: Session, window: terminal.Screen?) {
+  {
+    if window is some(it) { screen.run(edit session, it) } else { plain.run(edit session) }
+  } catch e {
+    // A signal also makes writes fail, which isn't worth reporting.
+    if not tasks.is_canceled() {
+      session.close()
+      fail e
+    }
   }
 
   session.close()
@@ -52,15 +76,7 @@ fn claim_own_folder() -> io.Lock {
 
 fn main() -> u8 {
   options = cli.read<Options>("rerun") catch e { return cli.report(e) }
-  (exit_code, received) = sockets.until_signal([:int, :term, :hup], runs.grace * 2, () => {
-    watch(options) catch e {
-      // A signal also makes file calls fail, which isn't worth reporting.
-      return if tasks.is_canceled() { 0 } else { io.report(1, "rerun: {e}") }
-    }
-
-    0
-  })
-
+  received = watch(options) catch e { return io.report(1, "rerun: {e}") }
   if received is some(signal) { Signals.exit_with_signal(signal) }
-  exit_code
+  0
 }

@@ -1,6 +1,9 @@
 // These run the real main on a simulated machine. The scripts in test/ use a real kernel.
 import exec { Script }
-import server/scenarios { CommandResult, read_file, run_command, start_command, wait, write_file }
+import extra/tui
+import server/scenarios {
+  CommandResult, HostProcess, read_file, run_command, start_command, wait, write_file,
+}
 
 test "the summary follows a test from its first run to a save" with scenarios {
   scenarios.run(main, autostart: false, () => {
@@ -44,5 +47,30 @@ test "it doesn't start without a sound list of tests" with scenarios {
     }
 
     expect run_command("--jobs 0").exit_code == 2 and read_file(".rerun/.gitignore") is none
+  })
+}
+
+fn screen_of(watcher: HostProcess) -> List<Text> {
+  var pane = tui.Pane.new(80, 24, 0)
+  _ = pane.push(watcher.terminal_output().bytes)
+  pane.frame(0).text().lines().map(line => copy line.trim_end())
+}
+
+test "a terminal shows a failure and its output, and r runs it again" with scenarios {
+  scenarios.run(main, autostart: false, () => {
+    Exec.register("sh", Script { code: 1 })
+    write_file("tests.txt", "unit: ./check\n")
+    watcher = start_command("", has_terminal: true)
+    wait(1s)
+    write_file(".rerun/tests/unit.log", "{"noise\n".repeat(10_000)}expected 2, got 3\n")
+    watcher.type_text("j")
+    wait(1s)
+    expect screen_of(watcher)[2] == "failing      unit  exit code 1"
+    expect screen_of(watcher)[22] == "expected 2, got 3"
+    watcher.type_text("r")
+    wait(1s)
+    expect Exec.calls.size == 2
+    watcher.type_text("q")
+    expect watcher.wait_for_exit(5s) == 0
   })
 }

@@ -21,6 +21,19 @@ pub fn file_of(name: Str, extension: Str) -> Path {
   "{folder()}/{file_name}"
 }
 
+// Returns enough of a test's output to fill a screen, or else why it can't be read.
+pub fn end_of_output(name: Str) -> Text {
+  read_end(file_of(name, "log"), 16 << 10).utf8_lossy() catch e { "{e}" }
+}
+
+fn read_end(path: Path, max_bytes: Size) -> List<u8> {
+  file = io.open(path)
+  var end = List.filled(max_bytes, u8(0))
+  size = file.read_at(max(file.size() - max_bytes, 0), edit end)
+  end.truncate(size)
+  end
+}
+
 pub fn Runs.new(time_limit: Duration) -> Runs {
   Runs { commands: children.Children<Text>.new(0), time_limit }
 }

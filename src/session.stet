@@ -84,6 +84,12 @@ pub fn Session.advance(edit self) -> Bool {
   replace(edit @has_news, false)
 }
 
+pub fn Session.rerun_failures(edit self) {
+  for name in @tests.keys() {
+    if @test(name).record.status() is :failing { @request_run(name) }
+  }
+}
+
 pub fn Session.rows(self) -> List<Row> { @order.map(name => summary.row(name, @test(name).record)) }
 
 // Returns what the developer should know about, apart from the tests.
