@@ -90,7 +90,12 @@ pub fn Session.rerun_failures(edit self) {
   }
 }
 
-pub fn Session.rows(self) -> List<Row> { @order.map(name => summary.row(name, @test(name).record)) }
+// Returns the summary as of this moment. Events may be queued, as they are after Ctrl-Z, so it
+// deals with those first.
+pub fn Session.rows(edit self) -> List<Row> {
+  @look_at(Set())
+  @order.map(name => summary.row(name, @test(name).record))
+}
 
 // Returns what the developer should know about, apart from the tests.
 pub fn Session.warnings(self) -> List<Text> {
@@ -179,7 +184,6 @@ fn Session.request_run(edit self, name: Str) {
   // Its old command may still be stopping. If so, `finish` asks again.
   if @schedule.running.has(name) { return }
   @schedule.add(name, @test(name).record.failure()?.time, Clock.monotonic())
-  @has_news = true
 }
 
 fn Session.note_changes(edit self, paths: Set<Text>) {
@@ -197,7 +201,11 @@ fn Session.note_changes(edit self, paths: Set<Text>) {
     }
 
     if not is_affected { continue }
-    if was_current { @remember_change(name, record.first_change()) }
+    if was_current {
+      @remember_change(name, record.first_change())
+      @has_news = true
+    }
+
     @request_run(name)
   }
 }

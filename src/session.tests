@@ -2,7 +2,6 @@
 // count of each file's changes.
 import exec { FakeExec, FakeStreams, Script, Scripts }
 import io
-import sim
 import system { Disks, FakeDisk }
 import unix { FakeWatch }
 
@@ -100,12 +99,11 @@ fn World.still_holds(self, sighting: Sighting) -> Bool {
   sighting.changes == (@changes.get(sighting.file) else 0)
 }
 
-fn World.has_all_passing(self) -> Bool { @session.rows().all(row => row.status is :passing) }
+fn World.has_all_passing(edit self) -> Bool { @session.rows().all(row => row.status is :passing) }
 
 type Step = save(File) | remove(File) | list_without(Player?) | lose_events | restart | pass(u8)
 
 test "no summary shows a stale pass, and every test catches up" (steps: List<Step>, is_busy: Bool) {
-  sim.set_max_delay(0ms)  // The summary is checked at once, with no time for an event to be late.
   var world = World.new(if is_busy { 1 } else { 3 })
   for step in steps {
     match step {
@@ -187,4 +185,11 @@ test "a broken list is reported, and the old one is kept until it's mended" {
   write_list([:picky])
   world.pass(5s)
   expect world.session.rows().size == 1 and world.session.warnings().is_empty()
+}
+
+test "a summary takes in a save whose event hasn't been read yet" {
+  var world = World.new(3)
+  world.pass(5s)
+  world.save(:shared_file)
+  expect world.session.rows().map(row => row.status) == [:out_of_date, :out_of_date, :passing]
 }
