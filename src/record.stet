@@ -110,3 +110,18 @@ pub fn Record.finish_run(edit self, take outcome: Outcome, report: Report) {
   @outcome = outcome
   @is_running = false
 }
+
+// Returns true if the test is running, and something that it's known to depend on has changed.
+pub fn Record.is_run_spoiled(self) -> Bool {
+  @is_running and @changed.any(path => @inputs.has(path))
+}
+
+pub fn Record.abandon_run(edit self) {
+  require @is_run_spoiled()
+
+  claim not @is_running and @status() is :out_of_date and @history == old @history
+  claim identical(@inputs, old @inputs) and identical(@unfound, old @unfound)
+
+  @changed = @changed.intersection(@inputs)
+  @is_running = false
+}

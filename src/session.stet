@@ -18,9 +18,13 @@ const paths_per_sweep = 2500
 // An editor may empty the list of tests before it writes the new one.
 const reload_delay = 100ms
 
+// A run that's already out of date is stopped once it has taken this long. The time doubles with
+// each stop in a row, so that a test that spoils its own runs still gets to the end of one.
+const first_patience = 2s
+
 pub data Limits { max_running: Size, time_limit: Duration }
 
-type Test { command: Text, record: Record }
+type Test { command: Text, record: Record, patience: Duration = first_patience }
 
 pub type Session {
   list: Path,
@@ -79,6 +83,7 @@ pub fn Session.advance(edit self) -> Bool {
   }
 
   if @reload_at is some(time) and Clock.monotonic() >= time { @reload() }
+  @stop_spoiled_runs()
   @schedule.end_burst_if_due(Clock.monotonic())
   while @schedule.start_next() is some(name) { @start(name) }
   replace(edit @has_news, false)
@@ -159,7 +164,7 @@ fn Session.add_test(edit self, name: Str, command: Str) {
 }
 
 fn Session.remember(edit self, name: Str) {
-  Test { command, record } = @test(name)
+  Test { command, record, .. } = @test(name)
   saved = Memory {
     command,
     outcome: record.outcome else panic("the test has run"),
@@ -181,7 +186,7 @@ fn Session.stamps(self, paths: Set<Text>) -> Map<Text, Stamp> {
 }
 
 fn Session.request_run(edit self, name: Str) {
-  // Its old command may still be stopping. If so, `finish` asks again.
+  // A run may still be stopping. If so, `finish` asks again.
   if @schedule.running.has(name) { return }
   @schedule.add(name, @test(name).record.failure()?.time, Clock.monotonic())
 }
@@ -222,16 +227,31 @@ fn Session.start(edit self, name: Str) {
   @has_news = true
 }
 
+// Otherwise a test that one save sent into an endless loop would never see the save that mends it.
+fn Session.stop_spoiled_runs(edit self) {
+  for name in @starts.keys() {
+    age = Clock.monotonic() - @starts[name].monotonic
+    edit test = @test(name)
+    if age < test.patience or not test.record.is_run_spoiled() { continue }
+    test.record.abandon_run()
+    test.patience = test.patience * 2
+    @starts.swap_remove(name)
+    @runs.stop(name)
+    @has_news = true
+  }
+}
+
 // The test counts as running until every change so far has been noted, so its outcome can't show
 // even for a moment if it's already out of date.
 fn Session.finish(edit self, ended: Ended) {
   Ended { name, outcome, report } = ended
   @schedule.finish(name)
-  start = @starts.swap_remove(name) else {  // It was changed or removed while it ran.
+  start = @starts.swap_remove(name) else {  // The run was stopped.
     if @tests.has(name) { @request_run(name) }
     return
   }
 
+  @test(name).patience = first_patience
   @look_at(report.found.union(report.missing))
 
   edit record = @test(name).record

@@ -193,3 +193,29 @@ test "a summary takes in a save whose event hasn't been read yet" {
   world.save(:shared_file)
   expect world.session.rows().map(row => row.status) == [:out_of_date, :out_of_date, :passing]
 }
+
+test "a test that hangs is started again by the next save that affects it" {
+  var world = World.new(3)
+  world.pass(5s)
+  Exec.register_once("sh", Script { steps: [:sleep(24h)] }, ["quick"])
+  world.save(:shared_file)
+  world.pass(1m)
+  world.save(:own)
+  world.pass(1m)
+  expect world.session.rows()[0].is_running
+  world.save(:shared_file)
+  world.pass(2s)
+  expect world.has_all_passing()
+}
+
+test "a long test whose every run is spoiled still gets to the end of one" {
+  var world = World.new(3)
+  world.pass(5s)
+  Exec.register("sh", Script { steps: [:sleep(7s)], code: 1 }, ["quick"])
+  for _ in 0..20 {
+    world.save(:shared_file)
+    world.pass(1s)
+  }
+
+  expect world.session.test("quick").record.failure()?.reason == "exit code 1"
+}
