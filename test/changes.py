@@ -70,6 +70,16 @@ def unreported():
         watcher.expect_runs("b")
 
 
+def out_of_sight():
+    """A pass can't be vouched for if the watcher can't look at what was read."""
+    new_project({})
+    os.symlink("loop", "loop")
+    write("tests.txt", 'a: echo read loop > "$RERUN_REPORT"\n')
+    with watching() as watcher:
+        until(watcher.is_settled, lambda: watcher.lines)
+        assert "failing: a (it read loop, which can't be looked at)" in watcher.lines
+
+
 def during_the_first_run(change):
     """Nothing is watched yet, since the test hasn't said what it reads."""
     new_project({"a": "src/a src/absent"}, ["src/a", "older/a", "hold"])
@@ -94,5 +104,6 @@ def swap_folder():
 saves()
 other_names()
 unreported()
+out_of_sight()
 for change in [backdated_save, swap_folder, lambda: os.remove("src/a"), lambda: write("src/absent")]:
     during_the_first_run(change)
