@@ -13,3 +13,22 @@
 4. A save reruns only the tests that it could affect, and a burst of saves reruns each once.
 5. Of the tests that a burst affects, those that failed most recently start first.
 6. No more tests run at once than I asked for, and no test runs twice at once.
+
+## Other rules
+- A burst ends after 100 ms with no save that affects a test, or 1 s after it began.
+- A failure, or a test that was just affected, may go ahead of tests from an earlier burst, but not
+  twice in a row. A test stops counting as a recent failure as soon as it passes.
+- A test is out of date while it runs, and so is a failure whose files have changed.
+- A run that's known to be out of date is stopped once it has taken 2 s, and the test starts again.
+  That time doubles with each stop in a row.
+- A run that fails keeps the paths of the run before it, since it may have died before it reported
+  them. A test that fails without ever reporting a path is only rerun by `r`, a restart or an edit
+  of its command.
+- A test whose command is edited counts as a new test, and a run of its old command is stopped.
+- If the list of tests is broken or removed while it's being watched, the old one is kept.
+- A folder's listing changes with any name that's added, removed or renamed in it, even an editor's
+  temporary file.
+- Paths in /proc, /sys or a folder called .rerun are ignored, and so is what's in a device or a pipe.
+- A test fails if it read a path that the watcher can't look at.
+- Whatever a command leaves running is killed when it ends. A stopped command gets SIGTERM, and 2 s.
+- Only one watcher can use a folder at a time.
