@@ -3,6 +3,8 @@ import extra/tui { Frame, Style }
 import ./record { Status }
 import ./summary { Row }
 
+const color_numbers = ascii_set("0123456789;")
+
 pub type View {
   rows: List<Row> = [],
   warnings: List<Text> = [],
@@ -40,7 +42,7 @@ pub fn View.frame(self, size: (Int, Int), output: Str) -> Frame {
   // The output gets half of the room, or more if the tests don't need theirs.
   top = 2 + @warnings.size
   room = max(height - top - 1, 0)
-  lines = output.trim_end().lines()
+  lines = without_colors(output).trim_end().lines().map(line => copy line)
   output_height = if lines.is_empty() {
     0
   } else {
@@ -75,6 +77,17 @@ fn View.put_rows(self, edit frame: Frame, top: Int, room: Int) -> Int {
   }
 
   visible.size
+}
+
+// Some commands color their output even when it goes to a file, which would show here as litter.
+fn without_colors(text: Str) -> Text {
+  var plain = "", rest = text
+  while rest.cut_text("\u{1b}[") is (before, some(sequence)) {
+    plain.add(before)
+    rest = sequence[sequence.skip(0, color_numbers)..].trim_prefix("m")
+  }
+
+  plain + rest
 }
 
 table style_of(status: Status) -> Style {

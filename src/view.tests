@@ -51,3 +51,7 @@ test "the totals show at any size" (rows: List<Row>, height: Height, distance: i
   view.move_cursor(distance)
   expect view.lines(height, output)[0] == summary.totals(rows)
 }
+
+test "a failure's colors are left out" {
+  expect sample().lines(11, "got \u{1b}[1;31m3\u{1b}[m, é\u{1b}[")[7] == "got 3, é"
+}
