@@ -9,6 +9,7 @@ import unix
 import ./lookup
 import ./plain
 import ./runs
+import ./schedule { Jobs }
 import ./screen
 import ./session { Limits, Session }
 import ./suite
@@ -25,7 +26,6 @@ Options is cli.Cli {
   list as "FILE", jobs as "-j --jobs", timeout as "--timeout DURATION"
 }
 
-type Jobs = Size where it >= 1
 type Timeout = Duration where it > 0s
 
 // Returns the signal that ended it, if one did.

@@ -7,11 +7,13 @@
 const pause = 100ms
 const longest_burst = 1s
 
-pub data Waiting { name: Text, burst: Int, failed_at: Moment? }
+pub type Jobs = Int where it >= 1
+
+data Waiting { name: Text, burst: Int, failed_at: Moment? }
 data Burst { first_save: MonotonicTime, last_save: MonotonicTime }
 
 pub type Schedule {
-  pub readonly max_running: Size,
+  pub readonly max_running: Jobs,
   pub readonly running: Set<Text> = Set(),
   waiting: List<Waiting> = [],
   // Bursts are numbered from 0, so this is also the number of the one that's being gathered.
@@ -37,7 +39,7 @@ spec fn Schedule.turns_left(self, burst: Int) -> Int {
   2 * @waiting.count(test => test.burst <= burst) - if @has_jumped { 1 } else { 0 }
 }
 
-pub fn Schedule.new(max_running: Size) -> Schedule { Schedule { max_running } }
+pub fn Schedule.new(max_running: Jobs) -> Schedule { Schedule { max_running } }
 
 // Asks for a test to be run. If it's already waiting, it keeps its place.
 pub fn Schedule.add(edit self, name: Str, failed_at: Moment?, now: MonotonicTime) {

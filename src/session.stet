@@ -6,7 +6,7 @@ import ./lookup { Stamp }
 import ./memory { Memory }
 import ./record { Record }
 import ./runs { Ended, Runs }
-import ./schedule { Schedule }
+import ./schedule { Jobs, Schedule }
 import ./suite
 import ./summary { Row }
 import ./tracker { Start, Tracker }
@@ -22,7 +22,7 @@ const reload_delay = 100ms
 // each stop in a row, so that a test that spoils its own runs still gets to the end of one.
 const first_patience = 2s
 
-pub data Limits { max_running: Size, time_limit: Duration }
+pub data Limits { max_running: Jobs, time_limit: Duration }
 
 type Test { command: Text, record: Record, patience: Duration = first_patience }
 

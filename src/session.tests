@@ -32,7 +32,7 @@ type World {
   started: List<Text> = [],
 }
 
-fn World.new(max_running: Size) -> World {
+fn World.new(max_running: Jobs) -> World {
   for player in Player.all {
     Exec.register("sh", Script { steps: [:sleep(player.duration)] }, [player.name])
   }
@@ -46,7 +46,7 @@ fn write_list(players: [Player]) {
   io.save("tests.txt", lines.join(""), durable: false)
 }
 
-fn open_session(max_running: Size) -> Session {
+fn open_session(max_running: Jobs) -> Session {
   Session.open("tests.txt", Limits { max_running, time_limit: forever })
 }
 
