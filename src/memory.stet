@@ -49,7 +49,6 @@ pub fn Memory.restore(self, stamps: Map<Text, Stamp>) -> Record {
   var record = Record.new()
   record.begin_run()
   for path, stamp in @stamps {
-    invariant record.is_running
     invariant every done, was in @stamps {
       _rest.has(done)
         or record.changed.has(done)

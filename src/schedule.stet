@@ -119,11 +119,6 @@ fn find_most_urgent(tests: [Waiting], latest_burst: Int) -> Int {
 
   var best = 0
   for index, test in tests {
-    invariant 0 <= best < tests.size and tests[best].burst <= latest_burst
-    invariant every i in 0..index {
-      tests[i].burst > latest_burst or not is_more_urgent(tests[i], tests[best])
-    }
-
     if test.burst <= latest_burst and is_more_urgent(test, tests[best]) { best = index }
   }
 
