@@ -1,5 +1,6 @@
 import io
 import system { Disks, FakeDisk }
+import tasks
 import unix { FakeWatch }
 
 with Fs, Disk, Disks, FileInfo, FileControl = FakeDisk.new(), Watch = FakeWatch.new()
@@ -63,4 +64,43 @@ test "running out of watches is noted" {
   Fs.max_watches = 1
   lookup = look("a/b")
   expect lookup.stamp is :stored(_) and not lookup.is_fully_watched
+}
+
+test "a link that's repointed is a change, though both of its targets are old" {
+  (path, first, second) = each(("link", "v1/a", "v2/a"), ("link/a", "v1", "v2"))
+  for old_file in ["v1/a", "v2/a"] { Fs.files[old_file] = [] }
+  file_details.make_symlink(system.any_path(first), "link")
+  _ = tasks.sleep(1m)
+  began = Clock.now()
+  expect look(path).last_change < began
+  file_details.make_symlink(system.any_path(second), "next")
+  io.rename("next", "link")
+  expect look(path).last_change >= began
+}
+
+// How finely a disk keeps times. The finest still takes them from the kernel's clock, which can be
+// a tick of 10 ms behind.
+table Precision | step_ms: Int {
+  ext4          | 1
+  exfat         | 10
+  ext3          | 1000
+  fat           | 2000
+}
+
+test "a change is never dated before it happened, however the disk rounds its time" {
+  step_ms = each(Precision.all).step_ms
+  for real_ms in 10_000..14_000 {
+    kept_ms = (real_ms - 10) / step_ms * step_ms
+    var lookup = Lookup {}
+    lookup.note_time(FileTime {
+      seconds: kept_ms / 1000,
+      subsecond_nanos: kept_ms % 1000 * 1_000_000,
+    })
+
+    expect lookup.last_change >= Moment.from_ms(real_ms)
+
+    // Nor is it dated much later, which would cost a run for a save from before the run.
+    expect lookup.last_change
+      <= Moment.from_ms(real_ms + if kept_ms % 1000 == 0 { 2020 } else { 20 })
+  }
 }

@@ -102,6 +102,41 @@ test "a path that wasn't tracked when the run began is judged by its times" {
   expect not tracker.may_have_missed("src/b", start, was_found: false)
 }
 
+test "a folder that was swapped and put back while events were lost is judged by its times" {
+  var tracker = tracking(["src/a"])
+  pause()
+  start = Start.now()
+  io.rename("src", "old")
+  io.rename("other", "src")
+  io.rename("src", "other")  // By now the run may have read the other folder's file.
+  io.rename("old", "src")
+  _ = tracker.catch_up()
+  expect tracker.apply([events_lost()]).is_empty()
+  expect tracker.may_have_missed("src/a", start, was_found: true)
+  pause()
+  expect not tracker.may_have_missed("src/a", Start.now(), was_found: true)
+}
+
+test "a file that came and went with its folder may have been read" {
+  var tracker = tracking(["new/a"])
+  pause()
+  start = Start.now()
+  io.rename("other", "new")
+  io.rename("new", "other")
+  expect tracker.changes().is_empty()
+  expect tracker.may_have_missed("new/a", start, was_found: true)
+}
+
+test "a save counts even if the clock was set back after the run began" {
+  pause()
+  start = Start { wall: Clock.now() + 1h, monotonic: Clock.monotonic() }
+  io.save("src/a", "new")
+  pause()
+  tracker = tracking(["src/a", "other/a"])
+  expect tracker.may_have_missed("src/a", start, was_found: true)
+  expect not tracker.may_have_missed("other/a", start, was_found: true)
+}
+
 test "a file that's dated in the future is trusted once it's tracked" {
   Fs.time += 24h.micros() * 1000
   io.save("src/a", "new")

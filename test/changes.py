@@ -4,6 +4,7 @@ import mmap
 import os
 import shutil
 import signal
+import time
 from harness import new_project, starts, until, watching, write
 
 
@@ -82,7 +83,9 @@ def out_of_sight():
 
 def during_the_first_run(change):
     """Nothing is watched yet, since the test hasn't said what it reads."""
-    new_project({"a": "src/a src/absent"}, ["src/a", "older/a", "hold"])
+    new_project({"a": "src/a src/absent link/a"}, ["src/a", "older/a", "v1/a", "hold"])
+    os.symlink("v1", "link")
+    time.sleep(0.1)  # Files that were only just made would cause a second run by themselves.
     with watching() as watcher:
         until(lambda: os.path.exists("logs/held"), starts)
         change()
@@ -101,9 +104,15 @@ def swap_folder():
     os.rename("older", "src")
 
 
+def repoint_link():
+    os.symlink("older", "next")
+    os.rename("next", "link")
+
+
 saves()
 other_names()
 unreported()
 out_of_sight()
-for change in [backdated_save, swap_folder, lambda: os.remove("src/a"), lambda: write("src/absent")]:
+for change in [backdated_save, swap_folder, repoint_link,
+               lambda: os.remove("src/a"), lambda: write("src/absent")]:
     during_the_first_run(change)
