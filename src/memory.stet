@@ -17,6 +17,12 @@ pub data Memory {
 
 Memory is Bytes { is_saved = true }
 
+// `stamps` has how the record's inputs look.
+pub fn Memory.of(command: Str, record: Record, take stamps: Map<Text, Stamp>) -> Memory {
+  outcome = record.outcome else panic("the test has run")
+  Memory { command, outcome, stamps, unfound: record.unfound, changed: record.changed }
+}
+
 // It isn't synced, since losing it costs only a run.
 pub fn save(name: Str, memory: Memory) {
   io.save(runs.file_of(name, "result"), bytes.encode(memory), durable: false)
@@ -46,6 +52,17 @@ pub fn Memory.restore(self, stamps: Map<Text, Stamp>) -> Record {
       and every path, stamp in @stamps { stamps.get(path) == stamp and not @changed.has(path) }
   }
 
+  // Nothing else puts it out of date.
+  claim every path in result.changed {
+    @stamps.has(path) and (stamps.get(path) != @stamps.get(path) or @changed.has(path))
+  }
+
+  claim result.outcome == @outcome and not result.is_running
+  claim every path: Text { result.unfound.has(path) == @unfound.has(path) }
+  claim every path: Text {
+    result.inputs.has(path) == (@stamps.has(path) or @unfound.has(path))
+  }
+
   var record = Record.new()
   record.begin_run()
   for path, stamp in @stamps {
@@ -55,9 +72,33 @@ pub fn Memory.restore(self, stamps: Map<Text, Stamp>) -> Record {
         or (stamps.get(done) == was and not @changed.has(done))
     }
 
+    invariant every done in record.changed {
+      @stamps.has(done) and (stamps.get(done) != @stamps.get(done) or @changed.has(done))
+    }
+
     if stamps.get(path) != stamp or @changed.has(path) { _ = record.note_change(path) }
   }
 
   record.finish_run(@outcome, Report { found: Set.of(@stamps.keys()), missing: @unfound })
   record
+}
+
+// What a restart makes of a record, whose inputs looked like `before` and now look like `after`.
+pub proof fn restart(record: Record, before: Map<Text, Stamp>, after: Map<Text, Stamp>) {
+  require record.outcome is not none and not record.is_running
+  require every path: Text { before.has(path) == record.inputs.has(path) }
+
+  // It forgets no path, not even one that only an earlier run failed to find.
+  claim if Memory.of("", record, before).restore(after) returns restored {
+    every path: Text {
+      restored.inputs.has(path) == record.inputs.has(path)
+        and restored.unfound.has(path) == record.unfound.has(path)
+    }
+  }
+
+  // A pass comes back exactly if it was current, and its paths look the same.
+  claim if Memory.of("", record, before).restore(after) returns restored {
+    (restored.status() is :passing)
+      == (record.status() is :passing and every path, stamp in before { after.get(path) == stamp })
+  }
 }

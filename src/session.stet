@@ -165,14 +165,7 @@ fn Session.add_test(edit self, name: Str, command: Str) {
 
 fn Session.remember(edit self, name: Str) {
   Test { command, record, .. } = @test(name)
-  saved = Memory {
-    command,
-    outcome: record.outcome else panic("the test has run"),
-    stamps: @stamps(record.inputs),
-    unfound: record.unfound,
-    changed: record.changed,
-  }
-
+  saved = Memory.of(command, record, @stamps(record.inputs))
   @save_problem = none
   memory.save(name, saved) catch e { @save_problem = "{e.reason}" }
 }

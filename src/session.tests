@@ -166,6 +166,24 @@ test "a restart remembers that a result was out of date, even if the change is u
   expect world.session.rows().map(row => row.status) == [:passing, :out_of_date, :out_of_date]
 }
 
+test "a restart remembers a path that only an earlier run failed to find" {
+  var world = World.new(3)
+  world.save(:own)
+  world.pass(5s)  // Picky looks for extra, but only while own is there.
+  world.remove(:own)
+  world.pass(5s)
+
+  // It has to outlast the restart, and then another run that doesn't look for it.
+  world.session = open_session(3)
+  world.save(:own)
+  world.remove(:own)
+  world.pass(5s)
+  before = world.started.size
+  world.save(:extra)
+  world.pass(5s)
+  expect world.started[before..] == ["picky"]
+}
+
 test "an edit of the list runs only new commands, and stops the run of an old one" {
   var world = World.new(3)
   world.pass(500ms)
