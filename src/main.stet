@@ -30,6 +30,10 @@ type Timeout = Duration where it > 0s
 
 // Returns the signal that ended it, if one did.
 fn watch(options: Options) -> unix.SignalKind? {
+  claim before Session.open(_, limits) {
+    limits.max_running == options.jobs and limits.time_limit == (options.timeout else forever)
+  }
+
   list = options.list?.path() else "tests.txt"
   _ = suite.read(list)  // If this is the wrong folder, leave nothing in it.
   _lock = claim_own_folder()

@@ -50,6 +50,47 @@ test "it doesn't start without a sound list of tests" with scenarios {
   })
 }
 
+test "as many commands run at once as were asked for" with scenarios {
+  (arguments, jobs) = each(("", 4), ("--jobs 1", 1), ("--jobs 2", 2), ("-j 3", 3), ("-j 7", 7))
+  scenarios.run(main, autostart: false, () => {
+    Exec.register("sh", Script { steps: [:sleep(10s)] })
+    write_file("tests.txt", List.filled_by(20, n => "test{n}: ./check\n").join(""))
+    _watcher = start_command(arguments)
+    wait(9s)
+    expect Exec.calls.size == jobs
+    wait(10s)
+    expect Exec.calls.size == 2 * jobs
+  })
+}
+
+test "a command keeps its place until it has really stopped" with scenarios {
+  scenarios.run(main, autostart: false, () => {
+    Exec.register("sh", Script { steps: [:sleep(1h)], ignores_signals: true })
+    write_file("tests.txt", "a: old\nb: old\n")
+    _watcher = start_command("--jobs 2")
+    wait(1s)
+    write_file("tests.txt", each("a: new\nb: old\n", "c: new\nb: old\n"))
+    wait(2s)
+    expect Exec.signals.has(:term) and not Exec.signals.has(:kill) and Exec.calls.size == 2
+    wait(1s)
+    expect Exec.signals.has(:kill) and Exec.calls[2..] == [["sh", "-c", "new"]]
+  })
+}
+
+test "a test fails at its time limit, and has none unless one is given" with scenarios {
+  (arguments, limit) = each(("--timeout 3s", 3s), ("--timeout 90s", 90s), ("", 20m))
+  scenarios.run(main, autostart: false, () => {
+    Exec.register("sh", Script { steps: [:sleep(20m)], code: 7 })
+    write_file("tests.txt", "unit: ./check\n")
+    watcher = start_command(arguments)
+    wait(limit)
+    expect watcher.stdout().lines().last() == "out of date: unit (running)"
+    wait(1s)
+    reason = if arguments == "" { "exit code 7" } else { "took too long" }
+    expect watcher.stdout().lines().has("failing: unit ({reason})")
+  })
+}
+
 fn screen_of(watcher: HostProcess) -> List<Text> {
   var pane = tui.Pane.new(80, 24, 0)
   _ = pane.push(watcher.terminal_output().bytes)
