@@ -1,0 +1,127 @@
+// A small project for src/rules.tests to edit. Each edit is made on the fake disk, and in a plain
+// model that says which version of a file each path leads to.
+import file_details
+import io
+import system
+
+// What a test can look at.
+pub table Item | path: Str {
+  lib_a        | "lib/a"
+  lib_b        | "lib/b"
+  spare_a      | "spare/a"
+  extra        | "extra"
+  deep         | "new/deep/c"
+  linked       | "current/a"  // current is a link to lib or to spare
+  listing      | "lib"
+}
+
+pub table File | folder: Str | base_name: Str {
+  lib_a        | "lib"       | "a"
+  lib_b        | "lib"       | "b"
+  spare_a      | "spare"     | "a"
+  extra        | "."         | "extra"
+  deep         | "new/deep"  | "c"
+}
+
+pub type Edit =
+  | replace(File)  // as an editor saves, by renaming a new file over it
+  | append(File)
+  | chmod(File)
+  | remove(File)
+  | remove_deep_folders
+  | swap_folders
+  | repoint_link
+
+pub type Project {
+  // By folder and name. The empty name is the folder's listing. No number is ever used again.
+  versions: Map<(Text, Text), Int> = Map(),
+  last_version: Int = 0,
+  link_target: Text = "lib",
+}
+
+pub fn Project.new() -> Project {
+  var project = Project {}
+  for file in [File.lib_a, :lib_b, :spare_a] { _ = project.apply(:replace(file)) }
+  file_details.make_symlink("lib", "current")
+  project
+}
+
+// Returns none if nothing is there.
+pub fn Project.version(self, item: Item) -> Int? {
+  (folder, name) = match item {
+    :lib_a => ("lib", "a")
+    :lib_b => ("lib", "b")
+    :spare_a => ("spare", "a")
+    :extra => (".", "extra")
+    :deep => ("new/deep", "c")
+    :linked => (@link_target[..], "a")
+    :listing => ("lib", "")
+  }
+
+  @versions.get((copy folder, copy name))
+}
+
+// Returns the items that the edit changed.
+pub fn Project.apply(edit self, change: Edit) -> Set<Item> {
+  before = copy self
+  match change {
+    :replace(file) => @replace(file)
+    :append(file) => {
+      if not @has(file) { @replace(file) }
+      io.open_to_write(file.on_disk()).add("more")
+      @renew(file.folder, file.base_name)
+    }
+    :chmod(file) => if @has(file) {
+      file_details.chmod(file.on_disk(), 0o755)
+      @renew(file.folder, file.base_name)
+    }
+    :remove(file) => @remove(file)
+    :remove_deep_folders => {
+      @remove(:deep)
+      io.remove_tree("new", durable: false)
+    }
+    :swap_folders => {
+      io.rename("lib", "aside", durable: false)
+      io.rename("spare", "lib", durable: false)
+      io.rename("aside", "spare", durable: false)
+      @versions.clear()
+      for (folder, name), version in before.versions { @versions[(twin(folder), copy name)] = version }
+    }
+    :repoint_link => {
+      @link_target = twin(@link_target)
+      file_details.make_symlink(system.any_path(@link_target), "next")
+      io.rename("next", "current", durable: false)
+    }
+  }
+
+  Set.of(Item.all.filter(item => @version(item) != before.version(item)))
+}
+
+table twin(folder: Str) -> Text {
+  "lib"   => "spare"
+  "spare" => "lib"
+  else    => folder
+}
+
+fn File.on_disk(self) -> Path { system.any_path("{@folder}/{@base_name}") }
+
+fn Project.has(self, file: File) -> Bool { @versions.has((copy file.folder, copy file.base_name)) }
+
+fn Project.renew(edit self, folder: Str, name: Str) {
+  @last_version += 1
+  @versions[(copy folder, copy name)] = @last_version
+}
+
+fn Project.replace(edit self, file: File) {
+  io.make_folders(system.any_path(file.folder), durable: false)
+  io.save(file.on_disk(), "saved", durable: false)
+  @renew(file.folder, file.base_name)
+  @renew(file.folder, "")
+}
+
+fn Project.remove(edit self, file: File) {
+  if not @has(file) { return }
+  io.remove(file.on_disk(), durable: false)
+  @versions.swap_remove((copy file.folder, copy file.base_name))
+  @renew(file.folder, "")
+}
