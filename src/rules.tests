@@ -54,6 +54,10 @@ data Run {
   project: Project,  // as it was when the run began
   seen: List<Sighting> = [],
   state: RunState = :running,
+  // These decide whether the session can be sure that nothing changed under it.
+  began_just_after_edit: Bool,
+  met_edit: Bool = false,
+  was_unwatched: Bool = false,
 }
 
 type RunState = running | stopped | finished
@@ -70,6 +74,11 @@ data History {
   last_finished: Run? = none,
   changed: Set<Item> = Set(),  // since its latest run began
   once_missing: Set<Item> = Set(),
+  depends_on: Set<Item> = Set(),
+  ever_seen: Set<Item> = Set(),
+  failed_at: MonotonicTime? = none,
+  met_stale_watch: Bool = false,
+  may_retry: Bool = false,  // if it failed
   waiting_since: MonotonicTime? = none,
 }
 
@@ -81,10 +90,13 @@ type World {
   started: List<Player> = [],
   rows: List<Row> = [],
   loses_events: Bool = false,
+  has_unseen_move: Bool = false,
+  last_edit: MonotonicTime = MonotonicTime.distant_past(),
 }
 
 fn World.new(jobs: Jobs) -> World {
   sim.set_max_delay(0ms)  // A run's exact length is what tells whether it finished or was stopped.
+  Fs.time += 1  // A time that's a whole second would be doubted for two, as if it were rounded.
   project = Project.new()
   write_list(none)
   _ = tasks.sleep(1m)
@@ -111,14 +123,26 @@ fn World.set_mood(edit self, player: Player, mood: Mood) {
 }
 
 fn World.edit_project(edit self, change: Edit) {
-  _ = tasks.sleep(1ms)  // No two edits get the same time.
   changed = @project.apply(change)
-  for _, edit history in @histories { history.changed.add_all(changed) }
+  @last_edit = Clock.monotonic()
+  for _, edit history in @histories {
+    history.changed.add_all(changed)
+    if @has_unseen_move { history.met_stale_watch = true }
+    if edit history.latest is some(run) and run.state is :running { run.met_edit = true }
+  }
+
+  if change is :swap_folders | :repoint_link { @has_unseen_move = true }
+}
+
+fn World.rerun_failures(edit self) {
+  for _, edit history in @histories { history.may_retry = true }
+  @session.rerun_failures()
 }
 
 fn World.restart(edit self) {
   for _, edit history in @histories {
     history.waiting_since = none
+    history.may_retry = true
     if edit history.latest is some(run) and run.state is :running { run.stop() }
   }
 
@@ -141,30 +165,68 @@ fn World.look(edit self, player: Player) {
   io.save(runs.file_of(player.name, "report"), lines.join(""), durable: false)
 }
 
+fn History.has_reason_to_run(self) -> Bool {
+  run = @latest else return true
+  if run.state is :stopped or (@may_retry and @failed_at is not none) { return true }
+
+  // Until the session hears that a path leads elsewhere, it's still watching the old folder.
+  if @met_stale_watch { return true }
+
+  // An edit of anything may leave doubt about a path that wasn't being watched.
+  has_doubt = run.began_just_after_edit or (run.met_edit and run.was_unwatched)
+  has_doubt or @changed.has_any(@ever_seen)
+}
+
 fn World.note_start(edit self, player: Player) {
   expect @commands_alive() < @jobs and not @is_alive(player)  // Rule 6
+  expect @histories[player].has_reason_to_run()               // Rule 4
 
   edit history = @histories[player]
   history.once_missing = history.once_missing.difference(history.changed)
   history.changed.clear()
+  history.may_retry = false
+  history.met_stale_watch = false
   history.waiting_since = none
   ends = Clock.monotonic() + player.duration + history.mood.delay
-  history.latest = Run { mood: history.mood, ends, project: @project }
+  history.latest = Run {
+    mood: history.mood,
+    ends,
+    project: @project,
+    began_just_after_edit: Clock.monotonic() - @last_edit <= 20ms,
+  }
+
   @started.push(player)
   @look(player)
 }
 
-fn World.note_end(edit self, player: Player) {
+fn World.note_progress(edit self, player: Player) {
   edit history = @histories[player]
+  is_listed = @rows.any(row => row.name == player.name)
+  if not is_listed { history.may_retry = true }
   edit run = history.latest else return
   if run.state is not :running { return }
+  if @loses_events { run.was_unwatched = true }
   if Clock.monotonic() >= run.ends {
     run.state = :finished
-    history.last_finished = run
-    history.once_missing.extend(run.seen.filter(it => it.version is none).map(it => it.item))
+    if run.seen.any(it => not history.depends_on.has(it.item)) { run.was_unwatched = true }
+    history.note_result(copy run)
   } else if not @rows.any(row => row.name == player.name and row.is_running) {
     run.stop()
   }
+}
+
+fn History.note_result(edit self, run: Run) {
+  has_passed = run.mood.exit_code == 0
+  @failed_at = if has_passed { none } else { Clock.monotonic() }
+  if has_passed { @depends_on.clear() }
+  for sighting in run.seen {
+    @depends_on.add(sighting.item)
+    @ever_seen.add(sighting.item)
+    if sighting.version is none { @once_missing.add(sighting.item) }
+  }
+
+  @depends_on.add_all(@once_missing)
+  @last_finished = run
 }
 
 fn player_called(name: Str) -> Player { Player.from_name(name) else panic("it's a player's name") }
@@ -189,12 +251,11 @@ fn World.pass(edit self, time: Duration) {
   end = Clock.monotonic() + time
   while Clock.monotonic() < end {
     tasks.limit_waits(max(end - Clock.monotonic(), 1ms), () => @wait())
+    tasks.limit_waits(0s, () => @wait())  // A command may have ended at that very moment.
     if @session.advance() { @rows = @session.rows() }
-    for player in Player.all { @note_end(player) }
-    while @started.size < Exec.calls.size {
-      @note_start(player_called(Exec.calls[@started.size][2]))
-    }
-
+    @has_unseen_move = false
+    for player in Player.all { @note_progress(player) }
+    for call in copy Exec.calls[@started.size..] { @note_start(player_called(call[2])) }
     for player in Player.all { @check_wait(player) }
     for row in @rows { @check_result(row) }
   }
@@ -262,13 +323,17 @@ table Gap | time: Duration {
 
 fn World.take_step(edit self, step: Step) {
   match step {
-    :change(change) => @edit_project(change)
+    :change(change) => {
+      // Without its event, nothing can tell an edit from the one before it in the disk's same tick.
+      _ = tasks.sleep(10ms)
+      @edit_project(change)
+    }
     :mood(player, mood) => @set_mood(player, mood)
     :look_again => for player in Player.all { @look(player) }
     :glimpse(first, second) => {
       for part in [Step.change(first), :look_again, :change(second)] { @take_step(part) }
     }
-    :rerun_failures => @session.rerun_failures()
+    :rerun_failures => @rerun_failures()
     :list_without(dropped) => write_list(dropped)
     :lose_events(is_on) => @loses_events = is_on
     :restart => @restart()
@@ -286,9 +351,60 @@ test "the rules hold at every summary" (
   for (step, first_gap, change, second_gap) in steps {
     world.take_step(step)
     world.pass(first_gap.time)
-    world.edit_project(change)
+    world.take_step(:change(change))
     world.pass(second_gap.time)
   }
 
   world.settle()
+}
+
+// What sets tests off, when all of them have results.
+type Burst = edits(Edits) | rerun_failures | restart
+type Edits = List<Edit> where it.size <= 8
+
+// The edits are closer together than a pause, and take less than a second in all.
+fn World.make_burst(edit self, burst: Burst) {
+  match burst {
+    :edits(edits) => for change in edits {
+      before = copy @project
+      @edit_project(change)
+      is_felt = @histories.any((_, history) => {
+        history.depends_on.any(item => @project.version(item) != before.version(item))
+      })
+
+      @pass(if is_felt { 60ms } else { 1ms })
+    }
+    :rerun_failures => @rerun_failures()
+    :restart => @restart()
+  }
+}
+
+test "a burst reruns exactly the tests that it affects, once each, and the latest failures first" (
+  jobs: Jobs,
+  bursts: List<(Burst, [Mood; 4])>,
+) {
+  var world = World.new(jobs)
+  world.settle()
+  for (burst, moods) in bursts {
+    for player in Player.all { world.set_mood(player, moods[Int(player)]) }
+    earlier_starts = world.started.size
+    world.make_burst(burst)
+    histories = copy world.histories
+    world.settle()
+    started = world.started[earlier_starts..]
+
+    // Rules 2 and 4
+    for player, history in histories {
+      is_affected = match burst {
+        :edits(_) => history.changed.has_any(history.depends_on)
+        :rerun_failures | :restart => history.failed_at is not none
+      }
+
+      expect started.count(it => it == player) == if is_affected { 1 } else { 0 }
+    }
+
+    // Rule 5
+    failures = started.map(player => histories[player].failed_at else MonotonicTime.distant_past())
+    expect failures.reversed().is_sorted()
+  }
 }
