@@ -85,7 +85,9 @@ pub fn Project.apply(edit self, change: Edit) -> Set<Item> {
       io.rename("spare", "lib", durable: false)
       io.rename("aside", "spare", durable: false)
       @versions.clear()
-      for (folder, name), version in before.versions { @versions[(twin(folder), copy name)] = version }
+      for (folder, name), version in before.versions {
+        @versions[(twin(folder), copy name)] = version
+      }
     }
     :repoint_link => {
       @link_target = twin(@link_target)

@@ -72,6 +72,15 @@ pub fn Record.note_change(edit self, path: Str) -> Bool {
   is_input and not @is_running
 }
 
+pub fn Record.note_changes(edit self, paths: Set<Text>) -> Bool {
+  var is_affected = false
+  for path in paths {
+    if @note_change(path) { is_affected = true }
+  }
+
+  is_affected
+}
+
 pub fn Record.begin_run(edit self) {
   claim @is_running and @history.is_empty() and identical(@inputs, old @inputs)
   claim every path in old @unfound { @unfound.has(path) == not (old @history).has(path) }

@@ -2,11 +2,12 @@
 // that ends says which paths to track.
 import tasks
 import unix
+import ./board { Board, Test }
 import ./lookup { Stamp }
 import ./memory { Memory }
 import ./record { Record }
 import ./runs { Ended, Runs }
-import ./schedule { Jobs, Schedule }
+import ./schedule { Jobs }
 import ./suite
 import ./summary { Row }
 import ./tracker { Start, Tracker }
@@ -18,22 +19,14 @@ const paths_per_sweep = 2500
 // An editor may empty the list of tests before it writes the new one.
 const reload_delay = 100ms
 
-// A run that's already out of date is stopped once it has taken this long. The time doubles with
-// each stop in a row, so that a test that spoils its own runs still gets to the end of one.
-const first_patience = 2s
-
 pub data Limits { max_running: Jobs, time_limit: Duration }
-
-type Test { command: Text, record: Record, patience: Duration = first_patience }
 
 pub type Session {
   list: Path,
   reload_at: MonotonicTime? = none,
   list_problem: Text? = none,
-  tests: Map<Text, Test> = Map(),
-  order: List<Text> = [],            // their names, as the list has them
-  starts: Map<Text, Start> = Map(),  // for the runs whose results are still wanted
-  schedule: Schedule,
+  board: Board,
+  order: List<Text> = [],  // the tests' names, as the list has them
   tracker: Tracker,
   runs: Runs,
   events: List<unix.Change> = [],
@@ -45,7 +38,7 @@ pub type Session {
 pub fn Session.open(list: Path, limits: Limits) -> Session {
   var session = Session {
     list,
-    schedule: Schedule.new(limits.max_running),
+    board: Board.new(limits.max_running),
     tracker: Tracker.open(),
     runs: Runs.new(limits.time_limit),
     next_sweep: Clock.monotonic(),
@@ -61,7 +54,7 @@ pub fn Session.close(edit self) { @runs.stop_all() }
 // Waits until there may be something for `advance` to do. It loses nothing if it's canceled.
 pub fn Session.wait(edit self) {
   var deadline = @next_sweep
-  for time in [@schedule.burst_deadline(), @reload_at] {
+  for time in [@board.schedule.burst_deadline(), @reload_at] {
     deadline = min(deadline, time else deadline)
   }
 
@@ -84,16 +77,11 @@ pub fn Session.advance(edit self) -> Bool {
 
   if @reload_at is some(time) and Clock.monotonic() >= time { @reload() }
   @stop_spoiled_runs()
-  @schedule.end_burst_if_due(Clock.monotonic())
-  while @schedule.start_next() is some(name) { @start(name) }
+  @start_runs()
   replace(edit @has_news, false)
 }
 
-pub fn Session.rerun_failures(edit self) {
-  for name in @tests.keys() {
-    if @test(name).record.status() is :failing { @request_run(name) }
-  }
-}
+pub fn Session.rerun_failures(edit self) { @board.rerun_failures(Clock.monotonic()) }
 
 // Returns the summary as of this moment. Events may be queued, as they are after Ctrl-Z, so it
 // deals with those first.
@@ -114,8 +102,8 @@ pub fn Session.warnings(self) -> List<Text> {
   warnings
 }
 
-fn Session.test(self, name: Str) -> edit Test {
-  @tests.get(name) else panic("the test is on the list")
+fn Session.test(self, name: Str) -> read Test {
+  @board.tests.get(name) else panic("the test is on the list")
 }
 
 fn Session.reload(edit self) {
@@ -133,22 +121,22 @@ fn Session.reload(edit self) {
 // A test whose command has changed counts as a new test.
 fn Session.set_tests(edit self, commands: Map<Text, Text>) {
   var unneeded = Set<Text>()
-  for name in @tests.keys() {
-    if commands.get(name) == @test(name).command { continue }
-    unneeded.add_all(@test(name).record.inputs)
-    @tests.swap_remove(name)
-    if @starts.swap_remove(name) is not none { @runs.stop(name) }
+  for name in @board.tests.keys() {
+    test = @test(name)
+    if commands.get(name) == test.command { continue }
+    unneeded.add_all(test.record.inputs)
+    if test.start is not none { @runs.stop(name) }
+    @board.remove(name)
   }
 
   for name, command in commands {
-    if not @tests.has(name) { @add_test(name, command) }
+    if not @board.tests.has(name) { @add_test(name, command) }
   }
 
   @order = commands.keys()
   @release(unneeded)
 }
 
-// A failure from an earlier session runs again, in case its cause wasn't in a file.
 fn Session.add_test(edit self, name: Str, command: Str) {
   var record = Record.new()
   if memory.load(name, command) is some(saved) {
@@ -158,9 +146,7 @@ fn Session.add_test(edit self, name: Str, command: Str) {
     if saved.changed.is_empty() { @remember_change(name, record.first_change()) }
   }
 
-  is_passing = record.status() is :passing
-  @tests[name] = Test { command, record }
-  if not is_passing { @request_run(name) }
+  @board.add(name, command, record, Clock.monotonic())
 }
 
 fn Session.remember(edit self, name: Str) {
@@ -178,57 +164,28 @@ fn Session.stamps(self, paths: Set<Text>) -> Map<Text, Stamp> {
   Map.of(paths.keys(), path => (copy path, @tracker.stamp(path)))
 }
 
-fn Session.request_run(edit self, name: Str) {
-  // A run may still be stopping. If so, `finish` asks again.
-  if @schedule.running.has(name) { return }
-  @schedule.add(name, @test(name).record.failure()?.time, Clock.monotonic())
-}
-
 fn Session.note_changes(edit self, paths: Set<Text>) {
   if paths.is_empty() { return }
   if paths.has(@list.display()) {
     @reload_at = @reload_at else Clock.monotonic() + reload_delay
   }
 
-  for name in @tests.keys() {
-    edit record = @test(name).record
-    was_current = record.status() is not :out_of_date
-    var is_affected = false
-    for path in paths {
-      if record.note_change(path) { is_affected = true }
-    }
-
-    if not is_affected { continue }
-    if was_current {
-      @remember_change(name, record.first_change())
-      @has_news = true
-    }
-
-    @request_run(name)
+  for name in @board.note_changes(paths, Clock.monotonic()) {
+    @remember_change(name, @test(name).record.first_change())
+    @has_news = true
   }
 }
 
-fn Session.start(edit self, name: Str) {
-  if not @tests.has(name) {  // It was taken off the list while it waited.
-    @schedule.finish(name)
-    return
+fn Session.start_runs(edit self) {
+  while @board.start_next(Start.now()) is some(name) {
+    @runs.start(name, @board.tests[name].command)
+    @has_news = true
   }
-
-  @test(name).record.begin_run()
-  @starts[name] = Start.now()
-  @runs.start(name, @test(name).command)
-  @has_news = true
 }
 
-// Otherwise a test that one save sent into an endless loop would never see the save that mends it.
 fn Session.stop_spoiled_runs(edit self) {
-  for name in @starts.keys() {
-    age = Clock.monotonic() - @starts[name].monotonic
-    edit test = @test(name)
-    if age < test.patience or not test.record.is_run_spoiled() { continue }
-    test.record.abandon_run()
-    test.patience = test.patience * 2
-    @starts.swap_remove(name)
+  for name in @board.schedule.running.keys() {
+    if not @board.abandon_if_spoiled(name, Clock.monotonic()) { continue }
     @runs.stop(name)
     @has_news = true
   }
@@ -238,33 +195,23 @@ fn Session.stop_spoiled_runs(edit self) {
 // even for a moment if it's already out of date.
 fn Session.finish(edit self, ended: Ended) {
   Ended { name, outcome, report } = ended
-  @schedule.finish(name)
-  start = @starts.swap_remove(name) else {  // The run was stopped.
-    if @tests.has(name) { @request_run(name) }
-    return
-  }
+  start =
+    copy @board.tests.get(name)?.start else return @board.finish_stopped(name, Clock.monotonic())
 
-  @test(name).patience = first_patience
   @look_at(report.found.union(report.missing))
-
-  edit record = @test(name).record
-  for path in report.found {
-    if @tracker.may_have_missed(path, start, was_found: true) { _ = record.note_change(path) }
-  }
-
+  var missed = report.found.filter(path => @tracker.may_have_missed(path, start, was_found: true))
   for path in report.missing {
-    if @tracker.may_have_missed(path, start, was_found: false) { _ = record.note_change(path) }
+    if @tracker.may_have_missed(path, start, was_found: false) { missed.add(path) }
   }
 
+  var verdict = copy outcome
   hidden = report.found.keys().first_where(path => @tracker.stamp(path) == :unreachable)
-  earlier_inputs = copy record.inputs
   if outcome is :passed and hidden is some(path) {
-    record.finish_run(runs.failed("it read {path}, which can't be looked at"), report)
-  } else {
-    record.finish_run(outcome, report)
+    verdict = runs.failed("it read {path}, which can't be looked at")
   }
 
-  if record.status() is :out_of_date { @request_run(name) }
+  earlier_inputs = copy @test(name).record.inputs
+  @board.finish(name, verdict, report, missed, Clock.monotonic())
   @remember(name)
   @release(earlier_inputs.difference(@test(name).record.inputs))
   @has_news = true
@@ -286,6 +233,6 @@ fn Session.look_at(edit self, paths: Set<Text>) {
 fn Session.release(edit self, paths: Set<Text>) {
   for path in paths {
     if path == @list.display() { continue }
-    if not @tests.any((_, test) => test.record.inputs.has(path)) { @tracker.forget(path) }
+    if not @board.tests.any((_, test) => test.record.inputs.has(path)) { @tracker.forget(path) }
   }
 }

@@ -85,7 +85,8 @@ fn World.pass(edit self, time: Duration) {
     tasks.limit_waits(max(end - Clock.monotonic(), 1ms), () => @session.wait())
     _ = @session.advance()
     while @started.size < Exec.calls.size { @play(copy Exec.calls[@started.size][2]) }
-    expect @session.starts.size <= @session.schedule.max_running
+    expect @session.board.tests.count((_, test) => test.start is not none)
+      <= @session.board.schedule.max_running
     for row in @session.rows() {
       if row.status is :passing {
         expect @seen[row.name].all(sighting => @still_holds(sighting))
@@ -114,7 +115,7 @@ test "no summary shows a stale pass, and every test catches up" (steps: List<Ste
         _ = world.session.tracker.catch_up()
         world.session.events = [unix.Change { id: -1, kind: :events_lost }]
       }
-      :restart => world.session = open_session(world.session.schedule.max_running)
+      :restart => world.session = open_session(world.session.board.schedule.max_running)
       :pass(ticks) => world.pass(5ms * Int(ticks))
     }
   }
