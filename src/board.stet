@@ -29,7 +29,10 @@ pub fn Board.add(edit self, name: Str, command: Str, take record: Record, now: M
 }
 
 // If it's running, its command keeps its place until `finish_stopped`.
-pub fn Board.remove(edit self, name: Str) { @tests.swap_remove(name) }
+pub fn Board.remove(edit self, name: Str) {
+  @tests.swap_remove(name)
+  @schedule.withdraw(name)
+}
 
 pub fn Board.rerun_failures(edit self, now: MonotonicTime) {
   for name, test in @tests {
@@ -58,17 +61,11 @@ fn Board.note_changes_for(edit self, name: Str, paths: Set<Text>, now: Monotonic
 // Returns a test whose command is to be started.
 pub fn Board.start_next(edit self, now: Start) -> Text? {
   @schedule.end_burst_if_due(now.monotonic)
-  while @schedule.start_next() is some(name) {
-    if edit @tests.get(name) is some(test) {
-      test.record.begin_run()
-      test.start = now
-      return name
-    }
-
-    @schedule.finish(name)  // It was taken off the list while it waited.
-  }
-
-  none
+  name = try @schedule.start_next()
+  edit test = @tests[name]
+  test.record.begin_run()
+  test.start = now
+  name
 }
 
 // Returns true if the test's command is to be stopped. Otherwise a test that one save sent into an
@@ -108,7 +105,9 @@ pub fn Board.finish_stopped(edit self, name: Str, now: MonotonicTime) {
   require @tests.get(name)?.start is none
 
   @schedule.finish(name)
-  if @tests.get(name) is some(test) { request_run(edit @schedule, name, test.record, now) }
+  if @tests.get(name) is some(test) and test.record.status() is not :passing {
+    request_run(edit @schedule, name, test.record, now)
+  }
 }
 
 fn request_run(edit schedule: Schedule, name: Str, record: Record, now: MonotonicTime) {

@@ -60,6 +60,14 @@ pub fn Schedule.add(edit self, name: Str, failed_at: Moment?, now: MonotonicTime
   @waiting.push(Waiting { name, burst: @bursts_ended, failed_at })
 }
 
+// Takes back the request for a test, if it's waiting.
+pub fn Schedule.withdraw(edit self, name: Str) {
+  claim @waiting == (old @waiting).filter(test => test.name != name)
+  claim every burst: Int { @turns_left(burst) <= (old self).turns_left(burst) }
+
+  @waiting.retain(test => test.name != name)
+}
+
 pub fn Schedule.burst_deadline(self) -> MonotonicTime? {
   @burst.map(burst => min(burst.last_save + pause, burst.first_save + longest_burst))
 }
