@@ -1,6 +1,6 @@
 // Every test's record, along with the schedule, so that the two can only change together. It knows
 // nothing about files or processes, so its rules can be proved.
-import ./record { Outcome, Record }
+import ./record { Outcome, Record, Status }
 import ./report { Report }
 import ./schedule { Jobs, Schedule }
 import ./tracker { Start }
@@ -17,6 +17,40 @@ pub type Test {
 }
 
 pub type Board { pub readonly tests: Map<Text, Test> = Map(), pub readonly schedule: Schedule }
+  // A test that's out of date is never forgotten. It's waiting, or it's running, or it has a
+  // command that's still stopping. When that command ends, this makes sure that it's asked for
+  // again.
+  claim every name, test in @tests {
+    if test.record.status() is :out_of_date {
+      @schedule.is_waiting(name) or @schedule.running.has(name)
+    }
+  }
+  // A test that's passing is never asked for, and the others are ranked by their own last failures.
+  claim every request in @schedule.waiting {
+    @tests.get(request.name) is some(test)
+      and test.record.status() is not :passing
+      and request.failed_at == test.record.failure()?.time
+  }
+  claim every name, test in @tests {
+    test.record.is_running == (test.start is not none)
+      and if test.record.is_running { @schedule.running.has(name) }
+  }
+  // A waiting test keeps its place until it starts or leaves the list. Once its burst has ended,
+  // nothing sets it back.
+  claim every method {
+    every request in old @schedule.waiting {
+      @schedule.waiting.has(request)
+        or @schedule.running.has(request.name)
+        or not @tests.has(request.name)
+    }
+  }
+  claim every method {
+    every request in @schedule.waiting {
+      if request.burst < old @schedule.bursts_ended {
+        @schedule.turns_left(request.burst) <= (old @schedule).turns_left(request.burst)
+      }
+    }
+  }
 
 pub fn Board.new(max_running: Jobs) -> Board { Board { schedule: Schedule.new(max_running) } }
 
@@ -42,15 +76,63 @@ pub fn Board.rerun_failures(edit self, now: MonotonicTime) {
 
 // Returns the tests whose results were current until now.
 pub fn Board.note_changes(edit self, paths: Set<Text>, now: MonotonicTime) -> List<Text> {
+  // Exactly the tests that depend on one of the paths are put out of date.
+  claim every name, was in old @tests {
+    @tests.get(name) is some(test) and has_noted(test.record, was.record, paths)
+  }
+
+  // Creating a file that a test once failed to find reruns that test.
+  claim every name, test in old @tests {
+    if any path in paths { test.record.unfound.has(path) } {
+      @schedule.is_waiting(name) or @schedule.running.has(name)
+    }
+  }
+
   var outdated = List<Text>()
-  for name in @tests.keys() {
+  names = @tests.keys()
+  for at, name in names {
+    invariant every i in 0..at {
+      @tests.get(names[i]) is some(test)
+        and has_noted(test.record, (old @tests)[names[i]].record, paths)
+    }
+
+    invariant every i in at..names.size {
+      identical(@tests.get(names[i]), (old @tests).get(names[i]))
+    }
+
+    invariant keeps_places(@schedule, old @schedule)
+
     if @note_changes_for(name, paths, now) { outdated.push(name) }
   }
 
   outdated
 }
 
+spec fn keeps_places(schedule: Schedule, was: Schedule) -> Bool {
+  schedule.bursts_ended == was.bursts_ended
+    and (every request in was.waiting { schedule.waiting.has(request) })
+    and every burst: Int {
+      if burst < was.bursts_ended { schedule.turns_left(burst) == was.turns_left(burst) }
+    }
+}
+
+// A test that's running notes every path, since it may turn out to have read any of them.
+spec fn has_noted(record: Record, was: Record, paths: Set<Text>) -> Bool {
+  is_affected = any path in paths { was.inputs.has(path) }
+  record.status() == (if is_affected { Status.out_of_date } else { was.status() })
+    and identical(record.inputs, was.inputs)
+    and if was.is_running {
+      every path in paths { record.changed.has(path) }
+    }
+}
+
 fn Board.note_changes_for(edit self, name: Str, paths: Set<Text>, now: MonotonicTime) -> Bool {
+  claim @tests.get(name) is some(test) and has_noted(test.record, (old @tests)[name].record, paths)
+  claim keeps_places(@schedule, old @schedule)
+  claim every other: Text {
+    other == name or identical(@tests.get(other), (old @tests).get(other))
+  }
+
   edit record = @tests[name].record
   was_current = record.status() is not :out_of_date
   is_affected = record.note_changes(paths)
@@ -60,6 +142,23 @@ fn Board.note_changes_for(edit self, name: Str, paths: Set<Text>, now: Monotonic
 
 // Returns a test whose command is to be started.
 pub fn Board.start_next(edit self, now: Start) -> Text? {
+  // It never starts a test that's passing, or one whose command is still alive.
+  claim if result is some(name) {
+    (old @tests).get(name) is some(test)
+      and test.record.status() is not :passing
+      and not (old @schedule.running).has(name)
+      and @tests.get(name)?.start == now
+  }
+
+  // If there's room and no burst is being gathered, no test that's out of date is left waiting.
+  claim if result is none and @schedule.running.size < @schedule.max_running {
+    @schedule.burst is not none or every name, test in @tests {
+      test.record.status() is not :out_of_date or @schedule.running.has(name)
+    }
+  }
+
+  claim if @schedule.burst is some(burst) { now.monotonic < burst.first_save + 1s }
+
   @schedule.end_burst_if_due(now.monotonic)
   name = try @schedule.start_next()
   edit test = @tests[name]
@@ -90,6 +189,17 @@ pub fn Board.finish(
   now: MonotonicTime,
 ) {
   require @tests.get(name)?.start is not none
+
+  // It only passes if no path that it reported has changed, or may have, since the run began.
+  claim if @tests[name].record.status() is :passing {
+    outcome is :passed and every path: Text {
+      if report.found.has(path) or report.missing.has(path) {
+        not missed.has(path) and not (old @tests)[name].record.changed.has(path)
+      }
+    }
+  }
+
+  claim @tests[name].record.outcome == outcome and not @schedule.running.has(name)
 
   @schedule.finish(name)
   edit test = @tests[name]

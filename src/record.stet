@@ -73,6 +73,15 @@ pub fn Record.note_change(edit self, path: Str) -> Bool {
 }
 
 pub fn Record.note_changes(edit self, paths: Set<Text>) -> Bool {
+  claim result == (not @is_running and any path in paths { @inputs.has(path) })
+  claim every path: Text {
+    @changed.has(path)
+      == ((old @changed).has(path) or (paths.has(path) and (@is_running or @inputs.has(path))))
+  }
+
+  claim identical(@inputs, old @inputs) and identical(@unfound, old @unfound)
+  claim @outcome == old @outcome and @is_running == old @is_running
+
   var is_affected = false
   for path in paths {
     if @note_change(path) { is_affected = true }

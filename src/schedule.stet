@@ -9,16 +9,16 @@ const longest_burst = 1s
 
 pub type Jobs = Int where it >= 1
 
-data Waiting { name: Text, burst: Int, failed_at: Moment? }
-data Burst { first_save: MonotonicTime, last_save: MonotonicTime }
+pub data Waiting { name: Text, burst: Int, failed_at: Moment? }
+pub data Burst { first_save: MonotonicTime, last_save: MonotonicTime }
 
 pub type Schedule {
   pub readonly max_running: Jobs,
   pub readonly running: Set<Text> = Set(),
-  waiting: List<Waiting> = [],
+  pub readonly waiting: List<Waiting> = [],
   // Bursts are numbered from 0, so this is also the number of the one that's being gathered.
-  bursts_ended: Int = 0,
-  burst: Burst? = none,
+  pub readonly bursts_ended: Int = 0,
+  pub readonly burst: Burst? = none,
   // Whether the last test to start went ahead of one from an earlier burst.
   has_jumped: Bool = false,
 }
@@ -35,9 +35,11 @@ pub type Schedule {
 
 // The most starts that there can be before every test of this burst has had its turn. Each start
 // lowers it, and once the burst has ended nothing raises it, so no test is starved.
-spec fn Schedule.turns_left(self, burst: Int) -> Int {
+pub spec fn Schedule.turns_left(self, burst: Int) -> Int {
   2 * @waiting.count(test => test.burst <= burst) - if @has_jumped { 1 } else { 0 }
 }
+
+pub spec fn Schedule.is_waiting(self, name: Str) -> Bool { @waiting.any(test => test.name == name) }
 
 pub fn Schedule.new(max_running: Jobs) -> Schedule { Schedule { max_running } }
 
