@@ -9,7 +9,12 @@ import ./report { Report }
 // How long a command has to clean up, between SIGTERM and SIGKILL.
 pub const grace = 2s
 
-pub type Runs { commands: children.Children<Text>, time_limit: Duration }
+pub type Runs {
+  commands: children.Children<Text>,
+  time_limit: Duration,
+  // The commands that have been started, until `next_ended` returns them. Some may be stopping.
+  pub readonly alive: ProofOnly<SpecSet<Text>> = proof_only(SpecSet<Text>()),
+}
 
 pub data Ended { name: Text, outcome: Outcome, report: Report }
 
@@ -40,6 +45,9 @@ pub fn Runs.new(time_limit: Duration) -> Runs {
 
 // If the command can't be started, that's reported as its failure.
 pub fn Runs.start(edit self, name: Str, command: Str) {
+  proved require not @alive.has(name)
+
+  @alive = proof_only(@alive.with_key(name))
   started: exec.StartResult = start_command(name, command) catch e { :failed(e.reason) }
   if not @commands.add(name, started, @time_limit, exec.StopOptions { grace }) {
     panic("the schedule never starts a test that's running")
@@ -73,8 +81,15 @@ pub fn Runs.stop(edit self, name: Str) { @commands.stop(name) }
 pub fn Runs.stop_all(edit self) { @commands.stop_all() }
 
 pub fn Runs.next_ended(edit self) -> Ended? {
+  claim every name: Text {
+    @alive.has(name) == ((old @alive).has(name) and result?.name != name)
+  }
+
   while @commands.next() is some(event) {
-    if event is :exited(name, result) { return collect(name, result.status) }
+    if event is :exited(name, result) {
+      @alive = proof_only(@alive.without(name))
+      return collect(name, result.status)
+    }
   }
 
   none

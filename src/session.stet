@@ -34,8 +34,27 @@ pub type Session {
   save_problem: Text? = none,
   has_news: Bool = true,
 }
+  // Every command that's alive holds one of the schedule's places, even while it's stopping.
+  claim every name: Text {
+    if @runs.alive.has(name) { @board.schedule.running.has(name) }
+  }
+  // And every place is held by a command that's alive, whose end will free it.
+  claim every method except [finish] {
+    if (old self).has_no_idle_place() { @has_no_idle_place() }
+  }
+  claim every method {
+    @board.schedule.max_running == old @board.schedule.max_running
+  }
+
+spec fn Session.has_no_idle_place(self) -> Bool {
+  every name in @board.schedule.running { @runs.alive.has(name) }
+}
 
 pub fn Session.open(list: Path, limits: Limits) -> Session {
+  claim if succeeds {
+    result.board.schedule.max_running == limits.max_running and result.has_no_idle_place()
+  }
+
   var session = Session {
     list,
     board: Board.new(limits.max_running),
@@ -194,6 +213,14 @@ fn Session.stop_spoiled_runs(edit self) {
 // The test counts as running until every change so far has been noted, so its outcome can't show
 // even for a moment if it's already out of date.
 fn Session.finish(edit self, ended: Ended) {
+  proved require not @runs.alive.has(ended.name)
+
+  claim @runs.alive == old @runs.alive
+  claim every name: Text {
+    @board.schedule.running.has(name)
+      == (name != ended.name and (old @board.schedule.running).has(name))
+  }
+
   Ended { name, outcome, report } = ended
   start =
     copy @board.tests.get(name)?.start else return @board.finish_stopped(name, Clock.monotonic())
