@@ -58,6 +58,13 @@ pub fn Board.new(max_running: Jobs) -> Board { Board { schedule: Schedule.new(ma
 pub fn Board.add(edit self, name: Str, command: Str, take record: Record, now: MonotonicTime) {
   require not @tests.has(name) and not record.is_running
 
+  claim @tests.get(name) is some(test)
+    and test.command == command
+    and identical(test.record, record)
+  claim every other: Text {
+    other == name or identical(@tests.get(other), (old @tests).get(other))
+  }
+
   if record.status() is not :passing { request_run(edit @schedule, name, record, now) }
   @tests[name] = Test { command, record }
 }
@@ -117,7 +124,7 @@ spec fn keeps_places(schedule: Schedule, was: Schedule) -> Bool {
 }
 
 // A test that's running notes every path, since it may turn out to have read any of them.
-spec fn has_noted(record: Record, was: Record, paths: Set<Text>) -> Bool {
+pub spec fn has_noted(record: Record, was: Record, paths: Set<Text>) -> Bool {
   is_affected = any path in paths { was.inputs.has(path) }
   record.status() == (if is_affected { Status.out_of_date } else { was.status() })
     and identical(record.inputs, was.inputs)
@@ -199,7 +206,18 @@ pub fn Board.finish(
     }
   }
 
-  claim @tests[name].record.outcome == outcome and not @schedule.running.has(name)
+  claim @tests[name].record.outcome == outcome
+  claim every path in @tests[name].record.inputs {
+    report.found.has(path) or report.missing.has(path) or (old @tests)[name].record.inputs.has(path)
+  }
+
+  claim every other: Text {
+    other == name or identical(@tests.get(other), (old @tests).get(other))
+  }
+
+  claim every other: Text {
+    @schedule.running.has(other) == (other != name and (old @schedule.running).has(other))
+  }
 
   @schedule.finish(name)
   edit test = @tests[name]

@@ -37,6 +37,10 @@ pub fn note_change(name: Str, path: Str) {
 
 // Returns none unless there's a sound result for this very command. The test then just runs.
 pub fn load(name: Str, command: Str) -> Memory? {
+  claim if result is some(saved) {
+    saved.command == command and every path in saved.unfound { saved.stamps.has(path) }
+  }
+
   contents = io.read(runs.file_of(name, "result")) catch _ { return none }
   var end = 0
   var memory = try bytes.try_decode_at<Memory>(contents, edit end)

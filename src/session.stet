@@ -34,6 +34,10 @@ pub type Session {
   save_problem: Text? = none,
   has_news: Bool = true,
 }
+  // Every path that a result depends on is being tracked.
+  claim every _, test in @board.tests {
+    every path in test.record.inputs { @tracker.tracks(path) }
+  }
   // Every command that's alive holds one of the schedule's places, even while it's stopping.
   claim every name: Text {
     if @runs.alive.has(name) { @board.schedule.running.has(name) }
@@ -162,9 +166,11 @@ fn Session.add_test(edit self, name: Str, command: Str) {
     paths = Set.of(saved.stamps.keys())
     @look_at(paths)
     record = saved.restore(@stamps(paths))
+    prove every path in record.inputs { paths.has(path) and @tracker.tracks(path) }
     if saved.changed.is_empty() { @remember_change(name, record.first_change()) }
   }
 
+  prove every path in record.inputs { @tracker.tracks(path) }
   @board.add(name, command, record, Clock.monotonic())
 }
 
@@ -184,6 +190,11 @@ fn Session.stamps(self, paths: Set<Text>) -> Map<Text, Stamp> {
 }
 
 fn Session.note_changes(edit self, paths: Set<Text>) {
+  claim identical(@tracker, old @tracker)
+  claim every name, test in @board.tests {
+    (old @board.tests).get(name) is some(was) and board.has_noted(test.record, was.record, paths)
+  }
+
   if paths.is_empty() { return }
   if paths.has(@list.display()) {
     @reload_at = @reload_at else Clock.monotonic() + reload_delay
@@ -246,8 +257,25 @@ fn Session.finish(edit self, ended: Ended) {
 
 // Tracks these paths, and notes every change that has happened so far.
 fn Session.look_at(edit self, paths: Set<Text>) {
+  claim every path: Text {
+    @tracker.tracks(path) == (paths.has(path) or (old @tracker).tracks(path))
+  }
+
+  // A result only stays current if each of its paths still looks the same.
+  claim every _, test in @board.tests {
+    test.record.status() is :out_of_date or every path in test.record.inputs {
+      @tracker.last_seen(path) == (old @tracker).last_seen(path)
+    }
+  }
+
   var changed = Set<Text>()
   for path in paths {
+    invariant every seen: Text {
+      changed.has(seen)
+        or not (old @tracker).tracks(seen)
+        or @tracker.last_seen(seen) == (old @tracker).last_seen(seen)
+    }
+
     if @tracker.check(path) { changed.add(path) }
   }
 

@@ -22,6 +22,19 @@ pub type Tracker {
 // `last_change`.
 data Entry { lookup: Lookup, since: MonotonicTime }
 
+pub spec fn Tracker.tracks(self, path: Str) -> Bool { @entries.has(path) }
+
+// How a path looked when it was last looked at, or none if it isn't tracked.
+pub spec fn Tracker.last_seen(self, path: Str) -> Stamp? { @entries.get(path)?.lookup.stamp }
+
+// The same paths are tracked, and each one that now looks different is in `changed`.
+pub spec fn Tracker.accounts_for(self, was: Tracker, changed: Set<Text>) -> Bool {
+  every path: Text {
+    @tracks(path) == was.tracks(path)
+      and (changed.has(path) or @last_seen(path) == was.last_seen(path))
+  }
+}
+
 // When a run began, by both clocks.
 pub data Start { wall: Moment, monotonic: MonotonicTime }
 
@@ -44,6 +57,12 @@ pub fn Tracker.open() -> Tracker {
 
 // Starts to track a path, or looks again at one that's tracked. Returns true if it has changed.
 pub fn Tracker.check(edit self, path: Str) -> Bool {
+  claim @tracks(path) and every other: Text {
+    other == path or @last_seen(other) == (old self).last_seen(other)
+  }
+
+  claim result == ((old self).tracks(path) and @last_seen(path) != (old self).last_seen(path))
+
   entry = @entries.get(path) else {
     @store(path, @new_entry(path))
     return false
@@ -116,6 +135,8 @@ fn events_lost() -> unix.Change { unix.Change { id: -1, kind: :events_lost } }
 
 // Returns the paths that these events changed.
 pub fn Tracker.apply(edit self, events: [unix.Change]) -> Set<Text> {
+  claim @accounts_for(old self, result)
+
   var touched = Set<Text>(), changed = Set<Text>()
   for event in events {
     for path in @paths_touched_by(event) {
@@ -135,6 +156,8 @@ pub fn Tracker.apply(edit self, events: [unix.Change]) -> Set<Text> {
 // Looks at the next few paths, and returns those that have changed. The kernel doesn't report a
 // write through a mapping, a new mount, or a change that another machine makes to a shared disk.
 pub fn Tracker.sweep(edit self, max_paths: Size) -> Set<Text> {
+  claim @accounts_for(old self, result)
+
   if @unswept.is_empty() { @unswept = @entries.keys() }
   due = @unswept.split_off(max(@unswept.size - max_paths, 0))
   var changed = Set<Text>()
@@ -186,6 +209,8 @@ fn Tracker.refresh(edit self, path: Str) -> Bool {
 
 // After events were lost, every path is as good as newly tracked.
 fn Tracker.start_over(edit self) -> Set<Text> {
+  claim @accounts_for(old self, result)
+
   var changed = Set<Text>()
   for path in @entries.keys() {
     entry = @new_entry(path)
@@ -207,6 +232,11 @@ fn Tracker.new_entry(self, path: Str) -> Entry {
 
 // The new spots are linked first, so that a watch that's still needed is never removed.
 fn Tracker.store(edit self, path: Str, take entry: Entry) {
+  claim identical(@entries.get(path), some(entry))
+  claim every other: Text {
+    other == path or identical(@entries.get(other), (old @entries).get(other))
+  }
+
   for spot in entry.lookup.spots {
     @paths_by_spot.get_or_insert(spot.watch, Map()).get_or_insert(spot.name, Set()).add(path)
   }
