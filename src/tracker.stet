@@ -180,11 +180,17 @@ fn changes_listing(event: unix.Change) -> Bool {
   event.kind is :created | :removed | :moved_away | :moved_here
 }
 
+// A folder's mode or times are no part of the paths that only go through it. A path that lists it
+// hears of them from the folder's own watch, with no name.
+fn changes_own_metadata(event: unix.Change) -> Bool {
+  event.kind is :metadata_changed and (not event.is_folder or event.name.is_empty())
+}
+
 // Some events count even if the stamp is the same afterward, since a change may have been undone,
 // or made within one tick of the disk's clock.
 fn is_sure_change(event: unix.Change, path: Str, stamp: Stamp) -> Bool {
   match stamp {
-    :stored(_) => changes_listing(event) or event.kind is :written
+    :stored(_) => changes_listing(event) or event.kind is :written or changes_own_metadata(event)
     :absent =>
       changes_listing(event) and "/{path}".ends_with("/{system.decode_file_name(event.name)}")
     :special | :unreachable | :ignored => false

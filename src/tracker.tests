@@ -1,6 +1,8 @@
 import file_details
 import io
+import sim
 import system { Disks, FakeDisk }
+import tasks
 import unix { FakeWatch }
 
 fn project() -> FakeDisk {
@@ -29,6 +31,21 @@ test "a save changes its own path and its folder's listing, and nothing else" {
   expect tracker.changes() == ["src/b"]
   _ = io.open_to_write("src/b")
   expect tracker.changes().is_empty()
+}
+
+test "a change counts even within one tick of the disk's clock, when the stamp stays the same" {
+  sim.set_max_delay(0ms)
+  io.save("src/a", "old")
+  for path in ["src/a", "src"] { file_details.chmod(system.any_path(path), 0o750) }
+  var tracker = tracking(["src/a", "src/b", "src"])
+  stamps = [tracker.stamp("src/a"), tracker.stamp("src")]
+  io.open_to_write("src/a").write_at(0, "new")
+  expect tracker.changes() == ["src/a"]
+  file_details.chmod("src/a", 0o755)
+  expect tracker.changes() == ["src/a"]
+  file_details.chmod("src", 0o700)
+  expect tracker.changes() == ["src"]
+  expect [tracker.stamp("src/a"), tracker.stamp("src")] == stamps
 }
 
 test "a missing path changes when it's created, and not when its folders are" {

@@ -25,6 +25,11 @@ def saves():
         watcher.expect_runs("b a")
         write("new/deep/c")
         watcher.expect_runs("c")
+        os.chmod("src", 0o750)
+        os.utime("src")
+        watcher.expect_runs("")
+        os.chmod("src/a", 0o750)
+        watcher.expect_runs("a")
         write("data/y")
         watcher.expect_runs("list")
         shutil.rmtree("new")
