@@ -170,3 +170,85 @@ test "catching up still works after our own folder has been removed" {
   io.save("src/a", "new")
   expect tracker.catch_up().all(event => event.kind is not :events_lost)
 }
+
+// Plays another program, which renames something just before one of the watches is set.
+type Rival { from: Text, to: Text, watches_to_let_by: Int }
+
+Rival is Watch {
+  forward open, add_tree, remove, read, close
+
+  fn add(edit self, watcher: unix.Watcher, path: Path) -> Watch.add {
+    if @watches_to_let_by == 0 {
+      _ = Fs.rename(:path(system.any_path(@from)), :path(system.any_path(@to)))
+    }
+
+    @watches_to_let_by -= 1
+    Watch.add(watcher, path)
+  }
+}
+
+test "an edit that races with a lookup is never lost, and leaves the right names watched" {
+  (path, from, to, watches_to_let_by) = each(
+    ("src/a", "other/a", "src/a", 0),
+    ("src/a", "other/a", "src/a", 1),
+    ("src/c", "other/a", "src/c", 1),
+    ("new/a", "other", "new", 0),
+  )
+  var tracker = Tracker.open()
+  with Watch = Rival { from, to, watches_to_let_by } { _ = tracker.check(path) }
+  _ = tracker.changes()
+  expect tracker.stamp(path) == lookup.stamp_of(path) and not io.exists(system.any_path(from))
+  io.open_to_write(system.any_path(path)).add("more")
+  expect tracker.changes() == [copy path]
+}
+
+type Mishap = read_fails | read_stalls | mark_is_refused | others_come_first
+
+test "catching up finds a save, whatever goes wrong on the way" {
+  var tracker = tracking(["src/a", "src/b"])
+  io.open_to_write("src/a").add("more")
+  match each(Mishap.all) {
+    :read_fails => {
+      Watch.read.answer_next(:failed(:busy))
+      expect tracker.apply(tracker.wait()) == Set.of(["src/a"])
+      return
+    }
+    :read_stalls => Watch.read.answer_next(:timed_out)
+    :mark_is_refused => Watch.add.answer_next(:failed(:full))
+    :others_come_first => Watch.read.answer_next(:ok([unix.Change { id: 999, kind: :written }]))
+  }
+
+  expect tracker.changes() == ["src/a"]
+}
+
+test "when a folder's watch ends, as at an unmount, its paths are looked at again" {
+  var tracker = tracking(["src/a", "src/b"])
+  Fs.files["src/a"] = ['x']  // This sends no event.
+  watch = tracker.entry("src/a").lookup.spots[1].watch
+  expect tracker.apply([unix.Change { id: watch, kind: :watch_ended }]) == Set.of(["src/a"])
+}
+
+test "the sweep sees a file grow within one tick of the disk's clock" {
+  sim.set_max_delay(0ms)
+  io.open_to_write("src/a").add("one")
+  var tracker = tracking(["src/a"])
+  io.open_to_write("src/a").add("two")
+  expect tracker.sweep(1) == Set.of(["src/a"])
+}
+
+test "a device or a pipe that was missing has been created" {
+  start = Start.now()
+  tracker = tracking(["/dev/null"])
+  expect tracker.may_have_missed("/dev/null", start, was_found: false)
+  expect not tracker.may_have_missed("/dev/null", start, was_found: true)
+}
+
+test "saves nearby leave no doubt about a path that's being watched" {
+  var tracker = tracking(["src/a"])
+  pause()
+  start = Start.now()
+  for path in ["top", "src/b"] { io.save(system.any_path(path), "new") }
+  file_details.chmod("src", 0o750)
+  expect tracker.changes().is_empty()
+    and not tracker.may_have_missed("src/a", start, was_found: true)
+}
