@@ -28,6 +28,24 @@ test "a pass that's brought back doesn't run for the sake of the test that it re
   expect board.start_at(4s) is none
 }
 
+test "a spoiled run gets 2 s, twice that after each stop, and 2 s again after a run has ended" {
+  var board = Board.new(1), now = 0s
+  board.add("a", "check", Record.new(), after(now))
+  for patience in [none, some(2s), 4s, 8s, none, 2s] {
+    now += 1s
+    expect board.start_at(now) == "a"
+    _ = board.note_changes(Set.of(["input"]), after(now))
+    if patience is some(time) {
+      now += time
+      expect not board.abandon_if_spoiled("a", after(now - 1ms))
+      expect board.abandon_if_spoiled("a", after(now))
+      board.finish_stopped("a", after(now))
+    } else {
+      board.finish("a", :passed, Report { found: Set.of(["input"]) }, Set(), after(now))
+    }
+  }
+}
+
 test "a new command doesn't go first for the failure of the one that it replaces" {
   var board = Board.new(1)
   board.add("a", "old", failure_at(9), after(0s))

@@ -115,3 +115,20 @@ test "a terminal shows a failure and its output, and r runs it again" with scena
     expect watcher.wait_for_exit(5s) == 0
   })
 }
+
+test "a terminal stops showing a pass at a save, with no key pressed" with scenarios {
+  scenarios.run(main, autostart: false, () => {
+    Exec.register("sh", Script { steps: [:sleep(2s)] })
+    write_file("tests.txt", "unit: ./check\n")
+    write_file("a", "one")
+    wait(5s)
+    watcher = start_command("", has_terminal: true)
+    wait(1s)
+    write_file(".rerun/tests/unit.report", "read a\n")
+    wait(5s)
+    expect screen_of(watcher)[2] == "passing      unit"
+    write_file("a", "two")
+    wait(80ms)
+    expect screen_of(watcher)[2] == "out of date  unit  a changed"
+  })
+}

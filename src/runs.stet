@@ -97,6 +97,11 @@ pub fn Runs.next_ended(edit self) -> Ended? {
 
 // A command that succeeds without a sound report fails, since no save would ever run it again.
 fn collect(name: Str, status: exec.ExitStatus) -> Ended {
+  claim result.name == name
+  claim if result.outcome is :passed {
+    status is :exited(0) and result.report.bad_line is none and io.read returned _
+  }
+
   var problem = problem_with(status)
   contents = io.read(file_of(name, "report")) catch e {
     unread = if e.reason is :missing { "wrote no report" } else { "its report: {e.reason}" }

@@ -1,7 +1,9 @@
 // These tests play both the developer and the test commands, and compare the summary with a plain
 // count of each file's changes.
 import exec { FakeExec, FakeStreams, Script, Scripts }
+import file_details
 import io
+import sim
 import system { Disks, FakeDisk }
 import unix { FakeWatch }
 
@@ -101,6 +103,12 @@ fn World.still_holds(self, sighting: Sighting) -> Bool {
 }
 
 fn World.has_all_passing(edit self) -> Bool { @session.rows().all(row => row.status is :passing) }
+
+fn World.tracked(self) -> List<Text> {
+  ["extra", "lib/deep/own", "lib/shared", "tests.txt"]
+    .filter(path => @session.tracker.tracks(path))
+    .map(path => copy path)
+}
 
 type Step = save(File) | remove(File) | list_without(Player?) | lose_events | restart | pass(u8)
 
@@ -237,4 +245,63 @@ test "a long test whose every run is spoiled still gets to the end of one" {
   }
 
   expect world.session.test("quick").record.failure()?.reason == "exit code 1"
+}
+
+test "a save's result shows as soon as the saves have paused and the test has run" {
+  sim.set_max_delay(0ms)
+  var world = World.new(3)
+  world.pass(5s + 70ms * each(0..7))  // It mustn't depend on when the next sweep is due.
+  world.save(:shared_file)
+  world.pass(140ms)
+  expect world.session.rows()[0].status == :passing and world.started[3..] == ["quick", "slow"]
+}
+
+test "with no watches to be had, the sweep finds a save, and there's a warning" {
+  Fs.max_watches = 1  // The tracker takes this one for itself.
+  var world = World.new(3)
+  world.pass(5s)
+  world.save(:shared_file)
+  _ = tasks.sleep(500ms)
+  _ = world.session.advance()
+  expect world.session.rows().map(row => row.status) == [:out_of_date, :out_of_date, :passing]
+  expect world.session.warnings()
+    == ["some paths can't be watched, so their changes are noticed late"]
+}
+
+test "a change that a restart found is remembered by the next, even if it's undone" {
+  var world = World.new(3)
+  world.pass(5s)
+  world.save(:own)
+  world.session = open_session(3)
+  world.remove(:own)
+  world.session = open_session(3)
+  expect world.session.rows().map(row => row.status) == [:passing, :out_of_date, :out_of_date]
+}
+
+test "a path stops being tracked with the last test that needs it, unless it's the list" {
+  var world = World.new(3)
+  world.save(:own)
+  world.save(:extra)
+  world.pass(300ms)
+  file_details.append(runs.file_of("slow", "report"), "read tests.txt\n", 0o666)
+  world.pass(5s)
+  expect world.session.test("slow").record.inputs.has("tests.txt")
+  world.remove(:own)  // Picky then leaves extra alone, and slow's next report leaves out the list.
+  world.pass(5s)
+  expect world.tracked() == ["lib/deep/own", "lib/shared", "tests.txt"]
+  write_list([:quick])
+  world.pass(5s)
+  expect world.tracked() == ["lib/shared", "tests.txt"]
+}
+
+test "constant saving of the list doesn't put off a new test" {
+  var world = World.new(3)
+  write_list([:quick])
+  world.pass(5s)
+  for _ in 0..20 {
+    write_list([:quick, :picky])
+    world.pass(50ms)
+  }
+
+  expect world.session.rows().size == 2 and world.has_all_passing()
 }

@@ -22,7 +22,7 @@ pub type Tracker {
 // `last_change`.
 data Entry { lookup: Lookup, since: MonotonicTime }
 
-pub spec fn Tracker.tracks(self, path: Str) -> Bool { @entries.has(path) }
+pub fn Tracker.tracks(self, path: Str) -> Bool { @entries.has(path) }
 
 // How a path looked when it was last looked at, or none if it isn't tracked.
 pub spec fn Tracker.last_seen(self, path: Str) -> Stamp? { @entries.get(path)?.lookup.stamp }
@@ -162,7 +162,7 @@ pub fn Tracker.sweep(edit self, max_paths: Size) -> Set<Text> {
   due = @unswept.split_off(max(@unswept.size - max_paths, 0))
   var changed = Set<Text>()
   for path in due {
-    if @entries.has(path) and @check(path) { changed.add(path) }
+    if @tracks(path) and @check(path) { changed.add(path) }
   }
 
   changed
