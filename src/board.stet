@@ -17,9 +17,8 @@ pub type Test {
 }
 
 pub type Board { pub readonly tests: Map<Text, Test> = Map(), pub readonly schedule: Schedule }
-  // A test that's out of date is never forgotten. It's waiting, or it's running, or it has a
-  // command that's still stopping. When that command ends, this makes sure that it's asked for
-  // again.
+  // A test that's out of date is never forgotten: it's waiting, or its command is running or
+  // stopping. So whatever deals with a command's end has to ask for it again.
   claim every name, test in @tests {
     if test.record.status() is :out_of_date {
       @schedule.is_waiting(name) or @schedule.running.has(name)
@@ -206,11 +205,18 @@ pub fn Board.finish(
     }
   }
 
-  claim @tests[name].record.outcome == outcome
+  // From now on it depends on all that it reported, and on no new path besides.
+  claim every path in report.found { @tests[name].record.inputs.has(path) }
+  claim every path: Text {
+    @tests[name].record.unfound.has(path)
+      == (report.missing.has(path) or (old @tests)[name].record.unfound.has(path))
+  }
+
   claim every path in @tests[name].record.inputs {
     report.found.has(path) or report.missing.has(path) or (old @tests)[name].record.inputs.has(path)
   }
 
+  claim @tests[name].record.outcome == outcome
   claim every other: Text {
     other == name or identical(@tests.get(other), (old @tests).get(other))
   }
