@@ -147,13 +147,20 @@ fn Board.note_changes_for(edit self, name: Str, paths: Set<Text>, now: Monotonic
 }
 
 // Returns a test whose command is to be started.
-pub fn Board.start_next(edit self, now: Start) -> Text? {
+pub fn Board.start_next(edit self, now: Start, exists: fn(Str) -> Bool) -> Text? {
   // It never starts a test that's passing, or one whose command is still alive.
   claim if result is some(name) {
     (old @tests).get(name) is some(test)
       and test.record.status() is not :passing
       and not (old @schedule.running).has(name)
       and @tests.get(name)?.start == now
+  }
+
+  // A path that was once missing is only let go of if it's there when a run begins.
+  claim every name, was in old @tests {
+    @tests.get(name) is some(test) and every path in was.record.unfound {
+      test.record.unfound.has(path) or (result == name and exists(path))
+    }
   }
 
   // If there's room and no burst is being gathered, no test that's out of date is left waiting.
@@ -168,7 +175,7 @@ pub fn Board.start_next(edit self, now: Start) -> Text? {
   @schedule.end_burst_if_due(now.monotonic)
   name = try @schedule.start_next()
   edit test = @tests[name]
-  test.record.begin_run()
+  test.record.begin_run(created: test.record.unfound.filter(path => exists(path)))
   test.start = now
   name
 }

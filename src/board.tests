@@ -14,7 +14,7 @@ fn failure_at(second: Int) -> Record {
 }
 
 fn Board.start_at(edit self, time: Duration) -> Text? {
-  @start_next(Start { wall: Moment.epoch(), monotonic: after(time) })
+  @start_next(Start { wall: Moment.epoch(), monotonic: after(time) }, _ => false)
 }
 
 test "a pass that's brought back doesn't run for the sake of the test that it replaces" {

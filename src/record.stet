@@ -16,7 +16,7 @@ pub type Record {
   pub readonly is_running: Bool = false,
   // The paths that the outcome depends on, whether or not they exist.
   pub readonly inputs: Set<Text> = Set(),
-  // The inputs that any run has failed to find, until a run begins after they were created.
+  // The inputs that any run has failed to find, until a run begins while they're there.
   pub readonly unfound: Set<Text> = Set(),
   // The inputs that have changed since the latest run began. During a run it has every path that
   // has changed, since the run may turn out to have read any of them.
@@ -90,11 +90,13 @@ pub fn Record.note_changes(edit self, paths: Set<Text>) -> Bool {
   is_affected
 }
 
-pub fn Record.begin_run(edit self) {
+// `created` has the paths that were missing and are there now. A change alone doesn't show that,
+// since it may have been a false alarm.
+pub fn Record.begin_run(edit self, created: Set<Text> = Set()) {
   claim @is_running and @history.is_empty() and identical(@inputs, old @inputs)
-  claim every path in old @unfound { @unfound.has(path) == not (old @history).has(path) }
+  claim every path in old @unfound { @unfound.has(path) == not created.has(path) }
 
-  @unfound = @unfound.difference(@changed)
+  @unfound = @unfound.difference(created)
   @changed.clear()
   @history = proof_only([])
   @is_running = true

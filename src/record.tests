@@ -1,7 +1,13 @@
 const crashed = Outcome.failed(Failure { reason: "exit code 1", time: Moment.epoch() })
 
-fn Record.run(edit self, outcome: Outcome, found: [Text], missing: [Text] = []) {
-  @begin_run()
+fn Record.run(
+  edit self,
+  outcome: Outcome,
+  found: [Text],
+  missing: [Text] = [],
+  created: [Text] = [],
+) {
+  @begin_run(Set.of(created))
   @finish_run(outcome, Report { found: Set.of(found), missing: Set.of(missing) })
 }
 
@@ -35,6 +41,8 @@ test "a path that was once missing is remembered until it's created" {
   record.run(:passed, ["a"], ["b"])
   record.run(:passed, ["a"])
   expect record.note_change("b")
-  record.run(:passed, ["a"])
+  record.run(:passed, ["a"])  // That was a false alarm.
+  expect record.note_change("b")
+  record.run(:passed, ["a"], created: ["b"])
   expect not record.note_change("b")
 }

@@ -182,7 +182,7 @@ fn World.note_start(edit self, player: Player) {
   expect @histories[player].has_reason_to_run()               // Rule 4
 
   edit history = @histories[player]
-  history.once_missing = history.once_missing.difference(history.changed)
+  history.once_missing = history.once_missing.filter(item => @project.version(item) is none)
   history.changed.clear()
   history.may_retry = false
   history.met_stale_watch = false

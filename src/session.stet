@@ -207,7 +207,7 @@ fn Session.note_changes(edit self, paths: Set<Text>) {
 }
 
 fn Session.start_runs(edit self) {
-  while @board.start_next(Start.now()) is some(name) {
+  while @board.start_next(Start.now(), path => @tracker.exists(path)) is some(name) {
     @runs.start(name, @board.tests[name].command)
     @has_news = true
   }

@@ -193,6 +193,19 @@ test "a restart remembers a path that only an earlier run failed to find" {
   expect world.started[before..] == ["picky"]
 }
 
+test "a false alarm doesn't make a test forget a path that it once failed to find" {
+  var world = World.new(3)
+  world.pass(300ms)
+  file_details.append(runs.file_of("slow", "report"), "missing conf/conf\n", 0o666)
+  world.pass(5s)
+  io.make_folders("conf")  // This has the file's name, so it's taken for the file.
+  world.pass(5s)
+  before = world.started.size
+  io.save("conf/conf", "")
+  world.pass(5s)
+  expect world.started[before..] == ["slow"]
+}
+
 test "an edit of the list runs only new commands, and stops the run of an old one" {
   var world = World.new(3)
   world.pass(500ms)

@@ -79,6 +79,8 @@ pub fn Tracker.forget(edit self, path: Str) {
 
 pub fn Tracker.stamp(self, path: Str) -> Stamp { @entry(path).lookup.stamp }
 
+pub fn Tracker.exists(self, path: Str) -> Bool { @stamp(path) is :stored(_) | :special }
+
 // A run's paths are only known once it has ended, so some weren't tracked when it began. Returns
 // true if this one may have changed in that gap. A false alarm costs just one more run, since by
 // then the path is tracked.
