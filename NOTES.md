@@ -2,7 +2,8 @@
 
 ## Open questions
 - **How long does "once failed to find" last?** It's taken at its word: a path stays on a test's
-  list until it's created, even if later runs don't look for it. That can cost one needless run.
+  list until a run begins while it's there, even if later runs don't look for it. That can cost a
+  needless run each time it's created.
 - **What has "changed"?** Any write, even of the same bytes, since the test may have read the file
   halfway through. A change of its times, mode or owner counts too.
 
@@ -20,11 +21,15 @@
   twice in a row. A test stops counting as a recent failure as soon as it passes.
 - A test is out of date while it runs, and so is a failure whose files have changed.
 - A run that's known to be out of date is stopped once it has taken 2 s, and the test starts again.
-  That time doubles with each stop in a row.
+  That time doubles with each stop in a row. A stopped run's report isn't used, and its command
+  counts against the limit until it has gone.
 - A run that fails keeps the paths of the run before it, since it may have died before it reported
   them. A test that fails without ever reporting a path is only rerun by `r`, a restart or an edit
   of its command.
-- A test whose command is edited counts as a new test, and a run of its old command is stopped.
+- A test whose command is edited counts as a new test, with no place in the queue and no failure to
+  its name, and a run of its old command is stopped.
+- A change that can't be ruled out counts as one, and costs a run. An example is a save in a folder
+  that has only just been renamed away from a test's path.
 - If the list of tests is broken or removed while it's being watched, the old one is kept.
 - A folder's listing changes with any name that's added, removed or renamed in it, even an editor's
   temporary file.
