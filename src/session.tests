@@ -318,3 +318,16 @@ test "constant saving of the list doesn't put off a new test" {
 
   expect world.session.rows().size == 2 and world.has_all_passing()
 }
+
+test "a run doesn't pass on half of its report, when .rerun is removed under it" {
+  var world = World.new(3)
+  world.save(:own)
+  world.pass(300ms)
+  io.remove_tree(".rerun")  // as `git clean -xfd` does
+  world.save(:shared_file)  // Quick's next run makes the folder again.
+  world.pass(300ms)
+  file_details.append(runs.file_of("slow", "report"), "missing extra\n", 0o666)
+  world.pass(5s)
+  world.save(:own)
+  expect world.session.rows()[1].status is not :passing
+}
