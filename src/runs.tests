@@ -1,4 +1,5 @@
 import exec { FakeExec, FakeStreams, Script, Scripts }
+import file_details
 import system { Disks, FakeDisk }
 
 with Fs, Disk, Disks, FileInfo, FileControl = FakeDisk.new(),
@@ -11,9 +12,13 @@ fn run(script: Script, report_text: Str?) -> Ended {
   var runs = Runs.new(1m)
   runs.start("unit/a", "./check a")
   if report_text is some(text) { io.save(file_of("unit/a", "report"), text) }
+  runs.wait_for_end()
+}
+
+fn Runs.wait_for_end(edit self) -> Ended {
   loop {
-    runs.wait()
-    if runs.next_ended() is some(ended) { return ended }
+    @wait()
+    if @next_ended() is some(ended) { return ended }
   }
 }
 
@@ -44,4 +49,46 @@ test "a command's own failure is the reason, and its paths are kept" {
 test "a command fails if there's nowhere for its files" {
   Fs.files[".rerun/tests"] = []
   expect run(Script {}, none).verdict().starts_with("couldn't start")
+}
+
+type Cleaning = remove_own_folder | rename_own_folder | remove_subfolder | remove_files
+type Step = report_path | start_another | clean(Cleaning)
+
+// Returns false if there was nothing to clean.
+fn clean(how: Cleaning) -> Bool {
+  if not io.exists(folder()) { return false }
+  match how {
+    :remove_own_folder => io.remove_tree(lookup.own_path)
+    :rename_own_folder => {
+      io.remove_tree("aside")
+      io.rename(lookup.own_path, "aside")
+    }
+    :remove_subfolder => io.remove_tree(folder())
+    :remove_files => for name in io.list_names(folder()) { io.remove("{folder()}/{name}") }
+  }
+
+  true
+}
+
+test "a pass has every path that its command reported, whatever is cleaned" (steps: List<Step>) {
+  Exec.register("sh", Script { steps: [:sleep(1s)] }, ["short"])
+  Exec.register("sh", Script { steps: [:sleep(1h)] }, ["long"])
+  var runs = Runs.new(forever), reported = Set<Text>(), was_cleaned = false
+  runs.start("unit", "short")
+  for index, step in [Step.report_path] + steps {
+    match step {
+      :report_path => {
+        reported.add("file{index}")
+
+        // Like `echo` in a shell, it goes on if the folder isn't there.
+        file_details.append(file_of("unit", "report"), "read file{index}\n", 0o666) catch _ {}
+      }
+      :start_another => runs.start("other{index}", "long")
+      :clean(how) => if clean(how) { was_cleaned = true }
+    }
+  }
+
+  ended = runs.wait_for_end()
+  expect ended.name == "unit"
+  expect if ended.outcome is :passed { ended.report.found == reported } else { was_cleaned }
 }
