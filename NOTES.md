@@ -35,5 +35,6 @@
   temporary file.
 - Paths in /proc, /sys or a folder called .rerun are ignored, and so is what's in a device or a pipe.
 - A test fails if it read a path that the watcher can't look at.
+- A test fails if .rerun is removed or emptied while it runs, since its report may have lost paths.
 - Whatever a command leaves running is killed when it ends. A stopped command gets SIGTERM, and 2 s.
 - Only one watcher can use a folder at a time.

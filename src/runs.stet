@@ -26,6 +26,10 @@ pub fn file_of(name: Str, extension: Str) -> Path {
   "{folder()}/{file_name}"
 }
 
+// If our folder is cleaned during a run, the command's next line may begin a new report, which
+// lacks the earlier ones. Only the start of a run makes this file, so its absence gives that away.
+fn marker_of(name: Str) -> Path { file_of(name, "started") }
+
 // Returns enough of a test's output to fill a screen, or else why it can't be read.
 pub fn end_of_output(name: Str) -> Text {
   read_end(file_of(name, "log"), 16 << 10).utf8_lossy() catch e { "{e}" }
@@ -58,6 +62,7 @@ fn start_command(name: Str, command: Str) -> exec.StartResult {
   report_file = file_of(name, "report")
   io.make_folders(folder(), durable: false)
   io.remove(report_file, durable: false)
+  io.save(marker_of(name), "", durable: false)
 
   // The report's path is absolute, since the command may move to another folder.
   report_path = "{io.real_path(folder())}/{name.percent_encode()}.report"
@@ -108,6 +113,9 @@ fn collect(name: Str, status: exec.ExitStatus) -> Ended {
     problem = problem else unread
     []
   }
+
+  is_whole = io.exists(marker_of(name)) catch _ { false }
+  if not is_whole { problem = problem else "its report was removed while it ran" }
 
   paths = report.parse(contents)
   if paths.bad_line is some(number) {
