@@ -2,6 +2,7 @@
 """A restart runs only failures and what has changed, and no test outlives the watcher."""
 import os
 import pathlib
+import shutil
 import signal
 from harness import Watcher, new_project, until, watching, write
 
@@ -25,6 +26,18 @@ def results_are_kept():
         watcher.expect_runs("same")
 
 
+def a_copy_watches_its_own_files():
+    new_project({"a": '"$PWD/a"'}, ["a"])
+    with watching() as watcher:
+        watcher.expect_runs("a")
+
+    os.chdir(shutil.copytree(".", os.getcwd() + "-copy"))
+    write("a", "bad")
+    with watching() as watcher:
+        until(watcher.is_settled, lambda: watcher.lines)
+        assert "passing" not in watcher.shown("a"), watcher.lines
+
+
 def nothing_is_left_running(how):
     new_project({})
     write("tests.txt", "stuck: setsid sleep 60 & echo $! > logs/new; mv logs/new logs/pid; wait\n")
@@ -39,5 +52,6 @@ def nothing_is_left_running(how):
 
 
 results_are_kept()
+a_copy_watches_its_own_files()
 nothing_is_left_running(signal.SIGTERM)
 nothing_is_left_running(signal.SIGKILL)
