@@ -38,6 +38,27 @@ def a_copy_watches_its_own_files():
         assert "passing" not in watcher.shown("a"), watcher.lines
 
 
+def saved_results_agree_with_fresh_ones(relocate):
+    def statuses():
+        with watching() as watcher:
+            until(watcher.is_settled, lambda: watcher.lines)
+            return {name: watcher.shown(name)[-1] for name in tests}
+
+    tests = {"inside": "a", "beside": "../b", "full_inside": '"$PWD/a"',
+             "full_beside": '"$(realpath ../b)"', "full_missing": '"$PWD/c"', "untouched": "d"}
+    new_project(tests, ["a", "../b", "d"])
+    assert set(statuses().values()) == {"passing"}
+
+    os.mkdir(os.getcwd() + "-elsewhere")
+    os.chdir(relocate(os.getcwd(), os.getcwd() + "-elsewhere/project"))
+    for path in ["a", "../b", "c"]:
+        write(path, "bad")
+    restored = statuses()
+    shutil.rmtree(".rerun")
+    fresh = statuses()
+    assert restored == fresh, (relocate.__name__, sorted(restored.items() - fresh.items()))
+
+
 def nothing_is_left_running(how):
     new_project({})
     write("tests.txt", "stuck: setsid sleep 60 & echo $! > logs/new; mv logs/new logs/pid; wait\n")
@@ -53,5 +74,7 @@ def nothing_is_left_running(how):
 
 results_are_kept()
 a_copy_watches_its_own_files()
+saved_results_agree_with_fresh_ones(shutil.move)
+saved_results_agree_with_fresh_ones(shutil.copytree)
 nothing_is_left_running(signal.SIGTERM)
 nothing_is_left_running(signal.SIGKILL)
