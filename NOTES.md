@@ -37,4 +37,6 @@
 - A test fails if it read a path that the watcher can't look at.
 - A test fails if .rerun is removed or emptied while it runs, since its report may have lost paths.
 - Whatever a command leaves running is killed when it ends. A stopped command gets SIGTERM, and 2 s.
+- Saved results only count in the folder where they were made, so a project that has been copied or
+  moved runs every test again.
 - Only one watcher can use a folder at a time.

@@ -9,6 +9,9 @@ import ./runs
 
 pub data Memory {
   command: Text,
+  // Where the command ran. In a copy of the project it would read the copy's files, though the
+  // absolute paths here still name the original's.
+  project: Text = "",
   outcome: Outcome,
   stamps: Map<Text, Stamp>,  // for each input
   unfound: Set<Text>,
@@ -18,9 +21,14 @@ pub data Memory {
 Memory is Bytes { is_saved = true }
 
 // `stamps` has how the record's inputs look.
-pub fn Memory.of(command: Str, record: Record, take stamps: Map<Text, Stamp>) -> Memory {
+pub fn Memory.of(
+  command: Str,
+  project: Str,
+  record: Record,
+  take stamps: Map<Text, Stamp>,
+) -> Memory {
   outcome = record.outcome else panic("the test has run")
-  Memory { command, outcome, stamps, unfound: record.unfound, changed: record.changed }
+  Memory { command, project, outcome, stamps, unfound: record.unfound, changed: record.changed }
 }
 
 // It isn't synced, since losing it costs only a run.
@@ -35,10 +43,13 @@ pub fn note_change(name: Str, path: Str) {
   file_details.append(runs.file_of(name, "result"), path, 0o666)
 }
 
-// Returns none unless there's a sound result for this very command. The test then just runs.
-pub fn load(name: Str, command: Str) -> Memory? {
+// Returns none unless there's a sound result for this very command and project. The test then just
+// runs.
+pub fn load(name: Str, command: Str, project: Str) -> Memory? {
   claim if result is some(saved) {
-    saved.command == command and every path in saved.unfound { saved.stamps.has(path) }
+    saved.command == command
+      and saved.project == project
+      and every path in saved.unfound { saved.stamps.has(path) }
   }
 
   contents = io.read(runs.file_of(name, "result")) catch _ { return none }
@@ -46,7 +57,7 @@ pub fn load(name: Str, command: Str) -> Memory? {
   var memory = try bytes.try_decode_at<Memory>(contents, edit end)
   if end < contents.size { memory.changed.add(try contents[end..].utf8()) }
   is_sound = memory.unfound.union(memory.changed).all(path => memory.stamps.has(path))
-  if is_sound and memory.command == command { memory } else { none }
+  if is_sound and memory.command == command and memory.project == project { memory } else { none }
 }
 
 // Replays the run, along with what has changed since. `stamps` has how the inputs look now.
@@ -93,7 +104,7 @@ pub proof fn restart(record: Record, before: Map<Text, Stamp>, after: Map<Text, 
   require every path: Text { before.has(path) == record.inputs.has(path) }
 
   // It forgets no path, not even one that only an earlier run failed to find.
-  claim if Memory.of("", record, before).restore(after) returns restored {
+  claim if Memory.of("", "", record, before).restore(after) returns restored {
     every path: Text {
       restored.inputs.has(path) == record.inputs.has(path)
         and restored.unfound.has(path) == record.unfound.has(path)
@@ -101,7 +112,7 @@ pub proof fn restart(record: Record, before: Map<Text, Stamp>, after: Map<Text, 
   }
 
   // A pass comes back exactly if it was current, and its paths look the same.
-  claim if Memory.of("", record, before).restore(after) returns restored {
+  claim if Memory.of("", "", record, before).restore(after) returns restored {
     (restored.status() is :passing)
       == (record.status() is :passing and every path, stamp in before { after.get(path) == stamp })
   }

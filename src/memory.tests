@@ -5,6 +5,7 @@ with Fs, Disk, FileInfo, FileControl = FakeDisk.new()
 fn sample() -> Memory {
   Memory {
     command: "./check",
+    project: "/here",
     outcome: :passed,
     stamps: Map.of_pairs([("a", Stamp.special), ("b", Stamp.absent)]),
     unfound: Set.of(["b"]),
@@ -12,16 +13,18 @@ fn sample() -> Memory {
   }
 }
 
-test "a result is only loaded whole, and for the same command" {
-  expect load("unit", "./check") is none
+test "a result is only loaded whole, and for the same command and project" {
+  expect load("unit", "./check", "/here") is none
   io.make_folders(runs.folder())
   save("unit", sample())
-  expect load("unit", "./check") == sample() and load("unit", "./check -v") is none
+  expect load("unit", "./check", "/here") == sample()
+    and load("unit", "./check -v", "/here") is none
+  expect load("unit", "./check", "/copy") is none
 
   saved = io.read(runs.file_of("unit", "result"))
   for size in 0..saved.size {
     io.save(runs.file_of("unit", "result"), saved[..size])
-    expect load("unit", "./check") is none
+    expect load("unit", "./check", "/here") is none
   }
 }
 

@@ -1,5 +1,6 @@
 // Ties the parts together: changes put results out of date, those tests are scheduled, and each run
 // that ends says which paths to track.
+import io
 import tasks
 import unix
 import ./board { Board, Test }
@@ -22,6 +23,7 @@ const reload_delay = 100ms
 pub data Limits { max_running: Jobs, time_limit: Duration }
 
 pub type Session {
+  project: Text,  // the real path of its folder
   list: Path,
   reload_at: MonotonicTime? = none,
   list_problem: Text? = none,
@@ -60,6 +62,7 @@ pub fn Session.open(list: Path, limits: Limits) -> Session {
   }
 
   var session = Session {
+    project: io.real_path("."),
     list,
     board: Board.new(limits.max_running),
     tracker: Tracker.open(),
@@ -162,7 +165,7 @@ fn Session.set_tests(edit self, commands: Map<Text, Text>) {
 
 fn Session.add_test(edit self, name: Str, command: Str) {
   var record = Record.new()
-  if memory.load(name, command) is some(saved) {
+  if memory.load(name, command, @project) is some(saved) {
     paths = Set.of(saved.stamps.keys())
     @look_at(paths)
     record = saved.restore(@stamps(paths))
@@ -176,7 +179,7 @@ fn Session.add_test(edit self, name: Str, command: Str) {
 
 fn Session.remember(edit self, name: Str) {
   Test { command, record, .. } = @test(name)
-  saved = Memory.of(command, record, @stamps(record.inputs))
+  saved = Memory.of(command, @project, record, @stamps(record.inputs))
   @save_problem = none
   memory.save(name, saved) catch e { @save_problem = "{e.reason}" }
 }
