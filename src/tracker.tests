@@ -252,3 +252,17 @@ test "saves nearby leave no doubt about a path that's being watched" {
   expect tracker.changes().is_empty()
     and not tracker.may_have_missed("src/a", start, was_found: true)
 }
+
+// Only the time limit can fail this. Going through each path for each event is 200 million steps.
+test "a flood of events doesn't multiply the work for the paths that go through one name" {
+  kind = each(unix.ChangeKind.all)
+  name = each("src", "missing")
+  var tracker = Tracker.open()
+  for number in 0..1000 { _ = tracker.check("{name}/file{number}") }
+  id = tracker.entry("{name}/file0").lookup.spots[0].watch
+  events = List.filled_by(200_000, move_id => {
+    unix.Change { id, kind, is_folder: true, move_id, name: copy name.bytes }
+  })
+
+  expect tracker.apply(events).is_empty()
+}
