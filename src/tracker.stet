@@ -63,13 +63,15 @@ pub fn Tracker.check(edit self, path: Str) -> Bool {
 
   claim result == ((old self).tracks(path) and @last_seen(path) != (old self).last_seen(path))
 
-  entry = @entries.get(path) else {
-    @store(path, @new_entry(path))
-    return false
-  }
+  if @tracks(path) { return @has_new_stamp(path) and @refresh(path) }
+  @store(path, @new_entry(path))
+  false
+}
 
-  stamp = entry.lookup.stamp
-  stamp != :ignored and lookup.stamp_of(path) != stamp and @refresh(path)
+// This takes one system call, where following the path takes a few for each name.
+fn Tracker.has_new_stamp(self, path: Str) -> Bool {
+  stamp = @stamp(path)
+  stamp != :ignored and lookup.stamp_of(path) != stamp
 }
 
 pub fn Tracker.forget(edit self, path: Str) {
@@ -139,17 +141,23 @@ fn events_lost() -> unix.Change { unix.Change { id: -1, kind: :events_lost } }
 pub fn Tracker.apply(edit self, events: [unix.Change]) -> Set<Text> {
   claim @accounts_for(old self, result)
 
-  var touched = Set<Text>(), changed = Set<Text>()
-  for event in events {
+  // Constant saving repeats the same few events, and thousands of paths may go through one name.
+  distinct = Set.of(events.map(event => unix.Change { ..event, move_id: 0 }))
+  var to_follow = Set<Text>(), to_check = Set<Text>(), changed = Set<Text>()
+  for event in distinct {
     for path in @paths_touched_by(event) {
       if is_sure_change(event, path, @stamp(path)) { changed.add(path) }
-      touched.add(path)
+      if @keeps_its_watches(path, event) { to_check.add(path) } else { to_follow.add(path) }
     }
   }
 
   if events.any(event => event.kind is :events_lost) { changed.add_all(@start_over()) }
-  for path in touched {
+  for path in to_follow {
     if @refresh(path) { changed.add(path) }
+  }
+
+  for path in to_check {
+    if @has_new_stamp(path) and @refresh(path) { changed.add(path) }
   }
 
   changed
@@ -176,6 +184,13 @@ fn Tracker.paths_touched_by(self, event: unix.Change) -> List<Text> {
   if event.kind is :watch_ended { names = paths_by_name.keys() }
   if changes_listing(event) { names.push("") }
   names.flat_map(name => paths_by_name.get(name)?.keys() else [])
+}
+
+// A folder's new mode or times can't make a path lead elsewhere. But they may let us watch further
+// along one that was barred.
+fn Tracker.keeps_its_watches(self, path: Str, event: unix.Change) -> Bool {
+  was_barred = @unwatched.has(path) or @stamp(path) == :unreachable
+  event.kind is :metadata_changed and event.is_folder and not was_barred
 }
 
 fn changes_listing(event: unix.Change) -> Bool {

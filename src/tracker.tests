@@ -266,3 +266,15 @@ test "a flood of events doesn't multiply the work for the paths that go through 
 
   expect tracker.apply(events).is_empty()
 }
+
+test "a folder's mode changes the paths that it bars, and they're watched again once it's open" {
+  Fs.files["src/deep/c"] = []
+  var tracker = tracking(["src/deep/c", "src/deep/missing"])
+  for mode in [0, 0o755] {
+    file_details.chmod("src", mode)
+    expect tracker.changes() == ["src/deep/c", "src/deep/missing"]
+  }
+
+  io.save("src/deep/c", "new")
+  expect tracker.changes() == ["src/deep/c"]
+}
