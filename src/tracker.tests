@@ -278,3 +278,11 @@ test "a folder's mode changes the paths that it bars, and they're watched again 
   io.save("src/deep/c", "new")
   expect tracker.changes() == ["src/deep/c"]
 }
+
+test "a file that's masked by a link to /dev/null during its first run has changed" {
+  pause()
+  start = Start.now()
+  io.remove("src/a")
+  file_details.make_symlink("/dev/null", "src/a")
+  expect tracking(["src/a"]).may_have_missed("src/a", start, was_found: true)
+}
