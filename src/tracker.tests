@@ -286,3 +286,38 @@ test "a file that's masked by a link to /dev/null during its first run has chang
   file_details.make_symlink("/dev/null", "src/a")
   expect tracking(["src/a"]).may_have_missed("src/a", start, was_found: true)
 }
+
+type Thing = file | folder | pipe | device_link | proc_link | own_link
+
+fn make(thing: Thing, path: Path) {
+  match thing {
+    :file => io.save(path, "new")
+    :folder => io.make_folders(path)
+    :pipe => file_details.make_pipe(path, 0o600)
+    :device_link => file_details.make_symlink("/dev/null", path)
+    :proc_link => file_details.make_symlink("/proc/self/status", path)
+    :own_link => file_details.make_symlink("../.rerun/a.log", path)
+  }
+}
+
+test "whatever a run read, it's out of date exactly if that was removed or replaced" {
+  path = "src/c"
+  make(each(Thing.all), system.any_path(path))
+  io.make_folders("/proc")
+  var tracker = tracking([])
+  pause()
+  start = Start.now()
+
+  // These change all the time, and aren't to count.
+  file_details.make_symlink("1", "/proc/self")
+  io.save(".rerun/a.log", "")
+
+  is_removed = each(false, true)
+  if is_removed {
+    io.remove(system.any_path(path))
+    if each(false, true) { make(each(Thing.all), system.any_path(path)) }
+  }
+
+  _ = tracker.check(path)
+  expect tracker.may_have_missed(path, start, was_found: true) == is_removed
+}
