@@ -34,6 +34,7 @@
 - A folder's listing changes with any name that's added, removed or renamed in it, even an editor's
   temporary file.
 - Paths in /proc, /sys or a folder called .rerun are ignored, and so is what's in a device or a pipe.
+  But replacing a file by one of those, or by a link to one, is a change.
 - A test fails if it read a path that the watcher can't look at.
 - A test fails if .rerun is removed or emptied while it runs, since its report may have lost paths.
 - Whatever a command leaves running is killed when it ends. A stopped command gets SIGTERM, and 2 s.

@@ -68,18 +68,14 @@ fn Lookup.walk(edit self, watcher: unix.Watcher, path: Str) -> Place {
     }
 
     folder = place.text()
+    is_folder_ignored = place.is_ignored()
     @watch(watcher, folder, name)
     place.names.push(name)
     entry = metadata_at(place.text()) else return place
+    if not is_folder_ignored { @note_time(latest_arrival(entry, folder)) }
     match entry.kind {
-      :folder => {
-        // Moving a folder into place touches both it and its parent. Either may have been touched
-        // again since, by a file that was saved there, so the earlier time is the closer bound.
-        parent = metadata_at(folder) else return place
-        @note_time(min(entry.changed, parent.changed))
-      }
+      :folder => {}
       :link => {
-        @note_time(entry.changed)
         links += 1
         if links > max_links { return place }
         stored = file_details.link_target(on_disk(place.text())) catch _ { return place }
@@ -97,6 +93,13 @@ fn Lookup.walk(edit self, watcher: unix.Watcher, path: Str) -> Place {
 
   @watch(watcher, place.text(), "")  // The path names a folder, so its listing is what was read.
   place
+}
+
+// Putting something in a folder touches them both. Either may have been touched again since, as by
+// a file that was saved there, so the earlier time is the closer bound.
+fn latest_arrival(entry: unix.Metadata, folder: Str) -> FileTime {
+  if entry.kind is :file | :link { return entry.changed }
+  min(entry.changed, metadata_at(folder)?.changed else entry.changed)
 }
 
 fn names_last_first(path: Str) -> List<Text> {

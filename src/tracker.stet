@@ -89,11 +89,13 @@ pub fn Tracker.exists(self, path: Str) -> Bool { @stamp(path) is :stored(_) | :s
 pub fn Tracker.may_have_missed(self, path: Str, start: Start, was_found: Bool) -> Bool {
   entry = @entry(path)
   if entry.since < start.monotonic { return false }
+
+  // Even if its contents don't count, it may have taken the place of a file whose contents did.
+  is_recent = entry.lookup.last_change >= start.earliest_file_time()
   match entry.lookup.stamp {
-    :stored(_) => not was_found or entry.lookup.last_change >= start.earliest_file_time()
-    :special => not was_found
+    :stored(_) | :special => not was_found or is_recent
     :absent | :unreachable => was_found
-    :ignored => false
+    :ignored => is_recent
   }
 }
 

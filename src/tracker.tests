@@ -237,6 +237,7 @@ test "the sweep sees a file grow within one tick of the disk's clock" {
 }
 
 test "a device or a pipe that was missing has been created" {
+  pause()
   start = Start.now()
   tracker = tracking(["/dev/null"])
   expect tracker.may_have_missed("/dev/null", start, was_found: false)
