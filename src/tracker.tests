@@ -322,3 +322,10 @@ test "whatever a run read, it's out of date exactly if that was removed or repla
   _ = tracker.check(path)
   expect tracker.may_have_missed(path, start, was_found: true) == is_removed
 }
+
+test "a file that's called .rerun isn't taken for our own folder" {
+  Fs.files["src/.rerun"] = []
+  var tracker = tracking(["src/.rerun"])
+  io.save("src/.rerun", "new")
+  expect tracker.changes() == ["src/.rerun"]
+}
