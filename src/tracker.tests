@@ -329,3 +329,18 @@ test "a file that's called .rerun isn't taken for our own folder" {
   io.save("src/.rerun", "new")
   expect tracker.changes() == ["src/.rerun"]
 }
+
+test "a file is followed from its creation to its removal, however like an ignored path it looks" {
+  folder = each(".", "proc", "src/sys", ".rerun2")
+  path = "{folder}/{each("proc", "sys", "a.rerun", ".rerun")}"
+  if path == "./.rerun" { return }  // That one is ours.
+  io.make_folders(system.any_path(folder))
+  var tracker = tracking([path])
+  has_events = each(true, false)
+  for contents in [some("one"), "three", none] {
+    file = system.any_path(path)
+    if contents is some(text) { io.save(file, text) } else { io.remove(file) }
+    changed = if has_events { tracker.changes() } else { tracker.sweep(1).keys() }
+    expect changed == [copy path]
+  }
+}
