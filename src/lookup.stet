@@ -56,7 +56,8 @@ pub fn stamp_of(path: Str) -> Stamp {
 // A test may read any file on the machine. Only its metadata is read here.
 fn on_disk(path: Str) -> Path { system.any_path(path) }
 
-// Returns the last place that it reached. It stops at a failure, which `stamp_of` then meets too.
+// Returns the last place that the path uses as a folder. It stops at a failure, which `stamp_of`
+// then meets too.
 fn Lookup.walk(edit self, watcher: unix.Watcher, path: Str) -> Place {
   var place = Place { is_absolute: path.starts_with("/") }
   var ahead = names_last_first(path)
@@ -71,7 +72,7 @@ fn Lookup.walk(edit self, watcher: unix.Watcher, path: Str) -> Place {
     is_folder_ignored = place.is_ignored()
     @watch(watcher, folder, name)
     place.names.push(name)
-    entry = metadata_at(place.text()) else return place
+    entry = metadata_at(place.text()) else return place.last_folder(ahead)
     if not is_folder_ignored { @note_time(latest_arrival(entry, folder)) }
     match entry.kind {
       :folder => {}
@@ -86,7 +87,7 @@ fn Lookup.walk(edit self, watcher: unix.Watcher, path: Str) -> Place {
       else => {
         // A write through another hard link isn't reported to this folder's watch.
         if entry.kind is :file and entry.links > 1 { @watch(watcher, place.text(), "") }
-        return place
+        return place.last_folder(ahead)
       }
     }
   }
@@ -138,6 +139,12 @@ fn Place.go_up(edit self) {
   } else if not @is_absolute {
     @names.push("..")
   }
+}
+
+// There's no folder at this place, but a path with more names ahead takes it for one.
+fn Place.last_folder(take self, ahead: [Text]) -> Place {
+  if ahead.is_empty() { @go_up() }
+  self
 }
 
 // The kernel's own files differ for each process that looks, and their times mean nothing.
