@@ -92,3 +92,10 @@ test "a pass has every path that its command reported, whatever is cleaned" (ste
   expect ended.name == "unit"
   expect if ended.outcome is :passed { ended.report.found == reported } else { was_cleaned }
 }
+
+test "a test with a name of thirty Japanese characters runs" {
+  Exec.register("sh", Script { code: 3 })
+  var runs = Runs.new(1m)
+  runs.start("テスト".repeat(10), "./check")
+  expect runs.wait_for_end().verdict() == "exit code 3"
+}
