@@ -99,3 +99,21 @@ test "a test with a name of thirty Japanese characters runs" {
   runs.start("テスト".repeat(10), "./check")
   expect runs.wait_for_end().verdict() == "exit code 3"
 }
+
+test "tests with similar names each get their own report" (stem: Text, padding: u8) {
+  Fs.ignores_case = each(false, true)
+  Exec.register("sh", Script { steps: [:sleep(1s)] })
+  names = ["a", "A", "/", "%2F", "a.log"].map(end => "{stem}{"x".repeat(padding)}{end}")
+  var runs = Runs.new(1m)
+  for index, name in names {
+    runs.start(name, "./check")
+    told = Exec.start_settings[index].env[0].value
+    file_details.append(system.any_path(told), "read file{index}\n", 0o666) catch _ {}
+  }
+
+  for _ in names {
+    ended = runs.wait_for_end()
+    index = names.find(ended.name) else panic("it was started")
+    expect ended.verdict() == "passed" and ended.report.found == Set.of(["file{index}"])
+  }
+}
