@@ -1,6 +1,7 @@
 // The test commands that are running, and the files that they write.
 import children
 import exec
+import fnv
 import io
 import ./lookup
 import ./record { Failure, Outcome }
@@ -8,6 +9,9 @@ import ./report { Report }
 
 // How long a command has to clean up, between SIGTERM and SIGKILL.
 pub const grace = 2s
+
+// Most disks allow a file's name 255 bytes, and an encrypted home folder may allow only 143.
+const max_stem_bytes = 100
 
 pub type Runs {
   commands: children.Children<Text>,
@@ -21,9 +25,13 @@ pub data Ended { name: Text, outcome: Outcome, report: Report }
 // This is a subfolder so that a test's output doesn't wake the watch on our own folder.
 pub fn folder() -> Path { "{lookup.own_path}/tests" }
 
-pub fn file_of(name: Str, extension: Str) -> Path {
-  file_name = "{name.percent_encode()}.{extension}"
-  "{folder()}/{file_name}"
+pub fn file_of(name: Str, extension: Str) -> Path { "{folder()}/{file_name(name, extension)}" }
+
+// A hash tells names apart if they're cut short, or if the disk may ignore their case.
+fn file_name(name: Str, extension: Str) -> Text {
+  stem = name.percent_encode()
+  if stem.size <= max_stem_bytes and name == name.lower_ascii() { return "{stem}.{extension}" }
+  "{stem.first_bytes(max_stem_bytes)}+{fnv.hash_64(name.bytes).hex(16)}.{extension}"
 }
 
 // If our folder is cleaned during a run, the command's next line may begin a new report, which
@@ -65,7 +73,7 @@ fn start_command(name: Str, command: Str) -> exec.StartResult {
   io.save(marker_of(name), "", durable: false)
 
   // The report's path is absolute, since the command may move to another folder.
-  report_path = "{io.real_path(folder())}/{name.percent_encode()}.report"
+  report_path = "{io.real_path(folder())}/{file_name(name, "report")}"
   options = exec.Start {
     output: :file(file_of(name, "log"), :truncate),
     error: :same_as_output,
