@@ -1,21 +1,36 @@
 #!/usr/bin/env python3
 """Only one watcher uses a folder, even after .rerun has been cleaned away."""
+import os
 import shutil
-from harness import Watcher, new_project, until
+import signal
+from harness import Watcher, new_project, until, write
 
 
-def one_is_left():
+def one_is_left(clean, is_second_quicker):
     new_project({"a": "a"}, ["a"])
-    watchers = [Watcher([])]
+    first = second = Watcher([])
     try:
-        until(watchers[0].is_settled, lambda: watchers[0].lines)
-        shutil.rmtree(".rerun")
-        watchers.append(Watcher([]))
-        codes = lambda: [watcher.process.poll() for watcher in watchers]
-        until(lambda: set(codes()) == {None, 1}, codes)
+        until(first.is_settled, lambda: first.lines)
+        if is_second_quicker:
+            first.process.send_signal(signal.SIGSTOP)
+            clean(".rerun")
+            second = Watcher([])
+            until(second.is_settled, lambda: second.lines)
+            first.process.send_signal(signal.SIGCONT)
+        else:
+            clean(".rerun")
+            until(lambda: os.path.exists(".rerun/.gitignore"), lambda: "git would see .rerun")
+            second = Watcher([])
+
+        winner, loser = (second, first) if is_second_quicker else (first, second)
+        assert loser.process.wait(30) == 1
+        write("a", "bad")
+        until(lambda: "failing" in winner.shown("a"), lambda: winner.lines)
     finally:
-        for watcher in watchers:
-            watcher.process.kill()
+        first.process.kill()
+        second.process.kill()
 
 
-one_is_left()
+for clean in [shutil.rmtree, lambda folder: os.rename(folder, "aside")]:
+    for is_second_quicker in [False, True]:
+        one_is_left(clean, is_second_quicker)
