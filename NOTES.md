@@ -40,4 +40,5 @@
 - Whatever a command leaves running is killed when it ends. A stopped command gets SIGTERM, and 2 s.
 - Saved results only count in the folder where they were made, so a project that has been copied or
   moved runs every test again.
-- Only one watcher can use a folder at a time.
+- Only one watcher can use a folder at a time. If .rerun is removed and another watcher gets in
+  first, the old one quits.

@@ -1,12 +1,11 @@
 // rerun [FILE] [--jobs N] [--timeout DURATION]
 import cli
-import error
 import io
 import sockets
 import tasks
 import terminal
 import unix
-import ./lookup
+import ./lease { Lease }
 import ./plain
 import ./runs
 import ./schedule { Jobs }
@@ -36,14 +35,14 @@ fn watch(options: Options) -> unix.SignalKind? {
 
   list = options.list?.path() else "tests.txt"
   _ = suite.read(list)  // If this is the wrong folder, leave nothing in it.
-  _lock = claim_own_folder()
+  var lease = Lease.acquire()
   limits = Limits { max_running: options.jobs, time_limit: options.timeout else forever }
   var session = Session.open(list, limits)
   grace = runs.grace * 2  // The commands need time to stop.
   (_, received) = if has_screen() {
-    terminal.full_screen(grace, window => show(edit session, window))
+    terminal.full_screen(grace, window => show(edit session, edit lease, window))
   } else {
-    sockets.until_signal([:int, :term, :hup], grace, () => show(edit session, none))
+    sockets.until_signal([:int, :term, :hup], grace, () => show(edit session, edit lease, none))
   }
 
   received
@@ -53,9 +52,13 @@ fn has_screen() -> Bool {
   Terminal.is_terminal(:input) and Terminal.is_terminal(:output) and Env.get("TERM") != "dumb"
 }
 
-fn show(edit session: Session, window: terminal.Screen?) {
+fn show(edit session: Session, edit lease: Lease, window: terminal.Screen?) {
   {
-    if window is some(it) { screen.run(edit session, it) } else { plain.run(edit session) }
+    if window is some(it) {
+      screen.run(edit session, edit lease, it)
+    } else {
+      plain.run(edit session, edit lease)
+    }
   } catch e {
     // A signal also makes writes fail, which isn't worth reporting.
     if not tasks.is_canceled() {
@@ -65,17 +68,6 @@ fn show(edit session: Session, window: terminal.Screen?) {
   }
 
   session.close()
-}
-
-// Two watchers would overwrite each other's reports.
-fn claim_own_folder() -> io.Lock {
-  io.make_folders(lookup.own_path)
-  lock = io.lock("{lookup.own_path}/", 0s) catch io.Error { reason: :busy, .. } {
-    fail error.other("this folder is already being watched")
-  }
-
-  io.save("{lookup.own_path}/.gitignore", "*\n", durable: false)
-  lock
 }
 
 fn main() -> u8 {

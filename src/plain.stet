@@ -2,15 +2,17 @@
 import io
 import printf
 import tasks
+import ./lease { Lease }
 import ./session { Session }
 import ./summary { Row }
 
 type Printed { rows: Map<Text, Row> = Map(), totals: Text = "", warnings: List<Text> = [] }
 
 // Runs until the task is canceled.
-pub fn run(edit session: Session) {
+pub fn run(edit session: Session, edit lease: Lease) {
   var printed = Printed {}
   while not tasks.is_canceled() {
+    lease.renew()
     if session.advance() {
       lines = printed.update(session.rows(), session.warnings())
       io.write_stdout(lines.map(line => "{printf.replace_control_chars(line)}\n").join(""))

@@ -2,6 +2,7 @@
 import tasks
 import terminal { Screen }
 import extra/tui
+import ./lease { Lease }
 import ./runs
 import ./session { Session }
 import ./view { View }
@@ -9,10 +10,15 @@ import ./view { View }
 type Action = quit | suspend | rerun_failures | move(Int)
 
 // Runs until the developer quits or the task is canceled.
-pub fn run(edit session: Session, screen: Screen) {
+pub fn run(edit session: Session, edit lease: Lease, screen: Screen) {
   var display = tui.Display.new(tui.Modes { palette: terminal.palette(:output) })
   var keys = tui.InputParser.new(4096), view = View.new(), needs_drawing = true
   while not tasks.is_canceled() {
+    lease.renew() catch e {
+      write(display.restore())
+      fail e
+    }
+
     if session.advance() or needs_drawing {
       view.update(session.rows(), session.warnings())
       output = if view.chosen_failure() is some(name) { runs.end_of_output(name) } else { "" }
