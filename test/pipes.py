@@ -1,7 +1,8 @@
 #!/usr/bin/env python3
 """The list of tests is read again and again, so a pipe won't do for it."""
+import os
 import subprocess
-from harness import PROGRAM, new_project
+from harness import PROGRAM, new_project, until, watching, write
 
 
 def is_refused(path):
@@ -10,4 +11,18 @@ def is_refused(path):
     assert ended.returncode == 1 and ended.stdout == "" and path in ended.stderr, ended
 
 
+def keeps_the_old_list(make):
+    new_project({"a": "a"}, ["a"])
+    with watching() as watcher:
+        watcher.expect_runs("a")
+        make("next")
+        os.rename("next", "tests.txt")
+        until(lambda: any("keeping the old list" in line for line in watcher.lines), lambda: watcher.lines)
+        write("a")
+        watcher.expect_runs("a")
+
+
 is_refused("/dev/stdin")
+is_refused("/dev/null")
+keeps_the_old_list(os.mkfifo)
+keeps_the_old_list(lambda path: os.symlink("/dev/null", path))
