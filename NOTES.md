@@ -30,7 +30,8 @@
   its name, and a run of its old command is stopped.
 - A change that can't be ruled out counts as one, and costs a run. An example is a save in a folder
   that has only just been renamed away from a test's path.
-- If the list of tests is broken or removed while it's being watched, the old one is kept.
+- The list of tests has to be a file, and not a pipe or a device. If it's broken or removed while
+  it's being watched, the old one is kept.
 - A folder's listing changes with any name that's added, removed or renamed in it, even an editor's
   temporary file.
 - Paths in /proc, /sys or a folder called .rerun are ignored, and so is what's in a device or a pipe.

@@ -15,7 +15,11 @@ Invalid is Shown {
 }
 
 // Returns each test's command by its name, in the order of the lines.
-pub fn read(list: Path) -> Map<Text, Text> { parse(io.read_text(list)) }
+pub fn read(list: Path) -> Map<Text, Text> {
+  // A pipe would be empty the next time that it's read.
+  if io.stat(list) is some(found) and found.kind is not :file { fail io.error(list, :not_file) }
+  parse(io.read_text(list))
+}
 
 fn parse(text: Str) -> Map<Text, Text> {
   var commands = Map<Text, Text>()
