@@ -218,6 +218,12 @@ fn is_sure_change(event: unix.Change, path: Str, stamp: Stamp) -> Bool {
 
 // Follows the path again. Returns true if its stamp has changed.
 fn Tracker.refresh(edit self, path: Str) -> Bool {
+  claim (old self).tracks(path) and @tracks(path) and every other: Text {
+    other == path or @last_seen(other) == (old self).last_seen(other)
+  }
+
+  claim result == (@last_seen(path) != (old self).last_seen(path))
+
   before = copy @entry(path)
   var after = @new_entry(path)
   has_changed = after.lookup.stamp != before.lookup.stamp
