@@ -3,9 +3,20 @@
 ## Open questions
 - **How long does "once failed to find" last?** It's taken at its word: a path stays on a test's
   list until a run begins while it's there, even if later runs don't look for it. That can cost a
-  needless run each time it's created.
+  needless run each time it's created. And if a test looks for new names in every run, its list
+  grows until .rerun is removed. The alternative is to keep only the latest run's.
 - **What has "changed"?** Any write, even of the same bytes, since the test may have read the file
-  halfway through. A change of its times, mode or owner counts too.
+  halfway through. A change of its times, mode or owner counts too, so a test that hard-links or
+  chmods a file that it reads reruns forever. The alternative is to compare contents.
+- **Should closing a file that was open for writing count as a change?** It doesn't, so some writes
+  through a mapping leave a stale pass (README.md lists them). Counting it would catch those once
+  the file is closed, but a test that opens its database read-write would rerun forever.
+- **Should a test fail if it says `read` of a path that isn't there?** It can pass, and reruns when
+  the path is created. So a report with CR LF line ends, or with paths from another folder, gives a
+  pass that no save disturbs. Failing it would break tests that report a path before they look.
+- **What should end a test that hangs?** A save only stops it if an earlier run reported that path,
+  so a first run that hangs keeps its place until `--timeout`, a restart or an edit of its command.
+  The alternatives are a default time limit, or reading reports while their tests run.
 
 ## Rules that must always hold
 1. A test never shows as passing if a file that it read has changed since that run began.
