@@ -46,6 +46,15 @@ def new_project(tests, files=()):
         write(path)
 
 
+def shell_project(commands, files):
+    """Moves to a new project whose tests log their starts. `>> R` appends to the report."""
+    new_project({})
+    for path, text in files.items():
+        write(path, text)
+    lines = "".join(f"{name}: echo {name} >> logs/starts; {command}\n" for name, command in commands.items())
+    write("tests.txt", lines.replace(">> R", '>> "$RERUN_REPORT"'))
+
+
 def until(condition, why, seconds=30):
     deadline = time.monotonic() + seconds
     while not condition():
@@ -87,6 +96,18 @@ class Watcher:
         until(self.is_settled, lambda: self.lines)
         assert new() == expected, (expected, new(), self.lines)
         self.starts_seen += len(expected)
+
+    def rest(self):
+        """Waits for a quiet second, which outlasts a sweep. Returns the tests that started, sorted."""
+        def is_quiet():
+            count = len(self.lines)
+            time.sleep(1)
+            return self.is_settled() and len(self.lines) == count
+
+        until(is_quiet, lambda: f"no rest after {len(starts())} runs", seconds=20)
+        new = starts()[self.starts_seen:]
+        self.starts_seen += len(new)
+        return sorted(new)
 
 
 @contextlib.contextmanager
