@@ -1,0 +1,83 @@
+// Checks what a session makes of drawn reports, which needn't be truthful. It plays one command.
+import exec { FakeExec, FakeStreams, Script, Scripts }
+import file_details
+import io
+import system { Disks, FakeDisk }
+import tasks
+import unix { FakeWatch }
+import ./runs
+import ./session { Limits, Session }
+import ./summary { Row }
+
+with Fs, Disk, Disks, FileInfo, FileControl = FakeDisk.new(),
+  Watch = FakeWatch.new(),
+  Exec, Scripts = FakeExec.new(),
+  Net = FakeStreams.new()
+
+table Item     | path: Str      | is_absent: Bool {
+  file         | "src/a"        | false
+  other_file   | "src/ab"       | false
+  folder       | "docs"         | false
+  device       | "/dev/null"    | false
+  kernel_file  | "/proc/gone"   | false  // These two are ignored.
+  own_file     | ".rerun/gone"  | false
+  misspelled   | "src/a\r"      | true
+  in_no_folder | "gone/a"       | true
+  below_a_file | "docs/guide/a" | true
+  broken_link  | "link"         | true
+}
+
+type Verb = read | missing
+data Line { verb: Verb, item: Item }
+
+type World { session: Session, report: Text, starts: Int = 0, has_passed: Bool = false }
+
+fn World.new(duration: Duration, report: Str) -> World {
+  for path in ["src/a", "src/ab", "docs/guide", "/proc/mounts"] { Fs.files[path] = [] }
+  file_details.make_symlink("nowhere", "link")
+  io.save("tests.txt", "unit: ./check\n")
+  Exec.register("sh", Script { steps: [:sleep(duration)] })
+  _ = tasks.sleep(1m)
+  World { session: open_session(), report }
+}
+
+fn open_session() -> Session {
+  Session.open("tests.txt", Limits { max_running: 1, time_limit: forever })
+}
+
+fn text_of(lines: [Line]) -> Text {
+  lines.map(line => "{line.verb.name} {line.item.path}\n").join("")
+}
+
+fn World.row(edit self) -> Row { @session.rows()[0] }
+
+// Lets the session work for a while. Each run writes the report as it begins.
+fn World.pass(edit self, time: Duration) {
+  end = Clock.monotonic() + time
+  while Clock.monotonic() < end {
+    tasks.limit_waits(max(end - Clock.monotonic(), 1ms), () => @session.wait())
+    _ = @session.advance()
+    if @starts < Exec.calls.size { io.save(runs.file_of("unit", "report"), @report) }
+    @starts = Exec.calls.size
+    if @row().status is :passing { @has_passed = true }
+  }
+}
+
+test "a run passes exactly if all that it read is there, or is also called missing" (
+  lines: List<Line>,
+) {
+  var world = World.new(each(50ms, 3s), text_of(lines))
+  world.pass(10s)
+  wrong = lines.first_where(line => {
+    line.item.is_absent and not lines.has(Line { verb: :missing, item: line.item })
+  })
+
+  expect world.has_passed == (wrong is none) and world.starts <= 2
+  if wrong is some(line) {
+    expect world.row().status == :failing
+    expect world.row().detail == "it read {line.item.path}, which isn't there"
+  }
+
+  world.session = open_session()
+  expect (world.row().status is :passing) == (wrong is none)
+}
