@@ -11,9 +11,6 @@
 - **Should closing a file that was open for writing count as a change?** It doesn't, so some writes
   through a mapping leave a stale pass (README.md lists them). Counting it would catch those once
   the file is closed, but a test that opens its database read-write would rerun forever.
-- **Should a test fail if it says `read` of a path that isn't there?** It can pass, and reruns when
-  the path is created. So a report with CR LF line ends, or with paths from another folder, gives a
-  pass that no save disturbs. Failing it would break tests that report a path before they look.
 - **What should end a test that hangs?** A save only stops it if an earlier run reported that path,
   so a first run that hangs keeps its place until `--timeout`, a restart or an edit of its command.
   The alternatives are a default time limit, or reading reports while their tests run.
@@ -25,6 +22,8 @@
 4. A save reruns only the tests that it could affect, and a burst of saves reruns each once.
 5. Of the tests that a burst affects, those that failed most recently start first.
 6. No more tests run at once than I asked for, and no test runs twice at once.
+7. A test never shows as passing on a report that says it read something that wasn't there, unless
+   it also called that missing.
 
 ## Other rules
 - A burst ends after 100 ms with no save that affects a test, or 1 s after it began.
@@ -48,6 +47,11 @@
 - Paths in /proc, /sys or a folder called .rerun are ignored, and so is what's in a device or a pipe.
   But replacing a file by one of those, or by a link to one, is a change.
 - A test fails if it read a path that the watcher can't look at.
+- A run that would pass fails with `it read PATH, which isn't there`, for the first path in its
+  report where nothing was there during the whole run. Only a `missing` line of the same report and
+  spelling excuses it. Being sure may take a second run, and a removal during a run is a change.
+- A pass that was saved before rule 7 only comes back if its report is still in .rerun, and says
+  `missing` of each of its paths that wasn't there.
 - A test fails if .rerun is removed or emptied while it runs, since its report may have lost paths.
 - Whatever a command leaves running is killed when it ends. A stopped command gets SIGTERM, and 2 s.
 - Saved results only count in the folder where they were made, so a project that has been copied or

@@ -16,6 +16,8 @@ pub data Memory {
   stamps: Map<Text, Stamp>,  // for each input
   unfound: Set<Text>,
   changed: Set<Text>,
+  // False if it was saved by a release in which a run could pass on a path that wasn't there.
+  were_reads_checked: Bool = false,
 }
 
 Memory is Bytes { is_saved = true }
@@ -28,7 +30,15 @@ pub fn Memory.of(
   take stamps: Map<Text, Stamp>,
 ) -> Memory {
   outcome = record.outcome else panic("the test has run")
-  Memory { command, project, outcome, stamps, unfound: record.unfound, changed: record.changed }
+  Memory {
+    command,
+    project,
+    outcome,
+    stamps,
+    unfound: record.unfound,
+    changed: record.changed,
+    were_reads_checked: true,
+  }
 }
 
 // It isn't synced, since losing it costs only a run.
@@ -56,8 +66,24 @@ pub fn load(name: Str, command: Str, project: Str) -> Memory? {
   var end = 0
   var memory = try bytes.try_decode_at<Memory>(contents, edit end)
   if end < contents.size { memory.changed.add(try contents[end..].utf8()) }
+  if memory.outcome is :passed and not memory.were_reads_checked {
+    missing = reported_missing(name) catch _ { Set<Text>() }
+    for path, stamp in memory.stamps {
+      if stamp == :absent and not missing.has(path) { memory.changed.add(path) }
+    }
+  }
+
   is_sound = memory.unfound.union(memory.changed).all(path => memory.stamps.has(path))
   if is_sound and memory.command == command and memory.project == project { memory } else { none }
+}
+
+// Returns the paths that the saved run itself called missing, where `unfound` has earlier runs'
+// too. Its report stays on disk until another run begins.
+fn reported_missing(name: Str) -> Set<Text> {
+  file = file_details.open_regular_file(runs.file_of(name, "report"))
+  saved_at = io.open(runs.file_of(name, "result")).stat().modified
+  if file.stat().modified > saved_at { fail file.error(:changed) }
+  report.parse(file.read_all()).missing
 }
 
 // Replays the run, along with what has changed since. `stamps` has how the inputs look now.

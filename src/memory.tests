@@ -1,4 +1,5 @@
 import system { FakeDisk }
+import tasks
 
 with Fs, Disk, FileInfo, FileControl = FakeDisk.new()
 
@@ -10,6 +11,7 @@ fn sample() -> Memory {
     stamps: Map.of_pairs([("a", Stamp.special), ("b", Stamp.absent)]),
     unfound: Set.of(["b"]),
     changed: Set(),
+    were_reads_checked: true,
   }
 }
 
@@ -34,4 +36,25 @@ test "a result is current only if it was when it was saved, and nothing has chan
   expect record.status() == :passing and record.unfound == Set.of(["b"])
   if each(true, false) { stamps["b"] = :special } else { memory.changed.add("a") }
   expect memory.restore(stamps).status() == :out_of_date
+}
+
+test "an older release's pass only comes back if its own report called each absent path missing" {
+  (text, is_later, is_sound) = each<(Str?, Bool, Bool)>(
+    (some("read a\nmissing b\n"), false, true),
+    (some("read a\nread b\nmissing b\n"), false, true),
+    (some("read a\nread b\n"), false, false),
+    (some("read a\nmissing b\n"), true, false),
+    (none, false, false),
+  )
+  var memory = Memory { ..sample(), were_reads_checked: false }
+  if not is_sound and each(false, true) { memory.unfound.clear() }
+  io.make_folders(runs.folder())
+  save("unit", memory)
+  _ = tasks.sleep(1s)
+  if text is some(lines) { io.save(runs.file_of("unit", "report"), lines) }
+  if not is_later { save("unit", memory) }
+
+  saved = load("unit", "./check", "/here") else panic("it was saved")
+  record = saved.restore(memory.stamps)
+  expect (record.status() is :passing) == is_sound and record.unfound == memory.unfound
 }

@@ -5,6 +5,7 @@ import io
 import system { Disks, FakeDisk }
 import tasks
 import unix { FakeWatch }
+import ./memory
 import ./runs
 import ./session { Limits, Session }
 import ./summary { Row }
@@ -80,4 +81,20 @@ test "a run passes exactly if all that it read is there, or is also called missi
 
   world.session = open_session()
   expect (world.row().status is :passing) == (wrong is none)
+}
+
+test "a file that's removed during a run puts it out of date, and only the next run fails" {
+  var world = World.new(1s, "read src/a\n")
+  if each(false, true) {
+    world.pass(5s)
+    io.save("src/a", "new")
+  }
+
+  world.pass(300ms)
+  io.remove("src/a")
+  world.pass(850ms)
+  expect world.row().detail == "src/a changed"
+  expect memory.load("unit", "./check", "/here")?.outcome is some(:passed)
+  world.pass(5s)
+  expect world.row().detail == "it read src/a, which isn't there"
 }

@@ -7,6 +7,7 @@ import ./board { Board, Test }
 import ./lookup { Stamp }
 import ./memory { Memory }
 import ./record { Record }
+import ./report { Report }
 import ./runs { Ended, Runs }
 import ./schedule { Jobs }
 import ./suite
@@ -235,6 +236,13 @@ fn Session.finish(edit self, ended: Ended) {
       == (name != ended.name and (old @board.schedule.running).has(name))
   }
 
+  // A run never passes if it read something that isn't there, unless it also called that missing.
+  claim if (old @board.tests).get(ended.name)?.start is not none {
+    @board.tests[ended.name].record.status() is not :passing or every path in ended.report.found {
+      @tracker.last_seen(path) != Stamp.absent or ended.report.missing.has(path)
+    }
+  }
+
   Ended { name, outcome, report } = ended
   start =
     copy @board.tests.get(name)?.start else return @board.finish_stopped(name, Clock.monotonic())
@@ -246,16 +254,41 @@ fn Session.finish(edit self, ended: Ended) {
   }
 
   var verdict = copy outcome
-  hidden = report.found.keys().first_where(path => @tracker.stamp(path) == :unreachable)
-  if outcome is :passed and hidden is some(path) {
-    verdict = runs.failed("it read {path}, which can't be looked at")
+  changed = missed.union(@test(name).record.changed)
+  if outcome is :passed and problem_with(report, @tracker, changed) is some(reason) {
+    verdict = runs.failed(reason)
   }
 
   earlier_inputs = copy @test(name).record.inputs
   @board.finish(name, verdict, report, missed, Clock.monotonic())
+  prove @board.tests[name].record.status() is not :passing or every path in report.found {
+    @tracker.last_seen(path) != Stamp.absent or report.missing.has(path)
+  }
+
   @remember(name)
   @release(earlier_inputs.difference(@test(name).record.inputs))
   @has_news = true
+}
+
+// Returns why a pass can't rest on this report. The paths that `changed` during the run may have
+// been there when they were read, so they're left for the next run to decide.
+fn problem_with(report: Report, tracker: Tracker, changed: Set<Text>) -> Text? {
+  claim if result is none {
+    every path in report.found {
+      tracker.last_seen(path) != Stamp.absent or report.missing.has(path) or changed.has(path)
+    }
+  }
+
+  for path in report.found {
+    if tracker.stamp(path) == :unreachable { return "it read {path}, which can't be looked at" }
+  }
+
+  for path in report.found {
+    if report.missing.has(path) or changed.has(path) { continue }
+    if tracker.stamp(path) == :absent { return "it read {path}, which isn't there" }
+  }
+
+  none
 }
 
 // Tracks these paths, and notes every change that has happened so far.
@@ -289,6 +322,10 @@ fn Session.look_at(edit self, paths: Set<Text>) {
 
 // Stops tracking those of the paths that no test depends on.
 fn Session.release(edit self, paths: Set<Text>) {
+  claim every _, test in @board.tests {
+    every path in test.record.inputs { @tracker.last_seen(path) == (old @tracker).last_seen(path) }
+  }
+
   for path in paths {
     if path == @list.display() { continue }
     if not @board.tests.any((_, test) => test.record.inputs.has(path)) { @tracker.forget(path) }
