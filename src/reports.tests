@@ -98,3 +98,34 @@ test "a file that's removed during a run puts it out of date, and only the next 
   world.pass(5s)
   expect world.row().detail == "it read src/a, which isn't there"
 }
+
+// The report is cut off after any number of bytes, as if the rest were still in a buffer.
+test "a change stops a hung run exactly if it has reported that it read that path" (
+  lines: List<Line>,
+  unwritten: u8,
+  ticks: u8,
+  is_first_run: Bool,
+  has_nuls: Bool,
+  is_removal: Bool,
+) {
+  var world = World.new(if is_first_run { 24h } else { 50ms }, "read docs/guide\n")
+  if not is_first_run {
+    world.pass(1s)
+    Exec.register("sh", Script { steps: [:sleep(24h)] })
+    io.save("docs/guide", "new")
+  }
+
+  end = if has_nuls { "\u{0}" } else { "\n" }
+
+  // A path that's said to be read and isn't there can't be told from one that was just removed.
+  truthful = lines.filter(line => line.verb is :missing or not line.item.is_absent)
+  whole = (text_of(truthful) + "read src/a\nread src/ab\n").replace("\n", end)
+  world.report = whole.first_bytes(max(whole.size - Int(unwritten) % 30, 0))
+  world.pass(200ms + 20ms * Int(ticks))
+  before = world.starts
+  expect Exec.signals.is_empty()
+
+  if is_removal { io.remove("src/a") } else { io.save("src/a", "mended") }
+  world.pass(3s)
+  expect world.starts - before == if world.report.contains("read src/a{end}") { 1 } else { 0 }
+}
