@@ -11,9 +11,6 @@
 - **Should closing a file that was open for writing count as a change?** It doesn't, so some writes
   through a mapping leave a stale pass (README.md lists them). Counting it would catch those once
   the file is closed, but a test that opens its database read-write would rerun forever.
-- **What should end a test that hangs?** A save only stops it if an earlier run reported that path,
-  so a first run that hangs keeps its place until `--timeout`, a restart or an edit of its command.
-  The alternatives are a default time limit, or reading reports while their tests run.
 
 ## Rules that must always hold
 1. A test never shows as passing if a file that it read has changed since that run began.
@@ -31,8 +28,13 @@
   twice in a row. A test stops counting as a recent failure as soon as it passes.
 - A test is out of date while it runs, and so is a failure whose files have changed.
 - A run that's known to be out of date is stopped once it has taken 2 s, and the test starts again.
-  That time doubles with each stop in a row. A stopped run's report isn't used, and its command
-  counts against the limit until it has gone.
+  That time doubles with each stop in a row. A stopped run gives no result, and its command counts
+  against the limit until it has gone.
+- A run is known to be out of date by the paths of earlier runs, and by the whole `read` lines of
+  its own report so far, which is read twice a second. Those paths are kept if it's stopped.
+- If a path may have changed before its line was read, that stops the run too. But right after a
+  stop, it takes a new modification time, and any other doubt waits until the run ends.
+- There's no default time limit, so a run that hangs and that no save affects keeps its place.
 - A run that fails keeps the paths of the run before it, since it may have died before it reported
   them. A test that fails without ever reporting a path is only rerun by `r`, a restart or an edit
   of its command.

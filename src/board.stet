@@ -16,6 +16,8 @@ pub type Test {
   patience: Duration = first_patience,
 }
 
+pub fn Test.was_last_run_stopped(self) -> Bool { @patience > first_patience }
+
 pub type Board { pub readonly tests: Map<Text, Test> = Map(), pub readonly schedule: Schedule }
   // A test that's out of date is never forgotten: it's waiting, or its command is running or
   // stopping. So whatever deals with a command's end has to ask for it again.
@@ -178,6 +180,25 @@ pub fn Board.start_next(edit self, now: Start, exists: fn(Str) -> Bool) -> Text?
   test.record.begin_run(created: test.record.unfound.filter(path => exists(path)))
   test.start = now
   name
+}
+
+// A running test has reported that it read these paths. `missed` is as for `finish`.
+pub fn Board.note_reads(edit self, name: Str, paths: Set<Text>, missed: Set<Text>) {
+  require @tests.get(name)?.start is not none
+
+  claim every path: Text {
+    @tests[name].record.inputs.has(path)
+      == (paths.has(path) or (old @tests)[name].record.inputs.has(path))
+  }
+
+  claim identical(@schedule, old @schedule)
+  claim every other: Text {
+    other == name or identical(@tests.get(other), (old @tests).get(other))
+  }
+
+  edit record = @tests[name].record
+  record.note_reads(paths)
+  _ = record.note_changes(missed)
 }
 
 // Returns true if the test's command is to be stopped. Otherwise a test that one save sent into an

@@ -72,7 +72,12 @@ fn Lookup.walk(edit self, watcher: unix.Watcher, path: Str) -> Place {
     is_folder_ignored = place.is_ignored()
     @watch(watcher, folder, name)
     place.names.push(name)
-    entry = metadata_at(place.text()) else return place.last_folder(ahead)
+    entry = metadata_at(place.text()) else {
+      // If something was removed from here, that touched the folder.
+      if not is_folder_ignored and metadata_at(folder) is some(it) { @note_time(it.changed) }
+      return place.last_folder(ahead)
+    }
+
     if not is_folder_ignored { @note_time(latest_arrival(entry, folder)) }
     match entry.kind {
       :folder => {}

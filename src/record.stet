@@ -14,7 +14,8 @@ pub table Status | label: Str {
 pub type Record {
   pub readonly outcome: Outcome? = none,
   pub readonly is_running: Bool = false,
-  // The paths that the outcome depends on, whether or not they exist.
+  // The paths that the outcome depends on, whether or not they exist, and those that an unfinished
+  // run has said that it read.
   pub readonly inputs: Set<Text> = Set(),
   // The inputs that any run has failed to find, until a run begins while they're there.
   pub readonly unfound: Set<Text> = Set(),
@@ -100,6 +101,13 @@ pub fn Record.begin_run(edit self, created: Set<Text> = Set()) {
   @changed.clear()
   @history = proof_only([])
   @is_running = true
+}
+
+// The run has reported these so far, so a change to one of them spoils it.
+pub fn Record.note_reads(edit self, paths: Set<Text>) {
+  require @is_running
+
+  @inputs.add_all(paths)
 }
 
 pub fn Record.finish_run(edit self, take outcome: Outcome, report: Report) {

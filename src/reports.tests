@@ -34,6 +34,7 @@ data Line { verb: Verb, item: Item }
 type World { session: Session, report: Text, starts: Int = 0, has_passed: Bool = false }
 
 fn World.new(duration: Duration, report: Str) -> World {
+  Fs.time += 1  // A time that's a whole second would be doubted for two, as if it were rounded.
   for path in ["src/a", "src/ab", "docs/guide", "/proc/mounts"] { Fs.files[path] = [] }
   file_details.make_symlink("nowhere", "link")
   io.save("tests.txt", "unit: ./check\n")
@@ -117,9 +118,9 @@ test "a change stops a hung run exactly if it has reported that it read that pat
 
   end = if has_nuls { "\u{0}" } else { "\n" }
 
-  // A path that's said to be read and isn't there can't be told from one that was just removed.
-  truthful = lines.filter(line => line.verb is :missing or not line.item.is_absent)
-  whole = (text_of(truthful) + "read src/a\nread src/ab\n").replace("\n", end)
+  // Once the save has touched its folder, this can't be told from a file that was just removed.
+  others = lines.filter(line => line != Line { verb: :read, item: :misspelled })
+  whole = (text_of(others) + "read src/a\nread src/ab\n").replace("\n", end)
   world.report = whole.first_bytes(max(whole.size - Int(unwritten) % 30, 0))
   world.pass(200ms + 20ms * Int(ticks))
   before = world.starts
@@ -128,4 +129,16 @@ test "a change stops a hung run exactly if it has reported that it read that pat
   if is_removal { io.remove("src/a") } else { io.save("src/a", "mended") }
   world.pass(3s)
   expect world.starts - before == if world.report.contains("read src/a{end}") { 1 } else { 0 }
+}
+
+test "doubts about new paths don't stop two runs in a row, and a save does" {
+  var world = World.new(24h, "read src/gone\n")
+  world.pass(200ms)
+  io.save("src/scratch", "")
+  world.report = "read docs/gone\nread docs/guide\n"
+  while world.starts == 1 { world.pass(10ms) }
+  is_saved = each(false, true)
+  if is_saved { io.save("docs/guide", "mended") } else { io.save("docs/scratch", "") }
+  world.pass(1m)
+  expect world.starts == if is_saved { 3 } else { 2 }
 }

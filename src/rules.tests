@@ -212,6 +212,9 @@ fn World.note_progress(edit self, player: Player) {
     history.note_result(copy run)
   } else if not @rows.any(row => row.name == player.name and row.is_running) {
     run.stop()
+    for it in run.seen {
+      if it.version is not none { history.ever_seen.add(it.item) }
+    }
   }
 }
 

@@ -1,11 +1,12 @@
 // The test commands that are running, and the files that they write.
 import children
 import exec
+import file_details
 import fnv
 import io
 import ./lookup
 import ./record { Failure, Outcome }
-import ./report { Report }
+import ./report { Bookmark, Report }
 
 // How long a command has to clean up, between SIGTERM and SIGKILL.
 pub const grace = 2s
@@ -16,6 +17,7 @@ const max_stem_bytes = 100
 pub type Runs {
   commands: children.Children<Text>,
   time_limit: Duration,
+  bookmarks: Map<Text, Bookmark> = Map(),
   // The commands that have been started, until `next_ended` returns them. Some may be stopping.
   pub readonly alive: ProofOnly<SpecSet<Text>> = proof_only(SpecSet<Text>()),
 }
@@ -85,6 +87,13 @@ fn start_command(name: Str, command: Str) -> exec.StartResult {
   exec.start(exec.any_program("sh", ["-c", command]), options)
 }
 
+// Returns the paths that a running command has reported as read since this was last asked. Anything
+// that's wrong with its report is left until it ends.
+pub fn Runs.new_reads(edit self, name: Str) -> Set<Text> {
+  edit bookmark = @bookmarks.get_or_insert(name, Bookmark.new())
+  bookmark.read_on(file_details.open_regular_file(file_of(name, "report"))) catch _ { Set() }
+}
+
 // Waits until a command ends. It loses nothing if it's canceled.
 pub fn Runs.wait(edit self) { @commands.wait() }
 
@@ -101,6 +110,7 @@ pub fn Runs.next_ended(edit self) -> Ended? {
   while @commands.next() is some(event) {
     if event is :exited(name, result) {
       @alive = proof_only(@alive.without(name))
+      @bookmarks.swap_remove(name)
       return collect(name, result.status)
     }
   }

@@ -99,6 +99,7 @@ pub fn Session.advance(edit self) -> Bool {
   while @runs.next_ended() is some(ended) { @finish(ended) }
   if Clock.monotonic() >= @next_sweep {
     @note_changes(@tracker.sweep(paths_per_sweep))
+    for name in @board.schedule.running.keys() { @follow_report(name) }
     @next_sweep = Clock.monotonic() + sweep_interval
   }
 
@@ -215,6 +216,23 @@ fn Session.start_runs(edit self) {
     @runs.start(name, @board.tests[name].command)
     @has_news = true
   }
+}
+
+// Tracks what a running test has read so far, so that a save can stop it even if it never ends.
+fn Session.follow_report(edit self, name: Str) {
+  start = copy @board.tests.get(name)?.start else return
+  paths = @runs.new_reads(name).difference(@test(name).record.inputs)
+  if paths.is_empty() { return }
+  @look_at(paths)
+  var missed = paths.filter(path => @tracker.may_have_missed(path, start, was_found: true))
+
+  // Each run may get further than the last, and meet new doubts there. So a mere doubt doesn't stop
+  // two runs in a row. It still counts when the run ends.
+  if @test(name).was_last_run_stopped() {
+    missed = missed.filter(path => @tracker.was_modified_since(path, start))
+  }
+
+  @board.note_reads(name, paths, missed)
 }
 
 fn Session.stop_spoiled_runs(edit self) {

@@ -83,7 +83,7 @@ pub fn Tracker.stamp(self, path: Str) -> Stamp { @entry(path).lookup.stamp }
 
 pub fn Tracker.exists(self, path: Str) -> Bool { @stamp(path) is :stored(_) | :special }
 
-// A run's paths are only known once it has ended, so some weren't tracked when it began. Returns
+// A run's paths are only known from its report, so some weren't tracked when it began. Returns
 // true if this one may have changed in that gap. A false alarm costs just one more run, since by
 // then the path is tracked.
 pub fn Tracker.may_have_missed(self, path: Str, start: Start, was_found: Bool) -> Bool {
@@ -94,9 +94,14 @@ pub fn Tracker.may_have_missed(self, path: Str, start: Start, was_found: Bool) -
   is_recent = entry.lookup.last_change >= start.earliest_file_time()
   match entry.lookup.stamp {
     :stored(_) | :special => not was_found or is_recent
-    :absent | :unreachable => was_found
+    :absent => was_found and is_recent
+    :unreachable => was_found
     :ignored => is_recent
   }
+}
+
+pub fn Tracker.was_modified_since(self, path: Str, start: Start) -> Bool {
+  @stamp(path) is :stored(version) and version.modified.moment() >= start.earliest_file_time()
 }
 
 // Waits for events. It loses none if it's canceled.
