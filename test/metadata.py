@@ -1,0 +1,41 @@
+#!/usr/bin/env python3
+"""A test that chmods or hard-links a file that it reads comes to rest, and misses no real change."""
+import os
+from harness import shell_project, watching, write
+
+
+def two_tests_chmod_a_script(jobs):
+    command = "echo read script >> R; chmod +x script; ./script"
+    shell_project({"a": command, "b": command}, {"script": "true"})
+    os.chmod("script", 0o644)
+    with watching("-j", jobs) as watcher:
+        def both_run_and_rest():
+            runs = watcher.rest()
+            for name in "ab":
+                assert 1 <= runs.count(name) <= 3 and watcher.shown(name)[-1] == "passing", watcher.lines
+
+        both_run_and_rest()
+        os.utime("script")
+        assert watcher.rest() == ["a", "b"], watcher.lines
+        os.chmod("script", 0o644)
+        both_run_and_rest()
+    with watching() as watcher:
+        assert watcher.rest() == [], watcher.lines
+
+
+def a_test_links_its_data():
+    shell_project({"t": "echo read data >> R; ln data held; rm held; grep good data"}, {"data": "good"})
+    with watching() as watcher:
+        assert len(watcher.rest()) <= 3 and watcher.shown("t")[-1] == "passing", watcher.lines
+
+    before = os.stat("data")
+    write("data", "evil")
+    os.utime("data", ns=(before.st_atime_ns, before.st_mtime_ns))
+    with watching() as watcher:
+        assert "t" in watcher.rest() and watcher.shown("t")[-1] == "failing", watcher.lines
+        assert "passing" not in watcher.shown("t"), watcher.lines
+
+
+two_tests_chmod_a_script("1")
+two_tests_chmod_a_script("2")
+a_test_links_its_data()
