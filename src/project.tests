@@ -27,6 +27,7 @@ pub type Edit =
   | replace(File)  // as an editor saves, by renaming a new file over it
   | append(File)
   | chmod(File)
+  | fidget(File)  // It gets the mode that it has, and another link for a moment.
   | remove(File)
   | remove_deep_folders
   | swap_folders
@@ -36,6 +37,7 @@ pub type Project {
   // By folder and name. The empty name is the folder's listing. No number is ever used again.
   versions: Map<(Text, Text), Int> = Map(),
   last_version: Int = 0,
+  chmods: Size = 0,
   link_target: Text = "lib",
 }
 
@@ -72,8 +74,14 @@ pub fn Project.apply(edit self, change: Edit) -> Set<Item> {
       @renew(file.folder, file.base_name)
     }
     :chmod(file) => if @has(file) {
-      file_details.chmod(file.on_disk(), 0o755)
+      @chmods += 1
+      file_details.chmod(file.on_disk(), 0o700 + @chmods % 64)
       @renew(file.folder, file.base_name)
+    }
+    :fidget(file) => if file_details.metadata(file.on_disk(), true) is some(found) {
+      file_details.chmod(file.on_disk(), found.mode)
+      file_details.make_hard_link(file.on_disk(), "held")
+      io.remove("held", durable: false)
     }
     :remove(file) => @remove(file)
     :remove_deep_folders => {

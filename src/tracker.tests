@@ -344,3 +344,98 @@ test "a file is followed from its creation to its removal, however like an ignor
     expect changed == [copy path]
   }
 }
+
+type Touch =
+  | chmod(Bool)
+  | chown(Bool)
+  | chgrp(Bool)
+  | set_time(Bool)
+  | set_attribute(Bool)
+  | backdated_write(Bool)  // through a link that's only there for the write
+  | write_same_bytes
+  | link
+  | unlink
+  | open_to_write
+
+// All that counts about the file src/a. Each part has two values, so that it's often set to its
+// own.
+data Model {
+  mode: Bool = false,
+  user: Bool = false,
+  group: Bool = false,
+  attribute: Bool? = none,
+  contents: Bool = false,
+  modified: system.FileTime = system.FileTime.from_seconds(0),
+}
+
+fn bit(is_set: Bool) -> u8 {
+  if is_set { 1 } else { 0 }
+}
+
+fn Model.touch(edit self, touch: Touch) {
+  match touch {
+    :chmod(value) => {
+      file_details.chmod("src/a", 0o644 + Int(bit(value)))
+      @mode = value
+    }
+    :chown(value) => {
+      file_details.chown("src/a", Int(bit(value)), none)
+      @user = value
+    }
+    :chgrp(value) => {
+      file_details.chown("src/a", none, Int(bit(value)))
+      @group = value
+    }
+    :set_time(value) => {
+      @modified = system.FileTime.from_seconds(bit(value))
+      file_details.set_times("src/a", @modified, @modified)
+    }
+    :set_attribute(value) => {
+      expect FileControl.set_attribute(io.open("src/a").handle, "user.a", [bit(value)]) is :done
+      @attribute = value
+    }
+    :backdated_write(value) => {
+      file_details.make_hard_link("src/a", "other/brief")
+      io.open_to_write("other/brief").write_at(0, [bit(value)])
+      file_details.set_times("other/brief", @modified, @modified)
+      io.remove("other/brief")
+      @contents = value
+    }
+    :write_same_bytes => {
+      io.open_to_write("src/a").write_at(0, [bit(@contents)])
+      @modified = io.open("src/a").stat().modified
+    }
+    :link => if not io.exists("other/held") { file_details.make_hard_link("src/a", "other/held") }
+    :unlink => io.remove("other/held")
+    :open_to_write => _ = io.open_to_write("src/a")
+  }
+}
+
+fn Model.new() -> Model {
+  var model = Model {}
+  for touch in [Touch.chmod(false), :backdated_write(false)] { model.touch(touch) }
+  model
+}
+
+type Finder = events | sweep | lost_events
+
+test "a file changes exactly if it's written, or its mode, owner, time or attributes differ" (
+  steps: List<(Touch, Finder)>,
+) {
+  var model = Model.new(), tracker = tracking(["src/a"])
+  for (touch, finder) in steps {
+    before = copy model
+    pause()
+    model.touch(
+      if touch is :backdated_write(_) { :backdated_write(not model.contents) } else { touch }
+    )
+    changed = match finder {
+      :events => tracker.apply(tracker.catch_up())
+      :sweep => tracker.sweep(1)
+      :lost_events => tracker.apply([events_lost()])
+    }
+
+    expect changed.has("src/a") == (model != before)
+    _ = tracker.catch_up()
+  }
+}
