@@ -5,9 +5,6 @@
   list until a run begins while it's there, even if later runs don't look for it. That can cost a
   needless run each time it's created. And if a test looks for new names in every run, its list
   grows until .rerun is removed. The alternative is to keep only the latest run's.
-- **What has "changed"?** Any write, even of the same bytes, since the test may have read the file
-  halfway through. A change of its times, mode or owner counts too, so a test that hard-links or
-  chmods a file that it reads reruns forever. The alternative is to compare contents.
 - **Should closing a file that was open for writing count as a change?** It doesn't, so some writes
   through a mapping leave a stale pass (README.md lists them). Counting it would catch those once
   the file is closed, but a test that opens its database read-write would rerun forever.
@@ -21,6 +18,7 @@
 6. No more tests run at once than I asked for, and no test runs twice at once.
 7. A test never shows as passing on a report that says it read something that wasn't there, unless
    it also called that missing.
+8. Overlooking a link or a chmod never hides a change to a file's bytes.
 
 ## Other rules
 - A burst ends after 100 ms with no save that affects a test, or 1 s after it began.
@@ -40,6 +38,9 @@
   of its command.
 - A test whose command is edited counts as a new test, with no place in the queue and no failure to
   its name, and a run of its old command is stopped.
+- Any write is a change, even of the same bytes, and so is a different mode, owner, modification
+  time or extended attribute. Gaining or losing another hard link is no change to a file, and nor is
+  setting one of those to what it already is. A test that does that settles within three runs.
 - A change that can't be ruled out counts as one, and costs a run. An example is a save in a folder
   that has only just been renamed away from a test's path.
 - The list of tests has to be a file, and not a pipe or a device. If it's broken or removed while

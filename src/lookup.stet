@@ -4,6 +4,7 @@
 import file_details
 import system { FileTime }
 import unix
+import ./digest
 
 // The folder that holds our own files, which change with every run.
 pub const own_path: Path = ".rerun"
@@ -18,7 +19,28 @@ pub type Stamp =
   | unreachable
   | ignored
 
-pub data Version { device: Int, inode: Int, size: Int, modified: FileTime, changed: FileTime }
+pub data Version {
+  device: Int,
+  inode: Int,
+  size: Int,
+  modified: FileTime,
+  changed: FileTime,
+  digest: u64? = none,
+}
+
+// The part of a stamp that counts. A change time also moves for a new link, or a chmod that changes
+// nothing, so it only counts if there's no digest to go by.
+pub fn Stamp.essence(self) -> Stamp {
+  :stored(version) = self else return self
+  if version.digest is none { return self }
+  :stored(Version { ..version, changed: FileTime.from_seconds(0) })
+}
+
+pub fn Stamp.without_digest(self) -> Stamp {
+  if self is :stored(version) { :stored(Version { ..version, digest: none }) } else { self }
+}
+
+pub fn Stamp.has_digest(self) -> Bool { self is :stored(version) and version.digest is not none }
 
 // A name in a watched folder. The empty name is the watched file or folder itself.
 pub data Spot { watch: Int, name: Text }
@@ -31,15 +53,35 @@ pub data Lookup {
   last_change: Moment = Moment.epoch(),
 }
 
-// Each watch is set before the look that it covers, so no change can fall between the two.
-pub fn look_up(watcher: unix.Watcher, path: Str) -> Lookup {
+// Returns true if there would be an event even for a write through a brand new hard link.
+pub fn Lookup.hears_every_write(self) -> Bool { @is_fully_watched and @spots.last()?.name == "" }
+
+// Each watch is set before the look that it covers, so no change can fall between the two. A file
+// isn't read if it still has the `known` stamp.
+pub fn look_up(
+  watcher: unix.Watcher,
+  path: Str,
+  known: Stamp = :absent,
+  wants_file_watch: Bool = false,
+) -> Lookup {
   var lookup = Lookup {}
-  end = lookup.walk(watcher, path)
+  end = lookup.walk(watcher, path, wants_file_watch)
   lookup.stamp = if end.is_ignored() { :ignored } else { stamp_of(path) }
-  if lookup.stamp is :stored(version) { lookup.note_time(version.changed) }
+  :stored(version) = copy lookup.stamp else return lookup
+  lookup.note_time(version.changed)
+  if known.has_digest() and known.without_digest() == lookup.stamp {
+    lookup.stamp = known
+  } else {
+    lookup.stamp = :stored(Version { ..version, digest: digest.of(on_disk(path)) })
+
+    // The digest may be of bytes that were written just now.
+    if stamp_of(path) is :stored(later) { lookup.note_time(later.changed) }
+  }
+
   lookup
 }
 
+// This has no digest.
 pub fn stamp_of(path: Str) -> Stamp {
   found = file_details.metadata(on_disk(path), true) catch _ { return :unreachable }
   some(file) = found else return :absent
@@ -53,12 +95,12 @@ pub fn stamp_of(path: Str) -> Stamp {
   })
 }
 
-// A test may read any file on the machine. Only its metadata is read here.
+// A test may read any file on the machine.
 fn on_disk(path: Str) -> Path { system.any_path(path) }
 
 // Returns the last place that the path uses as a folder. It stops at a failure, which `stamp_of`
 // then meets too.
-fn Lookup.walk(edit self, watcher: unix.Watcher, path: Str) -> Place {
+fn Lookup.walk(edit self, watcher: unix.Watcher, path: Str, wants_file_watch: Bool) -> Place {
   var place = Place { is_absolute: path.starts_with("/") }
   var ahead = names_last_first(path)
   var links = 0
@@ -91,7 +133,12 @@ fn Lookup.walk(edit self, watcher: unix.Watcher, path: Str) -> Place {
       }
       else => {
         // A write through another hard link isn't reported to this folder's watch.
-        if entry.kind is :file and entry.links > 1 { @watch(watcher, place.text(), "") }
+        if entry.kind is :file and entry.links > 1 {
+          @watch(watcher, place.text(), "")
+        } else if entry.kind is :file and wants_file_watch {
+          _ = @try_watch(watcher, place.text(), "")
+        }
+
         return place.last_folder(ahead)
       }
     }
@@ -117,10 +164,13 @@ fn metadata_at(path: Str) -> unix.Metadata? {
 }
 
 fn Lookup.watch(edit self, watcher: unix.Watcher, path: Str, name: Str) {
-  match Watch.add(watcher, on_disk(path)) {
-    :ok(watch) => @spots.push(Spot { watch, name })
-    :failed(_) => @is_fully_watched = false
-  }
+  if not @try_watch(watcher, path, name) { @is_fully_watched = false }
+}
+
+fn Lookup.try_watch(edit self, watcher: unix.Watcher, path: Str, name: Str) -> Bool {
+  :ok(watch) = Watch.add(watcher, on_disk(path)) else return false
+  @spots.push(Spot { watch, name })
+  true
 }
 
 // The kernel takes a file's times from a clock that ticks every few milliseconds, and some disks

@@ -86,16 +86,32 @@ fn reported_missing(name: Str) -> Set<Text> {
   report.parse(file.read_all()).missing
 }
 
+// An older release saved no digests.
+fn looks_same(saved: Stamp, now: Stamp?) -> Bool {
+  claim if now == saved { result }
+
+  // Nothing that moved a file's change time is overlooked, unless its digest is the same.
+  claim if result and saved is :stored(was) {
+    now is some(:stored(version))
+      and version.modified == was.modified
+      and (version.changed == was.changed
+        or (was.digest is not none and version.digest == was.digest))
+  }
+
+  now is some(stamp) and (stamp.essence() == saved.essence() or stamp.without_digest() == saved)
+}
+
 // Replays the run, along with what has changed since. `stamps` has how the inputs look now.
 pub fn Memory.restore(self, stamps: Map<Text, Stamp>) -> Record {
   claim if result.status() is :passing {
-    @outcome is :passed
-      and every path, stamp in @stamps { stamps.get(path) == stamp and not @changed.has(path) }
+    @outcome is :passed and every path, stamp in @stamps {
+      looks_same(stamp, stamps.get(path)) and not @changed.has(path)
+    }
   }
 
   // Nothing else puts it out of date.
   claim every path in result.changed {
-    @stamps.has(path) and (stamps.get(path) != @stamps.get(path) or @changed.has(path))
+    @stamps.has(path) and (not looks_same(@stamps[path], stamps.get(path)) or @changed.has(path))
   }
 
   claim result.outcome == @outcome and not result.is_running
@@ -110,14 +126,16 @@ pub fn Memory.restore(self, stamps: Map<Text, Stamp>) -> Record {
     invariant every done, was in @stamps {
       _rest.has(done)
         or record.changed.has(done)
-        or (stamps.get(done) == was and not @changed.has(done))
+        or (looks_same(was, stamps.get(done)) and not @changed.has(done))
     }
 
     invariant every done in record.changed {
-      @stamps.has(done) and (stamps.get(done) != @stamps.get(done) or @changed.has(done))
+      @stamps.has(done) and (not looks_same(@stamps[done], stamps.get(done)) or @changed.has(done))
     }
 
-    if stamps.get(path) != stamp or @changed.has(path) { _ = record.note_change(path) }
+    if not looks_same(stamp, stamps.get(path)) or @changed.has(path) {
+      _ = record.note_change(path)
+    }
   }
 
   record.finish_run(@outcome, Report { found: Set.of(@stamps.keys()), missing: @unfound })
@@ -140,6 +158,7 @@ pub proof fn restart(record: Record, before: Map<Text, Stamp>, after: Map<Text, 
   // A pass comes back exactly if it was current, and its paths look the same.
   claim if Memory.of("", "", record, before).restore(after) returns restored {
     (restored.status() is :passing)
-      == (record.status() is :passing and every path, stamp in before { after.get(path) == stamp })
+      == (record.status() is :passing
+        and every path, stamp in before { looks_same(stamp, after.get(path)) })
   }
 }

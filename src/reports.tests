@@ -142,3 +142,19 @@ test "doubts about new paths don't stop two runs in a row, and a save does" {
   world.pass(1m)
   expect world.starts == if is_saved { 3 } else { 2 }
 }
+
+test "a pass outlasts a new link or an upgrade, and is saved again with its new stamps" {
+  var world = World.new(50ms, "read src/a\n")
+  world.pass(5s)
+  var before = memory.load("unit", "./check", "/here") else panic("it has run")
+  if each(false, true) {
+    file_details.make_hard_link("src/a", "held")
+  } else {
+    before.stamps["src/a"] = before.stamps["src/a"].without_digest()
+    memory.save("unit", before)
+  }
+
+  world.session = open_session()
+  expect world.row().status == :passing
+  expect memory.load("unit", "./check", "/here") is some(after) and after.stamps != before.stamps
+}

@@ -166,17 +166,22 @@ fn Session.set_tests(edit self, commands: Map<Text, Text>) {
 }
 
 fn Session.add_test(edit self, name: Str, command: Str) {
-  var record = Record.new()
+  var record = Record.new(), has_new_stamps = false
   if memory.load(name, command, @project) is some(saved) {
     paths = Set.of(saved.stamps.keys())
-    @look_at(paths)
-    record = saved.restore(@stamps(paths))
+    @look_at(paths, saved.stamps)
+    stamps = @stamps(paths)
+    record = saved.restore(stamps)
+    has_new_stamps = stamps != saved.stamps
     prove every path in record.inputs { paths.has(path) and @tracker.tracks(path) }
     if saved.changed.is_empty() { @remember_change(name, record.first_change()) }
   }
 
   prove every path in record.inputs { @tracker.tracks(path) }
   @board.add(name, command, record, Clock.monotonic())
+
+  // Otherwise every restart would have to read those files again.
+  if has_new_stamps and @test(name).record.status() is :passing { @remember(name) }
 }
 
 fn Session.remember(edit self, name: Str) {
@@ -225,6 +230,7 @@ fn Session.follow_report(edit self, name: Str) {
   if paths.is_empty() { return }
   @look_at(paths)
   var missed = paths.filter(path => @tracker.may_have_missed(path, start, was_found: true))
+  @note_changes(@tracker.watch_files(missed))
 
   // Each run may get further than the last, and meet new doubts there. So a mere doubt doesn't stop
   // two runs in a row. It still counts when the run ends.
@@ -271,6 +277,8 @@ fn Session.finish(edit self, ended: Ended) {
     if @tracker.may_have_missed(path, start, was_found: false) { missed.add(path) }
   }
 
+  @note_changes(@tracker.watch_files(missed))
+
   var verdict = copy outcome
   changed = missed.union(@test(name).record.changed)
   if outcome is :passed and problem_with(report, @tracker, changed) is some(reason) {
@@ -310,7 +318,7 @@ fn problem_with(report: Report, tracker: Tracker, changed: Set<Text>) -> Text? {
 }
 
 // Tracks these paths, and notes every change that has happened so far.
-fn Session.look_at(edit self, paths: Set<Text>) {
+fn Session.look_at(edit self, paths: Set<Text>, saved: Map<Text, Stamp> = Map()) {
   claim every path: Text {
     @tracker.tracks(path) == (paths.has(path) or (old @tracker).tracks(path))
   }
@@ -330,7 +338,7 @@ fn Session.look_at(edit self, paths: Set<Text>) {
         or @tracker.last_seen(seen) == (old @tracker).last_seen(seen)
     }
 
-    if @tracker.check(path) { changed.add(path) }
+    if @tracker.check(path, saved.get(path) else :absent) { changed.add(path) }
   }
 
   events = @tracker.catch_up()

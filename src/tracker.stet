@@ -1,5 +1,5 @@
-// Says which of the paths that tests depend on have changed. Only the folders on the way to those
-// paths are watched, so a huge build folder costs nothing.
+// Says which of the paths that tests depend on have changed. Only what's on the way to those paths
+// is watched, so a huge build folder costs nothing.
 import error
 import io
 import system
@@ -9,6 +9,9 @@ import ./lookup { Lookup, Spot, Stamp }
 
 pub type Tracker {
   watcher: unix.Watcher,
+  // Watches are scarce. After this many paths, a file is only watched itself if it has other links,
+  // or once it has left a run in doubt.
+  spare_watches: Size = 1000,
   entries: Map<Text, Entry> = Map(),
   // The paths that go through each spot, by its watch and then by its name.
   paths_by_spot: Map<Int, Map<Text, Set<Text>>> = Map(),
@@ -20,12 +23,14 @@ pub type Tracker {
 
 // Every change after `since` is reported. For earlier ones, there's only the lookup's
 // `last_change`.
-data Entry { lookup: Lookup, since: MonotonicTime }
+data Entry { lookup: Lookup, since: MonotonicTime, wants_file_watch: Bool }
 
 pub fn Tracker.tracks(self, path: Str) -> Bool { @entries.has(path) }
 
 // How a path looked when it was last looked at, or none if it isn't tracked.
-pub spec fn Tracker.last_seen(self, path: Str) -> Stamp? { @entries.get(path)?.lookup.stamp }
+pub spec fn Tracker.last_seen(self, path: Str) -> Stamp? {
+  @entries.get(path)?.lookup.stamp.essence()
+}
 
 // The same paths are tracked, and each one that now looks different is in `changed`.
 pub spec fn Tracker.accounts_for(self, was: Tracker, changed: Set<Text>) -> Bool {
@@ -56,7 +61,8 @@ pub fn Tracker.open() -> Tracker {
 }
 
 // Starts to track a path, or looks again at one that's tracked. Returns true if it has changed.
-pub fn Tracker.check(edit self, path: Str) -> Bool {
+// `saved` is a stamp from before a restart, which may spare reading the file.
+pub fn Tracker.check(edit self, path: Str, saved: Stamp = :absent) -> Bool {
   claim @tracks(path) and every other: Text {
     other == path or @last_seen(other) == (old self).last_seen(other)
   }
@@ -64,14 +70,14 @@ pub fn Tracker.check(edit self, path: Str) -> Bool {
   claim result == ((old self).tracks(path) and @last_seen(path) != (old self).last_seen(path))
 
   if @tracks(path) { return @has_new_stamp(path) and @refresh(path) }
-  @store(path, @new_entry(path))
+  @store(path, @new_entry(path, saved))
   false
 }
 
 // This takes one system call, where following the path takes a few for each name.
 fn Tracker.has_new_stamp(self, path: Str) -> Bool {
   stamp = @stamp(path)
-  stamp != :ignored and lookup.stamp_of(path) != stamp
+  stamp != :ignored and lookup.stamp_of(path) != stamp.without_digest()
 }
 
 pub fn Tracker.forget(edit self, path: Str) {
@@ -102,6 +108,21 @@ pub fn Tracker.may_have_missed(self, path: Str, start: Start, was_found: Bool) -
 
 pub fn Tracker.was_modified_since(self, path: Str, start: Start) -> Bool {
   @stamp(path) is :stored(version) and version.modified.moment() >= start.earliest_file_time()
+}
+
+// Watches these files themselves, so that a link or a chmod leaves no doubt in their next run.
+// Returns those that have changed.
+pub fn Tracker.watch_files(edit self, paths: Set<Text>) -> Set<Text> {
+  claim @accounts_for(old self, result)
+
+  var changed = Set<Text>()
+  for path in paths {
+    if @entry(path).wants_file_watch { continue }
+    @entries[path].wants_file_watch = true
+    if @stamp(path).has_digest() and @refresh(path) { changed.add(path) }
+  }
+
+  changed
 }
 
 // Waits for events. It loses none if it's canceled.
@@ -150,17 +171,19 @@ pub fn Tracker.apply(edit self, events: [unix.Change]) -> Set<Text> {
 
   // Constant saving repeats the same few events, and thousands of paths may go through one name.
   distinct = Set.of(events.map(event => unix.Change { ..event, move_id: 0 }))
-  var to_follow = Set<Text>(), to_check = Set<Text>(), changed = Set<Text>()
+  var to_follow = Set<Text>(), to_check = Set<Text>(), to_read = Set<Text>()
+  var changed = Set<Text>()
   for event in distinct {
     for path in @paths_touched_by(event) {
       if is_sure_change(event, path, @stamp(path)) { changed.add(path) }
+      if may_change_digest(event) { to_read.add(path) }
       if @keeps_its_watches(path, event) { to_check.add(path) } else { to_follow.add(path) }
     }
   }
 
   if events.any(event => event.kind is :events_lost) { changed.add_all(@start_over()) }
   for path in to_follow {
-    if @refresh(path) { changed.add(path) }
+    if @refresh(path, must_read: to_read.has(path)) { changed.add(path) }
   }
 
   for path in to_check {
@@ -210,19 +233,26 @@ fn changes_own_metadata(event: unix.Change) -> Bool {
   event.kind is :metadata_changed and (not event.is_folder or event.name.is_empty())
 }
 
+// These call for reading a file even if its times are the same, as they are within one tick.
+fn may_change_digest(event: unix.Change) -> Bool {
+  event.kind is :written or changes_own_metadata(event)
+}
+
 // Some events count even if the stamp is the same afterward, since a change may have been undone,
 // or made within one tick of the disk's clock.
 fn is_sure_change(event: unix.Change, path: Str, stamp: Stamp) -> Bool {
   match stamp {
-    :stored(_) => changes_listing(event) or event.kind is :written or changes_own_metadata(event)
+    :stored(_) => changes_listing(event)
+      or event.kind is :written
+      or (changes_own_metadata(event) and not stamp.has_digest())
     :absent =>
       changes_listing(event) and "/{path}".ends_with("/{system.decode_file_name(event.name)}")
     :special | :unreachable | :ignored => false
   }
 }
 
-// Follows the path again. Returns true if its stamp has changed.
-fn Tracker.refresh(edit self, path: Str) -> Bool {
+// Follows the path again. Returns true if it has changed.
+fn Tracker.refresh(edit self, path: Str, must_read: Bool = false) -> Bool {
   claim (old self).tracks(path) and @tracks(path) and every other: Text {
     other == path or @last_seen(other) == (old self).last_seen(other)
   }
@@ -230,11 +260,9 @@ fn Tracker.refresh(edit self, path: Str) -> Bool {
   claim result == (@last_seen(path) != (old self).last_seen(path))
 
   before = copy @entry(path)
-  var after = @new_entry(path)
-  has_changed = after.lookup.stamp != before.lookup.stamp
-
-  // A missing file may have come and gone with its folder, so that one's history starts again.
-  if not has_changed and after.lookup.stamp != :absent {
+  var after = @new_entry(path, if must_read { :absent } else { before.lookup.stamp })
+  has_changed = after.lookup.stamp.essence() != before.lookup.stamp.essence()
+  if not has_changed and not may_hide_change(before.lookup, after.lookup) {
     after.since = before.since
     after.lookup.last_change = before.lookup.last_change
   }
@@ -243,14 +271,21 @@ fn Tracker.refresh(edit self, path: Str) -> Bool {
   has_changed
 }
 
+// A missing file may have come and gone with its folder. And a new change time may be all that's
+// left of a write that we didn't hear, and that was undone. A run may have seen either.
+fn may_hide_change(before: Lookup, after: Lookup) -> Bool {
+  was_heard = before.hears_every_write() and after.hears_every_write()
+  after.stamp == :absent or (after.stamp != before.stamp and not was_heard)
+}
+
 // After events were lost, every path is as good as newly tracked.
 fn Tracker.start_over(edit self) -> Set<Text> {
   claim @accounts_for(old self, result)
 
   var changed = Set<Text>()
   for path in @entries.keys() {
-    entry = @new_entry(path)
-    if entry.lookup.stamp != @stamp(path) { changed.add(path) }
+    entry = @new_entry(path, @stamp(path))
+    if entry.lookup.stamp.essence() != @stamp(path).essence() { changed.add(path) }
     @store(path, entry)
   }
 
@@ -261,9 +296,10 @@ fn Tracker.entry(self, path: Str) -> read Entry {
   @entries.get(path) else panic("the path is tracked")
 }
 
-fn Tracker.new_entry(self, path: Str) -> Entry {
-  found = lookup.look_up(@watcher, path)
-  Entry { lookup: found, since: Clock.monotonic() }
+fn Tracker.new_entry(self, path: Str, known: Stamp) -> Entry {
+  wants_file_watch = @entries.get(path)?.wants_file_watch else (@entries.size < @spare_watches)
+  found = lookup.look_up(@watcher, path, known, wants_file_watch)
+  Entry { lookup: found, since: Clock.monotonic(), wants_file_watch }
 }
 
 // The new spots are linked first, so that a watch that's still needed is never removed.

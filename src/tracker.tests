@@ -13,8 +13,10 @@ fn project() -> FakeDisk {
 
 with Fs, Disk, Disks, FileInfo, FileControl = project(), Watch = FakeWatch.new()
 
+// It's tried both as in a large project, and as in a small one, whose files are watched themselves.
 fn tracking(paths: [Str]) -> Tracker {
   var tracker = Tracker.open()
+  if each(true, false) { tracker.spare_watches = 0 }
   for path in paths { expect not tracker.check(path) }
   tracker
 }
@@ -38,14 +40,14 @@ test "a change counts even within one tick of the disk's clock, when the stamp s
   io.save("src/a", "old")
   for path in ["src/a", "src"] { file_details.chmod(system.any_path(path), 0o750) }
   var tracker = tracking(["src/a", "src/b", "src"])
-  stamps = [tracker.stamp("src/a"), tracker.stamp("src")]
+  stamps = [tracker.stamp("src/a").without_digest(), tracker.stamp("src")]
   io.open_to_write("src/a").write_at(0, "new")
   expect tracker.changes() == ["src/a"]
   file_details.chmod("src/a", 0o755)
   expect tracker.changes() == ["src/a"]
   file_details.chmod("src", 0o700)
   expect tracker.changes() == ["src"]
-  expect [tracker.stamp("src/a"), tracker.stamp("src")] == stamps
+  expect [tracker.stamp("src/a").without_digest(), tracker.stamp("src")] == stamps
 }
 
 test "a missing path changes when it's created, and not when its folders are" {
@@ -100,7 +102,8 @@ test "the sweep gets to every path, with no watches at all" {
 test "a forgotten path gives back the watches that only it needed" {
   var tracker = tracking(["src/../src/a", "other/a"])
   tracker.forget("src/../src/a")
-  expect tracker.paths_by_spot.size == 2 and Watch.remove.calls.size == 1
+  per_file = min(tracker.spare_watches, 1)
+  expect tracker.paths_by_spot.size == 2 + per_file and Watch.remove.calls.size == 1 + per_file
   io.save("other/a", "new")
   expect tracker.changes() == ["other/a"]
 }
@@ -197,7 +200,8 @@ test "an edit that races with a lookup is never lost, and leaves the right names
   var tracker = Tracker.open()
   with Watch = Rival { from, to, watches_to_let_by } { _ = tracker.check(path) }
   _ = tracker.changes()
-  expect tracker.stamp(path) == lookup.stamp_of(path) and not io.exists(system.any_path(from))
+  expect tracker.stamp(path).without_digest() == lookup.stamp_of(path)
+    and not io.exists(system.any_path(from))
   io.open_to_write(system.any_path(path)).add("more")
   expect tracker.changes() == [copy path]
 }
@@ -391,7 +395,8 @@ fn Model.touch(edit self, touch: Touch) {
       file_details.set_times("src/a", @modified, @modified)
     }
     :set_attribute(value) => {
-      expect FileControl.set_attribute(io.open("src/a").handle, "user.a", [bit(value)]) is :done
+      expect FileControl.set_attribute(io.open_to_write("src/a").handle, "user.a", [bit(value)])
+        is :done
       @attribute = value
     }
     :backdated_write(value) => {
@@ -438,4 +443,37 @@ test "a file changes exactly if it's written, or its mode, owner, time or attrib
     expect changed.has("src/a") == (model != before)
     _ = tracker.catch_up()
   }
+}
+
+test "a write through a new link counts against a run, even if it's undone and backdated" {
+  var model = Model.new(), tracker = tracking(["src/a"])
+  pause()
+  start = Start.now()
+  for value in [true, false] { model.touch(:backdated_write(value)) }
+  is_noticed = tracker.check("src/a") or tracker.changes() == ["src/a"]
+  expect is_noticed or tracker.may_have_missed("src/a", start, was_found: true)
+}
+
+test "a link or a chmod leaves no doubt once the file itself is watched, even after a save" {
+  var model = Model.new(), tracker = tracking(["src/a"])
+  expect tracker.watch_files(Set.of(["src/a"])).is_empty()
+  io.save("src/a", "new")
+  expect tracker.changes() == ["src/a"]
+  pause()
+  start = Start.now()
+  for touch in [Touch.chmod(false), :link, :unlink] {
+    pause()
+    model.touch(touch)
+    expect not tracker.check("src/a") and tracker.changes().is_empty()
+    expect not tracker.may_have_missed("src/a", start, was_found: true)
+  }
+}
+
+test "any chmod is a change to a file over 16 MB, which isn't read" {
+  extra = each(0, 1)
+  var model = Model.new()
+  io.open_to_write("src/a").resize(16 * 1024 * 1024 + extra)
+  var tracker = tracking(["src/a"])
+  model.touch(:chmod(false))
+  expect tracker.changes().size == extra
 }
