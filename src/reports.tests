@@ -158,3 +158,26 @@ test "a pass outlasts a new link or an upgrade, and is saved again with its new 
   expect world.row().status == :passing
   expect memory.load("unit", "./check", "/here") is some(after) and after.stamps != before.stamps
 }
+
+type MappingStep = write(Bool) | save_another | close
+
+test "once a mapped file is closed, a pass is from a run that read the bytes that it has now" {
+  var world = World.new(50ms, "read src/a\nread src/ab\n")
+  Fs.files["src/a"] = [0]
+  world.pass(1s)
+  var last_read = copy Fs.files["src/a"]
+  choices = [MappingStep.write(false), :write(true), :save_another, :close]
+  for step in [each(choices), each(choices), each(choices), :close] {
+    match step {
+      :write(value) => Fs.files["src/a"] = [if value { 1 } else { 0 }]
+      :save_another => io.save("src/ab", "new")
+      :close => _ = io.open_to_write("src/a")
+    }
+
+    before = world.starts
+    world.pass(1s)
+    if world.starts > before { last_read = Fs.files["src/a"] }
+  }
+
+  expect world.row().status == :passing and last_read == Fs.files["src/a"]
+}

@@ -477,3 +477,24 @@ test "any chmod is a change to a file over 16 MB, which isn't read" {
   model.touch(:chmod(false))
   expect tracker.changes().size == extra
 }
+
+test "closing a file changes it exactly if its bytes differ, though its times don't" (
+  writes: List<(u8, Bool, Bool)>,
+) {
+  var bytes = List.filled(256, u8(0))
+  io.save("src/a", bytes)
+  file_details.make_symlink("src/a", "link")
+  var tracker = tracking(["link", "src", "src/a", "src/b"])
+  stamp = lookup.stamp_of("src/a")
+  for (at, value, are_events_lost) in writes {
+    pause()
+    expected: List<Text> = if bytes[at] == bit(value) { [] } else { ["link", "src/a"] }
+    bytes[at] = bit(value)
+    file = io.open_to_write("src/a")
+    Fs.files["src/a"] = bytes  // Like a write through a mapping, this sends no event.
+    file.close()
+    events = tracker.catch_up()
+    changed = tracker.apply(if are_events_lost { [events_lost()] } else { events })
+    expect lookup.stamp_of("src/a") == stamp and changed.keys().sorted() == expected
+  }
+}
