@@ -5,9 +5,6 @@
   list until a run begins while it's there, even if later runs don't look for it. That can cost a
   needless run each time it's created. And if a test looks for new names in every run, its list
   grows until .rerun is removed. The alternative is to keep only the latest run's.
-- **Should closing a file that was open for writing count as a change?** It doesn't, so some writes
-  through a mapping leave a stale pass (README.md lists them). Counting it would catch those once
-  the file is closed, but a test that opens its database read-write would rerun forever.
 
 ## Rules that must always hold
 1. A test never shows as passing if a file that it read has changed since that run began.
@@ -19,6 +16,7 @@
 7. A test never shows as passing on a report that says it read something that wasn't there, unless
    it also called that missing.
 8. Overlooking a link or a chmod never hides a change to a file's bytes.
+9. Merely opening a file never reruns a test.
 
 ## Other rules
 - A burst ends after 100 ms with no save that affects a test, or 1 s after it began.
@@ -41,6 +39,7 @@
 - Any write is a change, even of the same bytes, and so is a different mode, owner, modification
   time or extended attribute. Gaining or losing another hard link is no change to a file, and nor is
   setting one of those to what it already is. A test that does that settles within three runs.
+- A write through a mapping counts once the file is unmapped and closed, if its bytes then differ.
 - A change that can't be ruled out counts as one, and costs a run. An example is a save in a folder
   that has only just been renamed away from a test's path.
 - The list of tests has to be a file, and not a pipe or a device. If it's broken or removed while

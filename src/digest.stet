@@ -4,7 +4,7 @@ import system
 import unix
 import xxh
 
-pub const max_bytes = 16 << 20
+const max_bytes = 16 << 20
 
 // Returns none unless it's a regular file that's small enough, and can be read.
 pub fn of(path: Path) -> u64? {

@@ -72,7 +72,7 @@ pub fn look_up(
   if known.has_digest() and known.without_digest() == lookup.stamp {
     lookup.stamp = known
   } else {
-    lookup.stamp = :stored(Version { ..version, digest: digest.of(on_disk(path)) })
+    lookup.stamp = :stored(Version { ..version, digest: digest_of(path) })
 
     // The digest may be of bytes that were written just now.
     if stamp_of(path) is :stored(later) { lookup.note_time(later.changed) }
@@ -94,6 +94,8 @@ pub fn stamp_of(path: Str) -> Stamp {
     changed: file.changed,
   })
 }
+
+pub fn digest_of(path: Str) -> u64? { digest.of(on_disk(path)) }
 
 // A test may read any file on the machine.
 fn on_disk(path: Str) -> Path { system.any_path(path) }

@@ -271,6 +271,8 @@ fn Session.finish(edit self, ended: Ended) {
   start =
     copy @board.tests.get(name)?.start else return @board.finish_stopped(name, Clock.monotonic())
 
+  // A close is judged by a file's digest, so that has to be of the bytes that this run read.
+  @note_changes(@tracker.read_again(report.found.keys()))
   @look_at(report.found.union(report.missing))
   var missed = report.found.filter(path => @tracker.may_have_missed(path, start, was_found: true))
   for path in report.missing {

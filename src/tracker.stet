@@ -7,6 +7,10 @@ import tasks
 import unix
 import ./lookup { Lookup, Spot, Stamp }
 
+// A round of reading files again takes a few milliseconds, however many of them are due.
+const bytes_per_round = 16 << 20
+const bytes_per_open = 16 << 10
+
 pub type Tracker {
   watcher: unix.Watcher,
   // Watches are scarce. After this many paths, a file is only watched itself if it has other links,
@@ -18,6 +22,8 @@ pub type Tracker {
   // The paths that only the sweep looks after, because a watch was refused.
   pub readonly unwatched: Set<Text> = Set(),
   unswept: List<Text> = [],
+  unread: Set<Text> = Set(),  // the files that `read_again` has left for the sweep
+  bytes_read: Int = 0,        // in this round
   marks_made: Int = 0,
 }
 
@@ -181,7 +187,11 @@ pub fn Tracker.apply(edit self, events: [unix.Change]) -> Set<Text> {
     }
   }
 
-  if events.any(event => event.kind is :events_lost) { changed.add_all(@start_over()) }
+  if events.any(event => event.kind is :events_lost) {
+    changed.add_all(@start_over())
+    changed.add_all(@read_again(@entries.keys()))
+  }
+
   for path in to_follow {
     if @refresh(path, must_read: to_read.has(path)) { changed.add(path) }
   }
@@ -203,6 +213,33 @@ pub fn Tracker.sweep(edit self, max_paths: Size) -> Set<Text> {
   var changed = Set<Text>()
   for path in due {
     if @tracks(path) and @check(path) { changed.add(path) }
+  }
+
+  // The sweep has a round of its own, and the runs that end before the next sweep share one.
+  @bytes_read = 0
+  changed.add_all(@read_again(replace(edit @unread, Set()).keys()))
+  @bytes_read = 0
+  changed
+}
+
+// Returns the tracked files among these whose bytes have changed, as they can through a mapping
+// with no change of times. Those that don't fit in one round are left for the sweep.
+pub fn Tracker.read_again(edit self, paths: [Text]) -> Set<Text> {
+  claim @accounts_for(old self, result)
+
+  var changed = Set<Text>()
+  for path in paths {
+    some(:stored(version)) = copy @entries.get(path)?.lookup.stamp else continue
+    if version.digest is none { continue }
+    if @bytes_read >= bytes_per_round {
+      @unread.add(path)
+      continue
+    }
+
+    @bytes_read += bytes_per_open + version.size
+    if lookup.digest_of(path) != version.digest and @refresh(path, must_read: true) {
+      changed.add(path)
+    }
   }
 
   changed
@@ -233,9 +270,10 @@ fn changes_own_metadata(event: unix.Change) -> Bool {
   event.kind is :metadata_changed and (not event.is_folder or event.name.is_empty())
 }
 
-// These call for reading a file even if its times are the same, as they are within one tick.
+// These call for reading a file even if its times are the same, as they are within one tick. A file
+// that was mapped is only reported as closed once it has been unmapped too.
 fn may_change_digest(event: unix.Change) -> Bool {
-  event.kind is :written or changes_own_metadata(event)
+  event.kind is :written | :closed_after_write or changes_own_metadata(event)
 }
 
 // Some events count even if the stamp is the same afterward, since a change may have been undone,

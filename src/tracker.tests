@@ -498,3 +498,13 @@ test "closing a file changes it exactly if its bytes differ, though its times do
     expect lookup.stamp_of("src/a") == stamp and changed.keys().sorted() == expected
   }
 }
+
+test "the sweep reads the files that didn't fit in a round" {
+  for path in ["src/a", "src/b"] { io.open_to_write(system.any_path(path)).resize(16 << 20) }
+  io.save("other/a", "1")
+  var tracker = tracking(["src/a", "src/b", "other/a"])
+  Fs.files["other/a"] = ['2']
+  expect tracker.read_again(["src/a", "src/b", "other/a"]).is_empty()
+  expect tracker.sweep(0).is_empty() and tracker.sweep(0) == Set.of(["other/a"])
+  expect tracker.unread.is_empty()
+}

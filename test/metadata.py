@@ -23,8 +23,11 @@ def two_tests_chmod_a_script(jobs):
         assert watcher.rest() == [], watcher.lines
 
 
-def a_test_links_its_data():
-    shell_project({"t": "echo read data >> R; ln data held; rm held; grep good data"}, {"data": "good"})
+def a_test_links_its_data(other_paths):
+    """With many other paths, the file has no watch of its own at first."""
+    others = "".join(f"missing other{n}\n" for n in range(other_paths))
+    command = "cat others >> R; echo read data >> R; ln data held; rm held; grep good data"
+    shell_project({"t": command}, {"data": "good", "others": others})
     with watching() as watcher:
         assert len(watcher.rest()) <= 3 and watcher.shown("t")[-1] == "passing", watcher.lines
 
@@ -38,4 +41,5 @@ def a_test_links_its_data():
 
 two_tests_chmod_a_script("1")
 two_tests_chmod_a_script("2")
-a_test_links_its_data()
+a_test_links_its_data(0)
+a_test_links_its_data(2000)
