@@ -1,10 +1,16 @@
 # Notes
 
 ## Open questions
-- **How long does "once failed to find" last?** It's taken at its word: a path stays on a test's
-  list until a run begins while it's there, even if later runs don't look for it. That can cost a
-  needless run each time it's created. And if a test looks for new names in every run, its list
-  grows until .rerun is removed. The alternative is to keep only the latest run's.
+- **Should a chmod of a listed folder to its own mode be no change too?** It still is one, since the
+  watcher may only read regular files. So a test that lists a folder and chmods it reruns forever.
+  The alternative is to have the watcher list those folders.
+- **Should every file have a watch of its own?** Only the first 1,000 paths, files with other links
+  and files that have left a run in doubt do. For any other, a link or a chmod during a run can't be
+  told from a write that was undone, so rule 8 wins and it costs one more run. Watching them all
+  would spare that, but could use up the system's watches.
+- **Does rule 8 cover bytes that were changed and put back, along with their time?** If no write was
+  heard and the test wasn't running, or it was done through a mapping, that looks just like a link
+  or a chmod, and now goes unnoticed. The alternative is to count those as changes again.
 
 ## Rules that must always hold
 1. A test never shows as passing if a file that it read has changed since that run began.
@@ -22,6 +28,8 @@
 - A burst ends after 100 ms with no save that affects a test, or 1 s after it began.
 - A failure, or a test that was just affected, may go ahead of tests from an earlier burst, but not
   twice in a row. A test stops counting as a recent failure as soon as it passes.
+- A once-missing path stays on a test's list until a run begins while it's there, even if later runs
+  don't look for it. There's no cap on how many there are.
 - A test is out of date while it runs, and so is a failure whose files have changed.
 - A run that's known to be out of date is stopped once it has taken 2 s, and the test starts again.
   That time doubles with each stop in a row. A stopped run gives no result, and its command counts
@@ -46,12 +54,13 @@
   it's being watched, the old one is kept.
 - A folder's listing changes with any name that's added, removed or renamed in it, even an editor's
   temporary file.
-- Paths in /proc, /sys or a folder called .rerun are ignored, and so is what's in a device or a pipe.
-  But replacing a file by one of those, or by a link to one, is a change.
+- Paths in /proc, /sys or a folder called .rerun are ignored, and so is what's in a device or a
+  pipe. But replacing a file by one of those, or by a link to one, is a change.
 - A test fails if it read a path that the watcher can't look at.
 - A run that would pass fails with `it read PATH, which isn't there`, for the first path in its
   report where nothing was there during the whole run. Only a `missing` line of the same report and
-  spelling excuses it. Being sure may take a second run, and a removal during a run is a change.
+  spelling excuses it. Being sure may take a second run that gets as far as that line, and a removal
+  during a run is a change.
 - A pass that was saved before rule 7 only comes back if its report is still in .rerun, and says
   `missing` of each of its paths that wasn't there.
 - A test fails if .rerun is removed or emptied while it runs, since its report may have lost paths.
