@@ -86,13 +86,15 @@ fn reported_missing(name: Str) -> Set<Text> {
   report.parse(file.read_all()).missing
 }
 
-// An older release saved no digests.
+// A stamp that an older release saved has no digest, so its change time decides.
 fn looks_same(saved: Stamp, now: Stamp?) -> Bool {
   claim if now == saved { result }
+  claim if result and saved is not :stored(_) { now == saved }
 
   // Nothing that moved a file's change time is overlooked, unless its digest is the same.
   claim if result and saved is :stored(was) {
     now is some(:stored(version))
+      and (version.device, version.inode, version.size) == (was.device, was.inode, was.size)
       and version.modified == was.modified
       and (version.changed == was.changed
         or (was.digest is not none and version.digest == was.digest))
