@@ -1,16 +1,17 @@
 # Notes
 
 ## Open questions
-- **Should a chmod of a listed folder to its own mode be no change too?** It still is one, since the
-  watcher may only read regular files. So a test that lists a folder and chmods it reruns forever.
-  The alternative is to have the watcher list those folders.
-- **Should every file have a watch of its own?** Only the first 1,000 paths, files with other links
-  and files that have left a run in doubt do. For any other, a link or a chmod during a run can't be
-  told from a write that was undone, so rule 8 wins and it costs one more run. Watching them all
-  would spare that, but could use up the system's watches.
-- **Does rule 8 cover bytes that were changed and put back, along with their time?** If no write was
-  heard and the test wasn't running, or it was done through a mapping, that looks just like a link
-  or a chmod, and now goes unnoticed. The alternative is to count those as changes again.
+- **Should one test's scratch files be hidden from other tests?** They aren't. So two tests that take
+  the same lock file, or that list a folder in which both make scratch files, rerun each other
+  forever unless `--ignore` has the name. Hiding them would let a pass outlast a change that it saw.
+- **Is a file that's appended to or touched, then read, and kept, a test's own?** A trace doesn't say
+  whether `>>` created it, and any later run really does read what the last one left. So it isn't,
+  and that test never settles unless it removes or empties the file.
+- **Does `--ignore build` match build/../src/a.h?** It doesn't, since a name that `..` leaves again
+  doesn't count, as with /proc. Taking "any name in it" to the letter would hide saves to src/a.h.
+- **May a traced command use io_uring?** It's told that the system has none, since files that are
+  opened that way can't be seen, and most programs then do without. The alternative is to fail each
+  such run with `it couldn't be traced`.
 
 ## Rules that must always hold
 1. A test never shows as passing if a file that it read has changed since that run began.
@@ -23,6 +24,9 @@
    it also called that missing.
 8. Overlooking a link or a chmod never hides a change to a file's bytes.
 9. Merely opening a file never reruns a test.
+10. A traced test never shows as passing unless its whole run was traced.
+11. A traced test's own scratch files never keep it rerunning. They aren't files that it read.
+12. A pattern never hides a change to a path that it doesn't match.
 
 ## Other rules
 - A burst ends after 100 ms with no save that affects a test, or 1 s after it began.
@@ -47,16 +51,24 @@
 - Any write is a change, even of the same bytes, and so is a different mode, owner, modification
   time or extended attribute. Gaining or losing another hard link is no change to a file, and nor is
   setting one of those to what it already is. A test that does that settles within three runs.
+- Only the first 1,000 paths, files with other links and files that have left a run in doubt have a
+  watch of their own. For any other, a link or a chmod during a run costs one more run.
+- Bytes that are changed and put back, along with their time, go unnoticed if no write was heard and
+  either the test wasn't running or it was done through a mapping.
 - A write through a mapping counts once the file is unmapped and closed, if its bytes then differ.
 - A change that can't be ruled out counts as one, and costs a run. An example is a save in a folder
   that has only just been renamed away from a test's path.
 - The list of tests has to be a file, and not a pipe or a device. If it's broken or removed while
   it's being watched, the old one is kept.
 - A folder's listing changes with any name that's added, removed or renamed in it, even an editor's
-  temporary file.
+  temporary file, unless a pattern matches that name. Setting its mode or owner to what it already
+  is isn't a change.
+- With any pattern, a listed folder's modification time only counts if the watcher hears it being
+  set, since a matching name moves it too.
 - Paths in /proc, /sys or a folder called .rerun are ignored, and so is what's in a device or a
   pipe. But replacing a file by one of those, or by a link to one, is a change.
-- A test fails if it read a path that the watcher can't look at.
+- A test fails if it read a path that the watcher can't look at. A traced run that was refused one
+  reruns when that changes.
 - A run that would pass fails with `it read PATH, which isn't there`, for the first path in its
   report where nothing was there during the whole run. Only a `missing` line of the same report and
   spelling excuses it. Being sure may take a second run that gets as far as that line, and a removal
@@ -67,5 +79,21 @@
 - Whatever a command leaves running is killed when it ends. A stopped command gets SIGTERM, and 2 s.
 - Saved results only count in the folder where they were made, so a project that has been copied or
   moved runs every test again.
+- A saved result only counts under the same `--trace` setting and the same set of patterns. One from
+  before those options counts as made with neither.
 - Only one watcher can use a folder at a time. If .rerun is removed and another watcher gets in
   first, the old one quits.
+- A name that leads to the project's folder or one above it never matches a pattern, even if it's a
+  link, and nor do the names before it.
+
+## Other rules, with --trace
+- Paths are shown with their links resolved, and each link on the way counts as a path of its own.
+- A file that a run renames or links, and reads by its new name, is read under its old one.
+- A folder that a run missed, made and removed is a lock, and stays missing, if it made nothing in it.
+- Removing a file that it asked about puts a run out of date, unless its own last run left it there.
+- A file that's opened in a way that may create it, as by `>>`, and is then read and removed, counts
+  as read the first time that a test does so. After that it's taken for the test's own.
+- A file that's opened for reading, and then emptied or replaced, counts as read. The next run has
+  its reads traced too, and the file is its own if it took no bytes from it.
+- A change takes 100 ms longer to stop a run, in case the trace shows it to be the run's own.
+- A run that changes its root folder or its mounts couldn't be traced.
