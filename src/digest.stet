@@ -1,5 +1,7 @@
-// Sums up what a file's size and times can't tell: its bytes, mode, owner and extended attributes.
+// Sums up what a size and times can't tell: a file's bytes or a folder's names, and its mode, owner
+// and extended attributes.
 import file_details
+import io
 import system
 import unix
 import xxh
@@ -16,16 +18,33 @@ fn read(path: Path) -> u64? {
   details = file_details.metadata_of(file)
   if details.size > max_bytes { return none }
 
+  var hash = hash_metadata(file.handle, details)
+  file.read_with(chunk => hash.add(chunk))
+  hash.digest()
+}
+
+// Returns none unless it's a folder that can be listed.
+pub fn of_folder(path: Path) -> u64? {
+  list(path) catch _ { none }
+}
+
+fn list(path: Path) -> u64? {
+  folder = io.Folder.open_to_read(path)
+  var hash = hash_metadata(folder.handle, file_details.metadata_of(folder))
+  for name in io.list_names(path) { hash.add("/{name}") }
+  hash.digest()
+}
+
+fn hash_metadata(file: system.OpenFile, details: unix.Metadata) -> xxh.Xxh64 {
   var hash = xxh.Xxh64.new()
   hash.add("{details.mode} {details.user} {details.group}\n")
   names = file_details.attributes(file) catch _ { [] }  // Not every disk has them.
   for name in names.sorted() {
     hash.add(name)
-    if FileInfo.get_attribute(file.handle, system.decode_file_name(name)) is :ok(value) {
+    if FileInfo.get_attribute(file, system.decode_file_name(name)) is :ok(value) {
       hash.add(concat([" {value.size}\n", value]))
     }
   }
 
-  file.read_with(chunk => hash.add(chunk))
-  hash.digest()
+  hash
 }

@@ -49,6 +49,7 @@ pub data Lookup {
   stamp: Stamp = :absent,
   spots: List<Spot> = [],
   is_fully_watched: Bool = true,
+  is_listing: Bool = false,
   // The latest that the file, or the way to it, can have changed, going by the disk's own times.
   last_change: Moment = Moment.epoch(),
 }
@@ -72,7 +73,8 @@ pub fn look_up(
   if known.has_digest() and known.without_digest() == lookup.stamp {
     lookup.stamp = known
   } else {
-    lookup.stamp = :stored(Version { ..version, digest: digest_of(path) })
+    found = if lookup.is_listing { digest.of_folder(on_disk(path)) } else { digest_of(path) }
+    lookup.stamp = :stored(Version { ..version, digest: found })
 
     // The digest may be of bytes that were written just now.
     if stamp_of(path) is :stored(later) { lookup.note_time(later.changed) }
@@ -146,7 +148,8 @@ fn Lookup.walk(edit self, watcher: unix.Watcher, path: Str, wants_file_watch: Bo
     }
   }
 
-  @watch(watcher, place.text(), "")  // The path names a folder, so its listing is what was read.
+  @is_listing = true  // The path names a folder, so its listing is what was read.
+  @watch(watcher, place.text(), "")
   place
 }
 

@@ -197,7 +197,8 @@ pub fn Tracker.apply(edit self, events: [unix.Change]) -> Set<Text> {
   }
 
   for path in to_check {
-    if @has_new_stamp(path) and @refresh(path) { changed.add(path) }
+    must_read = to_read.has(path)
+    if (must_read or @has_new_stamp(path)) and @refresh(path, must_read) { changed.add(path) }
   }
 
   changed
@@ -230,7 +231,7 @@ pub fn Tracker.read_again(edit self, paths: [Text]) -> Set<Text> {
   var changed = Set<Text>()
   for path in paths {
     some(:stored(version)) = copy @entries.get(path)?.lookup.stamp else continue
-    if version.digest is none { continue }
+    if version.digest is none or @entry(path).lookup.is_listing { continue }
     if @bytes_read >= bytes_per_round {
       @unread.add(path)
       continue

@@ -40,14 +40,14 @@ test "a change counts even within one tick of the disk's clock, when the stamp s
   io.save("src/a", "old")
   for path in ["src/a", "src"] { file_details.chmod(system.any_path(path), 0o750) }
   var tracker = tracking(["src/a", "src/b", "src"])
-  stamps = [tracker.stamp("src/a").without_digest(), tracker.stamp("src")]
+  stamps = ["src/a", "src"].map(path => tracker.stamp(path).without_digest())
   io.open_to_write("src/a").write_at(0, "new")
   expect tracker.changes() == ["src/a"]
   file_details.chmod("src/a", 0o755)
   expect tracker.changes() == ["src/a"]
   file_details.chmod("src", 0o700)
   expect tracker.changes() == ["src"]
-  expect [tracker.stamp("src/a").without_digest(), tracker.stamp("src")] == stamps
+  expect ["src/a", "src"].map(path => tracker.stamp(path).without_digest()) == stamps
 }
 
 test "a missing path changes when it's created, and not when its folders are" {
@@ -424,6 +424,17 @@ fn Model.new() -> Model {
 
 type Finder = events | sweep | lost_events
 
+fn Tracker.found_by(edit self, finder: Finder) -> List<Text> {
+  events = @catch_up()
+  changed = match finder {
+    :events => @apply(events)
+    :sweep => @sweep(@entries.size)
+    :lost_events => @apply([events_lost()])
+  }
+
+  changed.keys().sorted()
+}
+
 test "a file changes exactly if it's written, or its mode, owner, time or attributes differ" (
   steps: List<(Touch, Finder)>,
 ) {
@@ -434,14 +445,7 @@ test "a file changes exactly if it's written, or its mode, owner, time or attrib
     model.touch(
       if touch is :backdated_write(_) { :backdated_write(not model.contents) } else { touch }
     )
-    changed = match finder {
-      :events => tracker.apply(tracker.catch_up())
-      :sweep => tracker.sweep(1)
-      :lost_events => tracker.apply([events_lost()])
-    }
-
-    expect changed.has("src/a") == (model != before)
-    _ = tracker.catch_up()
+    expect tracker.found_by(finder).has("src/a") == (model != before)
   }
 }
 
@@ -507,4 +511,23 @@ test "the sweep reads the files that didn't fit in a round" {
   expect tracker.read_again(["src/a", "src/b", "other/a"]).is_empty()
   expect tracker.sweep(0).is_empty() and tracker.sweep(0) == Set.of(["other/a"])
   expect tracker.unread.is_empty()
+}
+
+test "a listed folder changes with its mode, time or names, but not with a chmod to its own mode" {
+  file_details.chmod("src", 0o750)
+  var tracker = tracking(["src"])
+  finder = each(Finder.all)
+  for (mode, changes) in [(0o750, 0), (0o755, 1), (0o755, 0)] {
+    pause()
+    file_details.chmod("src", mode)
+    expect tracker.found_by(finder).size == changes
+  }
+
+  time = system.FileTime.from_seconds(1)
+  for has_new_name in [false, true] {
+    pause()
+    if has_new_name { io.rename("src/a", "src/c") }
+    file_details.set_times("src", time, time)
+    expect tracker.found_by(finder) == ["src"]
+  }
 }

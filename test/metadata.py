@@ -39,6 +39,18 @@ def a_test_links_its_data(other_paths):
         assert "passing" not in watcher.shown("t"), watcher.lines
 
 
+def a_test_chmods_a_folder_that_it_lists():
+    shell_project({"t": "echo read src >> R; chmod 755 src; ls src"}, {"src/a": "good"})
+    with watching() as watcher:
+        assert len(watcher.rest()) <= 3 and watcher.shown("t")[-1] == "passing", watcher.lines
+        os.chmod("src", 0o700)
+        assert "t" in watcher.rest(), watcher.lines
+    os.chmod("src", 0o755)
+    with watching() as watcher:
+        assert watcher.rest() == [], watcher.lines
+
+
+a_test_chmods_a_folder_that_it_lists()
 two_tests_chmod_a_script("1")
 two_tests_chmod_a_script("2")
 a_test_links_its_data(0)
