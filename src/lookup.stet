@@ -100,7 +100,7 @@ pub fn stamp_of(path: Str) -> Stamp {
 pub fn digest_of(path: Str) -> u64? { digest.of(on_disk(path)) }
 
 // A test may read any file on the machine.
-fn on_disk(path: Str) -> Path { system.any_path(path) }
+pub fn on_disk(path: Str) -> Path { system.any_path(path) }
 
 // Returns the last place that the path uses as a folder. It stops at a failure, which `stamp_of`
 // then meets too.

@@ -1,11 +1,13 @@
-// rerun [FILE] [--jobs N] [--timeout DURATION]
+// rerun [FILE] [--jobs N] [--timeout DURATION] [--ignore PATTERN]...
 import cli
 import io
 import sockets
 import tasks
 import terminal
 import unix
+import ./ignore { Pattern }
 import ./lease { Lease }
+import ./mode { Mode }
 import ./plain
 import ./runs
 import ./schedule { Jobs }
@@ -16,20 +18,21 @@ import ./suite
 // Runs a project's tests, and then reruns those that each save could affect. A test appends `read
 // PATH` or `missing PATH` to the file that $RERUN_REPORT names, for each path that it looks at.
 data Options {
-  list: cli.File?,    // has a line `NAME: COMMAND` for each test (default: tests.txt)
-  jobs: Jobs = 4,     // how many tests to run at once
-  timeout: Timeout?,  // fail a test that takes longer than this
+  list: cli.File?,        // has a line `NAME: COMMAND` for each test (default: tests.txt)
+  jobs: Jobs = 4,         // how many tests to run at once
+  timeout: Timeout?,      // fail a test that takes longer than this
+  ignore: List<Pattern>,  // leave out each path that has such a name in it, as in '*.swp'
 }
 
 Options is cli.Cli {
-  list as "FILE", jobs as "-j --jobs", timeout as "--timeout DURATION"
+  list as "FILE", jobs as "-j --jobs", timeout as "--timeout DURATION", ignore as "--ignore PATTERN"
 }
 
 type Timeout = Duration where it > 0s
 
 // Returns the signal that ended it, if one did.
 fn watch(options: Options) -> unix.SignalKind? {
-  claim before Session.open(_, limits) {
+  claim before Session.open(_, limits, _) {
     limits.max_running == options.jobs and limits.time_limit == (options.timeout else forever)
   }
 
@@ -37,7 +40,8 @@ fn watch(options: Options) -> unix.SignalKind? {
   _ = suite.read(list)  // If this is the wrong folder, leave nothing in it.
   var lease = Lease.acquire()
   limits = Limits { max_running: options.jobs, time_limit: options.timeout else forever }
-  var session = Session.open(list, limits)
+  mode = Mode { patterns: Set.of(options.ignore.map(pattern => copy pattern[..])) }
+  var session = Session.open(list, limits, mode)
   grace = runs.grace * 2  // The commands need time to stop.
   (_, received) = if has_screen() {
     terminal.full_screen(grace, window => show(edit session, edit lease, window))

@@ -132,3 +132,34 @@ test "a terminal stops showing a pass at a save, with no key pressed" with scena
     expect screen_of(watcher)[2] == "out of date  unit  a changed"
   })
 }
+
+test "a pattern that's empty or has a slash is refused" with scenarios {
+  scenarios.run(main, autostart: false, () => {
+    write_file("tests.txt", "unit: ./check\n")
+    for bad in ["--ignore a/b", "--ignore=", "--ignore a --ignore /"] {
+      expect run_command(bad).exit_code == 2
+    }
+
+    expect Exec.calls.is_empty()
+  })
+}
+
+test "an ignored path neither stops a run nor reruns it, but the list is still watched"
+    with scenarios {
+  scenarios.run(main, autostart: false, () => {
+    Exec.register("sh", Script { steps: [:sleep(5s)] })
+    write_file("tests.txt", "unit: ./check\n")
+    watcher = start_command("--ignore *.txt")
+    wait(1s)
+    write_file(".rerun/tests/unit.report", "read a.txt\nmissing b.txt\nread c.txt/d\n")
+    for _ in 0..8 {
+      for path in ["a.txt", "b.txt"] { write_file(path, "new") }
+      wait(1s)
+    }
+
+    expect Exec.calls.size == 1 and watcher.stdout().lines().has("passing: unit")
+    write_file("tests.txt", "unit: ./other\n")
+    wait(1s)
+    expect Exec.calls.size == 2
+  })
+}

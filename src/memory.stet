@@ -3,6 +3,7 @@ import bytes { Bytes }
 import file_details
 import io
 import ./lookup { Stamp }
+import ./mode { Mode }
 import ./record { Outcome, Record }
 import ./report { Report }
 import ./runs
@@ -18,6 +19,7 @@ pub data Memory {
   changed: Set<Text>,
   // False if it was saved by a release in which a run could pass on a path that wasn't there.
   were_reads_checked: Bool = false,
+  mode: Mode = Mode {},
 }
 
 Memory is Bytes { is_saved = true }
@@ -26,6 +28,7 @@ Memory is Bytes { is_saved = true }
 pub fn Memory.of(
   command: Str,
   project: Str,
+  mode: Mode,
   record: Record,
   take stamps: Map<Text, Stamp>,
 ) -> Memory {
@@ -38,6 +41,7 @@ pub fn Memory.of(
     unfound: record.unfound,
     changed: record.changed,
     were_reads_checked: true,
+    mode,
   }
 }
 
@@ -53,12 +57,13 @@ pub fn note_change(name: Str, path: Str) {
   file_details.append(runs.file_of(name, "result"), path, 0o666)
 }
 
-// Returns none unless there's a sound result for this very command and project. The test then just
-// runs.
-pub fn load(name: Str, command: Str, project: Str) -> Memory? {
+// Returns none unless there's a sound result for this very command, project and mode. The test then
+// just runs.
+pub fn load(name: Str, command: Str, project: Str, mode: Mode) -> Memory? {
   claim if result is some(saved) {
     saved.command == command
       and saved.project == project
+      and saved.mode == mode
       and every path in saved.unfound { saved.stamps.has(path) }
   }
 
@@ -74,7 +79,8 @@ pub fn load(name: Str, command: Str, project: Str) -> Memory? {
   }
 
   is_sound = memory.unfound.union(memory.changed).all(path => memory.stamps.has(path))
-  if is_sound and memory.command == command and memory.project == project { memory } else { none }
+  is_same = memory.command == command and memory.project == project and memory.mode == mode
+  if is_sound and is_same { memory } else { none }
 }
 
 // Returns the paths that the saved run itself called missing, where `unfound` has earlier runs'
@@ -150,7 +156,7 @@ pub proof fn restart(record: Record, before: Map<Text, Stamp>, after: Map<Text, 
   require every path: Text { before.has(path) == record.inputs.has(path) }
 
   // It forgets no path, not even one that only an earlier run failed to find.
-  claim if Memory.of("", "", record, before).restore(after) returns restored {
+  claim if Memory.of("", "", Mode {}, record, before).restore(after) returns restored {
     every path: Text {
       restored.inputs.has(path) == record.inputs.has(path)
         and restored.unfound.has(path) == record.unfound.has(path)
@@ -158,7 +164,7 @@ pub proof fn restart(record: Record, before: Map<Text, Stamp>, after: Map<Text, 
   }
 
   // A pass comes back exactly if it was current, and its paths look the same.
-  claim if Memory.of("", "", record, before).restore(after) returns restored {
+  claim if Memory.of("", "", Mode {}, record, before).restore(after) returns restored {
     (restored.status() is :passing)
       == (record.status() is :passing
         and every path, stamp in before { looks_same(stamp, after.get(path)) })

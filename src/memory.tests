@@ -16,17 +16,17 @@ fn sample() -> Memory {
 }
 
 test "a result is only loaded whole, and for the same command and project" {
-  expect load("unit", "./check", "/here") is none
+  expect load("unit", "./check", "/here", Mode {}) is none
   io.make_folders(runs.folder())
   save("unit", sample())
-  expect load("unit", "./check", "/here") == sample()
-    and load("unit", "./check -v", "/here") is none
-  expect load("unit", "./check", "/copy") is none
+  expect load("unit", "./check", "/here", Mode {}) == sample()
+    and load("unit", "./check -v", "/here", Mode {}) is none
+  expect load("unit", "./check", "/copy", Mode {}) is none
 
   saved = io.read(runs.file_of("unit", "result"))
   for size in 0..saved.size {
     io.save(runs.file_of("unit", "result"), saved[..size])
-    expect load("unit", "./check", "/here") is none
+    expect load("unit", "./check", "/here", Mode {}) is none
   }
 }
 
@@ -54,7 +54,15 @@ test "an older release's pass only comes back if its own report called each abse
   if text is some(lines) { io.save(runs.file_of("unit", "report"), lines) }
   if not is_later { save("unit", memory) }
 
-  saved = load("unit", "./check", "/here") else panic("it was saved")
+  saved = load("unit", "./check", "/here", Mode {}) else panic("it was saved")
   record = saved.restore(memory.stamps)
   expect (record.status() is :passing) == is_sound and record.unfound == memory.unfound
+}
+
+test "a result only comes back under the same set of patterns" {
+  io.make_folders(runs.folder())
+  save("unit", Memory { ..sample(), mode: Mode { patterns: Set.of(["b", "c"]) } })
+  patterns = each<List<Text>>(["c", "b", "c"], [], ["b"], ["a", "b", "c", "d"])
+  loaded = load("unit", "./check", "/here", Mode { patterns: Set.of(patterns) })
+  expect (loaded is not none) == (patterns.size == 3)
 }

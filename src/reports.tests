@@ -6,6 +6,7 @@ import system { Disks, FakeDisk }
 import tasks
 import unix { FakeWatch }
 import ./memory
+import ./mode { Mode }
 import ./runs
 import ./session { Limits, Session }
 import ./summary { Row }
@@ -95,7 +96,7 @@ test "a file that's removed during a run puts it out of date, and only the next 
   io.remove("src/a")
   world.pass(850ms)
   expect world.row().detail == "src/a changed"
-  expect memory.load("unit", "./check", "/here")?.outcome is some(:passed)
+  expect memory.load("unit", "./check", "/here", Mode {})?.outcome is some(:passed)
   world.pass(5s)
   expect world.row().detail == "it read src/a, which isn't there"
 }
@@ -146,7 +147,7 @@ test "doubts about new paths don't stop two runs in a row, and a save does" {
 test "a pass outlasts a new link or an upgrade, and is saved again with its new stamps" {
   var world = World.new(50ms, "read src/a\n")
   world.pass(5s)
-  var before = memory.load("unit", "./check", "/here") else panic("it has run")
+  var before = memory.load("unit", "./check", "/here", Mode {}) else panic("it has run")
   if each(false, true) {
     file_details.make_hard_link("src/a", "held")
   } else {
@@ -156,7 +157,8 @@ test "a pass outlasts a new link or an upgrade, and is saved again with its new 
 
   world.session = open_session()
   expect world.row().status == :passing
-  expect memory.load("unit", "./check", "/here") is some(after) and after.stamps != before.stamps
+  expect memory.load("unit", "./check", "/here", Mode {}) is some(after)
+    and after.stamps != before.stamps
 }
 
 type MappingStep = write(Bool) | save_another | close

@@ -4,6 +4,7 @@ import exec
 import file_details
 import fnv
 import io
+import ./ignore { Patterns }
 import ./lookup
 import ./record { Failure, Outcome }
 import ./report { Bookmark, Report }
@@ -17,6 +18,7 @@ const max_stem_bytes = 100
 pub type Runs {
   commands: children.Children<Text>,
   time_limit: Duration,
+  patterns: Patterns,
   bookmarks: Map<Text, Bookmark> = Map(),
   // The commands that have been started, until `next_ended` returns them. Some may be stopping.
   pub readonly alive: ProofOnly<SpecSet<Text>> = proof_only(SpecSet<Text>()),
@@ -53,8 +55,8 @@ fn read_end(path: Path, max_bytes: Size) -> List<u8> {
   end
 }
 
-pub fn Runs.new(time_limit: Duration) -> Runs {
-  Runs { commands: children.Children<Text>.new(0), time_limit }
+pub fn Runs.new(time_limit: Duration, take patterns: Patterns = Patterns.empty()) -> Runs {
+  Runs { commands: children.Children<Text>.new(0), time_limit, patterns }
 }
 
 // If the command can't be started, that's reported as its failure.
@@ -91,7 +93,11 @@ fn start_command(name: Str, command: Str) -> exec.StartResult {
 // that's wrong with its report is left until it ends.
 pub fn Runs.new_reads(edit self, name: Str) -> Set<Text> {
   edit bookmark = @bookmarks.get_or_insert(name, Bookmark.new())
-  bookmark.read_on(file_details.open_regular_file(file_of(name, "report"))) catch _ { Set() }
+  paths = bookmark.read_on(file_details.open_regular_file(file_of(name, "report"))) catch _ {
+    Set<Text>()
+  }
+
+  paths.filter(path => not @patterns.hide(path))
 }
 
 // Waits until a command ends. It loses nothing if it's canceled.
@@ -111,7 +117,7 @@ pub fn Runs.next_ended(edit self) -> Ended? {
     if event is :exited(name, result) {
       @alive = proof_only(@alive.without(name))
       @bookmarks.swap_remove(name)
-      return collect(name, result.status)
+      return collect(name, result.status, @patterns)
     }
   }
 
@@ -119,7 +125,7 @@ pub fn Runs.next_ended(edit self) -> Ended? {
 }
 
 // A command that succeeds without a sound report fails, since no save would ever run it again.
-fn collect(name: Str, status: exec.ExitStatus) -> Ended {
+fn collect(name: Str, status: exec.ExitStatus, patterns: Patterns) -> Ended {
   claim result.name == name
   claim if result.outcome is :passed {
     status is :exited(0) and result.report.bad_line is none and io.read returned _
@@ -135,7 +141,9 @@ fn collect(name: Str, status: exec.ExitStatus) -> Ended {
   is_whole = io.exists(marker_of(name)) catch _ { false }
   if not is_whole { problem = problem else "its report was removed while it ran" }
 
-  paths = report.parse(contents)
+  var paths = report.parse(contents)
+  paths.found.retain(path => not patterns.hide(path))
+  paths.missing.retain(path => not patterns.hide(path))
   if paths.bad_line is some(number) {
     problem = problem else "line {number} of its report isn't `read PATH` or `missing PATH`"
   }

@@ -4,8 +4,10 @@ import io
 import tasks
 import unix
 import ./board { Board, Test }
+import ./ignore { Patterns }
 import ./lookup { Stamp }
 import ./memory { Memory }
+import ./mode { Mode }
 import ./record { Record }
 import ./report { Report }
 import ./runs { Ended, Runs }
@@ -25,6 +27,7 @@ pub data Limits { max_running: Jobs, time_limit: Duration }
 
 pub type Session {
   project: Text,  // the real path of its folder
+  mode: Mode,
   list: Path,
   reload_at: MonotonicTime? = none,
   list_problem: Text? = none,
@@ -57,17 +60,20 @@ spec fn Session.has_no_idle_place(self) -> Bool {
   every name in @board.schedule.running { @runs.alive.has(name) }
 }
 
-pub fn Session.open(list: Path, limits: Limits) -> Session {
+pub fn Session.open(list: Path, limits: Limits, mode: Mode = Mode {}) -> Session {
   claim if succeeds {
     result.board.schedule.max_running == limits.max_running and result.has_no_idle_place()
   }
 
+  project = io.real_path(".")
+  patterns = Patterns.new(mode.patterns, project)
   var session = Session {
-    project: io.real_path("."),
+    project,
+    mode,
     list,
     board: Board.new(limits.max_running),
     tracker: Tracker.open(),
-    runs: Runs.new(limits.time_limit),
+    runs: Runs.new(limits.time_limit, patterns),
     next_sweep: Clock.monotonic(),
   }
 
@@ -167,7 +173,7 @@ fn Session.set_tests(edit self, commands: Map<Text, Text>) {
 
 fn Session.add_test(edit self, name: Str, command: Str) {
   var record = Record.new(), has_new_stamps = false
-  if memory.load(name, command, @project) is some(saved) {
+  if memory.load(name, command, @project, @mode) is some(saved) {
     paths = Set.of(saved.stamps.keys())
     @look_at(paths, saved.stamps)
     stamps = @stamps(paths)
@@ -186,7 +192,7 @@ fn Session.add_test(edit self, name: Str, command: Str) {
 
 fn Session.remember(edit self, name: Str) {
   Test { command, record, .. } = @test(name)
-  saved = Memory.of(command, @project, record, @stamps(record.inputs))
+  saved = Memory.of(command, @project, @mode, record, @stamps(record.inputs))
   @save_problem = none
   memory.save(name, saved) catch e { @save_problem = "{e.reason}" }
 }
