@@ -5,6 +5,8 @@ import io
 import system
 import unix
 import xxh
+import ./ignore { Patterns }
+import ./lookup
 
 const max_bytes = 16 << 20
 
@@ -24,14 +26,23 @@ fn read(path: Path) -> u64? {
 }
 
 // Returns none unless it's a folder that can be listed.
-pub fn of_folder(path: Path) -> u64? {
-  list(path) catch _ { none }
+pub fn of_folder(path: Str, patterns: Patterns) -> u64? {
+  list(path, patterns) catch _ { none }
 }
 
-fn list(path: Path) -> u64? {
-  folder = io.Folder.open_to_read(path)
+fn list(path: Str, patterns: Patterns) -> u64? {
+  folder = io.Folder.open_to_read(lookup.on_disk(path))
   var hash = hash_metadata(folder.handle, file_details.metadata_of(folder))
-  for name in io.list_names(path) { hash.add("/{name}") }
+  for name in folder.list_names() {
+    if patterns.hide_name(path, name) { continue }
+    hash.add("/{name}")
+
+    // With patterns the folder's time doesn't count, so it can't show that a name was replaced.
+    if not patterns.is_empty() and lookup.metadata_at("{path}/{name}") is some(entry) {
+      hash.add("/{entry.kind} {entry.inode}")
+    }
+  }
+
   hash.digest()
 }
 

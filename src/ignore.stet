@@ -38,6 +38,11 @@ pub fn Patterns.hide(self, path: Str) -> Bool {
   true
 }
 
+// Returns true if the name is no part of the folder's listing.
+pub fn Patterns.hide_name(self, folder: Str, name: Str) -> Bool {
+  @match_name(name) and not @is_exempt("{folder}/{name}")
+}
+
 // A name doesn't count if `..` leaves it again, as in build/../src/a.h.
 fn Patterns.last_match(self, names: [Str]) -> Size? {
   var ups = 0

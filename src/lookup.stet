@@ -5,6 +5,7 @@ import file_details
 import system { FileTime }
 import unix
 import ./digest
+import ./ignore { Patterns }
 
 // The folder that holds our own files, which change with every run.
 pub const own_path: Path = ".rerun"
@@ -50,6 +51,7 @@ pub data Lookup {
   spots: List<Spot> = [],
   is_fully_watched: Bool = true,
   is_listing: Bool = false,
+  modified: FileTime? = none,  // even if the stamp leaves it out
   // The latest that the file, or the way to it, can have changed, going by the disk's own times.
   last_change: Moment = Moment.epoch(),
 }
@@ -64,16 +66,19 @@ pub fn look_up(
   path: Str,
   known: Stamp = :absent,
   wants_file_watch: Bool = false,
+  patterns: Patterns = Patterns.empty(),
 ) -> Lookup {
   var lookup = Lookup {}
   end = lookup.walk(watcher, path, wants_file_watch)
-  lookup.stamp = if end.is_ignored() { :ignored } else { stamp_of(path) }
+  lookup.stamp = if end.is_ignored() { :ignored } else { stamp_of(path, patterns) }
+  lookup.is_listing = lookup.is_listing and lookup.stamp is :stored(_)
   :stored(version) = copy lookup.stamp else return lookup
   lookup.note_time(version.changed)
+  lookup.modified = if lookup.is_listing { modified_at(path) } else { version.modified }
   if known.has_digest() and known.without_digest() == lookup.stamp {
     lookup.stamp = known
   } else {
-    found = if lookup.is_listing { digest.of_folder(on_disk(path)) } else { digest_of(path) }
+    found = if lookup.is_listing { digest.of_folder(path, patterns) } else { digest_of(path) }
     lookup.stamp = :stored(Version { ..version, digest: found })
 
     // The digest may be of bytes that were written just now.
@@ -84,17 +89,24 @@ pub fn look_up(
 }
 
 // This has no digest.
-pub fn stamp_of(path: Str) -> Stamp {
+pub fn stamp_of(path: Str, patterns: Patterns = Patterns.empty()) -> Stamp {
   found = file_details.metadata(on_disk(path), true) catch _ { return :unreachable }
   some(file) = found else return :absent
   if file.kind is not :file | :folder { return :special }
+
+  // A name that's ignored moves its folder's size and time like any other.
+  is_loose = file.kind is :folder and not patterns.is_empty()
   :stored(Version {
     device: file.device,
     inode: file.inode,
-    size: file.size,
-    modified: file.modified,
+    size: if is_loose { 0 } else { file.size },
+    modified: if is_loose { FileTime.from_seconds(0) } else { file.modified },
     changed: file.changed,
   })
+}
+
+pub fn modified_at(path: Str) -> FileTime? {
+  if stamp_of(path) is :stored(version) { version.modified } else { none }
 }
 
 pub fn digest_of(path: Str) -> u64? { digest.of(on_disk(path)) }
@@ -164,7 +176,7 @@ fn names_last_first(path: Str) -> List<Text> {
   path.split('/').filter(name => name != "" and name != ".").map(name => copy name).reversed()
 }
 
-fn metadata_at(path: Str) -> unix.Metadata? {
+pub fn metadata_at(path: Str) -> unix.Metadata? {
   file_details.metadata(on_disk(path), false) catch _ { none }
 }
 

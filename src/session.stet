@@ -72,7 +72,7 @@ pub fn Session.open(list: Path, limits: Limits, mode: Mode = Mode {}) -> Session
     mode,
     list,
     board: Board.new(limits.max_running),
-    tracker: Tracker.open(),
+    tracker: Tracker.open(patterns),
     runs: Runs.new(limits.time_limit, patterns),
     next_sweep: Clock.monotonic(),
   }

@@ -5,6 +5,7 @@ import io
 import system
 import tasks
 import unix
+import ./ignore { Patterns }
 import ./lookup { Lookup, Spot, Stamp }
 
 // A round of reading files again takes a few milliseconds, however many of them are due.
@@ -13,6 +14,7 @@ const bytes_per_open = 16 << 10
 
 pub type Tracker {
   watcher: unix.Watcher,
+  patterns: Patterns,  // for the names in listings
   // Watches are scarce. After this many paths, a file is only watched itself if it has other links,
   // or once it has left a run in doubt.
   spare_watches: Size = 1000,
@@ -56,9 +58,9 @@ fn Start.earliest_file_time(self) -> Moment {
   min(@wall, Clock.now() - (Clock.monotonic() - @monotonic))
 }
 
-pub fn Tracker.open() -> Tracker {
+pub fn Tracker.open(take patterns: Patterns = Patterns.empty()) -> Tracker {
   var tracker = match Watch.open() {
-    :ok(watcher) => Tracker { watcher }
+    :ok(watcher) => Tracker { watcher, patterns }
     :failed(cause) => fail error.other("can't watch files: {cause}")
   }
 
@@ -83,7 +85,7 @@ pub fn Tracker.check(edit self, path: Str, saved: Stamp = :absent) -> Bool {
 // This takes one system call, where following the path takes a few for each name.
 fn Tracker.has_new_stamp(self, path: Str) -> Bool {
   stamp = @stamp(path)
-  stamp != :ignored and lookup.stamp_of(path) != stamp.without_digest()
+  stamp != :ignored and lookup.stamp_of(path, @patterns) != stamp.without_digest()
 }
 
 pub fn Tracker.forget(edit self, path: Str) {
@@ -113,7 +115,7 @@ pub fn Tracker.may_have_missed(self, path: Str, start: Start, was_found: Bool) -
 }
 
 pub fn Tracker.was_modified_since(self, path: Str, start: Start) -> Bool {
-  @stamp(path) is :stored(version) and version.modified.moment() >= start.earliest_file_time()
+  @entry(path).lookup.modified is some(time) and time.moment() >= start.earliest_file_time()
 }
 
 // Watches these files themselves, so that a link or a chmod leaves no doubt in their next run.
@@ -181,10 +183,21 @@ pub fn Tracker.apply(edit self, events: [unix.Change]) -> Set<Text> {
   var changed = Set<Text>()
   for event in distinct {
     for path in @paths_touched_by(event) {
-      if is_sure_change(event, path, @stamp(path)) { changed.add(path) }
+      if @listed_name(event, path) is some(name) {
+        if not @patterns.hide_name(path, name) { changed.add(path) }
+      } else if is_sure_change(event, path, @stamp(path)) {
+        changed.add(path)
+      }
+
       if may_change_digest(event) { to_read.add(path) }
       if @keeps_its_watches(path, event) { to_check.add(path) } else { to_follow.add(path) }
     }
+  }
+
+  // No name came or went in these, so if a time has moved, it was set.
+  for path in to_read.difference(to_follow) {
+    seen = @entry(path).lookup
+    if seen.is_listing and seen.modified != lookup.modified_at(path) { changed.add(path) }
   }
 
   if events.any(event => event.kind is :events_lost) {
@@ -252,6 +265,14 @@ fn Tracker.paths_touched_by(self, event: unix.Change) -> List<Text> {
   if event.kind is :watch_ended { names = paths_by_name.keys() }
   if changes_listing(event) { names.push("") }
   names.flat_map(name => paths_by_name.get(name)?.keys() else [])
+}
+
+// Returns the name that came or went, if that's all that the event means to a path that lists it.
+fn Tracker.listed_name(self, event: unix.Change, path: Str) -> Text? {
+  seen = @entry(path).lookup
+  if not seen.is_listing or not changes_listing(event) { return none }
+  name = system.decode_file_name(event.name)
+  if seen.spots.has(Spot { watch: event.id, name }) { none } else { name }
 }
 
 // A folder's new mode or times can't make a path lead elsewhere. But they may let us watch further
@@ -337,7 +358,7 @@ fn Tracker.entry(self, path: Str) -> read Entry {
 
 fn Tracker.new_entry(self, path: Str, known: Stamp) -> Entry {
   wants_file_watch = @entries.get(path)?.wants_file_watch else (@entries.size < @spare_watches)
-  found = lookup.look_up(@watcher, path, known, wants_file_watch)
+  found = lookup.look_up(@watcher, path, known, wants_file_watch, @patterns)
   Entry { lookup: found, since: Clock.monotonic(), wants_file_watch }
 }
 

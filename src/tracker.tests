@@ -14,8 +14,8 @@ fn project() -> FakeDisk {
 with Fs, Disk, Disks, FileInfo, FileControl = project(), Watch = FakeWatch.new()
 
 // It's tried both as in a large project, and as in a small one, whose files are watched themselves.
-fn tracking(paths: [Str]) -> Tracker {
-  var tracker = Tracker.open()
+fn tracking(paths: [Str], patterns: [Text] = []) -> Tracker {
+  var tracker = Tracker.open(Patterns.new(Set.of(patterns), "/here"))
   if each(true, false) { tracker.spare_watches = 0 }
   for path in paths { expect not tracker.check(path) }
   tracker
@@ -530,4 +530,37 @@ test "a listed folder changes with its mode, time or names, but not with a chmod
     file_details.set_times("src", time, time)
     expect tracker.found_by(finder) == ["src"]
   }
+}
+
+type Churn = save_ignored | remove_ignored | save | rename | chmod(Bool)
+
+test "a listing changes with every name but those that are ignored" (steps: List<(Churn, Finder)>) {
+  file_details.chmod("src", 0o750)
+  var tracker = tracking(["src"], ["*.swp"]), mode = false
+  for index, (churn, finder) in steps {
+    pause()
+    match churn {
+      :save_ignored => _ = io.open_to_write("src/.a.swp")
+      :remove_ignored => io.remove("src/.a.swp")
+      :save | :rename => {
+        _ = io.open_to_write("src/.b.swp")
+        io.rename("src/.b.swp", if churn is :save { "src/b" } else { "src/{index}" })
+      }
+      :chmod(value) => file_details.chmod("src", 0o750 + Int(bit(value)))
+    }
+
+    has_new_mode = churn is :chmod(value) and replace(edit mode, value) != value
+    expect tracker.found_by(finder).has("src") == (has_new_mode or churn is :save | :rename)
+  }
+}
+
+test "a pattern hides neither a folder's new time, nor a change to a link's target" {
+  file_details.make_symlink("src", "link")
+  var tracker = tracking(["link", "link/a"], ["src"])
+  time = system.FileTime.from_seconds(1)
+  file_details.set_times("src", time, time)
+  expect tracker.changes() == ["link"]
+  io.rename("src", "old")
+  io.rename("old", "src")
+  expect tracker.changes() == ["link", "link/a"]
 }
