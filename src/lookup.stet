@@ -5,6 +5,7 @@ import file_details
 import system { FileTime }
 import unix
 import ./digest
+import ./glance
 import ./ignore { Patterns }
 
 // The folder that holds our own files, which change with every run.
@@ -19,6 +20,9 @@ pub type Stamp =
   | special  // a device, a pipe or a socket, which has no contents to compare
   | unreachable
   | ignored
+  | folder(Folder)  // all that counts about one at a glance
+
+pub data Folder { device: Int, inode: Int, mode: Int, user: Int, group: Int }
 
 pub data Version {
   device: Int,
@@ -72,6 +76,7 @@ pub fn look_up(
   end = lookup.walk(watcher, path, wants_file_watch)
   lookup.stamp = if end.is_ignored() { :ignored } else { stamp_of(path, patterns) }
   lookup.is_listing = lookup.is_listing and lookup.stamp is :stored(_)
+  if lookup.stamp is :folder(_) and metadata_at(path) is some(it) { lookup.note_time(it.changed) }
   :stored(version) = copy lookup.stamp else return lookup
   lookup.note_time(version.changed)
   lookup.modified = if lookup.is_listing { modified_at(path) } else { version.modified }
@@ -90,9 +95,16 @@ pub fn look_up(
 
 // This has no digest.
 pub fn stamp_of(path: Str, patterns: Patterns = Patterns.empty()) -> Stamp {
-  found = file_details.metadata(on_disk(path), true) catch _ { return :unreachable }
+  found = file_details.metadata(on_disk(path), not glance.is_one(path)) catch _ {
+    return :unreachable
+  }
+
   some(file) = found else return :absent
-  if file.kind is not :file | :folder { return :special }
+  if file.kind is not :file | :folder | :link { return :special }
+  if file.kind is :folder and glance.is_one(path) {
+    unix.Metadata { device, inode, mode, user, group, .. } = file
+    return :folder(Folder { device, inode, mode, user, group })
+  }
 
   // A name that's ignored moves its folder's size and time like any other.
   is_loose = file.kind is :folder and not patterns.is_empty()
@@ -109,16 +121,22 @@ pub fn modified_at(path: Str) -> FileTime? {
   if stamp_of(path) is :stored(version) { version.modified } else { none }
 }
 
-pub fn digest_of(path: Str) -> u64? { digest.of(on_disk(path)) }
+pub fn digest_of(path: Str) -> u64? {
+  if glance.is_one(path) and metadata_at(path)?.kind == :link {
+    none
+  } else {
+    digest.of(on_disk(path))
+  }
+}
 
 // A test may read any file on the machine.
-pub fn on_disk(path: Str) -> Path { system.any_path(path) }
+pub fn on_disk(path: Str) -> Path { system.any_path(glance.bare(path)) }
 
 // Returns the last place that the path uses as a folder. It stops at a failure, which `stamp_of`
 // then meets too.
 fn Lookup.walk(edit self, watcher: unix.Watcher, path: Str, wants_file_watch: Bool) -> Place {
-  var place = Place { is_absolute: path.starts_with("/") }
-  var ahead = names_last_first(path)
+  var place = Place { is_absolute: glance.bare(path).starts_with("/") }
+  var ahead = names_last_first(glance.bare(path))
   var links = 0
   while ahead.pop() is some(name) {
     if name == ".." {
@@ -140,6 +158,7 @@ fn Lookup.walk(edit self, watcher: unix.Watcher, path: Str, wants_file_watch: Bo
     match entry.kind {
       :folder => {}
       :link => {
+        if glance.is_one(path) and ahead.is_empty() { return place.last_folder(ahead) }
         links += 1
         if links > max_links { return place }
         stored = file_details.link_target(on_disk(place.text())) catch _ { return place }
@@ -160,8 +179,9 @@ fn Lookup.walk(edit self, watcher: unix.Watcher, path: Str, wants_file_watch: Bo
     }
   }
 
-  @is_listing = true  // The path names a folder, so its listing is what was read.
-  @watch(watcher, place.text(), "")
+  // The path names a folder. For a glance, a watch on the folder above it hears all that counts.
+  @is_listing = not glance.is_one(path)
+  if @is_listing or @spots.is_empty() { @watch(watcher, place.text(), "") }
   place
 }
 

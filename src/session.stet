@@ -4,6 +4,7 @@ import io
 import tasks
 import unix
 import ./board { Board, Test }
+import ./glance
 import ./ignore { Patterns }
 import ./lookup { Stamp }
 import ./memory { Memory }
@@ -314,12 +315,14 @@ fn problem_with(report: Report, tracker: Tracker, changed: Set<Text>) -> Text? {
   }
 
   for path in report.found {
-    if tracker.stamp(path) == :unreachable { return "it read {path}, which can't be looked at" }
+    if tracker.stamp(path) == :unreachable {
+      return "it read {glance.bare(path)}, which can't be looked at"
+    }
   }
 
   for path in report.found {
     if report.missing.has(path) or changed.has(path) { continue }
-    if tracker.stamp(path) == :absent { return "it read {path}, which isn't there" }
+    if tracker.stamp(path) == :absent { return "it read {glance.bare(path)}, which isn't there" }
   }
 
   none

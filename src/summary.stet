@@ -1,4 +1,5 @@
 // What's shown of each test.
+import ./glance
 import ./record { Record, Status }
 
 pub data Row { name: Text, status: Status, is_running: Bool, detail: Text }
@@ -11,7 +12,7 @@ pub fn row(name: Str, record: Record) -> Row {
 
 fn detail(record: Record) -> Text {
   if record.is_running { return "running" }
-  if record.first_change() is some(path) { return "{path} changed" }
+  if record.first_change() is some(path) { return "{glance.bare(path)} changed" }
   if record.outcome is none { return "not run yet" }
   record.failure()?.reason else ""
 }

@@ -95,7 +95,9 @@ pub fn Tracker.forget(edit self, path: Str) {
 
 pub fn Tracker.stamp(self, path: Str) -> Stamp { @entry(path).lookup.stamp }
 
-pub fn Tracker.exists(self, path: Str) -> Bool { @stamp(path) is :stored(_) | :special }
+pub fn Tracker.exists(self, path: Str) -> Bool {
+  @stamp(path) is :stored(_) | :folder(_) | :special
+}
 
 // A run's paths are only known from its report, so some weren't tracked when it began. Returns
 // true if this one may have changed in that gap. A false alarm costs just one more run, since by
@@ -107,7 +109,7 @@ pub fn Tracker.may_have_missed(self, path: Str, start: Start, was_found: Bool) -
   // Even if its contents don't count, it may have taken the place of a file whose contents did.
   is_recent = entry.lookup.last_change >= start.earliest_file_time()
   match entry.lookup.stamp {
-    :stored(_) | :special => not was_found or is_recent
+    :stored(_) | :folder(_) | :special => not was_found or is_recent
     :absent => was_found and is_recent
     :unreachable => was_found
     :ignored => is_recent
@@ -184,6 +186,7 @@ pub fn Tracker.apply(edit self, events: [unix.Change]) -> Set<Text> {
   for event in distinct {
     for path in @paths_touched_by(event) {
       if @listed_name(event, path) is some(name) {
+        if not @entry(path).lookup.is_listing { continue }
         if not @patterns.hide_name(path, name) { changed.add(path) }
       } else if is_sure_change(event, path, @stamp(path)) {
         changed.add(path)
@@ -267,12 +270,11 @@ fn Tracker.paths_touched_by(self, event: unix.Change) -> List<Text> {
   names.flat_map(name => paths_by_name.get(name)?.keys() else [])
 }
 
-// Returns the name that came or went, if that's all that the event means to a path that lists it.
+// Returns the name that came or went, if it's in the path's own folder, and not on the way to it.
 fn Tracker.listed_name(self, event: unix.Change, path: Str) -> Text? {
-  seen = @entry(path).lookup
-  if not seen.is_listing or not changes_listing(event) { return none }
+  if not changes_listing(event) { return none }
   name = system.decode_file_name(event.name)
-  if seen.spots.has(Spot { watch: event.id, name }) { none } else { name }
+  if @entry(path).lookup.spots.has(Spot { watch: event.id, name }) { none } else { name }
 }
 
 // A folder's new mode or times can't make a path lead elsewhere. But they may let us watch further
@@ -305,6 +307,7 @@ fn is_sure_change(event: unix.Change, path: Str, stamp: Stamp) -> Bool {
     :stored(_) => changes_listing(event)
       or event.kind is :written
       or (changes_own_metadata(event) and not stamp.has_digest())
+    :folder(_) => changes_listing(event)
     :absent =>
       changes_listing(event) and "/{path}".ends_with("/{system.decode_file_name(event.name)}")
     :special | :unreachable | :ignored => false

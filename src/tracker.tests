@@ -4,6 +4,7 @@ import sim
 import system { Disks, FakeDisk }
 import tasks
 import unix { FakeWatch }
+import ./glance
 
 fn project() -> FakeDisk {
   var disk = FakeDisk.new()
@@ -563,4 +564,41 @@ test "a pattern hides neither a folder's new time, nor a change to a link's targ
   io.rename("src", "old")
   io.rename("old", "src")
   expect tracker.changes() == ["link", "link/a"]
+}
+
+test "a glance at a folder changes with its mode or owner, and not with its names or times" {
+  folder = each("src", ".")
+  path = system.any_path(if folder == "." { "/here" } else { folder })
+  var tracker = tracking([glance.at(folder)])
+  finder = each(Finder.all)
+  io.save("{path}/notes", "")
+  file_details.set_times(path, system.FileTime.from_seconds(1), system.FileTime.from_seconds(1))
+  expect tracker.found_by(finder).is_empty()
+  if each(true, false) {
+    file_details.chmod(path, 0o711)
+  } else {
+    file_details.chown(path, none, 7)
+  }
+
+  expect tracker.found_by(finder) == [glance.at(folder)]
+}
+
+test "a glance at a folder changes when it's removed or replaced" {
+  var tracker = tracking([glance.at("src")])
+  io.rename("src", "old")
+  if each(true, false) { io.rename("other", "src") }
+  expect tracker.found_by(each(Finder.all)) == [glance.at("src")]
+}
+
+test "a glance at a link changes with the link, wherever it leads" {
+  var tracker = tracking([glance.at("link"), glance.at("src/a")])
+  finder = each(Finder.all)
+  for target in ["nowhere", "src/a"] {
+    file_details.make_symlink(system.any_path(target), "next")
+    io.rename("next", "link")
+    expect tracker.found_by(finder) == [glance.at("link")] and tracker.exists(glance.at("link"))
+  }
+
+  io.save("src/a", "new")
+  expect tracker.found_by(finder) == [glance.at("src/a")]
 }
