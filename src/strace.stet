@@ -7,7 +7,7 @@ pub data Fork { parent: Int, child: Int?, shares_folder: Bool, is_thread: Bool }
 
 pub type Event = called(Call) | forked(Fork) | gone(Int)
 
-pub type Unreadable {}
+pub data Unreadable {}
 
 pub type Reader {
   partial: List<u8> = [],  // a line that hasn't ended yet
