@@ -11,7 +11,7 @@ import ./ignore { Patterns }
 // The folder that holds our own files, which change with every run.
 pub const own_path: Path = ".rerun"
 
-const max_links = 40  // Linux follows no more.
+pub const max_links = 40  // Linux follows no more.
 
 // What a path leads to. Any change to a file, or to the names in a folder, gives it a new stamp.
 pub type Stamp =
@@ -192,7 +192,7 @@ fn latest_arrival(entry: unix.Metadata, folder: Str) -> FileTime {
   min(entry.changed, metadata_at(folder)?.changed else entry.changed)
 }
 
-fn names_last_first(path: Str) -> List<Text> {
+pub fn names_last_first(path: Str) -> List<Text> {
   path.split('/').filter(name => name != "" and name != ".").map(name => copy name).reversed()
 }
 

@@ -1,0 +1,84 @@
+// The disk as a traced run sees it. Every path here is absolute, with no link before its last name.
+import file_details
+import system
+import ./calls { Operand }
+import ./lookup
+
+pub type Overlay {
+  began: Moment,
+  seen: Map<Text, Entry> = Map(),  // Each name is only looked up once in a run.
+}
+
+type Entry = folder | link(Text) | new_link | other
+
+// `way` has the links that were followed, and the folders that `..` left again.
+pub data Route { end: Text, way: List<Text> = [] }
+
+pub fn Overlay.new(began: Moment) -> Overlay { Overlay { began } }
+
+// Follows a path as the kernel did. If the call `failed`, it may not have got to the path's end.
+pub fn Overlay.walk(edit self, operand: Operand, follows: Bool, failed: Bool = false) -> Route {
+  var route = Route { end: operand.folder }, links = 0
+  var ahead = lookup.names_last_first(operand.path)
+  follows_last = follows or operand.path.ends_with("/") or operand.path.ends_with("/.")
+  while ahead.pop() is some(name) {
+    if name == ".." {
+      if failed and @entry(route.end) is not :folder { break }
+      route.way.push(copy route.end)
+      route.end = copy parent(route.end)
+      continue
+    }
+
+    route.end = join(route.end, name)
+    if ahead.is_empty() and not follows_last { break }
+    match @entry(route.end) {
+      :link(target) => {
+        links += 1
+        if links > lookup.max_links { break }
+        route.way.push(copy route.end)
+        route.end = if target.starts_with("/") { "/" } else { copy parent(route.end) }
+        ahead.append(lookup.names_last_first(target))
+      }
+      :new_link => route.way.push(copy route.end)
+      :folder | :other => {}
+    }
+  }
+
+  route
+}
+
+fn Overlay.entry(edit self, path: Str) -> Entry {
+  if not @seen.has(path) { @seen[path] = entry_on_disk(path, @began) }
+  @seen[path]
+}
+
+// The disk is a little ahead of the trace, so a link that's newer than the run may not have been
+// there for the call. It isn't followed, but it counts, and so puts the run out of date.
+fn entry_on_disk(path: Str, began: Moment) -> Entry {
+  found = lookup.metadata_at(path) else return :other
+  if found.kind is :folder { return :folder }
+  if found.kind is not :link or is_the_kernels(path) { return :other }
+  if began < found.changed.moment() <= Clock.now() { return :new_link }
+  target = file_details.link_target(lookup.on_disk(path)) catch _ { return :new_link }
+  :link(system.decode_file_name(target))
+}
+
+// These differ for each process that looks. A terminal in /dev/pts is only there while it's open.
+pub fn is_the_kernels(path: Str) -> Bool {
+  below(path, "/proc") is not none
+    or below(path, "/sys") is not none
+    or below(path, "/dev/pts") is not none
+}
+
+// Returns the rest of a path that's in this folder, from its slash on, or "" for the folder itself.
+pub fn below(path: Str, folder: Str) -> Str? {
+  rest = try path.strip_prefix(folder)
+  if rest.is_empty() or rest.starts_with("/") { rest } else { none }
+}
+
+pub fn parent(path: Str) -> Str {
+  (folder, _) = path.cut_last('/')
+  if folder.is_empty() { "/" } else { folder }
+}
+
+fn join(folder: Str, name: Str) -> Text { "{folder.trim_suffix("/")}/{name}" }

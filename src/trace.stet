@@ -1,0 +1,97 @@
+// Follows one traced run: which folder each of its processes is in, and which paths they use.
+import ./calls
+import ./footprint { Footprint }
+import ./report { Report }
+import ./strace { Call, Event, Reader }
+
+pub type Trace {
+  reader: Reader = Reader.new(),
+  pub readonly footprint: Footprint,
+  first_folder: Text?,  // until the first process takes it
+  processes: Map<Int, Process> = Map(),
+  families: Int = 0,
+  is_understood: Bool = true,
+}
+
+// The processes of a family share one working folder, as threads do.
+data Process { family: Int, folder: Text? }
+
+pub fn Trace.new(project: Str) -> Trace {
+  Trace { footprint: Footprint.new(project, Clock.now()), first_folder: project }
+}
+
+pub fn Trace.is_whole(self) -> Bool { @reader.is_whole() and @is_understood }
+
+pub fn Trace.add(edit self, bytes: [u8]) {
+  @reader.add(bytes)
+  @take_events()
+}
+
+pub fn Trace.close(edit self) {
+  @reader.close()
+  @take_events()
+}
+
+pub fn Trace.new_reads(edit self) -> Set<Text> { @footprint.new_reads() }
+
+fn Trace.take_events(edit self) {
+  while @reader.next() is some(event) {
+    @apply(event) catch _ { @is_understood = false }
+  }
+}
+
+fn Trace.apply(edit self, event: Event) {
+  match event {
+    :forked(fork) => {
+      var process = @process(fork.parent)
+      if not fork.shares_folder { process.family = @new_family() }
+      @processes[fork.child else return] = process
+    }
+    :called(call) => @apply_call(call)
+    :gone(pid) => _ = @processes.swap_remove(pid)
+  }
+}
+
+fn Trace.apply_call(edit self, call: Call) {
+  Process { family, folder } = @process(call.pid)
+  if call.name is "exit" | "exit_group" { return }
+  if call.name == "unshare" {
+    if leaves_family(call) {
+      @processes.put(call.pid, Process { family: @new_family(), folder })
+    }
+
+    return
+  }
+
+  var shown = copy folder
+  decoded = calls.decode(call, edit shown)
+  if shown != folder { @move(family, shown) }
+  access = decoded else return
+  path = @footprint.note(access)
+  if access.verb is :enter and access.error is none { @move(family, path) }
+}
+
+fn leaves_family(call: Call) -> Bool {
+  call.result == "0"
+    and call.arguments.split('|').any(flag => flag is "CLONE_FS" | "CLONE_NEWNS" | "CLONE_NEWUSER")
+}
+
+// If a parent is killed in the middle of a fork, there's no telling where its child is.
+fn Trace.process(edit self, pid: Int) -> Process {
+  if not @processes.has(pid) {
+    @processes[pid] = Process { family: @new_family(), folder: @first_folder.take() }
+  }
+
+  @processes[pid]
+}
+
+fn Trace.new_family(edit self) -> Int {
+  @families += 1
+  @families
+}
+
+fn Trace.move(edit self, family: Int, folder: Text?) {
+  for _, edit process in @processes {
+    if process.family == family { process.folder = folder }
+  }
+}

@@ -1,0 +1,124 @@
+import file_details
+import io
+import system { Disks, FakeDisk }
+import tasks
+import ./glance
+import ./printed
+
+with Fs, Disk, Disks, FileInfo, FileControl = project()
+
+fn project() -> FakeDisk {
+  var disk = FakeDisk.new()
+  for path in ["data", "pkg/data", "pkg/deep/x"] { disk.files[path] = [] }
+  disk
+}
+
+fn link(target: Str, path: Path) { file_details.make_symlink(system.any_path(target), path) }
+
+fn begin() -> Trace {
+  _ = tasks.sleep(5s)
+  Trace.new("/here")
+}
+
+// A line is the first process's unless it begins with a pid, and a result may be just an error.
+fn Trace.play(edit self, lines: [Str]) {
+  for line in lines {
+    pid = if line[0].is_digit() { "" } else { "1 " }
+    result = if line.contains(" = ") { "" } else { " = 0" }
+    @add("{pid}{printed.in_hex(line.replace(" = E", " = -1 E"))}{result}\n")
+  }
+}
+
+fn traced(lines: [Str]) -> Trace {
+  var trace = begin()
+  trace.play(lines)
+  trace.play(["exit_group(0) = ?"])
+  trace.close()
+  trace
+}
+
+// A listing has a slash after it, and a missing path has a minus before it.
+fn spell(paths: Report) -> Text {
+  found =
+    paths.found.map(path => if glance.is_one(path) { "{glance.bare(path)}" } else { "{path}/" })
+  (found.sorted() + paths.missing.map(path => "-{glance.bare(path)}").sorted()).join(" ")
+}
+
+fn paths(lines: [Str]) -> Text {
+  trace = traced(lines)
+  if trace.is_whole() { spell(trace.footprint.report()) } else { "not whole" }
+}
+
+test "opening to read, running and asking count, and writing doesn't" {
+  expect paths(["open('data', {each("O_RDONLY", "O_RDWR", "O_PATH")}) = 3</here/data>"]) == "data"
+  expect paths(["execve('./data', 0x1, 0x2)", "stat('/here/pkg//data', 0x1)"]) == "data pkg/data"
+  expect paths(["open('data', O_WRONLY|O_APPEND) = 3</here/data>", "chmod('pkg', 0700)"]) == ""
+  expect paths(["access('opt/a', F_OK) = ENOENT", "stat('data/a', 0x1) = ENOTDIR"])
+    == "-data/a -opt/a"
+}
+
+test "a folder's names only count if it's listed" {
+  opens = "open('pkg', O_RDONLY|O_DIRECTORY) = 3</here/pkg>"
+  expect paths([opens]) == "pkg"
+  expect paths([opens, "getdents64(3</here/pkg>, 0x1, 9) = 48"]) == "pkg pkg/"
+  expect paths(["getdents64(3</here>, 0x1, 9) = 48"]) == "./ /here"
+}
+
+test "a process has its own working folder, and its threads share it" {
+  (start, expected) =
+    each(("fork() = 2", "data pkg"), ("clone(flags=CLONE_FS|CLONE_THREAD) = 2", "pkg pkg/data"))
+  expect paths([start, "2 chdir('pkg')", "stat('data', 0x1)"]) == expected
+  expect paths([start, "2 unshare(CLONE_FS)", "2 chdir('pkg')", "stat('data', 0x1)"]) == "data pkg"
+  expect paths(["fchdir(3</here/pkg>)", start, "2 stat('data', 0x1)"]) == "pkg pkg/data"
+  expect paths(["chdir('none') = ENOENT", "stat('data', 0x1)"]) == "data -none"
+}
+
+test "a process whose folder isn't known can't be traced by relative paths" {
+  expect paths(["fork() = 2", "2 fork() = ?", "9 stat('/here/data', 0x1)"]) == "data"
+  expect paths(["fork() = 2", "2 fork() = ?", "9 stat('data', 0x1)"]) == "not whole"
+}
+
+test "each link on the way counts, and so does a folder that .. leaves" {
+  link("pkg/deep", "cur")
+  link("/here/cur/x", "last")
+  expect paths(["stat('last', 0x1)"]) == "cur last pkg/deep/x"
+  expect paths(["lstat('last', 0x1)"]) == "last"
+  expect paths(["lstat('cur/', 0x1)"]) == "cur pkg/deep"
+  expect paths(["chdir('cur')", "stat('../data', 0x1)"]) == "cur pkg/data pkg/deep"
+  expect paths(["stat('none/../data', 0x1) = ENOENT"]) == "-none"
+}
+
+test "a link that leads nowhere, or in a circle, is found" {
+  link("none", "broken")
+  link("circle", "circle")
+  expect paths(["stat('broken', 0x1) = ENOENT"]) == "broken -none"
+  expect paths(["stat('circle', 0x1) = ELOOP"]) == "circle"
+}
+
+test "a link that's newer than the run isn't trusted to say what the run found" {
+  var trace = begin()
+  _ = tasks.sleep(5s)
+  link("data", "new")
+  trace.play(["open('new', O_RDONLY) = 3</here/pkg/data>"])
+  expect spell(trace.footprint.report()) == "new pkg/data"
+}
+
+test "a call that fails depends on what stopped it" {
+  expect paths(["open('data', O_WRONLY) = EACCES", "mkdir('pkg', 0777) = EEXIST"]) == "data pkg"
+  expect paths(["open('out/a', O_WRONLY|O_CREAT) = ENOENT"]) == "-out"
+  expect paths(["rename('data', 'out/a') = ENOENT"]) == "data -out"
+  expect paths(["readlink('gone', 0x1, 9) = EINVAL"]) == "gone -gone"
+}
+
+test "the kernel's files and our own are left out, but not a file that's opened through them" {
+  expect paths(["stat('/sys/a', 0x1)", "stat('.rerun/a', 0x1)", "stat('/dev/pts/1', 0x1)"]) == ""
+  expect paths(["open('/proc/self/cwd/data', O_RDONLY) = 3</here/data>"]) == "data"
+}
+
+test "each read is handed over once while the run goes on" {
+  var trace = begin()
+  trace.play(["stat('pkg', 0x1)", "stat('opt', 0x1) = ENOENT"])
+  expect spell(Report { found: trace.new_reads() }) == "pkg" and trace.new_reads().is_empty()
+  trace.play(["getdents64(3</here/pkg>, 0x1, 9) = 48"])
+  expect trace.new_reads().has("pkg")
+}
