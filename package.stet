@@ -4,6 +4,6 @@ stet 55 sha384:26ddffcae810c9e652173bd82c143449b901fbec22662ef3d37be99e9c436ea6b
 limits src/main.stet
   may read anything
   may edit .rerun
-  may run sh -c *
+  may run sh -c *, strace *
   only src/runs may use exec.any_program
   only src/lookup may use system.any_path

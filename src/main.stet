@@ -1,4 +1,4 @@
-// rerun [FILE] [--jobs N] [--timeout DURATION] [--ignore PATTERN]...
+// rerun [FILE] [--jobs N] [--timeout DURATION] [--trace] [--ignore PATTERN]...
 import cli
 import io
 import sockets
@@ -18,9 +18,10 @@ import ./suite
 // Runs a project's tests, and then reruns those that each save could affect. A test appends `read
 // PATH` or `missing PATH` to the file that $RERUN_REPORT names, for each path that it looks at.
 data Options {
-  list: cli.File?,        // has a line `NAME: COMMAND` for each test (default: tests.txt)
-  jobs: Jobs = 4,         // how many tests to run at once
-  timeout: Timeout?,      // fail a test that takes longer than this
+  list: cli.File?,  // has a line `NAME: COMMAND` for each test (default: tests.txt)
+  jobs: Jobs = 4,  // how many tests to run at once
+  timeout: Timeout?,  // fail a test that takes longer than this
+  trace: Bool,  // learn each test's paths by watching it with strace, so it needs no report
   ignore: List<Pattern>,  // leave out each path that has such a name in it, as in '*.swp'
 }
 
@@ -38,9 +39,11 @@ fn watch(options: Options) -> unix.SignalKind? {
 
   list = options.list?.path() else "tests.txt"
   _ = suite.read(list)  // If this is the wrong folder, leave nothing in it.
+  if options.trace { runs.check_tracing() }
   var lease = Lease.acquire()
   limits = Limits { max_running: options.jobs, time_limit: options.timeout else forever }
-  mode = Mode { patterns: Set.of(options.ignore.map(pattern => copy pattern[..])) }
+  patterns = Set.of(options.ignore.map(pattern => copy pattern[..]))
+  mode = Mode { patterns, is_traced: options.trace }
   var session = Session.open(list, limits, mode)
   grace = runs.grace * 2  // The commands need time to stop.
   (_, received) = if has_screen() {

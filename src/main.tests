@@ -163,3 +163,45 @@ test "an ignored path neither stops a run nor reruns it, but the list is still w
     expect Exec.calls.size == 2
   })
 }
+
+const whole_trace = "1 exit_group(0) = ?\n"
+
+test "it doesn't start if it can't trace" with scenarios {
+  (script, reason) = each(
+    (Script { runnable: false }, "strace isn't on the PATH, or can't be run"),
+    (Script { code: 1 }, "strace failed: exit code 1"),
+    (Script {}, "strace gave no sound trace"),
+    (Script { steps: [:stderr("strace: not permitted\n")], code: 1 }, "strace: not permitted"),
+  )
+  scenarios.run(main, autostart: false, () => {
+    Exec.register("strace", script)
+    write_file("tests.txt", "unit: ./check\n")
+    expect run_command("--trace")
+      == CommandResult { exit_code: 1, stderr: "rerun: can't trace tests: {reason}\n" }
+    expect Exec.calls.size <= 1
+  })
+}
+
+test "a traced run needs a whole trace and no report, and today's reasons come first"
+    with scenarios {
+  (printed, code, report, row) = each(
+    (whole_trace, 0, "", "passing: unit"),
+    ("", 0, "", "failing: unit (it couldn't be traced)"),
+    ("1 fork() = 2\n2 exit_group(0) = ?\n", 0, "", "failing: unit (it couldn't be traced)"),
+    ("1 stat(0x1, 0x2) = 0\n{whole_trace}", 0, "", "failing: unit (it couldn't be traced)"),
+    ("", 3, "", "failing: unit (exit code 3)"),
+    ("", 0, "read a\n", "failing: unit (it read a, which isn't there)"),
+  )
+  scenarios.run(main, autostart: false, () => {
+    Exec.register("strace", Script { steps: [:stderr(whole_trace)] }, [":"])
+    Exec.register("strace", Script { steps: [:sleep(9s), :stderr(printed)], code }, ["./check"])
+    write_file("tests.txt", "unit: ./check\n")
+    watcher = start_command("--trace")
+    for _ in 0..60 {
+      wait(1s)
+      if not report.is_empty() { write_file(".rerun/tests/unit.report", report) }
+    }
+
+    expect watcher.stdout().lines().last_items(2)[0] == row
+  })
+}

@@ -66,3 +66,11 @@ test "a result only comes back under the same set of patterns" {
   loaded = load("unit", "./check", "/here", Mode { patterns: Set.of(patterns) })
   expect (loaded is not none) == (patterns.size == 3)
 }
+
+test "a result only comes back under the same setting of --trace" {
+  (was_traced, is_traced) = (each(false, true), each(false, true))
+  io.make_folders(runs.folder())
+  save("unit", Memory { ..sample(), mode: Mode { is_traced: was_traced } })
+  loaded = load("unit", "./check", "/here", Mode { is_traced })
+  expect (loaded is not none) == (was_traced == is_traced)
+}

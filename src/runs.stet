@@ -1,13 +1,16 @@
 // The test commands that are running, and the files that they write.
 import children
+import error
 import exec
 import file_details
 import fnv
 import io
+import system
 import ./ignore { Patterns }
 import ./lookup
 import ./record { Failure, Outcome }
 import ./report { Bookmark, Report }
+import ./trace { Trace }
 
 // How long a command has to clean up, between SIGTERM and SIGKILL.
 pub const grace = 2s
@@ -19,12 +22,17 @@ pub type Runs {
   commands: children.Children<Text>,
   time_limit: Duration,
   patterns: Patterns,
+  is_traced: Bool,
   bookmarks: Map<Text, Bookmark> = Map(),
+  traces: Map<Text, Trace> = Map(),
   // The commands that have been started, until `next_ended` returns them. Some may be stopping.
   pub readonly alive: ProofOnly<SpecSet<Text>> = proof_only(SpecSet<Text>()),
 }
 
-pub data Ended { name: Text, outcome: Outcome, report: Report }
+pub const untraced = "it couldn't be traced"
+
+// A traced run's `report` also has the paths from its trace.
+pub data Ended { name: Text, outcome: Outcome, report: Report, has_lost_trace: Bool = false }
 
 // This is a subfolder so that a test's output doesn't wake the watch on our own folder.
 pub fn folder() -> Path { "{lookup.own_path}/tests" }
@@ -55,22 +63,44 @@ fn read_end(path: Path, max_bytes: Size) -> List<u8> {
   end
 }
 
-pub fn Runs.new(time_limit: Duration, take patterns: Patterns = Patterns.empty()) -> Runs {
-  Runs { commands: children.Children<Text>.new(0), time_limit, patterns }
+pub fn Runs.new(
+  time_limit: Duration,
+  take patterns: Patterns = Patterns.empty(),
+  is_traced: Bool = false,
+) -> Runs {
+  Runs { commands: children.Children<Text>.new(0), time_limit, patterns, is_traced }
 }
+
+// Traces a command that does nothing, and fails unless that works.
+pub fn check_tracing() {
+  result = exec.run(traced(":"), exec.Start { group: :tree(0s) }, timeout: 30s) catch e { e.result }
+  var seen = Trace.new("/")
+  seen.add(result.error)
+  seen.close()
+  if result.status is :exited(0) and seen.is_whole() { return }
+  reason = match result.status {
+    :not_runnable | :failed(:missing) => "strace isn't on the PATH, or can't be run"
+    :exited(0) => "strace gave no sound trace"
+    else => "strace failed: {problem_with(result.status) else ""}"
+  }
+
+  fail error.other("can't trace tests: {system.unquoted_line(seen.reader.complaint else reason)}")
+}
+
+fn traced(command: Str) -> Command { exec.any_program("strace", trace.arguments(command)) }
 
 // If the command can't be started, that's reported as its failure.
 pub fn Runs.start(edit self, name: Str, command: Str) {
   proved require not @alive.has(name)
 
   @alive = proof_only(@alive.with_key(name))
-  started: exec.StartResult = start_command(name, command) catch e { :failed(e.reason) }
+  started: exec.StartResult = @start_command(name, command) catch e { :failed(e.reason) }
   if not @commands.add(name, started, @time_limit, exec.StopOptions { grace }) {
     panic("the schedule never starts a test that's running")
   }
 }
 
-fn start_command(name: Str, command: Str) -> exec.StartResult {
+fn Runs.start_command(edit self, name: Str, command: Str) -> exec.StartResult {
   report_file = file_of(name, "report")
   io.make_folders(folder(), durable: false)
   io.remove(report_file, durable: false)
@@ -80,13 +110,18 @@ fn start_command(name: Str, command: Str) -> exec.StartResult {
   report_path = "{io.real_path(folder())}/{file_name(name, "report")}"
   options = exec.Start {
     output: :file(file_of(name, "log"), :truncate),
-    error: :same_as_output,
+    error: if @is_traced { :pipe } else { :same_as_output },
     // Nothing that the command started outlives it, to go on reading files after the report.
     group: :tree(0s),
     env: [exec.Variable { name: "RERUN_REPORT", value: report_path }],
   }
 
-  exec.start(exec.any_program("sh", ["-c", command]), options)
+  if not @is_traced {
+    return exec.start(exec.any_program("sh", ["-c", command]), options)
+  }
+
+  @traces[name] = Trace.new(io.real_path("."))
+  exec.start(traced(command), options)
 }
 
 // Returns the paths that a running command has reported as read since this was last asked. Anything
@@ -97,10 +132,11 @@ pub fn Runs.new_reads(edit self, name: Str) -> Set<Text> {
     Set<Text>()
   }
 
-  paths.filter(path => not @patterns.hide(path))
+  reported = paths.filter(path => not @patterns.hide(path))
+  if edit @traces.get(name) is some(seen) { reported.union(seen.new_reads()) } else { reported }
 }
 
-// Waits until a command ends. It loses nothing if it's canceled.
+// Waits until a command ends, or there's more of a trace. It loses nothing if it's canceled.
 pub fn Runs.wait(edit self) { @commands.wait() }
 
 // The command still ends through `next_ended`.
@@ -114,27 +150,55 @@ pub fn Runs.next_ended(edit self) -> Ended? {
   }
 
   while @commands.next() is some(event) {
+    if event is :error(name, bytes) { @traces[name].add(bytes) }
     if event is :exited(name, result) {
       @alive = proof_only(@alive.without(name))
       @bookmarks.swap_remove(name)
-      return collect(name, result.status, @patterns)
+      var seen = @traces.swap_remove(name) else return collect(name, result.status, @patterns)
+      seen.close()
+      return collect_traced(name, result.status, @patterns, seen)
     }
   }
 
   none
 }
 
+fn collect_traced(name: Str, status: exec.ExitStatus, patterns: Patterns, seen: Trace) -> Ended {
+  claim result.name == name and result.has_lost_trace == not seen.is_whole()
+  claim if result.outcome is :passed { status is :exited(0) and result.report.bad_line is none }
+
+  var ended = collect(name, status, patterns, needs_report: false)
+  paths = seen.footprint.report()
+  ended.report.found.add_all(paths.found)
+  ended.report.missing.add_all(paths.missing)
+  ended.has_lost_trace = not seen.is_whole()
+
+  // Once strace has gone, each call that it traced fails, even `exit`, and so the command crashes.
+  if status is :killed(signal) and signal != 9 and seen.reader.is_cut_off() {
+    ended.outcome = failed(untraced)
+  }
+
+  ended
+}
+
 // A command that succeeds without a sound report fails, since no save would ever run it again.
-fn collect(name: Str, status: exec.ExitStatus, patterns: Patterns) -> Ended {
+fn collect(
+  name: Str,
+  status: exec.ExitStatus,
+  patterns: Patterns,
+  needs_report: Bool = true,
+) -> Ended {
   claim result.name == name
   claim if result.outcome is :passed {
-    status is :exited(0) and result.report.bad_line is none and io.read returned _
+    status is :exited(0)
+      and result.report.bad_line is none
+      and if needs_report { io.read returned _ }
   }
 
   var problem = problem_with(status)
   contents = io.read(file_of(name, "report")) catch e {
     unread = if e.reason is :missing { "wrote no report" } else { "its report: {e.reason}" }
-    problem = problem else unread
+    if needs_report or e.reason is not :missing { problem = problem else unread }
     []
   }
 

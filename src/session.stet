@@ -74,11 +74,14 @@ pub fn Session.open(list: Path, limits: Limits, mode: Mode = Mode {}) -> Session
     list,
     board: Board.new(limits.max_running),
     tracker: Tracker.open(patterns),
-    runs: Runs.new(limits.time_limit, patterns),
+    runs: Runs.new(limits.time_limit, patterns, mode.is_traced),
     next_sweep: Clock.monotonic(),
   }
 
   _ = session.tracker.check(list.display())
+
+  // Every shell asks about its folder, where our own was just made. That would leave runs in doubt.
+  if mode.is_traced { _ = session.tracker.check(glance.at(project)) }
   session.set_tests(suite.read(list))
   session
 }
@@ -274,7 +277,12 @@ fn Session.finish(edit self, ended: Ended) {
     }
   }
 
-  Ended { name, outcome, report } = ended
+  // Nor does it pass if any of its trace was lost.
+  claim if (old @board.tests).get(ended.name)?.start is not none and ended.has_lost_trace {
+    @board.tests[ended.name].record.outcome is some(:failed(_))
+  }
+
+  Ended { name, outcome, report, has_lost_trace } = ended
   start =
     copy @board.tests.get(name)?.start else return @board.finish_stopped(name, Clock.monotonic())
 
@@ -293,6 +301,8 @@ fn Session.finish(edit self, ended: Ended) {
   if outcome is :passed and problem_with(report, @tracker, changed) is some(reason) {
     verdict = runs.failed(reason)
   }
+
+  if verdict is :passed and has_lost_trace { verdict = runs.failed(runs.untraced) }
 
   earlier_inputs = copy @test(name).record.inputs
   @board.finish(name, verdict, report, missed, Clock.monotonic())

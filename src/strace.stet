@@ -23,6 +23,7 @@ pub type Reader {
   threads: Set<Int> = Set(),          // of the root
   has_ended: Bool = false,
   is_garbled: Bool = false,
+  was_signaled: Bool = false,            // the root, by anything but a child's end
   pub readonly complaint: Text? = none,  // the last thing that strace said before it began
 }
 
@@ -31,6 +32,9 @@ pub fn Reader.new() -> Reader { Reader {} }
 // strace prints each call before it lets the caller go on. So once it has shown the command's end,
 // it has shown all that the command's result can depend on.
 pub fn Reader.is_whole(self) -> Bool { @has_ended and not @is_garbled }
+
+// Returns true if the trace stops with the command alive and well.
+pub fn Reader.is_cut_off(self) -> Bool { not @has_ended and not @was_signaled }
 
 pub fn Reader.add(edit self, bytes: [u8]) {
   var rest = bytes
@@ -83,7 +87,11 @@ fn Reader.read_line(edit self, line: Str) {
 
   @meet(pid)
   text = (rest else "").trim_start()
-  if text.starts_with("--- ") { return }  // a signal
+  if text.strip_prefix("--- ") is some(signal) {
+    if @threads.has(pid) and not signal.starts_with("SIGCHLD") { @was_signaled = true }
+    return
+  }
+
   if text.strip_prefix("+++ ") is some(news) { return @read_end(pid, news) }
   if text.starts_with("<... ") {
     start = @unfinished.swap_remove(pid) else fail Unreadable {}

@@ -1,11 +1,10 @@
 // Follows one traced run: which folder each of its processes is in, and which paths they use.
 import ./calls
 import ./footprint { Footprint }
-import ./report { Report }
 import ./strace { Call, Event, Reader }
 
 pub type Trace {
-  reader: Reader = Reader.new(),
+  pub readonly reader: Reader = Reader.new(),
   pub readonly footprint: Footprint,
   first_folder: Text?,  // until the first process takes it
   processes: Map<Int, Process> = Map(),
@@ -15,6 +14,32 @@ pub type Trace {
 
 // The processes of a family share one working folder, as threads do.
 data Process { family: Int, folder: Text? }
+
+// strace's arguments. The trace comes on standard error, and all the command's output on standard
+// output.
+pub fn arguments(command: Str) -> List<Text> {
+  names = calls.names() + ["fork", "vfork", "clone", "clone3", "unshare", "exit", "exit_group"]
+  [
+    // The command stays our own child, so its signals and its end are as they'd be untraced.
+    "--daemonize=pgroup",
+    "--interruptible=never_tstp",
+    "--follow-forks",
+    "--seccomp-bpf",  // The calls that aren't traced then cost nothing.
+    "--trace={names.map(name => "?{name}").join(",")}",
+    "--inject=io_uring_setup:error=ENOSYS",  // What's opened through a ring can't be seen.
+    "--output=/dev/stderr",
+    "--quiet=attach,personality",
+    "--decode-fds=path",
+    "--strings-in-hex=all",
+    "--string-limit=0",  // Paths are always whole.
+    "--verbose=clone3,openat2,bind",
+    "sh",
+    "-c",
+    "exec sh -c \"$1\" 2>&1",
+    "sh",
+    copy command,
+  ]
+}
 
 pub fn Trace.new(project: Str) -> Trace {
   Trace { footprint: Footprint.new(project, Clock.now()), first_folder: project }

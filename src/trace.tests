@@ -1,9 +1,9 @@
 import file_details
-import io
 import system { Disks, FakeDisk }
 import tasks
 import ./glance
 import ./printed
+import ./report { Report }
 
 with Fs, Disk, Disks, FileInfo, FileControl = project()
 

@@ -83,6 +83,11 @@ class Watcher:
         matches = (re.match(rf"(passing|failing|out of date): {name}( |$)", line) for line in self.lines)
         return [match[1] for match in matches if match]
 
+    def row(self, name):
+        """Returns a test's latest line without its name, as in "failing (exit code 1)"."""
+        matches = (re.fullmatch(rf"(passing|failing|out of date): {name}( .*)?", line) for line in self.lines)
+        return [match[1] + (match[2] or "") for match in matches if match][-1]
+
     def is_settled(self):
         totals = [line for line in self.lines if line.startswith("total:")]
         return totals and " 0 out of date" in totals[-1]
