@@ -1,9 +1,11 @@
 // The paths that a traced run depends on, worked out from its calls.
 import ./calls { Access, Operand }
 import ./glance
+import ./interpreter
 import ./lookup
 import ./overlay { Overlay }
 import ./report { Report }
+import ./strace { Unreadable }
 
 pub type Footprint {
   project: Text,  // the real path of its folder
@@ -20,11 +22,7 @@ pub fn Footprint.new(project: Str, began: Moment) -> Footprint {
 
 // Returns the real path of what the call used.
 pub fn Footprint.note(edit self, access: Access) -> Text {
-  if access.error is some(error) {
-    @note_failure(access, error)
-    return ""
-  }
-
+  if access.error is some(error) { return @note_failure(access, error) }
   if not is_a_look(access) { return "" }
   path = @follow(access.operand, access.follows)
 
@@ -36,6 +34,17 @@ pub fn Footprint.note(edit self, access: Access) -> Text {
   real
 }
 
+// The run has tried to run this program, from a process that was in `working_folder`.
+pub fn Footprint.note_interpreters(edit self, program: Str, working_folder: Text?) {
+  var path: Text = program
+  for _ in 0..interpreter.max_depth {
+    name = interpreter.of(path) else return
+    folder = if name.starts_with("/") { "/" } else { working_folder else fail Unreadable {} }
+    path = @follow(Operand { folder, path: name }, follows: true, failed: true)
+    @probe(path)
+  }
+}
+
 fn is_a_look(access: Access) -> Bool {
   match access.verb {
     :open => not access.has("O_WRONLY") and not access.has("O_TMPFILE")
@@ -45,7 +54,7 @@ fn is_a_look(access: Access) -> Bool {
 }
 
 // Whatever a call was for, its failure tells the run something about its paths.
-fn Footprint.note_failure(edit self, access: Access, error: Str) {
+fn Footprint.note_failure(edit self, access: Access, error: Str) -> Text {
   path = @follow(access.operand, access.follows, failed: true)
   is_missing = error is "ENOENT" | "ENOTDIR"
   if access.new_name is some(operand) {
@@ -62,6 +71,8 @@ fn Footprint.note_failure(edit self, access: Access, error: Str) {
     // It may have been removed since, and if so that's a change.
     if not is_missing and lookup.stamp_of(glance.at(path)) is :absent { @find(path) }
   }
+
+  path
 }
 
 fn is_a_making(access: Access) -> Bool {

@@ -93,6 +93,7 @@ fn Trace.apply_call(edit self, call: Call) {
   if shown != folder { @move(family, shown) }
   access = decoded else return
   path = @footprint.note(access)
+  if access.verb is :run { @footprint.note_interpreters(path, shown) }
   if access.verb is :enter and access.error is none { @move(family, path) }
 }
 

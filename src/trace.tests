@@ -122,3 +122,11 @@ test "each read is handed over once while the run goes on" {
   trace.play(["getdents64(3</here/pkg>, 0x1, 9) = 48"])
   expect trace.new_reads().has("pkg")
 }
+
+test "a script's interpreters count, from the folder of the process that ran it" {
+  Fs.files["script"] = copy "#!./data\n".bytes
+  Fs.files["pkg/data"] = copy "#!/here/none\n".bytes
+  expect paths(["execve('script', 0x1, 0x2)"]) == "data script"
+  expect paths(["chdir('pkg')", "execve('/here/script', 0x1, 0x2) = ENOENT"])
+    == "pkg pkg/data script -none"
+}

@@ -1,6 +1,7 @@
 #!/usr/bin/env python3
 """With --trace, a save reruns just the tests that used that path."""
 import os
+import shutil
 import sys
 from harness import shell_project, watching, write
 
@@ -58,6 +59,21 @@ open("written", "a").write("x")
         assert watcher.row("t") == "passing", watcher.lines
 
 
+def interpreters():
+    shell_project({"t": "./script"}, {"script": "#!./interp\n(\n"})
+    os.chmod("script", 0o755)
+    shutil.copy("/bin/sh", "interp")
+    with watching("--trace") as watcher:
+        watcher.rest()
+        assert watcher.row("t") == "failing (exit code 2)", watcher.lines
+        write("script", "#!./interp\ntrue\n")
+        watcher.expect_runs("t")
+        assert watcher.row("t") == "passing", watcher.lines
+        os.utime("interp")
+        watcher.expect_runs("t")
+
+
 relative_paths()
+interpreters()
 links_and_folders()
 threads_and_odd_names()
