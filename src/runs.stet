@@ -120,7 +120,7 @@ fn Runs.start_command(edit self, name: Str, command: Str) -> exec.StartResult {
     return exec.start(exec.any_program("sh", ["-c", command]), options)
   }
 
-  @traces[name] = Trace.new(io.real_path("."))
+  @traces[name] = Trace.new(io.real_path("."), @patterns)
   exec.start(traced(command), options)
 }
 

@@ -1,6 +1,7 @@
 // Follows one traced run: which folder each of its processes is in, and which paths they use.
 import ./calls
 import ./footprint { Footprint }
+import ./ignore { Patterns }
 import ./strace { Call, Event, Reader }
 
 pub type Trace {
@@ -41,8 +42,8 @@ pub fn arguments(command: Str) -> List<Text> {
   ]
 }
 
-pub fn Trace.new(project: Str) -> Trace {
-  Trace { footprint: Footprint.new(project, Clock.now()), first_folder: project }
+pub fn Trace.new(project: Str, patterns: Patterns = Patterns.empty()) -> Trace {
+  Trace { footprint: Footprint.new(project, patterns, Clock.now()), first_folder: project }
 }
 
 pub fn Trace.is_whole(self) -> Bool { @reader.is_whole() and @is_understood }

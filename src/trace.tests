@@ -15,9 +15,9 @@ fn project() -> FakeDisk {
 
 fn link(target: Str, path: Path) { file_details.make_symlink(system.any_path(target), path) }
 
-fn begin() -> Trace {
+fn begin(patterns: List<Text> = []) -> Trace {
   _ = tasks.sleep(5s)
-  Trace.new("/here")
+  Trace.new("/here", Patterns.new(Set.of(patterns), "/here"))
 }
 
 // A line is the first process's unless it begins with a pid, and a result may be just an error.
@@ -29,8 +29,8 @@ fn Trace.play(edit self, lines: [Str]) {
   }
 }
 
-fn traced(lines: [Str]) -> Trace {
-  var trace = begin()
+fn traced(lines: [Str], patterns: List<Text> = []) -> Trace {
+  var trace = begin(patterns)
   trace.play(lines)
   trace.play(["exit_group(0) = ?"])
   trace.close()
@@ -44,8 +44,8 @@ fn spell(paths: Report) -> Text {
   (found.sorted() + paths.missing.map(path => "-{glance.bare(path)}").sorted()).join(" ")
 }
 
-fn paths(lines: [Str]) -> Text {
-  trace = traced(lines)
+fn paths(lines: [Str], patterns: List<Text> = []) -> Text {
+  trace = traced(lines, patterns)
   if trace.is_whole() { spell(trace.footprint.report()) } else { "not whole" }
 }
 
@@ -129,4 +129,28 @@ test "a script's interpreters count, from the folder of the process that ran it"
   expect paths(["execve('script', 0x1, 0x2)"]) == "data script"
   expect paths(["chdir('pkg')", "execve('/here/script', 0x1, 0x2) = ENOENT"])
     == "pkg pkg/data script -none"
+}
+
+test "a pattern hides a path by any name in it, even that of the folder that it starts from" {
+  lines = each<List<Str>>(
+    ["stat('pkg/data', 0x1)", "stat('/here/pkg/none', 0x1) = ENOENT"],
+    ["chdir('pkg')", "chdir('deep')", "stat('x', 0x1)"],
+    ["open('pkg', O_RDONLY) = 3</here/pkg>", "getdents64(3</here/pkg>, 0x1, 9) = 48"],
+  )
+  expect paths(lines + ["stat('/here/data', 0x1)"], ["pkg", "here"]) == "data"
+}
+
+test "a pattern goes by a link's name, and not by its target's" {
+  link("pkg/deep", "cur")
+  expect paths(["stat('cur/x', 0x1)"], ["deep"]) == "cur pkg/deep/x"
+  expect paths(["chdir('cur')", "stat('x', 0x1)"], ["deep"]) == "cur pkg/deep pkg/deep/x"
+  expect paths(["chdir('cur')", "stat('x', 0x1)"], ["cur"]) == ""
+}
+
+test "a folder that's also reached by a hidden path isn't hidden" {
+  link("pkg/deep", "cur")
+  var lines: List<Str> = ["fork() = 2", "chdir('cur')", "2 chdir('pkg/deep')"]
+  if each(true, false) { lines.swap(1, 2) }
+  expect paths(lines + ["stat('x', 0x1)"], ["deep"]).ends_with("deep/x")
+  expect paths(lines + ["2 stat('x', 0x1)"], ["cur"]).ends_with("deep/x")
 }
