@@ -201,6 +201,29 @@ pub fn Board.note_reads(edit self, name: Str, paths: Set<Text>, missed: Set<Text
   _ = record.note_changes(missed)
 }
 
+// A traced run has made the paths in `own` its own, and it was what changed those in `overlooked`.
+pub fn Board.set_aside(edit self, name: Str, own: Set<Text>, overlooked: Set<Text>) {
+  require @tests.get(name)?.start is not none
+
+  // No other change is forgotten, and no other path.
+  claim @tests.get(name) is some(test)
+    and (old @tests).get(name) is some(was)
+    and every path: Text {
+      test.record.changed.has(path) == (was.record.changed.has(path) and not overlooked.has(path))
+        and test.record.inputs.has(path) == (was.record.inputs.has(path) and not own.has(path))
+        and test.record.unfound.has(path) == (was.record.unfound.has(path) and not own.has(path))
+    }
+
+  claim identical(@schedule, old @schedule) and @tests[name].start == (old @tests)[name].start
+  claim every other: Text {
+    other == name or identical(@tests.get(other), (old @tests).get(other))
+  }
+
+  edit record = @tests[name].record
+  record.drop_inputs(own)
+  record.overlook(overlooked)
+}
+
 // Returns true if the test's command is to be stopped. Otherwise a test that one save sent into an
 // endless loop would never see the save that mends it.
 pub fn Board.abandon_if_spoiled(edit self, name: Str, now: MonotonicTime) -> Bool {

@@ -1,50 +1,108 @@
-// The paths that a traced run depends on, worked out from its calls.
+// The paths that a traced run depends on, and those that are its own, worked out from its calls.
 import ./calls { Access, Operand }
 import ./glance
 import ./ignore { Patterns }
 import ./interpreter
 import ./lookup
-import ./overlay { Overlay }
+import ./overlay { Change, Overlay }
 import ./report { Report }
 import ./strace { Unreadable }
 
 pub type Footprint {
   project: Text,  // the real path of its folder
   patterns: Patterns,
+  earlier_reads: Set<Text>,            // the test's inputs that were there when the run began
   spellings: Map<Text, Text> = Map(),  // how it got to each folder that it has opened or entered
   disk: Overlay,
-  found: Set<Text> = Set(),
+  found: Map<Text, Use> = Map(),
   listed: Set<Text> = Set(),
   missed: Set<Text> = Set(),
-  fresh: Set<Text> = Set(),  // those that `new_reads` hasn't returned
+  made: Set<Text> = Set(),       // where it has created, emptied or replaced something
+  filled: Set<Text> = Set(),     // the folders that those are in
+  strangers: Set<Text> = Set(),  // what it has found in a place that it had emptied
+  fresh: Set<Text> = Set(),      // those that `new_reads` hasn't returned
 }
+
+// A path that the run has only asked about may still become its own.
+type Use = asked | read
 
 // Where a call's path led.
 data Place { path: Text, is_hidden: Bool }
 
-pub fn Footprint.new(project: Str, take patterns: Patterns, began: Moment) -> Footprint {
-  Footprint { project, patterns, disk: Overlay.new(began) }
+pub fn Footprint.new(
+  project: Str,
+  take patterns: Patterns,
+  take earlier_reads: Set<Text>,
+  began: Moment,
+) -> Footprint {
+  Footprint { project, patterns, earlier_reads, disk: Overlay.new(began) }
 }
 
 // Returns the real path of what the call used.
 pub fn Footprint.note(edit self, access: Access) -> Text {
   if access.error is some(error) { return @note_failure(access, error) }
-  if not is_a_look(access) { return "" }
-  var place = @follow(access.operand, access.follows)
+  use = use_of(access)
+  var place = @follow(access.operand, access.follows, counts_way: use is not none)
 
   // strace knows better, if the path went through /proc or the disk has changed since.
   if access.opened is some(real) and real != place.path {
-    @probe(place)
+    if use is not none { @probe(place) }
     place.path = real
   }
 
   if access.verb is :open | :enter { @note_spelling(place, access.operand) }
-  @find(place)
-  if access.verb is :list and not place.is_hidden and @listed.add(place.path) {
-    @fresh.add(place.path)
-  }
-
+  if access.operand.is_removed { return place.path }
+  if @change_by(access, place.path) is some(change) { @make(place.path, change) }
+  if use is some(it) { @find(place, it) }
+  if access.verb is :list { @list(place) }
+  if access.verb is :remove { @disk.put(place.path, :gone) }
   place.path
+}
+
+// Returns none if the call only writes.
+fn use_of(access: Access) -> Use? {
+  match access.verb {
+    :open if access.has("O_WRONLY") or access.has("O_TMPFILE") => none
+    :open if access.has("O_PATH") or access.has("O_DIRECTORY") => :asked
+    :open | :run => :read
+    :ask | :enter | :list | :remove | :rename | :link => :asked
+    :write | :empty | :make_file | :make_folder | :make_link | :escape => none
+  }
+}
+
+// Returns what the call has put at its path, if anything.
+fn Footprint.change_by(self, access: Access, path: Str) -> Change? {
+  match access.verb {
+    :open if access.has("O_PATH") => none
+    :open if access.has("O_TRUNC") => :file
+    :open if access.has("O_CREAT") and (access.has("O_EXCL") or @was_created(path)) => :file
+    :empty | :make_file => :file
+    :make_folder => :folder
+    :make_link => :link(access.target)
+    else => none
+  }
+}
+
+// The trace doesn't say whether an open that may create its file, as `>>` does, really did.
+fn Footprint.was_created(self, path: Str) -> Bool {
+  match @disk.source(path) {
+    :own => false
+    :vacant => not @strangers.has(path)
+    :foreign(origin) => not @found.has(origin)
+      and (@missed.has(origin) or (@disk.is_new(path) and not @was_read_earlier(origin)))
+  }
+}
+
+// Such a file is only new because a save has replaced it.
+fn Footprint.was_read_earlier(self, path: Str) -> Bool {
+  @glance_at(path) is some(input) and @earlier_reads.has(input)
+}
+
+fn Footprint.make(edit self, path: Str, take change: Change) {
+  @disk.put(path, change)
+  @made.add(path)
+  @filled.add(overlay.parent(path))
+  @strangers.swap_remove(path)
 }
 
 // The run has tried to run this program, from a process that was in `working_folder`.
@@ -56,14 +114,6 @@ pub fn Footprint.note_interpreters(edit self, program: Str, working_folder: Text
     place = @follow(Operand { folder, path: name }, follows: true, failed: true)
     @probe(place)
     path = place.path
-  }
-}
-
-fn is_a_look(access: Access) -> Bool {
-  match access.verb {
-    :open => not access.has("O_WRONLY") and not access.has("O_TMPFILE")
-    :ask | :run | :enter | :list | :remove | :rename | :link => true
-    :write | :empty | :make_file | :make_folder | :make_link | :escape => false
   }
 }
 
@@ -96,10 +146,19 @@ fn is_a_making(access: Access) -> Bool {
 }
 
 // Patterns go by the path as the run spelled it, so the names in a link's target never match.
-fn Footprint.follow(edit self, operand: Operand, follows: Bool, failed: Bool = false) -> Place {
+fn Footprint.follow(
+  edit self,
+  operand: Operand,
+  follows: Bool,
+  failed: Bool = false,
+  counts_way: Bool = true,
+) -> Place {
   is_hidden = not @patterns.is_empty() and @patterns.hide(@spelling(operand))
   route = @disk.walk(operand, follows, failed)
-  for path in route.way { @find(Place { path, is_hidden }) }
+  if counts_way {
+    for path in route.way { @find(Place { path, is_hidden }) }
+  }
+
   Place { path: route.end, is_hidden }
 }
 
@@ -124,30 +183,78 @@ fn Footprint.probe(edit self, place: Place) {
   if lookup.metadata_at(place.path) is none { @miss(place) } else { @find(place) }
 }
 
-fn Footprint.find(edit self, place: Place) {
-  if not place.is_hidden and @found.add(place.path) { @fresh.add(place.path) }
+fn Footprint.find(edit self, place: Place, use: Use = :asked) {
+  if place.is_hidden { return }
+  match @disk.source(place.path) {
+    :foreign(origin) => if @found.get(origin) != use and @found.get(origin) is not some(:read) {
+      @found[origin] = use
+      @fresh.add(origin)
+    }
+    :vacant => @strangers.add(place.path)
+    :own => {}
+  }
+}
+
+fn Footprint.list(edit self, place: Place) {
+  if place.is_hidden { return }
+  match @disk.source(place.path) {
+    :foreign(origin) => if @listed.add(origin) { @fresh.add(origin) }
+    :vacant => @listed.add(place.path)
+    :own => {}
+  }
 }
 
 fn Footprint.miss(edit self, place: Place) {
-  if not place.is_hidden { @missed.add(place.path) }
+  if not place.is_hidden and @disk.source(place.path) is :foreign(origin) { @missed.add(origin) }
+}
+
+fn Footprint.is_own(self, path: Str) -> Bool {
+  if @found.get(path) is some(:read) and not @listed.has(path) { return false }
+  var above = path
+  while above != "/" {
+    if @made.has(above) { return true }
+    above = overlay.parent(above)
+  }
+
+  false
+}
+
+// Says whether one of a test's inputs is now the run's own.
+pub fn Footprint.owns(self, input: Str) -> Bool { @is_own(@long_form(glance.bare(input))) }
+
+// Returns the paths that the run missed, made and removed. A folder that it filled is no lock, and
+// nor is anything in a folder of its own.
+pub fn Footprint.locks(self) -> Set<Text> {
+  locks = @missed.filter(path => {
+    @made.has(path)
+      and @disk.is_gone(path)
+      and not @filled.has(path)
+      and not @is_own(overlay.parent(path))
+  })
+
+  Set.of(locks.filter_map(path => @glance_at(path)))
 }
 
 // Returns the paths that the run has read since this was last asked.
-pub fn Footprint.new_reads(edit self) -> Set<Text> { @reads_among(replace(edit @fresh, Set())) }
-
-pub fn Footprint.report(self) -> Report {
-  missing = @missed.filter_map(path => @glance_at(path))
-  Report { found: @reads_among(@found), missing: Set.of(missing) }
+pub fn Footprint.new_reads(edit self) -> Set<Text> {
+  @inputs_at(replace(edit @fresh, Set()).filter(path => not @is_own(path)).keys())
 }
 
-fn Footprint.reads_among(self, paths: Set<Text>) -> Set<Text> {
-  var reads = Set<Text>()
+pub fn Footprint.report(self) -> Report {
+  found = @found.keys().filter(path => not @is_own(path))
+  strangers = @strangers.keys().filter(path => lookup.metadata_at(path) is not none)
+  missing = @missed.filter(path => not @is_own(path)).filter_map(path => @glance_at(path))
+  Report { found: @inputs_at(found + strangers), missing: Set.of(missing).union(@locks()) }
+}
+
+fn Footprint.inputs_at(self, paths: [Text]) -> Set<Text> {
+  var inputs = Set<Text>()
   for path in paths {
-    reads.add(@glance_at(path) else continue)
-    if @listed.has(path) { reads.add(@short_form(path)) }
+    inputs.add(@glance_at(path) else continue)
+    if @listed.has(path) { inputs.add(@short_form(path)) }
   }
 
-  reads
+  inputs
 }
 
 // Returns none if the path is ignored. The project's own folder keeps its whole path, so that
@@ -161,4 +268,9 @@ fn Footprint.glance_at(self, path: Str) -> Text? {
 fn Footprint.short_form(self, path: Str) -> Text {
   rest = overlay.below(path, @project) else return path
   if rest.is_empty() { "." } else { rest.trim_prefix("/") }
+}
+
+fn Footprint.long_form(self, path: Str) -> Text {
+  if path.starts_with("/") { return path }
+  if path == "." { @project } else { "{@project}/{path}" }
 }

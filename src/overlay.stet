@@ -1,4 +1,5 @@
-// The disk as a traced run sees it. Every path here is absolute, with no link before its last name.
+// The disk as a traced run sees it: what was there before, under what the run has made and removed.
+// Every path here is absolute, with no link before its last name.
 import file_details
 import system
 import ./calls { Operand }
@@ -6,8 +7,18 @@ import ./lookup
 
 pub type Overlay {
   began: Moment,
+  changes: Map<Text, Change> = Map(),
   seen: Map<Text, Entry> = Map(),  // Each name is only looked up once in a run.
 }
+
+// What the run has left at a path.
+pub type Change = file | folder | link(Text) | gone
+
+// Where the thing at a path came from.
+pub type Source =
+  | foreign(Text)  // It's whatever was at this path when the run began.
+  | own
+  | vacant  // The run has emptied this place, so only somebody else can have put anything there.
 
 type Entry = folder | link(Text) | new_link | other
 
@@ -15,6 +26,32 @@ type Entry = folder | link(Text) | new_link | other
 pub data Route { end: Text, way: List<Text> = [] }
 
 pub fn Overlay.new(began: Moment) -> Overlay { Overlay { began } }
+
+pub fn Overlay.put(edit self, path: Str, take change: Change) { @changes[path] = change }
+
+pub fn Overlay.is_gone(self, path: Str) -> Bool { @source(path) is :vacant }
+
+pub fn Overlay.source(self, path: Str) -> Source {
+  var above = path
+  while above != "/" {
+    if @changes.get(above) is some(change) {
+      return if above == path and change is not :gone { :own } else { :vacant }
+    }
+
+    above = parent(above)
+  }
+
+  :foreign(path)
+}
+
+// Returns true if the disk says that this file was created since the run began.
+pub fn Overlay.is_new(self, path: Str) -> Bool {
+  file = file_details.open_regular_file(lookup.on_disk(path)) catch _ { return false }
+  :ok(identity) = FileInfo.id_of(file.handle) else return false
+  identity.created is some(nanos) and @is_during_run(Moment.from_ms(nanos / 1_000_000))
+}
+
+fn Overlay.is_during_run(self, time: Moment) -> Bool { @began < time <= Clock.now() }
 
 // Follows a path as the kernel did. If the call `failed`, it may not have got to the path's end.
 pub fn Overlay.walk(edit self, operand: Operand, follows: Bool, failed: Bool = false) -> Route {
@@ -48,17 +85,25 @@ pub fn Overlay.walk(edit self, operand: Operand, follows: Bool, failed: Bool = f
 }
 
 fn Overlay.entry(edit self, path: Str) -> Entry {
-  if not @seen.has(path) { @seen[path] = entry_on_disk(path, @began) }
-  @seen[path]
+  :foreign(origin) = @source(path) else {
+    return match @changes.get(path) {
+      some(:folder) => :folder
+      some(:link(target)) => :link(target)
+      else => :other
+    }
+  }
+
+  if not @seen.has(origin) { @seen.put(origin, @entry_on_disk(path)) }
+  @seen[origin]
 }
 
 // The disk is a little ahead of the trace, so a link that's newer than the run may not have been
 // there for the call. It isn't followed, but it counts, and so puts the run out of date.
-fn entry_on_disk(path: Str, began: Moment) -> Entry {
+fn Overlay.entry_on_disk(self, path: Str) -> Entry {
   found = lookup.metadata_at(path) else return :other
   if found.kind is :folder { return :folder }
   if found.kind is not :link or is_the_kernels(path) { return :other }
-  if began < found.changed.moment() <= Clock.now() { return :new_link }
+  if @is_during_run(found.changed.moment()) { return :new_link }
   target = file_details.link_target(lookup.on_disk(path)) catch _ { return :new_link }
   :link(system.decode_file_name(target))
 }

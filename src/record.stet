@@ -110,6 +110,31 @@ pub fn Record.note_reads(edit self, paths: Set<Text>) {
   @inputs.add_all(paths)
 }
 
+// A traced run has made these its own, so what earlier runs said of them no longer holds.
+pub fn Record.drop_inputs(edit self, paths: Set<Text>) {
+  require @is_running
+
+  claim every path: Text {
+    @inputs.has(path) == ((old @inputs).has(path) and not paths.has(path))
+      and @unfound.has(path) == ((old @unfound).has(path) and not paths.has(path))
+  }
+
+  @unfound = @unfound.difference(paths)
+  @inputs = @inputs.difference(paths)
+}
+
+// The changes to these paths were the traced run's own doing.
+pub fn Record.overlook(edit self, paths: Set<Text>) {
+  require @is_running
+
+  claim every path: Text {
+    @changed.has(path) == ((old @changed).has(path) and not paths.has(path))
+  }
+
+  @history = proof_only(@history.filter(path => not paths.has(path)))
+  @changed = @changed.difference(paths)
+}
+
 pub fn Record.finish_run(edit self, take outcome: Outcome, report: Report) {
   require @is_running
 

@@ -6,6 +6,7 @@ import file_details
 import fnv
 import io
 import system
+import ./footprint { Footprint }
 import ./ignore { Patterns }
 import ./lookup
 import ./record { Failure, Outcome }
@@ -32,7 +33,13 @@ pub type Runs {
 pub const untraced = "it couldn't be traced"
 
 // A traced run's `report` also has the paths from its trace.
-pub data Ended { name: Text, outcome: Outcome, report: Report, has_lost_trace: Bool = false }
+pub data Ended {
+  name: Text,
+  outcome: Outcome,
+  report: Report,
+  has_lost_trace: Bool = false,
+  footprint: Footprint? = none,
+}
 
 // This is a subfolder so that a test's output doesn't wake the watch on our own folder.
 pub fn folder() -> Path { "{lookup.own_path}/tests" }
@@ -89,18 +96,27 @@ pub fn check_tracing() {
 
 fn traced(command: Str) -> Command { exec.any_program("strace", trace.arguments(command)) }
 
-// If the command can't be started, that's reported as its failure.
-pub fn Runs.start(edit self, name: Str, command: Str) {
+// If the command can't be started, that's reported as its failure. A trace needs `earlier_reads`,
+// which are the test's inputs that are there now.
+pub fn Runs.start(edit self, name: Str, command: Str, earlier_reads: Set<Text> = Set()) {
   proved require not @alive.has(name)
 
   @alive = proof_only(@alive.with_key(name))
-  started: exec.StartResult = @start_command(name, command) catch e { :failed(e.reason) }
+  started: exec.StartResult = @start_command(name, command, earlier_reads) catch e {
+    :failed(e.reason)
+  }
+
   if not @commands.add(name, started, @time_limit, exec.StopOptions { grace }) {
     panic("the schedule never starts a test that's running")
   }
 }
 
-fn Runs.start_command(edit self, name: Str, command: Str) -> exec.StartResult {
+fn Runs.start_command(
+  edit self,
+  name: Str,
+  command: Str,
+  earlier_reads: Set<Text>,
+) -> exec.StartResult {
   report_file = file_of(name, "report")
   io.make_folders(folder(), durable: false)
   io.remove(report_file, durable: false)
@@ -120,7 +136,7 @@ fn Runs.start_command(edit self, name: Str, command: Str) -> exec.StartResult {
     return exec.start(exec.any_program("sh", ["-c", command]), options)
   }
 
-  @traces[name] = Trace.new(io.real_path("."), @patterns)
+  @traces[name] = Trace.new(io.real_path("."), @patterns, earlier_reads)
   exec.start(traced(command), options)
 }
 
@@ -172,6 +188,7 @@ fn collect_traced(name: Str, status: exec.ExitStatus, patterns: Patterns, seen: 
   ended.report.found.add_all(paths.found)
   ended.report.missing.add_all(paths.missing)
   ended.has_lost_trace = not seen.is_whole()
+  ended.footprint = seen.footprint
 
   // Once strace has gone, each call that it traced fails, even `exit`, and so the command crashes.
   if status is :killed(signal) and signal != 9 and seen.reader.is_cut_off() {

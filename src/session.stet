@@ -4,6 +4,7 @@ import io
 import tasks
 import unix
 import ./board { Board, Test }
+import ./footprint { Footprint }
 import ./glance
 import ./ignore { Patterns }
 import ./lookup { Stamp }
@@ -228,7 +229,14 @@ fn Session.note_changes(edit self, paths: Set<Text>) {
 
 fn Session.start_runs(edit self) {
   while @board.start_next(Start.now(), path => @tracker.exists(path)) is some(name) {
-    @runs.start(name, @board.tests[name].command)
+    Test { command, record, .. } = @board.tests[name]
+    reads = if @mode.is_traced {
+      record.inputs.filter(path => @tracker.exists(path))
+    } else {
+      Set<Text>()
+    }
+
+    @runs.start(name, command, reads)
     @has_news = true
   }
 }
@@ -282,7 +290,7 @@ fn Session.finish(edit self, ended: Ended) {
     @board.tests[ended.name].record.outcome is some(:failed(_))
   }
 
-  Ended { name, outcome, report, has_lost_trace } = ended
+  Ended { name, outcome, report, has_lost_trace, footprint } = ended
   start =
     copy @board.tests.get(name)?.start else return @board.finish_stopped(name, Clock.monotonic())
 
@@ -296,6 +304,13 @@ fn Session.finish(edit self, ended: Ended) {
 
   @note_changes(@tracker.watch_files(missed))
 
+  earlier_inputs = copy @test(name).record.inputs
+  if footprint is some(traced) {
+    overlooked = own_changes(traced, @tracker)
+    missed = missed.difference(overlooked)
+    @board.set_aside(name, earlier_inputs.filter(path => traced.owns(path)), overlooked)
+  }
+
   var verdict = copy outcome
   changed = missed.union(@test(name).record.changed)
   if outcome is :passed and problem_with(report, @tracker, changed) is some(reason) {
@@ -304,7 +319,6 @@ fn Session.finish(edit self, ended: Ended) {
 
   if verdict is :passed and has_lost_trace { verdict = runs.failed(runs.untraced) }
 
-  earlier_inputs = copy @test(name).record.inputs
   @board.finish(name, verdict, report, missed, Clock.monotonic())
   prove @board.tests[name].record.status() is not :passing or every path in report.found {
     @tracker.last_seen(path) != Stamp.absent or report.missing.has(path)
@@ -313,6 +327,11 @@ fn Session.finish(edit self, ended: Ended) {
   @remember(name)
   @release(earlier_inputs.difference(@test(name).record.inputs))
   @has_news = true
+}
+
+// Returns the paths that a traced run depends on, though it has changed them itself.
+fn own_changes(footprint: Footprint, tracker: Tracker) -> Set<Text> {
+  footprint.locks().filter(path => not tracker.exists(path))
 }
 
 // Returns why a pass can't rest on this report. The paths that `changed` during the run may have

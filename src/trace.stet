@@ -42,8 +42,15 @@ pub fn arguments(command: Str) -> List<Text> {
   ]
 }
 
-pub fn Trace.new(project: Str, patterns: Patterns = Patterns.empty()) -> Trace {
-  Trace { footprint: Footprint.new(project, patterns, Clock.now()), first_folder: project }
+pub fn Trace.new(
+  project: Str,
+  patterns: Patterns = Patterns.empty(),
+  take earlier_reads: Set<Text> = Set(),
+) -> Trace {
+  Trace {
+    footprint: Footprint.new(project, patterns, earlier_reads, Clock.now()),
+    first_folder: project,
+  }
 }
 
 pub fn Trace.is_whole(self) -> Bool { @reader.is_whole() and @is_understood }

@@ -154,3 +154,70 @@ test "a folder that's also reached by a hidden path isn't hidden" {
   expect paths(lines + ["stat('x', 0x1)"], ["deep"]).ends_with("deep/x")
   expect paths(lines + ["2 stat('x', 0x1)"], ["cur"]).ends_with("deep/x")
 }
+
+fn opens(path: Str, flags: Str) -> Text { "open('{path}', {flags}) = 3</here/{path}>" }
+
+test "a file that's created or emptied before it's read is the run's own, even if it asked first" {
+  asks = each("stat('data', 0x1)", "stat('data', 0x1) = ENOENT", "chmod('data', 0600)")
+  makes = each(
+    opens("data", "O_RDWR|O_CREAT|O_TRUNC"),
+    opens("data", "O_RDWR|O_CREAT|O_EXCL"),
+    "ftruncate(3</here/data>, 0)",
+    "mknod('data', S_IFIFO|0666)",
+  )
+  expect paths([asks, makes, opens("data", "O_RDONLY")]) == ""
+}
+
+test "a file that's read first, or only appended to, isn't" {
+  reads = opens("data", "O_RDONLY")
+  expect paths([reads, opens("data", "O_WRONLY|O_TRUNC"), "unlink('data')"]) == "data"
+  expect paths([opens("data", "O_WRONLY|O_CREAT|O_APPEND"), reads]) == "data"
+  expect paths(["stat('data', 0x1)", "unlink('data')", "stat('data', 0x1) = ENOENT"]) == "data"
+}
+
+test "appending creates a file that was missed or removed" {
+  clears = each("stat('data', 0x1) = ENOENT", "unlink('data')")
+  expect paths([clears, opens("data", "O_WRONLY|O_CREAT|O_APPEND"), opens("data", "O_RDONLY")])
+    == ""
+}
+
+test "a folder that it makes is its own, with what it makes or misses there" {
+  lines: List<Str> = [
+    "getdents64(3</here/pkg/deep>, 0x1, 9) = 48",
+    "unlink('pkg/deep/x')",
+    "stat('pkg/deep/y', 0x1) = ENOENT",
+    "rmdir('pkg/deep')",
+    "mkdir('pkg/deep', 0777)",
+    "chdir('pkg/deep')",
+    "stat('z', 0x1) = ENOENT",
+    "open('new', O_RDWR|O_CREAT) = 3</here/pkg/deep/new>",
+    "getdents64(3</here/pkg/deep>, 0x1, 9) = 48",
+  ]
+  expect paths(lines) == ""
+  expect paths(lines + ["stat('../data', 0x1)"]) == "pkg/data"
+}
+
+test "what somebody else puts in its folder counts, for as long as it's there" {
+  expect paths(["mkdir('pkg', 0777)", "stat('pkg/data', 0x1)", "stat('pkg/gone', 0x1)"])
+    == "pkg/data"
+}
+
+test "a link of its own is followed, though it has gone by the time that we look" {
+  expect paths(["symlink('../data', 'pkg/l')", "stat('pkg/l', 0x1)", "unlink('pkg/l')"])
+    == "data pkg"
+}
+
+test "a file is its own by any path, but a link that leads to it counts" {
+  link("pkg", "cur")
+  writes = "open('cur/data', O_WRONLY|O_TRUNC) = 3</here/pkg/data>"
+  expect paths([writes, "stat('pkg/data', 0x1)"]) == ""
+  expect paths([writes, "stat('cur/data', 0x1)"]) == "cur"
+}
+
+test "a lock that it missed, made and removed stays missing" {
+  misses = "stat('lock', 0x1) = ENOENT"
+  takes = each(opens("lock", "O_WRONLY|O_CREAT"), "mkdir('lock', 0777)")
+  expect paths([misses, takes, "unlink('lock')"]) == "-lock"
+  expect paths([misses, takes]) == "" and paths(["mkdir('lock', 0777)", "rmdir('lock')"]) == ""
+  expect paths([misses, "mkdir('lock', 0777)", "mkdir('lock/a', 0777)", "rmdir('lock')"]) == ""
+}

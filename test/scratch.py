@@ -1,0 +1,46 @@
+#!/usr/bin/env python3
+"""A traced test's own files never keep it rerunning, and don't hide what it really read."""
+import os
+from harness import shell_project, watching, write
+
+
+def expect_rest(watcher, names, status):
+    """Checks that just these tests run, three times each at most, and how they end."""
+    runs = watcher.rest()
+    assert set(runs) == set(names) and max(map(runs.count, names)) <= 3, (runs, watcher.lines)
+    assert all(watcher.shown(name)[-1] == status for name in names), watcher.lines
+
+
+def files_folders_and_locks():
+    tests = {
+        "t": "rm -f built; cp src built; grep good built",
+        "u": "d=$(mktemp -d); cp src $d/x; grep good $d/x; s=$?; rm -r $d; exit $s",
+        "v": "[ ! -e lock ] && touch lock && rm lock",
+    }
+    shell_project(tests, {"src": "good"})
+    with watching("--trace") as watcher:
+        expect_rest(watcher, "tuv", "passing")
+    with watching("--trace") as watcher:
+        assert watcher.rest() == [], watcher.lines
+        write("src", "evil")
+        expect_rest(watcher, "tu", "failing")
+        write("lock")
+        watcher.expect_runs("v")
+        assert watcher.row("v") == "failing (exit code 1)", watcher.lines
+        os.remove("lock")
+        expect_rest(watcher, "v", "passing")
+        write("built")
+        assert watcher.rest() == [], watcher.lines
+
+
+def a_file_that_appending_created():
+    shell_project({"t": "cat src >> new; grep good new", "u": ": >> old; grep good old"}, {"src": "good", "old": "good"})
+    with watching("--trace") as watcher:
+        expect_rest(watcher, "tu", "passing")
+        write("new", "evil")
+        write("old", "evil")
+        expect_rest(watcher, "u", "failing")
+
+
+files_folders_and_locks()
+a_file_that_appending_created()
