@@ -18,7 +18,6 @@ pub type Footprint {
   listed: Set<Text> = Set(),
   missed: Set<Text> = Set(),
   made: Set<Text> = Set(),       // where it has created, emptied or replaced something
-  filled: Set<Text> = Set(),     // the folders that those are in
   strangers: Set<Text> = Set(),  // what it has found in a place that it had emptied
   fresh: Set<Text> = Set(),      // those that `new_reads` hasn't returned
 }
@@ -38,9 +37,9 @@ pub fn Footprint.new(
   Footprint { project, patterns, earlier_reads, disk: Overlay.new(began) }
 }
 
-// Returns the real path of what the call used.
-pub fn Footprint.note(edit self, access: Access) -> Text {
-  if access.error is some(error) { return @note_failure(access, error) }
+// Returns the real path of what the call used, and of the new name that it gave it.
+pub fn Footprint.note(edit self, access: Access) -> (Text, Text?) {
+  if access.error is some(error) { return (@note_failure(access, error), none) }
   use = use_of(access)
   var place = @follow(access.operand, access.follows, counts_way: use is not none)
 
@@ -51,12 +50,38 @@ pub fn Footprint.note(edit self, access: Access) -> Text {
   }
 
   if access.verb is :open | :enter { @note_spelling(place, access.operand) }
-  if access.operand.is_removed { return place.path }
-  if @change_by(access, place.path) is some(change) { @make(place.path, change) }
-  if use is some(it) { @find(place, it) }
-  if access.verb is :list { @list(place) }
-  if access.verb is :remove { @disk.put(place.path, :gone) }
-  place.path
+  if not access.operand.is_removed {
+    if @change_by(access, place.path) is some(change) { @make(place.path, change) }
+    if use is some(it) { @find(place, it) }
+    if access.verb is :list { @list(place) }
+    if access.verb is :remove { @disk.put(place.path, :gone) }
+  }
+
+  operand = access.new_name else return (place.path, none)
+  new_place = @follow(operand, follows: false, counts_way: false)
+  if new_place.path != place.path { @note_new_name(access, place, new_place) }
+  (place.path, new_place.path)
+}
+
+fn Footprint.note_new_name(edit self, access: Access, from: Place, to: Place) {
+  is_unnamed = access.operand.is_removed or overlay.is_the_kernels(from.path)
+  moved = if is_unnamed { Change.file } else { @disk.contents(from.path, from.is_hidden) }
+  if access.verb is :link { return @make(to.path, moved) }
+
+  replaced = @disk.contents(to.path, to.is_hidden)
+  (moved_below, replaced_below) = (@disk.take_below(from.path), @disk.take_below(to.path))
+  if access.has("RENAME_EXCHANGE") {
+    @move_in(from.path, replaced, replaced_below)
+  } else {
+    @disk.put(from.path, :gone)
+  }
+
+  @move_in(to.path, moved, moved_below)
+}
+
+fn Footprint.move_in(edit self, path: Str, take change: Change, below: [(Text, Change)]) {
+  @make(path, change)
+  for (rest, inner) in below { @make("{path}/{rest}", inner) }
 }
 
 // Returns none if the call only writes.
@@ -99,9 +124,9 @@ fn Footprint.was_read_earlier(self, path: Str) -> Bool {
 }
 
 fn Footprint.make(edit self, path: Str, take change: Change) {
+  is_put_back = change is :moved(origin) and origin == path
+  if not is_put_back and change is not :gone { @made.add(path) }
   @disk.put(path, change)
-  @made.add(path)
-  @filled.add(overlay.parent(path))
   @strangers.swap_remove(path)
 }
 
@@ -228,7 +253,7 @@ pub fn Footprint.locks(self) -> Set<Text> {
   locks = @missed.filter(path => {
     @made.has(path)
       and @disk.is_gone(path)
-      and not @filled.has(path)
+      and not @disk.was_filled(path)
       and not @is_own(overlay.parent(path))
   })
 

@@ -8,11 +8,18 @@ import ./lookup
 pub type Overlay {
   began: Moment,
   changes: Map<Text, Change> = Map(),
+  filled: Set<Text> = Set(),       // the folders that have had changes anywhere below them
   seen: Map<Text, Entry> = Map(),  // Each name is only looked up once in a run.
 }
 
 // What the run has left at a path.
-pub type Change = file | folder | link(Text) | gone
+pub type Change =
+  | file
+  | folder
+  | link(Text)
+  | moved(Text)  // what was at this other path when the run began, and all that's in it
+  | tree  // something that it has moved from a place that doesn't count, and all that's in it
+  | gone
 
 // Where the thing at a path came from.
 pub type Source =
@@ -27,7 +34,31 @@ pub data Route { end: Text, way: List<Text> = [] }
 
 pub fn Overlay.new(began: Moment) -> Overlay { Overlay { began } }
 
-pub fn Overlay.put(edit self, path: Str, take change: Change) { @changes[path] = change }
+pub fn Overlay.put(edit self, path: Str, take change: Change) {
+  @changes[path] = change
+  var above = parent(path)
+  while @filled.add(above) { above = parent(above) }
+}
+
+pub fn Overlay.was_filled(self, folder: Str) -> Bool { @filled.has(folder) }
+
+// Returns what would be at this path's new name, if it were renamed or linked.
+pub fn Overlay.contents(self, path: Str, is_hidden: Bool) -> Change {
+  match @source(path) {
+    :foreign(origin) => if is_hidden { :tree } else { :moved(origin) }
+    :own => @changes.get(path) else :tree
+    :vacant => :tree
+  }
+}
+
+// Returns the changes below a folder that's being renamed or replaced, by the rest of their paths.
+pub fn Overlay.take_below(edit self, folder: Str) -> List<(Text, Change)> {
+  if not @filled.has(folder) { return [] }
+  start = "{folder}/"
+  taken = @changes.filter_map((path, change) => (copy try path.strip_prefix(start), copy change))
+  for (rest, _) in taken { @changes.swap_remove("{start}{rest}") }
+  taken
+}
 
 pub fn Overlay.is_gone(self, path: Str) -> Bool { @source(path) is :vacant }
 
@@ -35,7 +66,12 @@ pub fn Overlay.source(self, path: Str) -> Source {
   var above = path
   while above != "/" {
     if @changes.get(above) is some(change) {
-      return if above == path and change is not :gone { :own } else { :vacant }
+      return match change {
+        :moved(origin) => :foreign("{origin}{path[above.size..]}")
+        :tree => :own
+        :file | :folder | :link(_) => if above == path { :own } else { :vacant }
+        :gone => :vacant
+      }
     }
 
     above = parent(above)
@@ -87,7 +123,7 @@ pub fn Overlay.walk(edit self, operand: Operand, follows: Bool, failed: Bool = f
 fn Overlay.entry(edit self, path: Str) -> Entry {
   :foreign(origin) = @source(path) else {
     return match @changes.get(path) {
-      some(:folder) => :folder
+      some(:folder | :tree) => :folder
       some(:link(target)) => :link(target)
       else => :other
     }

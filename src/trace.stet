@@ -2,6 +2,7 @@
 import ./calls
 import ./footprint { Footprint }
 import ./ignore { Patterns }
+import ./overlay
 import ./strace { Call, Event, Reader }
 
 pub type Trace {
@@ -100,7 +101,8 @@ fn Trace.apply_call(edit self, call: Call) {
   decoded = calls.decode(call, edit shown)
   if shown != folder { @move(family, shown) }
   access = decoded else return
-  path = @footprint.note(access)
+  (path, new_path) = @footprint.note(access)
+  if access.verb is :rename and new_path is some(it) { @follow_rename(path, it) }
   if access.verb is :run { @footprint.note_interpreters(path, shown) }
   if access.verb is :enter and access.error is none { @move(family, path) }
 }
@@ -127,5 +129,12 @@ fn Trace.new_family(edit self) -> Int {
 fn Trace.move(edit self, family: Int, folder: Text?) {
   for _, edit process in @processes {
     if process.family == family { process.folder = folder }
+  }
+}
+
+fn Trace.follow_rename(edit self, from: Str, to: Str) {
+  for _, edit process in @processes {
+    rest = overlay.below(process.folder else continue, from) else continue
+    process.folder = "{to}{rest}"
   }
 }

@@ -221,3 +221,39 @@ test "a lock that it missed, made and removed stays missing" {
   expect paths([misses, takes]) == "" and paths(["mkdir('lock', 0777)", "rmdir('lock')"]) == ""
   expect paths([misses, "mkdir('lock', 0777)", "mkdir('lock/a', 0777)", "rmdir('lock')"]) == ""
 }
+
+test "a file that it renames into place is its own, and so is a folder" {
+  expect paths([
+    "stat('data', 0x1)",
+    opens("tmp", "O_RDWR|O_CREAT|O_EXCL"),
+    "rename('tmp', 'data')",
+    opens("data", "O_RDONLY"),
+    "mkdir('a', 0777)",
+    "chdir('a')",
+    "symlink('/here/pkg/data', 'l')",
+    "rename('/here/a', '/here/b')",
+    "stat('l', 0x1)",
+    "stat('/here/b/none', 0x1) = ENOENT",
+  ]) == "pkg/data"
+}
+
+test "a file that it renames or links, and reads by its new name, is read under its old one" {
+  moves = each("rename('data', 'new')", "link('data', 'new')")
+  replaces = opens("data", "O_WRONLY|O_CREAT|O_TRUNC")
+  expect paths([moves]) == "data" and paths([moves, replaces]) == ""
+  expect paths([moves, replaces, opens("new", "O_RDONLY")]) == "data"
+  expect paths(["rename('pkg', 'new')", opens("new/deep/x", "O_RDONLY")]) == "pkg pkg/deep/x"
+}
+
+test "moving a file away and back doesn't make it the run's own, and nor does swapping it" {
+  expect paths(["rename('data', 'aside')", "rename('aside', 'data')"]) == "data"
+  swaps = "renameat2(AT_FDCWD, 'tmp', AT_FDCWD, 'data', RENAME_EXCHANGE)"
+  expect paths([opens("tmp", "O_RDWR|O_TRUNC"), swaps, opens("data", "O_RDONLY")]) == ""
+  expect paths([opens("tmp", "O_RDWR|O_TRUNC"), swaps, opens("tmp", "O_RDONLY")]) == "data"
+}
+
+test "what it takes from an ignored place, or from no place, is its own" {
+  expect paths(["rename('pkg', 'new')", opens("new/data", "O_RDONLY")], ["pkg"]) == ""
+  names = "linkat(AT_FDCWD, '/proc/self/fd/3', AT_FDCWD, 'data', AT_SYMLINK_FOLLOW)"
+  expect paths([names, opens("data", "O_RDONLY")]) == ""
+}

@@ -42,5 +42,19 @@ def a_file_that_appending_created():
         expect_rest(watcher, "u", "failing")
 
 
+def renames_and_links():
+    tests = {
+        "t": "cp src t.$$; mv t.$$ t.out; grep good t.out",
+        "u": "d=$(mktemp -d); ln -s $PWD/src $d/l; mv $d $d.2; grep good $d.2/l; s=$?; rm -r $d.2; exit $s",
+        "v": "rm -rf v.out; mkdir v.out; cp -r lib v.out; ln src v.out/x; grep good v.out/x",
+    }
+    shell_project(tests, {"src": "good", "lib/a/b": "good"})
+    with watching("--trace") as watcher:
+        expect_rest(watcher, "tuv", "passing")
+        write("src", "evil")
+        expect_rest(watcher, "tuv", "failing")
+
+
 files_folders_and_locks()
+renames_and_links()
 a_file_that_appending_created()
