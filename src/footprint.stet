@@ -247,6 +247,12 @@ fn Footprint.is_own(self, path: Str) -> Bool {
 // Says whether one of a test's inputs is now the run's own.
 pub fn Footprint.owns(self, input: Str) -> Bool { @is_own(@long_form(glance.bare(input))) }
 
+// Says whether it was the run that made all these names come or go in a listed folder.
+pub fn Footprint.explains(self, listing: Str, names: [Text]) -> Bool {
+  folder = @long_form(listing)
+  @disk.was_filled(folder) and names.all(name => @made.has(overlay.join(folder, name)))
+}
+
 // Returns the paths that the run missed, made and removed. A folder that it filled is no lock, and
 // nor is anything in a folder of its own.
 pub fn Footprint.locks(self) -> Set<Text> {

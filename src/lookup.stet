@@ -61,7 +61,9 @@ pub data Lookup {
 }
 
 // Returns true if there would be an event even for a write through a brand new hard link.
-pub fn Lookup.hears_every_write(self) -> Bool { @is_fully_watched and @spots.last()?.name == "" }
+pub fn Lookup.hears_every_write(self) -> Bool { @is_fully_watched and @has_own_watch() }
+
+pub fn Lookup.has_own_watch(self) -> Bool { @spots.last()?.name == "" }
 
 // Each watch is set before the look that it covers, so no change can fall between the two. A file
 // isn't read if it still has the `known` stamp.

@@ -162,4 +162,4 @@ pub fn parent(path: Str) -> Str {
   if folder.is_empty() { "/" } else { folder }
 }
 
-fn join(folder: Str, name: Str) -> Text { "{folder.trim_suffix("/")}/{name}" }
+pub fn join(folder: Str, name: Str) -> Text { "{folder.trim_suffix("/")}/{name}" }

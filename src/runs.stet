@@ -32,13 +32,14 @@ pub type Runs {
 
 pub const untraced = "it couldn't be traced"
 
-// A traced run's `report` also has the paths from its trace.
+// A traced run's `report` has the paths from its trace as well as those that it `reported`.
 pub data Ended {
   name: Text,
   outcome: Outcome,
   report: Report,
   has_lost_trace: Bool = false,
   footprint: Footprint? = none,
+  reported: Set<Text> = Set(),
 }
 
 // This is a subfolder so that a test's output doesn't wake the watch on our own folder.
@@ -184,6 +185,7 @@ fn collect_traced(name: Str, status: exec.ExitStatus, patterns: Patterns, seen: 
   claim if result.outcome is :passed { status is :exited(0) and result.report.bad_line is none }
 
   var ended = collect(name, status, patterns, needs_report: false)
+  ended.reported = ended.report.found
   paths = seen.footprint.report()
   ended.report.found.add_all(paths.found)
   ended.report.missing.add_all(paths.missing)

@@ -111,6 +111,7 @@ pub fn Session.advance(edit self) -> Bool {
   if Clock.monotonic() >= @next_sweep {
     @note_changes(@tracker.sweep(paths_per_sweep))
     for name in @board.schedule.running.keys() { @follow_report(name) }
+    @tracker.forget_names(before: @earliest_start())
     @next_sweep = Clock.monotonic() + sweep_interval
   }
 
@@ -143,6 +144,10 @@ pub fn Session.warnings(self) -> List<Text> {
 
 fn Session.test(self, name: Str) -> read Test {
   @board.tests.get(name) else panic("the test is on the list")
+}
+
+fn Session.earliest_start(self) -> MonotonicTime {
+  @board.tests.filter_map((_, test) => copy test.start?.monotonic).min() else Clock.monotonic()
 }
 
 fn Session.reload(edit self) {
@@ -290,7 +295,7 @@ fn Session.finish(edit self, ended: Ended) {
     @board.tests[ended.name].record.outcome is some(:failed(_))
   }
 
-  Ended { name, outcome, report, has_lost_trace, footprint } = ended
+  Ended { name, outcome, report, has_lost_trace, footprint, reported } = ended
   start =
     copy @board.tests.get(name)?.start else return @board.finish_stopped(name, Clock.monotonic())
 
@@ -306,7 +311,7 @@ fn Session.finish(edit self, ended: Ended) {
 
   earlier_inputs = copy @test(name).record.inputs
   if footprint is some(traced) {
-    overlooked = own_changes(traced, @tracker)
+    overlooked = own_changes(traced, @tracker, earlier_inputs, start).difference(reported)
     missed = missed.difference(overlooked)
     @board.set_aside(name, earlier_inputs.filter(path => traced.owns(path)), overlooked)
   }
@@ -330,8 +335,22 @@ fn Session.finish(edit self, ended: Ended) {
 }
 
 // Returns the paths that a traced run depends on, though it has changed them itself.
-fn own_changes(footprint: Footprint, tracker: Tracker) -> Set<Text> {
-  footprint.locks().filter(path => not tracker.exists(path))
+// A folder that it lists is one if nothing but its own files came or went there. Whatever else may
+// happen to the folder shows in the glance at it.
+fn own_changes(
+  footprint: Footprint,
+  tracker: Tracker,
+  inputs: Set<Text>,
+  start: Start,
+) -> Set<Text> {
+  listings = inputs.filter(path => {
+    names = tracker.names_changed(path, start.monotonic, Clock.monotonic())
+    not names.is_empty()
+      and tracker.has_heard_every_name(path, start)
+      and footprint.explains(path, names)
+  })
+
+  listings.union(footprint.locks().filter(path => not tracker.exists(path)))
 }
 
 // Returns why a pass can't rest on this report. The paths that `changed` during the run may have

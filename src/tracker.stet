@@ -27,11 +27,18 @@ pub type Tracker {
   unread: Set<Text> = Set(),  // the files that `read_again` has left for the sweep
   bytes_read: Int = 0,        // in this round
   marks_made: Int = 0,
+  // For each listing, when each name was last heard to come or go.
+  names_heard: Map<Text, Map<Text, MonotonicTime>> = Map(),
 }
 
 // Every change after `since` is reported. For earlier ones, there's only the lookup's
-// `last_change`.
-data Entry { lookup: Lookup, since: MonotonicTime, wants_file_watch: Bool }
+// `last_change`. `heard_since` goes back further, to when the path's last watch was set.
+data Entry {
+  lookup: Lookup,
+  since: MonotonicTime,
+  heard_since: MonotonicTime,
+  wants_file_watch: Bool,
+}
 
 pub fn Tracker.tracks(self, path: Str) -> Bool { @entries.has(path) }
 
@@ -120,6 +127,27 @@ pub fn Tracker.was_modified_since(self, path: Str, start: Start) -> Bool {
   @entry(path).lookup.modified is some(time) and time.moment() >= start.earliest_file_time()
 }
 
+// Returns the names that were heard to come or go in a listing between these times.
+pub fn Tracker.names_changed(
+  self,
+  path: Str,
+  from: MonotonicTime,
+  to: MonotonicTime,
+) -> List<Text> {
+  heard = @names_heard.get(path) else return []
+  heard.filter((_, time) => from <= time <= to).keys()
+}
+
+pub fn Tracker.has_heard_every_name(self, path: Str, start: Start) -> Bool {
+  entry = @entry(path)
+  entry.lookup.is_listing and entry.lookup.has_own_watch() and entry.heard_since < start.monotonic
+}
+
+pub fn Tracker.forget_names(edit self, before: MonotonicTime) {
+  for _, edit heard in @names_heard { heard.retain((_, time) => time >= before) }
+  @names_heard.retain((_, heard) => not heard.is_empty())
+}
+
 // Watches these files themselves, so that a link or a chmod leaves no doubt in their next run.
 // Returns those that have changed.
 pub fn Tracker.watch_files(edit self, paths: Set<Text>) -> Set<Text> {
@@ -187,7 +215,10 @@ pub fn Tracker.apply(edit self, events: [unix.Change]) -> Set<Text> {
     for path in @paths_touched_by(event) {
       if @listed_name(event, path) is some(name) {
         if not @entry(path).lookup.is_listing { continue }
-        if not @patterns.hide_name(path, name) { changed.add(path) }
+        if not @patterns.hide_name(path, name) {
+          changed.add(path)
+          @names_heard.get_or_insert(path, Map()).put(name, Clock.monotonic())
+        }
       } else if is_sure_change(event, path, @stamp(path)) {
         changed.add(path)
       }
@@ -330,6 +361,10 @@ fn Tracker.refresh(edit self, path: Str, must_read: Bool = false) -> Bool {
     after.lookup.last_change = before.lookup.last_change
   }
 
+  if after.lookup.spots.last() == before.lookup.spots.last() {
+    after.heard_since = before.heard_since
+  }
+
   @store(path, after)
   has_changed
 }
@@ -362,7 +397,8 @@ fn Tracker.entry(self, path: Str) -> read Entry {
 fn Tracker.new_entry(self, path: Str, known: Stamp) -> Entry {
   wants_file_watch = @entries.get(path)?.wants_file_watch else (@entries.size < @spare_watches)
   found = lookup.look_up(@watcher, path, known, wants_file_watch, @patterns)
-  Entry { lookup: found, since: Clock.monotonic(), wants_file_watch }
+  now = Clock.monotonic()
+  Entry { lookup: found, since: now, heard_since: now, wants_file_watch }
 }
 
 // The new spots are linked first, so that a watch that's still needed is never removed.

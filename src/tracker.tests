@@ -602,3 +602,26 @@ test "a glance at a link changes with the link, wherever it leads" {
   io.save("src/a", "new")
   expect tracker.found_by(finder) == [glance.at("src/a")]
 }
+
+test "it says which names came or went in a listing, and whether it heard them all" {
+  var tracker = tracking(["src"])
+  _ = tasks.sleep(1s)
+  start = Start.now()
+  io.make_folders("src/new")
+  io.remove("src/a")
+  expect tracker.changes() == ["src"] and tracker.has_heard_every_name("src", start)
+  expect tracker.names_changed("src", start.monotonic, Clock.monotonic()) == ["new", "a"]
+
+  _ = tasks.sleep(1s)
+  tracker.forget_names(before: Clock.monotonic())
+  expect tracker.names_changed("src", start.monotonic, Clock.monotonic()).is_empty()
+  if each(true, false) {
+    _ = tracker.apply([events_lost()])
+  } else {
+    io.rename("src", "old")
+    io.rename("other", "src")
+    _ = tracker.changes()
+  }
+
+  expect not tracker.has_heard_every_name("src", start)
+}

@@ -1,7 +1,7 @@
 #!/usr/bin/env python3
 """A traced test's own files never keep it rerunning, and don't hide what it really read."""
 import os
-from harness import shell_project, watching, write
+from harness import shell_project, until, watching, write
 
 
 def expect_rest(watcher, names, status):
@@ -55,6 +55,28 @@ def renames_and_links():
         expect_rest(watcher, "tuv", "failing")
 
 
+def scratch_in_a_listed_folder():
+    test = "ls lib; cp src lib/t.$$; mv lib/t.$$ lib/out; : > logs/ready; read go < logs/gate; grep good lib/out"
+    shell_project({"t": test}, {"src": "good", "lib/a": "good"})
+    os.mkfifo("logs/gate")
+    gate = os.open("logs/gate", os.O_RDWR)
+    os.write(gate, b"\n" * 2)
+    with watching("--trace") as watcher:
+        assert watcher.rest() == ["t", "t"] and watcher.row("t") == "passing", watcher.lines
+
+        # Somebody else's name still counts, even if it comes and goes while the test runs.
+        os.remove("logs/ready")
+        write("src")
+        until(lambda: os.path.exists("logs/ready"), lambda: watcher.lines)
+        write("lib/b")
+        os.remove("lib/b")
+        os.write(gate, b"\n" * 3)
+        watcher.expect_runs("t t")
+        write("lib/b")
+        watcher.expect_runs("t")
+
+
 files_folders_and_locks()
+scratch_in_a_listed_folder()
 renames_and_links()
 a_file_that_appending_created()
