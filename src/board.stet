@@ -225,11 +225,19 @@ pub fn Board.set_aside(edit self, name: Str, own: Set<Text>, overlooked: Set<Tex
 }
 
 // Returns true if the test's command is to be stopped. Otherwise a test that one save sent into an
-// endless loop would never see the save that mends it.
-pub fn Board.abandon_if_spoiled(edit self, name: Str, now: MonotonicTime) -> Bool {
+// endless loop would never see the save that mends it. The `excused` paths don't stop it.
+pub fn Board.abandon_if_spoiled(
+  edit self,
+  name: Str,
+  now: MonotonicTime,
+  excused: Set<Text> = Set(),
+) -> Bool {
   edit test = @tests.get(name) else return false
   start = test.start else return false
-  if now - start.monotonic < test.patience or not test.record.is_run_spoiled() { return false }
+  if now - start.monotonic < test.patience or not test.record.is_run_spoiled(excused) {
+    return false
+  }
+
   test.record.abandon_run()
   test.start = none
   test.patience = test.patience * 2

@@ -249,6 +249,7 @@ pub fn Footprint.owns(self, input: Str) -> Bool { @is_own(@long_form(glance.bare
 
 // Says whether it was the run that made all these names come or go in a listed folder.
 pub fn Footprint.explains(self, listing: Str, names: [Text]) -> Bool {
+  if glance.is_one(listing) { return false }
   folder = @long_form(listing)
   @disk.was_filled(folder) and names.all(name => @made.has(overlay.join(folder, name)))
 }

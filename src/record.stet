@@ -165,8 +165,8 @@ pub fn Record.finish_run(edit self, take outcome: Outcome, report: Report) {
 }
 
 // Returns true if the test is running, and something that it's known to depend on has changed.
-pub fn Record.is_run_spoiled(self) -> Bool {
-  @is_running and @changed.any(path => @inputs.has(path))
+pub fn Record.is_run_spoiled(self, excused: Set<Text> = Set()) -> Bool {
+  @is_running and @changed.any(path => @inputs.has(path) and not excused.has(path))
 }
 
 pub fn Record.abandon_run(edit self) {

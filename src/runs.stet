@@ -153,6 +153,9 @@ pub fn Runs.new_reads(edit self, name: Str) -> Set<Text> {
   if edit @traces.get(name) is some(seen) { reported.union(seen.new_reads()) } else { reported }
 }
 
+// Returns what a running command's trace has shown so far.
+pub fn Runs.footprint(self, name: Str) -> read Footprint? { @traces.get(name)?.footprint }
+
 // Waits until a command ends, or there's more of a trace. It loses nothing if it's canceled.
 pub fn Runs.wait(edit self) { @commands.wait() }
 

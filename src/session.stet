@@ -25,6 +25,10 @@ const paths_per_sweep = 2500
 // An editor may empty the list of tests before it writes the new one.
 const reload_delay = 100ms
 
+// A change may be heard before the trace shows that the run made it, so it has to go unexplained
+// for this long before it stops a traced run.
+const review_interval = 100ms
+
 pub data Limits { max_running: Jobs, time_limit: Duration }
 
 pub type Session {
@@ -39,6 +43,8 @@ pub type Session {
   runs: Runs,
   events: List<unix.Change> = [],
   next_sweep: MonotonicTime,
+  last_review: MonotonicTime,
+  suspects: Map<Text, Set<Text>> = Map(),  // each traced run's unexplained changes, as of then
   save_problem: Text? = none,
   has_news: Bool = true,
 }
@@ -77,6 +83,7 @@ pub fn Session.open(list: Path, limits: Limits, mode: Mode = Mode {}) -> Session
     tracker: Tracker.open(patterns),
     runs: Runs.new(limits.time_limit, patterns, mode.is_traced),
     next_sweep: Clock.monotonic(),
+    last_review: Clock.monotonic(),
   }
 
   _ = session.tracker.check(list.display())
@@ -92,7 +99,7 @@ pub fn Session.close(edit self) { @runs.stop_all() }
 // Waits until there may be something for `advance` to do. It loses nothing if it's canceled.
 pub fn Session.wait(edit self) {
   var deadline = @next_sweep
-  for time in [@board.schedule.burst_deadline(), @reload_at] {
+  for time in [@board.schedule.burst_deadline(), @reload_at, @next_review()] {
     deadline = min(deadline, time else deadline)
   }
 
@@ -116,7 +123,8 @@ pub fn Session.advance(edit self) -> Bool {
   }
 
   if @reload_at is some(time) and Clock.monotonic() >= time { @reload() }
-  @stop_spoiled_runs()
+  if not @mode.is_traced { @stop_spoiled_runs() }
+  if @next_review() is some(time) and Clock.monotonic() >= time { @review_traced_runs() }
   @start_runs()
   replace(edit @has_news, false)
 }
@@ -256,8 +264,9 @@ fn Session.follow_report(edit self, name: Str) {
   @note_changes(@tracker.watch_files(missed))
 
   // Each run may get further than the last, and meet new doubts there. So a mere doubt doesn't stop
-  // two runs in a row. It still counts when the run ends.
-  if @test(name).was_last_run_stopped() {
+  // two runs in a row. It still counts when the run ends. Nor does it stop a traced run, whose own
+  // files leave the folders around them in doubt.
+  if @mode.is_traced or @test(name).was_last_run_stopped() {
     missed = missed.filter(path => @tracker.was_modified_since(path, start))
   }
 
@@ -265,11 +274,41 @@ fn Session.follow_report(edit self, name: Str) {
 }
 
 fn Session.stop_spoiled_runs(edit self) {
+  for name in @board.schedule.running.keys() { @stop_if_spoiled(name, excused: Set()) }
+}
+
+fn Session.stop_if_spoiled(edit self, name: Str, excused: Set<Text>) {
+  if not @board.abandon_if_spoiled(name, Clock.monotonic(), excused) { return }
+  @runs.stop(name)
+  @has_news = true
+}
+
+fn Session.next_review(self) -> MonotonicTime? {
+  is_needed = @mode.is_traced and not @board.schedule.running.is_empty()
+  if is_needed { @last_review + review_interval } else { none }
+}
+
+fn Session.review_traced_runs(edit self) {
+  earlier = replace(edit @suspects, Map())
   for name in @board.schedule.running.keys() {
-    if not @board.abandon_if_spoiled(name, Clock.monotonic()) { continue }
-    @runs.stop(name)
-    @has_news = true
+    suspects = @unexplained_changes(name) else continue
+    confirmed = suspects.filter(path => earlier.get(name)?.has(path) == true)
+    @stop_if_spoiled(name, excused: @test(name).record.changed.difference(confirmed))
+    @suspects[name] = suspects
   }
+
+  @last_review = Clock.monotonic()
+}
+
+// Returns none unless the test has a traced run whose result is still wanted.
+fn Session.unexplained_changes(self, name: Str) -> Set<Text>? {
+  test = try @board.tests.get(name)
+  start = try test.start
+  footprint = try @runs.footprint(name)
+  test.record.changed.filter(path => {
+    if not test.record.inputs.has(path) or footprint.owns(path) { return false }
+    not footprint.explains(path, @tracker.names_changed(path, start.monotonic, @last_review))
+  })
 }
 
 // The test counts as running until every change so far has been noted, so its outcome can't show

@@ -1,7 +1,8 @@
 #!/usr/bin/env python3
 """A traced test's own files never keep it rerunning, and don't hide what it really read."""
 import os
-from harness import shell_project, until, watching, write
+import time
+from harness import shell_project, starts, until, watching, write
 
 
 def expect_rest(watcher, names, status):
@@ -76,7 +77,23 @@ def scratch_in_a_listed_folder():
         watcher.expect_runs("t")
 
 
+def only_a_save_stops_a_long_run():
+    test = (
+        "ls lib; [ -e lib/out ]; sleep 0.6; n=0; while grep -q hang code; do n=$((n+1)); "
+        "echo > lib/out; [ -e lock ] || : > lock; : > lib/t$n; rm lock lib/t$n; done"
+    )
+    shell_project({"t": test}, {"code": "hang", "lib/out": ""})
+    with watching("--trace") as watcher:
+        time.sleep(4)
+        assert starts() == ["t"], watcher.lines
+        write("lib/new")
+        until(lambda: starts() == ["t", "t"], lambda: watcher.lines, seconds=5)
+        write("code", "fine")
+        expect_rest(watcher, "t", "passing")
+
+
 files_folders_and_locks()
+only_a_save_stops_a_long_run()
 scratch_in_a_listed_folder()
 renames_and_links()
 a_file_that_appending_created()
