@@ -11,15 +11,23 @@ import ./strace { Unreadable }
 pub type Footprint {
   project: Text,  // the real path of its folder
   patterns: Patterns,
+  earlier: Lessons,
   earlier_reads: Set<Text>,            // the test's inputs that were there when the run began
   spellings: Map<Text, Text> = Map(),  // how it got to each folder that it has opened or entered
   disk: Overlay,
   found: Map<Text, Use> = Map(),
   listed: Set<Text> = Set(),
   missed: Set<Text> = Set(),
-  made: Set<Text> = Set(),       // where it has created, emptied or replaced something
-  strangers: Set<Text> = Set(),  // what it has found in a place that it had emptied
-  fresh: Set<Text> = Set(),      // those that `new_reads` hasn't returned
+  made: Set<Text> = Set(),        // where it has created, emptied or replaced something
+  maybe_made: Set<Text> = Set(),  // the files that it may have created, as by appending
+  strangers: Set<Text> = Set(),   // what it has found in a place that it had emptied
+  fresh: Set<Text> = Set(),       // those that `new_reads` hasn't returned
+}
+
+// What a test's last run has shown, which clears up doubts about the next.
+pub data Lessons {
+  leftovers: Set<Text> = Set(),    // what it made, and didn't remove
+  removes_appended: Bool = false,  // It has removed a file that it may have created by appending.
 }
 
 // A path that the run has only asked about may still become its own.
@@ -31,10 +39,11 @@ data Place { path: Text, is_hidden: Bool }
 pub fn Footprint.new(
   project: Str,
   take patterns: Patterns,
+  take earlier: Lessons,
   take earlier_reads: Set<Text>,
   began: Moment,
 ) -> Footprint {
-  Footprint { project, patterns, earlier_reads, disk: Overlay.new(began) }
+  Footprint { project, patterns, earlier, earlier_reads, disk: Overlay.new(began) }
 }
 
 // Returns the real path of what the call used, and of the new name that it gave it.
@@ -96,7 +105,7 @@ fn use_of(access: Access) -> Use? {
 }
 
 // Returns what the call has put at its path, if anything.
-fn Footprint.change_by(self, access: Access, path: Str) -> Change? {
+fn Footprint.change_by(edit self, access: Access, path: Str) -> Change? {
   match access.verb {
     :open if access.has("O_PATH") => none
     :open if access.has("O_TRUNC") => :file
@@ -109,16 +118,22 @@ fn Footprint.change_by(self, access: Access, path: Str) -> Change? {
 }
 
 // The trace doesn't say whether an open that may create its file, as `>>` does, really did.
-fn Footprint.was_created(self, path: Str) -> Bool {
+fn Footprint.was_created(edit self, path: Str) -> Bool {
   match @disk.source(path) {
     :own => false
     :vacant => not @strangers.has(path)
-    :foreign(origin) => not @found.has(origin)
-      and (@missed.has(origin) or (@disk.is_new(path) and not @was_read_earlier(origin)))
+    :foreign(origin) => {
+      if @found.has(origin) { return false }
+      if @missed.has(origin) { return true }
+      if @was_read_earlier(origin) { return false }
+      is_new = @disk.is_new(path)
+      if is_new != false { @maybe_made.add(path) }
+      is_new == true
+    }
   }
 }
 
-// Such a file is only new because a save has replaced it.
+// Such a file can only be new because a save has replaced it.
 fn Footprint.was_read_earlier(self, path: Str) -> Bool {
   @glance_at(path) is some(input) and @earlier_reads.has(input)
 }
@@ -234,7 +249,12 @@ fn Footprint.miss(edit self, place: Place) {
 }
 
 fn Footprint.is_own(self, path: Str) -> Bool {
-  if @found.get(path) is some(:read) and not @listed.has(path) { return false }
+  if @found.get(path) is some(:read) and not @listed.has(path) {
+    // It may have been the developer's file. But once a run has removed it, the next makes its own.
+    return @earlier.removes_appended and @maybe_made.has(path) and @disk.is_gone(path)
+  }
+
+  if @has_cleared(path) { return true }
   var above = path
   while above != "/" {
     if @made.has(above) { return true }
@@ -244,14 +264,31 @@ fn Footprint.is_own(self, path: Str) -> Bool {
   false
 }
 
-// Says whether one of a test's inputs is now the run's own.
-pub fn Footprint.owns(self, input: Str) -> Bool { @is_own(@long_form(glance.bare(input))) }
+fn Footprint.has_cleared(self, path: Str) -> Bool {
+  (@maybe_made.has(path) or @earlier.leftovers.has(path)) and @disk.is_gone(path)
+}
+
+pub fn Footprint.lessons(self) -> Lessons {
+  Lessons {
+    leftovers: @made.union(@maybe_made).filter(path => not @disk.is_gone(path)),
+    removes_appended: @earlier.removes_appended or @maybe_made.any(path => @disk.is_gone(path)),
+  }
+}
+
+// Says whether one of a test's inputs is now the run's own, or may turn out to be.
+pub fn Footprint.owns(self, input: Str) -> Bool {
+  path = @long_form(glance.bare(input))
+  @is_own(path) or @maybe_made.has(path)
+}
 
 // Says whether it was the run that made all these names come or go in a listed folder.
 pub fn Footprint.explains(self, listing: Str, names: [Text]) -> Bool {
   if glance.is_one(listing) { return false }
   folder = @long_form(listing)
-  @disk.was_filled(folder) and names.all(name => @made.has(overlay.join(folder, name)))
+  (@disk.was_filled(folder) or not names.is_empty()) and names.all(name => {
+    path = overlay.join(folder, name)
+    @made.has(path) or @maybe_made.has(path) or @has_cleared(path)
+  })
 }
 
 // Returns the paths that the run missed, made and removed. A folder that it filled is no lock, and

@@ -13,6 +13,9 @@ pub const own_path: Path = ".rerun"
 
 pub const max_links = 40  // Linux follows no more.
 
+// A file's times may be this much too early.
+pub const tick = 20ms
+
 // What a path leads to. Any change to a file, or to the names in a folder, gives it a new stamp.
 pub type Stamp =
   | absent
@@ -216,7 +219,7 @@ fn Lookup.try_watch(edit self, watcher: unix.Watcher, path: Str, name: Str) -> B
 // round them down by as much as two seconds.
 fn Lookup.note_time(edit self, time: FileTime) {
   rounding = if time.subsecond_nanos == 0 { 2s } else { 0s }
-  @last_change = max(@last_change, time.moment() + rounding + 20ms)
+  @last_change = max(@last_change, time.moment() + rounding + tick)
 }
 
 // A path with no links before its last name, so `..` can be worked out from its text.

@@ -80,11 +80,14 @@ pub fn Overlay.source(self, path: Str) -> Source {
   :foreign(path)
 }
 
-// Returns true if the disk says that this file was created since the run began.
-pub fn Overlay.is_new(self, path: Str) -> Bool {
-  file = file_details.open_regular_file(lookup.on_disk(path)) catch _ { return false }
-  :ok(identity) = FileInfo.id_of(file.handle) else return false
-  identity.created is some(nanos) and @is_during_run(Moment.from_ms(nanos / 1_000_000))
+// Says whether this file was created since the run began. Returns none if it has gone already, or
+// its disk keeps no such times, or it's too close to tell.
+pub fn Overlay.is_new(self, path: Str) -> Bool? {
+  file = file_details.open_regular_file(lookup.on_disk(path)) catch _ { return none }
+  :ok(identity) = FileInfo.id_of(file.handle) else return none
+  nanos = try identity.created
+  created = Moment.from_ms(nanos / 1_000_000)
+  if @began - lookup.tick < created <= @began { none } else { @is_during_run(created) }
 }
 
 fn Overlay.is_during_run(self, time: Moment) -> Bool { @began < time <= Clock.now() }

@@ -6,7 +6,7 @@ import file_details
 import fnv
 import io
 import system
-import ./footprint { Footprint }
+import ./footprint { Footprint, Lessons }
 import ./ignore { Patterns }
 import ./lookup
 import ./record { Failure, Outcome }
@@ -26,6 +26,7 @@ pub type Runs {
   is_traced: Bool,
   bookmarks: Map<Text, Bookmark> = Map(),
   traces: Map<Text, Trace> = Map(),
+  lessons: Map<Text, Lessons> = Map(),  // from each test's last traced run
   // The commands that have been started, until `next_ended` returns them. Some may be stopping.
   pub readonly alive: ProofOnly<SpecSet<Text>> = proof_only(SpecSet<Text>()),
 }
@@ -137,7 +138,8 @@ fn Runs.start_command(
     return exec.start(exec.any_program("sh", ["-c", command]), options)
   }
 
-  @traces[name] = Trace.new(io.real_path("."), @patterns, earlier_reads)
+  earlier = @lessons.swap_remove(name) else Lessons {}
+  @traces[name] = Trace.new(io.real_path("."), @patterns, earlier, earlier_reads)
   exec.start(traced(command), options)
 }
 
@@ -176,6 +178,7 @@ pub fn Runs.next_ended(edit self) -> Ended? {
       @bookmarks.swap_remove(name)
       var seen = @traces.swap_remove(name) else return collect(name, result.status, @patterns)
       seen.close()
+      @lessons[name] = seen.footprint.lessons()
       return collect_traced(name, result.status, @patterns, seen)
     }
   }

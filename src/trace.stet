@@ -1,6 +1,6 @@
 // Follows one traced run: which folder each of its processes is in, and which paths they use.
 import ./calls
-import ./footprint { Footprint }
+import ./footprint { Footprint, Lessons }
 import ./ignore { Patterns }
 import ./overlay
 import ./strace { Call, Event, Reader }
@@ -46,10 +46,11 @@ pub fn arguments(command: Str) -> List<Text> {
 pub fn Trace.new(
   project: Str,
   patterns: Patterns = Patterns.empty(),
+  take earlier: Lessons = Lessons {},
   take earlier_reads: Set<Text> = Set(),
 ) -> Trace {
   Trace {
-    footprint: Footprint.new(project, patterns, earlier_reads, Clock.now()),
+    footprint: Footprint.new(project, patterns, earlier, earlier_reads, Clock.now()),
     first_folder: project,
   }
 }

@@ -15,9 +15,9 @@ fn project() -> FakeDisk {
 
 fn link(target: Str, path: Path) { file_details.make_symlink(system.any_path(target), path) }
 
-fn begin(patterns: List<Text> = []) -> Trace {
+fn begin(patterns: List<Text> = [], earlier: Lessons = Lessons {}) -> Trace {
   _ = tasks.sleep(5s)
-  Trace.new("/here", Patterns.new(Set.of(patterns), "/here"))
+  Trace.new("/here", Patterns.new(Set.of(patterns), "/here"), earlier)
 }
 
 // A line is the first process's unless it begins with a pid, and a result may be just an error.
@@ -256,4 +256,28 @@ test "what it takes from an ignored place, or from no place, is its own" {
   expect paths(["rename('pkg', 'new')", opens("new/data", "O_RDONLY")], ["pkg"]) == ""
   names = "linkat(AT_FDCWD, '/proc/self/fd/3', AT_FDCWD, 'data', AT_SYMLINK_FOLLOW)"
   expect paths([names, opens("data", "O_RDONLY")]) == ""
+}
+
+// Returns the paths of a second run, which has what the first one showed.
+fn paths_after(first: [Str], second: [Str]) -> Text {
+  var trace = begin(earlier: traced(first).footprint.lessons())
+  trace.play(second)
+  spell(trace.footprint.report())
+}
+
+test "it may clear away what its own last run left" {
+  clears: List<Str> = ["stat('data', 0x1)", "unlink('data')"]
+  expect paths_after([opens("data", "O_WRONLY|O_TRUNC")], clears) == ""
+  expect paths_after([opens("other", "O_WRONLY|O_TRUNC")], clears) == "data"
+  expect paths_after([opens("data", "O_WRONLY|O_TRUNC")], clears[..1]) == "data"
+  expect paths_after([opens("data", "O_WRONLY|O_TRUNC")], [opens("data", "O_RDONLY"), clears[1]])
+    == "data"
+}
+
+test "a file that it appends to, reads and removes is its own from the second time" {
+  appends = opens("gone", "O_WRONLY|O_CREAT|O_APPEND")
+  reads = opens("gone", "O_RDONLY")
+  lines: List<Str> = [appends, reads, "unlink('gone')"]
+  expect paths(lines) == "gone" and paths_after(lines, lines) == ""
+  expect paths([appends, "unlink('gone')"]) == "" and paths_after(lines, lines[1..]) == "gone"
 }

@@ -92,7 +92,20 @@ def only_a_save_stops_a_long_run():
         expect_rest(watcher, "t", "passing")
 
 
+def new_names_each_run():
+    tests = {
+        "t": "cat src >> t/$$; grep good t/$$; s=$?; rm t/$$; ls t; exit $s",
+        "u": "rm -f u/*; cp src u/$$; grep good u/$$",
+    }
+    shell_project(tests, {"src": "good", "t/a": "", "u/a": ""})
+    with watching("--trace") as watcher:
+        expect_rest(watcher, "tu", "passing")
+        write("src", "evil")
+        expect_rest(watcher, "tu", "failing")
+
+
 files_folders_and_locks()
+new_names_each_run()
 only_a_save_stops_a_long_run()
 scratch_in_a_listed_folder()
 renames_and_links()
