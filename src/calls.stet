@@ -9,6 +9,7 @@ pub type Verb =
   | run
   | enter
   | list
+  | read
   | write  // It changes a file's bytes or its metadata, and learns nothing.
   | empty
   | make_file
@@ -53,6 +54,17 @@ table Syscall       | verb: Verb   | layout: Str | follows: Bool {
   fchdir            | :enter       | "f"         | true
   getdents          | :list        | "f"         | true
   getdents64        | :list        | "f"         | true
+  read              | :read        | "f"         | true
+  pread64           | :read        | "f"         | true
+  readv             | :read        | "f"         | true
+  preadv            | :read        | "f"         | true
+  preadv2           | :read        | "f"         | true
+  mmap              | :read        | "----f"     | true
+  mmap2             | :read        | "----f"     | true
+  sendfile          | :read        | "-f"        | true
+  sendfile64        | :read        | "-f"        | true
+  splice            | :read        | "f"         | true
+  copy_file_range   | :read        | "f"         | true
   chmod             | :write       | "p"         | true
   fchmodat          | :write       | "dp"        | true
   chown             | :write       | "p"         | true
@@ -87,7 +99,11 @@ table Syscall       | verb: Verb   | layout: Str | follows: Bool {
   io_uring_setup    | :escape      | ""          | false
 }
 
-pub fn names() -> List<Text> { Syscall.all.map(syscall => copy syscall.name) }
+pub fn names(with_reads: Bool) -> List<Text> {
+  Syscall.all
+    .filter(syscall => with_reads or syscall.verb is not :read)
+    .map(syscall => copy syscall.name)
+}
 
 // `folder` is the real path that `path` starts from. If `path` is empty, it's the open file itself.
 pub data Operand { folder: Text, path: Text, is_removed: Bool = false }
@@ -122,7 +138,10 @@ pub fn decode(call: Call, edit working_folder: Text?) -> Access? {
   var operands = List<Operand>(), target = ""
   for at, letter in syscall.layout.bytes {
     argument = arguments[at]
-    if argument == "NULL" or (error is not none and argument.ends_with("\"...")) { return none }
+    if argument is "NULL" | "-1" or (error is not none and argument.ends_with("\"...")) {
+      return none
+    }
+
     match letter {
       'p' => {
         folder = if at > 0 and syscall.layout[at - 1] == 'd' { arguments[at - 1] } else { "" }
@@ -138,6 +157,8 @@ pub fn decode(call: Call, edit working_folder: Text?) -> Access? {
     }
   }
 
+  // A descriptor may be of a pipe, a socket or the like.
+  if operands.any(it => not it.folder.starts_with("/")) { return none }
   first = try operands.first()
   if first.path.is_empty() and (error is not none or syscall.verb is :ask | :write) { return none }
   flags = arguments[syscall.layout.size..].flat_map(

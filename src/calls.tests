@@ -56,6 +56,8 @@ test "some calls look at no path" {
     "access(0x1, F_OK) = -1 EFAULT (Bad address)",
     "open('fifo', O_RDONLY) = ? ERESTARTSYS (To be restarted if SA_RESTART is set)",
     "bind(3<socket:[1]>, \{sa_family=AF_UNIX, sun_path=@'a'}, 4) = 0",
+    "openat(3<pipe:[1]>, 'a', O_RDONLY) = -1 ENOTDIR (Not a directory)",
+    "mmap(NULL, 8192, PROT_READ, MAP_PRIVATE|MAP_ANONYMOUS, -1, 0) = 0x1",
     "chroot('a') = -1 EPERM (Operation not permitted)",
     "syscall_0x1ce(0x1, 0x2) = 0",
   )

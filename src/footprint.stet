@@ -4,7 +4,7 @@ import ./glance
 import ./ignore { Patterns }
 import ./interpreter
 import ./lookup
-import ./overlay { Change, Overlay }
+import ./overlay { Change, Overlay, Source }
 import ./report { Report }
 import ./strace { Unreadable }
 
@@ -15,7 +15,9 @@ pub type Footprint {
   earlier_reads: Set<Text>,            // the test's inputs that were there when the run began
   spellings: Map<Text, Text> = Map(),  // how it got to each folder that it has opened or entered
   disk: Overlay,
-  found: Map<Text, Use> = Map(),
+  found: Set<Text> = Set(),
+  read: Set<Text> = Set(),    // those of which it may have taken bytes
+  opened: Set<Text> = Set(),  // for reading
   listed: Set<Text> = Set(),
   missed: Set<Text> = Set(),
   made: Set<Text> = Set(),        // where it has created, emptied or replaced something
@@ -28,10 +30,13 @@ pub type Footprint {
 pub data Lessons {
   leftovers: Set<Text> = Set(),    // what it made, and didn't remove
   removes_appended: Bool = false,  // It has removed a file that it may have created by appending.
+  // It opened a file for reading and then replaced it, so it matters whether it takes any bytes.
+  // Tracing every read is too slow to do otherwise.
+  traces_reads: Bool = false,
 }
 
 // A path that the run has only asked about may still become its own.
-type Use = asked | read
+type Use = asked | opened | read
 
 // Where a call's path led.
 data Place { path: Text, is_hidden: Bool }
@@ -48,6 +53,11 @@ pub fn Footprint.new(
 
 // Returns the real path of what the call used, and of the new name that it gave it.
 pub fn Footprint.note(edit self, access: Access) -> (Text, Text?) {
+  if access.verb is :read {
+    if access.error is none { @note_read(access.operand) }
+    return (access.operand.folder, none)
+  }
+
   if access.error is some(error) { return (@note_failure(access, error), none) }
   use = use_of(access)
   var place = @follow(access.operand, access.follows, counts_way: use is not none)
@@ -71,6 +81,14 @@ pub fn Footprint.note(edit self, access: Access) -> (Text, Text?) {
   if new_place.path != place.path { @note_new_name(access, place, new_place) }
   (place.path, new_place.path)
 }
+
+fn Footprint.note_read(edit self, file: Operand) {
+  source: Source = if file.is_removed { :foreign(file.folder) } else { @disk.source(file.folder) }
+  if source is :foreign(origin) and @opened.has(origin) { @read.add(origin) }
+}
+
+// The run has taken bytes from one of its open files, and the trace doesn't say which.
+pub fn Footprint.note_unseen_read(edit self) { @read.add_all(@opened) }
 
 fn Footprint.note_new_name(edit self, access: Access, from: Place, to: Place) {
   is_unnamed = access.operand.is_removed or overlay.is_the_kernels(from.path)
@@ -98,7 +116,8 @@ fn use_of(access: Access) -> Use? {
   match access.verb {
     :open if access.has("O_WRONLY") or access.has("O_TMPFILE") => none
     :open if access.has("O_PATH") or access.has("O_DIRECTORY") => :asked
-    :open | :run => :read
+    :open => :opened
+    :run | :read => :read
     :ask | :enter | :list | :remove | :rename | :link => :asked
     :write | :empty | :make_file | :make_folder | :make_link | :escape => none
   }
@@ -226,9 +245,10 @@ fn Footprint.probe(edit self, place: Place) {
 fn Footprint.find(edit self, place: Place, use: Use = :asked) {
   if place.is_hidden { return }
   match @disk.source(place.path) {
-    :foreign(origin) => if @found.get(origin) != use and @found.get(origin) is not some(:read) {
-      @found[origin] = use
-      @fresh.add(origin)
+    :foreign(origin) => {
+      if @found.add(origin) { @fresh.add(origin) }
+      if use is :opened { @opened.add(origin) }
+      if use is :read or (use is :opened and not @earlier.traces_reads) { @read.add(origin) }
     }
     :vacant => @strangers.add(place.path)
     :own => {}
@@ -249,11 +269,15 @@ fn Footprint.miss(edit self, place: Place) {
 }
 
 fn Footprint.is_own(self, path: Str) -> Bool {
-  if @found.get(path) is some(:read) and not @listed.has(path) {
+  if @read.has(path) and not @listed.has(path) {
     // It may have been the developer's file. But once a run has removed it, the next makes its own.
     return @earlier.removes_appended and @maybe_made.has(path) and @disk.is_gone(path)
   }
 
+  @has_taken_over(path)
+}
+
+fn Footprint.has_taken_over(self, path: Str) -> Bool {
   if @has_cleared(path) { return true }
   var above = path
   while above != "/" {
@@ -272,6 +296,11 @@ pub fn Footprint.lessons(self) -> Lessons {
   Lessons {
     leftovers: @made.union(@maybe_made).filter(path => not @disk.is_gone(path)),
     removes_appended: @earlier.removes_appended or @maybe_made.any(path => @disk.is_gone(path)),
+    traces_reads: @opened.any(path => {
+      is_sure =
+        @listed.has(path) or @maybe_made.has(path) or (@earlier.traces_reads and @read.has(path))
+      not is_sure and @has_taken_over(path)
+    }),
   }
 }
 

@@ -82,7 +82,14 @@ pub fn Runs.new(
 
 // Traces a command that does nothing, and fails unless that works.
 pub fn check_tracing() {
-  result = exec.run(traced(":"), exec.Start { group: :tree(0s) }, timeout: 30s) catch e { e.result }
+  result = exec.run(
+    traced(":", with_reads: false),
+    exec.Start { group: :tree(0s) },
+    timeout: 30s,
+  ) catch e {
+    e.result
+  }
+
   var seen = Trace.new("/")
   seen.add(result.error)
   seen.close()
@@ -96,7 +103,9 @@ pub fn check_tracing() {
   fail error.other("can't trace tests: {system.unquoted_line(seen.reader.complaint else reason)}")
 }
 
-fn traced(command: Str) -> Command { exec.any_program("strace", trace.arguments(command)) }
+fn traced(command: Str, with_reads: Bool) -> Command {
+  exec.any_program("strace", trace.arguments(command, with_reads))
+}
 
 // If the command can't be started, that's reported as its failure. A trace needs `earlier_reads`,
 // which are the test's inputs that are there now.
@@ -140,7 +149,7 @@ fn Runs.start_command(
 
   earlier = @lessons.swap_remove(name) else Lessons {}
   @traces[name] = Trace.new(io.real_path("."), @patterns, earlier, earlier_reads)
-  exec.start(traced(command), options)
+  exec.start(traced(command, earlier.traces_reads), options)
 }
 
 // Returns the paths that a running command has reported as read since this was last asked. Anything

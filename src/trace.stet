@@ -19,8 +19,10 @@ data Process { family: Int, folder: Text? }
 
 // strace's arguments. The trace comes on standard error, and all the command's output on standard
 // output.
-pub fn arguments(command: Str) -> List<Text> {
-  names = calls.names() + ["fork", "vfork", "clone", "clone3", "unshare", "exit", "exit_group"]
+pub fn arguments(command: Str, with_reads: Bool) -> List<Text> {
+  var names = calls.names(with_reads)
+  names += ["fork", "vfork", "clone", "clone3", "unshare", "exit", "exit_group"]
+  if with_reads { names += ["ioctl", "io_submit"] }
   [
     // The command stays our own child, so its signals and its end are as they'd be untraced.
     "--daemonize=pgroup",
@@ -90,6 +92,12 @@ fn Trace.apply(edit self, event: Event) {
 fn Trace.apply_call(edit self, call: Call) {
   Process { family, folder } = @process(call.pid)
   if call.name is "exit" | "exit_group" { return }
+  if call.name is "ioctl" | "io_submit" {
+    is_read = call.name == "io_submit" or call.arguments.contains("FICLONE")
+    if is_read and not call.result.starts_with("-1") { @footprint.note_unseen_read() }
+    return
+  }
+
   if call.name == "unshare" {
     if leaves_family(call) {
       @processes.put(call.pid, Process { family: @new_family(), folder })

@@ -281,3 +281,20 @@ test "a file that it appends to, reads and removes is its own from the second ti
   expect paths(lines) == "gone" and paths_after(lines, lines) == ""
   expect paths([appends, "unlink('gone')"]) == "" and paths_after(lines, lines[1..]) == "gone"
 }
+
+test "a file that it opens and then empties is its own once a run is seen to take no bytes first" {
+  opening = opens("data", "O_RDWR")
+  reads =
+    each("read(3</here/data>, ''..., 9) = 4", "ioctl(4</here/a>, BTRFS_IOC_CLONE or FICLONE, 3)")
+  lines: List<Str> = [opening, "ftruncate(3</here/data>, 0)", "read(3</here/data>, ''..., 9) = 4"]
+  expect paths(lines[..2]) == "data" and paths_after(lines[..2], lines) == ""
+  expect paths_after(lines[..2], [opening, reads, lines[1]]) == "data"
+  expect paths_after(lines[..2], [opening]) == "data"
+  expect not traced([opening]).footprint.lessons().traces_reads
+}
+
+test "a file's bytes can be read after it has been replaced" {
+  opening = opens("data", "O_RDONLY")
+  lines: List<Str> = [opening, "unlink('data')", "mknod('data', S_IFREG)"]
+  expect paths_after(lines, lines + ["read(3</here/data>(deleted), ''..., 9) = 4"]) == "data"
+}

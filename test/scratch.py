@@ -104,7 +104,18 @@ def new_names_each_run():
         expect_rest(watcher, "tu", "failing")
 
 
+def opened_and_then_emptied():
+    shell_project({"t": "exec 3< out; cp src out; grep good out"}, {"src": "good", "out": "old"})
+    with watching("--trace") as watcher:
+        expect_rest(watcher, "t", "passing")
+    shell_project({"t": "n=$(cat out); echo $n > out"}, {"out": "0"})
+    with watching("--trace") as watcher:
+        until(lambda: len(starts()) > 5, lambda: watcher.lines)
+        assert "passing" not in watcher.shown("t"), watcher.lines
+
+
 files_folders_and_locks()
+opened_and_then_emptied()
 new_names_each_run()
 only_a_save_stops_a_long_run()
 scratch_in_a_listed_folder()
