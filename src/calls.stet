@@ -170,7 +170,7 @@ pub fn decode(call: Call, edit working_folder: Text?) -> Access? {
     operand: first,
     follows: follows(syscall, flags),
     flags,
-    error,
+    error: if error is none and not is_success(syscall, call.result) { "unknown" } else { error },
     opened: if syscall.verb is :open { opened_path(call.result) } else { none },
     target,
     new_name: operands.get(1),
@@ -181,6 +181,15 @@ pub fn decode(call: Call, edit working_folder: Text?) -> Access? {
 fn is_harmless(name: Str) -> Bool {
   number = name.strip_prefix("syscall_0x")?.parse_digits(16)
   number is some(335 | 336 | 441..=463 | 466 | 469)
+}
+
+// If a caller is killed as its call ends, strace may print some other call's result.
+fn is_success(syscall: Syscall, result: Str) -> Bool {
+  result == "0"
+    or syscall.verb is :list | :read
+    or (syscall.verb is :open | :empty and result.has('<'))
+    or syscall is :readlink | :readlinkat | :inotify_add_watch
+    or syscall.name.ends_with("xattr")
 }
 
 fn follows(syscall: Syscall, flags: [Text]) -> Bool {

@@ -170,7 +170,7 @@ pub fn Record.is_run_spoiled(self, excused: Set<Text> = Set()) -> Bool {
 }
 
 pub fn Record.abandon_run(edit self) {
-  require @is_run_spoiled()
+  proved require @is_run_spoiled()
 
   claim not @is_running and @status() is :out_of_date and @history == old @history
   claim identical(@inputs, old @inputs) and identical(@unfound, old @unfound)

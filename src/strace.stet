@@ -41,11 +41,22 @@ pub fn Reader.add(edit self, bytes: [u8]) {
   while rest.cut('\n') is (end, some(after)) {
     @partial.extend(end)
     line = replace(edit @partial, []).utf8_lossy()
-    @read_line(line) catch _ { @is_garbled = true }
+    if line.cut_text("strace: pid ") is (start, some(warning)) and @is_expected(warning) {
+      @partial.extend(start)  // A warning may land in the middle of a line.
+    } else {
+      @read_line(line) catch _ { @is_garbled = true }
+    }
+
     rest = after
   }
 
   @partial.extend(rest)
+}
+
+// When a thread runs a program, strace takes the next call's start for the end of that one.
+fn Reader.is_expected(self, warning: Str) -> Bool {
+  pid = warning.strip_suffix(": exiting, ptrace_syscall_info.op == 1")?.to_int() else return false
+  @unfinished.get(pid) == "???("
 }
 
 // strace is killed with whatever the command left running, so its last line may be cut short.
@@ -112,9 +123,8 @@ fn Reader.meet(edit self, pid: Int) {
   if @root is none {
     @root = pid
     @threads.add(pid)
-  } else if not @has_lost_parent {
-    if @open_forks.is_empty() { fail Unreadable {} }
-    if @open_forks.keys() is [parent] { @close_fork(parent, pid) }
+  } else if not @has_lost_parent and @open_forks.keys() is [parent] {
+    @close_fork(parent, pid)
   }
 }
 

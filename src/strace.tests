@@ -63,12 +63,6 @@ test "one line that makes no sense spoils a trace" {
   expect not read(lines).1
 }
 
-test "so does a process that nobody started, unless a parent died in a fork" {
-  stray = ["9 chdir(a) = 0", "1 exit_group(0) = ?", ""].join("\n")
-  expect not read(["1 fork() = 2", stray]).1
-  expect read(["strace: a warning", "1 fork() = 2", "2 fork() = ?", stray]).1
-}
-
 test "any thread can end the command, but the end of one thread doesn't" {
   thread = "1 clone(flags=CLONE_FS|CLONE_THREAD"
   expect read(["{thread} <unfinished ...>", "2 exit_group(0) = ?", ""]).1
@@ -86,4 +80,17 @@ test "a thread that runs a program takes over its process" {
     "",
   ])
   expect is_whole and events[1..] == ["2 execve a 0", "2 forks 1", "2 gone", "1 exit_group 0 ?"]
+}
+
+test "strace's warning after that is no harm, even in the middle of a line" {
+  start: List<Str> = [
+    "1 clone(flags=CLONE_FS|CLONE_THREAD) = 2",
+    "2 execve(a <unfinished ...>",
+    "1 +++ superseded by execve in pid 2 +++",
+  ]
+  warning = "strace: pid 1: exiting, ptrace_syscall_info.op == 1"
+  end: List<Str> = ["1 exit_group(0) = ?", ""]
+  resumed = "1 <... execve resumed>) = 12"
+  expect read(start + ["3 access(a{warning}", ") = 0", resumed] + end).1
+  expect not read(start + [resumed, warning] + end).1
 }

@@ -3,12 +3,15 @@ import ./calls
 import ./footprint { Footprint, Lessons }
 import ./ignore { Patterns }
 import ./overlay
-import ./strace { Call, Event, Reader }
+import ./strace { Call, Event, Reader, Unreadable }
 
 pub type Trace {
   pub readonly reader: Reader = Reader.new(),
   pub readonly footprint: Footprint,
   first_folder: Text?,  // until the first process takes it
+  // The folders of the processes whose last call was a fork. If one was killed just then, strace
+  // names no child for it, or the wrong one.
+  last_forks: Map<Int, Text?> = Map(),
   processes: Map<Int, Process> = Map(),
   families: Int = 0,
   is_understood: Bool = true,
@@ -17,11 +20,15 @@ pub type Trace {
 // The processes of a family share one working folder, as threads do.
 data Process { family: Int, folder: Text? }
 
+// strace may swallow the first call that it traces after a thread has run a program. Each runtime
+// makes one of these before it looks at any path but /etc/ld.so.preload, which the shell did too.
+const first_calls: List<Text> = ["set_tid_address", "sched_getaffinity"]
+
 // strace's arguments. The trace comes on standard error, and all the command's output on standard
 // output.
 pub fn arguments(command: Str, with_reads: Bool) -> List<Text> {
   var names = calls.names(with_reads)
-  names += ["fork", "vfork", "clone", "clone3", "unshare", "exit", "exit_group"]
+  names += ["fork", "vfork", "clone", "clone3", "unshare", "exit", "exit_group"] + first_calls
   if with_reads { names += ["ioctl", "io_submit"] }
   [
     // The command stays our own child, so its signals and its end are as they'd be untraced.
@@ -82,6 +89,7 @@ fn Trace.apply(edit self, event: Event) {
     :forked(fork) => {
       var process = @process(fork.parent)
       if not fork.shares_folder { process.family = @new_family() }
+      @last_forks[fork.parent] = process.folder
       @processes[fork.child else return] = process
     }
     :called(call) => @apply_call(call)
@@ -91,7 +99,8 @@ fn Trace.apply(edit self, event: Event) {
 
 fn Trace.apply_call(edit self, call: Call) {
   Process { family, folder } = @process(call.pid)
-  if call.name is "exit" | "exit_group" { return }
+  @last_forks.swap_remove(call.pid)
+  if call.name is "exit" | "exit_group" or first_calls.has(call.name) { return }
   if call.name is "ioctl" | "io_submit" {
     is_read = call.name == "io_submit" or call.arguments.contains("FICLONE")
     if is_read and not call.result.starts_with("-1") { @footprint.note_unseen_read() }
@@ -121,13 +130,20 @@ fn leaves_family(call: Call) -> Bool {
     and call.arguments.split('|').any(flag => flag is "CLONE_FS" | "CLONE_NEWNS" | "CLONE_NEWUSER")
 }
 
-// If a parent is killed in the middle of a fork, there's no telling where its child is.
 fn Trace.process(edit self, pid: Int) -> Process {
   if not @processes.has(pid) {
-    @processes[pid] = Process { family: @new_family(), folder: @first_folder.take() }
+    folder = if @first_folder.take() is some(first) { some(first) } else { @orphans_folder() }
+    @processes[pid] = Process { family: @new_family(), folder }
   }
 
   @processes[pid]
+}
+
+// Returns none if its parent may have been in several.
+fn Trace.orphans_folder(self) -> Text? {
+  folders = @last_forks.values()
+  first = folders.first() else fail Unreadable {}
+  if folders.all(folder => folder == first) { first } else { none }
 }
 
 fn Trace.new_family(edit self) -> Int {

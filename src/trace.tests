@@ -73,9 +73,22 @@ test "a process has its own working folder, and its threads share it" {
   expect paths(["chdir('none') = ENOENT", "stat('data', 0x1)"]) == "data -none"
 }
 
+test "a process that nobody started spoils a trace, unless a parent died in a fork" {
+  asks = "9 stat('data', 0x1)"
+  expect paths(["fork() = 2", "chdir('.')", asks]) == "not whole"
+  dies = "2 fork() = {each("?", "231", "-1 (errno 18446744073709551414)")}"
+  expect paths(["fork() = 2", "2 chdir('pkg')", dies, "stat('data', 0x1)", asks])
+    == "data pkg pkg/data"
+}
+
 test "a process whose folder isn't known can't be traced by relative paths" {
-  expect paths(["fork() = 2", "2 fork() = ?", "9 stat('/here/data', 0x1)"]) == "data"
-  expect paths(["fork() = 2", "2 fork() = ?", "9 stat('data', 0x1)"]) == "not whole"
+  start: List<Str> = ["fork() = 2", "2 chdir('pkg')", "2 fork() = ?"]
+  expect paths(start + ["9 stat('/here/data', 0x1)"]) == "data pkg"
+  expect paths(start + ["9 stat('data', 0x1)"]) == "not whole"
+}
+
+test "a result that makes no sense doesn't say whether the path was there" {
+  expect paths(["access('data', F_OK) = 231", "open('none', O_RDONLY) = 231"]) == "data none -none"
 }
 
 test "each link on the way counts, and so does a folder that .. leaves" {

@@ -5,6 +5,7 @@ import pathlib
 import re
 import signal
 import subprocess
+import sys
 import time
 from harness import PROGRAM, shell_project, starts, until, watching, write
 
@@ -73,7 +74,21 @@ def a_killed_tracer():
         assert watcher.row("t") == "failing (it couldn't be traced)", watcher.lines
 
 
+def a_thread_runs_a_program():
+    script = """
+import os, threading, time
+threading.Thread(target=lambda: os.chdir("pkg") or os.execv("/bin/sh", ["sh", "-c", "grep good data"])).start()
+time.sleep(10)
+"""
+    shell_project({"t": f"exec {sys.executable} -IS script"}, {"script": script, "pkg/data": "good"})
+    with watching("--trace") as watcher:
+        assert watcher.rest() and watcher.row("t") == "passing", watcher.lines
+        write("pkg/data")
+        watcher.expect_runs("t")
+
+
 a_save_stops_a_hung_run()
+a_thread_runs_a_program()
 ends_and_output()
 no_tracer()
 a_killed_tracer()
