@@ -205,3 +205,15 @@ test "a traced run needs a whole trace and no report, and today's reasons come f
     expect watcher.stdout().lines().last_items(2)[0] == row
   })
 }
+
+test "a run that strace gives up on is stopped, and fails" with scenarios {
+  scenarios.run(main, autostart: false, () => {
+    printed = "1 fork() = 2\nstrace: ptrace(PTRACE_LISTEN,pid:2,sig:0): Input/output error\n"
+    Exec.register("strace", Script { steps: [:stderr(whole_trace)] }, [":"])
+    Exec.register("strace", Script { steps: [:stderr(printed), :sleep(1h)] }, ["./check"])
+    write_file("tests.txt", "unit: ./check\n")
+    watcher = start_command("--trace")
+    wait(5s)
+    expect watcher.stdout().lines().has("failing: unit (it couldn't be traced)")
+  })
+}

@@ -173,6 +173,12 @@ pub fn Runs.wait(edit self) { @commands.wait() }
 // The command still ends through `next_ended`.
 pub fn Runs.stop(edit self, name: Str) { @commands.stop(name) }
 
+pub fn Runs.stop_abandoned(edit self) {
+  for name, edit seen in @traces {
+    if seen.check_abandoned() { @commands.stop(name) }
+  }
+}
+
 pub fn Runs.stop_all(edit self) { @commands.stop_all() }
 
 pub fn Runs.next_ended(edit self) -> Ended? {
@@ -208,9 +214,8 @@ fn collect_traced(name: Str, status: exec.ExitStatus, patterns: Patterns, seen: 
   ended.footprint = seen.footprint
 
   // Once strace has gone, each call that it traced fails, even `exit`, and so the command crashes.
-  if status is :killed(signal) and signal != 9 and seen.reader.is_cut_off() {
-    ended.outcome = failed(untraced)
-  }
+  has_crashed = status is :killed(signal) and signal != 9 and seen.reader.is_cut_off()
+  if has_crashed or (status is :canceled and seen.is_abandoned) { ended.outcome = failed(untraced) }
 
   ended
 }

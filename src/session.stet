@@ -118,6 +118,7 @@ pub fn Session.advance(edit self) -> Bool {
   if Clock.monotonic() >= @next_sweep {
     @note_changes(@tracker.sweep(paths_per_sweep))
     for name in @board.schedule.running.keys() { @follow_report(name) }
+    @runs.stop_abandoned()
     @tracker.forget_names(before: @earliest_start())
     @next_sweep = Clock.monotonic() + sweep_interval
   }

@@ -10,8 +10,8 @@ pub type Event = called(Call) | forked(Fork) | gone(Int)
 pub data Unreadable {}
 
 pub type Reader {
-  partial: List<u8> = [],  // a line that hasn't ended yet
-  root: Int? = none,       // the command's own process
+  partial: List<u8> = [],          // a line that hasn't ended yet
+  pub readonly root: Int? = none,  // the command's own process
   live: Set<Int> = Set(),
   unfinished: Map<Int, Text> = Map(),  // the first halves of calls, by pid
   // A child's calls may be printed before the fork says who it is, so the events after a fork wait
@@ -23,8 +23,9 @@ pub type Reader {
   threads: Set<Int> = Set(),          // of the root
   has_ended: Bool = false,
   is_garbled: Bool = false,
-  was_signaled: Bool = false,            // the root, by anything but a child's end
-  pub readonly complaint: Text? = none,  // the last thing that strace said before it began
+  pub readonly has_given_up: Bool = false,  // strace has lost hold of a process, and is quitting.
+  was_signaled: Bool = false,               // the root, by anything but a child's end
+  pub readonly complaint: Text? = none,     // the last thing that strace said before it began
 }
 
 pub fn Reader.new() -> Reader { Reader {} }
@@ -89,6 +90,7 @@ fn Reader.look_for_end(edit self, event: Event) {
 }
 
 fn Reader.read_line(edit self, line: Str) {
+  if @root is not none and line.contains("strace: ptrace(") { @has_given_up = true }
   (digits, rest) = line.cut(' ')
   pid = digits.to_int() else {
     if @root is not none { fail Unreadable {} }

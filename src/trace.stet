@@ -1,7 +1,9 @@
 // Follows one traced run: which folder each of its processes is in, and which paths they use.
+import io
 import ./calls
 import ./footprint { Footprint, Lessons }
 import ./ignore { Patterns }
+import ./lookup
 import ./overlay
 import ./strace { Call, Event, Reader, Unreadable }
 
@@ -15,6 +17,7 @@ pub type Trace {
   processes: Map<Int, Process> = Map(),
   families: Int = 0,
   is_understood: Bool = true,
+  pub readonly is_abandoned: Bool = false,
 }
 
 // The processes of a family share one working folder, as threads do.
@@ -74,6 +77,17 @@ pub fn Trace.add(edit self, bytes: [u8]) {
 pub fn Trace.close(edit self) {
   @reader.close()
   @take_events()
+}
+
+// Returns true, once, if strace has left the command running. Each call that it traced then fails,
+// even `exit`, so the command may never end.
+pub fn Trace.check_abandoned(edit self) -> Bool {
+  if @is_abandoned { return false }
+  root = @reader.root else return false
+  status = io.read(lookup.on_disk("/proc/{root}/status")) catch _ { [] }
+  has_ended = status.contains("\nState:\tZ") or status.contains("\nState:\tX")
+  @is_abandoned = @reader.has_given_up or (status.contains("\nTracerPid:\t0\n") and not has_ended)
+  @is_abandoned
 }
 
 pub fn Trace.new_reads(edit self) -> Set<Text> { @footprint.new_reads() }

@@ -60,8 +60,8 @@ def no_tracer():
         assert ended.returncode == 1 and "trace" in ended.stderr and starts() == [], ended
 
 
-def a_killed_tracer():
-    shell_project({"t": "echo $$ >> logs/pids; sleep 3; grep good data"}, {"data": "good", "logs/pids": ""})
+def a_killed_tracer(seconds):
+    shell_project({"t": f"echo $$ >> logs/pids; sleep {seconds}; grep good data"}, {"data": "good", "logs/pids": ""})
     with watching("--trace") as watcher:
         until(lambda: read("logs/pids"), lambda: watcher.lines)
         time.sleep(1)
@@ -91,4 +91,5 @@ a_save_stops_a_hung_run()
 a_thread_runs_a_program()
 ends_and_output()
 no_tracer()
-a_killed_tracer()
+for seconds in [3, 100]:
+    a_killed_tracer(seconds)
