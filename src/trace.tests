@@ -311,3 +311,93 @@ test "a file's bytes can be read after it has been replaced" {
   lines: List<Str> = [opening, "unlink('data')", "mknod('data', S_IFREG)"]
   expect paths_after(lines, lines + ["read(3</here/data>(deleted), ''..., 9) = 4"]) == "data"
 }
+
+// Two of these are there when the run begins.
+table Name | path: Str {
+  data     | "data"
+  inner    | "pkg/data"
+  new      | "new"
+  other    | "pkg/new"
+}
+
+type Step =
+  | ask(Name)
+  | read(Name)
+  | write(Name)
+  | remove(Name)
+  | rename(Name, Name)
+  | link(Name, Name)
+
+// A plain model of the disk. Each name leads to the file that was first at some name, or to none if
+// the run has made it.
+type Model {
+  files: Map<Name, Name?> =
+    Map.of_pairs([(Name.data, some(Name.data)), (Name.inner, some(Name.inner))]),
+  read: Set<Name> = Set(),
+  asked: Set<Name> = Set(),
+  made: Set<Name> = Set(),
+}
+
+// Returns the call as strace would print it, or none if it would fail in a way that isn't modeled.
+fn Model.apply(edit self, step: Step) -> Text? {
+  match step {
+    :ask(name) => {
+      origin = copy @files.get(name) else return "stat('{name.path}', 0x1) = ENOENT"
+      if origin is some(it) { @asked.add(it) }
+      "stat('{name.path}', 0x1)"
+    }
+    :read(name) => {
+      if try copy @files.get(name) is some(origin) { @read.add(origin) }
+      opens(name.path, "O_RDONLY")
+    }
+    :write(name) => {
+      @put(name, none)
+      opens(name.path, "O_WRONLY|O_CREAT|O_TRUNC")
+    }
+    :remove(name) => {
+      _ = try @files.swap_remove(name)
+      "unlink('{name.path}')"
+    }
+    :rename(from, to) => {
+      origin = try @files.swap_remove(from)
+      if from == to { @files[to] = origin } else { @put(to, origin) }
+      "rename('{from.path}', '{to.path}')"
+    }
+    :link(from, to) => {
+      if @files.has(to) { return none }
+      @put(to, try copy @files.get(from))
+      "link('{from.path}', '{to.path}')"
+    }
+  }
+}
+
+fn Model.put(edit self, name: Name, origin: Name?) {
+  @files[name] = origin
+  if origin != name { @made.add(name) }
+}
+
+test "whatever a run does, it depends on each file that it read, and on none that it made" (
+  steps: List<Step>,
+) {
+  var model = Model {}, trace = begin()
+  for step in steps {
+    line = model.apply(step) else continue
+    trace.play([line])
+  }
+
+  report = trace.footprint.report()
+  for name in Name.all {
+    is_found = report.found.has(glance.at(name.path))
+    if model.read.has(name) {
+      expect is_found
+    } else if model.made.has(name) {
+      expect not is_found
+    } else if model.asked.has(name) {
+      expect is_found
+    }
+
+    if model.files.has(name) and model.made.has(name) {
+      expect not report.missing.has(glance.at(name.path))
+    }
+  }
+}
