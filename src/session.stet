@@ -4,13 +4,12 @@ import io
 import tasks
 import unix
 import ./board { Board, Test }
-import ./footprint { Footprint }
 import ./glance
 import ./ignore { Patterns }
 import ./lookup { Stamp }
 import ./memory { Memory }
 import ./mode { Mode }
-import ./record { Record }
+import ./record { Outcome, Record }
 import ./report { Report }
 import ./runs { Ended, Runs }
 import ./schedule { Jobs }
@@ -335,7 +334,7 @@ fn Session.finish(edit self, ended: Ended) {
     @board.tests[ended.name].record.outcome is some(:failed(_))
   }
 
-  Ended { name, outcome, report, has_lost_trace, footprint, reported } = ended
+  Ended { name, report, .. } = ended
   start =
     copy @board.tests.get(name)?.start else return @board.finish_stopped(name, Clock.monotonic())
 
@@ -350,20 +349,11 @@ fn Session.finish(edit self, ended: Ended) {
   @note_changes(@tracker.watch_files(missed))
 
   earlier_inputs = copy @test(name).record.inputs
-  if footprint is some(traced) {
-    overlooked = own_changes(traced, @tracker, earlier_inputs, start).difference(reported)
-    missed = missed.difference(overlooked)
-    @board.set_aside(name, earlier_inputs.filter(path => traced.owns(path)), overlooked)
-  }
+  (own, overlooked) = own_paths(ended, @tracker, earlier_inputs, start)
+  missed = missed.difference(overlooked)
+  @board.set_aside(name, own, overlooked)
 
-  var verdict = copy outcome
-  changed = missed.union(@test(name).record.changed)
-  if outcome is :passed and problem_with(report, @tracker, changed) is some(reason) {
-    verdict = runs.failed(reason)
-  }
-
-  if verdict is :passed and has_lost_trace { verdict = runs.failed(runs.untraced) }
-
+  verdict = verdict_on(ended, @tracker, changed: missed.union(@test(name).record.changed))
   @board.finish(name, verdict, report, missed, Clock.monotonic())
   prove @board.tests[name].record.status() is not :passing or every path in report.found {
     @tracker.last_seen(path) != Stamp.absent or report.missing.has(path)
@@ -374,23 +364,40 @@ fn Session.finish(edit self, ended: Ended) {
   @has_news = true
 }
 
-// Returns the paths that a traced run depends on, though it has changed them itself.
-// A folder that it lists is one if nothing but its own files came or went there. Whatever else may
-// happen to the folder shows in the glance at it.
-fn own_changes(
-  footprint: Footprint,
+// Returns the `inputs` that a traced run has made its own, and the paths that it depends on though
+// it has changed them itself. Those are its locks, and the listings in which only its own files
+// came or went. Whatever else happens to such a folder shows in the glance at it.
+fn own_paths(
+  ended: Ended,
   tracker: Tracker,
   inputs: Set<Text>,
   start: Start,
-) -> Set<Text> {
+) -> (Set<Text>, Set<Text>) {
+  claim if ended.footprint is none { result.0.is_empty() and result.1.is_empty() }
+
+  footprint = ended.footprint else return (Set(), Set())
+  locks = footprint.locks().filter(path => not tracker.exists(path))
   listings = inputs.filter(path => {
     names = tracker.names_changed(path, start.monotonic, Clock.monotonic())
     not names.is_empty()
+      and not ended.reported.has(path)
       and tracker.has_heard_every_name(path, start)
       and footprint.explains(path, names)
   })
 
-  listings.union(footprint.locks().filter(path => not tracker.exists(path)))
+  (inputs.filter(path => footprint.owns(path)), locks.union(listings))
+}
+
+fn verdict_on(ended: Ended, tracker: Tracker, changed: Set<Text>) -> Outcome {
+  claim if result is :passed {
+    ended.outcome is :passed and not ended.has_lost_trace and every path in ended.report.found {
+      tracker.last_seen(path) != Stamp.absent or ended.report.missing.has(path) or changed.has(path)
+    }
+  }
+
+  if ended.outcome is not :passed { return ended.outcome }
+  if problem_with(ended.report, tracker, changed) is some(reason) { return runs.failed(reason) }
+  if ended.has_lost_trace { runs.failed(runs.untraced) } else { :passed }
 }
 
 // Returns why a pass can't rest on this report. The paths that `changed` during the run may have
