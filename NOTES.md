@@ -1,12 +1,12 @@
 # Notes
 
 ## Open questions
-- **Should one test's scratch files be hidden from other tests?** They aren't. So two tests that take
-  the same lock file, or that list a folder in which both make scratch files, rerun each other
+- **Should one test's scratch files be hidden from other tests?** They aren't. So two tests that
+  take the same lock file, or that list a folder in which both make scratch files, rerun each other
   forever unless `--ignore` has the name. Hiding them would let a pass outlast a change that it saw.
-- **Is a file that's appended to or touched, then read, and kept, a test's own?** A trace doesn't say
-  whether `>>` created it, and any later run really does read what the last one left. So it isn't,
-  and that test never settles unless it removes or empties the file.
+- **Is a file that's appended to or touched, then read, and kept, a test's own?** Only in the run
+  that creates it. Any later run really does read what the last one left, and changes it, so from
+  then on that test never settles unless it removes or empties the file, or `--ignore` has the name.
 - **Does `--ignore build` match build/../src/a.h?** It doesn't, since a name that `..` leaves again
   doesn't count, as with /proc. Taking "any name in it" to the letter would hide saves to src/a.h.
 - **May a traced command use io_uring?** It's told that the system has none, since files that are
@@ -89,11 +89,22 @@
 ## Other rules, with --trace
 - Paths are shown with their links resolved, and each link on the way counts as a path of its own.
 - A file that a run renames or links, and reads by its new name, is read under its old one.
-- A folder that a run missed, made and removed is a lock, and stays missing, if it made nothing in it.
+- A folder that a run missed, made and removed is a lock, and stays missing, if it made nothing in
+  it. Something that it made without looking for it first, as `mktemp` does, is no lock.
+- A path that a run makes its own leaves its test's list, even if an earlier run missed it.
+- What somebody else puts in a run's own folder counts if the run finds it, and it's still there.
+- A run's own files don't change a folder that it lists, unless its report names that folder.
+- A call that fails counts as asking about its path, even if it would only have written. If a file
+  can't be created for lack of its folder, the folder is missing.
+- A binary's dynamic loader counts as its interpreter. Paths in /dev/pts are ignored.
 - Removing a file that it asked about puts a run out of date, unless its own last run left it there.
-- A file that's opened in a way that may create it, as by `>>`, and is then read and removed, counts
-  as read the first time that a test does so. After that it's taken for the test's own.
+- A file that's opened in a way that may create it, as by `>>`, is a run's own if the disk says that
+  it's new. If that can't be told, and it's then read and removed, it counts as read the first time
+  that a test does so. After that it's taken for the test's own.
 - A file that's opened for reading, and then emptied or replaced, counts as read. The next run has
   its reads traced too, and the file is its own if it took no bytes from it.
-- A change takes 100 ms longer to stop a run, in case the trace shows it to be the run's own.
+- What a test's last run has shown in those ways is forgotten at a restart, which may cost one run.
+- A change takes up to 300 ms longer to stop a run, in case the trace shows it to be the run's own.
+  If it may have come before its path was known, it takes a new modification time.
+- If strace dies, its run is stopped and fails with `it couldn't be traced`.
 - A run that changes its root folder or its mounts couldn't be traced.
