@@ -1,17 +1,11 @@
 # Notes
 
 ## Open questions
-- **Should one test's scratch files be hidden from other tests?** They aren't. So two tests that
-  take the same lock file, or that list a folder in which both make scratch files, rerun each other
-  forever unless `--ignore` has the name. Hiding them would let a pass outlast a change that it saw.
-- **Is a file that's appended to or touched, then read, and kept, a test's own?** Only in the run
-  that creates it. Any later run really does read what the last one left, and changes it, so from
-  then on that test never settles unless it removes or empties the file, or `--ignore` has the name.
-- **Does `--ignore build` match build/../src/a.h?** It doesn't, since a name that `..` leaves again
-  doesn't count, as with /proc. Taking "any name in it" to the letter would hide saves to src/a.h.
-- **May a traced command use io_uring?** It's told that the system has none, since files that are
-  opened that way can't be seen, and most programs then do without. The alternative is to fail each
-  such run with `it couldn't be traced`.
+- **Does a run keep its result if it listed a folder in the middle of a save?** It doesn't, even if
+  the folder ends up with the same names. It may have passed on a name that has since come or gone,
+  so rule 1 outranks rule 13 there. A run that listed the folder before or after the save keeps its
+  result, if the folder's access time shows that nobody listed it in between. So two tests that run
+  together, and list a folder while both have scratch files in it, can still rerun each other.
 
 ## Rules that must always hold
 1. A test never shows as passing if a file that it read has changed since that run began.
@@ -27,9 +21,13 @@
 10. A traced test never shows as passing unless its whole run was traced.
 11. A traced test's own scratch files never keep it rerunning. They aren't files that it read.
 12. A pattern never hides a change to a path that it doesn't match.
+13. A result is never thrown away just because its test listed the folder in which I saved a file by
+    rename.
+14. A name that stays added, removed or renamed always reruns the tests that listed its folder.
 
 ## Other rules
-- A burst ends after 100 ms with no save that affects a test, or 1 s after it began.
+- A burst ends after 100 ms with no save that affects a test, or 1 s after it began. A name that
+  comes or goes in a folder that a test listed counts as such a save, even if it's put back.
 - A failure, or a test that was just affected, may go ahead of tests from an earlier burst, but not
   twice in a row. A test stops counting as a recent failure as soon as it passes.
 - A once-missing path stays on a test's list until a run begins while it's there, even if later runs
@@ -60,11 +58,16 @@
   that has only just been renamed away from a test's path.
 - The list of tests has to be a file, and not a pipe or a device. If it's broken or removed while
   it's being watched, the old one is kept.
-- A folder's listing changes with any name that's added, removed or renamed in it, even an editor's
-  temporary file, unless a pattern matches that name. Setting its mode or owner to what it already
-  is isn't a change.
-- With any pattern, a listed folder's modification time only counts if the watcher hears it being
-  set, since a matching name moves it too.
+- A folder's listing has changed if, when the burst is over or at a restart, it has other names than
+  before, or one of another kind (file, folder, link or other). Names that a pattern matches don't
+  count, and other tests' scratch files do. Until then, the tests that listed it show as out of date.
+- Replacing a listed folder is a change, and so is a new mode, owner or extended attribute. Setting
+  its mode or owner to what it already is isn't.
+- A listed folder's modification time only counts if the watcher hears it being set. A needless chmod
+  sounds the same, so it counts too if names came or went just then and somebody listed the folder.
+- A save by rename costs a running test that lists the folder one more run if anybody may have listed
+  it meanwhile, as on a disk that keeps no access times, or if the folder wasn't being watched yet.
+- A result that was saved before rule 13 costs one run if its test listed a folder.
 - Paths in /proc, /sys or a folder called .rerun are ignored, and so is what's in a device or a
   pipe. But replacing a file by one of those, or by a link to one, is a change.
 - A test fails if it read a path that the watcher can't look at. A traced run that was refused one
@@ -84,7 +87,8 @@
 - Only one watcher can use a folder at a time. If .rerun is removed and another watcher gets in
   first, the old one quits.
 - A name that leads to the project's folder or one above it never matches a pattern, even if it's a
-  link, and nor do the names before it.
+  link, and nor do the names before it. Nor does a name that `..` leaves again, so `--ignore build`
+  doesn't match build/../src/a.h.
 
 ## Other rules, with --trace
 - Paths are shown with their links resolved, and each link on the way counts as a path of its own.
@@ -93,7 +97,8 @@
   it. Something that it made without looking for it first, as `mktemp` does, is no lock.
 - A path that a run makes its own leaves its test's list, even if an earlier run missed it.
 - What somebody else puts in a run's own folder counts if the run finds it, and it's still there.
-- A run's own files don't change a folder that it lists, unless its report names that folder.
+- A run's own files don't change a folder that it lists, unless its report names that folder. If
+  they do come or go there, somebody else's save by rename in it may cost one more run.
 - A call that fails counts as asking about its path, even if it would only have written. If a file
   can't be created for lack of its folder, the folder is missing.
 - A binary's dynamic loader counts as its interpreter. Paths in /dev/pts are ignored.
@@ -101,10 +106,13 @@
 - A file that's opened in a way that may create it, as by `>>`, is a run's own if the disk says that
   it's new. If that can't be told, and it's then read and removed, it counts as read the first time
   that a test does so. After that it's taken for the test's own.
+- A file that's appended to, read and kept is a test's own only in the run that creates it. After
+  that the test never settles, unless it removes or empties the file, or `--ignore` has the name.
 - A file that's opened for reading, and then emptied or replaced, counts as read. The next run has
   its reads traced too, and the file is its own if it took no bytes from it.
 - What a test's last run has shown in those ways is forgotten at a restart, which may cost one run.
 - A change takes up to 300 ms longer to stop a run, in case the trace shows it to be the run's own.
   If it may have come before its path was known, it takes a new modification time.
+- A traced command is told that the system has no io_uring.
 - If strace dies, its run is stopped and fails with `it couldn't be traced`.
 - A run that changes its root folder or its mounts couldn't be traced.
