@@ -1,5 +1,5 @@
-// Sums up what a size and times can't tell: a file's bytes or a folder's names, and its mode, owner
-// and extended attributes.
+// Sums up what a size and times can't tell: a file's bytes or a folder's names, and the mode, owner
+// and extended attributes of either.
 import file_details
 import io
 import system
@@ -25,25 +25,40 @@ fn read(path: Path) -> u64? {
   hash.digest()
 }
 
-// Returns none unless it's a folder that can be listed.
-pub fn of_folder(path: Str, patterns: Patterns) -> u64? {
-  list(path, patterns) catch _ { none }
+// This leaves out its names. It has when the folder was made, since a new one often gets the inode
+// of the one that it replaces. Returns none unless it can be opened.
+pub fn of_folder(path: Str) -> u64? {
+  folder = io.Folder.open_to_read(lookup.on_disk(path)) catch _ { return none }
+  details = file_details.metadata_of(folder) catch _ { return none }
+  var hash = hash_metadata(folder.handle, details)
+  if FileInfo.id_of(folder.handle) is :ok(identity) { hash.add("/{identity.created else 0}") }
+  hash.digest()
 }
 
-fn list(path: Str, patterns: Patterns) -> u64? {
-  folder = io.Folder.open_to_read(lookup.on_disk(path))
-  var hash = hash_metadata(folder.handle, file_details.metadata_of(folder))
-  for name in folder.list_names() {
+// Sums up a folder's names and their kinds. Returns none unless it can be listed.
+pub fn of_names(path: Str, patterns: Patterns) -> u64? {
+  folder = io.Folder.open_to_read(lookup.on_disk(path)) catch _ { return none }
+  :ok(entries) = FileInfo.read_folder(folder.handle) else return none
+  var hash = xxh.Xxh64.new()
+  for entry in entries.sorted_by(entry => entry.name[..]) {
+    name = system.decode_file_name(entry.name)
     if patterns.hide_name(path, name) { continue }
-    hash.add("/{name}")
 
-    // With patterns the folder's time doesn't count, so it can't show that a name was replaced.
-    if not patterns.is_empty() and lookup.metadata_at("{path}/{name}") is some(entry) {
-      hash.add("/{entry.kind} {entry.inode}")
+    // Not every disk lists the kinds.
+    kind = if entry.kind is :unknown {
+      lookup.metadata_at("{path}/{name}")?.kind
+    } else {
+      entry.kind
     }
+
+    hash.add("/{name}/{kind_name(kind else :unknown)}")
   }
 
   hash.digest()
+}
+
+fn kind_name(kind: system.FileKind) -> Str {
+  if kind is :file | :folder | :link { kind.name } else { "other" }
 }
 
 fn hash_metadata(file: system.OpenFile, details: unix.Metadata) -> xxh.Xxh64 {

@@ -34,6 +34,7 @@ pub data Version {
   modified: FileTime,
   changed: FileTime,
   digest: u64? = none,
+  names: u64? = none,  // a digest of those in a listing
 }
 
 // The part of a stamp that counts. A change time also moves for a new link, or a chmod that changes
@@ -45,8 +46,15 @@ pub fn Stamp.essence(self) -> Stamp {
 }
 
 pub fn Stamp.without_digest(self) -> Stamp {
-  if self is :stored(version) { :stored(Version { ..version, digest: none }) } else { self }
+  :stored(version) = self else return self
+  :stored(Version { ..version, digest: none, names: none })
 }
+
+pub fn Stamp.without_names(self) -> Stamp {
+  if self is :stored(version) { :stored(Version { ..version, names: none }) } else { self }
+}
+
+pub fn Stamp.has_names(self) -> Bool { self is :stored(version) and version.names is not none }
 
 pub fn Stamp.has_digest(self) -> Bool { self is :stored(version) and version.digest is not none }
 
@@ -79,17 +87,23 @@ pub fn look_up(
 ) -> Lookup {
   var lookup = Lookup {}
   end = lookup.walk(watcher, path, wants_file_watch)
-  lookup.stamp = if end.is_ignored() { :ignored } else { stamp_of(path, patterns) }
+  lookup.stamp = if end.is_ignored() { :ignored } else { stamp_of(path) }
   lookup.is_listing = lookup.is_listing and lookup.stamp is :stored(_)
   if lookup.stamp is :folder(_) and metadata_at(path) is some(it) { lookup.note_time(it.changed) }
   :stored(version) = copy lookup.stamp else return lookup
   lookup.note_time(version.changed)
   lookup.modified = if lookup.is_listing { modified_at(path) } else { version.modified }
-  if known.has_digest() and known.without_digest() == lookup.stamp {
+  is_whole = if lookup.is_listing { known.has_names() } else { known.has_digest() }
+  if is_whole and known.without_digest() == lookup.stamp {
     lookup.stamp = known
   } else {
-    found = if lookup.is_listing { digest.of_folder(path, patterns) } else { digest_of(path) }
-    lookup.stamp = :stored(Version { ..version, digest: found })
+    lookup.stamp = :stored(
+      if lookup.is_listing {
+        with_listing(version, path, patterns)
+      } else {
+        Version { ..version, digest: digest_of(path) }
+      }
+    )
 
     // The digest may be of bytes that were written just now.
     if stamp_of(path) is :stored(later) { lookup.note_time(later.changed) }
@@ -98,8 +112,13 @@ pub fn look_up(
   lookup
 }
 
+fn with_listing(version: Version, path: Str, patterns: Patterns) -> Version {
+  names = digest.of_names(path, patterns) else return version
+  Version { ..version, digest: digest.of_folder(path), names }
+}
+
 // This has no digest.
-pub fn stamp_of(path: Str, patterns: Patterns = Patterns.empty()) -> Stamp {
+pub fn stamp_of(path: Str) -> Stamp {
   found = file_details.metadata(on_disk(path), not glance.is_one(path)) catch _ {
     return :unreachable
   }
@@ -111,8 +130,8 @@ pub fn stamp_of(path: Str, patterns: Patterns = Patterns.empty()) -> Stamp {
     return :folder(Folder { device, inode, mode, user, group })
   }
 
-  // A name that's ignored moves its folder's size and time like any other.
-  is_loose = file.kind is :folder and not patterns.is_empty()
+  // A folder's size and time also move for a name that's ignored, or that's put back.
+  is_loose = file.kind is :folder
   :stored(Version {
     device: file.device,
     inode: file.inode,
@@ -123,7 +142,7 @@ pub fn stamp_of(path: Str, patterns: Patterns = Patterns.empty()) -> Stamp {
 }
 
 pub fn modified_at(path: Str) -> FileTime? {
-  if stamp_of(path) is :stored(version) { version.modified } else { none }
+  file_details.metadata(on_disk(path), true)?.modified catch _ { none }
 }
 
 pub fn digest_of(path: Str) -> u64? {

@@ -106,6 +106,11 @@ fn looks_same(saved: Stamp, now: Stamp?) -> Bool {
         or (was.digest is not none and version.digest == was.digest))
   }
 
+  // A listed folder has the same names, whatever its times say.
+  claim if result and saved is :stored(was) and was.names is not none {
+    now is some(:stored(version)) and version.names == was.names
+  }
+
   now is some(stamp) and (stamp.essence() == saved.essence() or stamp.without_digest() == saved)
 }
 

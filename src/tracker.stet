@@ -76,7 +76,8 @@ pub fn Tracker.open(take patterns: Patterns = Patterns.empty()) -> Tracker {
 }
 
 // Starts to track a path, or looks again at one that's tracked. Returns true if it has changed.
-// `saved` is a stamp from before a restart, which may spare reading the file.
+// `saved` is a stamp from before a restart, which may spare reading the file. A folder is listed
+// anyway, since a name may have come in the same tick as the last look, just before we quit.
 pub fn Tracker.check(edit self, path: Str, saved: Stamp = :absent) -> Bool {
   claim @tracks(path) and every other: Text {
     other == path or @last_seen(other) == (old self).last_seen(other)
@@ -85,14 +86,14 @@ pub fn Tracker.check(edit self, path: Str, saved: Stamp = :absent) -> Bool {
   claim result == ((old self).tracks(path) and @last_seen(path) != (old self).last_seen(path))
 
   if @tracks(path) { return @has_new_stamp(path) and @refresh(path) }
-  @store(path, @new_entry(path, saved))
+  @store(path, @new_entry(path, saved.without_names()))
   false
 }
 
 // This takes one system call, where following the path takes a few for each name.
 fn Tracker.has_new_stamp(self, path: Str) -> Bool {
   stamp = @stamp(path)
-  stamp != :ignored and lookup.stamp_of(path, @patterns) != stamp.without_digest()
+  stamp != :ignored and lookup.stamp_of(path) != stamp.without_digest()
 }
 
 pub fn Tracker.forget(edit self, path: Str) {

@@ -524,13 +524,28 @@ test "a listed folder changes with its mode, time or names, but not with a chmod
     expect tracker.found_by(finder).size == changes
   }
 
+  // Its time only counts if it's heard being set.
   time = system.FileTime.from_seconds(1)
   for has_new_name in [false, true] {
     pause()
     if has_new_name { io.rename("src/a", "src/c") }
     file_details.set_times("src", time, time)
-    expect tracker.found_by(finder) == ["src"]
+    expect tracker.found_by(finder).has("src") == (has_new_name or finder is :events)
   }
+}
+
+fn Thing.kind(self) -> Thing {
+  if self is :file | :folder | :pipe { self } else { :device_link }
+}
+
+test "a listing looks the same exactly if each name is of the same kind" {
+  (first, second) = (each(Thing.all), each(Thing.all))
+  make(first, "src/c")
+  var tracker = tracking(["src"])
+  pause()
+  io.remove("src/c")
+  make(second, "src/c")
+  expect tracker.found_by(each(:sweep, :lost_events)).has("src") == (first.kind() != second.kind())
 }
 
 type Churn = save_ignored | remove_ignored | save | rename | chmod(Bool)
@@ -551,7 +566,8 @@ test "a listing changes with every name but those that are ignored" (steps: List
     }
 
     has_new_mode = churn is :chmod(value) and replace(edit mode, value) != value
-    expect tracker.found_by(finder).has("src") == (has_new_mode or churn is :save | :rename)
+    is_heard = churn is :save and finder is :events
+    expect tracker.found_by(finder).has("src") == (has_new_mode or is_heard or churn is :rename)
   }
 }
 

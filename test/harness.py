@@ -32,6 +32,11 @@ def write(path, text="good"):
     path.write_text(text)
 
 
+def save_by_rename(path, text="good"):
+    write(f"{path}.tmp", text)
+    os.rename(f"{path}.tmp", path)
+
+
 def write_list(tests):
     write("tests.txt", "".join(f"{name}: sh check {name} {paths}\n" for name, paths in tests.items()))
 
