@@ -82,6 +82,13 @@ pub fn Board.rerun_failures(edit self, now: MonotonicTime) {
   }
 }
 
+// Returns true if a change to this path would ask for a run right away.
+pub fn Board.would_rerun(self, path: Str) -> Bool {
+  @tests.any((_, test) => not test.record.is_running and test.record.inputs.has(path))
+}
+
+pub fn Board.note_save(edit self, time: MonotonicTime) { @schedule.note_save(time) }
+
 // Returns the tests whose results were current until now.
 pub fn Board.note_changes(edit self, paths: Set<Text>, now: MonotonicTime) -> List<Text> {
   // Exactly the tests that depend on one of the paths are put out of date.

@@ -56,6 +56,11 @@ pub fn Stamp.without_names(self) -> Stamp {
 
 pub fn Stamp.has_names(self) -> Bool { self is :stored(version) and version.names is not none }
 
+// Returns true if this is a listing, and nothing but its names can tell it from `later`.
+pub fn Stamp.is_same_folder(self, later: Stamp) -> Bool {
+  @has_names() and @without_names().essence() == later.without_names().essence()
+}
+
 pub fn Stamp.has_digest(self) -> Bool { self is :stored(version) and version.digest is not none }
 
 // A name in a watched folder. The empty name is the watched file or folder itself.
@@ -84,6 +89,7 @@ pub fn look_up(
   known: Stamp = :absent,
   wants_file_watch: Bool = false,
   patterns: Patterns = Patterns.empty(),
+  reads_names: Bool = true,
 ) -> Lookup {
   var lookup = Lookup {}
   end = lookup.walk(watcher, path, wants_file_watch)
@@ -99,7 +105,7 @@ pub fn look_up(
   } else {
     lookup.stamp = :stored(
       if lookup.is_listing {
-        with_listing(version, path, patterns)
+        with_listing(version, path, patterns, reads_names)
       } else {
         Version { ..version, digest: digest_of(path) }
       }
@@ -112,8 +118,8 @@ pub fn look_up(
   lookup
 }
 
-fn with_listing(version: Version, path: Str, patterns: Patterns) -> Version {
-  names = digest.of_names(path, patterns) else return version
+fn with_listing(version: Version, path: Str, patterns: Patterns, reads_names: Bool) -> Version {
+  names = if reads_names { some(digest.of_names(path, patterns) else return version) } else { none }
   Version { ..version, digest: digest.of_folder(path), names }
 }
 

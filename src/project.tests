@@ -24,7 +24,8 @@ pub table File | folder: Str | base_name: Str {
 }
 
 pub type Edit =
-  | replace(File)  // as an editor saves, by renaming a new file over it
+  | replace(File)     // as an editor saves, by renaming a new file over it
+  | move_aside(File)  // as another does, by renaming it, writing it anew and removing the old one
   | append(File)
   | chmod(File)
   | fidget(File)  // It gets the mode that it has, and another link for a moment.
@@ -34,7 +35,7 @@ pub type Edit =
   | repoint_link
 
 pub type Project {
-  // By folder and name. The empty name is the folder's listing. No number is ever used again.
+  // By folder and name. The empty name is the folder itself. No number is ever used again.
   versions: Map<(Text, Text), Int> = Map(),
   last_version: Int = 0,
   chmods: Size = 0,
@@ -60,7 +61,11 @@ pub fn Project.version(self, item: Item) -> Int? {
     :listing => ("lib", "")
   }
 
-  @versions.get((copy folder, copy name))
+  version = try @versions.get((copy folder, copy name))
+  if item is not :listing { return version }
+
+  // A listing is the folder, along with which of its two names it has.
+  4 * version + (if @has(:lib_a) { 2 } else { 0 }) + (if @has(:lib_b) { 1 } else { 0 })
 }
 
 // Returns the items that the edit changed.
@@ -68,6 +73,12 @@ pub fn Project.apply(edit self, change: Edit) -> Set<Item> {
   before = copy self
   match change {
     :replace(file) => @replace(file)
+    :move_aside(file) => if @has(file) {
+      io.rename(file.on_disk(), "{file.on_disk()}~", durable: false)
+      io.open_to_write(file.on_disk()).add("saved")
+      io.remove("{file.on_disk()}~", durable: false)
+      @renew(file.folder, file.base_name)
+    }
     :append(file) => {
       if not @has(file) { @replace(file) }
       io.open_to_write(file.on_disk()).add("more")
@@ -126,12 +137,11 @@ fn Project.replace(edit self, file: File) {
   io.make_folders(system.any_path(file.folder), durable: false)
   io.save(file.on_disk(), "saved", durable: false)
   @renew(file.folder, file.base_name)
-  @renew(file.folder, "")
+  if not @versions.has((copy file.folder, "")) { @renew(file.folder, "") }
 }
 
 fn Project.remove(edit self, file: File) {
   if not @has(file) { return }
   io.remove(file.on_disk(), durable: false)
   @versions.swap_remove((copy file.folder, copy file.base_name))
-  @renew(file.folder, "")
 }

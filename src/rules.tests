@@ -58,6 +58,9 @@ data Run {
   began_just_after_edit: Bool,
   met_edit: Bool = false,
   was_unwatched: Bool = false,
+  // Names came or went in lib while it ran, or it began on new ones whose burst wasn't over. This
+  // disk keeps no access times, which would show that it didn't list them halfway through a save.
+  met_stir: Bool,
 }
 
 type RunState = running | stopped | finished
@@ -92,6 +95,7 @@ type World {
   loses_events: Bool = false,
   has_unseen_move: Bool = false,
   last_edit: MonotonicTime = MonotonicTime.distant_past(),
+  last_new_listing: MonotonicTime = MonotonicTime.distant_past(),
 }
 
 fn World.new(jobs: Jobs) -> World {
@@ -123,12 +127,18 @@ fn World.set_mood(edit self, player: Player, mood: Mood) {
 }
 
 fn World.edit_project(edit self, change: Edit) {
+  before = io.stat("lib")
   changed = @project.apply(change)
+  is_stir = io.stat("lib") != before
   @last_edit = Clock.monotonic()
+  if changed.has(:listing) { @last_new_listing = @last_edit }
   for _, edit history in @histories {
     history.changed.add_all(changed)
     if @has_unseen_move { history.met_stale_watch = true }
-    if edit history.latest is some(run) and run.state is :running { run.met_edit = true }
+    if edit history.latest is some(run) and run.state is :running {
+      run.met_edit = true
+      if is_stir { run.met_stir = true }
+    }
   }
 
   if change is :swap_folders | :repoint_link { @has_unseen_move = true }
@@ -174,7 +184,7 @@ fn History.has_reason_to_run(self) -> Bool {
 
   // An edit of anything may leave doubt about a path that wasn't being watched.
   has_doubt = run.began_just_after_edit or (run.met_edit and run.was_unwatched)
-  has_doubt or @changed.has_any(@ever_seen)
+  has_doubt or (run.met_stir and @ever_seen.has(:listing)) or @changed.has_any(@ever_seen)
 }
 
 fn World.note_start(edit self, player: Player) {
@@ -193,6 +203,7 @@ fn World.note_start(edit self, player: Player) {
     ends,
     project: @project,
     began_just_after_edit: Clock.monotonic() - @last_edit <= 20ms,
+    met_stir: Clock.monotonic() - @last_new_listing <= 1s,
   }
 
   @started.push(player)
@@ -391,8 +402,16 @@ test "a burst reruns exactly the tests that it affects, once each, and the lates
   for (burst, moods) in bursts {
     for player in Player.all { world.set_mood(player, moods[Int(player)]) }
     earlier_starts = world.started.size
+    listing = world.project.version(:listing)
     world.make_burst(burst)
-    histories = copy world.histories
+    var histories = copy world.histories
+
+    // Rules 13 and 14: only the names that it ends up with count, unless it was itself replaced.
+    was_swapped = burst is :edits(edits) and edits.has(:swap_folders)
+    if world.project.version(:listing) == listing and not was_swapped {
+      histories[:lister].changed.swap_remove(:listing)
+    }
+
     world.settle()
     started = world.started[earlier_starts..]
 

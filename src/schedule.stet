@@ -12,6 +12,18 @@ pub type Jobs = Int where it >= 1
 pub data Waiting { name: Text, burst: Int, failed_at: Moment? }
 pub data Burst { first_save: MonotonicTime, last_save: MonotonicTime }
 
+// Returns `burst` with one more save in it, or a new one.
+pub fn with_save(burst: Burst?, time: MonotonicTime) -> Burst {
+  Burst {
+    first_save: burst?.first_save else time,
+    last_save: max(burst?.last_save else time, time),
+  }
+}
+
+pub fn Burst.deadline(self) -> MonotonicTime {
+  min(@last_save + pause, @first_save + longest_burst)
+}
+
 pub type Schedule {
   pub readonly max_running: Jobs,
   pub readonly running: Set<Text> = Set(),
@@ -57,9 +69,17 @@ pub fn Schedule.add(edit self, name: Str, failed_at: Moment?, now: MonotonicTime
   claim @bursts_ended == old @bursts_ended
   claim @burst is some(burst) and burst.first_save == ((old @burst)?.first_save else now)
 
-  @burst = Burst { first_save: @burst?.first_save else now, last_save: now }
+  @note_save(now)
   if @waiting.any(test => test.name == name) { return }
   @waiting.push(Waiting { name, burst: @bursts_ended, failed_at })
+}
+
+// Keeps the burst going, for a save that may yet call for a run.
+pub fn Schedule.note_save(edit self, time: MonotonicTime) {
+  claim identical(self, Schedule { ..old self, burst: @burst })
+  claim @burst is some(burst) and burst.first_save == ((old @burst)?.first_save else time)
+
+  @burst = with_save(@burst, time)
 }
 
 // Takes back the request for a test, if it's waiting.
@@ -70,9 +90,7 @@ pub fn Schedule.withdraw(edit self, name: Str) {
   @waiting.retain(test => test.name != name)
 }
 
-pub fn Schedule.burst_deadline(self) -> MonotonicTime? {
-  @burst.map(burst => min(burst.last_save + pause, burst.first_save + longest_burst))
-}
+pub fn Schedule.burst_deadline(self) -> MonotonicTime? { @burst.map(burst => burst.deadline()) }
 
 pub fn Schedule.end_burst_if_due(edit self, now: MonotonicTime) {
   claim @waiting == old @waiting and @has_jumped == old @has_jumped

@@ -44,6 +44,7 @@ pub type Session {
   next_sweep: MonotonicTime,
   last_review: MonotonicTime,
   suspects: Map<Text, Set<Text>> = Map(),  // each traced run's unexplained changes, as of then
+  shown_stirred: List<Text> = [],          // the stirred listings, as of the last summary
   save_problem: Text? = none,
   has_news: Bool = true,
 }
@@ -98,7 +99,7 @@ pub fn Session.close(edit self) { @runs.stop_all() }
 // Waits until there may be something for `advance` to do. It loses nothing if it's canceled.
 pub fn Session.wait(edit self) {
   var deadline = @next_sweep
-  for time in [@board.schedule.burst_deadline(), @reload_at, @next_review()] {
+  for time in [@burst_deadline(), @reload_at, @next_review()] {
     deadline = min(deadline, time else deadline)
   }
 
@@ -126,7 +127,7 @@ pub fn Session.advance(edit self) -> Bool {
   if not @mode.is_traced { @stop_spoiled_runs() }
   if @next_review() is some(time) and Clock.monotonic() >= time { @review_traced_runs() }
   @start_runs()
-  replace(edit @has_news, false)
+  replace(edit @has_news, false) or @tracker.stirred.keys() != @shown_stirred
 }
 
 pub fn Session.rerun_failures(edit self) { @board.rerun_failures(Clock.monotonic()) }
@@ -135,7 +136,8 @@ pub fn Session.rerun_failures(edit self) { @board.rerun_failures(Clock.monotonic
 // deals with those first.
 pub fn Session.rows(edit self) -> List<Row> {
   @look_at(Set())
-  @order.map(name => summary.row(name, @test(name).record))
+  @shown_stirred = @tracker.stirred.keys()
+  @order.map(name => summary.row(name, @test(name).record, @shown_stirred))
 }
 
 // Returns what the developer should know about, apart from the tests.
@@ -223,7 +225,7 @@ fn Session.stamps(self, paths: Set<Text>) -> Map<Text, Stamp> {
   Map.of(paths.keys(), path => (copy path, @tracker.stamp(path)))
 }
 
-fn Session.note_changes(edit self, paths: Set<Text>) {
+fn Session.note_changes(edit self, paths: Set<Text>, saved_at: MonotonicTime? = none) {
   claim identical(@tracker, old @tracker)
   claim every name, test in @board.tests {
     (old @board.tests).get(name) is some(was) and board.has_noted(test.record, was.record, paths)
@@ -234,14 +236,39 @@ fn Session.note_changes(edit self, paths: Set<Text>) {
     @reload_at = @reload_at else Clock.monotonic() + reload_delay
   }
 
-  for name in @board.note_changes(paths, Clock.monotonic()) {
+  for name in @board.note_changes(paths, saved_at else Clock.monotonic()) {
     @remember_change(name, @test(name).record.first_change())
     @has_news = true
   }
 }
 
+fn Session.burst_deadline(self) -> MonotonicTime? {
+  @board.schedule.burst_deadline() else @tracker.stirred.map((_, burst) => burst.deadline()).min()
+}
+
+// Judges the stirred listings if the burst is over, so that their tests are part of it. One that
+// only running tests depend on doesn't hold the burst up, since their own files may stir it without
+// end. Returns true if it judged any.
+fn Session.settle_listings(edit self, now: MonotonicTime) -> Bool {
+  var due = List<Text>()
+  for path, burst in @tracker.stirred {
+    is_in_burst = @board.would_rerun(path)
+    if is_in_burst { @board.note_save(burst.last_save) }
+    if is_in_burst or burst.deadline() <= now { due.push(path) }
+  }
+
+  burst = copy @board.schedule.burst
+  if due.is_empty() or (burst is some(it) and now < it.deadline()) { return false }
+  @note_changes(@tracker.settle(due), saved_at: burst?.last_save)
+  true
+}
+
 fn Session.start_runs(edit self) {
-  while @board.start_next(Start.now(), path => @tracker.exists(path)) is some(name) {
+  loop {
+    // Both go by one time, or the burst could end between them.
+    var now = Start.now()
+    if @settle_listings(now.monotonic) { now = Start.now() }
+    name = @board.start_next(now, path => @tracker.exists(path)) else return
     Test { command, record, .. } = @board.tests[name]
     reads = if @mode.is_traced {
       record.inputs.filter(path => @tracker.exists(path))
@@ -341,12 +368,14 @@ fn Session.finish(edit self, ended: Ended) {
   // A close is judged by a file's digest, so that has to be of the bytes that this run read.
   @note_changes(@tracker.read_again(report.found.keys()))
   @look_at(report.found.union(report.missing))
+  @settle_listings_of(ended, start)
   var missed = report.found.filter(path => @tracker.may_have_missed(path, start, was_found: true))
   for path in report.missing {
     if @tracker.may_have_missed(path, start, was_found: false) { missed.add(path) }
   }
 
   @note_changes(@tracker.watch_files(missed))
+  missed.add_all(@tracker.glimpsed_since(start))
 
   earlier_inputs = copy @test(name).record.inputs
   (own, overlooked) = own_paths(ended, @tracker, earlier_inputs, start)
@@ -362,6 +391,18 @@ fn Session.finish(edit self, ended: Ended) {
   @remember(name)
   @release(earlier_inputs.difference(@test(name).record.inputs))
   @has_news = true
+}
+
+// A run that has ended can't wait for the burst to end too. The names that it left itself are
+// judged now, while they can be set aside, and so is a listing that has its old names back already.
+fn Session.settle_listings_of(edit self, ended: Ended, start: Start) {
+  inputs = @test(ended.name).record.inputs
+  stirred = @tracker.stirred.keys().filter(path => inputs.has(path) or ended.report.found.has(path))
+  if stirred.is_empty() { return }
+  (_, own) = own_paths(ended, @tracker, inputs, start)
+  @note_changes(@tracker.settle(stirred.filter(path => own.has(path))))
+  @note_changes(@tracker.settle(stirred, is_over: false))
+  @look_at(Set())  // Somebody else's name may have been among those.
 }
 
 // Returns the `inputs` that a traced run has made its own, and the paths that it depends on though

@@ -4,10 +4,23 @@ import ./record { Record, Status }
 
 pub data Row { name: Text, status: Status, is_running: Bool, detail: Text }
 
-pub fn row(name: Str, record: Record) -> Row {
-  claim result.name == name and result.status == record.status()
+// A result that depends on one of the `stirred` listings is held back until that has been judged.
+pub fn row(name: Str, record: Record, stirred: [Text] = []) -> Row {
+  claim result.name == name
+  claim result.status
+    == if stirred.any(path => record.inputs.has(path)) {
+      Status.out_of_date
+    } else {
+      record.status()
+    }
 
-  Row { name, status: record.status(), is_running: record.is_running, detail: detail(record) }
+  status = record.status()
+  if status is not :out_of_date
+      and stirred.first_where(path => record.inputs.has(path)) is some(path) {
+    return Row { name, status: :out_of_date, is_running: false, detail: "{path} changed" }
+  }
+
+  Row { name, status, is_running: record.is_running, detail: detail(record) }
 }
 
 fn detail(record: Record) -> Text {

@@ -7,6 +7,7 @@ import tasks
 import unix
 import ./ignore { Patterns }
 import ./lookup { Lookup, Spot, Stamp }
+import ./schedule { Burst }
 
 // A round of reading files again takes a few milliseconds, however many of them are due.
 const bytes_per_round = 16 << 20
@@ -29,6 +30,11 @@ pub type Tracker {
   marks_made: Int = 0,
   // For each listing, when each name was last heard to come or go.
   names_heard: Map<Text, Map<Text, MonotonicTime>> = Map(),
+  // The listings in which names have come or gone, and when. Each keeps the stamp that it had
+  // before, until `settle` says whether it has changed.
+  pub readonly stirred: Map<Text, Burst> = Map(),
+  // For each listing, the last time that a run may have seen names there that it no longer has.
+  glimpsed_at: Map<Text, MonotonicTime> = Map(),
 }
 
 // Every change after `since` is reported. For earlier ones, there's only the lookup's
@@ -99,6 +105,7 @@ fn Tracker.has_new_stamp(self, path: Str) -> Bool {
 pub fn Tracker.forget(edit self, path: Str) {
   if @entries.swap_remove(path) is some(entry) { @unlink(path, entry.lookup.spots) }
   @unwatched.swap_remove(path)
+  @stirred.swap_remove(path)
 }
 
 pub fn Tracker.stamp(self, path: Str) -> Stamp { @entry(path).lookup.stamp }
@@ -147,6 +154,32 @@ pub fn Tracker.has_heard_every_name(self, path: Str, start: Start) -> Bool {
 pub fn Tracker.forget_names(edit self, before: MonotonicTime) {
   for _, edit heard in @names_heard { heard.retain((_, time) => time >= before) }
   @names_heard.retain((_, heard) => not heard.is_empty())
+  @glimpsed_at.retain((_, time) => time >= before)
+}
+
+// Returns the listings that a run may have seen in the middle of a save. It can't rest on those,
+// whatever names they end up with.
+pub fn Tracker.glimpsed_since(self, start: Start) -> Set<Text> {
+  Set.of(@glimpsed_at.filter((_, time) => time >= start.monotonic).keys() + @stirred.keys())
+}
+
+// Judges stirred listings by the names that they have now, and returns those that have changed.
+// Unless their burst `is_over`, other names may still be put back, so those stay stirred.
+pub fn Tracker.settle(edit self, paths: [Text], is_over: Bool = true) -> Set<Text> {
+  claim @accounts_for(old self, result)
+
+  var changed = Set<Text>()
+  for path in paths {
+    burst = @stirred.swap_remove(path) else continue
+    if @refresh(path, must_read: true, settles: is_over) { changed.add(path) }
+    if not is_over and @stirred.has(path) { @stirred[path] = burst }
+  }
+
+  changed
+}
+
+fn Tracker.stir(edit self, path: Str) {
+  @stirred[path] = schedule.with_save(@stirred.get(path), Clock.monotonic())
 }
 
 // Watches these files themselves, so that a link or a chmod leaves no doubt in their next run.
@@ -204,7 +237,7 @@ fn Tracker.make_mark(self, name: Str) -> Int? {
 // This is always safe to report, since every path is then looked at again.
 fn events_lost() -> unix.Change { unix.Change { id: -1, kind: :events_lost } }
 
-// Returns the paths that these events changed.
+// Returns the paths that these events changed. A name that comes or goes only stirs a listing.
 pub fn Tracker.apply(edit self, events: [unix.Change]) -> Set<Text> {
   claim @accounts_for(old self, result)
 
@@ -217,7 +250,8 @@ pub fn Tracker.apply(edit self, events: [unix.Change]) -> Set<Text> {
       if @listed_name(event, path) is some(name) {
         if not @entry(path).lookup.is_listing { continue }
         if not @patterns.hide_name(path, name) {
-          changed.add(path)
+          @stir(path)
+          @glimpsed_at[path] = Clock.monotonic()
           @names_heard.get_or_insert(path, Map()).put(name, Clock.monotonic())
         }
       } else if is_sure_change(event, path, @stamp(path)) {
@@ -229,10 +263,11 @@ pub fn Tracker.apply(edit self, events: [unix.Change]) -> Set<Text> {
     }
   }
 
-  // No name came or went in these, so if a time has moved, it was set.
-  for path in to_read.difference(to_follow) {
+  // A folder's new time is heard as a chmod is, and a name that comes or goes can cover it up.
+  for path in to_read {
     seen = @entry(path).lookup
-    if seen.is_listing and seen.modified != lookup.modified_at(path) { changed.add(path) }
+    has_new_time = not to_follow.has(path) and seen.modified != lookup.modified_at(path)
+    if seen.is_listing and (has_new_time or @stirred.has(path)) { changed.add(path) }
   }
 
   if events.any(event => event.kind is :events_lost) {
@@ -346,8 +381,9 @@ fn is_sure_change(event: unix.Change, path: Str, stamp: Stamp) -> Bool {
   }
 }
 
-// Follows the path again. Returns true if it has changed.
-fn Tracker.refresh(edit self, path: Str, must_read: Bool = false) -> Bool {
+// Follows the path again. Returns true if it has changed. Other names in a listing only stir it,
+// unless this `settles` it.
+fn Tracker.refresh(edit self, path: Str, must_read: Bool = false, settles: Bool = false) -> Bool {
   claim (old self).tracks(path) and @tracks(path) and every other: Text {
     other == path or @last_seen(other) == (old self).last_seen(other)
   }
@@ -355,9 +391,18 @@ fn Tracker.refresh(edit self, path: Str, must_read: Bool = false) -> Bool {
   claim result == (@last_seen(path) != (old self).last_seen(path))
 
   before = copy @entry(path)
-  var after = @new_entry(path, if must_read { :absent } else { before.lookup.stamp })
+  is_stirred = @stirred.has(path)
+  known: Stamp = if must_read { :absent } else { before.lookup.stamp }
+  var after = @new_entry(path, known, reads_names: not is_stirred)
+  is_in_doubt = may_hide_change(before.lookup, after.lookup)
+  if before.lookup.stamp.is_same_folder(after.lookup.stamp) {
+    has_other_names = after.lookup.stamp.essence() != before.lookup.stamp.essence()
+    if has_other_names and not settles and not is_stirred { @stir(path) }
+    if @stirred.has(path) { after.lookup.stamp = before.lookup.stamp }
+  }
+
   has_changed = after.lookup.stamp.essence() != before.lookup.stamp.essence()
-  if not has_changed and not may_hide_change(before.lookup, after.lookup) {
+  if not has_changed and not is_in_doubt {
     after.since = before.since
     after.lookup.last_change = before.lookup.last_change
   }
@@ -395,9 +440,9 @@ fn Tracker.entry(self, path: Str) -> read Entry {
   @entries.get(path) else panic("the path is tracked")
 }
 
-fn Tracker.new_entry(self, path: Str, known: Stamp) -> Entry {
+fn Tracker.new_entry(self, path: Str, known: Stamp, reads_names: Bool = true) -> Entry {
   wants_file_watch = @entries.get(path)?.wants_file_watch else (@entries.size < @spare_watches)
-  found = lookup.look_up(@watcher, path, known, wants_file_watch, @patterns)
+  found = lookup.look_up(@watcher, path, known, wants_file_watch, @patterns, reads_names)
   now = Clock.monotonic()
   Entry { lookup: found, since: now, heard_since: now, wants_file_watch }
 }

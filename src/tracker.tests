@@ -1,7 +1,7 @@
 import file_details
 import io
 import sim
-import system { Disks, FakeDisk }
+import system { Disks, FakeDisk, FileTime }
 import tasks
 import unix { FakeWatch }
 import ./glance
@@ -22,14 +22,17 @@ fn tracking(paths: [Str], patterns: [Text] = []) -> Tracker {
   tracker
 }
 
-fn Tracker.changes(edit self) -> List<Text> { @apply(@catch_up()).keys().sorted() }
+// Returns what has changed once the burst is over.
+fn Tracker.changes(edit self) -> List<Text> { @found_by(:events) }
 
 fn pause() { _ = tasks.sleep(1m) }
 
-test "a save changes its own path and its folder's listing, and nothing else" {
+test "a save changes its own path, a new name changes a listing, and nothing else changes" {
   var tracker = tracking(["src/a", "src/b", "src", "other/a"])
   io.save("src/a", "new")
-  expect tracker.changes() == ["src", "src/a"]
+  expect tracker.changes() == ["src/a"]
+  io.save("src/c", "new")
+  expect tracker.changes() == ["src"]
   io.open_to_write("src/b").add("more")
   expect tracker.changes() == ["src/b"]
   _ = io.open_to_write("src/b")
@@ -433,7 +436,7 @@ fn Tracker.found_by(edit self, finder: Finder) -> List<Text> {
     :lost_events => @apply([events_lost()])
   }
 
-  changed.keys().sorted()
+  changed.union(@settle(@stirred.keys())).keys().sorted()
 }
 
 test "a file changes exactly if it's written, or its mode, owner, time or attributes differ" (
@@ -545,12 +548,14 @@ test "a listing looks the same exactly if each name is of the same kind" {
   pause()
   io.remove("src/c")
   make(second, "src/c")
-  expect tracker.found_by(each(:sweep, :lost_events)).has("src") == (first.kind() != second.kind())
+  expect tracker.found_by(each(Finder.all)).has("src") == (first.kind() != second.kind())
 }
 
 type Churn = save_ignored | remove_ignored | save | rename | chmod(Bool)
 
-test "a listing changes with every name but those that are ignored" (steps: List<(Churn, Finder)>) {
+test "a listing changes with every new name but those that are ignored" (
+  steps: List<(Churn, Finder)>,
+) {
   file_details.chmod("src", 0o750)
   var tracker = tracking(["src"], ["*.swp"]), mode = false
   for index, (churn, finder) in steps {
@@ -566,8 +571,7 @@ test "a listing changes with every name but those that are ignored" (steps: List
     }
 
     has_new_mode = churn is :chmod(value) and replace(edit mode, value) != value
-    is_heard = churn is :save and finder is :events
-    expect tracker.found_by(finder).has("src") == (has_new_mode or is_heard or churn is :rename)
+    expect tracker.found_by(finder).has("src") == (has_new_mode or churn is :rename)
   }
 }
 
@@ -640,4 +644,37 @@ test "it says which names came or went in a listing, and whether it heard them a
   }
 
   expect not tracker.has_heard_every_name("src", start)
+}
+
+test "a listing is only judged when its burst is over, however often it's looked at before" {
+  var tracker = tracking(["src"])
+  stamp = tracker.stamp("src")
+  pause()
+  io.rename("src/a", "src/a~")
+  if each(true, false) { expect not tracker.check("src") }
+  expect tracker.apply(tracker.catch_up()).is_empty() and tracker.sweep(1).is_empty()
+  expect tracker.settle(["src"], is_over: false).is_empty()
+  expect tracker.stirred.has("src") and tracker.stamp("src") == stamp
+
+  is_put_back = each(true, false)
+  io.rename("src/a~", if is_put_back { "src/a" } else { "src/c" })
+  expect tracker.changes().is_empty() == is_put_back and tracker.stirred.is_empty()
+}
+
+test "a stirred folder still changes at once with its mode or time, or when it's replaced" {
+  var tracker = tracking(["src"])
+  pause()
+  io.save("src/a", "new")
+  expect tracker.apply(tracker.catch_up()).is_empty()
+  match each(0..3) {
+    0 => file_details.chmod("src", 0o700)
+    1 => file_details.set_times("src", FileTime.of(Clock.now()), FileTime.of(Clock.now()))
+    else => {
+      io.save("other/b", "")
+      io.rename("src", "old")
+      io.rename("other", "src")
+    }
+  }
+
+  expect tracker.apply(tracker.catch_up()) == Set.of(["src"])
 }
