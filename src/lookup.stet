@@ -5,6 +5,7 @@ import file_details
 import system { FileTime }
 import unix
 import ./digest
+import ./folder_times { Times }
 import ./glance
 import ./ignore { Patterns }
 
@@ -72,6 +73,9 @@ pub data Lookup {
   is_fully_watched: Bool = true,
   is_listing: Bool = false,
   modified: FileTime? = none,  // even if the stamp leaves it out
+  // A listing's times, just before its names were read and just after.
+  found: Times? = none,
+  listed: Times? = none,
   // The latest that the file, or the way to it, can have changed, going by the disk's own times.
   last_change: Moment = Moment.epoch(),
 }
@@ -98,7 +102,8 @@ pub fn look_up(
   if lookup.stamp is :folder(_) and metadata_at(path) is some(it) { lookup.note_time(it.changed) }
   :stored(version) = copy lookup.stamp else return lookup
   lookup.note_time(version.changed)
-  lookup.modified = if lookup.is_listing { modified_at(path) } else { version.modified }
+  if lookup.is_listing { lookup.found = folder_times.at(path) }
+  lookup.modified = if lookup.is_listing { lookup.found?.modified } else { version.modified }
   is_whole = if lookup.is_listing { known.has_names() } else { known.has_digest() }
   if is_whole and known.without_digest() == lookup.stamp {
     lookup.stamp = known
@@ -115,6 +120,7 @@ pub fn look_up(
     if stamp_of(path) is :stored(later) { lookup.note_time(later.changed) }
   }
 
+  if lookup.is_listing { lookup.listed = folder_times.at(path) }
   lookup
 }
 
@@ -145,10 +151,6 @@ pub fn stamp_of(path: Str) -> Stamp {
     modified: if is_loose { FileTime.from_seconds(0) } else { file.modified },
     changed: file.changed,
   })
-}
-
-pub fn modified_at(path: Str) -> FileTime? {
-  file_details.metadata(on_disk(path), true)?.modified catch _ { none }
 }
 
 pub fn digest_of(path: Str) -> u64? {

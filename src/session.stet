@@ -401,7 +401,8 @@ fn Session.settle_listings_of(edit self, ended: Ended, start: Start) {
   if stirred.is_empty() { return }
   (_, own) = own_paths(ended, @tracker, inputs, start)
   @note_changes(@tracker.settle(stirred.filter(path => own.has(path))))
-  @note_changes(@tracker.settle(stirred, is_over: false))
+  listed = stirred.filter(path => @tracker.may_have_been_listed(path))
+  @note_changes(@tracker.settle(listed, is_over: false))
   @look_at(Set())  // Somebody else's name may have been among those.
 }
 

@@ -5,6 +5,7 @@ import io
 import system
 import tasks
 import unix
+import ./folder_times
 import ./ignore { Patterns }
 import ./lookup { Lookup, Spot, Stamp }
 import ./schedule { Burst }
@@ -35,6 +36,9 @@ pub type Tracker {
   pub readonly stirred: Map<Text, Burst> = Map(),
   // For each listing, the last time that a run may have seen names there that it no longer has.
   glimpsed_at: Map<Text, MonotonicTime> = Map(),
+  // The listings whose times can't vouch for the next events, since a look may have got there
+  // first.
+  overtaken: Set<Text> = Set(),
 }
 
 // Every change after `since` is reported. For earlier ones, there's only the lookup's
@@ -160,7 +164,14 @@ pub fn Tracker.forget_names(edit self, before: MonotonicTime) {
 // Returns the listings that a run may have seen in the middle of a save. It can't rest on those,
 // whatever names they end up with.
 pub fn Tracker.glimpsed_since(self, start: Start) -> Set<Text> {
-  Set.of(@glimpsed_at.filter((_, time) => time >= start.monotonic).keys() + @stirred.keys())
+  glimpsed = @glimpsed_at.filter((_, time) => time >= start.monotonic).keys()
+  Set.of(glimpsed + @stirred.keys().filter(path => @may_have_been_listed(path)))
+}
+
+// Returns true unless it's sure that nobody has listed this folder since it was stirred.
+pub fn Tracker.may_have_been_listed(self, path: Str) -> Bool {
+  (some(listed), some(now)) = (@entry(path).lookup.listed, folder_times.at(path)) else return true
+  not listed.rule_out_listing(now)
 }
 
 // Judges stirred listings by the names that they have now, and returns those that have changed.
@@ -244,14 +255,13 @@ pub fn Tracker.apply(edit self, events: [unix.Change]) -> Set<Text> {
   // Constant saving repeats the same few events, and thousands of paths may go through one name.
   distinct = Set.of(events.map(event => unix.Change { ..event, move_id: 0 }))
   var to_follow = Set<Text>(), to_check = Set<Text>(), to_read = Set<Text>()
-  var changed = Set<Text>()
+  var changed = Set<Text>(), to_stir = Set<Text>()
   for event in distinct {
     for path in @paths_touched_by(event) {
       if @listed_name(event, path) is some(name) {
         if not @entry(path).lookup.is_listing { continue }
         if not @patterns.hide_name(path, name) {
-          @stir(path)
-          @glimpsed_at[path] = Clock.monotonic()
+          to_stir.add(path)
           @names_heard.get_or_insert(path, Map()).put(name, Clock.monotonic())
         }
       } else if is_sure_change(event, path, @stamp(path)) {
@@ -263,11 +273,17 @@ pub fn Tracker.apply(edit self, events: [unix.Change]) -> Set<Text> {
     }
   }
 
-  // A folder's new time is heard as a chmod is, and a name that comes or goes can cover it up.
+  overtaken = if events.is_empty() { Set<Text>() } else { replace(edit @overtaken, Set()) }
+  for path in to_stir {
+    @stir(path)
+    if overtaken.has(path) or @may_have_been_listed(path) { @glimpsed_at[path] = Clock.monotonic() }
+  }
+
   for path in to_read {
-    seen = @entry(path).lookup
-    has_new_time = not to_follow.has(path) and seen.modified != lookup.modified_at(path)
-    if seen.is_listing and (has_new_time or @stirred.has(path)) { changed.add(path) }
+    listed = @entry(path).lookup.listed else continue
+    now = folder_times.at(path) else continue
+    have_moved = to_follow.has(path) or @stirred.has(path)
+    if overtaken.has(path) or listed.suggest_new_time(now, have_moved) { changed.add(path) }
   }
 
   if events.any(event => event.kind is :events_lost) {
@@ -398,7 +414,11 @@ fn Tracker.refresh(edit self, path: Str, must_read: Bool = false, settles: Bool 
   if before.lookup.stamp.is_same_folder(after.lookup.stamp) {
     has_other_names = after.lookup.stamp.essence() != before.lookup.stamp.essence()
     if has_other_names and not settles and not is_stirred { @stir(path) }
-    if @stirred.has(path) { after.lookup.stamp = before.lookup.stamp }
+    if may_overtake_events(before.lookup, after.lookup) { @overtaken.add(path) }
+    if @stirred.has(path) {
+      after.lookup.stamp = before.lookup.stamp
+      after.lookup.listed = before.lookup.listed
+    }
   }
 
   has_changed = after.lookup.stamp.essence() != before.lookup.stamp.essence()
@@ -420,6 +440,14 @@ fn Tracker.refresh(edit self, path: Str, must_read: Bool = false, settles: Bool 
 fn may_hide_change(before: Lookup, after: Lookup) -> Bool {
   was_heard = before.hears_every_write() and after.hears_every_write()
   after.stamp == :absent or (after.stamp != before.stamp and not was_heard)
+}
+
+// A folder that has been both modified and accessed since the last look may have had its time set,
+// or been listed halfway through a save. So may one that was modified while we listed it.
+fn may_overtake_events(before: Lookup, after: Lookup) -> Bool {
+  was_accessed = after.found?.accessed != before.listed?.accessed
+  (was_accessed and after.modified != before.modified)
+    or (after.stamp.has_names() and after.listed?.modified != after.modified)
 }
 
 // After events were lost, every path is as good as newly tracked.

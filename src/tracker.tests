@@ -678,3 +678,39 @@ test "a stirred folder still changes at once with its mode or time, or when it's
 
   expect tracker.apply(tracker.catch_up()) == Set.of(["src"])
 }
+
+test "beside a save by rename, a folder's new time counts and a needless chmod doesn't" {
+  file_details.chmod("src", 0o750)
+  var tracker = tracking(["src"]), changed = Set<Text>()
+  is_touch = each(true, false)
+  is_save_first = each(true, false)
+  between = each(0..3)
+  for is_save in [is_save_first, not is_save_first] {
+    pause()
+    if is_save {
+      io.save("src/a", "new")
+    } else if is_touch {
+      file_details.set_times("src", FileTime.of(Clock.now()), FileTime.of(Clock.now()))
+    } else {
+      file_details.chmod("src", 0o750)
+    }
+
+    // A look, as by the sweep, may come before the events are read.
+    if between == 1 and tracker.check("src") { changed.add("src") }
+    if between == 2 { changed.add_all(tracker.apply(tracker.catch_up())) }
+  }
+
+  expect (changed.has("src") or tracker.changes() == ["src"]) == is_touch
+}
+
+test "on a disk that keeps no access times, a run may have seen any save, but no ignored name" {
+  var tracker = tracking(["src"], ["*.swp"])
+  start = Start.now()
+  pause()
+  _ = io.open_to_write("src/.a.swp")
+  expect tracker.changes().is_empty() and tracker.glimpsed_since(start).is_empty()
+  io.save("src/a", "new")
+  expect tracker.changes().is_empty() and tracker.glimpsed_since(start) == Set.of(["src"])
+  pause()
+  expect tracker.glimpsed_since(Start.now()).is_empty()
+}

@@ -65,11 +65,12 @@ def scratch_in_a_listed_folder():
     with watching("--trace") as watcher:
         assert watcher.rest() == ["t", "t"] and watcher.row("t") == "passing", watcher.lines
 
-        # Somebody else's name still counts, even if it comes and goes while the test runs.
+        # Somebody else's name still counts, even if it goes again in a later burst while the test runs.
         os.remove("logs/ready")
         write("src")
         until(lambda: os.path.exists("logs/ready"), lambda: watcher.lines)
         write("lib/b")
+        time.sleep(0.5)
         os.remove("lib/b")
         os.write(gate, b"\n" * 3)
         watcher.expect_runs("t t")
