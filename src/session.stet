@@ -396,6 +396,10 @@ fn Session.finish(edit self, ended: Ended) {
 // A run that has ended can't wait for the burst to end too. The names that it left itself are
 // judged now, while they can be set aside, and so is a listing that has its old names back already.
 fn Session.settle_listings_of(edit self, ended: Ended, start: Start) {
+  claim identical(@runs, old @runs)
+  claim identical(@board.schedule.running, old @board.schedule.running)
+  claim every path: Text { @tracker.tracks(path) == (old @tracker).tracks(path) }
+
   inputs = @test(ended.name).record.inputs
   stirred = @tracker.stirred.keys().filter(path => inputs.has(path) or ended.report.found.has(path))
   if stirred.is_empty() { return }

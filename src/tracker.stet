@@ -406,6 +406,9 @@ fn Tracker.refresh(edit self, path: Str, must_read: Bool = false, settles: Bool 
 
   claim result == (@last_seen(path) != (old self).last_seen(path))
 
+  // Names alone never change a listing before its burst is over.
+  claim if result and not settles { not (old self).stamp(path).is_same_folder(@stamp(path)) }
+
   before = copy @entry(path)
   is_stirred = @stirred.has(path)
   known: Stamp = if must_read { :absent } else { before.lookup.stamp }
