@@ -60,13 +60,18 @@
   it's being watched, the old one is kept.
 - A folder's listing has changed if, when the burst is over or at a restart, it has other names than
   before, or one of another kind (file, folder, link or other). Names that a pattern matches don't
-  count, and other tests' scratch files do. Until then, the tests that listed it show as out of date.
+  count, and other tests' scratch files do. Until then, the tests that listed it show as out of
+  date.
 - Replacing a listed folder is a change, and so is a new mode, owner or extended attribute. Setting
   its mode or owner to what it already is isn't.
-- A listed folder's modification time only counts if the watcher hears it being set. A needless chmod
-  sounds the same, so it counts too if names came or went just then and somebody listed the folder.
-- A save by rename costs a running test that lists the folder one more run if anybody may have listed
-  it meanwhile, as on a disk that keeps no access times, or if the folder wasn't being watched yet.
+- A listed folder's modification time only counts if the watcher hears it being set. A needless
+  chmod sounds the same, so it counts too if names came or went just then and somebody listed the
+  folder.
+- A save by rename costs a running test that lists the folder one more run if anybody may have
+  listed it meanwhile, as on a disk that keeps no access times, or if the folder wasn't being
+  watched yet.
+- A run that begins before a burst is over is repeated if that burst changes a folder that it lists.
+- After the kernel has lost events, listings are judged at once, and not when the burst is over.
 - A result that was saved before rule 13 costs one run if its test listed a folder.
 - Paths in /proc, /sys or a folder called .rerun are ignored, and so is what's in a device or a
   pipe. But replacing a file by one of those, or by a link to one, is a change.
