@@ -59,6 +59,13 @@ pub fn Stamp.has_names(self) -> Bool { self is :stored(version) and version.name
 
 // Returns true if this is a listing, and nothing but its names can tell it from `later`.
 pub fn Stamp.is_same_folder(self, later: Stamp) -> Bool {
+  claim if self is :stored(was) and was.digest is not none and later is :stored(now) {
+    result
+      == (was.names is not none
+        and (now.device, now.inode, now.digest) == (was.device, was.inode, was.digest)
+        and (now.size, now.modified) == (was.size, was.modified))
+  }
+
   @has_names() and @without_names().essence() == later.without_names().essence()
 }
 

@@ -250,6 +250,9 @@ fn Session.burst_deadline(self) -> MonotonicTime? {
 // only running tests depend on doesn't hold the burst up, since their own files may stir it without
 // end. Returns true if it judged any.
 fn Session.settle_listings(edit self, now: MonotonicTime) -> Bool {
+  claim identical(@runs, old @runs)
+  claim identical(@board.schedule.running, old @board.schedule.running)
+
   var due = List<Text>()
   for path, burst in @tracker.stirred {
     is_in_burst = @board.would_rerun(path)
