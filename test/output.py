@@ -4,14 +4,30 @@ import fcntl
 import os
 import pathlib
 import pty
+import random
 import re
 import select
+import signal
 import struct
 import subprocess
+import sys
 import termios
-from harness import PROGRAM, shell_project, until, watching
+from harness import PROGRAM, Watcher, shell_project, until, watching
 
 BY_NAME = "echo one; echo two > /dev/stderr; echo three > /dev/stdout; echo four; exit 1"
+
+# Each of these prints N, or does something to a stream that would only harm a file.
+WAYS = [
+    *(f"echo N {sign} {name}" for sign in [">", ">>", "1<>"] for name in ["/dev/stdout", "/dev/stderr", "/dev/fd/2"]),
+    "echo N",
+    "echo N >&2",
+    "echo N | tee /dev/stderr",
+    "printf N | dd of=/proc/self/fd/1 status=none",
+    "seq N 30000",
+    "exec 2> /dev/stdout",
+    "truncate -s N /dev/stdout 2> /dev/null",
+    f"{sys.executable} -IS -c 'import os; os.lseek(1, N, 0)' 2> /dev/null",
+]
 
 
 def log_of(name):
@@ -45,6 +61,31 @@ def on_a_terminal(options):
         watcher.wait()
 
 
+def a_log_has_what_a_pipe_would_get(options):
+    draw = random.Random(1)
+    steps = lambda: [draw.choice(WAYS).replace("N", str(n)) for n in range(8)]
+    commands = {f"t{n}": "; ".join(steps() + ["exit 1"]) for n in range(30)}
+    shell_project(commands, {})
+    with watching(*options) as watcher:
+        watcher.rest()
+    for name, command in commands.items():
+        piped = subprocess.run(command, shell=True, stdout=subprocess.PIPE, stderr=subprocess.STDOUT).stdout
+        assert log_of(name) == piped, command
+
+
+def a_run_can_print_while_the_watcher_quits(options):
+    shell_project({"t": "trap 'seq 50000; : > logs/clean; exit' TERM; sleep 100 & : > logs/ready; wait"}, {})
+    watcher = Watcher(options)
+    try:
+        until(lambda: os.path.exists("logs/ready"), lambda: watcher.lines)
+    finally:
+        watcher.process.send_signal(signal.SIGTERM)
+        watcher.process.wait()
+    assert os.path.exists("logs/clean") and len(log_of("t").split()) == 50_000, log_of("t")[-20:]
+
+
 for options in [["--trace"], ["-j", "4"]]:
+    a_run_can_print_while_the_watcher_quits(options)
+    a_log_has_what_a_pipe_would_get(options)
     streams_opened_by_name(options)
     on_a_terminal(options)
