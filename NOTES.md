@@ -84,6 +84,8 @@
 - A pass that was saved before rule 7 only comes back if its report is still in .rerun, and says
   `missing` of each of its paths that wasn't there.
 - A test fails if .rerun is removed or emptied while it runs, since its report may have lost paths.
+- A command's output and errors go to one pipe, and its log has all that came through, in order. So
+  one that prints more than a pipe holds waits while the watcher is suspended.
 - Whatever a command leaves running is killed when it ends. A stopped command gets SIGTERM, and 2 s.
 - Saved results only count in the folder where they were made, so a project that has been copied or
   moved runs every test again.

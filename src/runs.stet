@@ -6,6 +6,7 @@ import file_details
 import fnv
 import io
 import system
+import tasks
 import ./footprint { Footprint, Lessons }
 import ./ignore { Patterns }
 import ./lookup
@@ -24,6 +25,7 @@ pub type Runs {
   time_limit: Duration,
   patterns: Patterns,
   is_traced: Bool,
+  logs: Map<Text, io.File> = Map(),
   bookmarks: Map<Text, Bookmark> = Map(),
   traces: Map<Text, Trace> = Map(),
   lessons: Map<Text, Lessons> = Map(),  // from each test's last traced run
@@ -132,11 +134,15 @@ fn Runs.start_command(
   io.make_folders(folder(), durable: false)
   io.remove(report_file, durable: false)
   io.save(marker_of(name), "", durable: false)
+  log = io.open_to_write(file_of(name, "log"), durable: false)
+  log.resize(0)
+  @logs[name] = log
 
   // The report's path is absolute, since the command may move to another folder.
   report_path = "{io.real_path(folder())}/{file_name(name, "report")}"
   options = exec.Start {
-    output: :file(file_of(name, "log"), :truncate),
+    // Given the log itself, a command would empty it by opening /dev/stderr.
+    output: :pipe,
     error: if @is_traced { :pipe } else { :same_as_output },
     // Nothing that the command started outlives it, to go on reading files after the report.
     group: :tree(0s),
@@ -167,7 +173,8 @@ pub fn Runs.new_reads(edit self, name: Str) -> Set<Text> {
 // Returns what a running command's trace has shown so far.
 pub fn Runs.footprint(self, name: Str) -> read Footprint? { @traces.get(name)?.footprint }
 
-// Waits until a command ends, or there's more of a trace. It loses nothing if it's canceled.
+// Waits until a command ends, or there's more of its output or trace. It loses nothing if it's
+// canceled.
 pub fn Runs.wait(edit self) { @commands.wait() }
 
 // The command still ends through `next_ended`.
@@ -179,7 +186,26 @@ pub fn Runs.stop_abandoned(edit self) {
   }
 }
 
-pub fn Runs.stop_all(edit self) { @commands.stop_all() }
+// What the commands print as they clean up still goes in their logs.
+pub fn Runs.stop_all(edit self) {
+  for name, _ in @logs { @commands.stop(name) }
+  deadline = Clock.monotonic() + grace
+  as_cleanup(
+    () => while not @commands.is_empty() and Clock.monotonic() < deadline {
+      tasks.limit_waits(max(deadline - Clock.monotonic(), 0s), () => @commands.wait())
+      while @commands.next() is some(event) {
+        if event is :output(name, bytes) { @log(name, bytes) }
+      }
+    }
+  )
+
+  @commands.stop_all()
+}
+
+// A full disk mustn't hold the command up or fail it. It shows when the result can't be saved.
+fn Runs.log(self, name: Str, bytes: [u8]) {
+  @logs[name].add(bytes) catch _ {}
+}
 
 pub fn Runs.next_ended(edit self) -> Ended? {
   claim every name: Text {
@@ -187,9 +213,11 @@ pub fn Runs.next_ended(edit self) -> Ended? {
   }
 
   while @commands.next() is some(event) {
+    if event is :output(name, bytes) { @log(name, bytes) }
     if event is :error(name, bytes) { @traces[name].add(bytes) }
     if event is :exited(name, result) {
       @alive = proof_only(@alive.without(name))
+      _ = @logs.swap_remove(name)
       @bookmarks.swap_remove(name)
       var seen = @traces.swap_remove(name) else return collect(name, result.status, @patterns)
       seen.close()
