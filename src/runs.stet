@@ -17,6 +17,9 @@ import ./trace { Trace }
 // How long a command has to clean up, between SIGTERM and SIGKILL.
 pub const grace = 2s
 
+// A command may have handed its output to a server, which holds the pipe open after it has ended.
+const read_after = 200ms
+
 // Most disks allow a file's name 255 bytes, and an encrypted home folder may allow only 143.
 const max_stem_bytes = 100
 
@@ -119,7 +122,7 @@ pub fn Runs.start(edit self, name: Str, command: Str, earlier_reads: Set<Text> =
     :failed(e.reason)
   }
 
-  if not @commands.add(name, started, @time_limit, exec.StopOptions { grace }) {
+  if not @commands.add(name, started, @time_limit, exec.StopOptions { grace, read_after }) {
     panic("the schedule never starts a test that's running")
   }
 }

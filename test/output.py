@@ -12,7 +12,7 @@ import struct
 import subprocess
 import sys
 import termios
-from harness import PROGRAM, Watcher, shell_project, until, watching
+from harness import PROGRAM, Watcher, shell_project, until, watching, write
 
 BY_NAME = "echo one; echo two > /dev/stderr; echo three > /dev/stdout; echo four; exit 1"
 
@@ -84,7 +84,19 @@ def a_run_can_print_while_the_watcher_quits(options):
     assert os.path.exists("logs/clean") and len(log_of("t").split()) == 50_000, log_of("t")[-20:]
 
 
+def a_run_ends_though_a_server_holds_its_output(options):
+    wait = "until [ -e logs/held ]; do sleep .02; done"
+    shell_project({"t": f"echo $$ > logs/pid; {wait}; seq 10000; exit 1"}, {"logs/pid": ""})
+    with watching("--ignore", "logs", *options) as watcher:
+        until(lambda: os.path.getsize("logs/pid"), lambda: watcher.lines)
+        with open(f"/proc/{int(pathlib.Path('logs/pid').read_text())}/fd/1", "a"):
+            write("logs/held")
+            watcher.rest()
+        assert watcher.row("t") == "failing (exit code 1)" and len(log_of("t").split()) == 10_000
+
+
 for options in [["--trace"], ["-j", "4"]]:
+    a_run_ends_though_a_server_holds_its_output(options)
     a_run_can_print_while_the_watcher_quits(options)
     a_log_has_what_a_pipe_would_get(options)
     streams_opened_by_name(options)
