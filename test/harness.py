@@ -119,6 +119,12 @@ class Watcher:
         self.starts_seen += len(new)
         return sorted(new)
 
+    def expect_rest(self, names, status, most=3):
+        """Checks that just these tests run, no more often than that, and how they end."""
+        runs = self.rest()
+        assert set(runs) == set(names) and max(map(runs.count, names)) <= most, (runs, self.lines)
+        assert all(self.shown(name)[-1] == status for name in names), self.lines
+
 
 @contextlib.contextmanager
 def watching(*arguments):

@@ -5,13 +5,6 @@ import time
 from harness import shell_project, starts, until, watching, write
 
 
-def expect_rest(watcher, names, status):
-    """Checks that just these tests run, three times each at most, and how they end."""
-    runs = watcher.rest()
-    assert set(runs) == set(names) and max(map(runs.count, names)) <= 3, (runs, watcher.lines)
-    assert all(watcher.shown(name)[-1] == status for name in names), watcher.lines
-
-
 def files_folders_and_locks():
     tests = {
         "t": "rm -f built; cp src built; grep good built",
@@ -20,16 +13,16 @@ def files_folders_and_locks():
     }
     shell_project(tests, {"src": "good"})
     with watching("--trace") as watcher:
-        expect_rest(watcher, "tuv", "passing")
+        watcher.expect_rest("tuv", "passing")
     with watching("--trace") as watcher:
         assert watcher.rest() == [], watcher.lines
         write("src", "evil")
-        expect_rest(watcher, "tu", "failing")
+        watcher.expect_rest("tu", "failing")
         write("lock")
         watcher.expect_runs("v")
         assert watcher.row("v") == "failing (exit code 1)", watcher.lines
         os.remove("lock")
-        expect_rest(watcher, "v", "passing")
+        watcher.expect_rest("v", "passing")
         write("built")
         assert watcher.rest() == [], watcher.lines
 
@@ -37,10 +30,10 @@ def files_folders_and_locks():
 def a_file_that_appending_created():
     shell_project({"t": "cat src >> new; grep good new", "u": ": >> old; grep good old"}, {"src": "good", "old": "good"})
     with watching("--trace") as watcher:
-        expect_rest(watcher, "tu", "passing")
+        watcher.expect_rest("tu", "passing")
         write("new", "evil")
         write("old", "evil")
-        expect_rest(watcher, "u", "failing")
+        watcher.expect_rest("u", "failing")
 
 
 def renames_and_links():
@@ -51,9 +44,9 @@ def renames_and_links():
     }
     shell_project(tests, {"src": "good", "lib/a/b": "good"})
     with watching("--trace") as watcher:
-        expect_rest(watcher, "tuv", "passing")
+        watcher.expect_rest("tuv", "passing")
         write("src", "evil")
-        expect_rest(watcher, "tuv", "failing")
+        watcher.expect_rest("tuv", "failing")
 
 
 def scratch_in_a_listed_folder():
@@ -90,7 +83,7 @@ def only_a_save_stops_a_long_run():
         write("lib/new")
         until(lambda: starts() == ["t", "t"], lambda: watcher.lines, seconds=5)
         write("code", "fine")
-        expect_rest(watcher, "t", "passing")
+        watcher.expect_rest("t", "passing")
 
 
 def new_names_each_run():
@@ -100,15 +93,15 @@ def new_names_each_run():
     }
     shell_project(tests, {"src": "good", "t/a": "", "u/a": ""})
     with watching("--trace") as watcher:
-        expect_rest(watcher, "tu", "passing")
+        watcher.expect_rest("tu", "passing")
         write("src", "evil")
-        expect_rest(watcher, "tu", "failing")
+        watcher.expect_rest("tu", "failing")
 
 
 def opened_and_then_emptied():
     shell_project({"t": "exec 3< out; cp src out; grep good out"}, {"src": "good", "out": "old"})
     with watching("--trace") as watcher:
-        expect_rest(watcher, "t", "passing")
+        watcher.expect_rest("t", "passing")
     shell_project({"t": "n=$(cat out); echo $n > out"}, {"out": "0"})
     with watching("--trace") as watcher:
         until(lambda: len(starts()) > 5, lambda: watcher.lines)
