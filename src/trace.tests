@@ -373,7 +373,7 @@ fn Model.apply(edit self, step: Step) -> Text? {
 
 fn Model.put(edit self, name: Name, origin: Name?) {
   @files[name] = origin
-  if origin != name { @made.add(name) }
+  if origin == name { @made.swap_remove(name) } else { @made.add(name) }
 }
 
 test "whatever a run does, it depends on each file that it read, and on none that it made" (
@@ -400,4 +400,62 @@ test "whatever a run does, it depends on each file that it read, and on none tha
       expect not report.missing.has(glance.at(name.path))
     }
   }
+}
+
+// What a run can do in a folder that's laid out like pkg.
+type Use = ask | read | list | miss | lock
+
+fn Use.lines(self, folder: Str) -> List<Text> {
+  match self {
+    :ask => ["stat('{folder}/deep/x', 0x1)"]
+    :read => [opens("{folder}/data", "O_RDONLY")]
+    :list => ["getdents64(3</here/{folder}>, 0x1, 9) = 48"]
+    :miss => ["stat('{folder}/none', 0x1) = ENOENT"]
+    :lock => [
+      "stat('{folder}/lock', 0x1) = ENOENT",
+      "mkdir('{folder}/lock', 0777)",
+      "rmdir('{folder}/lock')",
+    ]
+  }
+}
+
+type Episode =
+  | use(Use)
+  | borrow_file(has_fixture: Bool)
+  | borrow_folder(aside: List<Use>, fixture: List<Use>?)
+
+// If it isn't `for_real`, it only asks about what it would move, and uses that where it is.
+fn Episode.lines(self, keep: Str, for_real: Bool) -> List<Text> {
+  match self {
+    :use(use) => use.lines("pkg")
+    :borrow_file(has_fixture) => {
+      if not for_real { return ["stat('pkg/data', 0x1)"] }
+      var lines: List<Text> = ["rename('pkg/data', '{keep}')"]
+      if has_fixture { lines.push(opens("pkg/data", "O_RDWR|O_CREAT|O_TRUNC")) }
+      lines + ["rename('{keep}', 'pkg/data')"]
+    }
+    :borrow_folder(aside, fixture) => {
+      var lines = aside.flat_map(use => use.lines(if for_real { keep } else { "pkg" }))
+      if not for_real { return lines + ["stat('pkg', 0x1)"] }
+      lines.insert(0, "rename('pkg', '{keep}')")
+      if fixture is some(uses) {
+        made = ["pkg", "pkg/data", "pkg/deep", "pkg/deep/x"]
+        lines += made.map(path => "mkdir('{path}', 0777)") + uses.flat_map(use => use.lines("pkg"))
+        lines += made.reversed().map(path => "rmdir('{path}')")
+      }
+
+      lines + ["rename('{keep}', 'pkg')"]
+    }
+  }
+}
+
+fn paths_of(episodes: [Episode], for_real: Bool) -> Text {
+  lines = episodes.flat_map(episode => episode.lines("keep", for_real))
+  paths(lines.map(line => line[..]))
+}
+
+test "a run that moves things aside and back has the paths that it would have had without that" (
+  episodes: List<Episode>,
+) {
+  expect paths_of(episodes, for_real: true) == paths_of(episodes, for_real: false)
 }
