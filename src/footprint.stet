@@ -20,7 +20,9 @@ pub type Footprint {
   opened: Set<Text> = Set(),  // for reading
   listed: Set<Text> = Set(),
   missed: Set<Text> = Set(),
-  made: Set<Text> = Set(),        // where it has created, emptied or replaced something
+  made: Set<Text> = Set(),  // where it has created, emptied or replaced something
+  // The same by their homes, in folders that aren't its own, unless it has put back what was there.
+  taken: Set<Text> = Set(),
   maybe_made: Set<Text> = Set(),  // the files that it may have created, as by appending
   strangers: Set<Text> = Set(),   // what it has found in a place that it had emptied
   fresh: Set<Text> = Set(),       // those that `new_reads` hasn't returned
@@ -108,7 +110,7 @@ fn Footprint.note_new_name(edit self, access: Access, from: Place, to: Place) {
 
 fn Footprint.move_in(edit self, path: Str, take change: Change, below: [(Text, Change)]) {
   @make(path, change)
-  for (rest, inner) in below { @make("{path}/{rest}", inner) }
+  for (rest, inner) in below { @put("{path}/{rest}", inner) }
 }
 
 // Returns none if the call only writes.
@@ -158,6 +160,14 @@ fn Footprint.was_read_earlier(self, path: Str) -> Bool {
 }
 
 fn Footprint.make(edit self, path: Str, take change: Change) {
+  if @disk.home(path) is some(home) {
+    if change == :moved(home) { @taken.swap_remove(home) } else { @taken.add(home) }
+  }
+
+  @put(path, change)
+}
+
+fn Footprint.put(edit self, path: Str, take change: Change) {
   is_put_back = change is :moved(origin) and origin == path
   if not is_put_back and change is not :gone { @made.add(path) }
   @disk.put(path, change)
@@ -278,14 +288,7 @@ fn Footprint.is_own(self, path: Str) -> Bool {
 }
 
 fn Footprint.has_taken_over(self, path: Str) -> Bool {
-  if @has_cleared(path) { return true }
-  var above = path
-  while above != "/" {
-    if @made.has(above) { return true }
-    above = overlay.parent(above)
-  }
-
-  false
+  @has_cleared(path) or (overlay.is_within(path, @taken) and not @disk.is_in_place(path))
 }
 
 fn Footprint.has_cleared(self, path: Str) -> Bool {
@@ -294,7 +297,9 @@ fn Footprint.has_cleared(self, path: Str) -> Bool {
 
 pub fn Footprint.lessons(self) -> Lessons {
   Lessons {
-    leftovers: @made.union(@maybe_made).filter(path => not @disk.is_gone(path)),
+    leftovers: @made.union(@maybe_made).filter(path => {
+      not @disk.is_gone(path) and (@maybe_made.has(path) or not @disk.is_in_place(path))
+    }),
     removes_appended: @earlier.removes_appended or @maybe_made.any(path => @disk.is_gone(path)),
     traces_reads: @opened.any(path => {
       is_sure =
@@ -324,7 +329,7 @@ pub fn Footprint.explains(self, listing: Str, names: [Text]) -> Bool {
 // nor is anything in a folder of its own.
 pub fn Footprint.locks(self) -> Set<Text> {
   locks = @missed.filter(path => {
-    @made.has(path)
+    @taken.has(path)
       and @disk.is_gone(path)
       and not @disk.was_filled(path)
       and not @is_own(overlay.parent(path))

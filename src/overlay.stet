@@ -62,6 +62,16 @@ pub fn Overlay.take_below(edit self, folder: Str) -> List<(Text, Change)> {
 
 pub fn Overlay.is_gone(self, path: Str) -> Bool { @source(path) is :vacant }
 
+// Returns true if the path leads to whatever it did when the run began.
+pub fn Overlay.is_in_place(self, path: Str) -> Bool { @source(path) == :foreign(path) }
+
+// Returns what this name would be called if the run had moved none of the folders above it, or none
+// if it's in a folder of the run's own.
+pub fn Overlay.home(self, path: Str) -> Text? {
+  :foreign(folder) = @source(parent(path)) else return none
+  join(folder, base_name(path))
+}
+
 pub fn Overlay.source(self, path: Str) -> Source {
   var above = path
   while above != "/" {
@@ -164,5 +174,18 @@ pub fn parent(path: Str) -> Str {
   (folder, _) = path.cut_last('/')
   if folder.is_empty() { "/" } else { folder }
 }
+
+// Returns true if the path is one of these, or is anywhere below one.
+pub fn is_within(path: Str, tops: Set<Text>) -> Bool {
+  var above = path
+  while above != "/" {
+    if tops.has(above) { return true }
+    above = parent(above)
+  }
+
+  false
+}
+
+pub fn base_name(path: Str) -> Str { path.cut_last('/').1 else path }
 
 pub fn join(folder: Str, name: Str) -> Text { "{folder.trim_suffix("/")}/{name}" }
