@@ -24,6 +24,7 @@
 13. A result is never thrown away just because its test listed the folder in which I saved a file by
     rename.
 14. A name that stays added, removed or renamed always reruns the tests that listed its folder.
+15. Moving my file or folder aside and back never hides a change to it from the test that did so.
 
 ## Other rules
 - A burst ends after 100 ms with no save that affects a test, or 1 s after it began. A name that
@@ -100,6 +101,12 @@
 ## Other rules, with --trace
 - Paths are shown with their links resolved, and each link on the way counts as a path of its own.
 - A file that a run renames or links, and reads by its new name, is read under its old one.
+- What a run renames aside and back is still mine, and all that it read, listed, asked about or
+  missed there counts. Those moves are no change to it, nor to a test that wasn't running meanwhile,
+  which shows as out of date until it's back. Another run that was going is repeated.
+- My change to something while it's aside counts, but doesn't stop the run until that's back. So
+  does my putting anything in its place, or moving it too.
+- While a traced run is going, a path that's renamed away only counts as changed after a pause.
 - A folder that a run missed, made and removed is a lock, and stays missing, if it made nothing in
   it. Something that it made without looking for it first, as `mktemp` does, is no lock.
 - A path that a run makes its own leaves its test's list, even if an earlier run missed it.

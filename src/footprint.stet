@@ -23,6 +23,9 @@ pub type Footprint {
   made: Set<Text> = Set(),  // where it has created, emptied or replaced something
   // The same by their homes, in folders that aren't its own, unless it has put back what was there.
   taken: Set<Text> = Set(),
+  borrowed: Set<Text> = Set(),    // the homes of what it has renamed that wasn't its own
+  aside: Set<Text> = Set(),       // those that it hasn't put back
+  moves: Map<Text, Int> = Map(),  // how often it may have made something come or go at each home
   maybe_made: Set<Text> = Set(),  // the files that it may have created, as by appending
   strangers: Set<Text> = Set(),   // what it has found in a place that it had emptied
   fresh: Set<Text> = Set(),       // those that `new_reads` hasn't returned
@@ -36,6 +39,8 @@ pub data Lessons {
   // Tracing every read is too slow to do otherwise.
   traces_reads: Bool = false,
 }
+
+pub data Borrowing { home: Text, moves: Int, is_aside: Bool }
 
 // A path that the run has only asked about may still become its own.
 type Use = asked | opened | read
@@ -75,7 +80,7 @@ pub fn Footprint.note(edit self, access: Access) -> (Text, Text?) {
     if @change_by(access, place.path) is some(change) { @make(place.path, change) }
     if use is some(it) { @find(place, it) }
     if access.verb is :list { @list(place) }
-    if access.verb is :remove { @disk.put(place.path, :gone) }
+    if access.verb is :remove { @vacate(place.path) }
   }
 
   operand = access.new_name else return (place.path, none)
@@ -98,14 +103,28 @@ fn Footprint.note_new_name(edit self, access: Access, from: Place, to: Place) {
   if access.verb is :link { return @make(to.path, moved) }
 
   replaced = @disk.contents(to.path, to.is_hidden)
+  @note_departure(from.path)
+  if access.has("RENAME_EXCHANGE") { @note_departure(to.path) }
   (moved_below, replaced_below) = (@disk.take_below(from.path), @disk.take_below(to.path))
+  @vacate(from.path)
   if access.has("RENAME_EXCHANGE") {
+    @vacate(to.path)
     @move_in(from.path, replaced, replaced_below)
-  } else {
-    @disk.put(from.path, :gone)
   }
 
   @move_in(to.path, moved, moved_below)
+}
+
+fn Footprint.note_departure(edit self, path: Str) {
+  home = @disk.home(path) else return
+  if @disk.source(path) != :foreign(home) { return }
+  @borrowed.add(home)
+  @aside.add(home)
+}
+
+fn Footprint.vacate(edit self, path: Str) {
+  if @disk.home(path) is some(home) { @moves.increment(home) }
+  @disk.put(path, :gone)
 }
 
 fn Footprint.move_in(edit self, path: Str, take change: Change, below: [(Text, Change)]) {
@@ -161,7 +180,13 @@ fn Footprint.was_read_earlier(self, path: Str) -> Bool {
 
 fn Footprint.make(edit self, path: Str, take change: Change) {
   if @disk.home(path) is some(home) {
-    if change == :moved(home) { @taken.swap_remove(home) } else { @taken.add(home) }
+    @moves.increment(home)
+    if change == :moved(home) {
+      @taken.swap_remove(home)
+      @aside.swap_remove(home)
+    } else {
+      @taken.add(home)
+    }
   }
 
   @put(path, change)
@@ -315,13 +340,28 @@ pub fn Footprint.owns(self, input: Str) -> Bool {
   @is_own(path) or @maybe_made.has(path)
 }
 
+// Says whether the run has moved one of a test's inputs aside, and not put it back yet.
+pub fn Footprint.has_aside(self, input: Str) -> Bool {
+  not @aside.is_empty() and overlay.is_within(@long_form(glance.bare(input)), @aside)
+}
+
+// Returns none unless the run has borrowed what one of these paths names.
+pub fn Footprint.borrowing(self, spellings: Set<Text>) -> Borrowing? {
+  home = try spellings.map(path => @long_form(path)).first_where(path => @borrowed.has(path))
+  Borrowing { home, moves: @moves[home], is_aside: @aside.has(home) }
+}
+
 // Says whether it was the run that made all these names come or go in a listed folder.
 pub fn Footprint.explains(self, listing: Str, names: [Text]) -> Bool {
   if glance.is_one(listing) { return false }
   folder = @long_form(listing)
   (@disk.was_filled(folder) or not names.is_empty()) and names.all(name => {
     path = overlay.join(folder, name)
-    @made.has(path) or @maybe_made.has(path) or @has_cleared(path)
+    @made.has(path)
+      or @taken.has(path)
+      or @borrowed.has(path)
+      or @maybe_made.has(path)
+      or @has_cleared(path)
   })
 }
 
@@ -338,9 +378,12 @@ pub fn Footprint.locks(self) -> Set<Text> {
   Set.of(locks.filter_map(path => @glance_at(path)))
 }
 
-// Returns the paths that the run has read since this was last asked.
+// Returns the paths that the run has read since this was last asked. Those that it has moved aside
+// wait until they're back, since a look would find something else there.
 pub fn Footprint.new_reads(edit self) -> Set<Text> {
-  @inputs_at(replace(edit @fresh, Set()).filter(path => not @is_own(path)).keys())
+  waiting = @fresh.filter(path => overlay.is_within(path, @aside))
+  ready = replace(edit @fresh, waiting).difference(@fresh)
+  @inputs_at(ready.filter(path => not @is_own(path)).keys())
 }
 
 pub fn Footprint.report(self) -> Report {

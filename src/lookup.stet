@@ -55,6 +55,10 @@ pub fn Stamp.without_names(self) -> Stamp {
   if self is :stored(version) { :stored(Version { ..version, names: none }) } else { self }
 }
 
+pub fn Stamp.changed_at(self, changed: FileTime) -> Stamp {
+  if self is :stored(version) { :stored(Version { ..version, changed }) } else { self }
+}
+
 pub fn Stamp.has_names(self) -> Bool { self is :stored(version) and version.names is not none }
 
 // Returns true if this is a listing, and nothing but its names can tell it from `later`.

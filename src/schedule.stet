@@ -4,7 +4,7 @@
 // first. It may jump ahead of tests from an earlier burst, but if it does, the next turn is theirs.
 
 // A burst ends when the saves pause. It also ends if they never do, or nothing would ever run.
-const pause = 100ms
+pub const pause = 100ms
 const longest_burst = 1s
 
 pub type Jobs = Int where it >= 1

@@ -4,9 +4,10 @@ import io
 import tasks
 import unix
 import ./board { Board, Test }
+import ./footprint { Borrowing }
 import ./glance
 import ./ignore { Patterns }
-import ./lookup { Stamp }
+import ./lookup { Spot, Stamp }
 import ./memory { Memory }
 import ./mode { Mode }
 import ./record { Outcome, Record }
@@ -45,6 +46,9 @@ pub type Session {
   last_review: MonotonicTime,
   suspects: Map<Text, Set<Text>> = Map(),  // each traced run's unexplained changes, as of then
   shown_stirred: List<Text> = [],          // the stirred listings, as of the last summary
+  shown_loans: List<Spot> = [],
+  // For each run, how many of its moves of each name have been matched with events.
+  moves_heard: Map<Text, Map<Text, Int>> = Map(),
   save_problem: Text? = none,
   has_news: Bool = true,
 }
@@ -99,7 +103,7 @@ pub fn Session.close(edit self) { @runs.stop_all() }
 // Waits until there may be something for `advance` to do. It loses nothing if it's canceled.
 pub fn Session.wait(edit self) {
   var deadline = @next_sweep
-  for time in [@burst_deadline(), @reload_at, @next_review()] {
+  for time in [@burst_deadline(), @reload_at, @next_review(), @next_loan_due()] {
     deadline = min(deadline, time else deadline)
   }
 
@@ -113,7 +117,8 @@ pub fn Session.wait(edit self) {
 
 // Deals with all that has happened. Returns true if the summary may have changed.
 pub fn Session.advance(edit self) -> Bool {
-  @note_changes(@tracker.apply(replace(edit @events, [])))
+  woke_at = Clock.monotonic()
+  @note_changes(@tracker.apply(replace(edit @events, []), @may_lend()))
   while @runs.next_ended() is some(ended) { @finish(ended) }
   if Clock.monotonic() >= @next_sweep {
     @note_changes(@tracker.sweep(paths_per_sweep))
@@ -123,11 +128,14 @@ pub fn Session.advance(edit self) -> Bool {
     @next_sweep = Clock.monotonic() + sweep_interval
   }
 
+  @settle_loans(woke_at)
   if @reload_at is some(time) and Clock.monotonic() >= time { @reload() }
   if not @mode.is_traced { @stop_spoiled_runs() }
   if @next_review() is some(time) and Clock.monotonic() >= time { @review_traced_runs() }
   @start_runs()
-  replace(edit @has_news, false) or @tracker.stirred.keys() != @shown_stirred
+  replace(edit @has_news, false)
+    or @tracker.stirred.keys() != @shown_stirred
+    or @tracker.loans.keys() != @shown_loans
 }
 
 pub fn Session.rerun_failures(edit self) { @board.rerun_failures(Clock.monotonic()) }
@@ -137,7 +145,16 @@ pub fn Session.rerun_failures(edit self) { @board.rerun_failures(Clock.monotonic
 pub fn Session.rows(edit self) -> List<Row> {
   @look_at(Set())
   @shown_stirred = @tracker.stirred.keys()
-  @order.map(name => summary.row(name, @test(name).record, @shown_stirred))
+  @shown_loans = @tracker.loans.keys()
+  @order.map(name => {
+    record = @test(name).record
+    lent = @lent_among(record.inputs).keys()
+    if lent.is_empty() {
+      summary.row(name, record, @shown_stirred)
+    } else {
+      summary.row(name, record, lent)
+    }
+  })
 }
 
 // Returns what the developer should know about, apart from the tests.
@@ -266,6 +283,79 @@ fn Session.settle_listings(edit self, now: MonotonicTime) -> Bool {
   true
 }
 
+fn Session.may_lend(self) -> Bool { @mode.is_traced and not @board.schedule.running.is_empty() }
+
+fn Session.lent_among(self, paths: Set<Text>) -> Set<Text> {
+  if @tracker.loans.is_empty() { Set() } else { paths.filter(path => @tracker.is_lent(path)) }
+}
+
+fn Session.next_loan_due(self) -> MonotonicTime? { @tracker.loans.map((_, loan) => loan.due).min() }
+
+// The traces have been read as far as `now`. A loan that no run is behind is a save like any other,
+// so it's part of the burst.
+fn Session.settle_loans(edit self, now: MonotonicTime) {
+  for spot in @tracker.loans.keys() {
+    (due, last_save) = (@tracker.loans[spot].due, @tracker.loans[spot].burst.last_save)
+    if now < due {
+      if @board.schedule.burst is not none { @board.note_save(last_save) }
+      continue
+    }
+
+    // Until its moves pause, a run may be further on than its trace.
+    borrowers = @borrowers(spot)
+    if borrowers.any((_, it) => it.is_aside or now < last_save + schedule.pause) {
+      @tracker.extend_loan(spot, until: now + review_interval)
+    } else {
+      @end_loan(spot, borrowers)
+    }
+  }
+}
+
+fn Session.borrowers(self, spot: Spot) -> Map<Text, Borrowing> {
+  homes = @tracker.loans[spot].homes
+  Map.of_pairs(@board.schedule.running.filter_map(name => {
+    (copy name, try @runs.footprint(name)?.borrowing(homes))
+  }))
+}
+
+// What a run has borrowed is judged when it ends, if not before.
+fn Session.end_loans_to(edit self, ended: Ended) {
+  claim identical(@runs, old @runs)
+  claim identical(@board.schedule.running, old @board.schedule.running)
+
+  footprint = ended.footprint else return
+  @look_at(Set())
+  for spot in @tracker.loans.keys() {
+    var borrowers = @borrowers(spot)
+    borrowers[ended.name] = footprint.borrowing(@tracker.loans[spot].homes) else continue
+    @end_loan(spot, borrowers)
+  }
+
+  @moves_heard.swap_remove(ended.name)
+}
+
+// If runs made all the moves that were heard, the paths only change if they now look different. But
+// any other run that was going may have found them gone.
+fn Session.end_loan(edit self, spot: Spot, borrowers: Map<Text, Borrowing>) {
+  claim identical(@runs, old @runs)
+  claim identical(@board.schedule.running, old @board.schedule.running)
+
+  loan = copy @tracker.loans[spot]
+  var moves = 0
+  for name, it in borrowers {
+    moves += it.moves - (@moves_heard.get_or_insert(name, Map()).put(it.home, it.moves) else 0)
+  }
+
+  changed = @tracker.end_loan(spot, was_borrowed: loan.moves <= moves)
+  @note_changes(changed, saved_at: loan.burst.last_save)
+  for name in @board.schedule.running.keys() {
+    start = copy @board.tests.get(name)?.start else continue
+    if start.monotonic <= loan.burst.last_save and borrowers.keys() != [copy name] {
+      @board.note_reads(name, Set(), missed: loan.paths)
+    }
+  }
+}
+
 fn Session.start_runs(edit self) {
   loop {
     // Both go by one time, or the burst could end between them.
@@ -337,6 +427,7 @@ fn Session.unexplained_changes(self, name: Str) -> Set<Text>? {
   footprint = try @runs.footprint(name)
   test.record.changed.filter(path => {
     if not test.record.inputs.has(path) or footprint.owns(path) { return false }
+    if footprint.has_aside(path) { return false }  // Stopping the run would leave it there.
     not footprint.explains(path, @tracker.names_changed(path, start.monotonic, @last_review))
   })
 }
@@ -365,6 +456,7 @@ fn Session.finish(edit self, ended: Ended) {
   }
 
   Ended { name, report, .. } = ended
+  @end_loans_to(ended)
   start =
     copy @board.tests.get(name)?.start else return @board.finish_stopped(name, Clock.monotonic())
 
@@ -379,6 +471,7 @@ fn Session.finish(edit self, ended: Ended) {
 
   @note_changes(@tracker.watch_files(missed))
   missed.add_all(@tracker.glimpsed_since(start))
+  missed.add_all(@lent_among(report.found.union(report.missing)))
 
   earlier_inputs = copy @test(name).record.inputs
   (own, overlooked) = own_paths(ended, @tracker, earlier_inputs, start)
@@ -497,7 +590,7 @@ fn Session.look_at(edit self, paths: Set<Text>, saved: Map<Text, Stamp> = Map())
   }
 
   events = @tracker.catch_up()
-  changed.add_all(@tracker.apply(events))
+  changed.add_all(@tracker.apply(events, @may_lend()))
   @note_changes(changed)
 }
 

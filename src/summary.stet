@@ -4,7 +4,8 @@ import ./record { Record, Status }
 
 pub data Row { name: Text, status: Status, is_running: Bool, detail: Text }
 
-// A result that depends on one of the `stirred` listings is held back until that has been judged.
+// A result that depends on a `stirred` listing, or a path that's on loan, is held back until that
+// has been judged.
 pub fn row(name: Str, record: Record, stirred: [Text] = []) -> Row {
   claim result.name == name
   claim result.status
@@ -17,7 +18,12 @@ pub fn row(name: Str, record: Record, stirred: [Text] = []) -> Row {
   status = record.status()
   if status is not :out_of_date
       and stirred.first_where(path => record.inputs.has(path)) is some(path) {
-    return Row { name, status: :out_of_date, is_running: false, detail: "{path} changed" }
+    return Row {
+      name,
+      status: :out_of_date,
+      is_running: false,
+      detail: "{glance.bare(path)} changed",
+    }
   }
 
   Row { name, status, is_running: record.is_running, detail: detail(record) }

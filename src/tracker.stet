@@ -7,6 +7,7 @@ import tasks
 import unix
 import ./folder_times
 import ./ignore { Patterns }
+import ./loan { Loan }
 import ./lookup { Lookup, Spot, Stamp }
 import ./schedule { Burst }
 
@@ -39,6 +40,8 @@ pub type Tracker {
   // The listings whose times can't vouch for the next events, since a look may have got there
   // first.
   overtaken: Set<Text> = Set(),
+  pub readonly loans: Map<Spot, Loan> = Map(),
+  lent: Map<Text, Lent> = Map(),  // the paths of those
 }
 
 // Every change after `since` is reported. For earlier ones, there's only the lookup's
@@ -48,7 +51,11 @@ data Entry {
   since: MonotonicTime,
   heard_since: MonotonicTime,
   wants_file_watch: Bool,
+  // The change time that a loan left on a file with no digest, which its stamp doesn't have.
+  returned_at: system.FileTime? = none,
 }
+
+data Lent { spots: Set<Spot> = Set(), must_read: Bool = false }
 
 pub fn Tracker.tracks(self, path: Str) -> Bool { @entries.has(path) }
 
@@ -110,7 +117,12 @@ pub fn Tracker.forget(edit self, path: Str) {
   if @entries.swap_remove(path) is some(entry) { @unlink(path, entry.lookup.spots) }
   @unwatched.swap_remove(path)
   @stirred.swap_remove(path)
+  for spot in @lent.swap_remove(path)?.spots else Set<Spot>() {
+    @loans[spot].paths.swap_remove(path)
+  }
 }
+
+pub fn Tracker.is_lent(self, path: Str) -> Bool { @lent.has(path) }
 
 pub fn Tracker.stamp(self, path: Str) -> Stamp { @entry(path).lookup.stamp }
 
@@ -193,6 +205,59 @@ fn Tracker.stir(edit self, path: Str) {
   @stirred[path] = schedule.with_save(@stirred.get(path), Clock.monotonic())
 }
 
+pub fn Tracker.extend_loan(edit self, spot: Spot, until: MonotonicTime) { @loans[spot].due = until }
+
+// Looks at a loan's paths again, and returns those that have changed. If it `was_borrowed` by a
+// run, the moves themselves are no change.
+pub fn Tracker.end_loan(edit self, spot: Spot, was_borrowed: Bool) -> Set<Text> {
+  claim @accounts_for(old self, result)
+
+  ended = @loans.swap_remove(spot) else panic("it's on loan")
+  var changed = if was_borrowed { Set<Text>() } else { ended.moved.intersection(ended.paths) }
+  for path in ended.paths {
+    @lent[path].spots.swap_remove(spot)
+    if not @lent[path].spots.is_empty() { continue }
+    must_read = @lent.swap_remove(path)?.must_read == true
+    if was_borrowed { @note_return(path) }
+    if @refresh(path, must_read) { changed.add(path) }
+  }
+
+  changed
+}
+
+// A rename moves a file's change time, which is all there is to go by if it has no digest. That can
+// be overlooked if any write would have been heard, or if it's a link, which can't be written.
+fn Tracker.note_return(edit self, path: Str) {
+  claim every other: Text { @last_seen(other) == (old self).last_seen(other) }
+
+  if @stamp(path) is not :stored(_) or @stamp(path).has_digest() { return }
+  found = lookup.metadata_at(path) else return
+  if found.kind is :link or @entry(path).lookup.hears_every_write() {
+    @entries[path].returned_at = found.changed
+  }
+}
+
+// Returns true if the event is about a name on the path's way that's on loan, or that is from now.
+fn Tracker.lend(edit self, path: Str, event: unix.Change, may_lend: Bool) -> Bool {
+  claim identical(@entries, old @entries)
+
+  spot = spot_of(event)
+  if @lent.get(path)?.spots.has(spot) == true { return true }
+  if not may_lend or event.kind is not :moved_away or @listed_name(event, path) is not none {
+    return false
+  }
+
+  is_moved = is_sure_change(event, path, @stamp(path))
+  edit loan = @loans.get_or_insert(spot, Loan.new(Clock.monotonic()))
+  loan.add(path, @entries[path].lookup, spot, is_moved)
+  @lent.get_or_insert(path, Lent {}).spots.add(spot)
+  true
+}
+
+fn spot_of(event: unix.Change) -> Spot {
+  Spot { watch: event.id, name: system.decode_file_name(event.name) }
+}
+
 // Watches these files themselves, so that a link or a chmod leaves no doubt in their next run.
 // Returns those that have changed.
 pub fn Tracker.watch_files(edit self, paths: Set<Text>) -> Set<Text> {
@@ -249,15 +314,18 @@ fn Tracker.make_mark(self, name: Str) -> Int? {
 fn events_lost() -> unix.Change { unix.Change { id: -1, kind: :events_lost } }
 
 // Returns the paths that these events changed. A name that comes or goes only stirs a listing.
-pub fn Tracker.apply(edit self, events: [unix.Change]) -> Set<Text> {
+// If it `may_lend`, one that's renamed away changes nothing until its loan is ended.
+pub fn Tracker.apply(edit self, events: [unix.Change], may_lend: Bool = false) -> Set<Text> {
   claim @accounts_for(old self, result)
 
   // Constant saving repeats the same few events, and thousands of paths may go through one name.
-  distinct = Set.of(events.map(event => unix.Change { ..event, move_id: 0 }))
+  var distinct = Map<unix.Change, Int>()
+  for event in events.map(it => unix.Change { ..it, move_id: 0 }) { distinct.increment(event) }
   var to_follow = Set<Text>(), to_check = Set<Text>(), to_read = Set<Text>()
   var changed = Set<Text>(), to_stir = Set<Text>()
-  for event in distinct {
+  for event, times in distinct {
     for path in @paths_touched_by(event) {
+      if @lend(path, event, may_lend) { continue }
       if @listed_name(event, path) is some(name) {
         if not @entry(path).lookup.is_listing { continue }
         if not @patterns.hide_name(path, name) {
@@ -270,6 +338,10 @@ pub fn Tracker.apply(edit self, events: [unix.Change]) -> Set<Text> {
 
       if may_change_digest(event) { to_read.add(path) }
       if @keeps_its_watches(path, event) { to_check.add(path) } else { to_follow.add(path) }
+    }
+
+    if edit @loans.get(spot_of(event)) is some(loan) {
+      loan.note_event(if changes_listing(event) { times } else { 0 }, Clock.monotonic())
     }
   }
 
@@ -409,10 +481,21 @@ fn Tracker.refresh(edit self, path: Str, must_read: Bool = false, settles: Bool 
   // Names alone never change a listing before its burst is over.
   claim if result and not settles { not (old self).stamp(path).is_same_folder(@stamp(path)) }
 
+  if edit @lent.get(path) is some(lent) {
+    if must_read { lent.must_read = true }
+    return false
+  }
+
   before = copy @entry(path)
   is_stirred = @stirred.has(path)
   known: Stamp = if must_read { :absent } else { before.lookup.stamp }
   var after = @new_entry(path, known, reads_names: not is_stirred)
+  if before.returned_at is some(time)
+      and after.lookup.stamp == before.lookup.stamp.changed_at(time) {
+    after.lookup.stamp = before.lookup.stamp
+    after.returned_at = time
+  }
+
   is_in_doubt = may_hide_change(before.lookup, after.lookup)
   if before.lookup.stamp.is_same_folder(after.lookup.stamp) {
     has_other_names = after.lookup.stamp.essence() != before.lookup.stamp.essence()
@@ -457,7 +540,9 @@ fn may_overtake_events(before: Lookup, after: Lookup) -> Bool {
 fn Tracker.start_over(edit self) -> Set<Text> {
   claim @accounts_for(old self, result)
 
-  var changed = Set<Text>()
+  var changed = Set.of(@lent.keys())
+  @lent.clear()
+  @loans.clear()
   for path in @entries.keys() {
     entry = @new_entry(path, @stamp(path))
     if entry.lookup.stamp.essence() != @stamp(path).essence() { changed.add(path) }

@@ -714,3 +714,47 @@ test "on a disk that keeps no access times, a run may have seen any save, but no
   pause()
   expect tracker.glimpsed_since(Start.now()).is_empty()
 }
+
+type Meddling = nothing | write | replace | add_name | create_missing | chmod
+
+test "a borrowed folder's paths change with what's done to them meanwhile, and not with its moves" {
+  var tracker = tracking(["src", "src/a", "src/b", "src/c"]), changed = Set<Text>()
+  meddling = each(Meddling.all)
+  pause()
+  io.rename("src", "keep")
+  io.rename("other", "src")
+  expect tracker.apply(tracker.catch_up(), may_lend: true).is_empty()
+  expect tracker.sweep(9).is_empty() and tracker.is_lent("src/c")
+  io.save("src/a", "a fixture")
+  match meddling {
+    :nothing => {}
+    :write => io.open_to_write("keep/a").add("more")
+    :replace => io.save("keep/a", "new")
+    :add_name => io.save("keep/d", "new")
+    :create_missing => io.save("keep/c", "new")
+    :chmod => file_details.chmod("keep/a", 0o700)
+  }
+
+  io.rename("src", "other")
+  io.rename("keep", "src")
+  changed.add_all(tracker.apply(tracker.catch_up(), may_lend: true))
+  [spot] = tracker.loans.keys() else panic("one name is on loan")
+  expect tracker.loans[spot].moves == 4 and tracker.loans[spot].homes == Set.of(["src"])
+  was_borrowed = each(true, false)
+  changed.add_all(tracker.end_loan(spot, was_borrowed))
+  changed.extend(tracker.changes())
+  var expected = Set<Text>()
+  if not was_borrowed { expected.extend(["src", "src/a", "src/b"]) }
+  if meddling is :write | :replace | :chmod { expected.add("src/a") }
+  if meddling is :add_name | :create_missing { expected.add("src") }
+  if meddling is :create_missing { expected.add("src/c") }
+  expect changed == expected and not tracker.is_lent("src/c")
+}
+
+test "a path that's on loan changes if events are lost" {
+  var tracker = tracking(["src/a", "src/b"])
+  io.rename("src/a", "keep")
+  io.rename("keep", "src/a")
+  expect tracker.apply(tracker.catch_up(), may_lend: true).is_empty()
+  expect tracker.apply([events_lost()]) == Set.of(["src/a"]) and tracker.loans.is_empty()
+}

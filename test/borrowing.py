@@ -1,7 +1,8 @@
 #!/usr/bin/env python3
 """What a traced run moves aside and puts back is still the developer's."""
 import os
-from harness import shell_project, watching, write
+import time
+from harness import shell_project, starts, until, watching, write
 
 FILES = {"conf/a": "good", "fix/a": "good", "src/a": "good"}
 FIXTURE = "mv conf keep; cp -r fix conf; grep good conf/a; s=$?; rm -r conf; mv keep conf; exit $s"
@@ -35,5 +36,62 @@ def paths_that_it_only_asked_about_or_missed():
         watcher.expect_rest("u", "failing")
 
 
+def a_long_loan_isnt_cut_short():
+    shell_project({"t": "ls . conf; mv conf keep; cp -r fix conf; sleep 2.7; rm -r conf; mv keep conf"}, FILES)
+    with watching("--trace") as watcher:
+        watcher.expect_rest("t", "passing")
+    assert not os.path.exists("keep")
+
+
+def a_save_still_stops_a_run_that_has_put_it_back():
+    shell_project({"t": "mv src/a old; mv old src/a; grep good src/a && sleep 100"}, FILES)
+    with watching("--trace") as watcher:
+        time.sleep(2.7)
+        assert starts() == ["t"], watcher.lines
+        os.rename("src/a", "src/a~")
+        write("src/a", "evil")
+        watcher.expect_rest("t", "failing")
+
+
+def somebody_elses_moves_still_count():
+    gate = "echo > logs/ready; read go < logs/gate"
+    shell_project({"t": f"cat code; {gate}; grep good src/a; s=$?; {gate}; mv src/a old; mv old src/a; exit $s"}, {"src/a": "evil", "fix/a": "good", "code": ""})
+    os.mkfifo("logs/gate")
+    gate = os.open("logs/gate", os.O_RDWR)
+
+    def at_next_gate():
+        until(lambda: os.path.exists("logs/ready"), lambda: watcher.lines)
+        os.remove("logs/ready")
+
+    with watching("--trace", "--ignore", "logs") as watcher:
+        os.write(gate, b"\n" * 20)
+        watcher.expect_rest("t", "failing")
+        os.read(gate, 100)
+        at_next_gate()
+        write("code")
+        at_next_gate()
+        os.rename("src/a", "mine")
+        os.rename("fix/a", "src/a")
+        os.write(gate, b"\n")
+        at_next_gate()
+        os.rename("mine", "src/a")
+        os.write(gate, b"\n" * 20)
+        watcher.expect_rest("t", "failing")
+        assert "passing" not in watcher.shown("t"), watcher.lines
+
+
+def tests_that_borrow_the_same_folder():
+    tests = {"t": f"ls conf; {FIXTURE}", "u": f"cat src/a conf/a; {FIXTURE}", "v": f"cat conf/a; {FIXTURE}", "w": "ls conf; cat conf/a"}
+    shell_project(tests, FILES)
+    with watching("--trace", "-j", "1") as watcher:
+        watcher.expect_rest(tests, "passing")
+        write("src/a")
+        watcher.expect_rest("u", "passing", most=1)
+
+
 a_fixture_in_a_listed_folders_place()
+a_long_loan_isnt_cut_short()
+a_save_still_stops_a_run_that_has_put_it_back()
+somebody_elses_moves_still_count()
+tests_that_borrow_the_same_folder()
 paths_that_it_only_asked_about_or_missed()

@@ -1,0 +1,39 @@
+// A name that was renamed away while a traced run was going. The run may only be borrowing it, and
+// the event doesn't say who moved it. So the paths that go through it keep their stamps, and their
+// watches, which follow the file or folder to wherever it is, until the loan is judged.
+import ./glance
+import ./lookup { Lookup, Spot }
+import ./schedule { Burst }
+
+pub data Loan {
+  paths: Set<Text> = Set(),
+  // Those that the move itself has changed, unless it turns out to be a run's.
+  moved: Set<Text> = Set(),
+  homes: Set<Text> = Set(),  // the name's own path, as those spell it
+  moves: Int = 0,            // how often something has been heard to come or go there
+  burst: Burst,
+  due: MonotonicTime,  // when it's next to be judged
+}
+
+pub fn Loan.new(now: MonotonicTime) -> Loan {
+  burst = schedule.with_save(none, now)
+  Loan { burst, due: burst.deadline() }
+}
+
+pub fn Loan.add(edit self, path: Str, way: Lookup, spot: Spot, is_moved: Bool) {
+  @paths.add(path)
+  if is_moved { @moved.add(path) }
+
+  // Each name has a spot, so they only fail to line up if the path has a link or `..` in it.
+  names = lookup.names_last_first(glance.bare(path)).reversed()
+  at = way.spots.find(spot) else return
+  if names.get(at) != spot.name { return }
+  root = if glance.bare(path).starts_with("/") { "/" } else { "" }
+  @homes.add("{root}{names[..at + 1].join("/")}")
+}
+
+pub fn Loan.note_event(edit self, moves: Int, now: MonotonicTime) {
+  @moves += moves
+  @burst = schedule.with_save(@burst, now)
+  @due = @burst.deadline()
+}
