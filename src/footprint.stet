@@ -38,6 +38,7 @@ pub data Lessons {
   // It opened a file for reading and then replaced it, so it matters whether it takes any bytes.
   // Tracing every read is too slow to do otherwise.
   traces_reads: Bool = false,
+  links: Map<Text, Text> = Map(),  // the targets of those in what it borrowed
 }
 
 pub data Borrowing { home: Text, moves: Int, is_aside: Bool }
@@ -55,7 +56,8 @@ pub fn Footprint.new(
   take earlier_reads: Set<Text>,
   began: Moment,
 ) -> Footprint {
-  Footprint { project, patterns, earlier, earlier_reads, disk: Overlay.new(began) }
+  disk = Overlay.new(began, earlier.links)
+  Footprint { project, patterns, earlier, earlier_reads, disk }
 }
 
 // Returns the real path of what the call used, and of the new name that it gave it.
@@ -331,7 +333,19 @@ pub fn Footprint.lessons(self) -> Lessons {
         @listed.has(path) or @maybe_made.has(path) or (@earlier.traces_reads and @read.has(path))
       not is_sure and @has_taken_over(path)
     }),
+    links: Map.of_pairs(
+      @disk.links_within(@borrowed).filter_map(((path, _, target)) => (copy path, copy try target))
+    ),
   }
+}
+
+// The disk is ahead of the trace, so a link may have been aside when it was looked up. Returns the
+// inputs that weren't followed as they should have been, which the run can't rest on.
+pub fn Footprint.misread_links(self) -> Set<Text> {
+  links = @disk.links_within(@borrowed.union(Set.of(@earlier.links.keys())))
+  Set.of(links.filter_map(((path, taken_for, target)) => {
+    if taken_for == target { none } else { @glance_at(path) }
+  }))
 }
 
 // Says whether one of a test's inputs is now the run's own, or may turn out to be.

@@ -32,7 +32,13 @@ type Entry = folder | link(Text) | new_link | other
 // `way` has the links that were followed, and the folders that `..` left again.
 pub data Route { end: Text, way: List<Text> = [] }
 
-pub fn Overlay.new(began: Moment) -> Overlay { Overlay { began } }
+// `links` has the targets of those that the disk can't be asked about, since the run may move them.
+pub fn Overlay.new(began: Moment, links: Map<Text, Text>) -> Overlay {
+  Overlay {
+    began,
+    seen: Map.of_pairs(links.map((path, target) => (copy path, Entry.link(target)))),
+  }
+}
 
 pub fn Overlay.put(edit self, path: Str, take change: Change) {
   @changes[path] = change
@@ -153,8 +159,22 @@ fn Overlay.entry_on_disk(self, path: Str) -> Entry {
   if found.kind is :folder { return :folder }
   if found.kind is not :link or is_the_kernels(path) { return :other }
   if @is_during_run(found.changed.moment()) { return :new_link }
-  target = file_details.link_target(lookup.on_disk(path)) catch _ { return :new_link }
-  :link(system.decode_file_name(target))
+  :link(target_of(path) else return :new_link)
+}
+
+fn target_of(path: Str) -> Text? {
+  target = file_details.link_target(lookup.on_disk(path)) catch _ { return none }
+  system.decode_file_name(target)
+}
+
+// Returns what each name that was looked up within these `tops` was taken to lead to, if it was
+// taken for a link, and what it leads to now.
+pub fn Overlay.links_within(self, tops: Set<Text>) -> List<(Text, Text?, Text?)> {
+  if tops.is_empty() { return [] }
+  @seen.filter_map((path, entry) => {
+    if not is_within(path, tops) or not @is_in_place(path) { return none }
+    (copy path, if entry is :link(target) { some(copy target) } else { none }, target_of(path))
+  })
 }
 
 // These differ for each process that looks. A terminal in /dev/pts is only there while it's open.

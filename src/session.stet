@@ -471,6 +471,7 @@ fn Session.finish(edit self, ended: Ended) {
 
   @note_changes(@tracker.watch_files(missed))
   missed.add_all(@tracker.glimpsed_since(start))
+  if ended.footprint is some(it) { missed.add_all(it.misread_links()) }
   missed.add_all(@lent_among(report.found.union(report.missing)))
 
   earlier_inputs = copy @test(name).record.inputs

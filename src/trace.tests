@@ -1,4 +1,5 @@
 import file_details
+import io
 import system { Disks, FakeDisk }
 import tasks
 import ./glance
@@ -310,6 +311,25 @@ test "a file's bytes can be read after it has been replaced" {
   opening = opens("data", "O_RDONLY")
   lines: List<Str> = [opening, "unlink('data')", "mknod('data', S_IFREG)"]
   expect paths_after(lines, lines + ["read(3</here/data>(deleted), ''..., 9) = 4"]) == "data"
+}
+
+test "a link that was aside when it was looked up is followed by the next run, unless it's repointed" {
+  link("../data", "pkg/l")
+  lines: List<Str> = ["stat('pkg/l', 0x1)", "rename('pkg', 'keep')", "rename('keep', 'pkg')"]
+  var earlier = Lessons {}
+  for expected in [none, some("data pkg pkg/l"), none, "pkg pkg/deep pkg/l"] {
+    var trace = begin(earlier: earlier)
+    io.rename("pkg", "keep")
+    trace.play(lines)
+    io.rename("keep", "pkg")
+    is_sound = trace.footprint.misread_links().is_empty()
+    expect expected == if is_sound { some(spell(trace.footprint.report())) } else { none }
+    earlier = trace.footprint.lessons()
+    if is_sound {
+      io.remove("pkg/l")
+      link("deep", "pkg/l")
+    }
+  }
 }
 
 // Two of these are there when the run begins.
