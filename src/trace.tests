@@ -423,12 +423,17 @@ test "whatever a run does, it depends on each file that it read, and on none tha
 }
 
 // What a run can do in a folder that's laid out like pkg.
-type Use = ask | read | list | miss | lock
+type Use = ask | read | list | miss | lock | follow_link
 
 fn Use.lines(self, folder: Str) -> List<Text> {
   match self {
     :ask => ["stat('{folder}/deep/x', 0x1)"]
     :read => [opens("{folder}/data", "O_RDONLY")]
+    :follow_link => [
+      "symlink('/here/data', '{folder}/l')",
+      "stat('{folder}/l', 0x1)",
+      "unlink('{folder}/l')",
+    ]
     :list => ["getdents64(3</here/{folder}>, 0x1, 9) = 48"]
     :miss => ["stat('{folder}/none', 0x1) = ENOENT"]
     :lock => [
@@ -460,7 +465,8 @@ fn Episode.lines(self, keep: Str, for_real: Bool) -> List<Text> {
       lines.insert(0, "rename('pkg', '{keep}')")
       if fixture is some(uses) {
         made = ["pkg", "pkg/data", "pkg/deep", "pkg/deep/x"]
-        lines += made.map(path => "mkdir('{path}', 0777)") + uses.flat_map(use => use.lines("pkg"))
+        lines += made.map(path => "mkdir('{path}', 0777)")
+        lines += uses.filter(use => use is not :follow_link).flat_map(use => use.lines("pkg"))
         lines += made.reversed().map(path => "rmdir('{path}')")
       }
 
@@ -469,13 +475,17 @@ fn Episode.lines(self, keep: Str, for_real: Bool) -> List<Text> {
   }
 }
 
-fn paths_of(episodes: [Episode], for_real: Bool) -> Text {
-  lines = episodes.flat_map(episode => episode.lines("keep", for_real))
-  paths(lines.map(line => line[..]))
+fn paths_of(episodes: [Episode], keep: Str, patterns: List<Text>, for_real: Bool) -> Text {
+  lines = episodes.flat_map(episode => episode.lines(keep, for_real))
+  paths(lines.map(line => line[..]), patterns)
 }
 
 test "a run that moves things aside and back has the paths that it would have had without that" (
   episodes: List<Episode>,
 ) {
-  expect paths_of(episodes, for_real: true) == paths_of(episodes, for_real: false)
+  // A pattern may match the name that things are moved to, or a name inside them.
+  keep = each("keep", "pkg.bak", "cache.bak/keep")
+  patterns = each<List<Text>>([], ["*.bak"], ["*.bak", "deep", "none"])
+  expect paths_of(episodes, keep, patterns, for_real: true)
+    == paths_of(episodes, keep, patterns, for_real: false)
 }

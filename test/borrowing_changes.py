@@ -67,3 +67,4 @@ def every_change(is_aside, keep, *options):
 
 for is_aside in [False, True]:
     every_change(is_aside, "keep")
+    every_change(is_aside, "keep.bak", "--ignore", "*.bak")
