@@ -100,7 +100,8 @@
 
 ## Other rules, with --trace
 - Paths are shown with their links resolved, and each link on the way counts as a path of its own.
-- A file that a run renames or links, and reads by its new name, is read under its old one.
+- A file that a run renames or links, and reads by its new name, is read under its old one, even if
+  a pattern matches the new one.
 - What a run renames aside and back is still mine, and all that it read, listed, asked about or
   missed there counts. Those moves are no change to it, nor to a test that wasn't running meanwhile,
   which shows as out of date until it's back. Another run that was going is repeated.

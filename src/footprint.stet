@@ -241,7 +241,8 @@ fn is_a_making(access: Access) -> Bool {
   access.verb is :make_file | :make_folder | :make_link or access.has("O_CREAT")
 }
 
-// Patterns go by the path as the run spelled it, so the names in a link's target never match.
+// Patterns go by the path as the run spelled it, so the names in a link's target never match. Nor
+// does a name that the run has only just given to something that counts.
 fn Footprint.follow(
   edit self,
   operand: Operand,
@@ -249,13 +250,20 @@ fn Footprint.follow(
   failed: Bool = false,
   counts_way: Bool = true,
 ) -> Place {
-  is_hidden = not @patterns.is_empty() and @patterns.hide(@spelling(operand))
   route = @disk.walk(operand, follows, failed)
+  is_hidden = not @patterns.is_empty()
+    and @patterns.hide(@spelling(operand))
+    and not @counts_by_old_name(route.end)
+    and not route.way.any(path => @counts_by_old_name(path))
   if counts_way {
     for path in route.way { @find(Place { path, is_hidden }) }
   }
 
   Place { path: route.end, is_hidden }
+}
+
+fn Footprint.counts_by_old_name(self, path: Str) -> Bool {
+  @disk.below_moved(path) is some(rest) and not @patterns.hide(rest.trim_prefix("/"))
 }
 
 fn Footprint.spelling(self, operand: Operand) -> Text {

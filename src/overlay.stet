@@ -78,6 +78,17 @@ pub fn Overlay.home(self, path: Str) -> Text? {
   join(folder, base_name(path))
 }
 
+// If the path is in something that the run has moved from elsewhere, returns the rest of it.
+pub fn Overlay.below_moved(self, path: Str) -> Text? {
+  var above = path
+  while above != "/" {
+    if @changes.get(above) is some(:moved(origin)) and origin != above { return path[above.size..] }
+    above = parent(above)
+  }
+
+  none
+}
+
 pub fn Overlay.source(self, path: Str) -> Source {
   var above = path
   while above != "/" {
