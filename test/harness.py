@@ -37,6 +37,38 @@ def save_by_rename(path, text="good"):
     os.rename(f"{path}.tmp", path)
 
 
+@contextlib.contextmanager
+def constantly(save, period=0.05):
+    """Calls `save` at that very rate, in the background."""
+    stop = threading.Event()
+
+    def keep_saving():
+        while not stop.wait(period - time.monotonic() % period):
+            save()
+
+    saver = threading.Thread(target=keep_saving)
+    saver.start()
+    try:
+        yield
+    finally:
+        stop.set()
+        saver.join()
+
+
+def keeps_access_times():
+    write("probe/a")
+    before = os.stat("probe").st_atime_ns
+    time.sleep(0.1)
+    os.listdir("probe")
+    return os.stat("probe").st_atime_ns != before
+
+
+def skip_unless_access_times_are_kept():
+    if not keeps_access_times():
+        write(os.environ["SKIP_FILE"], "this disk keeps no access times")
+        raise SystemExit
+
+
 def write_list(tests):
     write("tests.txt", "".join(f"{name}: sh check {name} {paths}\n" for name, paths in tests.items()))
 

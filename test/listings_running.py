@@ -2,7 +2,7 @@
 """A run outlasts a save by rename in a folder that it lists, unless it may have seen it half done."""
 import os
 import time
-from harness import save_by_rename, shell_project, starts, until, watching, write
+from harness import keeps_access_times, save_by_rename, shell_project, starts, until, watching, write
 
 # A test says that it has got here, and waits to be let through.
 GATE = "echo >> logs/ready; read go < logs/gate"
@@ -34,14 +34,6 @@ def rest_with_gate_open(watcher, gate):
     runs = watcher.rest()
     os.read(gate, 100)
     return runs
-
-
-def keeps_access_times():
-    before = os.stat("src").st_atime_ns
-    save_by_rename("src/a")
-    os.listdir("src")
-    time.sleep(0.1)
-    return os.stat("src").st_atime_ns != before
 
 
 def a_save_while_it_runs(options):

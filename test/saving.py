@@ -1,0 +1,27 @@
+#!/usr/bin/env python3
+"""Constant saving by rename doesn't starve a test that only lists the folder between saves."""
+import sys
+from harness import constantly, save_by_rename, shell_project, skip_unless_access_times_are_kept, until, watching, write
+
+IMPORTS = f'{sys.executable} -B -c "import app.m,time; time.sleep(1); assert app.m.x==1"'
+
+
+def expect_result(watcher, status, seconds=10):
+    before = watcher.shown("t").count(status)
+    until(lambda: watcher.shown("t").count(status) > before, lambda: watcher.lines, seconds)
+
+
+def a_python_import(prefix, *options):
+    shell_project({"t": prefix + IMPORTS}, {"app/m.py": "x=1", "notes.md": ""})
+    with watching(*options) as watcher:
+        watcher.expect_rest("t", "passing")
+        with constantly(lambda: save_by_rename("notes.md")):
+            write("app/m.py", "x=2")
+            expect_result(watcher, "failing")
+            write("app/m.py", "x=1")
+            expect_result(watcher, "passing")
+
+
+skip_unless_access_times_are_kept()
+a_python_import("", "--trace")
+a_python_import(r"printf 'read .\nread app/m.py\n' >> R; ")
