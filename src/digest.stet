@@ -35,12 +35,15 @@ pub fn of_folder(path: Str) -> u64? {
   hash.digest()
 }
 
-// Sums up a folder's names and their kinds. Returns none unless it can be listed.
-pub fn of_names(path: Str, patterns: Patterns) -> u64? {
+pub type Kind = file | folder | link | other
+pub type Names = Frozen<Map<Text, Kind>>
+
+// Returns none unless the folder can be listed.
+pub fn names_in(path: Str, patterns: Patterns) -> Names? {
   folder = io.Folder.open_to_read(lookup.on_disk(path)) catch _ { return none }
   :ok(entries) = FileInfo.read_folder(folder.handle) else return none
-  var hash = xxh.Xxh64.new()
-  for entry in entries.sorted_by(entry => entry.name[..]) {
+  var names = Map<Text, Kind>()
+  for entry in entries {
     name = system.decode_file_name(entry.name)
     if patterns.hide_name(path, name) { continue }
 
@@ -51,14 +54,19 @@ pub fn of_names(path: Str, patterns: Patterns) -> u64? {
       entry.kind
     }
 
-    hash.add("/{name}/{kind_name(kind else :unknown)}")
+    names[name] = Kind.from_name((kind else :unknown).name) else :other
   }
 
-  hash.digest()
+  Frozen.of(names)
 }
 
-fn kind_name(kind: system.FileKind) -> Str {
-  if kind is :file | :folder | :link { kind.name } else { "other" }
+// Sums up a folder's names and their kinds.
+pub fn of_names(names: Names) -> u64 {
+  var entries = names.map((name, kind) => (system.raw_name_bytes(name), "/{name}/{kind.name}"))
+  entries.sort_by(entry => entry.0[..])
+  var hash = xxh.Xxh64.new()
+  for (_, entry) in entries { hash.add(entry) }
+  hash.digest()
 }
 
 fn hash_metadata(file: system.OpenFile, details: unix.Metadata) -> xxh.Xxh64 {

@@ -4,7 +4,7 @@
 import file_details
 import system { FileTime }
 import unix
-import ./digest
+import ./digest { Names }
 import ./folder_times { Times }
 import ./glance
 import ./ignore { Patterns }
@@ -55,6 +55,11 @@ pub fn Stamp.without_names(self) -> Stamp {
   if self is :stored(version) { :stored(Version { ..version, names: none }) } else { self }
 }
 
+pub fn Stamp.with_names(self, names: Names) -> Stamp {
+  :stored(version) = self else return self
+  :stored(Version { ..version, names: digest.of_names(names) })
+}
+
 pub fn Stamp.changed_at(self, changed: FileTime) -> Stamp {
   if self is :stored(version) { :stored(Version { ..version, changed }) } else { self }
 }
@@ -83,6 +88,7 @@ pub data Lookup {
   spots: List<Spot> = [],
   is_fully_watched: Bool = true,
   is_listing: Bool = false,
+  names: Names? = none,        // of a listing, if they were read
   modified: FileTime? = none,  // even if the stamp leaves it out
   // A listing's times, just before its names were read and just after.
   found: Times? = none,
@@ -119,13 +125,11 @@ pub fn look_up(
   if is_whole and known.without_digest() == lookup.stamp {
     lookup.stamp = known
   } else {
-    lookup.stamp = :stored(
-      if lookup.is_listing {
-        with_listing(version, path, patterns, reads_names)
-      } else {
-        Version { ..version, digest: digest_of(path) }
-      }
-    )
+    if lookup.is_listing {
+      lookup.read_listing(version, path, patterns, reads_names)
+    } else {
+      lookup.stamp = :stored(Version { ..version, digest: digest_of(path) })
+    }
 
     // The digest may be of bytes that were written just now.
     if stamp_of(path) is :stored(later) { lookup.note_time(later.changed) }
@@ -135,9 +139,16 @@ pub fn look_up(
   lookup
 }
 
-fn with_listing(version: Version, path: Str, patterns: Patterns, reads_names: Bool) -> Version {
-  names = if reads_names { some(digest.of_names(path, patterns) else return version) } else { none }
-  Version { ..version, digest: digest.of_folder(path), names }
+fn Lookup.read_listing(
+  edit self,
+  version: Version,
+  path: Str,
+  patterns: Patterns,
+  reads_names: Bool,
+) {
+  if reads_names { @names = digest.names_in(path, patterns) else return }
+  names = @names.map(it => digest.of_names(it))
+  @stamp = :stored(Version { ..version, digest: digest.of_folder(path), names })
 }
 
 // This has no digest.

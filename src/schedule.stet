@@ -5,7 +5,7 @@
 
 // A burst ends when the saves pause. It also ends if they never do, or nothing would ever run.
 pub const pause = 100ms
-const longest_burst = 1s
+pub const longest_burst = 1s
 
 pub type Jobs = Int where it >= 1
 

@@ -260,7 +260,7 @@ fn Session.note_changes(edit self, paths: Set<Text>, saved_at: MonotonicTime? = 
 }
 
 fn Session.burst_deadline(self) -> MonotonicTime? {
-  @board.schedule.burst_deadline() else @tracker.stirred.map((_, burst) => burst.deadline()).min()
+  @board.schedule.burst_deadline() else @tracker.stirred.map((_, stir) => stir.deadline()).min()
 }
 
 // Judges the stirred listings if the burst is over, so that their tests are part of it. One that
@@ -270,17 +270,36 @@ fn Session.settle_listings(edit self, now: MonotonicTime) -> Bool {
   claim identical(@runs, old @runs)
   claim identical(@board.schedule.running, old @board.schedule.running)
 
-  var due = List<Text>()
-  for path, burst in @tracker.stirred {
+  var due = List<Text>(), calm = List<Text>()
+  for path, stir in @tracker.stirred {
+    if stir.postponed_until is some(time) and now < time { continue }
     is_in_burst = @board.would_rerun(path)
-    if is_in_burst { @board.note_save(burst.last_save) }
-    if is_in_burst or burst.deadline() <= now { due.push(path) }
+    if is_in_burst { @board.note_save(stir.burst.last_save) }
+    if is_in_burst or stir.deadline() <= now { due.push(path) }
+
+    // If saves never pause, a burst may always end during one. Results still get to show.
+    if stir.odd.is_empty() and now >= stir.burst.first_save + schedule.longest_burst {
+      calm.push(path)
+    }
   }
 
   burst = copy @board.schedule.burst
-  if due.is_empty() or (burst is some(it) and now < it.deadline()) { return false }
-  @note_changes(@tracker.settle(due), saved_at: burst?.last_save)
-  true
+  if burst is some(it) and now < it.deadline() { due = calm }
+  for path in due { @note_changes(@judge(path, now), saved_at: burst?.last_save) }
+  not due.is_empty()
+}
+
+// Returns the listing if it has changed. It isn't listed for names that can't count yet, since that
+// would leave the running tests in doubt.
+fn Session.judge(edit self, path: Str, now: MonotonicTime) -> Set<Text> {
+  var changed = Set<Text>()
+  if @tracker.stirred[path].odd.is_empty() or not @tracker.lasting_names(path, now).is_empty() {
+    changed = @tracker.list([copy path])
+    changed.add_all(@tracker.settle(path, @tracker.lasting_names(path, now)))
+  }
+
+  if @tracker.stirred.has(path) { @tracker.postpone(path, until: now + schedule.pause) }
+  changed
 }
 
 fn Session.may_lend(self) -> Bool { @mode.is_traced and not @board.schedule.running.is_empty() }
@@ -501,9 +520,13 @@ fn Session.settle_listings_of(edit self, ended: Ended, start: Start) {
   stirred = @tracker.stirred.keys().filter(path => inputs.has(path) or ended.report.found.has(path))
   if stirred.is_empty() { return }
   (_, own) = own_paths(ended, @tracker, inputs, start)
-  @note_changes(@tracker.settle(stirred.filter(path => own.has(path))))
-  listed = stirred.filter(path => @tracker.may_have_been_listed(path))
-  @note_changes(@tracker.settle(listed, is_over: false))
+  for path in stirred {
+    if not own.has(path) and not @tracker.may_have_been_listed(path) { continue }
+    @note_changes(@tracker.list([copy path]))
+    odd = copy @tracker.stirred.get(path)?.odd else continue
+    @note_changes(@tracker.settle(path, lasting: if own.has(path) { odd } else { Set() }))
+  }
+
   @look_at(Set())  // Somebody else's name may have been among those.
 }
 

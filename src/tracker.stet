@@ -9,7 +9,7 @@ import ./folder_times
 import ./ignore { Patterns }
 import ./loan { Loan }
 import ./lookup { Lookup, Spot, Stamp }
-import ./schedule { Burst }
+import ./stir { Stir }
 
 // A round of reading files again takes a few milliseconds, however many of them are due.
 const bytes_per_round = 16 << 20
@@ -34,9 +34,9 @@ pub type Tracker {
   names_heard: Map<Text, Map<Text, MonotonicTime>> = Map(),
   // The listings in which names have come or gone, and when. Each keeps the stamp that it had
   // before, until `settle` says whether it has changed.
-  pub readonly stirred: Map<Text, Burst> = Map(),
-  // For each listing, the last time that a run may have seen names there that it no longer has.
-  glimpsed_at: Map<Text, MonotonicTime> = Map(),
+  pub readonly stirred: Map<Text, Stir> = Map(),
+  // For each listing, the last time that a run may have seen each name in passing.
+  glimpsed_at: Map<Text, Map<Text, MonotonicTime>> = Map(),
   // The listings whose times can't vouch for the next events, since a look may have got there
   // first.
   overtaken: Set<Text> = Set(),
@@ -168,16 +168,30 @@ pub fn Tracker.has_heard_every_name(self, path: Str, start: Start) -> Bool {
 }
 
 pub fn Tracker.forget_names(edit self, before: MonotonicTime) {
-  for _, edit heard in @names_heard { heard.retain((_, time) => time >= before) }
-  @names_heard.retain((_, heard) => not heard.is_empty())
-  @glimpsed_at.retain((_, time) => time >= before)
+  forget_times(edit @names_heard, before)
+  forget_times(edit @glimpsed_at, before)
+}
+
+fn forget_times(edit listings: Map<Text, Map<Text, MonotonicTime>>, before: MonotonicTime) {
+  for _, edit times in listings { times.retain((_, time) => time >= before) }
+  listings.retain((_, times) => not times.is_empty())
 }
 
 // Returns the listings that a run may have seen in the middle of a save. It can't rest on those,
 // whatever names they end up with.
 pub fn Tracker.glimpsed_since(self, start: Start) -> Set<Text> {
-  glimpsed = @glimpsed_at.filter((_, time) => time >= start.monotonic).keys()
-  Set.of(glimpsed + @stirred.keys().filter(path => @may_have_been_listed(path)))
+  listings = Set.of(@glimpsed_at.keys() + @stirred.keys())
+  listings.filter(path => not @names_glimpsed(path, start).is_empty())
+}
+
+fn Tracker.names_glimpsed(self, path: Str, start: Start) -> List<Text> {
+  gone = @glimpsed_at.get(path)?.filter((_, time) => time >= start.monotonic).keys() else []
+  stir = @stirred.get(path) else return gone
+  gone + if @may_have_been_listed(path) { stir.odd.keys() } else { stir.exposed.keys() }
+}
+
+fn Tracker.note_glimpse(edit self, path: Str, name: Str) {
+  @glimpsed_at.get_or_insert(path, Map())[name] = Clock.monotonic()
 }
 
 // Returns true unless it's sure that nobody has listed this folder since it was stirred.
@@ -186,23 +200,58 @@ pub fn Tracker.may_have_been_listed(self, path: Str) -> Bool {
   not listed.rule_out_listing(now)
 }
 
-// Judges stirred listings by the names that they have now, and returns those that have changed.
-// Unless their burst `is_over`, other names may still be put back, so those stay stirred.
-pub fn Tracker.settle(edit self, paths: [Text], is_over: Bool = true) -> Set<Text> {
+// Returns those of a stirred listing's odd names that aren't just part of a save.
+pub fn Tracker.lasting_names(self, path: Str, now: MonotonicTime) -> Set<Text> {
+  stir = @stirred.get(path) else return Set()
+  stir.odd.filter(name => not stir.may_be_passing(name, @entry(path).lookup.names, now))
+}
+
+pub fn Tracker.postpone(edit self, path: Str, until: MonotonicTime) {
+  @stirred[path].postpone(until)
+}
+
+// Lists these folders again, to see which names are odd. Returns those that have changed otherwise.
+pub fn Tracker.list(edit self, paths: [Text]) -> Set<Text> {
   claim @accounts_for(old self, result)
 
   var changed = Set<Text>()
   for path in paths {
-    burst = @stirred.swap_remove(path) else continue
-    if @refresh(path, must_read: true, settles: is_over) { changed.add(path) }
-    if not is_over and @stirred.has(path) { @stirred[path] = burst }
+    if @refresh(path, must_read: true, reads_names: true) { changed.add(path) }
   }
 
   changed
 }
 
-fn Tracker.stir(edit self, path: Str) {
-  @stirred[path] = schedule.with_save(@stirred.get(path), Clock.monotonic())
+// Judges a stirred listing that has just been listed. Of its odd names, the `lasting` ones are a
+// change, and any others keep it stirred. Returns it if it has changed.
+pub fn Tracker.settle(edit self, path: Str, lasting: Set<Text>) -> Set<Text> {
+  claim @accounts_for(old self, result)
+
+  if @is_lent(path) { return Set() }
+  edit stir = @stirred.get(path) else return Set()
+  edit found = @entries[path].lookup
+  if not lasting.is_empty() and copy found.names is some(settled) {
+    names = stir.settle(lasting, settled)
+    found.stamp = found.stamp.with_names(names)
+    found.names = names
+  }
+
+  if stir.odd.is_empty() { @stirred.swap_remove(path) }
+  if lasting.is_empty() { Set() } else { Set.of([copy path]) }
+}
+
+// `heard` says whether each of these names is there now.
+fn Tracker.stir(edit self, path: Str, heard: Map<Text, Bool>, is_overtaken: Bool) {
+  claim identical(@entries, old @entries)
+
+  now = Clock.monotonic()
+  is_seen = is_overtaken or @may_have_been_listed(path)
+  for name, _ in heard {
+    @names_heard.get_or_insert(path, Map())[name] = now
+    if is_seen or @stirred.get(path)?.exposed.has(name) == true { @note_glimpse(path, name) }
+  }
+
+  @stirred.get_or_insert(path, Stir.new(now)).note_events(heard, @entries[path].lookup.names, now)
 }
 
 pub fn Tracker.extend_loan(edit self, spot: Spot, until: MonotonicTime) { @loans[spot].due = until }
@@ -322,15 +371,18 @@ pub fn Tracker.apply(edit self, events: [unix.Change], may_lend: Bool = false) -
   var distinct = Map<unix.Change, Int>()
   for event in events.map(it => unix.Change { ..it, move_id: 0 }) { distinct.increment(event) }
   var to_follow = Set<Text>(), to_check = Set<Text>(), to_read = Set<Text>()
-  var changed = Set<Text>(), to_stir = Set<Text>()
+  var changed = Set<Text>(), to_stir = Map<Text, Map<Text, Bool>>()
+  arrivals = Map.of(events.filter(event => changes_listing(event)), event => {
+    (spot_of(event), event.kind is :created | :moved_here)
+  })
+
   for event, times in distinct {
     for path in @paths_touched_by(event) {
       if @lend(path, event, may_lend) { continue }
       if @listed_name(event, path) is some(name) {
         if not @entry(path).lookup.is_listing { continue }
         if not @patterns.hide_name(path, name) {
-          to_stir.add(path)
-          @names_heard.get_or_insert(path, Map()).put(name, Clock.monotonic())
+          to_stir.get_or_insert(path, Map())[name] = arrivals[spot_of(event)]
         }
       } else if is_sure_change(event, path, @stamp(path)) {
         changed.add(path)
@@ -346,11 +398,7 @@ pub fn Tracker.apply(edit self, events: [unix.Change], may_lend: Bool = false) -
   }
 
   overtaken = if events.is_empty() { Set<Text>() } else { replace(edit @overtaken, Set()) }
-  for path in to_stir {
-    @stir(path)
-    if overtaken.has(path) or @may_have_been_listed(path) { @glimpsed_at[path] = Clock.monotonic() }
-  }
-
+  for path, heard in to_stir { @stir(path, heard, overtaken.has(path)) }
   for path in to_read {
     listed = @entry(path).lookup.listed else continue
     now = folder_times.at(path) else continue
@@ -469,17 +517,22 @@ fn is_sure_change(event: unix.Change, path: Str, stamp: Stamp) -> Bool {
   }
 }
 
-// Follows the path again. Returns true if it has changed. Other names in a listing only stir it,
-// unless this `settles` it.
-fn Tracker.refresh(edit self, path: Str, must_read: Bool = false, settles: Bool = false) -> Bool {
+// Follows the path again. Returns true if it has changed. Other names in a listing only stir it.
+// They're read unless it's stirred already, or `reads_names` says otherwise.
+fn Tracker.refresh(
+  edit self,
+  path: Str,
+  must_read: Bool = false,
+  reads_names: Bool? = none,
+) -> Bool {
   claim (old self).tracks(path) and @tracks(path) and every other: Text {
     other == path or @last_seen(other) == (old self).last_seen(other)
   }
 
   claim result == (@last_seen(path) != (old self).last_seen(path))
 
-  // Names alone never change a listing before its burst is over.
-  claim if result and not settles { not (old self).stamp(path).is_same_folder(@stamp(path)) }
+  // Names alone never change a listing before it's judged.
+  claim if result { not (old self).stamp(path).is_same_folder(@stamp(path)) }
 
   if edit @lent.get(path) is some(lent) {
     if must_read { lent.must_read = true }
@@ -487,9 +540,9 @@ fn Tracker.refresh(edit self, path: Str, must_read: Bool = false, settles: Bool 
   }
 
   before = copy @entry(path)
-  is_stirred = @stirred.has(path)
   known: Stamp = if must_read { :absent } else { before.lookup.stamp }
-  var after = @new_entry(path, known, reads_names: not is_stirred)
+  lists = reads_names else (not @stirred.has(path))
+  var after = @new_entry(path, known, reads_names: lists)
   if before.returned_at is some(time)
       and after.lookup.stamp == before.lookup.stamp.changed_at(time) {
     after.lookup.stamp = before.lookup.stamp
@@ -498,13 +551,12 @@ fn Tracker.refresh(edit self, path: Str, must_read: Bool = false, settles: Bool 
 
   is_in_doubt = may_hide_change(before.lookup, after.lookup)
   if before.lookup.stamp.is_same_folder(after.lookup.stamp) {
-    has_other_names = after.lookup.stamp.essence() != before.lookup.stamp.essence()
-    if has_other_names and not settles and not is_stirred { @stir(path) }
     if may_overtake_events(before.lookup, after.lookup) { @overtaken.add(path) }
-    if @stirred.has(path) {
-      after.lookup.stamp = before.lookup.stamp
-      after.lookup.listed = before.lookup.listed
-    }
+    @compare_names(path, before.lookup, edit after.lookup)
+  } else if lists or not after.lookup.is_listing {
+    @stirred.swap_remove(path)
+  } else if before.lookup.stamp.has_names() or not @stirred.has(path) {
+    @stirred[path] = Stir.new(Clock.monotonic())  // Its names are read when it's judged.
   }
 
   has_changed = after.lookup.stamp.essence() != before.lookup.stamp.essence()
@@ -519,6 +571,28 @@ fn Tracker.refresh(edit self, path: Str, must_read: Bool = false, settles: Bool 
 
   @store(path, after)
   has_changed
+}
+
+// Notes which names are odd, if `after` has read them. Those don't count yet, so it's left with the
+// names of `before`.
+fn Tracker.compare_names(edit self, path: Str, before: Lookup, edit after: Lookup) {
+  claim identical(@entries, old @entries) and after.stamp.essence() == before.stamp.essence()
+
+  found = replace(edit after.names, before.names)
+  if after.stamp.essence() != before.stamp.essence() {
+    after.stamp = before.stamp
+    if found is not none {
+      _ = @stirred.get_or_insert(path, Stir.new(Clock.monotonic()))
+    }
+  }
+
+  (some(names), some(settled)) = (found, before.names) else {
+    after.listed = before.listed
+    return
+  }
+
+  for name in @stirred.get(path)?.exposed.keys() else [] { @note_glimpse(path, name) }
+  if edit @stirred.get(path) is some(stir) { stir.note_listing(names, settled, Clock.monotonic()) }
 }
 
 // A missing file may have come and gone with its folder. And a new change time may be all that's
@@ -544,8 +618,12 @@ fn Tracker.start_over(edit self) -> Set<Text> {
   @lent.clear()
   @loans.clear()
   for path in @entries.keys() {
-    entry = @new_entry(path, @stamp(path))
-    if entry.lookup.stamp.essence() != @stamp(path).essence() { changed.add(path) }
+    entry = @new_entry(path, @stamp(path).without_names())
+    if entry.lookup.stamp.essence() != @stamp(path).essence() {
+      changed.add(path)
+      @stirred.swap_remove(path)
+    }
+
     @store(path, entry)
   }
 

@@ -436,7 +436,13 @@ fn Tracker.found_by(edit self, finder: Finder) -> List<Text> {
     :lost_events => @apply([events_lost()])
   }
 
-  changed.union(@settle(@stirred.keys())).keys().sorted()
+  changed.union(@settle_all()).keys().sorted()
+}
+
+fn Tracker.settle_all(edit self) -> Set<Text> {
+  var changed = @list(@stirred.keys())
+  for path, stir in copy @stirred { changed.add_all(@settle(path, lasting: stir.odd)) }
+  changed
 }
 
 test "a file changes exactly if it's written, or its mode, owner, time or attributes differ" (
@@ -653,7 +659,7 @@ test "a listing is only judged when its burst is over, however often it's looked
   io.rename("src/a", "src/a~")
   if each(true, false) { expect not tracker.check("src") }
   expect tracker.apply(tracker.catch_up()).is_empty() and tracker.sweep(1).is_empty()
-  expect tracker.settle(["src"], is_over: false).is_empty()
+  expect tracker.list(["src"]).is_empty() and tracker.settle("src", lasting: Set()).is_empty()
   expect tracker.stirred.has("src") and tracker.stamp("src") == stamp
 
   is_put_back = each(true, false)

@@ -1,0 +1,89 @@
+// A listed folder in which names have come or gone, until it's judged.
+import ./digest { Names }
+import ./schedule { Burst }
+
+pub type Stir {
+  pub readonly burst: Burst,
+  // The names that aren't as the listing's stamp has them.
+  pub readonly odd: Set<Text> = Set(),
+  // Those that were odd when we last listed the folder. That spent its access time, so there's no
+  // telling who else has seen them.
+  pub readonly exposed: Set<Text> = Set(),
+  odd_since: Map<Text, MonotonicTime> = Map(),
+  pub readonly found: Names? = none,  // by that listing
+  pub readonly postponed_until: MonotonicTime? = none,
+}
+
+pub fn Stir.new(now: MonotonicTime) -> Stir { Stir { burst: schedule.with_save(none, now) } }
+
+pub fn Stir.deadline(self) -> MonotonicTime { @postponed_until else @burst.deadline() }
+
+// It's to be judged then, or as usual if there's another event first.
+pub fn Stir.postpone(edit self, until: MonotonicTime) { @postponed_until = until }
+
+// `heard` says whether each of these names is there now, and `settled` has the stamp's names.
+pub fn Stir.note_events(edit self, heard: Map<Text, Bool>, settled: Names?, now: MonotonicTime) {
+  @burst = schedule.with_save(@burst, now)
+  @postponed_until = none
+  names = settled else return
+  for name, is_there in heard {
+    if is_there == names.has(name) {
+      @odd.swap_remove(name)
+      @exposed.swap_remove(name)
+    } else {
+      @add_odd(name, now)
+    }
+  }
+
+  @forget_times(now)
+}
+
+pub fn Stir.note_listing(edit self, take found: Names, settled: Names, now: MonotonicTime) {
+  @odd.clear()
+  for name, kind in found.value {
+    if settled.get(name) != kind { @add_odd(name, now) }
+  }
+
+  for name, _ in settled.value {
+    if not found.has(name) { @add_odd(name, now) }
+  }
+
+  @exposed = @odd
+  @found = found
+  @forget_times(now)
+}
+
+fn Stir.add_odd(edit self, name: Str, now: MonotonicTime) {
+  @odd.add(name)
+  _ = @odd_since.get_or_insert(name, now)
+}
+
+// A new name isn't new again for having been moved aside during a save.
+fn Stir.forget_times(edit self, now: MonotonicTime) {
+  if @odd_since.size == @odd.size or @odd.any(name => @is_young(name, now)) { return }
+  @odd_since.retain((name, _) => @odd.has(name))
+}
+
+fn Stir.is_young(self, name: Str, now: MonotonicTime) -> Bool {
+  now < @odd_since[name] + schedule.pause
+}
+
+// A burst that never pauses may be ended halfway through a save. Returns true if this odd name has
+// only just been added, and so may be that save's temporary file.
+pub fn Stir.may_be_passing(self, name: Str, settled: Names?, now: MonotonicTime) -> Bool {
+  @is_young(name, now) and settled?.has(name) == false
+}
+
+// Returns the stamp's names once these odd ones count, as they were last listed.
+pub fn Stir.settle(edit self, lasting: Set<Text>, settled: Names) -> Names {
+  found = @found else panic("it has been listed")
+  var names = copy settled.value
+  for name in lasting {
+    if found.get(name) is some(kind) { names[name] = kind } else { names.swap_remove(name) }
+    @odd.swap_remove(name)
+    @exposed.swap_remove(name)
+    @odd_since.swap_remove(name)
+  }
+
+  Frozen.of(names)
+}
