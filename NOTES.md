@@ -1,11 +1,7 @@
 # Notes
 
 ## Open questions
-- **Does a run keep its result if it listed a folder in the middle of a save?** It doesn't, even if
-  the folder ends up with the same names. It may have passed on a name that has since come or gone,
-  so rule 1 outranks rule 13 there. A run that listed the folder before or after the save keeps its
-  result, if the folder's access time shows that nobody listed it in between. So two tests that run
-  together, and list a folder while both have scratch files in it, can still rerun each other.
+None.
 
 ## Rules that must always hold
 1. A test never shows as passing if a file that it read has changed since that run began.
@@ -22,9 +18,10 @@
 11. A traced test's own scratch files never keep it rerunning. They aren't files that it read.
 12. A pattern never hides a change to a path that it doesn't match.
 13. A result is never thrown away just because its test listed the folder in which I saved a file by
-    rename.
+    rename, unless it may have listed it during that save.
 14. A name that stays added, removed or renamed always reruns the tests that listed its folder.
 15. Moving my file or folder aside and back never hides a change to it from the test that did so.
+16. Constant saving by rename never starves a test that only lists the folder between saves.
 
 ## Other rules
 - A burst ends after 100 ms with no save that affects a test, or 1 s after it began. A name that
@@ -70,7 +67,8 @@
   folder.
 - A save by rename costs a running test that lists the folder one more run if anybody may have
   listed it meanwhile, as on a disk that keeps no access times, or if the folder wasn't being
-  watched yet.
+  watched yet. The save lasts until the watcher has heard of its end and listed the folder itself.
+- If a burst is ended after 1 s, a name that was added in its last 100 ms is judged later.
 - A run that begins before a burst is over is repeated if that burst changes a folder that it lists.
 - After the kernel has lost events, listings are judged at once, and not when the burst is over.
 - A result that was saved before rule 13 costs one run if its test listed a folder.

@@ -12,11 +12,15 @@ pub fn at(path: Str) -> Times? {
   Times { accessed: folder.accessed, modified: folder.modified, changed: folder.changed }
 }
 
-// Returns true if nobody has listed the folder since its names began to move. Most disks move the
-// access time for the first listing after each change. One that doesn't gives itself away, since
-// our own listing didn't move it either.
+// Most disks only move the access time for the first listing after each change. Returns true if
+// ours was that one, so that no other will move it until the names move again. A disk that keeps no
+// access times gives itself away here, since our own listing didn't move it either.
+pub fn Times.is_armed(self) -> Bool { @changed < @accessed }
+
+// Returns true if nobody has listed the folder since its names began to move, or they haven't yet.
 pub fn Times.rule_out_listing(self, now: Times) -> Bool {
-  now.accessed == @accessed and @changed < @accessed < now.modified
+  @is_armed()
+    and (now.changed == @changed or (now.accessed == @accessed and @accessed < now.modified))
 }
 
 // The folder's metadata was heard being set. Returns true unless its modification time is the same,

@@ -8,6 +8,7 @@ fn times(accessed: Int, modified: Int, changed: Int) -> Times {
 
 test "a listing is only ruled out by an access time that would have moved" {
   expect times(2, 1, 1).rule_out_listing(times(2, 5, 5))
+  expect times(2, 1, 1).rule_out_listing(times(2, 1, 1))  // The events were older than our listing.
   (listed, now) = each(
     (times(2, 1, 1), times(4, 5, 5)),  // Somebody listed it.
     (times(0, 1, 1), times(0, 5, 5)),  // The disk keeps no access times,

@@ -103,7 +103,7 @@ pub fn Session.close(edit self) { @runs.stop_all() }
 // Waits until there may be something for `advance` to do. It loses nothing if it's canceled.
 pub fn Session.wait(edit self) {
   var deadline = @next_sweep
-  for time in [@burst_deadline(), @reload_at, @next_review(), @next_loan_due()] {
+  for time in [@burst_deadline(), @reload_at, @next_review(), @next_loan_due(), @next_arming()] {
     deadline = min(deadline, time else deadline)
   }
 
@@ -133,6 +133,7 @@ pub fn Session.advance(edit self) -> Bool {
   if not @mode.is_traced { @stop_spoiled_runs() }
   if @next_review() is some(time) and Clock.monotonic() >= time { @review_traced_runs() }
   @start_runs()
+  @arm_listings()
   replace(edit @has_news, false)
     or @tracker.stirred.keys() != @shown_stirred
     or @tracker.loans.keys() != @shown_loans
@@ -300,6 +301,21 @@ fn Session.judge(edit self, path: Str, now: MonotonicTime) -> Set<Text> {
 
   if @tracker.stirred.has(path) { @tracker.postpone(path, until: now + schedule.pause) }
   changed
+}
+
+fn Session.next_arming(self) -> MonotonicTime? {
+  if @board.schedule.running.is_empty() { none } else { @tracker.next_arming() }
+}
+
+// Lists the folders that have their names back after a save, for the sake of the running tests.
+fn Session.arm_listings(edit self) {
+  if @next_arming() is none { return }
+  due = @tracker.take_unarmed(Clock.monotonic())
+  calm = due.filter(path => @tracker.stirred.get(path)?.odd.is_empty() != false)
+  @note_changes(@tracker.list(calm))
+
+  // Otherwise the next save would be taken for one that this listing had got ahead of.
+  if not calm.is_empty() and @tracker.has_overtaken() { @look_at(Set()) }
 }
 
 fn Session.may_lend(self) -> Bool { @mode.is_traced and not @board.schedule.running.is_empty() }

@@ -40,6 +40,8 @@ pub type Tracker {
   // The listings whose times can't vouch for the next events, since a look may have got there
   // first.
   overtaken: Set<Text> = Set(),
+  // The listings whose names have moved since their access times were armed.
+  unarmed: Map<Text, Tries> = Map(),
   pub readonly loans: Map<Spot, Loan> = Map(),
   lent: Map<Text, Lent> = Map(),  // the paths of those
 }
@@ -54,6 +56,9 @@ data Entry {
   // The change time that a loan left on a file with no digest, which its stamp doesn't have.
   returned_at: system.FileTime? = none,
 }
+
+// A listing in the same tick of the disk's clock as a change may arm nothing, so there's a second.
+data Tries { next: MonotonicTime, last: MonotonicTime }
 
 data Lent { spots: Set<Spot> = Set(), must_read: Bool = false }
 
@@ -117,6 +122,7 @@ pub fn Tracker.forget(edit self, path: Str) {
   if @entries.swap_remove(path) is some(entry) { @unlink(path, entry.lookup.spots) }
   @unwatched.swap_remove(path)
   @stirred.swap_remove(path)
+  @unarmed.swap_remove(path)
   for spot in @lent.swap_remove(path)?.spots else Set<Spot>() {
     @loans[spot].paths.swap_remove(path)
   }
@@ -222,6 +228,30 @@ pub fn Tracker.list(edit self, paths: [Text]) -> Set<Text> {
   changed
 }
 
+pub fn Tracker.next_arming(self) -> MonotonicTime? { @unarmed.map((_, tries) => tries.next).min() }
+
+// Returns the folders to `list` now, since a save in them has just ended. A run that lists one
+// before the next save then leaves its access time alone, and so can be told from one that lists it
+// during that save.
+pub fn Tracker.take_unarmed(edit self, now: MonotonicTime) -> List<Text> {
+  claim identical(@entries, old @entries)
+
+  due = @unarmed.filter((_, tries) => tries.next <= now).keys()
+  for path in due {
+    last = @unarmed[path].last
+    if last <= now { @unarmed.swap_remove(path) } else { @unarmed[path].next = last }
+  }
+
+  // If its time has moved since the last events, the next save has begun.
+  due.filter(path => {
+    found = @entry(path).lookup
+    found.names is not none and folder_times.at(path)?.modified == found.modified
+  })
+}
+
+// Returns true if the next events may be older than the last look at their folder.
+pub fn Tracker.has_overtaken(self) -> Bool { not @overtaken.is_empty() }
+
 // Judges a stirred listing that has just been listed. Of its odd names, the `lasting` ones are a
 // change, and any others keep it stirred. Returns it if it has changed.
 pub fn Tracker.settle(edit self, path: Str, lasting: Set<Text>) -> Set<Text> {
@@ -240,11 +270,19 @@ pub fn Tracker.settle(edit self, path: Str, lasting: Set<Text>) -> Set<Text> {
   if lasting.is_empty() { Set() } else { Set.of([copy path]) }
 }
 
-// `heard` says whether each of these names is there now.
+// `heard` says whether each name that counts is there now.
 fn Tracker.stir(edit self, path: Str, heard: Map<Text, Bool>, is_overtaken: Bool) {
   claim identical(@entries, old @entries)
 
   now = Clock.monotonic()
+  last = now + lookup.tick / 2
+  if heard.is_empty() {
+    // An ignored name may be a save's temporary file, so that gets time to end.
+    _ = @unarmed.get_or_insert(path, Tries { next: last, last })
+    return
+  }
+
+  @unarmed[path] = Tries { next: now, last }
   is_seen = is_overtaken or @may_have_been_listed(path)
   for name, _ in heard {
     @names_heard.get_or_insert(path, Map())[name] = now
@@ -381,9 +419,8 @@ pub fn Tracker.apply(edit self, events: [unix.Change], may_lend: Bool = false) -
       if @lend(path, event, may_lend) { continue }
       if @listed_name(event, path) is some(name) {
         if not @entry(path).lookup.is_listing { continue }
-        if not @patterns.hide_name(path, name) {
-          to_stir.get_or_insert(path, Map())[name] = arrivals[spot_of(event)]
-        }
+        edit heard = to_stir.get_or_insert(path, Map())
+        if not @patterns.hide_name(path, name) { heard[name] = arrivals[spot_of(event)] }
       } else if is_sure_change(event, path, @stamp(path)) {
         changed.add(path)
       }
@@ -402,7 +439,7 @@ pub fn Tracker.apply(edit self, events: [unix.Change], may_lend: Bool = false) -
   for path in to_read {
     listed = @entry(path).lookup.listed else continue
     now = folder_times.at(path) else continue
-    have_moved = to_follow.has(path) or @stirred.has(path)
+    have_moved = to_follow.has(path) or @stirred.has(path) or @unarmed.has(path)
     if overtaken.has(path) or listed.suggest_new_time(now, have_moved) { changed.add(path) }
   }
 
@@ -412,7 +449,8 @@ pub fn Tracker.apply(edit self, events: [unix.Change], may_lend: Bool = false) -
   }
 
   for path in to_follow {
-    if @refresh(path, must_read: to_read.has(path)) { changed.add(path) }
+    reads_names = if to_stir.has(path) { some(false) } else { none }
+    if @refresh(path, must_read: to_read.has(path), reads_names) { changed.add(path) }
   }
 
   for path in to_check {
@@ -591,6 +629,7 @@ fn Tracker.compare_names(edit self, path: Str, before: Lookup, edit after: Looku
     return
   }
 
+  if after.listed?.is_armed() == true { @unarmed.swap_remove(path) }
   for name in @stirred.get(path)?.exposed.keys() else [] { @note_glimpse(path, name) }
   if edit @stirred.get(path) is some(stir) { stir.note_listing(names, settled, Clock.monotonic()) }
 }
