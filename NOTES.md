@@ -22,6 +22,8 @@ None.
 14. A name that stays added, removed or renamed always reruns the tests that listed its folder.
 15. Moving my file or folder aside and back never hides a change to it from the test that did so.
 16. Constant saving by rename never starves a test that only lists the folder between saves.
+17. Traced tests never keep each other rerunning just by listing a folder that holds each other's
+    scratch files, and never pass on a name that didn't last.
 
 ## Other rules
 - A burst ends after 100 ms with no save that affects a test, or 1 s after it began. A name that
@@ -58,8 +60,8 @@ None.
   it's being watched, the old one is kept.
 - A folder's listing has changed if, when the burst is over or at a restart, it has other names than
   before, or one of another kind (file, folder, link or other). Names that a pattern matches don't
-  count, and other tests' scratch files do. Until then, the tests that listed it show as out of
-  date.
+  count, and without `--trace` other tests' scratch files do. Until then, the tests that listed it
+  show as out of date.
 - Replacing a listed folder is a change, and so is a new mode, owner or extended attribute. Setting
   its mode or owner to what it already is isn't.
 - A listed folder's modification time only counts if the watcher hears it being set. A needless
@@ -112,6 +114,11 @@ None.
 - What somebody else puts in a run's own folder counts if the run finds it, and it's still there.
 - A run's own files don't change a folder that it lists, unless its report names that folder. If
   they do come or go there, somebody else's save by rename in it may cost one more run.
+- A name that a run makes, and has removed by its end, is no change to a listing for a test that
+  wasn't running meanwhile. That shows as out of date until the name goes. A run that may have listed
+  the name is repeated, and a test that missed that very name reruns.
+- A name that a run leaves behind, or renames away for good, counts when that run has ended or been
+  stopped. One that I add meanwhile counts when its burst is over.
 - A call that fails counts as asking about its path, even if it would only have written. If a file
   can't be created for lack of its folder, the folder is missing.
 - A binary's dynamic loader counts as its interpreter. Paths in /dev/pts are ignored.

@@ -3,6 +3,7 @@ import ./calls { Access, Operand }
 import ./glance
 import ./ignore { Patterns }
 import ./interpreter
+import ./litter { Borrowing, Litter }
 import ./lookup
 import ./overlay { Change, Overlay, Source }
 import ./report { Report }
@@ -23,9 +24,7 @@ pub type Footprint {
   made: Set<Text> = Set(),  // where it has created, emptied or replaced something
   // The same by their homes, in folders that aren't its own, unless it has put back what was there.
   taken: Set<Text> = Set(),
-  borrowed: Set<Text> = Set(),    // the homes of what it has renamed that wasn't its own
-  aside: Set<Text> = Set(),       // those that it hasn't put back
-  moves: Map<Text, Int> = Map(),  // how often it may have made something come or go at each home
+  pub readonly litter: Litter,
   maybe_made: Set<Text> = Set(),  // the files that it may have created, as by appending
   strangers: Set<Text> = Set(),   // what it has found in a place that it had emptied
   fresh: Set<Text> = Set(),       // those that `new_reads` hasn't returned
@@ -41,8 +40,6 @@ pub data Lessons {
   links: Map<Text, Text> = Map(),  // the targets of those in what it borrowed
 }
 
-pub data Borrowing { home: Text, moves: Int, is_aside: Bool }
-
 // A path that the run has only asked about may still become its own.
 type Use = asked | opened | read
 
@@ -57,7 +54,14 @@ pub fn Footprint.new(
   began: Moment,
 ) -> Footprint {
   disk = Overlay.new(began, earlier.links)
-  Footprint { project, patterns, earlier, earlier_reads, disk }
+  Footprint {
+    project,
+    patterns,
+    earlier,
+    earlier_reads,
+    disk,
+    litter: Litter.new(Clock.monotonic()),
+  }
 }
 
 // Returns the real path of what the call used, and of the new name that it gave it.
@@ -119,13 +123,11 @@ fn Footprint.note_new_name(edit self, access: Access, from: Place, to: Place) {
 
 fn Footprint.note_departure(edit self, path: Str) {
   home = @disk.home(path) else return
-  if @disk.source(path) != :foreign(home) { return }
-  @borrowed.add(home)
-  @aside.add(home)
+  if @disk.source(path) == :foreign(home) { @litter.note_departure(home) }
 }
 
 fn Footprint.vacate(edit self, path: Str) {
-  if @disk.home(path) is some(home) { @moves.increment(home) }
+  if @disk.home(path) is some(home) { @litter.note_move(home) }
   @disk.put(path, :gone)
 }
 
@@ -170,6 +172,7 @@ fn Footprint.was_created(edit self, path: Str) -> Bool {
       if @was_read_earlier(origin) { return false }
       is_new = @disk.is_new(path)
       if is_new != false { @maybe_made.add(path) }
+      if is_new is none { @litter.note_move(origin) }
       is_new == true
     }
   }
@@ -182,10 +185,10 @@ fn Footprint.was_read_earlier(self, path: Str) -> Bool {
 
 fn Footprint.make(edit self, path: Str, take change: Change) {
   if @disk.home(path) is some(home) {
-    @moves.increment(home)
+    @litter.note_move(home)
     if change == :moved(home) {
       @taken.swap_remove(home)
-      @aside.swap_remove(home)
+      @litter.note_return(home)
     } else {
       @taken.add(home)
     }
@@ -342,7 +345,8 @@ pub fn Footprint.lessons(self) -> Lessons {
       not is_sure and @has_taken_over(path)
     }),
     links: Map.of_pairs(
-      @disk.links_within(@borrowed).filter_map(((path, _, target)) => (copy path, copy try target))
+      @disk.links_within(@litter.borrowed)
+        .filter_map(((path, _, target)) => (copy path, copy try target))
     ),
   }
 }
@@ -350,7 +354,7 @@ pub fn Footprint.lessons(self) -> Lessons {
 // The disk is ahead of the trace, so a link may have been aside when it was looked up. Returns the
 // inputs that weren't followed as they should have been, which the run can't rest on.
 pub fn Footprint.misread_links(self) -> Set<Text> {
-  links = @disk.links_within(@borrowed.union(Set.of(@earlier.links.keys())))
+  links = @disk.links_within(@litter.borrowed.union(Set.of(@earlier.links.keys())))
   Set.of(links.filter_map(((path, taken_for, target)) => {
     if taken_for == target { none } else { @glance_at(path) }
   }))
@@ -364,13 +368,30 @@ pub fn Footprint.owns(self, input: Str) -> Bool {
 
 // Says whether the run has moved one of a test's inputs aside, and not put it back yet.
 pub fn Footprint.has_aside(self, input: Str) -> Bool {
-  not @aside.is_empty() and overlay.is_within(@long_form(glance.bare(input)), @aside)
+  not @litter.aside.is_empty() and overlay.is_within(@long_form(glance.bare(input)), @litter.aside)
 }
 
 // Returns none unless the run has borrowed what one of these paths names.
 pub fn Footprint.borrowing(self, spellings: Set<Text>) -> Borrowing? {
-  home = try spellings.map(path => @long_form(path)).first_where(path => @borrowed.has(path))
-  Borrowing { home, moves: @moves[home], is_aside: @aside.has(home) }
+  spellings.filter_map(path => @litter.borrowing(@long_form(path))).first()
+}
+
+// Says whether it's the run that has added this name to a listed folder, or else that has taken
+// away or replaced one that `was_there`.
+pub fn Footprint.has_scratch(self, listing: Str, name: Str, was_there: Bool) -> Bool {
+  if was_there { return @explains(listing, [copy name]) }
+  path = overlay.join(@long_form(listing), name)
+  (@taken.has(path) or @maybe_made.has(path)) and not @disk.is_gone(path)
+}
+
+// Returns the names that the run has in a listed folder, and that may not have been there before.
+pub fn Footprint.new_names(self, listing: Str) -> List<Text> {
+  folder = @long_form(listing)
+  @litter.names_in(folder).filter(name => {
+    path = overlay.join(folder, name)
+    @has_scratch(listing, name, was_there: false)
+      and (@disk.is_moved_here(path) or @disk.is_new(path) != false)
+  })
 }
 
 // Says whether it was the run that made all these names come or go in a listed folder.
@@ -381,7 +402,7 @@ pub fn Footprint.explains(self, listing: Str, names: [Text]) -> Bool {
     path = overlay.join(folder, name)
     @made.has(path)
       or @taken.has(path)
-      or @borrowed.has(path)
+      or @litter.borrowed.has(path)
       or @maybe_made.has(path)
       or @has_cleared(path)
   })
@@ -403,7 +424,7 @@ pub fn Footprint.locks(self) -> Set<Text> {
 // Returns the paths that the run has read since this was last asked. Those that it has moved aside
 // wait until they're back, since a look would find something else there.
 pub fn Footprint.new_reads(edit self) -> Set<Text> {
-  waiting = @fresh.filter(path => overlay.is_within(path, @aside))
+  waiting = @fresh.filter(path => overlay.is_within(path, @litter.aside))
   ready = replace(edit @fresh, waiting).difference(@fresh)
   @inputs_at(ready.filter(path => not @is_own(path)).keys())
 }
@@ -438,7 +459,4 @@ fn Footprint.short_form(self, path: Str) -> Text {
   if rest.is_empty() { "." } else { rest.trim_prefix("/") }
 }
 
-fn Footprint.long_form(self, path: Str) -> Text {
-  if path.starts_with("/") { return path }
-  if path == "." { @project } else { "{@project}/{path}" }
-}
+fn Footprint.long_form(self, path: Str) -> Text { overlay.long_form(path, @project) }

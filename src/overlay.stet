@@ -71,6 +71,10 @@ pub fn Overlay.is_gone(self, path: Str) -> Bool { @source(path) is :vacant }
 // Returns true if the path leads to whatever it did when the run began.
 pub fn Overlay.is_in_place(self, path: Str) -> Bool { @source(path) == :foreign(path) }
 
+pub fn Overlay.is_moved_here(self, path: Str) -> Bool {
+  @changes.get(path) is some(:moved(_) | :tree)
+}
+
 // Returns what this name would be called if the run had moved none of the folders above it, or none
 // if it's in a folder of the run's own.
 pub fn Overlay.home(self, path: Str) -> Text? {
@@ -215,6 +219,16 @@ pub fn is_within(path: Str, tops: Set<Text>) -> Bool {
   }
 
   false
+}
+
+// Returns the absolute form of a path that's tracked for a test of this project.
+pub fn long_form(path: Str, project: Str) -> Text {
+  var long: Text = if path.starts_with("/") { "/" } else { project }
+  for name in path.split('/') {
+    if name is not "" | "." { long = join(long, name) }
+  }
+
+  long
 }
 
 pub fn base_name(path: Str) -> Str { path.cut_last('/').1 else path }

@@ -4,9 +4,10 @@ import io
 import tasks
 import unix
 import ./board { Board, Test }
-import ./footprint { Borrowing }
+import ./footprint { Footprint }
 import ./glance
 import ./ignore { Patterns }
+import ./litter { Borrowing }
 import ./lookup { Spot, Stamp }
 import ./memory { Memory }
 import ./mode { Mode }
@@ -42,6 +43,7 @@ pub type Session {
   tracker: Tracker,
   runs: Runs,
   events: List<unix.Change> = [],
+  woke_at: MonotonicTime,  // The traces have been read as far as this.
   next_sweep: MonotonicTime,
   last_review: MonotonicTime,
   suspects: Map<Text, Set<Text>> = Map(),  // each traced run's unexplained changes, as of then
@@ -86,6 +88,7 @@ pub fn Session.open(list: Path, limits: Limits, mode: Mode = Mode {}) -> Session
     board: Board.new(limits.max_running),
     tracker: Tracker.open(patterns),
     runs: Runs.new(limits.time_limit, patterns, mode.is_traced),
+    woke_at: Clock.monotonic(),
     next_sweep: Clock.monotonic(),
     last_review: Clock.monotonic(),
   }
@@ -117,7 +120,7 @@ pub fn Session.wait(edit self) {
 
 // Deals with all that has happened. Returns true if the summary may have changed.
 pub fn Session.advance(edit self) -> Bool {
-  woke_at = Clock.monotonic()
+  @woke_at = Clock.monotonic()
   @note_changes(@tracker.apply(replace(edit @events, []), @may_lend()))
   while @runs.next_ended() is some(ended) { @finish(ended) }
   if Clock.monotonic() >= @next_sweep {
@@ -128,7 +131,7 @@ pub fn Session.advance(edit self) -> Bool {
     @next_sweep = Clock.monotonic() + sweep_interval
   }
 
-  @settle_loans(woke_at)
+  @settle_loans(@woke_at)
   if @reload_at is some(time) and Clock.monotonic() >= time { @reload() }
   if not @mode.is_traced { @stop_spoiled_runs() }
   if @next_review() is some(time) and Clock.monotonic() >= time { @review_traced_runs() }
@@ -294,13 +297,60 @@ fn Session.settle_listings(edit self, now: MonotonicTime) -> Bool {
 // would leave the running tests in doubt.
 fn Session.judge(edit self, path: Str, now: MonotonicTime) -> Set<Text> {
   var changed = Set<Text>()
-  if @tracker.stirred[path].odd.is_empty() or not @tracker.lasting_names(path, now).is_empty() {
+  if @tracker.stirred[path].odd.is_empty() or not @lasting_names(path, now).is_empty() {
     changed = @tracker.list([copy path])
-    changed.add_all(@tracker.settle(path, @tracker.lasting_names(path, now)))
+    changed.add_all(@tracker.settle(path, @lasting_names(path, now)))
   }
 
   if @tracker.stirred.has(path) { @tracker.postpone(path, until: now + schedule.pause) }
   changed
+}
+
+// Returns the odd names of a stirred listing that count by now. A run's own don't until it has
+// ended, and nor does one that was heard too late for the traces to show whose it is.
+fn Session.lasting_names(self, path: Str, now: MonotonicTime) -> Set<Text> {
+  as_of = if @may_lend() { min(now, @woke_at + schedule.pause - 1ms) } else { now }
+  @tracker.lasting_names(path, as_of).filter(name => not @is_scratch(path, name))
+}
+
+fn Session.is_scratch(self, path: Str, name: Str) -> Bool {
+  was_there = @tracker.has_name(path, name)
+  @board.schedule.running.any(
+    test => @runs.footprint(test)?.has_scratch(path, name, was_there) == true
+  )
+}
+
+// The names that a run leaves behind count at once, while they can be set aside for its own test.
+fn Session.settle_leftovers(edit self, footprint: Footprint) {
+  claim identical(@runs, old @runs)
+  claim identical(@board.schedule.running, old @board.schedule.running)
+
+  for path in @tracker.stirred.keys() {
+    if @leftovers(footprint, path).is_empty() { continue }
+    @note_changes(@tracker.list([copy path]))
+    @note_changes(@tracker.settle(path, lasting: @leftovers(footprint, path)))
+  }
+}
+
+fn Session.leftovers(self, footprint: Footprint, path: Str) -> Set<Text> {
+  stir = @tracker.stirred.get(path) else return Set()
+  stir.odd.filter(name => footprint.has_scratch(path, name, @tracker.has_name(path, name)))
+}
+
+// A folder may have had other runs' scratch files in it when it was first listed.
+fn Session.unsettle_scratch(edit self, paths: Set<Text>) {
+  claim identical(@runs, old @runs)
+  claim identical(@board.schedule.running, old @board.schedule.running)
+  claim every path: Text { @tracker.tracks(path) == (old @tracker).tracks(path) }
+
+  for test in @board.schedule.running.keys() {
+    began = @runs.footprint(test)?.litter.began else continue
+    for path in paths {
+      if not @tracker.was_first_listed_since(path, began) { continue }
+      names = @runs.footprint(test)?.new_names(path) else []
+      @note_changes(@tracker.unsettle(path, names))
+    }
+  }
 }
 
 fn Session.next_arming(self) -> MonotonicTime? {
@@ -326,7 +376,7 @@ fn Session.lent_among(self, paths: Set<Text>) -> Set<Text> {
 
 fn Session.next_loan_due(self) -> MonotonicTime? { @tracker.loans.map((_, loan) => loan.due).min() }
 
-// The traces have been read as far as `now`. A loan that no run is behind is a save like any other,
+// A loan that no run is behind is a save like any other,
 // so it's part of the burst.
 fn Session.settle_loans(edit self, now: MonotonicTime) {
   for spot in @tracker.loans.keys() {
@@ -353,8 +403,8 @@ fn Session.borrowers(self, spot: Spot) -> Map<Text, Borrowing> {
   }))
 }
 
-// What a run has borrowed is judged when it ends, if not before.
-fn Session.end_loans_to(edit self, ended: Ended) {
+// Judges what a traced run has borrowed and what it has left behind, even if it was stopped.
+fn Session.clear_up_after(edit self, ended: Ended) {
   claim identical(@runs, old @runs)
   claim identical(@board.schedule.running, old @board.schedule.running)
 
@@ -367,6 +417,7 @@ fn Session.end_loans_to(edit self, ended: Ended) {
   }
 
   @moves_heard.swap_remove(ended.name)
+  @settle_leftovers(footprint)
 }
 
 // If runs made all the moves that were heard, the paths only change if they now look different. But
@@ -491,14 +542,15 @@ fn Session.finish(edit self, ended: Ended) {
   }
 
   Ended { name, report, .. } = ended
-  @end_loans_to(ended)
+  @clear_up_after(ended)
   start =
     copy @board.tests.get(name)?.start else return @board.finish_stopped(name, Clock.monotonic())
 
   // A close is judged by a file's digest, so that has to be of the bytes that this run read.
   @note_changes(@tracker.read_again(report.found.keys()))
   @look_at(report.found.union(report.missing))
-  @settle_listings_of(ended, start)
+  @unsettle_scratch(report.found)
+  @settle_listings_of(ended)
   var missed = report.found.filter(path => @tracker.may_have_missed(path, start, was_found: true))
   for path in report.missing {
     if @tracker.may_have_missed(path, start, was_found: false) { missed.add(path) }
@@ -525,9 +577,9 @@ fn Session.finish(edit self, ended: Ended) {
   @has_news = true
 }
 
-// A run that has ended can't wait for the burst to end too. The names that it left itself are
-// judged now, while they can be set aside, and so is a listing that has its old names back already.
-fn Session.settle_listings_of(edit self, ended: Ended, start: Start) {
+// A run that has ended can't wait for the burst to end too, if it may have listed a stirred folder.
+// That's listed now, to see whether it has its old names back.
+fn Session.settle_listings_of(edit self, ended: Ended) {
   claim identical(@runs, old @runs)
   claim identical(@board.schedule.running, old @board.schedule.running)
   claim every path: Text { @tracker.tracks(path) == (old @tracker).tracks(path) }
@@ -535,20 +587,15 @@ fn Session.settle_listings_of(edit self, ended: Ended, start: Start) {
   inputs = @test(ended.name).record.inputs
   stirred = @tracker.stirred.keys().filter(path => inputs.has(path) or ended.report.found.has(path))
   if stirred.is_empty() { return }
-  (_, own) = own_paths(ended, @tracker, inputs, start)
-  for path in stirred {
-    if not own.has(path) and not @tracker.may_have_been_listed(path) { continue }
-    @note_changes(@tracker.list([copy path]))
-    odd = copy @tracker.stirred.get(path)?.odd else continue
-    @note_changes(@tracker.settle(path, lasting: if own.has(path) { odd } else { Set() }))
-  }
-
-  @look_at(Set())  // Somebody else's name may have been among those.
+  listed = stirred.filter(path => @tracker.may_have_been_listed(path))
+  @note_changes(@tracker.list(listed))
+  for path in listed { @note_changes(@tracker.settle(path, lasting: Set())) }
+  @look_at(Set())  // That listing may have got ahead of some events.
 }
 
 // Returns the `inputs` that a traced run has made its own, and the paths that it depends on though
 // it has changed them itself. Those are its locks, and the listings in which only its own files
-// came or went. Whatever else happens to such a folder shows in the glance at it.
+// have counted. Whatever else happens to such a folder shows in the glance at it.
 fn own_paths(
   ended: Ended,
   tracker: Tracker,
@@ -561,10 +608,10 @@ fn own_paths(
   locks = footprint.locks().filter(path => not tracker.exists(path))
   listings = inputs.filter(path => {
     names = tracker.names_changed(path, start.monotonic, Clock.monotonic())
-    not names.is_empty()
+    names.any(name => footprint.explains(path, [copy name]))
       and not ended.reported.has(path)
       and tracker.has_heard_every_name(path, start)
-      and footprint.explains(path, names)
+      and footprint.explains(path, tracker.names_glimpsed(path, start))
   })
 
   (inputs.filter(path => footprint.owns(path)), locks.union(listings))

@@ -5,6 +5,7 @@ import io
 import system
 import tasks
 import unix
+import ./digest { Names }
 import ./folder_times
 import ./ignore { Patterns }
 import ./loan { Loan }
@@ -190,7 +191,9 @@ pub fn Tracker.glimpsed_since(self, start: Start) -> Set<Text> {
   listings.filter(path => not @names_glimpsed(path, start).is_empty())
 }
 
-fn Tracker.names_glimpsed(self, path: Str, start: Start) -> List<Text> {
+// Returns the names that a run may have seen in a listing, and that it no longer has or may not
+// keep.
+pub fn Tracker.names_glimpsed(self, path: Str, start: Start) -> List<Text> {
   gone = @glimpsed_at.get(path)?.filter((_, time) => time >= start.monotonic).keys() else []
   stir = @stirred.get(path) else return gone
   gone + if @may_have_been_listed(path) { stir.odd.keys() } else { stir.exposed.keys() }
@@ -210,6 +213,37 @@ pub fn Tracker.may_have_been_listed(self, path: Str) -> Bool {
 pub fn Tracker.lasting_names(self, path: Str, now: MonotonicTime) -> Set<Text> {
   stir = @stirred.get(path) else return Set()
   stir.odd.filter(name => not stir.may_be_passing(name, @entry(path).lookup.names, now))
+}
+
+// Says whether a listing's stamp has this name.
+pub fn Tracker.has_name(self, path: Str, name: Str) -> Bool {
+  @entries.get(path)?.lookup.names?.has(name) == true
+}
+
+// Returns true if this is a listing whose names were first read after that time.
+pub fn Tracker.was_first_listed_since(self, path: Str, time: MonotonicTime) -> Bool {
+  @entry(path).lookup.is_listing and @entry(path).since >= time
+}
+
+// Takes these names out of a listing's stamp, so that they're odd. Returns it if it had any.
+pub fn Tracker.unsettle(edit self, path: Str, names: [Text]) -> Set<Text> {
+  claim @accounts_for(old self, result)
+
+  unsure = names.filter(name => @has_name(path, name) and @stirred.get(path)?.odd.has(name) != true)
+  if unsure.is_empty() { return Set() }
+  var kept = copy (@entry(path).lookup.names else panic("it has names")).value
+  for name in unsure { kept.swap_remove(name) }
+  @set_names(path, Frozen.of(kept))
+  @stirred.get_or_insert(path, Stir.new(Clock.monotonic())).expose(unsure, Clock.monotonic())
+  Set.of([copy path])
+}
+
+fn Tracker.set_names(edit self, path: Str, take names: Names) {
+  claim @accounts_for(old self, Set.of([copy path]))
+
+  edit found = @entries[path].lookup
+  found.stamp = found.stamp.with_names(names)
+  found.names = names
 }
 
 pub fn Tracker.postpone(edit self, path: Str, until: MonotonicTime) {
@@ -257,16 +291,14 @@ pub fn Tracker.has_overtaken(self) -> Bool { not @overtaken.is_empty() }
 pub fn Tracker.settle(edit self, path: Str, lasting: Set<Text>) -> Set<Text> {
   claim @accounts_for(old self, result)
 
-  if @is_lent(path) { return Set() }
-  edit stir = @stirred.get(path) else return Set()
-  edit found = @entries[path].lookup
-  if not lasting.is_empty() and copy found.names is some(settled) {
-    names = stir.settle(lasting, settled)
-    found.stamp = found.stamp.with_names(names)
-    found.names = names
+  if @is_lent(path) or not @stirred.has(path) { return Set() }
+  if not lasting.is_empty() {
+    settled = copy @entry(path).lookup.names else panic("it has odd names")
+    @set_names(path, @stirred[path].settle(lasting, settled))
+    for name in lasting { @note_glimpse(path, name) }
   }
 
-  if stir.odd.is_empty() { @stirred.swap_remove(path) }
+  if @stirred[path].odd.is_empty() { @stirred.swap_remove(path) }
   if lasting.is_empty() { Set() } else { Set.of([copy path]) }
 }
 

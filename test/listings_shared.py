@@ -24,7 +24,7 @@ def another_tests_scratch_file():
         write("code", ":\n")
         assert watcher.rest() == ["u"], watcher.lines
         write("code", "sleep 1\n")
-        assert watcher.rest() == ["t", "t", "u"], watcher.lines
+        assert watcher.rest() == ["u"] and watcher.row("t") == "passing", watcher.lines
 
 
 a_save_along_with_a_touch_or_a_chmod()

@@ -1,0 +1,35 @@
+// What a traced run has done in folders that aren't its own, where other tests may see it. Each
+// name goes by its home: its real path, before the run had moved any folder above it.
+import ./overlay
+
+pub type Litter {
+  pub readonly began: MonotonicTime,
+  // By folder, how often the run may have made something come or go at each name.
+  moves: Map<Text, Map<Text, Int>> = Map(),
+  pub readonly borrowed: Set<Text> = Set(),  // what it has renamed that wasn't its own
+  pub readonly aside: Set<Text> = Set(),     // those that it hasn't put back
+}
+
+pub data Borrowing { home: Text, moves: Int, is_aside: Bool }
+
+pub fn Litter.new(began: MonotonicTime) -> Litter { Litter { began } }
+
+pub fn Litter.note_move(edit self, home: Str) {
+  @moves.get_or_insert(overlay.parent(home), Map()).increment(overlay.base_name(home))
+}
+
+pub fn Litter.note_departure(edit self, home: Str) {
+  @borrowed.add(home)
+  @aside.add(home)
+}
+
+pub fn Litter.note_return(edit self, home: Str) { @aside.swap_remove(home) }
+
+pub fn Litter.names_in(self, folder: Str) -> List<Text> { @moves.get(folder)?.keys() else [] }
+
+// Returns none unless the run has borrowed what was there.
+pub fn Litter.borrowing(self, home: Str) -> Borrowing? {
+  if not @borrowed.has(home) { return none }
+  moves = @moves[overlay.parent(home)][overlay.base_name(home)]
+  Borrowing { home, moves, is_aside: @aside.has(home) }
+}

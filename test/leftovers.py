@@ -1,0 +1,39 @@
+#!/usr/bin/env python3
+"""What still counts in a listed folder while another traced test has a name there."""
+import os
+import time
+from harness import shell_project, starts, until, watching, write
+
+# u does whatever the file called code says.
+TESTS = {"t": "! ls src | grep bad", "u": ". ./code"}
+
+
+def start_u(watcher, code):
+    write("code", code)
+    until(lambda: os.path.exists("src/u.tmp"), lambda: watcher.lines)
+
+
+def a_name_that_is_left_behind():
+    shell_project(TESTS, {"src/a": "", "code": ":"})
+    with watching("--trace", "--timeout", "2s") as watcher:
+        watcher.rest()
+        for code in ["touch src/u.tmp; sleep 1.3", "touch src/u.tmp; sleep 100"]:
+            start_u(watcher, code)
+            time.sleep(1.1)
+            assert starts()[watcher.starts_seen:] == ["u"], watcher.lines
+            assert watcher.rest() == ["t", "u"] and watcher.row("t") == "passing", watcher.lines
+            write("code", ":")
+            os.remove("src/u.tmp")
+            watcher.rest()
+
+
+def without_tracing_a_scratch_file_counts():
+    shell_project({"t": "echo read src >> R", "u": "echo read code >> R; . ./code"}, {"src/a": "", "code": ":"})
+    with watching("-j", "4") as watcher:
+        watcher.rest()
+        start_u(watcher, "touch src/u.tmp; sleep 1; rm src/u.tmp")
+        assert watcher.rest() == ["t", "t", "u"], watcher.lines
+
+
+a_name_that_is_left_behind()
+without_tracing_a_scratch_file_counts()
