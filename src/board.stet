@@ -18,12 +18,16 @@ pub type Test {
 
 pub fn Test.was_last_run_stopped(self) -> Bool { @patience > first_patience }
 
-pub type Board { pub readonly tests: Map<Text, Test> = Map(), pub readonly schedule: Schedule }
-  // A test that's out of date is never forgotten: it's waiting, or its command is running or
-  // stopping. So whatever deals with a command's end has to ask for it again.
+pub type Board {
+  pub readonly tests: Map<Text, Test> = Map(),
+  pub readonly schedule: Schedule,
+  pub readonly parked: Set<Text> = Set(),  // They've stepped out of the queue, to take turns.
+}
+  // A test that's out of date is never forgotten: it's waiting or parked, or its command is running
+  // or stopping. So whatever deals with a command's end has to ask for it again.
   claim every name, test in @tests {
     if test.record.status() is :out_of_date {
-      @schedule.is_waiting(name) or @schedule.running.has(name)
+      @schedule.is_waiting(name) or @schedule.running.has(name) or @parked.has(name)
     }
   }
   // A test that's passing is never asked for, and the others are ranked by their own last failures.
@@ -36,12 +40,13 @@ pub type Board { pub readonly tests: Map<Text, Test> = Map(), pub readonly sched
     test.record.is_running == (test.start is not none)
       and if test.record.is_running { @schedule.running.has(name) }
   }
-  // A waiting test keeps its place until it starts or leaves the list. Once its burst has ended,
-  // nothing sets it back.
+  // A waiting test keeps its place until it starts, is parked or leaves the list. Once its burst
+  // has ended, nothing sets it back.
   claim every method {
     every request in old @schedule.waiting {
       @schedule.waiting.has(request)
         or @schedule.running.has(request.name)
+        or @parked.has(request.name)
         or not @tests.has(request.name)
     }
   }
@@ -74,6 +79,30 @@ pub fn Board.add(edit self, name: Str, command: Str, take record: Record, now: M
 pub fn Board.remove(edit self, name: Str) {
   @tests.swap_remove(name)
   @schedule.withdraw(name)
+  @parked.swap_remove(name)
+}
+
+// Returns the test that `start_next` would.
+pub fn Board.up_next(self, now: MonotonicTime) -> Text? {
+  if @schedule.running.size >= @schedule.max_running { return none }
+  var ahead = copy @schedule
+  ahead.end_burst_if_due(now)
+  ahead.start_next()
+}
+
+pub fn Board.park(edit self, name: Str) {
+  @parked.add(name)
+  @schedule.withdraw(name)
+}
+
+pub fn Board.unpark(edit self, name: Str, now: MonotonicTime) {
+  claim not @parked.has(name)
+
+  if @tests.get(name) is some(test) and test.record.status() is not :passing {
+    request_run(edit @schedule, name, test.record, now)
+  }
+
+  @parked.swap_remove(name)
 }
 
 pub fn Board.rerun_failures(edit self, now: MonotonicTime) {
@@ -172,10 +201,11 @@ pub fn Board.start_next(edit self, now: Start, exists: fn(Str) -> Bool) -> Text?
     }
   }
 
-  // If there's room and no burst is being gathered, no test that's out of date is left waiting.
+  // If there's room and no burst is being gathered, no test that's out of date is left waiting,
+  // unless it's parked.
   claim if result is none and @schedule.running.size < @schedule.max_running {
     @schedule.burst is not none or every name, test in @tests {
-      test.record.status() is not :out_of_date or @schedule.running.has(name)
+      test.record.status() is not :out_of_date or @schedule.running.has(name) or @parked.has(name)
     }
   }
 
@@ -186,6 +216,7 @@ pub fn Board.start_next(edit self, now: Start, exists: fn(Str) -> Bool) -> Text?
   edit test = @tests[name]
   test.record.begin_run(created: test.record.unfound.filter(path => exists(path)))
   test.start = now
+  @parked.swap_remove(name)
   name
 }
 

@@ -27,6 +27,10 @@ pub fn Litter.note_return(edit self, home: Str) { @aside.swap_remove(home) }
 
 pub fn Litter.names_in(self, folder: Str) -> List<Text> { @moves.get(folder)?.keys() else [] }
 
+pub fn Litter.has_moved(self, path: Str) -> Bool { overlay.is_within(path, @borrowed) }
+
+pub fn Litter.has_names_in(self, folder: Str) -> Bool { @moves.has(folder) }
+
 // Returns none unless the run has borrowed what was there.
 pub fn Litter.borrowing(self, home: Str) -> Borrowing? {
   if not @borrowed.has(home) { return none }

@@ -9,6 +9,7 @@ import system
 import tasks
 import ./footprint { Footprint, Lessons }
 import ./ignore { Patterns }
+import ./litter { Litter }
 import ./lookup
 import ./record { Failure, Outcome }
 import ./report { Bookmark, Report }
@@ -32,9 +33,12 @@ pub type Runs {
   bookmarks: Map<Text, Bookmark> = Map(),
   traces: Map<Text, Trace> = Map(),
   lessons: Map<Text, Lessons> = Map(),  // from each test's last traced run
+  bygone: Map<Text, Bygone> = Map(),    // the same
   // The commands that have been started, until `next_ended` returns them. Some may be stopping.
   pub readonly alive: ProofOnly<SpecSet<Text>> = proof_only(SpecSet<Text>()),
 }
+
+data Bygone { litter: Litter, ended: MonotonicTime }
 
 pub const untraced = "it couldn't be traced"
 
@@ -176,6 +180,22 @@ pub fn Runs.new_reads(edit self, name: Str) -> Set<Text> {
 // Returns what a running command's trace has shown so far.
 pub fn Runs.footprint(self, name: Str) -> read Footprint? { @traces.get(name)?.footprint }
 
+pub fn Runs.last_litter(self, name: Str) -> read Litter? { @bygone.get(name)?.litter }
+
+// Returns the litter of the runs that are going, and of each test's last one if that ended `since`.
+pub fn Runs.litter(self, since: MonotonicTime, except: Str? = none) -> List<read Litter> {
+  var all = List<read Litter>()
+  for name, seen in @traces {
+    if name != except { all.push(seen.footprint.litter) }
+  }
+
+  for name, run in @bygone {
+    if name != except and run.ended >= since { all.push(run.litter) }
+  }
+
+  all
+}
+
 // Waits until a command ends, or there's more of its output or trace. It loses nothing if it's
 // canceled.
 pub fn Runs.wait(edit self) { @commands.wait() }
@@ -225,6 +245,7 @@ pub fn Runs.next_ended(edit self) -> Ended? {
       var seen = @traces.swap_remove(name) else return collect(name, result.status, @patterns)
       seen.close()
       @lessons[name] = seen.footprint.lessons()
+      @bygone[name] = Bygone { litter: seen.footprint.litter, ended: Clock.monotonic() }
       return collect_traced(name, result.status, @patterns, seen)
     }
   }

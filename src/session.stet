@@ -7,10 +7,11 @@ import ./board { Board, Test }
 import ./footprint { Footprint }
 import ./glance
 import ./ignore { Patterns }
-import ./litter { Borrowing }
+import ./litter { Borrowing, Litter }
 import ./lookup { Spot, Stamp }
 import ./memory { Memory }
 import ./mode { Mode }
+import ./overlay
 import ./record { Outcome, Record }
 import ./report { Report }
 import ./runs { Ended, Runs }
@@ -18,6 +19,7 @@ import ./schedule { Jobs }
 import ./suite
 import ./summary { Row }
 import ./tracker { Start, Tracker }
+import ./turns { Runner, Threat, Turns }
 
 // The sweep takes about a hundredth of a core at this rate.
 const sweep_interval = 500ms
@@ -42,6 +44,7 @@ pub type Session {
   order: List<Text> = [],  // the tests' names, as the list has them
   tracker: Tracker,
   runs: Runs,
+  turns: Turns = Turns.new(),
   events: List<unix.Change> = [],
   woke_at: MonotonicTime,  // The traces have been read as far as this.
   next_sweep: MonotonicTime,
@@ -135,6 +138,7 @@ pub fn Session.advance(edit self) -> Bool {
   if @reload_at is some(time) and Clock.monotonic() >= time { @reload() }
   if not @mode.is_traced { @stop_spoiled_runs() }
   if @next_review() is some(time) and Clock.monotonic() >= time { @review_traced_runs() }
+  if @has_news or @last_review >= @woke_at { @unpark_tests() }
   @start_runs()
   @arm_listings()
   replace(edit @has_news, false)
@@ -202,6 +206,7 @@ fn Session.set_tests(edit self, commands: Map<Text, Text>) {
     unneeded.add_all(test.record.inputs)
     if test.start is not none { @runs.stop(name) }
     @board.remove(name)
+    @turns.leave(name)
   }
 
   for name, command in commands {
@@ -256,6 +261,12 @@ fn Session.note_changes(edit self, paths: Set<Text>, saved_at: MonotonicTime? = 
   if paths.has(@list.display()) {
     @reload_at = @reload_at else Clock.monotonic() + reload_delay
   }
+
+  @turns.hurry(name => {
+    @board.tests.get(name) is some(test)
+      and test.start is none
+      and test.record.inputs.has_any(paths)
+  })
 
   for name in @board.note_changes(paths, saved_at else Clock.monotonic()) {
     @remember_change(name, @test(name).record.first_change())
@@ -442,11 +453,65 @@ fn Session.end_loan(edit self, spot: Spot, borrowers: Map<Text, Borrowing>) {
   }
 }
 
+fn Session.must_wait(self, name: Str) -> Bool {
+  running = @board.schedule.running.map(runner => Runner {
+    name: runner,
+    is_spoiled: @board.tests.get(runner)?.start is none
+      or @suspects.get(runner)?.is_empty() == false,
+  })
+
+  @turns.must_wait(name, running, (test, path) => @threat(test, path))
+}
+
+fn Session.threat(self, test: Str, path: Str) -> Threat {
+  if @runs.footprint(test) is some(run) {
+    if run.has_aside(path) or not @leftovers(run, path).is_empty() { return :present }
+    if @disturbs(run.litter, path) { return :likely }
+  }
+
+  last = @runs.last_litter(test) else return :unknown
+  if @disturbs(last, path) { :likely } else { :harmless }
+}
+
+fn Session.disturbs(self, litter: Litter, path: Str) -> Bool {
+  long = @long_form(path)
+  litter.has_moved(long) or (not glance.is_one(path) and litter.has_names_in(long))
+}
+
+fn Session.long_form(self, path: Str) -> Text { overlay.long_form(glance.bare(path), @project) }
+
+fn Session.unpark_tests(edit self) {
+  for name in @board.parked.keys() {
+    if not @must_wait(name) { @board.unpark(name, Clock.monotonic()) }
+  }
+}
+
+// A run that began at `start` is over. If other tests disturbed the paths that put it out of date,
+// its repeat takes turns with them. The `saved` paths are those that it has heard of a change to.
+fn Session.note_loss(edit self, name: Str, start: Start, saved: Set<Text>) {
+  claim identical(self, Session { ..old self, turns: @turns })
+
+  changed = @test(name).record.changed
+  if changed.is_empty() { return @turns.leave(name) }
+  rivals = @runs.litter(since: start.monotonic, except: name)
+  disturbed = changed.filter(path => rivals.any(it => @disturbs(it, path)))
+  if disturbed.is_empty() { return @turns.leave(name) }
+  is_urgent =
+    saved.any(path => changed.has(path) and not rivals.any(it => it.has_moved(@long_form(path))))
+  @turns.note_loss(name, disturbed, is_urgent)
+}
+
 fn Session.start_runs(edit self) {
   loop {
     // Both go by one time, or the burst could end between them.
     var now = Start.now()
     if @settle_listings(now.monotonic) { now = Start.now() }
+    while not @turns.is_empty()
+        and @board.up_next(now.monotonic) is some(next)
+        and @must_wait(next) {
+      @board.park(next)
+    }
+
     name = @board.start_next(now, path => @tracker.exists(path)) else return
     Test { command, record, .. } = @board.tests[name]
     reads = if @mode.is_traced {
@@ -484,7 +549,9 @@ fn Session.stop_spoiled_runs(edit self) {
 }
 
 fn Session.stop_if_spoiled(edit self, name: Str, excused: Set<Text>) {
+  start = copy @board.tests.get(name)?.start else return
   if not @board.abandon_if_spoiled(name, Clock.monotonic(), excused) { return }
+  @note_loss(name, start, saved: @test(name).record.changed.difference(excused))
   @runs.stop(name)
   @has_news = true
 }
@@ -566,8 +633,10 @@ fn Session.finish(edit self, ended: Ended) {
   missed = missed.difference(overlooked)
   @board.set_aside(name, own, overlooked)
 
-  verdict = verdict_on(ended, @tracker, changed: missed.union(@test(name).record.changed))
+  saved = copy @test(name).record.changed
+  verdict = verdict_on(ended, @tracker, changed: missed.union(saved))
   @board.finish(name, verdict, report, missed, Clock.monotonic())
+  @note_loss(name, start, saved)
   prove @board.tests[name].record.status() is not :passing or every path in report.found {
     @tracker.last_seen(path) != Stamp.absent or report.missing.has(path)
   }

@@ -89,6 +89,14 @@ def tests_that_borrow_the_same_folder():
         watcher.expect_rest("u", "passing", most=1)
 
 
+def tests_that_need_what_the_other_borrows():
+    borrow = lambda mine, other: f"sleep .1; mv {mine} {mine}.x; sleep .2; grep good {other}/a; s=$?; sleep .1; mv {mine}.x {mine}; exit $s"
+    shell_project({"t": borrow("conf", "src"), "u": borrow("src", "conf")}, FILES)
+    with watching("--trace") as watcher:
+        watcher.expect_rest("tu", "passing", most=5)
+
+
+tests_that_need_what_the_other_borrows()
 a_fixture_in_a_listed_folders_place()
 a_long_loan_isnt_cut_short()
 a_save_still_stops_a_run_that_has_put_it_back()

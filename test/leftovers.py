@@ -27,6 +27,14 @@ def a_name_that_is_left_behind():
             watcher.rest()
 
 
+def a_test_that_missed_that_very_name():
+    shell_project({**TESTS, "v": "ls src; [ ! -e src/u.tmp ]"}, {"src/a": "", "code": ":"})
+    with watching("--trace") as watcher:
+        watcher.rest()
+        start_u(watcher, "touch src/u.tmp; sleep .5; rm src/u.tmp")
+        watcher.expect_rest("uv", "passing")
+
+
 def without_tracing_a_scratch_file_counts():
     shell_project({"t": "echo read src >> R", "u": "echo read code >> R; . ./code"}, {"src/a": "", "code": ":"})
     with watching("-j", "4") as watcher:
@@ -36,4 +44,5 @@ def without_tracing_a_scratch_file_counts():
 
 
 a_name_that_is_left_behind()
+a_test_that_missed_that_very_name()
 without_tracing_a_scratch_file_counts()
