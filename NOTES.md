@@ -137,6 +137,8 @@ None.
 - What a test's last run has shown in those ways is forgotten at a restart, which may cost one run.
 - A change takes up to 300 ms longer to stop a run, in case the trace shows it to be the run's own.
   If it may have come before its path was known, it takes a new modification time.
+- A run that fails doesn't keep an earlier run's path if it lists the folder, and that has no such
+  name. So asking about another's scratch file, as `ls -l` does, doesn't tie a test to it.
 - A traced command is told that the system has no io_uring.
 - If strace dies, its run is stopped and fails with `it couldn't be traced`.
 - A run that changes its root folder or its mounts couldn't be traced.

@@ -263,9 +263,10 @@ fn Session.note_changes(edit self, paths: Set<Text>, saved_at: MonotonicTime? = 
   }
 
   @turns.hurry(name => {
-    @board.tests.get(name) is some(test)
-      and test.start is none
-      and test.record.inputs.has_any(paths)
+    test = @board.tests.get(name) else return false
+    test.start is none and paths.any(path => {
+      test.record.inputs.has(path) and not is_in_passing(path, test.record, @tracker)
+    })
   })
 
   for name in @board.note_changes(paths, saved_at else Clock.monotonic()) {
@@ -496,8 +497,12 @@ fn Session.note_loss(edit self, name: Str, start: Start, saved: Set<Text>) {
   rivals = @runs.litter(since: start.monotonic, except: name)
   disturbed = changed.filter(path => rivals.any(it => @disturbs(it, path)))
   if disturbed.is_empty() { return @turns.leave(name) }
-  is_urgent =
-    saved.any(path => changed.has(path) and not rivals.any(it => it.has_moved(@long_form(path))))
+  is_urgent = saved.any(path => {
+    changed.has(path)
+      and not rivals.any(it => it.has_moved(@long_form(path)))
+      and not is_in_passing(path, @test(name).record, @tracker)
+  })
+
   @turns.note_loss(name, disturbed, is_urgent)
 }
 
@@ -581,6 +586,7 @@ fn Session.unexplained_changes(self, name: Str) -> Set<Text>? {
   test.record.changed.filter(path => {
     if not test.record.inputs.has(path) or footprint.owns(path) { return false }
     if footprint.has_aside(path) { return false }  // Stopping the run would leave it there.
+    if is_in_passing(path, test.record, @tracker) { return false }
     not footprint.explains(path, @tracker.names_changed(path, start.monotonic, @last_review))
   })
 }
@@ -631,7 +637,11 @@ fn Session.finish(edit self, ended: Ended) {
   earlier_inputs = copy @test(name).record.inputs
   (own, overlooked) = own_paths(ended, @tracker, earlier_inputs, start)
   missed = missed.difference(overlooked)
-  @board.set_aside(name, own, overlooked)
+  passing = earlier_inputs.filter(path => {
+    not report.found.has(path) and is_in_passing(path, @test(name).record, @tracker)
+  })
+
+  @board.set_aside(name, own.union(passing), overlooked)
 
   saved = copy @test(name).record.changed
   verdict = verdict_on(ended, @tracker, changed: missed.union(saved))
@@ -684,6 +694,14 @@ fn own_paths(
   })
 
   (inputs.filter(path => footprint.owns(path)), locks.union(listings))
+}
+
+// A traced run may list a scratch name, and so ask about it, as `ls -l` does. The listing says all
+// that matters about such a path, unless a run has missed it.
+fn is_in_passing(path: Str, record: Record, tracker: Tracker) -> Bool {
+  record.inputs.has(glance.at(glance.bare(path)))
+    and not record.unfound.has(path)
+    and tracker.is_unlisted(path, record.inputs)
 }
 
 fn verdict_on(ended: Ended, tracker: Tracker, changed: Set<Text>) -> Outcome {

@@ -7,6 +7,7 @@ import tasks
 import unix
 import ./digest { Names }
 import ./folder_times
+import ./glance
 import ./ignore { Patterns }
 import ./loan { Loan }
 import ./lookup { Lookup, Spot, Stamp }
@@ -218,6 +219,23 @@ pub fn Tracker.lasting_names(self, path: Str, now: MonotonicTime) -> Set<Text> {
 // Says whether a listing's stamp has this name.
 pub fn Tracker.has_name(self, path: Str, name: Str) -> Bool {
   @entries.get(path)?.lookup.names?.has(name) == true
+}
+
+// Says whether a traced path is at or below a name that one of these listings doesn't have.
+// Whatever lasts there would change that listing too.
+pub fn Tracker.is_unlisted(self, path: Str, listings: Set<Text>) -> Bool {
+  var rest = glance.bare(path)
+  loop {
+    (above, last) = rest.cut_last('/')
+    folder = if last is none { "." } else if above.is_empty() { "/" } else { above }
+    name = last else rest
+    if name is "" | "." { return false }
+    if listings.has(folder) and @entries.get(folder)?.lookup.names?.has(name) == false {
+      return not @patterns.hide_name(folder, name)
+    }
+
+    rest = folder
+  }
 }
 
 // Returns true if this is a listing whose names were first read after that time.
