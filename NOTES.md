@@ -118,9 +118,10 @@ None.
   wasn't running meanwhile. That shows as out of date until the name goes. A run that may have listed
   the name is repeated, and a test that missed that very name reruns.
 - Tests that spoil each other's runs by scratch files or borrowing take turns, and rest within five
-  runs each. A first repeat waits until the name has gone, or the path is back. A second waits for the
-  runs of every test that has had names or moves there, and they wait for it. A third also takes turns
-  with tests that haven't finished a run since the watcher started. A save ends a test's own wait.
+  runs each. A first repeat waits until the name has gone, or the path is back, and takes turns with
+  other repeats. A second does so with every test that has had names or moves there, unless its run
+  has had none for 2 s. A third does with those too, and with tests that haven't finished a run since
+  the watcher started. A save ends a test's own wait.
 - A name that a run leaves behind, or renames away for good, counts when that run has ended or been
   stopped. One that I add meanwhile counts when its burst is over.
 - A call that fails counts as asking about its path, even if it would only have written. If a file

@@ -4,6 +4,7 @@ import ./overlay
 
 pub type Litter {
   pub readonly began: MonotonicTime,
+  pub readonly last_move: MonotonicTime,  // or when it began
   // By folder, how often the run may have made something come or go at each name.
   moves: Map<Text, Map<Text, Int>> = Map(),
   pub readonly borrowed: Set<Text> = Set(),  // what it has renamed that wasn't its own
@@ -12,9 +13,10 @@ pub type Litter {
 
 pub data Borrowing { home: Text, moves: Int, is_aside: Bool }
 
-pub fn Litter.new(began: MonotonicTime) -> Litter { Litter { began } }
+pub fn Litter.new(began: MonotonicTime) -> Litter { Litter { began, last_move: began } }
 
 pub fn Litter.note_move(edit self, home: Str) {
+  @last_move = Clock.monotonic()
   @moves.get_or_insert(overlay.parent(home), Map()).increment(overlay.base_name(home))
 }
 

@@ -32,6 +32,9 @@ const reload_delay = 100ms
 // for this long before it stops a traced run.
 const review_interval = 100ms
 
+// A run that has made and removed nothing for this long may have hung, so repeats try not to wait.
+const quiet_time = 2s
+
 pub data Limits { max_running: Jobs, time_limit: Duration }
 
 pub type Session {
@@ -465,13 +468,19 @@ fn Session.must_wait(self, name: Str) -> Bool {
 }
 
 fn Session.threat(self, test: Str, path: Str) -> Threat {
+  var is_quiet = false, has_disturbed = false
   if @runs.footprint(test) is some(run) {
     if run.has_aside(path) or not @leftovers(run, path).is_empty() { return :present }
-    if @disturbs(run.litter, path) { return :likely }
+    is_quiet = Clock.monotonic() - run.litter.last_move >= quiet_time
+    has_disturbed = @disturbs(run.litter, path)
   }
 
-  last = @runs.last_litter(test) else return :unknown
-  if @disturbs(last, path) { :likely } else { :harmless }
+  if not has_disturbed {
+    last = @runs.last_litter(test) else return :possible
+    if not @disturbs(last, path) { return :harmless }
+  }
+
+  if is_quiet { :possible } else { :likely }
 }
 
 fn Session.disturbs(self, litter: Litter, path: Str) -> Bool {

@@ -7,7 +7,7 @@ pub table Threat | feared_after: Int? {
   harmless       | none
   present        | 1  // Its run has a scratch name there now, or has it aside.
   likely         | 2  // Its run has had, or its last one did.
-  unknown        | 3  // It hasn't finished a run yet.
+  possible       | 3  // The same, but its run has gone quiet. Or it hasn't finished a run yet.
 }
 
 // A test's place in the line.
@@ -65,9 +65,16 @@ pub fn Turns.must_wait(self, name: Str, running: [Runner], threat: fn(Str, Str) 
   false
 }
 
+fn Turns.is_repeat(self, name: Str) -> Bool { @line.get(name)?.is_urgent == false }
+
 fn Turns.clashes(self, name: Str, runner: Runner, threat: fn(Str, Str) -> Threat) -> Bool {
-  if @line.get(name) is some(own) and own.fears(runner.name, own.losses, threat) { return true }
+  // Two repeats that could spoil each other never run together.
+  least = if @is_repeat(name) and @is_repeat(runner.name) { 2 } else { 1 }
+  if @line.get(name) is some(own) and own.fears(runner.name, max(own.losses, least), threat) {
+    return true
+  }
+
   not runner.is_spoiled
     and @line.get(runner.name) is some(its)
-    and its.fears(name, its.losses, threat)
+    and its.fears(name, max(its.losses, least), threat)
 }

@@ -2,7 +2,7 @@
 fn threat_of(test: Str, path: Str) -> Threat {
   match (test, path) {
     ("a" | "b", "src") => :likely
-    ("d", _) => :unknown
+    ("d", _) => :possible
     else => :harmless
   }
 }
@@ -24,6 +24,11 @@ test "a repeat waits for more tests with each run that it loses, but never for a
   expect ["b", "c", "d"].filter(name => turns.waits(name, "a")).join("") == feared
   expect turns.must_wait("a", [Runner { name: "c", is_spoiled: false }], (_, _) => :present)
     == (losses > 0)
+}
+
+test "even first repeats take turns with each other" {
+  turns = after_losses(["a", "b", "c"])
+  expect turns.waits("a", "b") and turns.waits("a", "c") and turns.waits("c", "a")
 }
 
 test "a save ends a test's wait, and frees those that were waiting for its run" {
