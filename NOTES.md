@@ -112,11 +112,12 @@ None.
   it. Something that it made without looking for it first, as `mktemp` does, is no lock.
 - A path that a run makes its own leaves its test's list, even if an earlier run missed it.
 - What somebody else puts in a run's own folder counts if the run finds it, and it's still there.
-- A run's own files don't change a folder that it lists, unless its report names that folder. If
-  they do come or go there, somebody else's save by rename in it may cost one more run.
+- A run's own files don't change a folder that it lists, unless its report names that folder.
 - A name that a run makes, and has removed by its end, is no change to a listing for a test that
   wasn't running meanwhile. That shows as out of date until the name goes. A run that may have listed
   the name is repeated, and a test that missed that very name reruns.
+- While a repeat is only waiting for another test's scratch name to go, a failure shows, and a pass
+  doesn't.
 - Tests that spoil each other's runs by scratch files or borrowing take turns, and rest within five
   runs each. A first repeat waits until the name has gone, or the path is back, and takes turns with
   other repeats. A second does so with every test that has had names or moves there, unless its run

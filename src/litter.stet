@@ -33,6 +33,10 @@ pub fn Litter.has_moved(self, path: Str) -> Bool { overlay.is_within(path, @borr
 
 pub fn Litter.has_names_in(self, folder: Str) -> Bool { @moves.has(folder) }
 
+pub fn Litter.has_name(self, folder: Str, name: Str) -> Bool {
+  @moves.get(folder)?.has(name) == true
+}
+
 // Returns none unless the run has borrowed what was there.
 pub fn Litter.borrowing(self, home: Str) -> Borrowing? {
   if not @borrowed.has(home) { return none }

@@ -133,7 +133,7 @@ pub fn Session.advance(edit self) -> Bool {
     @note_changes(@tracker.sweep(paths_per_sweep))
     for name in @board.schedule.running.keys() { @follow_report(name) }
     @runs.stop_abandoned()
-    @tracker.forget_names(before: @earliest_start())
+    @tracker.forget_names(before: @earliest_start() - schedule.longest_burst)
     @next_sweep = Clock.monotonic() + sweep_interval
   }
 
@@ -159,6 +159,7 @@ pub fn Session.rows(edit self) -> List<Row> {
   @shown_loans = @tracker.loans.keys()
   @order.map(name => {
     record = @test(name).record
+    if @is_held_by_scratch(name) { return summary.row_before_repeat(name, record) }
     lent = @lent_among(record.inputs).keys()
     if lent.is_empty() {
       summary.row(name, record, @shown_stirred)
@@ -376,11 +377,23 @@ fn Session.next_arming(self) -> MonotonicTime? {
 fn Session.arm_listings(edit self) {
   if @next_arming() is none { return }
   due = @tracker.take_unarmed(Clock.monotonic())
-  calm = due.filter(path => @tracker.stirred.get(path)?.odd.is_empty() != false)
+  calm = due.filter(path => @is_between_saves(path))
   @note_changes(@tracker.list(calm))
 
   // Otherwise the next save would be taken for one that this listing had got ahead of.
   if not calm.is_empty() and @tracker.has_overtaken() { @look_at(Set()) }
+}
+
+// Our own listing would count as a glimpse of any scratch names, so it's only worth that if
+// somebody has been saving there.
+fn Session.is_between_saves(self, path: Str) -> Bool {
+  stir = @tracker.stirred.get(path) else return true
+  if stir.odd.is_empty() { return true }
+  if not stir.odd.all(name => @is_scratch(path, name)) { return false }
+  (folder, now) = (@long_form(path), Clock.monotonic())
+  litter = @runs.litter(since: now - schedule.longest_burst)
+  @tracker.names_changed(path, now - schedule.longest_burst, now)
+    .any(name => { not litter.any(it => it.has_name(folder, name)) })
 }
 
 fn Session.may_lend(self) -> Bool { @mode.is_traced and not @board.schedule.running.is_empty() }
@@ -489,6 +502,15 @@ fn Session.disturbs(self, litter: Litter, path: Str) -> Bool {
 }
 
 fn Session.long_form(self, path: Str) -> Text { overlay.long_form(glance.bare(path), @project) }
+
+// Returns true if a test is only out of date for names that another's run still has in its folders.
+fn Session.is_held_by_scratch(self, name: Str) -> Bool {
+  paths = @turns.paths_of(name) else return false
+  record = @test(name).record
+  not @board.schedule.running.has(name)
+    and record.changed.all(path => paths.has(path) or is_in_passing(path, record, @tracker))
+    and paths.any(path => @tracker.stirred.get(path)?.odd.any(it => @is_scratch(path, it)) == true)
+}
 
 fn Session.unpark_tests(edit self) {
   for name in @board.parked.keys() {

@@ -29,6 +29,21 @@ pub fn row(name: Str, record: Record, stirred: [Text] = []) -> Row {
   Row { name, status, is_running: record.is_running, detail: detail(record) }
 }
 
+// A repeat can't come before another test's scratch file has gone, which may take as long as that
+// test does. A pass has to wait for it, but a failure is worth seeing meanwhile.
+pub fn row_before_repeat(name: Str, record: Record) -> Row {
+  claim result.name == name and result.status is not :passing
+
+  failure = record.failure() else return Row {
+    name,
+    status: :out_of_date,
+    is_running: false,
+    detail: "waiting for another test",
+  }
+
+  Row { name, status: :failing, is_running: false, detail: failure.reason }
+}
+
 fn detail(record: Record) -> Text {
   if record.is_running { return "running" }
   if record.first_change() is some(path) { return "{glance.bare(path)} changed" }

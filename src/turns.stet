@@ -47,6 +47,12 @@ pub fn Turns.hurry(edit self, is_affected: fn(Str) -> Bool) {
   }
 }
 
+// Returns the paths that a test's repeat is being made for, if there's no other reason for it.
+pub fn Turns.paths_of(self, name: Str) -> read Set<Text>? {
+  turn = try @line.get(name)
+  if turn.is_urgent { none } else { turn.paths }
+}
+
 // Returns true if the test shouldn't start yet. `threat` is of a test to a path.
 pub fn Turns.must_wait(self, name: Str, running: [Runner], threat: fn(Str, Str) -> Threat) -> Bool {
   if running.any(runner => @clashes(name, runner, threat)) { return true }

@@ -27,6 +27,19 @@ def a_name_that_is_left_behind():
             watcher.rest()
 
 
+def a_name_that_i_add_meanwhile():
+    shell_project(TESTS, {"src/a": "", "code": ":"})
+    with watching("--trace") as watcher:
+        watcher.rest()
+        start_u(watcher, "touch src/u.tmp; sleep 6; rm src/u.tmp")
+        time.sleep(0.3)
+        write("src/bad")
+        until(lambda: watcher.row("t") == "failing (exit code 1)", lambda: watcher.lines, seconds=3)
+        os.remove("src/bad")
+        until(lambda: watcher.row("t") == "out of date (waiting for another test)", lambda: watcher.lines, seconds=3)
+        assert watcher.rest() == ["t", "t", "t", "u"] and watcher.row("t") == "passing", watcher.lines
+
+
 def a_test_that_missed_that_very_name():
     shell_project({**TESTS, "v": "ls src; [ ! -e src/u.tmp ]"}, {"src/a": "", "code": ":"})
     with watching("--trace") as watcher:
@@ -44,5 +57,6 @@ def without_tracing_a_scratch_file_counts():
 
 
 a_name_that_is_left_behind()
+a_name_that_i_add_meanwhile()
 a_test_that_missed_that_very_name()
 without_tracing_a_scratch_file_counts()

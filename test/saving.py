@@ -22,6 +22,17 @@ def a_python_import(prefix, *options):
             expect_result(watcher, "passing")
 
 
+def a_test_with_a_scratch_file_of_its_own(command):
+    shell_project({"t": f"{command}; grep good code"}, {"code": "good", "notes.md": ""})
+    with watching("--trace") as watcher:
+        watcher.expect_rest("t", "passing")
+        with constantly(lambda: save_by_rename("notes.md")):
+            write("code", "evil")
+            expect_result(watcher, "failing")
+
+
 skip_unless_access_times_are_kept()
 a_python_import("", "--trace")
 a_python_import(r"printf 'read .\nread app/m.py\n' >> R; ")
+a_test_with_a_scratch_file_of_its_own("touch t.tmp; ls; sleep 1.2; ls; rm t.tmp")
+a_test_with_a_scratch_file_of_its_own("ls; rm -f out.*; touch out.$$; sleep 1.2")
