@@ -1,5 +1,7 @@
 // Ties the parts together: changes put results out of date, those tests are scheduled, and each run
 // that ends says which paths to track.
+part session_listings, session_loans, session_turns
+
 import io
 import tasks
 import unix
@@ -31,9 +33,6 @@ const reload_delay = 100ms
 // A change may be heard before the trace shows that the run made it, so it has to go unexplained
 // for this long before it stops a traced run.
 const review_interval = 100ms
-
-// A run that has made and removed nothing for this long may have hung, so repeats try not to wait.
-const quiet_time = 2s
 
 pub data Limits { max_running: Jobs, time_limit: Duration }
 
@@ -279,263 +278,7 @@ fn Session.note_changes(edit self, paths: Set<Text>, saved_at: MonotonicTime? = 
   }
 }
 
-fn Session.burst_deadline(self) -> MonotonicTime? {
-  @board.schedule.burst_deadline() else @tracker.stirred.map((_, stir) => stir.deadline()).min()
-}
-
-// Judges the stirred listings if the burst is over, so that their tests are part of it. One that
-// only running tests depend on doesn't hold the burst up, since their own files may stir it without
-// end. Returns true if it judged any.
-fn Session.settle_listings(edit self, now: MonotonicTime) -> Bool {
-  claim identical(@runs, old @runs)
-  claim identical(@board.schedule.running, old @board.schedule.running)
-
-  var due = List<Text>(), calm = List<Text>()
-  for path, stir in @tracker.stirred {
-    if stir.postponed_until is some(time) and now < time { continue }
-    is_in_burst = @board.would_rerun(path)
-    if is_in_burst { @board.note_save(stir.burst.last_save) }
-    if is_in_burst or stir.deadline() <= now { due.push(path) }
-
-    // If saves never pause, a burst may always end during one. Results still get to show.
-    if stir.odd.is_empty() and now >= stir.burst.first_save + schedule.longest_burst {
-      calm.push(path)
-    }
-  }
-
-  burst = copy @board.schedule.burst
-  if burst is some(it) and now < it.deadline() { due = calm }
-  for path in due { @note_changes(@judge(path, now), saved_at: burst?.last_save) }
-  not due.is_empty()
-}
-
-// Returns the listing if it has changed. It isn't listed for names that can't count yet, since that
-// would leave the running tests in doubt.
-fn Session.judge(edit self, path: Str, now: MonotonicTime) -> Set<Text> {
-  var changed = Set<Text>()
-  if @tracker.stirred[path].odd.is_empty() or not @lasting_names(path, now).is_empty() {
-    changed = @tracker.list([copy path])
-    changed.add_all(@tracker.settle(path, @lasting_names(path, now)))
-  }
-
-  if @tracker.stirred.has(path) { @tracker.postpone(path, until: now + schedule.pause) }
-  changed
-}
-
-// Returns the odd names of a stirred listing that count by now. A run's own don't until it has
-// ended, and nor does one that was heard too late for the traces to show whose it is.
-fn Session.lasting_names(self, path: Str, now: MonotonicTime) -> Set<Text> {
-  as_of = if @may_lend() { min(now, @woke_at + schedule.pause - 1ms) } else { now }
-  @tracker.lasting_names(path, as_of).filter(name => not @is_scratch(path, name))
-}
-
-fn Session.is_scratch(self, path: Str, name: Str) -> Bool {
-  was_there = @tracker.has_name(path, name)
-  @board.schedule.running.any(
-    test => @runs.footprint(test)?.has_scratch(path, name, was_there) == true
-  )
-}
-
-// The names that a run leaves behind count at once, while they can be set aside for its own test.
-fn Session.settle_leftovers(edit self, footprint: Footprint) {
-  claim identical(@runs, old @runs)
-  claim identical(@board.schedule.running, old @board.schedule.running)
-
-  for path in @tracker.stirred.keys() {
-    if @leftovers(footprint, path).is_empty() { continue }
-    @note_changes(@tracker.list([copy path]))
-    @note_changes(@tracker.settle(path, lasting: @leftovers(footprint, path)))
-  }
-}
-
-fn Session.leftovers(self, footprint: Footprint, path: Str) -> Set<Text> {
-  stir = @tracker.stirred.get(path) else return Set()
-  stir.odd.filter(name => footprint.has_scratch(path, name, @tracker.has_name(path, name)))
-}
-
-// A folder may have had other runs' scratch files in it when it was first listed.
-fn Session.unsettle_scratch(edit self, paths: Set<Text>) {
-  claim identical(@runs, old @runs)
-  claim identical(@board.schedule.running, old @board.schedule.running)
-  claim every path: Text { @tracker.tracks(path) == (old @tracker).tracks(path) }
-
-  for test in @board.schedule.running.keys() {
-    began = @runs.footprint(test)?.litter.began else continue
-    for path in paths {
-      if not @tracker.was_first_listed_since(path, began) { continue }
-      names = @runs.footprint(test)?.new_names(path) else []
-      @note_changes(@tracker.unsettle(path, names))
-    }
-  }
-}
-
-fn Session.next_arming(self) -> MonotonicTime? {
-  if @board.schedule.running.is_empty() { none } else { @tracker.next_arming() }
-}
-
-// Lists the folders that have their names back after a save, for the sake of the running tests.
-fn Session.arm_listings(edit self) {
-  if @next_arming() is none { return }
-  due = @tracker.take_unarmed(Clock.monotonic())
-  calm = due.filter(path => @is_between_saves(path))
-  @note_changes(@tracker.list(calm))
-
-  // Otherwise the next save would be taken for one that this listing had got ahead of.
-  if not calm.is_empty() and @tracker.has_overtaken() { @look_at(Set()) }
-}
-
-// Our own listing would count as a glimpse of any scratch names, so it's only worth that if
-// somebody has been saving there.
-fn Session.is_between_saves(self, path: Str) -> Bool {
-  stir = @tracker.stirred.get(path) else return true
-  if stir.odd.is_empty() { return true }
-  if not stir.odd.all(name => @is_scratch(path, name)) { return false }
-  (folder, now) = (@long_form(path), Clock.monotonic())
-  litter = @runs.litter(since: now - schedule.longest_burst)
-  @tracker.names_changed(path, now - schedule.longest_burst, now)
-    .any(name => { not litter.any(it => it.has_name(folder, name)) })
-}
-
-fn Session.may_lend(self) -> Bool { @mode.is_traced and not @board.schedule.running.is_empty() }
-
-fn Session.lent_among(self, paths: Set<Text>) -> Set<Text> {
-  if @tracker.loans.is_empty() { Set() } else { paths.filter(path => @tracker.is_lent(path)) }
-}
-
-fn Session.next_loan_due(self) -> MonotonicTime? { @tracker.loans.map((_, loan) => loan.due).min() }
-
-// A loan that no run is behind is a save like any other,
-// so it's part of the burst.
-fn Session.settle_loans(edit self, now: MonotonicTime) {
-  for spot in @tracker.loans.keys() {
-    (due, last_save) = (@tracker.loans[spot].due, @tracker.loans[spot].burst.last_save)
-    if now < due {
-      if @board.schedule.burst is not none { @board.note_save(last_save) }
-      continue
-    }
-
-    // Until its moves pause, a run may be further on than its trace.
-    borrowers = @borrowers(spot)
-    if borrowers.any((_, it) => it.is_aside or now < last_save + schedule.pause) {
-      @tracker.extend_loan(spot, until: now + review_interval)
-    } else {
-      @end_loan(spot, borrowers)
-    }
-  }
-}
-
-fn Session.borrowers(self, spot: Spot) -> Map<Text, Borrowing> {
-  homes = @tracker.loans[spot].homes
-  Map.of_pairs(@board.schedule.running.filter_map(name => {
-    (copy name, try @runs.footprint(name)?.borrowing(homes))
-  }))
-}
-
-// Judges what a traced run has borrowed and what it has left behind, even if it was stopped.
-fn Session.clear_up_after(edit self, ended: Ended) {
-  claim identical(@runs, old @runs)
-  claim identical(@board.schedule.running, old @board.schedule.running)
-
-  footprint = ended.footprint else return
-  @look_at(Set())
-  for spot in @tracker.loans.keys() {
-    var borrowers = @borrowers(spot)
-    borrowers[ended.name] = footprint.borrowing(@tracker.loans[spot].homes) else continue
-    @end_loan(spot, borrowers)
-  }
-
-  @moves_heard.swap_remove(ended.name)
-  @settle_leftovers(footprint)
-}
-
-// If runs made all the moves that were heard, the paths only change if they now look different. But
-// any other run that was going may have found them gone.
-fn Session.end_loan(edit self, spot: Spot, borrowers: Map<Text, Borrowing>) {
-  claim identical(@runs, old @runs)
-  claim identical(@board.schedule.running, old @board.schedule.running)
-
-  loan = copy @tracker.loans[spot]
-  var moves = 0
-  for name, it in borrowers {
-    moves += it.moves - (@moves_heard.get_or_insert(name, Map()).put(it.home, it.moves) else 0)
-  }
-
-  changed = @tracker.end_loan(spot, was_borrowed: loan.moves <= moves)
-  @note_changes(changed, saved_at: loan.burst.last_save)
-  for name in @board.schedule.running.keys() {
-    start = copy @board.tests.get(name)?.start else continue
-    if start.monotonic <= loan.burst.last_save and borrowers.keys() != [copy name] {
-      @board.note_reads(name, Set(), missed: loan.paths)
-    }
-  }
-}
-
-fn Session.must_wait(self, name: Str) -> Bool {
-  running = @board.schedule.running.map(runner => Runner {
-    name: runner,
-    is_spoiled: @board.tests.get(runner)?.start is none
-      or @suspects.get(runner)?.is_empty() == false,
-  })
-
-  @turns.must_wait(name, running, (test, path) => @threat(test, path))
-}
-
-fn Session.threat(self, test: Str, path: Str) -> Threat {
-  var is_quiet = false, has_disturbed = false
-  if @runs.footprint(test) is some(run) {
-    if run.has_aside(path) or not @leftovers(run, path).is_empty() { return :present }
-    is_quiet = Clock.monotonic() - run.litter.last_move >= quiet_time
-    has_disturbed = @disturbs(run.litter, path)
-  }
-
-  if not has_disturbed {
-    last = @runs.last_litter(test) else return :possible
-    if not @disturbs(last, path) { return :harmless }
-  }
-
-  if is_quiet { :possible } else { :likely }
-}
-
-fn Session.disturbs(self, litter: Litter, path: Str) -> Bool {
-  long = @long_form(path)
-  litter.has_moved(long) or (not glance.is_one(path) and litter.has_names_in(long))
-}
-
 fn Session.long_form(self, path: Str) -> Text { overlay.long_form(glance.bare(path), @project) }
-
-// Returns true if a test is only out of date for names that another's run still has in its folders.
-fn Session.is_held_by_scratch(self, name: Str) -> Bool {
-  paths = @turns.paths_of(name) else return false
-  record = @test(name).record
-  not @board.schedule.running.has(name)
-    and record.changed.all(path => paths.has(path) or is_in_passing(path, record, @tracker))
-    and paths.any(path => @tracker.stirred.get(path)?.odd.any(it => @is_scratch(path, it)) == true)
-}
-
-fn Session.unpark_tests(edit self) {
-  for name in @board.parked.keys() {
-    if not @must_wait(name) { @board.unpark(name, Clock.monotonic()) }
-  }
-}
-
-// A run that began at `start` is over. If other tests disturbed the paths that put it out of date,
-// its repeat takes turns with them. The `saved` paths are those that it has heard of a change to.
-fn Session.note_loss(edit self, name: Str, start: Start, saved: Set<Text>) {
-  claim identical(self, Session { ..old self, turns: @turns })
-
-  changed = @test(name).record.changed
-  if changed.is_empty() { return @turns.leave(name) }
-  rivals = @runs.litter(since: start.monotonic, except: name)
-  disturbed = changed.filter(path => rivals.any(it => @disturbs(it, path)))
-  if disturbed.is_empty() { return @turns.leave(name) }
-  is_urgent = saved.any(path => {
-    changed.has(path)
-      and not rivals.any(it => it.has_moved(@long_form(path)))
-      and not is_in_passing(path, @test(name).record, @tracker)
-  })
-
-  @turns.note_loss(name, disturbed, is_urgent)
-}
 
 fn Session.start_runs(edit self) {
   loop {
@@ -646,7 +389,12 @@ fn Session.finish(edit self, ended: Ended) {
   }
 
   Ended { name, report, .. } = ended
-  @clear_up_after(ended)
+  if ended.footprint is some(footprint) {
+    @look_at(Set())
+    @end_loans_to(name, footprint)
+    @settle_leftovers(footprint)
+  }
+
   start =
     copy @board.tests.get(name)?.start else return @board.finish_stopped(name, Clock.monotonic())
 
@@ -687,22 +435,6 @@ fn Session.finish(edit self, ended: Ended) {
   @has_news = true
 }
 
-// A run that has ended can't wait for the burst to end too, if it may have listed a stirred folder.
-// That's listed now, to see whether it has its old names back.
-fn Session.settle_listings_of(edit self, ended: Ended) {
-  claim identical(@runs, old @runs)
-  claim identical(@board.schedule.running, old @board.schedule.running)
-  claim every path: Text { @tracker.tracks(path) == (old @tracker).tracks(path) }
-
-  inputs = @test(ended.name).record.inputs
-  stirred = @tracker.stirred.keys().filter(path => inputs.has(path) or ended.report.found.has(path))
-  if stirred.is_empty() { return }
-  listed = stirred.filter(path => @tracker.may_have_been_listed(path))
-  @note_changes(@tracker.list(listed))
-  for path in listed { @note_changes(@tracker.settle(path, lasting: Set())) }
-  @look_at(Set())  // That listing may have got ahead of some events.
-}
-
 // Returns the `inputs` that a traced run has made its own, and the paths that it depends on though
 // it has changed them itself. Those are its locks, and the listings in which only its own files
 // have counted. Whatever else happens to such a folder shows in the glance at it.
@@ -725,14 +457,6 @@ fn own_paths(
   })
 
   (inputs.filter(path => footprint.owns(path)), locks.union(listings))
-}
-
-// A traced run may list a scratch name, and so ask about it, as `ls -l` does. The listing says all
-// that matters about such a path, unless a run has missed it.
-fn is_in_passing(path: Str, record: Record, tracker: Tracker) -> Bool {
-  record.inputs.has(glance.at(glance.bare(path)))
-    and not record.unfound.has(path)
-    and tracker.is_unlisted(path, record.inputs)
 }
 
 fn verdict_on(ended: Ended, tracker: Tracker, changed: Set<Text>) -> Outcome {

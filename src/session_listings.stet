@@ -1,0 +1,143 @@
+// When a stirred listing is judged, and which of its names count.
+part of session
+
+fn Session.burst_deadline(self) -> MonotonicTime? {
+  @board.schedule.burst_deadline() else @tracker.stirred.map((_, stir) => stir.deadline()).min()
+}
+
+// Judges the stirred listings if the burst is over, so that their tests are part of it. One that
+// only running tests depend on doesn't hold the burst up, since their own files may stir it without
+// end. Returns true if it judged any.
+fn Session.settle_listings(edit self, now: MonotonicTime) -> Bool {
+  claim identical(@runs, old @runs)
+  claim identical(@board.schedule.running, old @board.schedule.running)
+
+  var due = List<Text>(), calm = List<Text>()
+  for path, stir in @tracker.stirred {
+    if stir.postponed_until is some(time) and now < time { continue }
+    is_in_burst = @board.would_rerun(path)
+    if is_in_burst { @board.note_save(stir.burst.last_save) }
+    if is_in_burst or stir.deadline() <= now { due.push(path) }
+
+    // If saves never pause, a burst may always end during one. Results still get to show.
+    if stir.odd.is_empty() and now >= stir.burst.first_save + schedule.longest_burst {
+      calm.push(path)
+    }
+  }
+
+  burst = copy @board.schedule.burst
+  if burst is some(it) and now < it.deadline() { due = calm }
+  for path in due { @note_changes(@judge(path, now), saved_at: burst?.last_save) }
+  not due.is_empty()
+}
+
+// Returns the listing if it has changed. It isn't listed for names that can't count yet, since that
+// would leave the running tests in doubt.
+fn Session.judge(edit self, path: Str, now: MonotonicTime) -> Set<Text> {
+  var changed = Set<Text>()
+  if @tracker.stirred[path].odd.is_empty() or not @lasting_names(path, now).is_empty() {
+    changed = @tracker.list([copy path])
+    changed.add_all(@tracker.settle(path, @lasting_names(path, now)))
+  }
+
+  if @tracker.stirred.has(path) { @tracker.postpone(path, until: now + schedule.pause) }
+  changed
+}
+
+// Returns the odd names of a stirred listing that count by now. A run's own don't until it has
+// ended, and nor does one that was heard too late for the traces to show whose it is.
+fn Session.lasting_names(self, path: Str, now: MonotonicTime) -> Set<Text> {
+  as_of = if @may_lend() { min(now, @woke_at + schedule.pause - 1ms) } else { now }
+  @tracker.lasting_names(path, as_of).filter(name => not @is_scratch(path, name))
+}
+
+fn Session.is_scratch(self, path: Str, name: Str) -> Bool {
+  was_there = @tracker.has_name(path, name)
+  @board.schedule.running.any(
+    test => @runs.footprint(test)?.has_scratch(path, name, was_there) == true
+  )
+}
+
+// The names that a run leaves behind count at once, while they can be set aside for its own test.
+fn Session.settle_leftovers(edit self, footprint: Footprint) {
+  claim identical(@runs, old @runs)
+  claim identical(@board.schedule.running, old @board.schedule.running)
+
+  for path in @tracker.stirred.keys() {
+    if @leftovers(footprint, path).is_empty() { continue }
+    @note_changes(@tracker.list([copy path]))
+    @note_changes(@tracker.settle(path, lasting: @leftovers(footprint, path)))
+  }
+}
+
+fn Session.leftovers(self, footprint: Footprint, path: Str) -> Set<Text> {
+  stir = @tracker.stirred.get(path) else return Set()
+  stir.odd.filter(name => footprint.has_scratch(path, name, @tracker.has_name(path, name)))
+}
+
+// A folder may have had other runs' scratch files in it when it was first listed.
+fn Session.unsettle_scratch(edit self, paths: Set<Text>) {
+  claim identical(@runs, old @runs)
+  claim identical(@board.schedule.running, old @board.schedule.running)
+  claim every path: Text { @tracker.tracks(path) == (old @tracker).tracks(path) }
+
+  for test in @board.schedule.running.keys() {
+    began = @runs.footprint(test)?.litter.began else continue
+    for path in paths {
+      if not @tracker.was_first_listed_since(path, began) { continue }
+      names = @runs.footprint(test)?.new_names(path) else []
+      @note_changes(@tracker.unsettle(path, names))
+    }
+  }
+}
+
+// A run that has ended can't wait for the burst to end too, if it may have listed a stirred folder.
+// That's listed now, to see whether it has its old names back.
+fn Session.settle_listings_of(edit self, ended: Ended) {
+  claim identical(@runs, old @runs)
+  claim identical(@board.schedule.running, old @board.schedule.running)
+  claim every path: Text { @tracker.tracks(path) == (old @tracker).tracks(path) }
+
+  inputs = @test(ended.name).record.inputs
+  stirred = @tracker.stirred.keys().filter(path => inputs.has(path) or ended.report.found.has(path))
+  if stirred.is_empty() { return }
+  listed = stirred.filter(path => @tracker.may_have_been_listed(path))
+  @note_changes(@tracker.list(listed))
+  for path in listed { @note_changes(@tracker.settle(path, lasting: Set())) }
+  @look_at(Set())  // That listing may have got ahead of some events.
+}
+
+// A traced run may list a scratch name, and so ask about it, as `ls -l` does. The listing says all
+// that matters about such a path, unless a run has missed it.
+fn is_in_passing(path: Str, record: Record, tracker: Tracker) -> Bool {
+  record.inputs.has(glance.at(glance.bare(path)))
+    and not record.unfound.has(path)
+    and tracker.is_unlisted(path, record.inputs)
+}
+
+fn Session.next_arming(self) -> MonotonicTime? {
+  if @board.schedule.running.is_empty() { none } else { @tracker.next_arming() }
+}
+
+// Lists the folders that have their names back after a save, for the sake of the running tests.
+fn Session.arm_listings(edit self) {
+  if @next_arming() is none { return }
+  due = @tracker.take_unarmed(Clock.monotonic())
+  calm = due.filter(path => @is_between_saves(path))
+  @note_changes(@tracker.list(calm))
+
+  // Otherwise the next save would be taken for one that this listing had got ahead of.
+  if not calm.is_empty() and @tracker.has_overtaken() { @look_at(Set()) }
+}
+
+// Our own listing would count as a glimpse of any scratch names, so it's only worth that if
+// somebody has been saving there.
+fn Session.is_between_saves(self, path: Str) -> Bool {
+  stir = @tracker.stirred.get(path) else return true
+  if stir.odd.is_empty() { return true }
+  if not stir.odd.all(name => @is_scratch(path, name)) { return false }
+  (folder, now) = (@long_form(path), Clock.monotonic())
+  litter = @runs.litter(since: now - schedule.longest_burst)
+  @tracker.names_changed(path, now - schedule.longest_burst, now)
+    .any(name => not litter.any(it => it.has_name(folder, name)))
+}
