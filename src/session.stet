@@ -251,7 +251,7 @@ fn Session.remember_change(edit self, name: Str, path: Text?) {
 }
 
 fn Session.stamps(self, paths: Set<Text>) -> Map<Text, Stamp> {
-  Map.of(paths.keys(), path => (copy path, @tracker.stamp(path)))
+  Map.of(paths.keys(), path => (copy path, @tracker.stamp_to_save(path)))
 }
 
 fn Session.note_changes(edit self, paths: Set<Text>, saved_at: MonotonicTime? = none) {

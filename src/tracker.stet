@@ -129,6 +129,11 @@ pub fn Tracker.forget(edit self, path: Str) {
 
 pub fn Tracker.stamp(self, path: Str) -> Stamp { @entry(path).lookup.stamp }
 
+// This has the change time that a loan left, since a restart can't know to overlook it.
+pub fn Tracker.stamp_to_save(self, path: Str) -> Stamp {
+  if @entry(path).returned_at is some(time) { @stamp(path).changed_at(time) } else { @stamp(path) }
+}
+
 pub fn Tracker.exists(self, path: Str) -> Bool {
   @stamp(path) is :stored(_) | :folder(_) | :special
 }

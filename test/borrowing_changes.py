@@ -50,8 +50,11 @@ def every_change(is_aside, keep, *options):
     shell_project({name: command(name, *case[:2]) for name, case in cases.items()}, {"code": ""})
     for top in [*cases, "fix"]:
         lay_out(top)
-    with watching("--trace", "-j", "40", "--ignore", "logs", *options) as watcher:
+    options = ["--trace", "-j", "40", "--ignore", "logs", *options]
+    with watching(*options) as watcher:
         watcher.expect_rest(cases, "passing")
+    with watching(*options) as watcher:
+        assert watcher.rest() == [], watcher.lines
         if is_aside:
             write("logs/hold")
             write("code")
