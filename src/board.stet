@@ -144,6 +144,10 @@ pub fn Board.note_changes(edit self, paths: Set<Text>, now: MonotonicTime) -> Li
       identical(@tests.get(names[i]), (old @tests).get(names[i]))
     }
 
+    invariant every i in 0..at {
+      is_asked_for(@schedule, names[i], (old @tests)[names[i]].record, paths)
+    }
+
     invariant keeps_places(@schedule, old @schedule)
 
     if @note_changes_for(name, paths, now) { outdated.push(name) }
@@ -160,6 +164,13 @@ spec fn keeps_places(schedule: Schedule, was: Schedule) -> Bool {
     }
 }
 
+// A change calls a test back to the queue, even if it's parked.
+spec fn is_asked_for(schedule: Schedule, name: Str, was: Record, paths: Set<Text>) -> Bool {
+  schedule.is_waiting(name)
+    or schedule.running.has(name)
+    or every path in paths { not was.inputs.has(path) }
+}
+
 // A test that's running notes every path, since it may turn out to have read any of them.
 pub spec fn has_noted(record: Record, was: Record, paths: Set<Text>) -> Bool {
   is_affected = any path in paths { was.inputs.has(path) }
@@ -173,6 +184,7 @@ pub spec fn has_noted(record: Record, was: Record, paths: Set<Text>) -> Bool {
 fn Board.note_changes_for(edit self, name: Str, paths: Set<Text>, now: MonotonicTime) -> Bool {
   claim @tests.get(name) is some(test) and has_noted(test.record, (old @tests)[name].record, paths)
   claim keeps_places(@schedule, old @schedule)
+  claim is_asked_for(@schedule, name, (old @tests)[name].record, paths)
   claim every other: Text {
     other == name or identical(@tests.get(other), (old @tests).get(other))
   }

@@ -219,6 +219,38 @@ fn events_lost() -> unix.Change { unix.Change { id: -1, kind: :events_lost } }
 pub fn Tracker.apply(edit self, events: [unix.Change], may_lend: Bool = false) -> Set<Text> {
   claim @accounts_for(old self, result)
 
+  Work { changed: sure, to_follow, to_check, to_read, stirred } = @hear(events, may_lend)
+  var changed = sure
+  if events.any(event => event.kind is :events_lost) {
+    changed.add_all(@start_over())
+    changed.add_all(@read_again(@entries.keys()))
+  }
+
+  for path in to_follow {
+    reads_names = if stirred.has(path) { some(false) } else { none }
+    if @refresh(path, must_read: to_read.has(path), reads_names) { changed.add(path) }
+  }
+
+  for path in to_check {
+    must_read = to_read.has(path)
+    if (must_read or @has_new_stamp(path)) and @refresh(path, must_read) { changed.add(path) }
+  }
+
+  changed
+}
+
+// The paths that some events have surely changed, and those to look at again.
+data Work {
+  changed: Set<Text>,
+  to_follow: Set<Text>,
+  to_check: Set<Text>,
+  to_read: Set<Text>,
+  stirred: Set<Text>,
+}
+
+fn Tracker.hear(edit self, events: [unix.Change], may_lend: Bool) -> Work {
+  claim identical(@entries, old @entries)
+
   // Constant saving repeats the same few events, and thousands of paths may go through one name.
   var distinct = Map<unix.Change, Int>()
   for event in events.map(it => unix.Change { ..it, move_id: 0 }) { distinct.increment(event) }
@@ -257,22 +289,7 @@ pub fn Tracker.apply(edit self, events: [unix.Change], may_lend: Bool = false) -
     if overtaken.has(path) or listed.suggest_new_time(now, have_moved) { changed.add(path) }
   }
 
-  if events.any(event => event.kind is :events_lost) {
-    changed.add_all(@start_over())
-    changed.add_all(@read_again(@entries.keys()))
-  }
-
-  for path in to_follow {
-    reads_names = if to_stir.has(path) { some(false) } else { none }
-    if @refresh(path, must_read: to_read.has(path), reads_names) { changed.add(path) }
-  }
-
-  for path in to_check {
-    must_read = to_read.has(path)
-    if (must_read or @has_new_stamp(path)) and @refresh(path, must_read) { changed.add(path) }
-  }
-
-  changed
+  Work { changed, to_follow, to_check, to_read, stirred: Set.of(to_stir.keys()) }
 }
 
 // Looks at the next few paths, and returns those that have changed. The kernel doesn't report a
@@ -386,12 +403,12 @@ fn Tracker.refresh(
   // Names alone never change a listing before it's judged.
   claim if result { not (old self).stamp(path).is_same_folder(@stamp(path)) }
 
+  before = copy @entry(path)
   if edit @lent.get(path) is some(lent) {
     if must_read { lent.must_read = true }
     return false
   }
 
-  before = copy @entry(path)
   known: Stamp = if must_read { :absent } else { before.lookup.stamp }
   lists = reads_names else (not @stirred.has(path))
   var after = @new_entry(path, known, reads_names: lists)
