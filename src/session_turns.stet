@@ -30,7 +30,8 @@ fn Session.must_wait(self, name: Str) -> Bool {
       or @suspects.get(runner)?.is_empty() == false,
   })
 
-  @turns.must_wait(name, running, (test, path) => @threat(test, path))
+  now = Clock.monotonic()
+  @turns.must_wait(name, running, (test, path) => @threat(test, path, now))
 }
 
 fn Session.unpark_tests(edit self) {
@@ -39,11 +40,11 @@ fn Session.unpark_tests(edit self) {
   }
 }
 
-fn Session.threat(self, test: Str, path: Str) -> Threat {
+fn Session.threat(self, test: Str, path: Str, now: MonotonicTime) -> Threat {
   var is_quiet = false, has_disturbed = false
   if @runs.footprint(test) is some(run) {
     if run.has_aside(path) or not @leftovers(run, path).is_empty() { return :present }
-    is_quiet = Clock.monotonic() - run.litter.last_move >= quiet_time
+    is_quiet = now - run.litter.last_move >= quiet_time
     has_disturbed = @disturbs(run.litter, path)
   }
 

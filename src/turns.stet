@@ -55,6 +55,21 @@ pub fn Turns.paths_of(self, name: Str) -> read Set<Text>? {
 
 // Returns true if the test shouldn't start yet. `threat` is of a test to a path.
 pub fn Turns.must_wait(self, name: Str, running: [Runner], threat: fn(Str, Str) -> Threat) -> Bool {
+  // A test that has lost no run, and that disturbs nothing, never waits.
+  claim if not @line.has(name) and every path: Text { threat(name, path) is :harmless } {
+    not result
+  }
+
+  // A repeat doesn't start while what spoiled its last run is still there.
+  claim if @line.get(name) is some(turn) and not turn.is_urgent {
+    every runner in running {
+      every path in turn.paths { result or threat(runner.name, path) is not :present }
+    }
+  }
+
+  // Tests can't all wait for each other: the first in line goes once nothing is running.
+  claim if running.is_empty() and @line.position(name) == 0 and @is_repeat(name) { not result }
+
   if running.any(runner => @clashes(name, runner, threat)) { return true }
 
   // Under constant saving there might never be a gap for a repeat, so the spoiled runs that it's
