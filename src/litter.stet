@@ -33,8 +33,8 @@ pub fn Litter.has_moved(self, path: Str) -> Bool { overlay.is_within(path, @borr
 
 pub fn Litter.has_names_in(self, folder: Str) -> Bool { @moves.has(folder) }
 
-pub fn Litter.has_name(self, folder: Str, name: Str) -> Bool {
-  @moves.get(folder)?.has(name) == true
+pub fn Litter.has_name_at(self, home: Str) -> Bool {
+  @moves.get(overlay.parent(home))?.has(overlay.base_name(home)) == true
 }
 
 // Returns none unless the run has borrowed what was there.

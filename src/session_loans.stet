@@ -35,14 +35,17 @@ fn Session.borrowers(self, spot: Spot) -> Map<Text, Borrowing> {
   }))
 }
 
-// What a run has borrowed is judged when it ends, if not before.
+// What a run has renamed is judged when it ends, if not before. That includes its own files, whose
+// changes can only be set aside then.
 fn Session.end_loans_to(edit self, name: Str, footprint: Footprint) {
   claim identical(@runs, old @runs)
   claim identical(@board.schedule.running, old @board.schedule.running)
 
   for spot in @tracker.loans.keys() {
+    homes = @tracker.loans[spot].homes
+    if not homes.any(home => footprint.litter.has_name_at(@long_form(home))) { continue }
     var borrowers = @borrowers(spot)
-    borrowers[name] = footprint.borrowing(@tracker.loans[spot].homes) else continue
+    if footprint.borrowing(homes) is some(it) { borrowers[name] = it }
     @end_loan(spot, borrowers)
   }
 

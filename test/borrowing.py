@@ -96,6 +96,19 @@ def tests_that_need_what_the_other_borrows():
         watcher.expect_rest("tu", "passing", most=5)
 
 
+def names_that_it_missed_and_then_renamed_away():
+    tests = {
+        "t": "[ ! -e keep ] && mv conf keep && sleep .05 && mv keep conf; grep good conf/a",
+        "u": "[ ! -e lock ] && cp src/a lock && sleep .05 && mv lock out",
+    }
+    shell_project(tests, FILES)
+    with watching("--trace") as watcher:
+        watcher.expect_rest("tu", "passing")
+        write("lock")
+        watcher.expect_rest("u", "failing")
+
+
+names_that_it_missed_and_then_renamed_away()
 tests_that_need_what_the_other_borrows()
 a_fixture_in_a_listed_folders_place()
 a_long_loan_isnt_cut_short()
