@@ -283,10 +283,8 @@ fn Tracker.hear(edit self, events: [unix.Change], may_lend: Bool) -> Work {
   overtaken = if events.is_empty() { Set<Text>() } else { replace(edit @overtaken, Set()) }
   for path, heard in to_stir { @stir(path, heard, overtaken.has(path)) }
   for path in to_read {
-    listed = @entry(path).lookup.listed else continue
-    now = folder_times.at(path) else continue
-    have_moved = to_follow.has(path) or @stirred.has(path) or @unarmed.has(path)
-    if overtaken.has(path) or listed.suggest_new_time(now, have_moved) { changed.add(path) }
+    if @is_lent(path) { continue }  // That's left until it's back.
+    if @has_new_time(path, to_follow.has(path), overtaken.has(path)) { changed.add(path) }
   }
 
   Work { changed, to_follow, to_check, to_read, stirred: Set.of(to_stir.keys()) }

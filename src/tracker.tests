@@ -721,7 +721,7 @@ test "on a disk that keeps no access times, a run may have seen any save, but no
   expect tracker.glimpsed_since(Start.now()).is_empty()
 }
 
-type Meddling = nothing | write | replace | add_name | create_missing | chmod
+type Meddling = nothing | write | replace | add_name | create_missing | chmod | touch_folder
 
 test "a borrowed folder's paths change with what's done to them meanwhile, and not with its moves" {
   var tracker = tracking(["src", "src/a", "src/b", "src/c"]), changed = Set<Text>()
@@ -739,6 +739,8 @@ test "a borrowed folder's paths change with what's done to them meanwhile, and n
     :add_name => io.save("keep/d", "new")
     :create_missing => io.save("keep/c", "new")
     :chmod => file_details.chmod("keep/a", 0o700)
+    :touch_folder =>
+      file_details.set_times("keep", FileTime.of(Clock.now()), FileTime.of(Clock.now()))
   }
 
   io.rename("src", "other")
@@ -752,7 +754,7 @@ test "a borrowed folder's paths change with what's done to them meanwhile, and n
   var expected = Set<Text>()
   if not was_borrowed { expected.extend(["src", "src/a", "src/b"]) }
   if meddling is :write | :replace | :chmod { expected.add("src/a") }
-  if meddling is :add_name | :create_missing { expected.add("src") }
+  if meddling is :add_name | :create_missing | :touch_folder { expected.add("src") }
   if meddling is :create_missing { expected.add("src/c") }
   expect changed == expected and not tracker.is_lent("src/c")
 }

@@ -102,6 +102,14 @@ pub fn Tracker.postpone(edit self, path: Str, until: MonotonicTime) {
   @stirred[path].postpone(until)
 }
 
+// The path's metadata was heard being set. Returns true if it's a listing whose time may have been.
+fn Tracker.has_new_time(self, path: Str, have_names_moved: Bool, is_overtaken: Bool) -> Bool {
+  listed = @entry(path).lookup.listed else return false
+  now = folder_times.at(path) else return false
+  have_moved = have_names_moved or @stirred.has(path) or @unarmed.has(path)
+  is_overtaken or listed.suggest_new_time(now, have_moved)
+}
+
 // Returns those of a stirred listing's odd names that aren't just part of a save.
 pub fn Tracker.lasting_names(self, path: Str, now: MonotonicTime) -> Set<Text> {
   stir = @stirred.get(path) else return Set()

@@ -35,6 +35,10 @@ pub fn Tracker.end_loan(edit self, spot: Spot, was_borrowed: Bool) -> Set<Text> 
     @lent[path].spots.swap_remove(spot)
     if not @lent[path].spots.is_empty() { continue }
     must_read = @lent.swap_remove(path)?.must_read == true
+    if must_read and @has_new_time(path, have_names_moved: false, is_overtaken: false) {
+      changed.add(path)
+    }
+
     if was_borrowed { @note_return(path) }
     if @refresh(path, must_read) { changed.add(path) }
   }
