@@ -384,12 +384,14 @@ pub fn Footprint.has_scratch(self, listing: Str, name: Str, was_there: Bool) -> 
   (@taken.has(path) or @maybe_made.has(path)) and not @disk.is_gone(path)
 }
 
-// Returns the names that the run has in a listed folder, and that may not have been there before.
+// Returns the names that the run has made in a listed folder, and that may not have been there
+// before.
 pub fn Footprint.new_names(self, listing: Str) -> List<Text> {
   folder = @long_form(listing)
   @litter.names_in(folder).filter(name => {
     path = overlay.join(folder, name)
-    @has_scratch(listing, name, was_there: false)
+    (@taken.has(path) or @maybe_made.has(path))
+      and not @litter.aside.has(path)
       and (@disk.is_moved_here(path) or @disk.is_new(path) != false)
   })
 }

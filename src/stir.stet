@@ -53,12 +53,6 @@ pub fn Stir.note_listing(edit self, take found: Names, settled: Names, now: Mono
   @forget_times(now)
 }
 
-// These names were there when the folder was listed, but have been taken out of its stamp.
-pub fn Stir.expose(edit self, names: [Text], now: MonotonicTime) {
-  for name in names { @add_odd(name, now) }
-  @exposed.extend(names)
-}
-
 fn Stir.add_odd(edit self, name: Str, now: MonotonicTime) {
   @odd.add(name)
   _ = @odd_since.get_or_insert(name, now)

@@ -77,16 +77,17 @@ pub fn Tracker.settle(edit self, path: Str, lasting: Set<Text>) -> Set<Text> {
   if lasting.is_empty() { Set() } else { Set.of([copy path]) }
 }
 
-// Takes these names out of a listing's stamp, so that they're odd. Returns it if it had any.
+// Takes these names out of a listing's stamp, so that they're odd if they're there. Returns it if
+// it had any.
 pub fn Tracker.unsettle(edit self, path: Str, names: [Text]) -> Set<Text> {
   claim @accounts_for(old self, result)
 
-  unsure = names.filter(name => @has_name(path, name) and @stirred.get(path)?.odd.has(name) != true)
-  if unsure.is_empty() { return Set() }
+  unsure = names.filter(name => @has_name(path, name))
+  if unsure.is_empty() or @is_lent(path) { return Set() }
   var kept = copy (@entry(path).lookup.names else panic("it has names")).value
   for name in unsure { kept.swap_remove(name) }
   @set_names(path, Frozen.of(kept))
-  @stirred.get_or_insert(path, Stir.new(Clock.monotonic())).expose(unsure, Clock.monotonic())
+  _ = @list([copy path])
   Set.of([copy path])
 }
 

@@ -21,6 +21,12 @@ def a_hung_test_holds_up_no_other():
         until(lambda: watcher.shown("a")[-1:] == watcher.shown("b")[-1:] == ["passing"], lambda: watcher.lines, seconds=10)
 
 
+def a_folder_that_is_first_listed_with_a_hung_tests_file_in_it():
+    shell_project({"t": "ls; sleep 1.2", "u": f"{scratch('u', 0.9)}; sleep 100"}, {})
+    with watching("--trace") as watcher:
+        until(lambda: "passing" in watcher.shown("t"), lambda: watcher.lines, seconds=10)
+
+
 def constant_saving_under_tests_with_scratch_files():
     tests = {name: f"cat hot; {scratch(name, seconds)}" for name, seconds in [("u", 0.7), ("v", 1.1), ("w", 1.3)]}
     shell_project({**tests, "t": "sleep 1; ls; grep good code"}, {"hot": "", "code": "good"})
@@ -37,4 +43,5 @@ def constant_saving_under_tests_with_scratch_files():
 
 failures_that_asked_about_each_others_files()
 a_hung_test_holds_up_no_other()
+a_folder_that_is_first_listed_with_a_hung_tests_file_in_it()
 constant_saving_under_tests_with_scratch_files()
