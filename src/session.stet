@@ -129,8 +129,8 @@ pub fn Session.advance(edit self) -> Bool {
   @note_changes(@tracker.apply(replace(edit @events, []), @may_lend()))
   while @runs.next_ended() is some(ended) { @finish(ended) }
   if Clock.monotonic() >= @next_sweep {
-    @note_changes(@tracker.sweep(paths_per_sweep))
     for name in @board.schedule.running.keys() { @follow_report(name) }
+    @note_changes(@tracker.sweep(paths_per_sweep, @may_lend()))
     @runs.stop_abandoned()
     @tracker.forget_names(before: @earliest_start() - schedule.longest_burst)
     @next_sweep = Clock.monotonic() + sweep_interval

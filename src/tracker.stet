@@ -113,7 +113,7 @@ pub fn Tracker.check(edit self, path: Str, saved: Stamp = :absent) -> Bool {
 
 // This takes one system call, where following the path takes a few for each name.
 fn Tracker.has_new_stamp(self, path: Str) -> Bool {
-  stamp = @stamp(path)
+  stamp = @stamp_to_save(path)
   stamp != :ignored and lookup.stamp_of(path) != stamp.without_digest()
 }
 
@@ -292,12 +292,20 @@ fn Tracker.hear(edit self, events: [unix.Change], may_lend: Bool) -> Work {
 
 // Looks at the next few paths, and returns those that have changed. The kernel doesn't report a
 // write through a mapping, a new mount, or a change that another machine makes to a shared disk.
-pub fn Tracker.sweep(edit self, max_paths: Size) -> Set<Text> {
+pub fn Tracker.sweep(edit self, max_paths: Size, may_lend: Bool = false) -> Set<Text> {
   claim @accounts_for(old self, result)
 
   if @unswept.is_empty() { @unswept = @entries.keys() }
-  due = @unswept.split_off(max(@unswept.size - max_paths, 0))
+  var due = @unswept.split_off(max(@unswept.size - max_paths, 0))
+  due.retain(path => @tracks(path) and not @is_lent(path) and @has_new_stamp(path))
+
+  // A run may have moved one of those aside since the last events were read.
   var changed = Set<Text>()
+  if may_lend and not due.is_empty() {
+    events = @catch_up()
+    changed = @apply(events, may_lend)
+  }
+
   for path in due {
     if @tracks(path) and @check(path) { changed.add(path) }
   }

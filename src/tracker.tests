@@ -766,3 +766,10 @@ test "a path that's on loan changes if events are lost" {
   expect tracker.apply(tracker.catch_up(), may_lend: true).is_empty()
   expect tracker.apply([events_lost()]) == Set.of(["src/a"]) and tracker.loans.is_empty()
 }
+
+test "a sweep that gets to a path before its event doesn't take a loan for a change" {
+  var tracker = tracking(["src/a", "src/b"])
+  io.rename("src/a", "keep")
+  io.save("src/b", "new")
+  expect tracker.sweep(9, may_lend: true) == Set.of(["src/b"]) and tracker.is_lent("src/a")
+}
