@@ -168,12 +168,13 @@ fn Overlay.entry(edit self, path: Str) -> Entry {
 }
 
 // The disk is a little ahead of the trace, so a link that's newer than the run may not have been
-// there for the call. It isn't followed, but it counts, and so puts the run out of date.
+// there for the call. It isn't followed, but it counts, and so puts the run out of date. One that
+// has only been renamed is followed, since the run may have borrowed it.
 fn Overlay.entry_on_disk(self, path: Str) -> Entry {
   found = lookup.metadata_at(path) else return :other
   if found.kind is :folder { return :folder }
   if found.kind is not :link or is_the_kernels(path) { return :other }
-  if @is_during_run(found.changed.moment()) { return :new_link }
+  if @is_during_run(found.modified.moment()) { return :new_link }
   :link(target_of(path) else return :new_link)
 }
 

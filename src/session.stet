@@ -359,7 +359,12 @@ fn Session.unexplained_changes(self, name: Str) -> Set<Text>? {
   footprint = try @runs.footprint(name)
   test.record.changed.filter(path => {
     if not test.record.inputs.has(path) or footprint.owns(path) { return false }
-    if footprint.has_aside(path) { return false }  // Stopping the run would leave it there.
+
+    // Stopping the run for what it has borrowed would leave something aside.
+    if footprint.litter.has_moved(@long_form(path)) and not footprint.litter.aside.is_empty() {
+      return false
+    }
+
     if is_in_passing(path, test.record, @tracker) { return false }
     not footprint.explains(path, @tracker.names_changed(path, start.monotonic, @last_review))
   })

@@ -332,6 +332,16 @@ test "a link that was aside when it was looked up is followed by the next run, u
   }
 }
 
+test "a link that has only been moved aside and back is followed at once" {
+  link("data", "l")
+  var trace = begin()
+  _ = tasks.sleep(1s)
+  io.rename("l", "keep")
+  io.rename("keep", "l")
+  trace.play(["stat('l', 0x1)", "rename('l', 'keep')", "rename('keep', 'l')"])
+  expect spell(trace.footprint.report()) == "data l" and trace.footprint.misread_links().is_empty()
+}
+
 // Two of these are there when the run begins.
 table Name | path: Str {
   data     | "data"
