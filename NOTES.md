@@ -141,6 +141,7 @@ None.
   If it may have come before its path was known, it takes a new modification time.
 - A run that fails doesn't keep an earlier run's path if it lists the folder, and that has no such
   name. So asking about another's scratch file, as `ls -l` does, doesn't tie a test to it.
+- A result that was saved before rule 15 costs one run, since it may lack what its test borrowed.
 - A traced command is told that the system has no io_uring.
 - If strace dies, its run is stopped and fails with `it couldn't be traced`.
 - A run that changes its root folder or its mounts couldn't be traced.

@@ -20,6 +20,8 @@ pub data Memory {
   // False if it was saved by a release in which a run could pass on a path that wasn't there.
   were_reads_checked: Bool = false,
   mode: Mode = Mode {},
+  // False if it was saved by a release whose traces left out what a run moved aside and back.
+  has_borrowed_paths: Bool = false,
 }
 
 Memory is Bytes { is_saved = true }
@@ -42,6 +44,7 @@ pub fn Memory.of(
     changed: record.changed,
     were_reads_checked: true,
     mode,
+    has_borrowed_paths: true,
   }
 }
 
@@ -76,6 +79,10 @@ pub fn load(name: Str, command: Str, project: Str, mode: Mode) -> Memory? {
     for path, stamp in memory.stamps {
       if stamp == :absent and not missing.has(path) { memory.changed.add(path) }
     }
+  }
+
+  if memory.mode.is_traced and not memory.has_borrowed_paths {
+    memory.changed.extend(memory.stamps.keys())
   }
 
   is_sound = memory.unfound.union(memory.changed).all(path => memory.stamps.has(path))

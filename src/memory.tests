@@ -74,3 +74,13 @@ test "a result only comes back under the same setting of --trace" {
   loaded = load("unit", "./check", "/here", Mode { is_traced })
   expect (loaded is not none) == (was_traced == is_traced)
 }
+
+test "an older release's traced pass runs again, and keeps the paths that it once missed" {
+  (is_traced, has_borrowed_paths) = (each(false, true), each(false, true))
+  io.make_folders(runs.folder())
+  save("unit", Memory { ..sample(), mode: Mode { is_traced }, has_borrowed_paths })
+  saved = load("unit", "./check", "/here", Mode { is_traced }) else panic("it was saved")
+  record = saved.restore(saved.stamps)
+  expect (record.status() is :passing) == (has_borrowed_paths or not is_traced)
+  expect record.unfound == Set.of(["b"])
+}
