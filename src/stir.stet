@@ -77,12 +77,14 @@ pub fn Stir.may_be_passing(self, name: Str, settled: Names?, now: MonotonicTime)
 // Returns the stamp's names once these odd ones count, as they were last listed.
 pub fn Stir.settle(edit self, lasting: Set<Text>, settled: Names) -> Names {
   found = @found else panic("it has been listed")
+  @odd.remove_all(lasting)
+  @exposed.remove_all(lasting)
+  @odd_since.retain((name, _) => not lasting.has(name))
+  if @odd.is_empty() { return found }
+
   var names = copy settled.value
   for name in lasting {
     if found.get(name) is some(kind) { names[name] = kind } else { names.swap_remove(name) }
-    @odd.swap_remove(name)
-    @exposed.swap_remove(name)
-    @odd_since.swap_remove(name)
   }
 
   Frozen.of(names)
