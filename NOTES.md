@@ -114,17 +114,17 @@ None.
 - What somebody else puts in a run's own folder counts if the run finds it, and it's still there.
 - A run's own files don't change a folder that it lists, unless its report names that folder.
 - A name that a run makes, and has removed by its end, is no change to a listing for a test that
-  wasn't running meanwhile. That shows as out of date until the name goes. A run that may have listed
-  the name is repeated, and a test that missed that very name reruns.
+  wasn't running meanwhile. That shows as out of date until the name goes. A run that may have
+  listed the name is repeated, and a test that missed that very name reruns.
 - While a repeat is only waiting for another test's scratch name to go, a failure shows, and a pass
   doesn't.
 - Tests that spoil each other's runs by scratch files or borrowing take turns, and rest within five
   runs each. A first repeat waits until the name has gone, or the path is back, and takes turns with
   other repeats. A second does so with every test that has had names or moves there, unless its run
-  has had none for 2 s. A third does with those too, and with tests that haven't finished a run since
-  the watcher started. A save ends a test's own wait.
-- A name that a run leaves behind, or renames away for good, counts when that run has ended or been
-  stopped. One that I add meanwhile counts when its burst is over.
+  has had none for 2 s. A third does with those too, and with tests that haven't finished a run
+  since the watcher started. A save ends a test's own wait.
+- A name that a run leaves behind, renames away for good or clears from its last run counts when
+  that run has ended or been stopped. One that I add meanwhile counts when its burst is over.
 - A call that fails counts as asking about its path, even if it would only have written. If a file
   can't be created for lack of its folder, the folder is missing.
 - A binary's dynamic loader counts as its interpreter. Paths in /dev/pts are ignored.
