@@ -239,6 +239,14 @@ pub fn Tracker.apply(edit self, events: [unix.Change], may_lend: Bool = false) -
   changed
 }
 
+// Returns the paths that all the events so far have changed.
+fn Tracker.apply_all(edit self, may_lend: Bool) -> Set<Text> {
+  claim @accounts_for(old self, result)
+
+  events = @catch_up()
+  @apply(events, may_lend)
+}
+
 // The paths that some events have surely changed, and those to look at again.
 data Work {
   changed: Set<Text>,
@@ -300,13 +308,10 @@ pub fn Tracker.sweep(edit self, max_paths: Size, may_lend: Bool = false) -> Set<
   due.retain(path => @tracks(path) and not @is_lent(path) and @has_new_stamp(path))
 
   // A run may have moved one of those aside since the last events were read.
-  var changed = Set<Text>()
-  if may_lend and not due.is_empty() {
-    events = @catch_up()
-    changed = @apply(events, may_lend)
-  }
-
+  var changed = if may_lend and not due.is_empty() { @apply_all(may_lend) } else { Set<Text>() }
   for path in due {
+    invariant @accounts_for(old self, changed)
+
     if @tracks(path) and @check(path) { changed.add(path) }
   }
 
