@@ -285,12 +285,7 @@ fn Session.start_runs(edit self) {
     // Both go by one time, or the burst could end between them.
     var now = Start.now()
     if @settle_listings(now.monotonic) { now = Start.now() }
-    while not @turns.is_empty()
-        and @board.up_next(now.monotonic) is some(next)
-        and @must_wait(next) {
-      @board.park(next)
-    }
-
+    @park_tests(now.monotonic)
     name = @board.start_next(now, path => @tracker.exists(path)) else return
     Test { command, record, .. } = @board.tests[name]
     reads = if @mode.is_traced {

@@ -34,6 +34,15 @@ fn Session.must_wait(self, name: Str) -> Bool {
   @turns.must_wait(name, running, (test, path) => @threat(test, path, now))
 }
 
+// Parks the tests at the head of the queue, until there's one that may start.
+fn Session.park_tests(edit self, now: MonotonicTime) {
+  claim identical(@runs, old @runs)
+  claim identical(@board.schedule.running, old @board.schedule.running)
+
+  if @turns.is_empty() { return }
+  while @board.up_next(now) is some(next) and @must_wait(next) { @board.park(next) }
+}
+
 fn Session.unpark_tests(edit self) {
   for name in @board.parked.keys() {
     if not @must_wait(name) { @board.unpark(name, Clock.monotonic()) }
