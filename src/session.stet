@@ -453,7 +453,7 @@ fn own_paths(
     names.any(name => footprint.explains(path, [copy name]))
       and not ended.reported.has(path)
       and tracker.has_heard_every_name(path, start)
-      and footprint.explains(path, tracker.names_glimpsed(path, start))
+      and footprint.explains(path, tracker.names_against(path, start))
   })
 
   (inputs.filter(path => footprint.owns(path)), locks.union(listings))

@@ -41,6 +41,7 @@ pub type Tracker {
   pub readonly stirred: Map<Text, Stir> = Map(),
   // For each listing, the last time that a run may have seen each name in passing.
   glimpsed_at: Map<Text, Map<Text, MonotonicTime>> = Map(),
+  counted_at: Map<Text, Map<Text, MonotonicTime>> = Map(),  // and that each counted as a change
   // The listings whose times can't vouch for the next events, since a look may have got there
   // first.
   overtaken: Set<Text> = Set(),

@@ -773,3 +773,12 @@ test "a sweep that gets to a path before its event doesn't take a loan for a cha
   io.save("src/b", "new")
   expect tracker.sweep(9, may_lend: true) == Set.of(["src/b"]) and tracker.is_lent("src/a")
 }
+
+test "a name that has just been judged to last isn't held against a run that starts then" {
+  sim.set_max_delay(0ms)
+  var tracker = tracking(["src"])
+  io.save("src/c", "new")
+  expect tracker.apply(tracker.catch_up()).is_empty() and tracker.list(["src"]).is_empty()
+  pause()
+  expect tracker.changes() == ["src"] and tracker.glimpsed_since(Start.now()).is_empty()
+}

@@ -45,8 +45,10 @@ fn Tracker.compare_names(edit self, path: Str, before: Lookup, edit after: Looku
   }
 
   if after.listed?.is_armed() == true { @unarmed.swap_remove(path) }
-  for name in @stirred.get(path)?.exposed.keys() else [] { @note_glimpse(path, name) }
-  if edit @stirred.get(path) is some(stir) { stir.note_listing(names, settled, Clock.monotonic()) }
+  edit stir = @stirred.get(path) else return
+  exposed = copy stir.exposed
+  stir.note_listing(names, settled, Clock.monotonic())
+  for name in exposed.difference(stir.exposed) { @note_glimpse(path, name) }
 }
 
 // Lists these folders again, to see which names are odd. Returns those that have changed otherwise.
@@ -70,7 +72,9 @@ pub fn Tracker.settle(edit self, path: Str, lasting: Set<Text>) -> Set<Text> {
   if not lasting.is_empty() {
     settled = copy @entry(path).lookup.names else panic("it has odd names")
     @set_names(path, @stirred[path].settle(lasting, settled))
-    for name in lasting { @note_glimpse(path, name) }
+    for name in lasting {
+      @counted_at.get_or_insert(path, Map())[name] = Clock.monotonic()
+    }
   }
 
   if @stirred[path].odd.is_empty() { @stirred.swap_remove(path) }
@@ -163,6 +167,7 @@ pub fn Tracker.has_heard_every_name(self, path: Str, start: Start) -> Bool {
 pub fn Tracker.forget_names(edit self, before: MonotonicTime) {
   forget_times(edit @names_heard, before)
   forget_times(edit @glimpsed_at, before)
+  forget_times(edit @counted_at, before)
 }
 
 fn forget_times(edit listings: Map<Text, Map<Text, MonotonicTime>>, before: MonotonicTime) {
@@ -179,10 +184,16 @@ pub fn Tracker.glimpsed_since(self, start: Start) -> Set<Text> {
 
 // Returns the names that a run may have seen in a listing, and that it no longer has or may not
 // keep.
-pub fn Tracker.names_glimpsed(self, path: Str, start: Start) -> List<Text> {
+fn Tracker.names_glimpsed(self, path: Str, start: Start) -> List<Text> {
   gone = @glimpsed_at.get(path)?.filter((_, time) => time >= start.monotonic).keys() else []
   stir = @stirred.get(path) else return gone
   gone + if @may_have_been_listed(path) { stir.odd.keys() } else { stir.exposed.keys() }
+}
+
+// Returns the names that have put a run's listing out of date, whether or not they've lasted.
+pub fn Tracker.names_against(self, path: Str, start: Start) -> List<Text> {
+  counted = @counted_at.get(path)?.filter((_, time) => time >= start.monotonic).keys() else []
+  counted + @names_glimpsed(path, start)
 }
 
 fn Tracker.note_glimpse(edit self, path: Str, name: Str) {
