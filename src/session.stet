@@ -282,6 +282,8 @@ fn Session.long_form(self, path: Str) -> Text { overlay.long_form(glance.bare(pa
 
 fn Session.start_runs(edit self) {
   loop {
+    invariant if (old self).has_no_idle_place() { @has_no_idle_place() }
+
     // Both go by one time, or the burst could end between them.
     var now = Start.now()
     if @settle_listings(now.monotonic) { now = Start.now() }
