@@ -70,7 +70,8 @@ None.
 - A save by rename costs a running test that lists the folder one more run if anybody may have
   listed it meanwhile, as on a disk that keeps no access times, or if the folder wasn't being
   watched yet. The save lasts until the watcher has heard of its end and listed the folder itself.
-- If a burst is ended after 1 s, a name that was added in its last 100 ms is judged later.
+- If a burst is ended after 1 s, and a name was added in its last 100 ms, all the names that came or
+  went in that time are judged later.
 - A run that begins before a burst is over is repeated if that burst changes a folder that it lists.
 - After the kernel has lost events, listings are judged at once, and not when the burst is over.
 - A result that was saved before rule 13 costs one run if its test listed a folder.

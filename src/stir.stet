@@ -68,10 +68,12 @@ fn Stir.is_young(self, name: Str, now: MonotonicTime) -> Bool {
   now < @odd_since[name] + schedule.pause
 }
 
-// A burst that never pauses may be ended halfway through a save. Returns true if this odd name has
-// only just been added, and so may be that save's temporary file.
-pub fn Stir.may_be_passing(self, name: Str, settled: Names?, now: MonotonicTime) -> Bool {
-  @is_young(name, now) and settled?.has(name) == false
+// Returns the odd names that aren't just part of a save, which a burst that never pauses may be
+// ended halfway through. A name that has only just been added may be that save's temporary file.
+// While there's one, a name that has only just gone may have been moved aside to it.
+pub fn Stir.lasting(self, settled: Names?, now: MonotonicTime) -> Set<Text> {
+  is_mid_save = @odd.any(name => @is_young(name, now) and settled?.has(name) == false)
+  @odd.filter(name => not (is_mid_save and @is_young(name, now)))
 }
 
 // Returns the stamp's names once these odd ones count, as they were last listed.

@@ -782,3 +782,13 @@ test "a name that has just been judged to last isn't held against a run that sta
   pause()
   expect tracker.changes() == ["src"] and tracker.glimpsed_since(Start.now()).is_empty()
 }
+
+test "a save that's halfway done has no lasting names, unless it stays that way" {
+  var tracker = tracking(["src"])
+  is_moved_aside = each(true, false)
+  if is_moved_aside { io.rename("src/a", "src/a~") } else { _ = io.open_to_write("src/a~") }
+  expect tracker.apply(tracker.catch_up()).is_empty()
+  expect tracker.lasting_names("src", Clock.monotonic()).is_empty()
+  pause()
+  expect tracker.lasting_names("src", Clock.monotonic()).size == if is_moved_aside { 2 } else { 1 }
+}

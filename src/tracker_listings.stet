@@ -118,7 +118,7 @@ fn Tracker.has_new_time(self, path: Str, have_names_moved: Bool, is_overtaken: B
 // Returns those of a stirred listing's odd names that aren't just part of a save.
 pub fn Tracker.lasting_names(self, path: Str, now: MonotonicTime) -> Set<Text> {
   stir = @stirred.get(path) else return Set()
-  stir.odd.filter(name => not stir.may_be_passing(name, @entry(path).lookup.names, now))
+  stir.lasting(@entry(path).lookup.names, now)
 }
 
 // Says whether a listing's stamp has this name.
