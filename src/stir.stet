@@ -10,7 +10,8 @@ pub type Stir {
   // telling who else has seen them.
   pub readonly exposed: Set<Text> = Set(),
   odd_since: Map<Text, MonotonicTime> = Map(),
-  pub readonly found: Names? = none,  // by that listing
+  away_since: Map<Text, MonotonicTime> = Map(),  // for those that have a time, and aren't odd now
+  pub readonly found: Names? = none,             // by that listing
   pub readonly postponed_until: MonotonicTime? = none,
 }
 
@@ -30,6 +31,7 @@ pub fn Stir.note_events(edit self, heard: Map<Text, Bool>, settled: Names?, now:
     if is_there == names.has(name) {
       @odd.swap_remove(name)
       @exposed.swap_remove(name)
+      if @odd_since.has(name) { _ = @away_since.get_or_insert(name, now) }
     } else {
       @add_odd(name, now)
     }
@@ -53,15 +55,19 @@ pub fn Stir.note_listing(edit self, take found: Names, settled: Names, now: Mono
   @forget_times(now)
 }
 
+// A name doesn't age while it's away. Otherwise the name that each save moves a new file aside to
+// could come of age first, and the file itself would then be new after every save.
 fn Stir.add_odd(edit self, name: Str, now: MonotonicTime) {
   @odd.add(name)
-  _ = @odd_since.get_or_insert(name, now)
+  edit since = @odd_since.get_or_insert(name, now)
+  if @away_since.swap_remove(name) is some(time) { since += now - time }
 }
 
 // A new name isn't new again for having been moved aside during a save.
 fn Stir.forget_times(edit self, now: MonotonicTime) {
   if @odd_since.size == @odd.size or @odd.any(name => @is_young(name, now)) { return }
   @odd_since.retain((name, _) => @odd.has(name))
+  @away_since.clear()
 }
 
 fn Stir.is_young(self, name: Str, now: MonotonicTime) -> Bool {
