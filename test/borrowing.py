@@ -2,7 +2,7 @@
 """What a traced run moves aside and puts back is still the developer's."""
 import os
 import time
-from harness import shell_project, starts, until, watching, write
+from harness import Gate, shell_project, starts, watching, write
 
 FILES = {"conf/a": "good", "fix/a": "good", "src/a": "good"}
 FIXTURE = "mv conf keep; cp -r fix conf; grep good conf/a; s=$?; rm -r conf; mv keep conf; exit $s"
@@ -54,29 +54,19 @@ def a_save_still_stops_a_run_that_has_put_it_back():
 
 
 def somebody_elses_moves_still_count():
-    gate = "echo > logs/ready; read go < logs/gate"
-    shell_project({"t": f"cat code; {gate}; grep good src/a; s=$?; {gate}; mv src/a old; mv old src/a; exit $s"}, {"src/a": "evil", "fix/a": "good", "code": ""})
-    os.mkfifo("logs/gate")
-    gate = os.open("logs/gate", os.O_RDWR)
-
-    def at_next_gate():
-        until(lambda: os.path.exists("logs/ready"), lambda: watcher.lines)
-        os.remove("logs/ready")
-
+    test = f"cat code; {Gate.WAIT}; grep good src/a; s=$?; {Gate.WAIT}; mv src/a old; mv old src/a; exit $s"
+    shell_project({"t": test}, {"src/a": "evil", "fix/a": "good", "code": ""})
+    gate = Gate()
     with watching("--trace", "--ignore", "logs") as watcher:
-        os.write(gate, b"\n" * 20)
-        watcher.expect_rest("t", "failing")
-        os.read(gate, 100)
-        at_next_gate()
-        write("code")
-        at_next_gate()
+        with gate.held_open():
+            watcher.expect_rest("t", "failing")
+        gate.arrival_after(lambda: write("code"))
         os.rename("src/a", "mine")
         os.rename("fix/a", "src/a")
-        os.write(gate, b"\n")
-        at_next_gate()
+        gate.arrival_after(gate.let_through)
         os.rename("mine", "src/a")
-        os.write(gate, b"\n" * 20)
-        watcher.expect_rest("t", "failing")
+        with gate.held_open():
+            watcher.expect_rest("t", "failing")
         assert "passing" not in watcher.shown("t"), watcher.lines
 
 

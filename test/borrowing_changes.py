@@ -2,7 +2,7 @@
 """Whatever a run borrows, it comes to rest, and no change is hidden from it, even while that's aside."""
 import itertools
 import os
-from harness import save_by_rename, shell_project, until, watching, write
+from harness import backdated_write, save_by_rename, shell_project, until, watching, write
 
 # Each test has a folder of its own, and passes until any of the changes is made there.
 CHECK = "grep good conf/a && [ -x conf/a -a -s conf/l -a -s conf/big -a ! -e conf/bad ] && ! ls conf/sub | grep bad"
@@ -10,7 +10,7 @@ CHANGES = [
     ("conf/a", lambda path: write(path, "evil")),
     ("conf/a", lambda path: save_by_rename(path, "evil")),
     ("conf/a", lambda path: os.chmod(path, 0o600)),
-    ("conf/a", lambda path: backdate(path, "evil")),
+    ("conf/a", lambda path: backdated_write(path, "evil")),
     ("conf/big", lambda path: os.truncate(path, 0)),
     ("conf/l", lambda path: os.remove(path) or os.symlink("none", path)),
     ("conf/bad", write),
@@ -20,12 +20,6 @@ CHANGES = [
 BORROWED = ["conf", "conf/a", "conf/big", "conf/l", "conf/sub"]
 FIXTURES = [("", ""), ("cp -a ../fix/THING THING;", "rm -r THING;")]
 WAIT = "[ -e ../logs/hold ] && : > ../logs/NAME && while [ -e ../logs/hold ]; do sleep .2; done;"
-
-
-def backdate(path, text):
-    was = os.stat(path)
-    write(path, text)
-    os.utime(path, ns=(was.st_atime_ns, was.st_mtime_ns))
 
 
 def lay_out(top):

@@ -37,6 +37,13 @@ def save_by_rename(path, text="good"):
     os.rename(f"{path}.tmp", path)
 
 
+def backdated_write(path, text):
+    """Writes the file in place, and puts its times back."""
+    was = os.stat(path)
+    write(path, text)
+    os.utime(path, ns=(was.st_atime_ns, was.st_mtime_ns))
+
+
 @contextlib.contextmanager
 def constantly(save, period=0.05):
     """Calls `save` at that very rate, in the background."""
@@ -99,8 +106,41 @@ def until(condition, why, seconds=30):
         time.sleep(0.005)
 
 
+def timed(label, condition):
+    began = time.monotonic()
+    until(condition, lambda: label, seconds=120)
+    print(f"{label}: {time.monotonic() - began:.3f} s")
+
+
 def starts():
     return pathlib.Path("logs/starts").read_text().split()
+
+
+class Gate:
+    """Holds a command at each `Gate.WAIT` in it, until it's let through. Make it once the project is there."""
+
+    ARRIVE = "echo >> logs/ready"
+    WAIT = f"{ARRIVE}; read go < logs/gate"
+
+    def __init__(self):
+        write("logs/ready", "")
+        os.mkfifo("logs/gate")
+        self.pipe = os.open("logs/gate", os.O_RDWR)
+
+    def let_through(self, times=1):
+        os.write(self.pipe, b"\n" * times)
+
+    @contextlib.contextmanager
+    def held_open(self):
+        self.let_through(20)
+        yield
+        os.read(self.pipe, 100)
+
+    def arrival_after(self, action):
+        """Calls `action`, and waits until a command has next come to the gate."""
+        write("logs/ready", "")
+        action()
+        until(lambda: os.path.getsize("logs/ready"), starts)
 
 
 class Watcher:
@@ -138,6 +178,11 @@ class Watcher:
         until(self.is_settled, lambda: self.lines)
         assert new() == expected, (expected, new(), self.lines)
         self.starts_seen += len(expected)
+
+    def expect_result(self, name, status, seconds=10):
+        """Waits until a test is next shown with this status, even if that's only for a moment."""
+        before = self.shown(name).count(status)
+        until(lambda: self.shown(name).count(status) > before, lambda: self.lines, seconds)
 
     def rest(self):
         """Waits for a quiet second, which outlasts a sweep. Returns the tests that started, sorted."""

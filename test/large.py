@@ -1,7 +1,6 @@
 #!/usr/bin/env python3
 """A large project: 500 tests that read 20,000 files, with 200 more that they all share."""
-import time
-from harness import new_project, until, watching, write
+from harness import new_project, timed, watching, write
 
 TESTS = 500
 shared = [f"lib/part{n % 10}/file{n}" for n in range(200)]
@@ -13,12 +12,6 @@ for test in range(TESTS):
     lines = [f"read {path}\n" for path in shared + own] + [f"missing src/test{test}/absent\n"]
     write(f"reports/{test}", "".join(lines))
 write("tests.txt", "".join(f't{n}: echo t{n} >> logs/starts; cp reports/{n} "$RERUN_REPORT"\n' for n in range(TESTS)))
-
-
-def timed(label, condition):
-    began = time.monotonic()
-    until(condition, lambda: label, seconds=120)
-    print(f"{label}: {time.monotonic() - began:.3f} s")
 
 
 def all_pass(watcher):

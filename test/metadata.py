@@ -1,7 +1,7 @@
 #!/usr/bin/env python3
 """A test that chmods or hard-links a file that it reads comes to rest, and misses no real change."""
 import os
-from harness import shell_project, watching, write
+from harness import backdated_write, shell_project, watching
 
 
 def two_tests_chmod_a_script(jobs):
@@ -31,9 +31,7 @@ def a_test_links_its_data(other_paths):
     with watching() as watcher:
         assert len(watcher.rest()) <= 3 and watcher.shown("t")[-1] == "passing", watcher.lines
 
-    before = os.stat("data")
-    write("data", "evil")
-    os.utime("data", ns=(before.st_atime_ns, before.st_mtime_ns))
+    backdated_write("data", "evil")
     with watching() as watcher:
         assert "t" in watcher.rest() and watcher.shown("t")[-1] == "failing", watcher.lines
         assert "passing" not in watcher.shown("t"), watcher.lines

@@ -4,7 +4,7 @@ import os
 import pathlib
 import shutil
 import signal
-from harness import Watcher, new_project, until, watching, write
+from harness import Watcher, backdated_write, new_project, until, watching, write
 
 
 def results_are_kept():
@@ -14,9 +14,7 @@ def results_are_kept():
         watcher.expect_runs("same edited created bad")
 
     # It has the same size and modification time afterward.
-    before = os.stat("edited")
-    write("edited", "fine")
-    os.utime("edited", ns=(before.st_atime_ns, before.st_mtime_ns))
+    backdated_write("edited", "fine")
     write("created")
     with watching() as watcher:
         watcher.expect_runs("bad edited created")

@@ -1,14 +1,9 @@
 #!/usr/bin/env python3
 """Constant saving by rename doesn't starve a test that only lists the folder between saves."""
 import sys
-from harness import constantly, save_by_rename, shell_project, skip_unless_access_times_are_kept, until, watching, write
+from harness import constantly, save_by_rename, shell_project, skip_unless_access_times_are_kept, watching, write
 
 IMPORTS = f'{sys.executable} -B -c "import app.m,time; time.sleep(1); assert app.m.x==1"'
-
-
-def expect_result(watcher, status, seconds=10):
-    before = watcher.shown("t").count(status)
-    until(lambda: watcher.shown("t").count(status) > before, lambda: watcher.lines, seconds)
 
 
 def a_python_import(prefix, *options):
@@ -17,9 +12,9 @@ def a_python_import(prefix, *options):
         watcher.expect_rest("t", "passing")
         with constantly(lambda: save_by_rename("notes.md")):
             write("app/m.py", "x=2")
-            expect_result(watcher, "failing")
+            watcher.expect_result("t", "failing")
             write("app/m.py", "x=1")
-            expect_result(watcher, "passing")
+            watcher.expect_result("t", "passing")
 
 
 def a_test_with_a_scratch_file_of_its_own(command):
@@ -28,7 +23,7 @@ def a_test_with_a_scratch_file_of_its_own(command):
         watcher.expect_rest("t", "passing")
         with constantly(lambda: save_by_rename("notes.md")):
             write("code", "evil")
-            expect_result(watcher, "failing")
+            watcher.expect_result("t", "failing")
 
 
 skip_unless_access_times_are_kept()

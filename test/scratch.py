@@ -2,7 +2,7 @@
 """A traced test's own files never keep it rerunning, and don't hide what it really read."""
 import os
 import time
-from harness import shell_project, starts, until, watching, write
+from harness import Gate, shell_project, starts, until, watching, write
 
 
 def files_folders_and_locks():
@@ -50,22 +50,19 @@ def renames_and_links():
 
 
 def scratch_in_a_listed_folder():
-    test = "ls lib; cp src lib/t.$$; mv lib/t.$$ lib/out; : > logs/ready; read go < logs/gate; grep good lib/out"
+    test = f"ls lib; cp src lib/t.$$; mv lib/t.$$ lib/out; {Gate.WAIT}; grep good lib/out"
     shell_project({"t": test}, {"src": "good", "lib/a": "good"})
-    os.mkfifo("logs/gate")
-    gate = os.open("logs/gate", os.O_RDWR)
-    os.write(gate, b"\n" * 2)
+    gate = Gate()
+    gate.let_through(2)
     with watching("--trace") as watcher:
         assert watcher.rest() == ["t", "t"] and watcher.row("t") == "passing", watcher.lines
 
         # Somebody else's name still counts, even if it goes again in a later burst while the test runs.
-        os.remove("logs/ready")
-        write("src")
-        until(lambda: os.path.exists("logs/ready"), lambda: watcher.lines)
+        gate.arrival_after(lambda: write("src"))
         write("lib/b")
         time.sleep(0.5)
         os.remove("lib/b")
-        os.write(gate, b"\n" * 3)
+        gate.let_through(3)
         watcher.expect_runs("t t")
         write("lib/b")
         watcher.expect_runs("t")

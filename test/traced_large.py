@@ -1,15 +1,8 @@
 #!/usr/bin/env python3
 """One traced test reads and copies 10,000 files, and another floods its trace without end."""
-import time
-from harness import shell_project, until, watching, write
+from harness import shell_project, timed, until, watching, write
 
 FILES = 10_000
-
-
-def timed(label, condition):
-    began = time.monotonic()
-    until(condition, lambda: label, seconds=120)
-    print(f"{label}: {time.monotonic() - began:.3f} s")
 
 
 def many_files():

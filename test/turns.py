@@ -37,8 +37,7 @@ def constant_saving_under_tests_with_scratch_files():
             write("code", "evil")
             until(lambda: "failing" in watcher.shown("t"), lambda: watcher.lines)
             write("code", "good")
-            passes = watcher.shown("t").count("passing")
-            until(lambda: watcher.shown("t").count("passing") > passes, lambda: watcher.lines)
+            watcher.expect_result("t", "passing", seconds=30)
 
 
 failures_that_asked_about_each_others_files()
