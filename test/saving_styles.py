@@ -78,7 +78,8 @@ def listing_during_a_save(options):
 
 
 def a_new_file_that_is_then_constantly_saved(style):
-    shell_project({"t": "echo read src >> R; [ ! -e src/notes ]"}, {"src/a": "", "logs/lock": ""})
+    """The test asks between saves, since it doesn't report the name that it asks about."""
+    shell_project({"t": "echo read src >> R; flock logs/lock test ! -e src/notes"}, {"src/a": "", "logs/lock": ""})
     with watching() as watcher:
         watcher.expect_rest("t", "passing")
         write("src/notes")
