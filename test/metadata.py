@@ -1,7 +1,7 @@
 #!/usr/bin/env python3
-"""A test that chmods or hard-links a file that it reads comes to rest, and misses no real change."""
+"""A needless chmod or a hard link lets a test come to rest, and hides no real change."""
 import os
-from harness import backdated_write, shell_project, watching
+from harness import backdated_write, save_by_rename, shell_project, watching
 
 
 def two_tests_chmod_a_script(jobs):
@@ -48,7 +48,20 @@ def a_test_chmods_a_folder_that_it_lists():
         assert watcher.rest() == [], watcher.lines
 
 
+def a_save_along_with_a_touch_or_a_chmod():
+    shell_project({"t": "ls src"}, {"src/a": "good"})
+    with watching("--trace") as watcher:
+        watcher.rest()
+        save_by_rename("src/a")
+        os.utime("src")
+        assert watcher.rest() == ["t"], watcher.lines
+        save_by_rename("src/a")
+        os.chmod("src", os.stat("src").st_mode)
+        assert watcher.rest() == [], watcher.lines
+
+
 a_test_chmods_a_folder_that_it_lists()
+a_save_along_with_a_touch_or_a_chmod()
 two_tests_chmod_a_script("1")
 two_tests_chmod_a_script("2")
 a_test_links_its_data(0)

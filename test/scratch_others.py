@@ -1,5 +1,5 @@
 #!/usr/bin/env python3
-"""What still counts in a listed folder while another traced test has a name there."""
+"""Another traced test's scratch file is no change to a listed folder, and hides none that is."""
 import os
 import time
 from harness import shell_project, starts, until, watching, write
@@ -11,6 +11,17 @@ TESTS = {"t": "! ls src | grep bad", "u": ". ./code"}
 def start_u(watcher, code):
     write("code", code)
     until(lambda: os.path.exists("src/u.tmp"), lambda: watcher.lines)
+
+
+def a_name_that_goes_again():
+    scratch = "read wait < code; : > src/x; $wait; rm src/x"
+    shell_project({"t": "ls src", "u": scratch}, {"src/a": "good", "code": ":\n"})
+    with watching("--trace") as watcher:
+        watcher.rest()
+        write("code", ":\n")
+        assert watcher.rest() == ["u"], watcher.lines
+        write("code", "sleep 1\n")
+        assert watcher.rest() == ["u"] and watcher.row("t") == "passing", watcher.lines
 
 
 def a_name_that_is_left_behind():
@@ -56,6 +67,7 @@ def without_tracing_a_scratch_file_counts():
         assert watcher.rest() == ["t", "t", "u"], watcher.lines
 
 
+a_name_that_goes_again()
 a_name_that_is_left_behind()
 a_name_that_i_add_meanwhile()
 a_test_that_missed_that_very_name()
