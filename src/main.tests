@@ -116,6 +116,24 @@ test "a terminal shows a failure and its output, and r runs it again" with scena
   })
 }
 
+test "the keys move through a long list of failures, and show each one's output" with scenarios {
+  scenarios.run(main, autostart: false, () => {
+    for n in 1..=30 {
+      Exec.register("sh", Script { steps: [:stdout("out{n}\n")], code: 1 }, ["echo out{n}; exit 1"])
+    }
+
+    write_file("tests.txt", List.filled_by(30, n => "t{n + 1}: echo out{n + 1}; exit 1\n").join(""))
+    watcher = start_command("", has_terminal: true)
+    (page_up, page_down) = ("\u{1b}[5~", "\u{1b}[6~")
+    for (keys, chosen) in [("", 1), (page_down, 21), ("k", 20), (page_down, 30), (page_up, 10)] {
+      watcher.type_text(keys)
+      wait(1s)
+      screen = screen_of(watcher)
+      expect screen.has("out{chosen}") and screen[23].ends_with("({chosen} of 30)")
+    }
+  })
+}
+
 test "a terminal stops showing a pass at a save, with no key pressed" with scenarios {
   scenarios.run(main, autostart: false, () => {
     Exec.register("sh", Script { steps: [:sleep(2s)] })

@@ -26,6 +26,10 @@ exit $code
 """
 
 
+def read(path):
+    return pathlib.Path(path).read_text()
+
+
 def write(path, text="good"):
     path = pathlib.Path(path)
     path.parent.mkdir(parents=True, exist_ok=True)
@@ -113,7 +117,7 @@ def timed(label, condition):
 
 
 def starts():
-    return pathlib.Path("logs/starts").read_text().split()
+    return read("logs/starts").split()
 
 
 class Gate:

@@ -12,7 +12,8 @@ import struct
 import subprocess
 import sys
 import termios
-from harness import PROGRAM, Watcher, shell_project, until, watching, write
+import time
+from harness import PROGRAM, Watcher, shell_project, starts, until, watching, write
 
 BY_NAME = "echo one; echo two > /dev/stderr; echo three > /dev/stdout; echo four; exit 1"
 
@@ -95,9 +96,22 @@ def a_run_ends_though_a_server_holds_its_output(options):
         assert watcher.row("t") == "failing (exit code 1)" and len(log_of("t").split()) == 10_000
 
 
+def a_run_prints_while_the_watcher_is_suspended(options):
+    shell_project({"t": "sleep 1; seq 200000; exit 1"}, {})
+    with watching(*options) as watcher:
+        until(starts, lambda: watcher.lines)
+        watcher.process.send_signal(signal.SIGSTOP)
+        time.sleep(2)
+        watcher.process.send_signal(signal.SIGCONT)
+        watcher.rest()
+        assert watcher.row("t") == "failing (exit code 1)", watcher.lines
+        assert log_of("t") == b"".join(b"%d\n" % n for n in range(1, 200_001)), log_of("t")[-20:]
+
+
 for options in [["--trace"], ["-j", "4"]]:
     a_run_ends_though_a_server_holds_its_output(options)
     a_run_can_print_while_the_watcher_quits(options)
+    a_run_prints_while_the_watcher_is_suspended(options)
     a_log_has_what_a_pipe_would_get(options)
     streams_opened_by_name(options)
     on_a_terminal(options)

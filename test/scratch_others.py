@@ -2,7 +2,7 @@
 """Another traced test's scratch file is no change to a listed folder, and hides none that is."""
 import os
 import time
-from harness import shell_project, starts, until, watching, write
+from harness import read, shell_project, starts, until, watching, write
 
 # u does whatever the file called code says.
 TESTS = {"t": "! ls src | grep bad", "u": ". ./code"}
@@ -38,6 +38,19 @@ def a_name_that_is_left_behind():
             watcher.rest()
 
 
+def a_name_whose_test_leaves_the_list():
+    shell_project({"t": "! ls src | grep tmp", "u": ". ./code"}, {"src/a": "good", "code": ":"})
+    with watching("--trace") as watcher:
+        watcher.expect_rest("tu", "passing")
+        start_u(watcher, "touch src/u.tmp; sleep 100")
+        time.sleep(2)
+        assert watcher.shown("t")[-1] == "out of date" and starts()[watcher.starts_seen:] == ["u"], watcher.lines
+        write("tests.txt", read("tests.txt").splitlines()[0])
+        assert set(watcher.rest()) == {"t", "u"} and watcher.shown("t")[-1] == "failing", watcher.lines
+        os.remove("src/u.tmp")
+        watcher.expect_rest("t", "passing")
+
+
 def a_name_that_i_add_meanwhile():
     shell_project(TESTS, {"src/a": "", "code": ":"})
     with watching("--trace") as watcher:
@@ -69,6 +82,7 @@ def without_tracing_a_scratch_file_counts():
 
 a_name_that_goes_again()
 a_name_that_is_left_behind()
+a_name_whose_test_leaves_the_list()
 a_name_that_i_add_meanwhile()
 a_test_that_missed_that_very_name()
 without_tracing_a_scratch_file_counts()

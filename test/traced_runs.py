@@ -1,17 +1,12 @@
 #!/usr/bin/env python3
 """A traced command runs, ends and is stopped as any other is, and only passes on a whole trace."""
 import os
-import pathlib
 import re
 import signal
 import subprocess
 import sys
 import time
-from harness import PROGRAM, shell_project, starts, until, watching, write
-
-
-def read(path):
-    return pathlib.Path(path).read_text()
+from harness import PROGRAM, read, shell_project, starts, until, watching, write
 
 
 def is_alive(pid):
