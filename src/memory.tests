@@ -1,3 +1,4 @@
+import codec
 import system { FakeDisk }
 import tasks
 
@@ -83,4 +84,21 @@ test "an older release's traced pass runs again, and keeps the paths that it onc
   record = saved.restore(saved.stamps)
   expect (record.status() is :passing) == (has_borrowed_paths or not is_traced)
   expect record.unfound == Set.of(["b"])
+}
+
+// The bytes are from the first release that had rule 15.
+test "a traced pass that's already on disk comes back" {
+  time = system.FileTime.from_seconds(9)
+  listing = lookup.Version { device: 1, inode: 2, size: 0, modified: time, changed: time }
+  var stamps = sample().stamps
+  stamps["src"] = :stored(lookup.Version { ..listing, digest: 3, names: 4 })
+  stamps["\0src"] = :folder(lookup.Folder { device: 1, inode: 2, mode: 0o755, user: 5, group: 6 })
+  mode = Mode { patterns: Set.of(["*.swp"]), is_traced: true }
+  hex = "897c0c601572269b3903760881b2aeebd9c3fc82a71fa76c61452a2e7377700101684161c0700c4162c0"
+    + "2ee743737263c1b3938705076a9783a6f9acb2ae77defcfa02040103620900620900004400737263c1b3"
+    + "6c8505077c0c8a3e354183a60219ed0105060101452f68657265c0a5e660472e2f636865636b614162"
+  io.make_folders(runs.folder())
+  io.save(runs.file_of("unit", "result"), codec.from_hex(hex.bytes) else panic("it's hex"))
+  saved = load("unit", "./check", "/here", mode) else panic("it was saved")
+  expect saved.stamps == stamps and saved.restore(stamps).status() == :passing
 }
