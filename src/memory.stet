@@ -17,14 +17,17 @@ pub data Memory {
   stamps: Map<Text, Stamp>,  // for each input
   unfound: Set<Text>,
   changed: Set<Text>,
-  // False if it was saved by a release in which a run could pass on a path that wasn't there.
-  were_reads_checked: Bool = false,
   mode: Mode = Mode {},
-  // False if it was saved by a release whose traces left out what a run moved aside and back.
-  has_borrowed_paths: Bool = false,
+  // Whether the release that saved it had these rules of NOTES.md. See `doubt_older_release`.
+  saved_under_rule_7: Bool = false,
+  saved_under_rule_15: Bool = false,
 }
 
-Memory is Bytes { is_saved = true }
+Memory is Bytes {
+  is_saved = true
+  saved_under_rule_7 as "were_reads_checked"
+  saved_under_rule_15 as "has_borrowed_paths"
+}
 
 // `stamps` has how the record's inputs look.
 pub fn Memory.of(
@@ -42,9 +45,9 @@ pub fn Memory.of(
     stamps,
     unfound: record.unfound,
     changed: record.changed,
-    were_reads_checked: true,
     mode,
-    has_borrowed_paths: true,
+    saved_under_rule_7: true,
+    saved_under_rule_15: true,
   }
 }
 
@@ -74,20 +77,25 @@ pub fn load(name: Str, command: Str, project: Str, mode: Mode) -> Memory? {
   var end = 0
   var memory = try bytes.try_decode_at<Memory>(contents, edit end)
   if end < contents.size { memory.changed.add(try contents[end..].utf8()) }
-  if memory.outcome is :passed and not memory.were_reads_checked {
-    missing = reported_missing(name) catch _ { Set<Text>() }
-    for path, stamp in memory.stamps {
-      if stamp == :absent and not missing.has(path) { memory.changed.add(path) }
-    }
-  }
-
-  if memory.mode.is_traced and not memory.has_borrowed_paths {
-    memory.changed.extend(memory.stamps.keys())
-  }
-
+  memory.doubt_older_release(name)
   is_sound = memory.unfound.union(memory.changed).all(path => memory.stamps.has(path))
   is_same = memory.command == command and memory.project == project and memory.mode == mode
   if is_sound and is_same { memory } else { none }
+}
+
+// An older release may have saved a result that this one wouldn't have given. The paths in doubt
+// count as changed, so the test runs once more, and still keeps those that it once missed.
+fn Memory.doubt_older_release(edit self, name: Str) {
+  // Before rule 7, a run could pass though it said that it read a path that wasn't there.
+  if @outcome is :passed and not @saved_under_rule_7 {
+    missing = reported_missing(name) catch _ { Set<Text>() }
+    for path, stamp in @stamps {
+      if stamp == :absent and not missing.has(path) { @changed.add(path) }
+    }
+  }
+
+  // Before rule 15, a trace left out what the run moved aside and back.
+  if @mode.is_traced and not @saved_under_rule_15 { @changed.extend(@stamps.keys()) }
 }
 
 // Returns the paths that the saved run itself called missing, where `unfound` has earlier runs'

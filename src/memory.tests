@@ -12,7 +12,7 @@ fn sample() -> Memory {
     stamps: Map.of_pairs([("a", Stamp.special), ("b", Stamp.absent)]),
     unfound: Set.of(["b"]),
     changed: Set(),
-    were_reads_checked: true,
+    saved_under_rule_7: true,
   }
 }
 
@@ -47,7 +47,7 @@ test "an older release's pass only comes back if its own report called each abse
     (some("read a\nmissing b\n"), true, false),
     (none, false, false),
   )
-  var memory = Memory { ..sample(), were_reads_checked: false }
+  var memory = Memory { ..sample(), saved_under_rule_7: false }
   if not is_sound and each(false, true) { memory.unfound.clear() }
   io.make_folders(runs.folder())
   save("unit", memory)
@@ -77,12 +77,12 @@ test "a result only comes back under the same setting of --trace" {
 }
 
 test "an older release's traced pass runs again, and keeps the paths that it once missed" {
-  (is_traced, has_borrowed_paths) = (each(false, true), each(false, true))
+  (is_traced, saved_under_rule_15) = (each(false, true), each(false, true))
   io.make_folders(runs.folder())
-  save("unit", Memory { ..sample(), mode: Mode { is_traced }, has_borrowed_paths })
+  save("unit", Memory { ..sample(), mode: Mode { is_traced }, saved_under_rule_15 })
   saved = load("unit", "./check", "/here", Mode { is_traced }) else panic("it was saved")
   record = saved.restore(saved.stamps)
-  expect (record.status() is :passing) == (has_borrowed_paths or not is_traced)
+  expect (record.status() is :passing) == (saved_under_rule_15 or not is_traced)
   expect record.unfound == Set.of(["b"])
 }
 
