@@ -6,6 +6,7 @@ import ./interpreter
 import ./litter { Borrowing, Litter }
 import ./lookup
 import ./overlay { Change, Overlay, Source }
+import ./path_text
 import ./report { Report }
 import ./strace { Unreadable }
 
@@ -44,7 +45,7 @@ pub data Lessons {
 type Use = asked | opened | read
 
 // Where a call's path led.
-data Place { path: Text, is_hidden: Bool }
+data Destination { path: Text, is_hidden: Bool }
 
 pub fn Footprint.new(
   project: Str,
@@ -73,26 +74,26 @@ pub fn Footprint.note(edit self, access: Access) -> (Text, Text?) {
 
   if access.error is some(error) { return (@note_failure(access, error), none) }
   use = use_of(access)
-  var place = @follow(access.operand, access.follows, counts_way: use is not none)
+  var end = @follow(access.operand, access.follows, counts_way: use is not none)
 
   // strace knows better, if the path went through /proc or the disk has changed since.
-  if access.opened is some(real) and real != place.path {
-    if use is not none { @probe(place) }
-    place.path = real
+  if access.opened is some(real) and real != end.path {
+    if use is not none { @probe(end) }
+    end.path = real
   }
 
-  if access.verb is :open | :enter { @note_spelling(place, access.operand) }
+  if access.verb is :open | :enter { @note_spelling(end, access.operand) }
   if not access.operand.is_removed {
-    if @change_by(access, place.path) is some(change) { @make(place.path, change) }
-    if use is some(it) { @find(place, it) }
-    if access.verb is :list { @list(place) }
-    if access.verb is :remove { @vacate(place.path) }
+    if @change_by(access, end.path) is some(change) { @make(end.path, change) }
+    if use is some(it) { @find(end, it) }
+    if access.verb is :list { @list(end) }
+    if access.verb is :remove { @vacate(end.path) }
   }
 
-  operand = access.new_name else return (place.path, none)
-  new_place = @follow(operand, follows: false, counts_way: false)
-  if new_place.path != place.path { @note_new_name(access, place, new_place) }
-  (place.path, new_place.path)
+  operand = access.new_name else return (end.path, none)
+  new_end = @follow(operand, follows: false, counts_way: false)
+  if new_end.path != end.path { @note_new_name(access, end, new_end) }
+  (end.path, new_end.path)
 }
 
 fn Footprint.note_read(edit self, file: Operand) {
@@ -103,7 +104,7 @@ fn Footprint.note_read(edit self, file: Operand) {
 // The run has taken bytes from one of its open files, and the trace doesn't say which.
 pub fn Footprint.note_unseen_read(edit self) { @read.add_all(@opened) }
 
-fn Footprint.note_new_name(edit self, access: Access, from: Place, to: Place) {
+fn Footprint.note_new_name(edit self, access: Access, from: Destination, to: Destination) {
   is_unnamed = access.operand.is_removed or overlay.is_the_kernels(from.path)
   moved = if is_unnamed { Change.file } else { @disk.contents(from.path, from.is_hidden) }
   if access.verb is :link { return @make(to.path, moved) }
@@ -210,35 +211,35 @@ pub fn Footprint.note_interpreters(edit self, program: Str, working_folder: Text
   for _ in 0..interpreter.max_depth {
     name = interpreter.of(path) else return
     folder = if name.starts_with("/") { "/" } else { working_folder else fail Unreadable {} }
-    place = @follow(Operand { folder, path: name }, follows: true, failed: true)
-    @probe(place)
-    path = place.path
+    end = @follow(Operand { folder, path: name }, follows: true, failed: true)
+    @probe(end)
+    path = end.path
   }
 }
 
 // Whatever a call was for, its failure tells the run something about its paths.
 fn Footprint.note_failure(edit self, access: Access, error: Str) -> Text {
-  place = @follow(access.operand, access.follows, failed: true)
+  end = @follow(access.operand, access.follows, failed: true)
   is_missing = error is "ENOENT" | "ENOTDIR"
   if access.new_name is some(operand) {
-    new_place = @follow(operand, false, failed: true)
-    @probe(place)
-    @probe(if is_missing { new_place.parent() } else { new_place })
+    new_end = @follow(operand, false, failed: true)
+    @probe(end)
+    @probe(if is_missing { new_end.parent() } else { new_end })
   } else if is_missing and is_a_making(access) {
-    @probe(place.parent())
+    @probe(end.parent())
   } else if error == "ENOENT" and access.verb is not :run {
-    @miss(place)
+    @miss(end)
   } else {
-    @probe(place)
+    @probe(end)
 
     // It may have been removed since, and if so that's a change.
-    if not is_missing and lookup.stamp_of(glance.at(place.path)) is :absent { @find(place) }
+    if not is_missing and lookup.stamp_of(glance.at(end.path)) is :absent { @find(end) }
   }
 
-  place.path
+  end.path
 }
 
-fn Place.parent(self) -> Place { Place { ..self, path: overlay.parent(@path) } }
+fn Destination.parent(self) -> Destination { Destination { ..self, path: path_text.parent(@path) } }
 
 fn is_a_making(access: Access) -> Bool {
   access.verb is :make_file | :make_folder | :make_link or access.has("O_CREAT")
@@ -252,17 +253,17 @@ fn Footprint.follow(
   follows: Bool,
   failed: Bool = false,
   counts_way: Bool = true,
-) -> Place {
+) -> Destination {
   route = @disk.walk(operand, follows, failed)
   is_hidden = not @patterns.is_empty()
     and @patterns.hide(@spelling(operand))
     and not @counts_by_old_name(route.end)
     and not route.way.any(path => @counts_by_old_name(path))
   if counts_way {
-    for path in route.way { @find(Place { path, is_hidden }) }
+    for path in route.way { @find(Destination { path, is_hidden }) }
   }
 
-  Place { path: route.end, is_hidden }
+  Destination { path: route.end, is_hidden }
 }
 
 fn Footprint.counts_by_old_name(self, path: Str) -> Bool {
@@ -275,45 +276,45 @@ fn Footprint.spelling(self, operand: Operand) -> Text {
 }
 
 // If a folder is reached in two ways, and one of them isn't hidden, that's the one that counts.
-fn Footprint.note_spelling(edit self, place: Place, operand: Operand) {
-  if @patterns.is_empty() or place.path == @project { return }
-  if @spellings.get(place.path) is some(known) and (place.is_hidden or not @patterns.hide(known)) {
+fn Footprint.note_spelling(edit self, end: Destination, operand: Operand) {
+  if @patterns.is_empty() or end.path == @project { return }
+  if @spellings.get(end.path) is some(known) and (end.is_hidden or not @patterns.hide(known)) {
     return
   }
 
-  @spellings.put(place.path, @spelling(operand))
+  @spellings.put(end.path, @spelling(operand))
 }
 
 // For when the trace doesn't say whether anything was there. A path that we're refused too counts
 // as missing, which fails no test.
-fn Footprint.probe(edit self, place: Place) {
-  if lookup.metadata_at(place.path) is none { @miss(place) } else { @find(place) }
+fn Footprint.probe(edit self, end: Destination) {
+  if lookup.metadata_at(end.path) is none { @miss(end) } else { @find(end) }
 }
 
-fn Footprint.find(edit self, place: Place, use: Use = :asked) {
-  if place.is_hidden { return }
-  match @disk.source(place.path) {
+fn Footprint.find(edit self, end: Destination, use: Use = :asked) {
+  if end.is_hidden { return }
+  match @disk.source(end.path) {
     :foreign(origin) => {
       if @found.add(origin) { @fresh.add(origin) }
       if use is :opened { @opened.add(origin) }
       if use is :read or (use is :opened and not @earlier.traces_reads) { @read.add(origin) }
     }
-    :vacant => @strangers.add(place.path)
+    :vacant => @strangers.add(end.path)
     :own => {}
   }
 }
 
-fn Footprint.list(edit self, place: Place) {
-  if place.is_hidden { return }
-  match @disk.source(place.path) {
+fn Footprint.list(edit self, end: Destination) {
+  if end.is_hidden { return }
+  match @disk.source(end.path) {
     :foreign(origin) => if @listed.add(origin) { @fresh.add(origin) }
-    :vacant => @listed.add(place.path)
+    :vacant => @listed.add(end.path)
     :own => {}
   }
 }
 
-fn Footprint.miss(edit self, place: Place) {
-  if not place.is_hidden and @disk.source(place.path) is :foreign(origin) { @missed.add(origin) }
+fn Footprint.miss(edit self, end: Destination) {
+  if not end.is_hidden and @disk.source(end.path) is :foreign(origin) { @missed.add(origin) }
 }
 
 fn Footprint.is_own(self, path: Str) -> Bool {
@@ -326,7 +327,7 @@ fn Footprint.is_own(self, path: Str) -> Bool {
 }
 
 fn Footprint.has_taken_over(self, path: Str) -> Bool {
-  @has_cleared(path) or (overlay.is_within(path, @taken) and not @disk.is_in_place(path))
+  @has_cleared(path) or (path_text.is_within(path, @taken) and not @disk.is_in_place(path))
 }
 
 fn Footprint.has_cleared(self, path: Str) -> Bool {
@@ -362,13 +363,13 @@ pub fn Footprint.misread_links(self) -> Set<Text> {
 
 // Says whether one of a test's inputs is now the run's own, or may turn out to be.
 pub fn Footprint.owns(self, input: Str) -> Bool {
-  path = @long_form(glance.bare(input))
+  path = @long_form(input)
   @is_own(path) or @maybe_made.has(path)
 }
 
 // Says whether the run has moved one of a test's inputs aside, and not put it back yet.
 pub fn Footprint.has_aside(self, input: Str) -> Bool {
-  not @litter.aside.is_empty() and overlay.is_within(@long_form(glance.bare(input)), @litter.aside)
+  not @litter.aside.is_empty() and path_text.is_within(@long_form(input), @litter.aside)
 }
 
 // Returns none unless the run has borrowed what one of these paths names.
@@ -380,7 +381,7 @@ pub fn Footprint.borrowing(self, spellings: Set<Text>) -> Borrowing? {
 // away or replaced one that `was_there`.
 pub fn Footprint.has_scratch(self, listing: Str, name: Str, was_there: Bool) -> Bool {
   if was_there { return @explains(listing, [copy name]) }
-  path = overlay.join(@long_form(listing), name)
+  path = path_text.join(@long_form(listing), name)
   (@taken.has(path) or @maybe_made.has(path)) and not @disk.is_gone(path)
 }
 
@@ -389,7 +390,7 @@ pub fn Footprint.has_scratch(self, listing: Str, name: Str, was_there: Bool) -> 
 pub fn Footprint.new_names(self, listing: Str) -> List<Text> {
   folder = @long_form(listing)
   @litter.names_in(folder).filter(name => {
-    path = overlay.join(folder, name)
+    path = path_text.join(folder, name)
     (@taken.has(path) or @maybe_made.has(path))
       and not @litter.aside.has(path)
       and (@disk.is_moved_here(path) or @disk.is_new(path) != false)
@@ -401,7 +402,7 @@ pub fn Footprint.explains(self, listing: Str, names: [Text]) -> Bool {
   if glance.is_one(listing) { return false }
   folder = @long_form(listing)
   (@disk.was_filled(folder) or not names.is_empty()) and names.all(name => {
-    path = overlay.join(folder, name)
+    path = path_text.join(folder, name)
     @made.has(path)
       or @taken.has(path)
       or @litter.borrowed.has(path)
@@ -417,7 +418,7 @@ pub fn Footprint.locks(self) -> Set<Text> {
     @taken.has(path)
       and @disk.is_gone(path)
       and not @disk.was_filled(path)
-      and not @is_own(overlay.parent(path))
+      and not @is_own(path_text.parent(path))
   })
 
   Set.of(locks.filter_map(path => @glance_at(path)))
@@ -426,7 +427,7 @@ pub fn Footprint.locks(self) -> Set<Text> {
 // Returns the paths that the run has read since this was last asked. Those that it has moved aside
 // wait until they're back, since a look would find something else there.
 pub fn Footprint.new_reads(edit self) -> Set<Text> {
-  waiting = @fresh.filter(path => overlay.is_within(path, @litter.aside))
+  waiting = @fresh.filter(path => path_text.is_within(path, @litter.aside))
   ready = replace(edit @fresh, waiting).difference(@fresh)
   @inputs_at(ready.filter(path => not @is_own(path)).keys())
 }
@@ -456,9 +457,6 @@ fn Footprint.glance_at(self, path: Str) -> Text? {
   if is_ours or overlay.is_the_kernels(path) { none } else { glance.at(short) }
 }
 
-fn Footprint.short_form(self, path: Str) -> Text {
-  rest = overlay.below(path, @project) else return path
-  if rest.is_empty() { "." } else { rest.trim_prefix("/") }
-}
+fn Footprint.short_form(self, path: Str) -> Text { path_text.short_form(path, @project) }
 
-fn Footprint.long_form(self, path: Str) -> Text { overlay.long_form(path, @project) }
+fn Footprint.long_form(self, path: Str) -> Text { path_text.long_form(path, @project) }

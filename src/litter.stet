@@ -1,6 +1,6 @@
 // What a traced run has done in folders that aren't its own, where other tests may see it. Each
 // name goes by its home: its real path, before the run had moved any folder above it.
-import ./overlay
+import ./path_text
 
 pub type Litter {
   pub readonly began: MonotonicTime,
@@ -17,7 +17,7 @@ pub fn Litter.new(began: MonotonicTime) -> Litter { Litter { began, last_move: b
 
 pub fn Litter.note_move(edit self, home: Str) {
   @last_move = Clock.monotonic()
-  @moves.get_or_insert(overlay.parent(home), Map()).increment(overlay.base_name(home))
+  @moves.get_or_insert(path_text.parent(home), Map()).increment(path_text.base_name(home))
 }
 
 pub fn Litter.note_departure(edit self, home: Str) {
@@ -29,17 +29,17 @@ pub fn Litter.note_return(edit self, home: Str) { @aside.swap_remove(home) }
 
 pub fn Litter.names_in(self, folder: Str) -> List<Text> { @moves.get(folder)?.keys() else [] }
 
-pub fn Litter.has_moved(self, path: Str) -> Bool { overlay.is_within(path, @borrowed) }
+pub fn Litter.has_moved(self, path: Str) -> Bool { path_text.is_within(path, @borrowed) }
 
 pub fn Litter.has_names_in(self, folder: Str) -> Bool { @moves.has(folder) }
 
 pub fn Litter.has_name_at(self, home: Str) -> Bool {
-  @moves.get(overlay.parent(home))?.has(overlay.base_name(home)) == true
+  @moves.get(path_text.parent(home))?.has(path_text.base_name(home)) == true
 }
 
 // Returns none unless the run has borrowed what was there.
 pub fn Litter.borrowing(self, home: Str) -> Borrowing? {
   if not @borrowed.has(home) { return none }
-  moves = @moves[overlay.parent(home)][overlay.base_name(home)]
+  moves = @moves[path_text.parent(home)][path_text.base_name(home)]
   Borrowing { home, moves, is_aside: @aside.has(home) }
 }

@@ -3,6 +3,7 @@
 // watches, which follow the file or folder to wherever it is, until the loan is judged.
 import ./glance
 import ./lookup { Lookup, Spot }
+import ./path_text
 import ./schedule { Burst }
 
 pub data Loan {
@@ -25,11 +26,9 @@ pub fn Loan.add(edit self, path: Str, way: Lookup, spot: Spot, is_moved: Bool) {
   if is_moved { @moved.add(path) }
 
   // Each name has a spot, so they only fail to line up if the path has a link or `..` in it.
-  names = lookup.names_last_first(glance.bare(path)).reversed()
   at = way.spots.find(spot) else return
-  if names.get(at) != spot.name { return }
-  root = if glance.bare(path).starts_with("/") { "/" } else { "" }
-  @homes.add("{root}{names[..at + 1].join("/")}")
+  home = path_text.first_names(glance.bare(path), at + 1) else return
+  if path_text.base_name(home) == spot.name { @homes.add(home) }
 }
 
 pub fn Loan.note_event(edit self, moves: Int, now: MonotonicTime) {

@@ -8,6 +8,7 @@ import ./digest { Names }
 import ./folder_times { Times }
 import ./glance
 import ./ignore { Patterns }
+import ./path_text { names_last_first }
 
 // The folder that holds our own files, which change with every run.
 pub const own_path: Path = ".rerun"
@@ -186,57 +187,62 @@ pub fn digest_of(path: Str) -> u64? {
 // A test may read any file on the machine.
 pub fn on_disk(path: Str) -> Path { system.any_path(glance.bare(path)) }
 
-// Returns the last place that the path uses as a folder. It stops at a failure, which `stamp_of`
+// Returns the last position that the path uses as a folder. It stops at a failure, which `stamp_of`
 // then meets too.
-fn Lookup.walk(edit self, watcher: unix.Watcher, path: Str, wants_file_watch: Bool) -> Place {
-  var place = Place { is_absolute: glance.bare(path).starts_with("/") }
+fn Lookup.walk(edit self, watcher: unix.Watcher, path: Str, wants_file_watch: Bool) -> Position {
+  var position = Position { is_absolute: glance.bare(path).starts_with("/") }
   var ahead = names_last_first(glance.bare(path))
   var links = 0
   while ahead.pop() is some(name) {
     if name == ".." {
-      place.go_up()
+      position.go_up()
       continue
     }
 
-    folder = place.text()
-    is_folder_ignored = place.is_ignored()
+    folder = position.text()
+    is_folder_ignored = position.is_ignored()
     @watch(watcher, folder, name)
-    place.names.push(name)
-    entry = metadata_at(place.text()) else {
+    position.names.push(name)
+    entry = metadata_at(position.text()) else {
       // If something was removed from here, that touched the folder.
       if not is_folder_ignored and metadata_at(folder) is some(it) { @note_time(it.changed) }
-      return place.last_folder(ahead)
+      return position.last_folder(ahead)
     }
 
     if not is_folder_ignored { @note_time(latest_arrival(entry, folder)) }
     match entry.kind {
       :folder => {}
       :link => {
-        if glance.is_one(path) and ahead.is_empty() { return place.last_folder(ahead) }
+        if glance.is_one(path) and ahead.is_empty() { return position.last_folder(ahead) }
         links += 1
-        if links > max_links { return place }
-        stored = file_details.link_target(on_disk(place.text())) catch _ { return place }
+        if links > max_links { return position }
+        stored = file_details.link_target(on_disk(position.text())) catch _ { return position }
         target = system.decode_file_name(stored)
-        if target.starts_with("/") { place = Place { is_absolute: true } } else { place.go_up() }
+        if target.starts_with("/") {
+          position = Position { is_absolute: true }
+        } else {
+          position.go_up()
+        }
+
         ahead.append(names_last_first(target))
       }
       else => {
         // A write through another hard link isn't reported to this folder's watch.
         if entry.kind is :file and entry.links > 1 {
-          @watch(watcher, place.text(), "")
+          @watch(watcher, position.text(), "")
         } else if entry.kind is :file and wants_file_watch {
-          _ = @try_watch(watcher, place.text(), "")
+          _ = @try_watch(watcher, position.text(), "")
         }
 
-        return place.last_folder(ahead)
+        return position.last_folder(ahead)
       }
     }
   }
 
   // The path names a folder. For a glance, a watch on the folder above it hears all that counts.
   @is_listing = not glance.is_one(path)
-  if @is_listing or @spots.is_empty() { @watch(watcher, place.text(), "") }
-  place
+  if @is_listing or @spots.is_empty() { @watch(watcher, position.text(), "") }
+  position
 }
 
 // Putting something in a folder touches them both. Either may have been touched again since, as by
@@ -244,10 +250,6 @@ fn Lookup.walk(edit self, watcher: unix.Watcher, path: Str, wants_file_watch: Bo
 fn latest_arrival(entry: unix.Metadata, folder: Str) -> FileTime {
   if entry.kind is :file | :link { return entry.changed }
   min(entry.changed, metadata_at(folder)?.changed else entry.changed)
-}
-
-pub fn names_last_first(path: Str) -> List<Text> {
-  path.split('/').filter(name => name != "" and name != ".").map(name => copy name).reversed()
 }
 
 pub fn metadata_at(path: Str) -> unix.Metadata? {
@@ -271,15 +273,13 @@ fn Lookup.note_time(edit self, time: FileTime) {
   @last_change = max(@last_change, time.moment() + rounding + tick)
 }
 
-// A path with no links before its last name, so `..` can be worked out from its text.
-data Place { is_absolute: Bool, names: List<Text> = [] }
+// How far a walk has got. There are no links before its last name, so `..` can be worked out from
+// its text.
+data Position { is_absolute: Bool, names: List<Text> = [] }
 
-fn Place.text(self) -> Text {
-  if @is_absolute { return "/{@names.join("/")}" }
-  if @names.is_empty() { "." } else { @names.join("/") }
-}
+fn Position.text(self) -> Text { path_text.of_names(@names, @is_absolute) }
 
-fn Place.go_up(edit self) {
+fn Position.go_up(edit self) {
   if @names.last() is some(name) and name != ".." {
     _ = @names.pop()
   } else if not @is_absolute {
@@ -287,13 +287,13 @@ fn Place.go_up(edit self) {
   }
 }
 
-// There's no folder at this place, but a path with more names ahead takes it for one.
-fn Place.last_folder(take self, ahead: [Text]) -> Place {
+// There's no folder at this position, but a path with more names ahead takes it for one.
+fn Position.last_folder(take self, ahead: [Text]) -> Position {
   if ahead.is_empty() { @go_up() }
   self
 }
 
 // The kernel's own files differ for each process that looks, and their times mean nothing.
-fn Place.is_ignored(self) -> Bool {
+fn Position.is_ignored(self) -> Bool {
   @names.has(own_path.display()) or (@is_absolute and @names.first() is some("proc" | "sys"))
 }

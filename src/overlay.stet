@@ -4,6 +4,7 @@ import file_details
 import system
 import ./calls { Operand }
 import ./lookup
+import ./path_text { base_name, below, is_within, join, names_last_first, parent }
 
 pub type Overlay {
   began: Moment,
@@ -126,7 +127,7 @@ fn Overlay.is_during_run(self, time: Moment) -> Bool { @began < time <= Clock.no
 // Follows a path as the kernel did. If the call `failed`, it may not have got to the path's end.
 pub fn Overlay.walk(edit self, operand: Operand, follows: Bool, failed: Bool = false) -> Route {
   var route = Route { end: operand.folder }, links = 0
-  var ahead = lookup.names_last_first(operand.path)
+  var ahead = names_last_first(operand.path)
   follows_last = follows or operand.path.ends_with("/") or operand.path.ends_with("/.")
   while ahead.pop() is some(name) {
     if name == ".." {
@@ -144,7 +145,7 @@ pub fn Overlay.walk(edit self, operand: Operand, follows: Bool, failed: Bool = f
         if links > lookup.max_links { break }
         route.way.push(copy route.end)
         route.end = if target.starts_with("/") { "/" } else { copy parent(route.end) }
-        ahead.append(lookup.names_last_first(target))
+        ahead.append(names_last_first(target))
       }
       :new_link => route.way.push(copy route.end)
       :folder | :other => {}
@@ -199,39 +200,3 @@ pub fn is_the_kernels(path: Str) -> Bool {
     or below(path, "/sys") is not none
     or below(path, "/dev/pts") is not none
 }
-
-// Returns the rest of a path that's in this folder, from its slash on, or "" for the folder itself.
-pub fn below(path: Str, folder: Str) -> Str? {
-  rest = try path.strip_prefix(folder)
-  if rest.is_empty() or rest.starts_with("/") { rest } else { none }
-}
-
-pub fn parent(path: Str) -> Str {
-  (folder, _) = path.cut_last('/')
-  if folder.is_empty() { "/" } else { folder }
-}
-
-// Returns true if the path is one of these, or is anywhere below one.
-pub fn is_within(path: Str, tops: Set<Text>) -> Bool {
-  var above = path
-  while above != "/" {
-    if tops.has(above) { return true }
-    above = parent(above)
-  }
-
-  false
-}
-
-// Returns the absolute form of a path that's tracked for a test of this project.
-pub fn long_form(path: Str, project: Str) -> Text {
-  var long: Text = if path.starts_with("/") { "/" } else { project }
-  for name in path.split('/') {
-    if name is not "" | "." { long = join(long, name) }
-  }
-
-  long
-}
-
-pub fn base_name(path: Str) -> Str { path.cut_last('/').1 else path }
-
-pub fn join(folder: Str, name: Str) -> Text { "{folder.trim_suffix("/")}/{name}" }

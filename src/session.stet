@@ -13,7 +13,7 @@ import ./litter { Borrowing, Litter }
 import ./lookup { Spot, Stamp }
 import ./memory { Memory }
 import ./mode { Mode }
-import ./overlay
+import ./path_text
 import ./record { Outcome, Record }
 import ./report { Report }
 import ./runs { Ended, Runs }
@@ -278,7 +278,7 @@ fn Session.note_changes(edit self, paths: Set<Text>, saved_at: MonotonicTime? = 
   }
 }
 
-fn Session.long_form(self, path: Str) -> Text { overlay.long_form(glance.bare(path), @project) }
+fn Session.long_form(self, path: Str) -> Text { path_text.long_form(path, @project) }
 
 fn Session.start_runs(edit self) {
   loop {

@@ -139,5 +139,5 @@ fn Session.is_between_saves(self, path: Str) -> Bool {
   (folder, now) = (@long_form(path), Clock.monotonic())
   litter = @runs.litter(since: now - schedule.longest_burst)
   @tracker.names_changed(path, now - schedule.longest_burst, now)
-    .any(name => not litter.any(it => it.has_name_at(overlay.join(folder, name))))
+    .any(name => not litter.any(it => it.has_name_at(path_text.join(folder, name))))
 }

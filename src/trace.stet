@@ -4,7 +4,7 @@ import ./calls
 import ./footprint { Footprint, Lessons }
 import ./ignore { Patterns }
 import ./lookup
-import ./overlay
+import ./path_text
 import ./strace { Call, Event, Reader, Unreadable }
 
 pub type Trace {
@@ -173,7 +173,7 @@ fn Trace.move(edit self, family: Int, folder: Text?) {
 
 fn Trace.follow_rename(edit self, from: Str, to: Str) {
   for _, edit process in @processes {
-    rest = overlay.below(process.folder else continue, from) else continue
+    rest = path_text.below(process.folder else continue, from) else continue
     process.folder = "{to}{rest}"
   }
 }

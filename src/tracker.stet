@@ -13,6 +13,7 @@ import ./glance
 import ./ignore { Patterns }
 import ./loan { Loan }
 import ./lookup { Lookup, Spot, Stamp }
+import ./path_text
 import ./stir { Stir }
 
 // A round of reading files again takes a few milliseconds, however many of them are due.

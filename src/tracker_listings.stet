@@ -131,9 +131,7 @@ pub fn Tracker.has_name(self, path: Str, name: Str) -> Bool {
 pub fn Tracker.is_unlisted(self, path: Str, listings: Set<Text>) -> Bool {
   var rest = glance.bare(path)
   loop {
-    (above, last) = rest.cut_last('/')
-    folder = if last is none { "." } else if above.is_empty() { "/" } else { above }
-    name = last else rest
+    (folder, name) = (path_text.parent(rest), path_text.base_name(rest))
     if name is "" | "." { return false }
     if listings.has(folder) and @entries.get(folder)?.lookup.names?.has(name) == false {
       return not @patterns.hide_name(folder, name)
