@@ -3,7 +3,7 @@ import ./calls { Access, Operand }
 import ./glance
 import ./ignore { Patterns }
 import ./interpreter
-import ./litter { Borrowing, Litter }
+import ./litter { TracedMoves, Litter }
 import ./lookup
 import ./overlay { Change, Overlay, Source }
 import ./path_text
@@ -373,8 +373,8 @@ pub fn Footprint.has_aside(self, input: Str) -> Bool {
 }
 
 // Returns none unless the run has borrowed what one of these paths names.
-pub fn Footprint.borrowing(self, spellings: Set<Text>) -> Borrowing? {
-  spellings.filter_map(path => @litter.borrowing(@long_form(path))).first()
+pub fn Footprint.traced_moves(self, spellings: Set<Text>) -> TracedMoves? {
+  spellings.filter_map(path => @litter.traced_moves(@long_form(path))).first()
 }
 
 // Says whether it's the run that has added this name to a listed folder, or else that has taken

@@ -11,7 +11,8 @@ pub type Litter {
   pub readonly aside: Set<Text> = Set(),     // those that it hasn't put back
 }
 
-pub data Borrowing { home: Text, moves: Int, is_aside: Bool }
+// How often a run's trace has shown it moving something to or from a name that it borrowed.
+pub data TracedMoves { home: Text, count: Int, is_aside: Bool }
 
 pub fn Litter.new(began: MonotonicTime) -> Litter { Litter { began, last_move: began } }
 
@@ -38,8 +39,8 @@ pub fn Litter.has_name_at(self, home: Str) -> Bool {
 }
 
 // Returns none unless the run has borrowed what was there.
-pub fn Litter.borrowing(self, home: Str) -> Borrowing? {
+pub fn Litter.traced_moves(self, home: Str) -> TracedMoves? {
   if not @borrowed.has(home) { return none }
-  moves = @moves[path_text.parent(home)][path_text.base_name(home)]
-  Borrowing { home, moves, is_aside: @aside.has(home) }
+  count = @moves[path_text.parent(home)][path_text.base_name(home)]
+  TracedMoves { home, count, is_aside: @aside.has(home) }
 }

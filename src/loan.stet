@@ -1,6 +1,9 @@
 // A name that was renamed away while a traced run was going. The run may only be borrowing it, and
 // the event doesn't say who moved it. So the paths that go through it keep their stamps, and their
 // watches, which follow the file or folder to wherever it is, until the loan is judged.
+//
+// A loan is only what was heard. The runs' own side of it is their `TracedMoves`, and it's judged
+// by whether those account for all the moves here.
 import ./glance
 import ./lookup { Lookup, Spot }
 import ./path_text

@@ -307,7 +307,7 @@ fn World.check_result(self, row: Row) {
 }
 
 // Waits until every test has a result.
-fn World.settle(edit self) {
+fn World.come_to_rest(edit self) {
   deadline = Clock.monotonic() + 1m
   loop {
     @pass(500ms)
@@ -320,7 +320,7 @@ type Step =
   | change(Edit)
   | mood(Player, Mood)
   | look_again
-  | glimpse(Edit, Edit)  // The commands look between two edits, and the session doesn't.
+  | look_between(Edit, Edit)  // The commands look between two edits, and the session doesn't.
   | rerun_failures
   | list_without(Player?)
   | lose_events(Bool)
@@ -344,7 +344,7 @@ fn World.take_step(edit self, step: Step) {
     }
     :mood(player, mood) => @set_mood(player, mood)
     :look_again => for player in Player.all { @look(player) }
-    :glimpse(first, second) => {
+    :look_between(first, second) => {
       for part in [Step.change(first), :look_again, :change(second)] { @take_step(part) }
     }
     :rerun_failures => @rerun_failures()
@@ -369,7 +369,7 @@ test "the rules hold at every summary" (
     world.pass(second_gap.time)
   }
 
-  world.settle()
+  world.come_to_rest()
 }
 
 // What sets tests off, when all of them have results.
@@ -398,7 +398,7 @@ test "a burst reruns exactly the tests that it affects, once each, and the lates
   bursts: List<(Burst, [Mood; 4])>,
 ) {
   var world = World.new(jobs)
-  world.settle()
+  world.come_to_rest()
   for (burst, moods) in bursts {
     for player in Player.all { world.set_mood(player, moods[Int(player)]) }
     earlier_starts = world.started.size
@@ -412,7 +412,7 @@ test "a burst reruns exactly the tests that it affects, once each, and the lates
       histories[:lister].changed.swap_remove(:listing)
     }
 
-    world.settle()
+    world.come_to_rest()
     started = world.started[earlier_starts..]
 
     // Rules 2 and 4

@@ -9,7 +9,7 @@ import ./board { Board, Test }
 import ./footprint { Footprint }
 import ./glance
 import ./ignore { Patterns }
-import ./litter { Borrowing, Litter }
+import ./litter { TracedMoves, Litter }
 import ./lookup { Spot, Stamp }
 import ./memory { Memory }
 import ./mode { Mode }
@@ -136,7 +136,7 @@ pub fn Session.advance(edit self) -> Bool {
     @next_sweep = Clock.monotonic() + sweep_interval
   }
 
-  @settle_loans(@woke_at)
+  @judge_due_loans(@woke_at)
   if @reload_at is some(time) and Clock.monotonic() >= time { @reload() }
   if not @mode.is_traced { @stop_spoiled_runs() }
   if @next_review() is some(time) and Clock.monotonic() >= time { @review_traced_runs() }
@@ -159,11 +159,11 @@ pub fn Session.rows(edit self) -> List<Row> {
   @order.map(name => {
     record = @test(name).record
     if @is_held_by_scratch(name) { return summary.row_before_repeat(name, record) }
-    lent = @lent_among(record.inputs).keys()
-    if lent.is_empty() {
+    on_loan = @on_loan_among(record.inputs).keys()
+    if on_loan.is_empty() {
       summary.row(name, record, @shown_stirred)
     } else {
-      summary.row(name, record, lent)
+      summary.row(name, record, on_loan)
     }
   })
 }
@@ -286,7 +286,7 @@ fn Session.start_runs(edit self) {
 
     // Both go by one time, or the burst could end between them.
     var now = Start.now()
-    if @settle_listings(now.monotonic) { now = Start.now() }
+    if @judge_due_listings(now.monotonic) { now = Start.now() }
     @park_tests(now.monotonic)
     name = @board.start_next(now, path => @tracker.exists(path)) else return
     Test { command, record, .. } = @board.tests[name]
@@ -394,7 +394,7 @@ fn Session.finish(edit self, ended: Ended) {
   if ended.footprint is some(footprint) {
     @look_at(Set())
     @end_loans_to(name, footprint)
-    @settle_leftovers(footprint)
+    @judge_names_left_by(footprint)
   }
 
   start =
@@ -403,17 +403,17 @@ fn Session.finish(edit self, ended: Ended) {
   // A close is judged by a file's digest, so that has to be of the bytes that this run read.
   @note_changes(@tracker.read_again(report.found.keys()))
   @look_at(report.found.union(report.missing))
-  @unsettle_scratch(report.found)
-  @settle_listings_of(ended)
+  @discount_scratch(report.found)
+  @judge_listings_of(ended)
   var missed = report.found.filter(path => @tracker.may_have_missed(path, start, was_found: true))
   for path in report.missing {
     if @tracker.may_have_missed(path, start, was_found: false) { missed.add(path) }
   }
 
   @note_changes(@tracker.watch_files(missed))
-  missed.add_all(@tracker.glimpsed_since(start))
+  missed.add_all(@tracker.listings_seen_in_passing(start))
   if ended.footprint is some(it) { missed.add_all(it.misread_links()) }
-  missed.add_all(@lent_among(report.found.union(report.missing)))
+  missed.add_all(@on_loan_among(report.found.union(report.missing)))
 
   earlier_inputs = copy @test(name).record.inputs
   (own, overlooked) = own_paths(ended, @tracker, earlier_inputs, start)

@@ -8,7 +8,7 @@ fn Session.burst_deadline(self) -> MonotonicTime? {
 // Judges the stirred listings if the burst is over, so that their tests are part of it. One that
 // only running tests depend on doesn't hold the burst up, since their own files may stir it without
 // end. Returns true if it judged any.
-fn Session.settle_listings(edit self, now: MonotonicTime) -> Bool {
+fn Session.judge_due_listings(edit self, now: MonotonicTime) -> Bool {
   claim identical(@runs, old @runs)
   claim identical(@board.schedule.running, old @board.schedule.running)
 
@@ -27,17 +27,20 @@ fn Session.settle_listings(edit self, now: MonotonicTime) -> Bool {
 
   burst = copy @board.schedule.burst
   if burst is some(it) and now < it.deadline() { due = calm }
-  for path in due { @note_changes(@judge(path, now), saved_at: burst?.last_save) }
+  for path in due {
+    @note_changes(@judge_listing(path, now), saved_at: burst?.last_save)
+  }
+
   not due.is_empty()
 }
 
 // Returns the listing if it has changed. It isn't listed for names that can't count yet, since that
 // would leave the running tests in doubt.
-fn Session.judge(edit self, path: Str, now: MonotonicTime) -> Set<Text> {
+fn Session.judge_listing(edit self, path: Str, now: MonotonicTime) -> Set<Text> {
   var changed = Set<Text>()
   if @tracker.stirred[path].odd.is_empty() or not @lasting_names(path, now).is_empty() {
     changed = @tracker.list([copy path])
-    changed.add_all(@tracker.settle(path, @lasting_names(path, now)))
+    changed.add_all(@tracker.judge(path, @lasting_names(path, now)))
   }
 
   if @tracker.stirred.has(path) { @tracker.postpone(path, until: now + schedule.pause) }
@@ -59,24 +62,25 @@ fn Session.is_scratch(self, path: Str, name: Str) -> Bool {
 }
 
 // The names that a run leaves behind count at once, while they can be set aside for its own test.
-fn Session.settle_leftovers(edit self, footprint: Footprint) {
+fn Session.judge_names_left_by(edit self, footprint: Footprint) {
   claim identical(@runs, old @runs)
   claim identical(@board.schedule.running, old @board.schedule.running)
 
   for path in @tracker.stirred.keys() {
-    if @leftovers(footprint, path).is_empty() { continue }
+    if @scratch_names(footprint, path).is_empty() { continue }
     @note_changes(@tracker.list([copy path]))
-    @note_changes(@tracker.settle(path, lasting: @leftovers(footprint, path)))
+    @note_changes(@tracker.judge(path, lasting: @scratch_names(footprint, path)))
   }
 }
 
-fn Session.leftovers(self, footprint: Footprint, path: Str) -> Set<Text> {
+// Returns the odd names of a stirred listing that are this run's, whether or not it has ended.
+fn Session.scratch_names(self, footprint: Footprint, path: Str) -> Set<Text> {
   stir = @tracker.stirred.get(path) else return Set()
   stir.odd.filter(name => footprint.has_scratch(path, name, @tracker.has_name(path, name)))
 }
 
 // A folder may have had other runs' scratch files in it when it was first listed.
-fn Session.unsettle_scratch(edit self, paths: Set<Text>) {
+fn Session.discount_scratch(edit self, paths: Set<Text>) {
   claim identical(@runs, old @runs)
   claim identical(@board.schedule.running, old @board.schedule.running)
   claim every path: Text { @tracker.tracks(path) == (old @tracker).tracks(path) }
@@ -86,14 +90,14 @@ fn Session.unsettle_scratch(edit self, paths: Set<Text>) {
     for path in paths {
       if not @tracker.was_first_listed_since(path, began) { continue }
       names = @runs.footprint(test)?.new_names(path) else []
-      @note_changes(@tracker.unsettle(path, names))
+      @note_changes(@tracker.discount(path, names))
     }
   }
 }
 
 // A run that has ended can't wait for the burst to end too, if it may have listed a stirred folder.
 // That's listed now, to see whether it has its old names back.
-fn Session.settle_listings_of(edit self, ended: Ended) {
+fn Session.judge_listings_of(edit self, ended: Ended) {
   claim identical(@runs, old @runs)
   claim identical(@board.schedule.running, old @board.schedule.running)
   claim every path: Text { @tracker.tracks(path) == (old @tracker).tracks(path) }
@@ -103,7 +107,7 @@ fn Session.settle_listings_of(edit self, ended: Ended) {
   if stirred.is_empty() { return }
   listed = stirred.filter(path => @tracker.may_have_been_listed(path))
   @note_changes(@tracker.list(listed))
-  for path in listed { @note_changes(@tracker.settle(path, lasting: Set())) }
+  for path in listed { @note_changes(@tracker.judge(path, lasting: Set())) }
   @look_at(Set())  // That listing may have got ahead of some events.
 }
 
@@ -130,8 +134,8 @@ fn Session.arm_listings(edit self) {
   if not calm.is_empty() and @tracker.has_overtaken() { @look_at(Set()) }
 }
 
-// Our own listing would count as a glimpse of any scratch names, so it's only worth that if
-// somebody has been saving there.
+// Our own listing would leave any scratch names exposed, so it's only worth that if somebody has
+// been saving there.
 fn Session.is_between_saves(self, path: Str) -> Bool {
   stir = @tracker.stirred.get(path) else return true
   if stir.odd.is_empty() { return true }

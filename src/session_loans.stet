@@ -3,14 +3,14 @@ part of session
 
 fn Session.may_lend(self) -> Bool { @mode.is_traced and not @board.schedule.running.is_empty() }
 
-fn Session.lent_among(self, paths: Set<Text>) -> Set<Text> {
-  if @tracker.loans.is_empty() { Set() } else { paths.filter(path => @tracker.is_lent(path)) }
+fn Session.on_loan_among(self, paths: Set<Text>) -> Set<Text> {
+  if @tracker.loans.is_empty() { Set() } else { paths.filter(path => @tracker.is_on_loan(path)) }
 }
 
 fn Session.next_loan_due(self) -> MonotonicTime? { @tracker.loans.map((_, loan) => loan.due).min() }
 
 // A loan that no run is behind is a save like any other, so it's part of the burst.
-fn Session.settle_loans(edit self, now: MonotonicTime) {
+fn Session.judge_due_loans(edit self, now: MonotonicTime) {
   for spot in @tracker.loans.keys() {
     (due, last_save) = (@tracker.loans[spot].due, @tracker.loans[spot].burst.last_save)
     if now < due {
@@ -28,10 +28,10 @@ fn Session.settle_loans(edit self, now: MonotonicTime) {
   }
 }
 
-fn Session.borrowers(self, spot: Spot) -> Map<Text, Borrowing> {
+fn Session.borrowers(self, spot: Spot) -> Map<Text, TracedMoves> {
   homes = @tracker.loans[spot].homes
   Map.of_pairs(@board.schedule.running.filter_map(name => {
-    (copy name, try @runs.footprint(name)?.borrowing(homes))
+    (copy name, try @runs.footprint(name)?.traced_moves(homes))
   }))
 }
 
@@ -45,7 +45,7 @@ fn Session.end_loans_to(edit self, name: Str, footprint: Footprint) {
     homes = @tracker.loans[spot].homes
     if not homes.any(home => footprint.litter.has_name_at(@long_form(home))) { continue }
     var borrowers = @borrowers(spot)
-    if footprint.borrowing(homes) is some(it) { borrowers[name] = it }
+    if footprint.traced_moves(homes) is some(it) { borrowers[name] = it }
     @end_loan(spot, borrowers)
   }
 
@@ -54,14 +54,14 @@ fn Session.end_loans_to(edit self, name: Str, footprint: Footprint) {
 
 // If runs made all the moves that were heard, the paths only change if they now look different. But
 // any other run that was going may have found them gone.
-fn Session.end_loan(edit self, spot: Spot, borrowers: Map<Text, Borrowing>) {
+fn Session.end_loan(edit self, spot: Spot, borrowers: Map<Text, TracedMoves>) {
   claim identical(@runs, old @runs)
   claim identical(@board.schedule.running, old @board.schedule.running)
 
   loan = copy @tracker.loans[spot]
   var moves = 0
   for name, it in borrowers {
-    moves += it.moves - (@moves_heard.get_or_insert(name, Map()).put(it.home, it.moves) else 0)
+    moves += it.count - (@moves_heard.get_or_insert(name, Map()).put(it.home, it.count) else 0)
   }
 
   changed = @tracker.end_loan(spot, was_borrowed: loan.moves <= moves)

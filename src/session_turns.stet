@@ -52,7 +52,7 @@ fn Session.unpark_tests(edit self) {
 fn Session.threat(self, test: Str, path: Str, now: MonotonicTime) -> Threat {
   var is_quiet = false, has_disturbed = false
   if @runs.footprint(test) is some(run) {
-    if run.has_aside(path) or not @leftovers(run, path).is_empty() { return :present }
+    if run.has_aside(path) or not @scratch_names(run, path).is_empty() { return :present }
     is_quiet = now - run.litter.last_move >= quiet_time
     has_disturbed = @disturbs(run.litter, path)
   }

@@ -9,9 +9,9 @@ pub type Stir {
   // Those that were odd when we last listed the folder. That spent its access time, so there's no
   // telling who else has seen them.
   pub readonly exposed: Set<Text> = Set(),
+  listed_names: Names? = none,  // all that it had then
   odd_since: Map<Text, MonotonicTime> = Map(),
   away_since: Map<Text, MonotonicTime> = Map(),  // for those that have a time, and aren't odd now
-  pub readonly found: Names? = none,             // by that listing
   pub readonly postponed_until: MonotonicTime? = none,
 }
 
@@ -22,11 +22,11 @@ pub fn Stir.deadline(self) -> MonotonicTime { @postponed_until else @burst.deadl
 // It's to be judged then, or as usual if there's another event first.
 pub fn Stir.postpone(edit self, until: MonotonicTime) { @postponed_until = until }
 
-// `heard` says whether each of these names is there now, and `settled` has the stamp's names.
-pub fn Stir.note_events(edit self, heard: Map<Text, Bool>, settled: Names?, now: MonotonicTime) {
+// `heard` says whether each of these names is there now, and `counted` has the stamp's names.
+pub fn Stir.note_events(edit self, heard: Map<Text, Bool>, counted: Names?, now: MonotonicTime) {
   @burst = schedule.with_save(@burst, now)
   @postponed_until = none
-  names = settled else return
+  names = counted else return
   for name, is_there in heard {
     if is_there == names.has(name) {
       @odd.swap_remove(name)
@@ -40,18 +40,18 @@ pub fn Stir.note_events(edit self, heard: Map<Text, Bool>, settled: Names?, now:
   @forget_times(now)
 }
 
-pub fn Stir.note_listing(edit self, take found: Names, settled: Names, now: MonotonicTime) {
+pub fn Stir.note_listing(edit self, take listed: Names, counted: Names, now: MonotonicTime) {
   @odd.clear()
-  for name, kind in found.value {
-    if settled.get(name) != kind { @add_odd(name, now) }
+  for name, kind in listed.value {
+    if counted.get(name) != kind { @add_odd(name, now) }
   }
 
-  for name, _ in settled.value {
-    if not found.has(name) { @add_odd(name, now) }
+  for name, _ in counted.value {
+    if not listed.has(name) { @add_odd(name, now) }
   }
 
   @exposed = @odd
-  @found = found
+  @listed_names = listed
   @forget_times(now)
 }
 
@@ -77,22 +77,22 @@ fn Stir.is_young(self, name: Str, now: MonotonicTime) -> Bool {
 // Returns the odd names that aren't just part of a save, which a burst that never pauses may be
 // ended halfway through. A name that has only just been added may be that save's temporary file.
 // While there's one, a name that has only just gone may have been moved aside to it.
-pub fn Stir.lasting(self, settled: Names?, now: MonotonicTime) -> Set<Text> {
-  is_mid_save = @odd.any(name => @is_young(name, now) and settled?.has(name) == false)
+pub fn Stir.lasting(self, counted: Names?, now: MonotonicTime) -> Set<Text> {
+  is_mid_save = @odd.any(name => @is_young(name, now) and counted?.has(name) == false)
   @odd.filter(name => not (is_mid_save and @is_young(name, now)))
 }
 
 // Returns the stamp's names once these odd ones count, as they were last listed.
-pub fn Stir.settle(edit self, lasting: Set<Text>, settled: Names) -> Names {
-  found = @found else panic("it has been listed")
+pub fn Stir.count(edit self, lasting: Set<Text>, counted: Names) -> Names {
+  listed = @listed_names else panic("it has been listed")
   @odd.remove_all(lasting)
   @exposed.remove_all(lasting)
   @odd_since.retain((name, _) => not lasting.has(name))
-  if @odd.is_empty() { return found }
+  if @odd.is_empty() { return listed }
 
-  var names = copy settled.value
+  var names = copy counted.value
   for name in lasting {
-    if found.get(name) is some(kind) { names[name] = kind } else { names.swap_remove(name) }
+    if listed.get(name) is some(kind) { names[name] = kind } else { names.swap_remove(name) }
   }
 
   Frozen.of(names)

@@ -38,10 +38,10 @@ pub type Tracker {
   // For each listing, when each name was last heard to come or go.
   names_heard: Map<Text, Map<Text, MonotonicTime>> = Map(),
   // The listings in which names have come or gone, and when. Each keeps the stamp that it had
-  // before, until `settle` says whether it has changed.
+  // before, until `judge` says whether it has changed.
   pub readonly stirred: Map<Text, Stir> = Map(),
   // For each listing, the last time that a run may have seen each name in passing.
-  glimpsed_at: Map<Text, Map<Text, MonotonicTime>> = Map(),
+  seen_at: Map<Text, Map<Text, MonotonicTime>> = Map(),
   counted_at: Map<Text, Map<Text, MonotonicTime>> = Map(),  // and that each counted as a change
   // The listings whose times can't vouch for the next events, since a look may have got there
   // first.
@@ -49,7 +49,7 @@ pub type Tracker {
   // The listings whose names have moved since their access times were armed.
   unarmed: Map<Text, Tries> = Map(),
   pub readonly loans: Map<Spot, Loan> = Map(),
-  lent: Map<Text, Lent> = Map(),  // the paths of those
+  deferred: Map<Text, DeferredLook> = Map(),  // for each path of those loans
 }
 
 // Every change after `since` is reported. For earlier ones, there's only the lookup's
@@ -124,7 +124,7 @@ pub fn Tracker.forget(edit self, path: Str) {
   @unwatched.swap_remove(path)
   @stirred.swap_remove(path)
   @unarmed.swap_remove(path)
-  for spot in @lent.swap_remove(path)?.spots else Set<Spot>() {
+  for spot in @deferred.swap_remove(path)?.spots else Set<Spot>() {
     @loans[spot].paths.swap_remove(path)
   }
 }
@@ -272,7 +272,7 @@ fn Tracker.hear(edit self, events: [unix.Change], may_lend: Bool) -> Work {
 
   for event, times in distinct {
     for path in @paths_touched_by(event) {
-      if @lend(path, event, may_lend) { continue }
+      if @put_on_loan(path, event, may_lend) { continue }
       if @listed_name(event, path) is some(name) {
         if not @entry(path).lookup.is_listing { continue }
         edit heard = to_stir.get_or_insert(path, Map())
@@ -293,7 +293,7 @@ fn Tracker.hear(edit self, events: [unix.Change], may_lend: Bool) -> Work {
   overtaken = if events.is_empty() { Set<Text>() } else { replace(edit @overtaken, Set()) }
   for path, heard in to_stir { @stir(path, heard, overtaken.has(path)) }
   for path in to_read {
-    if @is_lent(path) { continue }  // That's left until it's back.
+    if @is_on_loan(path) { continue }  // That's left until it's back.
     if @has_new_time(path, to_follow.has(path), overtaken.has(path)) { changed.add(path) }
   }
 
@@ -307,7 +307,7 @@ pub fn Tracker.sweep(edit self, max_paths: Size, may_lend: Bool = false) -> Set<
 
   if @unswept.is_empty() { @unswept = @entries.keys() }
   var due = @unswept.split_off(max(@unswept.size - max_paths, 0))
-  due.retain(path => @tracks(path) and not @is_lent(path) and @has_new_stamp(path))
+  due.retain(path => @tracks(path) and not @is_on_loan(path) and @has_new_stamp(path))
 
   // A run may have moved one of those aside since the last events were read.
   var changed = if may_lend and not due.is_empty() { @apply_all(may_lend) } else { Set<Text>() }
@@ -417,8 +417,8 @@ fn Tracker.refresh(
   claim if result { not (old self).stamp(path).is_same_folder(@stamp(path)) }
 
   before = copy @entry(path)
-  if edit @lent.get(path) is some(lent) {
-    if must_read { lent.must_read = true }
+  if edit @deferred.get(path) is some(look) {
+    if must_read { look.must_read = true }
     return false
   }
 
@@ -466,8 +466,8 @@ fn may_hide_change(before: Lookup, after: Lookup) -> Bool {
 fn Tracker.start_over(edit self) -> Set<Text> {
   claim @accounts_for(old self, result)
 
-  var changed = Set.of(@lent.keys())
-  @lent.clear()
+  var changed = Set.of(@deferred.keys())
+  @deferred.clear()
   @loans.clear()
   for path in @entries.keys() {
     entry = @new_entry(path, @stamp(path).without_names())

@@ -33,12 +33,12 @@ fn Tracker.found_by(edit self, finder: Finder) -> List<Text> {
     :lost_events => @apply([events_lost()])
   }
 
-  changed.union(@settle_all()).keys().sorted()
+  changed.union(@judge_all()).keys().sorted()
 }
 
-fn Tracker.settle_all(edit self) -> Set<Text> {
+fn Tracker.judge_all(edit self) -> Set<Text> {
   var changed = @list(@stirred.keys())
-  for path, stir in copy @stirred { changed.add_all(@settle(path, lasting: stir.odd)) }
+  for path, stir in copy @stirred { changed.add_all(@judge(path, lasting: stir.odd)) }
   changed
 }
 

@@ -20,7 +20,7 @@ fn Tracker.stir(edit self, path: Str, heard: Map<Text, Bool>, is_overtaken: Bool
   is_seen = is_overtaken or @may_have_been_listed(path)
   for name, _ in heard {
     @names_heard.get_or_insert(path, Map())[name] = now
-    if is_seen or @stirred.get(path)?.exposed.has(name) == true { @note_glimpse(path, name) }
+    if is_seen or @stirred.get(path)?.exposed.has(name) == true { @note_seen(path, name) }
   }
 
   @stirred.get_or_insert(path, Stir.new(now)).note_events(heard, @entries[path].lookup.names, now)
@@ -39,7 +39,7 @@ fn Tracker.compare_names(edit self, path: Str, before: Lookup, edit after: Looku
     }
   }
 
-  (some(names), some(settled)) = (found, before.names) else {
+  (some(names), some(counted)) = (found, before.names) else {
     after.listed = before.listed
     return
   }
@@ -47,8 +47,8 @@ fn Tracker.compare_names(edit self, path: Str, before: Lookup, edit after: Looku
   if after.listed?.is_armed() == true { @unarmed.swap_remove(path) }
   edit stir = @stirred.get(path) else return
   exposed = copy stir.exposed
-  stir.note_listing(names, settled, Clock.monotonic())
-  for name in exposed.difference(stir.exposed) { @note_glimpse(path, name) }
+  stir.note_listing(names, counted, Clock.monotonic())
+  for name in exposed.difference(stir.exposed) { @note_seen(path, name) }
 }
 
 // Lists these folders again, to see which names are odd. Returns those that have changed otherwise.
@@ -65,13 +65,13 @@ pub fn Tracker.list(edit self, paths: [Text]) -> Set<Text> {
 
 // Judges a stirred listing that has just been listed. Of its odd names, the `lasting` ones are a
 // change, and any others keep it stirred. Returns it if it has changed.
-pub fn Tracker.settle(edit self, path: Str, lasting: Set<Text>) -> Set<Text> {
+pub fn Tracker.judge(edit self, path: Str, lasting: Set<Text>) -> Set<Text> {
   claim @accounts_for(old self, result)
 
-  if @is_lent(path) or not @stirred.has(path) { return Set() }
+  if @is_on_loan(path) or not @stirred.has(path) { return Set() }
   if not lasting.is_empty() {
-    settled = copy @entry(path).lookup.names else panic("it has odd names")
-    @set_names(path, @stirred[path].settle(lasting, settled))
+    counted = copy @entry(path).lookup.names else panic("it has odd names")
+    @set_names(path, @stirred[path].count(lasting, counted))
     for name in lasting {
       @counted_at.get_or_insert(path, Map())[name] = Clock.monotonic()
     }
@@ -83,11 +83,11 @@ pub fn Tracker.settle(edit self, path: Str, lasting: Set<Text>) -> Set<Text> {
 
 // Takes these names out of a listing's stamp, so that they're odd if they're there. Returns it if
 // it had any.
-pub fn Tracker.unsettle(edit self, path: Str, names: [Text]) -> Set<Text> {
+pub fn Tracker.discount(edit self, path: Str, names: [Text]) -> Set<Text> {
   claim @accounts_for(old self, result)
 
   unsure = names.filter(name => @has_name(path, name))
-  if unsure.is_empty() or @is_lent(path) { return Set() }
+  if unsure.is_empty() or @is_on_loan(path) { return Set() }
   var kept = copy (@entry(path).lookup.names else panic("it has names")).value
   for name in unsure { kept.swap_remove(name) }
   @set_names(path, Frozen.of(kept))
@@ -164,7 +164,7 @@ pub fn Tracker.has_heard_every_name(self, path: Str, start: Start) -> Bool {
 
 pub fn Tracker.forget_names(edit self, before: MonotonicTime) {
   forget_times(edit @names_heard, before)
-  forget_times(edit @glimpsed_at, before)
+  forget_times(edit @seen_at, before)
   forget_times(edit @counted_at, before)
 }
 
@@ -175,15 +175,15 @@ fn forget_times(edit listings: Map<Text, Map<Text, MonotonicTime>>, before: Mono
 
 // Returns the listings that a run may have seen in the middle of a save. It can't rest on those,
 // whatever names they end up with.
-pub fn Tracker.glimpsed_since(self, start: Start) -> Set<Text> {
-  listings = Set.of(@glimpsed_at.keys() + @stirred.keys())
-  listings.filter(path => not @names_glimpsed(path, start).is_empty())
+pub fn Tracker.listings_seen_in_passing(self, start: Start) -> Set<Text> {
+  listings = Set.of(@seen_at.keys() + @stirred.keys())
+  listings.filter(path => not @names_seen_in_passing(path, start).is_empty())
 }
 
 // Returns the names that a run may have seen in a listing, and that it no longer has or may not
 // keep.
-fn Tracker.names_glimpsed(self, path: Str, start: Start) -> List<Text> {
-  gone = @glimpsed_at.get(path)?.filter((_, time) => time >= start.monotonic).keys() else []
+fn Tracker.names_seen_in_passing(self, path: Str, start: Start) -> List<Text> {
+  gone = @seen_at.get(path)?.filter((_, time) => time >= start.monotonic).keys() else []
   stir = @stirred.get(path) else return gone
   gone + if @may_have_been_listed(path) { stir.odd.keys() } else { stir.exposed.keys() }
 }
@@ -191,11 +191,11 @@ fn Tracker.names_glimpsed(self, path: Str, start: Start) -> List<Text> {
 // Returns the names that have put a run's listing out of date, whether or not they've lasted.
 pub fn Tracker.names_against(self, path: Str, start: Start) -> List<Text> {
   counted = @counted_at.get(path)?.filter((_, time) => time >= start.monotonic).keys() else []
-  counted + @names_glimpsed(path, start)
+  counted + @names_seen_in_passing(path, start)
 }
 
-fn Tracker.note_glimpse(edit self, path: Str, name: Str) {
-  @glimpsed_at.get_or_insert(path, Map())[name] = Clock.monotonic()
+fn Tracker.note_seen(edit self, path: Str, name: Str) {
+  @seen_at.get_or_insert(path, Map())[name] = Clock.monotonic()
 }
 
 // Returns true unless it's sure that nobody has listed this folder since it was stirred.

@@ -104,7 +104,7 @@ test "a listing is only judged when its burst is over, however often it's looked
   io.rename("src/a", "src/a~")
   if each(true, false) { expect not tracker.check("src") }
   expect tracker.apply(tracker.catch_up()).is_empty() and tracker.sweep(1).is_empty()
-  expect tracker.list(["src"]).is_empty() and tracker.settle("src", lasting: Set()).is_empty()
+  expect tracker.list(["src"]).is_empty() and tracker.judge("src", lasting: Set()).is_empty()
   expect tracker.stirred.has("src") and tracker.stamp("src") == stamp
 
   is_put_back = each(true, false)
@@ -159,11 +159,11 @@ test "on a disk that keeps no access times, a run may have seen any save, but no
   start = Start.now()
   pause()
   _ = io.open_to_write("src/.a.swp")
-  expect tracker.changes().is_empty() and tracker.glimpsed_since(start).is_empty()
+  expect tracker.changes().is_empty() and tracker.listings_seen_in_passing(start).is_empty()
   io.save("src/a", "new")
-  expect tracker.changes().is_empty() and tracker.glimpsed_since(start) == Set.of(["src"])
+  expect tracker.changes().is_empty() and tracker.listings_seen_in_passing(start) == Set.of(["src"])
   pause()
-  expect tracker.glimpsed_since(Start.now()).is_empty()
+  expect tracker.listings_seen_in_passing(Start.now()).is_empty()
 }
 
 test "a name that has just been judged to last isn't held against a run that starts then" {
@@ -172,7 +172,7 @@ test "a name that has just been judged to last isn't held against a run that sta
   io.save("src/c", "new")
   expect tracker.apply(tracker.catch_up()).is_empty() and tracker.list(["src"]).is_empty()
   pause()
-  expect tracker.changes() == ["src"] and tracker.glimpsed_since(Start.now()).is_empty()
+  expect tracker.changes() == ["src"] and tracker.listings_seen_in_passing(Start.now()).is_empty()
 }
 
 test "a save that's halfway done has no lasting names, unless it stays that way" {

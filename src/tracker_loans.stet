@@ -1,16 +1,18 @@
 // The paths that go through a name that's on loan.
 part of tracker
 
-data Lent { spots: Set<Spot> = Set(), must_read: Bool = false }
+// A path isn't looked at until the loans at all these spots have ended. `must_read` says that
+// something was heard meanwhile that calls for reading it then.
+data DeferredLook { spots: Set<Spot> = Set(), must_read: Bool = false }
 
-pub fn Tracker.is_lent(self, path: Str) -> Bool { @lent.has(path) }
+pub fn Tracker.is_on_loan(self, path: Str) -> Bool { @deferred.has(path) }
 
 // Returns true if the event is about a name on the path's way that's on loan, or that is from now.
-fn Tracker.lend(edit self, path: Str, event: unix.Change, may_lend: Bool) -> Bool {
+fn Tracker.put_on_loan(edit self, path: Str, event: unix.Change, may_lend: Bool) -> Bool {
   claim identical(@entries, old @entries)
 
   spot = spot_of(event)
-  if @lent.get(path)?.spots.has(spot) == true { return true }
+  if @deferred.get(path)?.spots.has(spot) == true { return true }
   if not may_lend or event.kind is not :moved_away or @listed_name(event, path) is not none {
     return false
   }
@@ -18,7 +20,7 @@ fn Tracker.lend(edit self, path: Str, event: unix.Change, may_lend: Bool) -> Boo
   is_moved = is_sure_change(event, path, @stamp(path))
   edit loan = @loans.get_or_insert(spot, Loan.new(Clock.monotonic()))
   loan.add(path, @entries[path].lookup, spot, is_moved)
-  @lent.get_or_insert(path, Lent {}).spots.add(spot)
+  @deferred.get_or_insert(path, DeferredLook {}).spots.add(spot)
   true
 }
 
@@ -32,9 +34,9 @@ pub fn Tracker.end_loan(edit self, spot: Spot, was_borrowed: Bool) -> Set<Text> 
   ended = @loans.swap_remove(spot) else panic("it's on loan")
   var changed = if was_borrowed { Set<Text>() } else { ended.moved.intersection(ended.paths) }
   for path in ended.paths {
-    @lent[path].spots.swap_remove(spot)
-    if not @lent[path].spots.is_empty() { continue }
-    must_read = @lent.swap_remove(path)?.must_read == true
+    @deferred[path].spots.swap_remove(spot)
+    if not @deferred[path].spots.is_empty() { continue }
+    must_read = @deferred.swap_remove(path)?.must_read == true
     if must_read and @has_new_time(path, have_names_moved: false, is_overtaken: false) {
       changed.add(path)
     }

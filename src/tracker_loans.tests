@@ -13,7 +13,7 @@ test "a borrowed folder's paths change with what's done to them meanwhile, and n
   io.rename("src", "keep")
   io.rename("other", "src")
   expect tracker.apply(tracker.catch_up(), may_lend: true).is_empty()
-  expect tracker.sweep(9).is_empty() and tracker.is_lent("src/c")
+  expect tracker.sweep(9).is_empty() and tracker.is_on_loan("src/c")
   io.save("src/a", "a fixture")
   match meddling {
     :nothing => {}
@@ -39,7 +39,7 @@ test "a borrowed folder's paths change with what's done to them meanwhile, and n
   if meddling is :write | :replace | :chmod { expected.add("src/a") }
   if meddling is :add_name | :create_missing | :touch_folder { expected.add("src") }
   if meddling is :create_missing { expected.add("src/c") }
-  expect changed == expected and not tracker.is_lent("src/c")
+  expect changed == expected and not tracker.is_on_loan("src/c")
 }
 
 test "a path that's on loan changes if events are lost" {
@@ -54,5 +54,5 @@ test "a sweep that gets to a path before its event doesn't take a loan for a cha
   var tracker = tracking(["src/a", "src/b"])
   io.rename("src/a", "keep")
   io.save("src/b", "new")
-  expect tracker.sweep(9, may_lend: true) == Set.of(["src/b"]) and tracker.is_lent("src/a")
+  expect tracker.sweep(9, may_lend: true) == Set.of(["src/b"]) and tracker.is_on_loan("src/a")
 }

@@ -79,7 +79,7 @@ fn View.put_rows(self, edit frame: Frame, top: Int, room: Int) -> Int {
   visible.size
 }
 
-// Some commands color their output even when it goes to a file, which would show here as litter.
+// Some commands color their output even when it goes to a pipe, and the codes would show as text.
 fn without_colors(text: Str) -> Text {
   var plain = "", rest = text
   while rest.cut_text("\u{1b}[") is (before, some(sequence)) {

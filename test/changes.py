@@ -82,7 +82,7 @@ def out_of_sight():
     os.symlink("loop", "loop")
     write("tests.txt", 'a: echo read loop > "$RERUN_REPORT"\n')
     with watching() as watcher:
-        until(watcher.is_settled, lambda: watcher.lines)
+        until(watcher.is_up_to_date, lambda: watcher.lines)
         assert "failing: a (it read loop, which can't be looked at)" in watcher.lines
 
 

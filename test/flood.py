@@ -20,7 +20,7 @@ with watching() as watcher:
 
         until(copy_and_look, lambda: watcher.lines[-5:], seconds=10)
 
-    until(watcher.is_settled, lambda: watcher.lines)
+    until(watcher.is_up_to_date, lambda: watcher.lines)
     began = time.monotonic()
     keep_copying_until(lambda: time.monotonic() >= began + 3)  # This lets a backlog build up.
     write("calm", "bad")

@@ -169,7 +169,7 @@ class Watcher:
         matches = (re.fullmatch(rf"(passing|failing|out of date): {name}( .*)?", line) for line in self.lines)
         return [match[1] + (match[2] or "") for match in matches if match][-1]
 
-    def is_settled(self):
+    def is_up_to_date(self):
         totals = [line for line in self.lines if line.startswith("total:")]
         return totals and " 0 out of date" in totals[-1]
 
@@ -179,7 +179,7 @@ class Watcher:
         new = lambda: starts()[self.starts_seen:]
         until(lambda: len(new()) >= len(expected), lambda: (expected, new(), self.lines))
         time.sleep(0.3)  # Long enough for a run that shouldn't happen to be called for.
-        until(self.is_settled, lambda: self.lines)
+        until(self.is_up_to_date, lambda: self.lines)
         assert new() == expected, (expected, new(), self.lines)
         self.starts_seen += len(expected)
 
@@ -193,7 +193,7 @@ class Watcher:
         def is_quiet():
             count = len(self.lines)
             time.sleep(1)
-            return self.is_settled() and len(self.lines) == count
+            return self.is_up_to_date() and len(self.lines) == count
 
         until(is_quiet, lambda: f"no rest after {len(starts())} runs", seconds=20)
         new = starts()[self.starts_seen:]

@@ -26,7 +26,7 @@ with watching() as watcher:
     timed("one save to its result", lambda: watcher.shown("t7").count("passing") == 2)
     watcher.expect_runs("t7")
     write(shared[0])
-    timed("a shared save to out of date", lambda: not watcher.is_settled())
+    timed("a shared save to out of date", lambda: not watcher.is_up_to_date())
     timed("rerun", lambda: all_pass(watcher))
     watcher.expect_runs(everything)
 

@@ -38,7 +38,7 @@ def stopped_runs_keep_their_places(names, jobs):
             until(lambda: len(starts()) >= count, lambda: (starts(), watcher.lines))
 
         wait_for_starts(len(names))
-        until(watcher.is_settled, lambda: watcher.lines)
+        until(watcher.is_up_to_date, lambda: watcher.lines)
 
         # Every place is taken by a run that hangs, and then a save has those runs stopped.
         busy = min(jobs, len(names))
@@ -48,7 +48,7 @@ def stopped_runs_keep_their_places(names, jobs):
         write("input")
         wait_for_starts(len(names) + 2 * busy)
         os.remove("hold")
-        until(watcher.is_settled, lambda: watcher.lines)
+        until(watcher.is_up_to_date, lambda: watcher.lines)
 
     assert max(len(crowd) for crowd in crowds()) == busy, crowds()
     assert all(len(set(crowd)) == len(crowd) for crowd in crowds()), crowds()

@@ -9,7 +9,7 @@ files = {f"src/file{n}": "good" for n in range(20_000)}
 shell_project({**listers, "u": "echo read src/file7 >> R; grep good src/file7"}, files)
 
 with watching("-j", "4") as watcher:
-    until(watcher.is_settled, lambda: watcher.lines[-5:], seconds=120)
+    until(watcher.is_up_to_date, lambda: watcher.lines[-5:], seconds=120)
     watcher.rest()
     began = time.monotonic()
     save_by_rename("src/file7", "evil")
@@ -24,5 +24,5 @@ with watching("-j", "4") as watcher:
 
     write("src/new")
     until(save_and_look, lambda: watcher.lines[-5:], seconds=10)
-    until(watcher.is_settled, lambda: watcher.lines[-5:], seconds=120)
+    until(watcher.is_up_to_date, lambda: watcher.lines[-5:], seconds=120)
     assert set(watcher.rest()) == set(listers)

@@ -32,14 +32,14 @@ def a_copy_watches_its_own_files():
     os.chdir(shutil.copytree(".", os.getcwd() + "-copy"))
     write("a", "bad")
     with watching() as watcher:
-        until(watcher.is_settled, lambda: watcher.lines)
+        until(watcher.is_up_to_date, lambda: watcher.lines)
         assert "passing" not in watcher.shown("a"), watcher.lines
 
 
 def saved_results_agree_with_fresh_ones(relocate):
     def statuses():
         with watching() as watcher:
-            until(watcher.is_settled, lambda: watcher.lines)
+            until(watcher.is_up_to_date, lambda: watcher.lines)
             return {name: watcher.shown(name)[-1] for name in tests}
 
     tests = {"inside": "a", "beside": "../b", "full_inside": '"$PWD/a"',

@@ -10,12 +10,12 @@ def one_is_left(clean, is_second_quicker):
     new_project({"a": "a"}, ["a"])
     first = second = Watcher([])
     try:
-        until(first.is_settled, lambda: first.lines)
+        until(first.is_up_to_date, lambda: first.lines)
         if is_second_quicker:
             first.process.send_signal(signal.SIGSTOP)
             clean(".rerun")
             second = Watcher([])
-            until(second.is_settled, lambda: second.lines)
+            until(second.is_up_to_date, lambda: second.lines)
             first.process.send_signal(signal.SIGCONT)
         else:
             clean(".rerun")
