@@ -15,8 +15,11 @@ pub const own_path: Path = ".rerun"
 
 pub const max_links = 40  // Linux follows no more.
 
-// A file's times may be this much too early.
-pub const tick = 20ms
+// The kernel takes a file's times from a clock that may only tick this often.
+pub const longest_tick = 10ms
+
+// So they may be too early by one tick. This allows for a second, in case that one came late.
+pub const max_time_lag = longest_tick * 2
 
 // What a path leads to. Any change to a file, or to the names in a folder, gives it a new stamp.
 pub type Stamp =
@@ -266,11 +269,10 @@ fn Lookup.try_watch(edit self, watcher: unix.Watcher, path: Str, name: Str) -> B
   true
 }
 
-// The kernel takes a file's times from a clock that ticks every few milliseconds, and some disks
-// round them down by as much as two seconds.
+// Some disks round a file's times down by as much as two seconds.
 fn Lookup.note_time(edit self, time: FileTime) {
   rounding = if time.subsecond_nanos == 0 { 2s } else { 0s }
-  @last_change = max(@last_change, time.moment() + rounding + tick)
+  @last_change = max(@last_change, time.moment() + rounding + max_time_lag)
 }
 
 // How far a walk has got. There are no links before its last name, so `..` can be worked out from

@@ -119,7 +119,7 @@ pub fn Overlay.is_new(self, path: Str) -> Bool? {
   :ok(identity) = FileInfo.id_of(file.handle) else return none
   nanos = try identity.created
   created = Moment.from_ms(nanos / 1_000_000)
-  if @began - lookup.tick < created <= @began { none } else { @is_during_run(created) }
+  if @began - lookup.max_time_lag < created <= @began { none } else { @is_during_run(created) }
 }
 
 fn Overlay.is_during_run(self, time: Moment) -> Bool { @began < time <= Clock.now() }

@@ -18,6 +18,7 @@ import ./record { Outcome, Record }
 import ./report { Report }
 import ./runs { Ended, Runs }
 import ./schedule { Jobs }
+import ./stir
 import ./suite
 import ./summary { Row }
 import ./tracker { Start, Tracker }

@@ -50,7 +50,8 @@ fn Session.judge_listing(edit self, path: Str, now: MonotonicTime) -> Set<Text> 
 // Returns the odd names of a stirred listing that count by now. A run's own don't until it has
 // ended, and nor does one that was heard too late for the traces to show whose it is.
 fn Session.lasting_names(self, path: Str, now: MonotonicTime) -> Set<Text> {
-  as_of = if @may_lend() { min(now, @woke_at + schedule.pause - 1ms) } else { now }
+  // However long this wake-up takes, the names that it has heard stay young until the next.
+  as_of = if @may_lend() { min(now, stir.young_until(@woke_at)) } else { now }
   @tracker.lasting_names(path, as_of).filter(name => not @is_scratch(path, name))
 }
 

@@ -70,9 +70,13 @@ fn Stir.forget_times(edit self, now: MonotonicTime) {
   @away_since.clear()
 }
 
+// A name is young until it has been odd for as long as the pause that ends a burst.
 fn Stir.is_young(self, name: Str, now: MonotonicTime) -> Bool {
   now < @odd_since[name] + schedule.pause
 }
+
+// Returns the last moment at which a name that became odd at this time is still young.
+pub fn young_until(time: MonotonicTime) -> MonotonicTime { time + schedule.pause - 1ms }
 
 // Returns the odd names that aren't just part of a save, which a burst that never pauses may be
 // ended halfway through. A name that has only just been added may be that save's temporary file.

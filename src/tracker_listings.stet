@@ -1,7 +1,8 @@
 // The names in listed folders: which have come or gone, and who may have seen them meanwhile.
 part of tracker
 
-// A listing in the same tick of the disk's clock as a change may arm nothing, so there's a second.
+// A listing in the same tick of the disk's clock as a change may arm nothing, so there's a second
+// try once that tick is sure to be over.
 data Tries { next: MonotonicTime, last: MonotonicTime }
 
 // `heard` says whether each name that counts is there now.
@@ -9,7 +10,7 @@ fn Tracker.stir(edit self, path: Str, heard: Map<Text, Bool>, is_overtaken: Bool
   claim identical(@entries, old @entries)
 
   now = Clock.monotonic()
-  last = now + lookup.tick / 2
+  last = now + lookup.longest_tick
   if heard.is_empty() {
     // An ignored name may be a save's temporary file, so that gets time to end.
     _ = @unarmed.get_or_insert(path, Tries { next: last, last })

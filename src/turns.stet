@@ -10,17 +10,22 @@ pub table Threat | feared_after: Int? {
   possible       | 3  // The same, but its run has gone quiet. Or it hasn't finished a run yet.
 }
 
+pub type Losses = Int where it >= 1
+
 // A test's place in the line.
 pub data Turn {
   paths: Set<Text>,  // where its last run was disturbed
-  losses: Int,       // in a row
+  losses: Losses,    // in a row
   // A save has affected it too, so its next run is no mere repeat, and takes no turn.
   is_urgent: Bool,
 }
 
-fn Turn.fears(self, test: Str, losses: Int, threat: fn(Str, Str) -> Threat) -> Bool {
-  not @is_urgent
-    and @paths.any(path => threat(test, path).feared_after is some(it) and it <= losses)
+// A repeat that `is_wary` fears a likely threat too, however few runs it has lost.
+fn Turn.fears(self, test: Str, is_wary: Bool, threat: fn(Str, Str) -> Threat) -> Bool {
+  not @is_urgent and @paths.any(path => {
+    level = threat(test, path)
+    (level.feared_after is some(it) and it <= @losses) or (is_wary and level is :likely)
+  })
 }
 
 // `is_spoiled` says that a run's result won't count, so it will soon be over.
@@ -77,7 +82,9 @@ pub fn Turns.must_wait(self, name: Str, running: [Runner], threat: fn(Str, Str) 
   for other, turn in @line {
     if other == name and not turn.is_urgent { return false }
     if running.any(runner => runner.name == other) { continue }
-    if not turn.fears(name, max(turn.losses, 2), threat) { continue }
+
+    // This test isn't running, so nothing of its is present. Only a wary repeat would hold it back.
+    if not turn.fears(name, is_wary: true, threat) { continue }
     if running.all(runner => runner.is_spoiled or not @clashes(other, runner, threat)) {
       return true
     }
@@ -90,12 +97,9 @@ fn Turns.is_repeat(self, name: Str) -> Bool { @line.get(name)?.is_urgent == fals
 
 fn Turns.clashes(self, name: Str, runner: Runner, threat: fn(Str, Str) -> Threat) -> Bool {
   // Two repeats that could spoil each other never run together.
-  least = if @is_repeat(name) and @is_repeat(runner.name) { 2 } else { 1 }
-  if @line.get(name) is some(own) and own.fears(runner.name, max(own.losses, least), threat) {
-    return true
-  }
-
+  are_repeats = @is_repeat(name) and @is_repeat(runner.name)
+  if @line.get(name) is some(own) and own.fears(runner.name, are_repeats, threat) { return true }
   not runner.is_spoiled
     and @line.get(runner.name) is some(its)
-    and its.fears(name, max(its.losses, least), threat)
+    and its.fears(name, are_repeats, threat)
 }
