@@ -92,13 +92,17 @@ pub data Lookup {
   spots: List<Spot> = [],
   is_fully_watched: Bool = true,
   is_listing: Bool = false,
-  names: Names? = none,        // of a listing, if they were read
   modified: FileTime? = none,  // even if the stamp leaves it out
-  // A listing's times, just before its names were read and just after.
-  found: Times? = none,
-  listed: Times? = none,
   // The latest that the file, or the way to it, can have changed, going by the disk's own times.
   last_change: Moment = Moment.epoch(),
+}
+
+// What a look has found in a listed folder. It's empty for any other path.
+pub data Reading {
+  names: Names? = none,  // if they were read
+  // The folder's times just before that, and just after.
+  times_before: Times? = none,
+  times_after: Times? = none,
 }
 
 // Returns true if there would be an event even for a write through a brand new hard link.
@@ -115,22 +119,27 @@ pub fn look_up(
   wants_file_watch: Bool = false,
   patterns: Patterns = Patterns.empty(),
   reads_names: Bool = true,
-) -> Lookup {
-  var lookup = Lookup {}
+) -> (Lookup, Reading) {
+  var lookup = Lookup {}, reading = Reading {}
   end = lookup.walk(watcher, path, wants_file_watch)
   lookup.stamp = if end.is_ignored() { :ignored } else { stamp_of(path) }
   lookup.is_listing = lookup.is_listing and lookup.stamp is :stored(_)
   if lookup.stamp is :folder(_) and metadata_at(path) is some(it) { lookup.note_time(it.changed) }
-  :stored(version) = copy lookup.stamp else return lookup
+  :stored(version) = copy lookup.stamp else return (lookup, reading)
   lookup.note_time(version.changed)
-  if lookup.is_listing { lookup.found = folder_times.at(path) }
-  lookup.modified = if lookup.is_listing { lookup.found?.modified } else { version.modified }
+  if lookup.is_listing { reading.times_before = folder_times.at(path) }
+  lookup.modified = if lookup.is_listing {
+    reading.times_before?.modified
+  } else {
+    version.modified
+  }
+
   is_whole = if lookup.is_listing { known.has_names() } else { known.has_digest() }
   if is_whole and known.without_digest() == lookup.stamp {
     lookup.stamp = known
   } else {
     if lookup.is_listing {
-      lookup.read_listing(version, path, patterns, reads_names)
+      reading.names = lookup.read_listing(version, path, patterns, reads_names)
     } else {
       lookup.stamp = :stored(Version { ..version, digest: digest_of(path) })
     }
@@ -139,20 +148,22 @@ pub fn look_up(
     if stamp_of(path) is :stored(later) { lookup.note_time(later.changed) }
   }
 
-  if lookup.is_listing { lookup.listed = folder_times.at(path) }
-  lookup
+  if lookup.is_listing { reading.times_after = folder_times.at(path) }
+  (lookup, reading)
 }
 
+// Returns the folder's names, if it `reads_names` and can.
 fn Lookup.read_listing(
   edit self,
   version: Version,
   path: Str,
   patterns: Patterns,
   reads_names: Bool,
-) {
-  if reads_names { @names = digest.names_in(path, patterns) else return }
-  names = @names.map(it => digest.of_names(it))
-  @stamp = :stored(Version { ..version, digest: digest.of_folder(path), names })
+) -> Names? {
+  names = if reads_names { some(try digest.names_in(path, patterns)) } else { none }
+  sum = names.map(it => digest.of_names(it))
+  @stamp = :stored(Version { ..version, digest: digest.of_folder(path), names: sum })
+  names
 }
 
 // This has no digest.

@@ -7,7 +7,7 @@ with Fs, Disk, Disks, FileInfo, FileControl = FakeDisk.new(), Watch = FakeWatch.
 
 fn look(path: Str) -> Lookup {
   :ok(watcher) = Watch.open() else panic("the fake has a watcher")
-  look_up(watcher, path)
+  look_up(watcher, path).0
 }
 
 fn watched(path: Str) -> List<Text> { look(path).spots.map(spot => spot.name) }
@@ -26,7 +26,7 @@ test "a link is watched along with its target, and .. goes up from the target" {
   expect watched("link/../x").first() == "link"
   expect watched("link/../x").last_items(3) == ["a", "b", "x"]
   :ok(watcher) = Watch.open() else panic("the fake has a watcher")
-  expect look_up(watcher, "link/../x").spots.last() == look_up(watcher, "a/x").spots.last()
+  expect look_up(watcher, "link/../x").0.spots.last() == look_up(watcher, "a/x").0.spots.last()
 }
 
 test "a loop of links ends" {

@@ -18,7 +18,7 @@ import ./record { Outcome, Record }
 import ./report { Report }
 import ./runs { Ended, Runs }
 import ./schedule { Jobs }
-import ./stir
+import ./stir { Stir }
 import ./suite
 import ./summary { Row }
 import ./tracker { Start, Tracker }
@@ -145,7 +145,7 @@ pub fn Session.advance(edit self) -> Bool {
   @start_runs()
   @arm_listings()
   replace(edit @has_news, false)
-    or @tracker.stirred.keys() != @shown_stirred
+    or @tracker.listings.stirred.keys() != @shown_stirred
     or @tracker.loans.keys() != @shown_loans
 }
 
@@ -155,7 +155,7 @@ pub fn Session.rerun_failures(edit self) { @board.rerun_failures(Clock.monotonic
 // deals with those first.
 pub fn Session.rows(edit self) -> List<Row> {
   @look_at(Set())
-  @shown_stirred = @tracker.stirred.keys()
+  @shown_stirred = @tracker.listings.stirred.keys()
   @shown_loans = @tracker.loans.keys()
   @order.map(name => {
     record = @test(name).record

@@ -1,8 +1,13 @@
 // When a stirred listing is judged, and which of its names count.
 part of session
 
+fn Session.stir(self, path: Str) -> read Stir {
+  @tracker.stir_of(path) else panic("the listing is stirred")
+}
+
 fn Session.burst_deadline(self) -> MonotonicTime? {
-  @board.schedule.burst_deadline() else @tracker.stirred.map((_, stir) => stir.deadline()).min()
+  @board.schedule.burst_deadline()
+    else @tracker.listings.stirred.map(path => @stir(path).deadline()).min()
 }
 
 // Judges the stirred listings if the burst is over, so that their tests are part of it. One that
@@ -13,7 +18,8 @@ fn Session.judge_due_listings(edit self, now: MonotonicTime) -> Bool {
   claim identical(@board.schedule.running, old @board.schedule.running)
 
   var due = List<Text>(), calm = List<Text>()
-  for path, stir in @tracker.stirred {
+  for path in @tracker.listings.stirred {
+    stir = @tracker.stir_of(path) else panic("the listing is stirred")
     if stir.postponed_until is some(time) and now < time { continue }
     is_in_burst = @board.would_rerun(path)
     if is_in_burst { @board.note_save(stir.burst.last_save) }
@@ -38,12 +44,12 @@ fn Session.judge_due_listings(edit self, now: MonotonicTime) -> Bool {
 // would leave the running tests in doubt.
 fn Session.judge_listing(edit self, path: Str, now: MonotonicTime) -> Set<Text> {
   var changed = Set<Text>()
-  if @tracker.stirred[path].odd.is_empty() or not @lasting_names(path, now).is_empty() {
+  if @stir(path).odd.is_empty() or not @lasting_names(path, now).is_empty() {
     changed = @tracker.list([copy path])
     changed.add_all(@tracker.judge(path, @lasting_names(path, now)))
   }
 
-  if @tracker.stirred.has(path) { @tracker.postpone(path, until: now + schedule.pause) }
+  @tracker.postpone(path, until: now + schedule.pause)  // in case any names are still odd
   changed
 }
 
@@ -67,7 +73,7 @@ fn Session.judge_names_left_by(edit self, footprint: Footprint) {
   claim identical(@runs, old @runs)
   claim identical(@board.schedule.running, old @board.schedule.running)
 
-  for path in @tracker.stirred.keys() {
+  for path in @tracker.listings.stirred.keys() {
     if @scratch_names(footprint, path).is_empty() { continue }
     @note_changes(@tracker.list([copy path]))
     @note_changes(@tracker.judge(path, lasting: @scratch_names(footprint, path)))
@@ -76,7 +82,7 @@ fn Session.judge_names_left_by(edit self, footprint: Footprint) {
 
 // Returns the odd names of a stirred listing that are this run's, whether or not it has ended.
 fn Session.scratch_names(self, footprint: Footprint, path: Str) -> Set<Text> {
-  stir = @tracker.stirred.get(path) else return Set()
+  stir = @tracker.stir_of(path) else return Set()
   stir.odd.filter(name => footprint.has_scratch(path, name, @tracker.has_name(path, name)))
 }
 
@@ -104,7 +110,8 @@ fn Session.judge_listings_of(edit self, ended: Ended) {
   claim every path: Text { @tracker.tracks(path) == (old @tracker).tracks(path) }
 
   inputs = @test(ended.name).record.inputs
-  stirred = @tracker.stirred.keys().filter(path => inputs.has(path) or ended.report.found.has(path))
+  stirred = @tracker.listings.stirred.keys()
+    .filter(path => inputs.has(path) or ended.report.found.has(path))
   if stirred.is_empty() { return }
   listed = stirred.filter(path => @tracker.may_have_been_listed(path))
   @note_changes(@tracker.list(listed))
@@ -138,7 +145,7 @@ fn Session.arm_listings(edit self) {
 // Our own listing would leave any scratch names exposed, so it's only worth that if somebody has
 // been saving there.
 fn Session.is_between_saves(self, path: Str) -> Bool {
-  stir = @tracker.stirred.get(path) else return true
+  stir = @tracker.stir_of(path) else return true
   if stir.odd.is_empty() { return true }
   if not stir.odd.all(name => @is_scratch(path, name)) { return false }
   (folder, now) = (@long_form(path), Clock.monotonic())

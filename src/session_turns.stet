@@ -76,5 +76,5 @@ fn Session.is_held_by_scratch(self, name: Str) -> Bool {
   record = @test(name).record
   not @board.schedule.running.has(name)
     and record.changed.all(path => paths.has(path) or is_in_passing(path, record, @tracker))
-    and paths.any(path => @tracker.stirred.get(path)?.odd.any(it => @is_scratch(path, it)) == true)
+    and paths.any(path => @tracker.stir_of(path)?.odd.any(it => @is_scratch(path, it)) == true)
 }

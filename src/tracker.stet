@@ -7,12 +7,13 @@ import io
 import system
 import tasks
 import unix
-import ./digest { Names }
 import ./folder_times
 import ./glance
 import ./ignore { Patterns }
+import ./listing { Listing }
+import ./listings { Listings }
 import ./loan { Loan }
-import ./lookup { Lookup, Spot, Stamp }
+import ./lookup { Lookup, Reading, Spot, Stamp }
 import ./path_text
 import ./stir { Stir }
 
@@ -35,19 +36,7 @@ pub type Tracker {
   unread: Set<Text> = Set(),  // the files that `read_again` has left for the sweep
   bytes_read: Int = 0,        // in this round
   marks_made: Int = 0,
-  // For each listing, when each name was last heard to come or go.
-  names_heard: Map<Text, Map<Text, MonotonicTime>> = Map(),
-  // The listings in which names have come or gone, and when. Each keeps the stamp that it had
-  // before, until `judge` says whether it has changed.
-  pub readonly stirred: Map<Text, Stir> = Map(),
-  // For each listing, the last time that a run may have seen each name in passing.
-  seen_at: Map<Text, Map<Text, MonotonicTime>> = Map(),
-  counted_at: Map<Text, Map<Text, MonotonicTime>> = Map(),  // and that each counted as a change
-  // The listings whose times can't vouch for the next events, since a look may have got there
-  // first.
-  overtaken: Set<Text> = Set(),
-  // The listings whose names have moved since their access times were armed.
-  unarmed: Map<Text, Tries> = Map(),
+  pub readonly listings: Listings = Listings.new(),
   pub readonly loans: Map<Spot, Loan> = Map(),
   deferred: Map<Text, DeferredLook> = Map(),  // for each path of those loans
 }
@@ -109,7 +98,7 @@ pub fn Tracker.check(edit self, path: Str, saved: Stamp = :absent) -> Bool {
   claim result == ((old self).tracks(path) and @last_seen(path) != (old self).last_seen(path))
 
   if @tracks(path) { return @has_new_stamp(path) and @refresh(path) }
-  @store(path, @new_entry(path, saved.without_names()))
+  @start_afresh(path, saved)
   false
 }
 
@@ -122,8 +111,7 @@ fn Tracker.has_new_stamp(self, path: Str) -> Bool {
 pub fn Tracker.forget(edit self, path: Str) {
   if @entries.swap_remove(path) is some(entry) { @unlink(path, entry.lookup.spots) }
   @unwatched.swap_remove(path)
-  @stirred.swap_remove(path)
-  @unarmed.swap_remove(path)
+  if @listings.get(path) is not none { @listings.update(path, it => it.stop_tracking()) }
   for spot in @deferred.swap_remove(path)?.spots else Set<Spot>() {
     @loans[spot].paths.swap_remove(path)
   }
@@ -290,13 +278,14 @@ fn Tracker.hear(edit self, events: [unix.Change], may_lend: Bool) -> Work {
     }
   }
 
-  overtaken = if events.is_empty() { Set<Text>() } else { replace(edit @overtaken, Set()) }
-  for path, heard in to_stir { @stir(path, heard, overtaken.has(path)) }
+  for path, heard in to_stir { @note_names(path, heard) }
   for path in to_read {
     if @is_on_loan(path) { continue }  // That's left until it's back.
-    if @has_new_time(path, to_follow.has(path), overtaken.has(path)) { changed.add(path) }
+    is_overtaken = @listings.overtaken.has(path)
+    if @has_new_time(path, to_follow.has(path), is_overtaken) { changed.add(path) }
   }
 
+  if not events.is_empty() { @end_overtaking() }
   Work { changed, to_follow, to_check, to_read, stirred: Set.of(to_stir.keys()) }
 }
 
@@ -423,8 +412,9 @@ fn Tracker.refresh(
   }
 
   known: Stamp = if must_read { :absent } else { before.lookup.stamp }
-  lists = reads_names else (not @stirred.has(path))
-  var after = @new_entry(path, known, reads_names: lists)
+  lists = reads_names else (@stir_of(path) is none)
+  (found, reading) = @new_entry(path, known, reads_names: lists)
+  var after = found
   if before.returned_at is some(time)
       and after.lookup.stamp == before.lookup.stamp.changed_at(time) {
     after.lookup.stamp = before.lookup.stamp
@@ -433,12 +423,10 @@ fn Tracker.refresh(
 
   is_in_doubt = may_hide_change(before.lookup, after.lookup)
   if before.lookup.stamp.is_same_folder(after.lookup.stamp) {
-    if may_overtake_events(before.lookup, after.lookup) { @overtaken.add(path) }
-    @compare_names(path, before.lookup, edit after.lookup)
-  } else if lists or not after.lookup.is_listing {
-    @stirred.swap_remove(path)
-  } else if before.lookup.stamp.has_names() or not @stirred.has(path) {
-    @stirred[path] = Stir.new(Clock.monotonic())  // Its names are read when it's judged.
+    @compare_names(path, before.lookup, edit after.lookup, reading)
+  } else if @is_or_was_listing(path, after.lookup) {
+    is_unread = after.lookup.is_listing and not lists
+    @listings.update(path, it => it.note_replaced(reading, is_unread, Clock.monotonic()))
   }
 
   has_changed = after.lookup.stamp.essence() != before.lookup.stamp.essence()
@@ -470,27 +458,38 @@ fn Tracker.start_over(edit self) -> Set<Text> {
   @deferred.clear()
   @loans.clear()
   for path in @entries.keys() {
-    entry = @new_entry(path, @stamp(path).without_names())
-    if entry.lookup.stamp.essence() != @stamp(path).essence() {
+    before = @stamp(path)
+    @start_afresh(path, before)
+    if @stamp(path).essence() != before.essence() {
       changed.add(path)
-      @stirred.swap_remove(path)
+      if @stir_of(path) is not none { @listings.update(path, it => it.end_stir()) }
     }
-
-    @store(path, entry)
   }
 
   changed
+}
+
+// Takes the path as it's found now, with all of a folder's names. A file that still has the `known`
+// stamp isn't read.
+fn Tracker.start_afresh(edit self, path: Str, known: Stamp) {
+  claim @tracks(path) and every other: Text {
+    other == path or @last_seen(other) == (old self).last_seen(other)
+  }
+
+  (entry, reading) = @new_entry(path, known.without_names(), reads_names: true)
+  if @is_or_was_listing(path, entry.lookup) { @listings.update(path, it => it.start_from(reading)) }
+  @store(path, entry)
 }
 
 fn Tracker.entry(self, path: Str) -> read Entry {
   @entries.get(path) else panic("the path is tracked")
 }
 
-fn Tracker.new_entry(self, path: Str, known: Stamp, reads_names: Bool = true) -> Entry {
+fn Tracker.new_entry(self, path: Str, known: Stamp, reads_names: Bool) -> (Entry, Reading) {
   wants_file_watch = @entries.get(path)?.wants_file_watch else (@entries.size < @spare_watches)
-  found = lookup.look_up(@watcher, path, known, wants_file_watch, @patterns, reads_names)
+  (found, reading) = lookup.look_up(@watcher, path, known, wants_file_watch, @patterns, reads_names)
   now = Clock.monotonic()
-  Entry { lookup: found, since: now, heard_since: now, wants_file_watch }
+  (Entry { lookup: found, since: now, heard_since: now, wants_file_watch }, reading)
 }
 
 // The new spots are linked first, so that a watch that's still needed is never removed.

@@ -37,8 +37,11 @@ fn Tracker.found_by(edit self, finder: Finder) -> List<Text> {
 }
 
 fn Tracker.judge_all(edit self) -> Set<Text> {
-  var changed = @list(@stirred.keys())
-  for path, stir in copy @stirred { changed.add_all(@judge(path, lasting: stir.odd)) }
+  var changed = @list(@listings.stirred.keys())
+  for path in @listings.stirred.keys() {
+    changed.add_all(@judge(path, lasting: @stir_of(path)?.odd else Set()))
+  }
+
   changed
 }
 

@@ -105,11 +105,11 @@ test "a listing is only judged when its burst is over, however often it's looked
   if each(true, false) { expect not tracker.check("src") }
   expect tracker.apply(tracker.catch_up()).is_empty() and tracker.sweep(1).is_empty()
   expect tracker.list(["src"]).is_empty() and tracker.judge("src", lasting: Set()).is_empty()
-  expect tracker.stirred.has("src") and tracker.stamp("src") == stamp
+  expect tracker.listings.stirred.has("src") and tracker.stamp("src") == stamp
 
   is_put_back = each(true, false)
   io.rename("src/a~", if is_put_back { "src/a" } else { "src/c" })
-  expect tracker.changes().is_empty() == is_put_back and tracker.stirred.is_empty()
+  expect tracker.changes().is_empty() == is_put_back and tracker.listings.stirred.is_empty()
 }
 
 test "a stirred folder still changes at once with its mode or time, or when it's replaced" {
@@ -183,4 +183,19 @@ test "a save that's halfway done has no lasting names, unless it stays that way"
   expect tracker.lasting_names("src", Clock.monotonic()).is_empty()
   pause()
   expect tracker.lasting_names("src", Clock.monotonic()).size == if is_moved_aside { 2 } else { 1 }
+}
+
+test "a folder that's forgotten isn't judged, but a run is still told what it may have seen there" {
+  var tracker = tracking(["src"])
+  start = Start.now()
+  io.save("src/c", "new")
+  expect tracker.apply(tracker.catch_up()).is_empty()
+  tracker.forget("src")
+  expect tracker.listings.stirred.is_empty() and tracker.next_arming() is none
+  expect tracker.listings_seen_in_passing(start) == Set.of(["src"])
+
+  pause()
+  expect tracker.changes().is_empty()
+  tracker.forget_names(before: Clock.monotonic())
+  expect tracker.listings.get("src") is none
 }

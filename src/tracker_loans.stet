@@ -37,7 +37,7 @@ pub fn Tracker.end_loan(edit self, spot: Spot, was_borrowed: Bool) -> Set<Text> 
     @deferred[path].spots.swap_remove(spot)
     if not @deferred[path].spots.is_empty() { continue }
     must_read = @deferred.swap_remove(path)?.must_read == true
-    if must_read and @has_new_time(path, have_names_moved: false, is_overtaken: false) {
+    if must_read and @has_new_time(path, are_names_moving: false, is_overtaken: false) {
       changed.add(path)
     }
 
