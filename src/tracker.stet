@@ -209,7 +209,7 @@ fn events_lost() -> unix.Change { unix.Change { id: -1, kind: :events_lost } }
 pub fn Tracker.apply(edit self, events: [unix.Change], may_lend: Bool = false) -> Set<Text> {
   claim @accounts_for(old self, result)
 
-  Work { changed: sure, to_follow, to_check, to_read, stirred } = @hear(events, may_lend)
+  Work { changed: sure, to_follow, to_check, to_read, with_names_heard } = @hear(events, may_lend)
   var changed = sure
   if events.any(event => event.kind is :events_lost) {
     changed.add_all(@start_over())
@@ -217,8 +217,9 @@ pub fn Tracker.apply(edit self, events: [unix.Change], may_lend: Bool = false) -
   }
 
   for path in to_follow {
-    reads_names = if stirred.has(path) { some(false) } else { none }
-    if @refresh(path, must_read: to_read.has(path), reads_names) { changed.add(path) }
+    // Names that a pattern hides stir nothing, but they too may be a save that's under way.
+    reads_names = not with_names_heard.has(path) and @stir_of(path) is none
+    if @follow_again(path, must_read: to_read.has(path), reads_names) { changed.add(path) }
   }
 
   for path in to_check {
@@ -243,7 +244,7 @@ data Work {
   to_follow: Set<Text>,
   to_check: Set<Text>,
   to_read: Set<Text>,
-  stirred: Set<Text>,
+  with_names_heard: Set<Text>,
 }
 
 fn Tracker.hear(edit self, events: [unix.Change], may_lend: Bool) -> Work {
@@ -286,7 +287,7 @@ fn Tracker.hear(edit self, events: [unix.Change], may_lend: Bool) -> Work {
   }
 
   if not events.is_empty() { @end_overtaking() }
-  Work { changed, to_follow, to_check, to_read, stirred: Set.of(to_stir.keys()) }
+  Work { changed, to_follow, to_check, to_read, with_names_heard: Set.of(to_stir.keys()) }
 }
 
 // Looks at the next few paths, and returns those that have changed. The kernel doesn't report a
@@ -388,14 +389,15 @@ fn is_sure_change(event: unix.Change, path: Str, stamp: Stamp) -> Bool {
   }
 }
 
-// Follows the path again. Returns true if it has changed. Other names in a listing only stir it.
-// They're read unless it's stirred already, or `reads_names` says otherwise.
-fn Tracker.refresh(
-  edit self,
-  path: Str,
-  must_read: Bool = false,
-  reads_names: Bool? = none,
-) -> Bool {
+// Follows the path again, and returns true if it has changed. A stirred listing's names aren't
+// read, since that would spend the access time that shows whether a run has seen them.
+fn Tracker.refresh(edit self, path: Str, must_read: Bool = false) -> Bool {
+  @follow_again(path, must_read, reads_names: @stir_of(path) is none)
+}
+
+// Unless it `must_read`, what still has the same size and times is taken to be the same. If it
+// `reads_names`, any other names in a listing stir it.
+fn Tracker.follow_again(edit self, path: Str, must_read: Bool, reads_names: Bool) -> Bool {
   claim (old self).tracks(path) and @tracks(path) and every other: Text {
     other == path or @last_seen(other) == (old self).last_seen(other)
   }
@@ -406,41 +408,27 @@ fn Tracker.refresh(
   claim if result { not (old self).stamp(path).is_same_folder(@stamp(path)) }
 
   before = copy @entry(path)
-  if edit @deferred.get(path) is some(look) {
-    if must_read { look.must_read = true }
-    return false
-  }
-
+  if @defer_look(path, must_read) { return false }
   known: Stamp = if must_read { :absent } else { before.lookup.stamp }
-  lists = reads_names else (@stir_of(path) is none)
-  (found, reading) = @new_entry(path, known, reads_names: lists)
+  (found, reading) = @new_entry(path, known, reads_names)
   var after = found
-  if before.returned_at is some(time)
-      and after.lookup.stamp == before.lookup.stamp.changed_at(time) {
-    after.lookup.stamp = before.lookup.stamp
-    after.returned_at = time
-  }
-
+  after.overlook_return(before)
   is_in_doubt = may_hide_change(before.lookup, after.lookup)
-  if before.lookup.stamp.is_same_folder(after.lookup.stamp) {
-    @compare_names(path, before.lookup, edit after.lookup, reading)
-  } else if @is_or_was_listing(path, after.lookup) {
-    is_unread = after.lookup.is_listing and not lists
-    @listings.update(path, it => it.note_replaced(reading, is_unread, Clock.monotonic()))
-  }
-
+  @update_listing(path, before.lookup, edit after.lookup, reading, reads_names)
   has_changed = after.lookup.stamp.essence() != before.lookup.stamp.essence()
-  if not has_changed and not is_in_doubt {
-    after.since = before.since
-    after.lookup.last_change = before.lookup.last_change
-  }
-
-  if after.lookup.spots.last() == before.lookup.spots.last() {
-    after.heard_since = before.heard_since
-  }
-
+  after.carry_on_from(before, is_unbroken: not has_changed and not is_in_doubt)
   @store(path, after)
   has_changed
+}
+
+// A new look doesn't undo what's been vouched for, if nothing can have happened since the last.
+fn Entry.carry_on_from(edit self, before: Entry, is_unbroken: Bool) {
+  if is_unbroken {
+    @since = before.since
+    @lookup.last_change = before.lookup.last_change
+  }
+
+  if @lookup.spots.last() == before.lookup.spots.last() { @heard_since = before.heard_since }
 }
 
 // A missing file may have come and gone with its folder. And a new change time may be all that's

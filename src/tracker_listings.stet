@@ -33,6 +33,27 @@ fn Tracker.end_overtaking(edit self) {
 // Returns true if the next events may be older than the last look at their folder.
 pub fn Tracker.has_overtaken(self) -> Bool { not @listings.overtaken.is_empty() }
 
+// A path has been followed again, and may be a listed folder, or have been one.
+fn Tracker.update_listing(
+  edit self,
+  path: Str,
+  before: Lookup,
+  edit after: Lookup,
+  take reading: Reading,
+  reads_names: Bool,
+) {
+  claim identical(@entries, old @entries)
+  claim after.stamp.essence() == before.stamp.essence()
+    or not before.stamp.is_same_folder(after.stamp)
+
+  if before.stamp.is_same_folder(after.stamp) {
+    @compare_names(path, before, edit after, reading)
+  } else if @is_or_was_listing(path, after) {
+    is_unread = after.is_listing and not reads_names
+    @listings.update(path, it => it.note_replaced(reading, is_unread, Clock.monotonic()))
+  }
+}
+
 // A listed folder has been looked at again, and is the same one. Any other names that it has don't
 // count yet, so `after` is left with the stamp of `before`.
 fn Tracker.compare_names(
@@ -62,7 +83,7 @@ pub fn Tracker.list(edit self, paths: [Text]) -> Set<Text> {
 
   var changed = Set<Text>()
   for path in paths {
-    if @refresh(path, must_read: true, reads_names: true) { changed.add(path) }
+    if @follow_again(path, must_read: true, reads_names: true) { changed.add(path) }
   }
 
   changed

@@ -24,6 +24,13 @@ fn Tracker.put_on_loan(edit self, path: Str, event: unix.Change, may_lend: Bool)
   true
 }
 
+// Returns true if the path is on loan, and so isn't to be looked at yet.
+fn Tracker.defer_look(edit self, path: Str, must_read: Bool) -> Bool {
+  edit look = @deferred.get(path) else return false
+  if must_read { look.must_read = true }
+  true
+}
+
 pub fn Tracker.extend_loan(edit self, spot: Spot, until: MonotonicTime) { @loans[spot].due = until }
 
 // Looks at a loan's paths again, and returns those that have changed. If it `was_borrowed` by a
@@ -58,6 +65,14 @@ fn Tracker.note_return(edit self, path: Str) {
   if found.kind is :link or @entry(path).lookup.hears_every_write() {
     @entries[path].returned_at = found.changed
   }
+}
+
+// Keeps the stamp of `before`, if all that differs is the change time that `note_return` excused.
+fn Entry.overlook_return(edit self, before: Entry) {
+  time = before.returned_at else return
+  if @lookup.stamp != before.lookup.stamp.changed_at(time) { return }
+  @lookup.stamp = before.lookup.stamp
+  @returned_at = time
 }
 
 fn spot_of(event: unix.Change) -> Spot {
