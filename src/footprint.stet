@@ -1,11 +1,13 @@
 // The paths that a traced run depends on, and those that are its own, worked out from its calls.
 import ./calls { Access, Operand }
 import ./glance
+import ./handiwork { Handiwork }
 import ./ignore { Patterns }
 import ./interpreter
+import ./lessons { Lessons }
 import ./litter { TracedMoves, Litter }
 import ./lookup
-import ./overlay { Change, Overlay, Source }
+import ./overlay { Change, Source }
 import ./path_text
 import ./report { Report }
 import ./strace { Unreadable }
@@ -13,32 +15,17 @@ import ./strace { Unreadable }
 pub type Footprint {
   project: Text,  // the real path of its folder
   patterns: Patterns,
-  earlier: Lessons,
+  traces_reads: Bool,                  // If not, a file that it opens for reading counts as read.
   earlier_reads: Set<Text>,            // the test's inputs that were there when the run began
   spellings: Map<Text, Text> = Map(),  // how it got to each folder that it has opened or entered
-  disk: Overlay,
+  work: Handiwork,
+  // Each of these goes by the path that a thing had when the run began.
   found: Set<Text> = Set(),
   read: Set<Text> = Set(),    // those of which it may have taken bytes
   opened: Set<Text> = Set(),  // for reading
   listed: Set<Text> = Set(),
   missed: Set<Text> = Set(),
-  made: Set<Text> = Set(),  // where it has created, emptied or replaced something
-  // The same by their homes, in folders that aren't its own, unless it has put back what was there.
-  taken: Set<Text> = Set(),
-  pub readonly litter: Litter,
-  maybe_made: Set<Text> = Set(),  // the files that it may have created, as by appending
-  strangers: Set<Text> = Set(),   // what it has found in a place that it had emptied
-  fresh: Set<Text> = Set(),       // those that `new_reads` hasn't returned
-}
-
-// What a test's last run has shown, which clears up doubts about the next.
-pub data Lessons {
-  leftovers: Set<Text> = Set(),    // what it made, and didn't remove
-  removes_appended: Bool = false,  // It has removed a file that it may have created by appending.
-  // It opened a file for reading and then replaced it, so it matters whether it takes any bytes.
-  // Tracing every read is too slow to do otherwise.
-  traces_reads: Bool = false,
-  links: Map<Text, Text> = Map(),  // the targets of those in what it borrowed
+  fresh: Set<Text> = Set(),  // those that `new_reads` hasn't returned
 }
 
 // A path that the run has only asked about may still become its own.
@@ -54,15 +41,8 @@ pub fn Footprint.new(
   take earlier_reads: Set<Text>,
   began: Moment,
 ) -> Footprint {
-  disk = Overlay.new(began, earlier.links)
-  Footprint {
-    project,
-    patterns,
-    earlier,
-    earlier_reads,
-    disk,
-    litter: Litter.new(Clock.monotonic()),
-  }
+  traces_reads = earlier.traces_reads
+  Footprint { project, patterns, traces_reads, earlier_reads, work: Handiwork.new(earlier, began) }
 }
 
 // Returns the real path of what the call used, and of the new name that it gave it.
@@ -84,10 +64,10 @@ pub fn Footprint.note(edit self, access: Access) -> (Text, Text?) {
 
   if access.verb is :open | :enter { @note_spelling(end, access.operand) }
   if not access.operand.is_removed {
-    if @change_by(access, end.path) is some(change) { @make(end.path, change) }
+    if @change_by(access, end.path) is some(change) { @work.make(end.path, change) }
     if use is some(it) { @find(end, it) }
     if access.verb is :list { @list(end) }
-    if access.verb is :remove { @vacate(end.path) }
+    if access.verb is :remove { @work.vacate(end.path) }
   }
 
   operand = access.new_name else return (end.path, none)
@@ -97,7 +77,12 @@ pub fn Footprint.note(edit self, access: Access) -> (Text, Text?) {
 }
 
 fn Footprint.note_read(edit self, file: Operand) {
-  source: Source = if file.is_removed { :foreign(file.folder) } else { @disk.source(file.folder) }
+  source: Source = if file.is_removed {
+    :foreign(file.folder)
+  } else {
+    @work.disk.source(file.folder)
+  }
+
   if source is :foreign(origin) and @opened.has(origin) { @read.add(origin) }
 }
 
@@ -106,35 +91,12 @@ pub fn Footprint.note_unseen_read(edit self) { @read.add_all(@opened) }
 
 fn Footprint.note_new_name(edit self, access: Access, from: Destination, to: Destination) {
   is_unnamed = access.operand.is_removed or overlay.is_the_kernels(from.path)
-  moved = if is_unnamed { Change.file } else { @disk.contents(from.path, from.is_hidden) }
-  if access.verb is :link { return @make(to.path, moved) }
+  moved = if is_unnamed { Change.file } else { @work.disk.contents(from.path, from.is_hidden) }
+  if access.verb is :link { return @work.make(to.path, moved) }
 
-  replaced = @disk.contents(to.path, to.is_hidden)
-  @note_departure(from.path)
-  if access.has("RENAME_EXCHANGE") { @note_departure(to.path) }
-  (moved_below, replaced_below) = (@disk.take_below(from.path), @disk.take_below(to.path))
-  @vacate(from.path)
-  if access.has("RENAME_EXCHANGE") {
-    @vacate(to.path)
-    @move_in(from.path, replaced, replaced_below)
-  }
-
-  @move_in(to.path, moved, moved_below)
-}
-
-fn Footprint.note_departure(edit self, path: Str) {
-  home = @disk.home(path) else return
-  if @disk.source(path) == :foreign(home) { @litter.note_departure(home) }
-}
-
-fn Footprint.vacate(edit self, path: Str) {
-  if @disk.home(path) is some(home) { @litter.note_move(home) }
-  @disk.put(path, :gone)
-}
-
-fn Footprint.move_in(edit self, path: Str, take change: Change, below: [(Text, Change)]) {
-  @make(path, change)
-  for (rest, inner) in below { @put("{path}/{rest}", inner) }
+  is_exchange = access.has("RENAME_EXCHANGE")
+  swapped = if is_exchange { some(@work.disk.contents(to.path, to.is_hidden)) } else { none }
+  @work.rename(from.path, to.path, moved, swapped)
 }
 
 // Returns none if the call only writes.
@@ -164,17 +126,13 @@ fn Footprint.change_by(edit self, access: Access, path: Str) -> Change? {
 
 // The trace doesn't say whether an open that may create its file, as `>>` does, really did.
 fn Footprint.was_created(edit self, path: Str) -> Bool {
-  match @disk.source(path) {
+  match @work.disk.source(path) {
     :own => false
-    :vacant => not @strangers.has(path)
+    :vacant => not @work.strangers.has(path)
     :foreign(origin) => {
       if @found.has(origin) { return false }
       if @missed.has(origin) { return true }
-      if @was_read_earlier(origin) { return false }
-      is_new = @disk.is_new(path)
-      if is_new != false { @maybe_made.add(path) }
-      if is_new is none { @litter.note_move(origin) }
-      is_new == true
+      not @was_read_earlier(origin) and @work.note_possible_creation(path, origin)
     }
   }
 }
@@ -182,27 +140,6 @@ fn Footprint.was_created(edit self, path: Str) -> Bool {
 // Such a file can only be new because a save has replaced it.
 fn Footprint.was_read_earlier(self, path: Str) -> Bool {
   @glance_at(path) is some(input) and @earlier_reads.has(input)
-}
-
-fn Footprint.make(edit self, path: Str, take change: Change) {
-  if @disk.home(path) is some(home) {
-    @litter.note_move(home)
-    if change == :moved(home) {
-      @taken.swap_remove(home)
-      @litter.note_return(home)
-    } else {
-      @taken.add(home)
-    }
-  }
-
-  @put(path, change)
-}
-
-fn Footprint.put(edit self, path: Str, take change: Change) {
-  is_put_back = change is :moved(origin) and origin == path
-  if not is_put_back and change is not :gone { @made.add(path) }
-  @disk.put(path, change)
-  @strangers.swap_remove(path)
 }
 
 // The run has tried to run this program, from a process that was in `working_folder`.
@@ -254,7 +191,7 @@ fn Footprint.follow(
   failed: Bool = false,
   counts_way: Bool = true,
 ) -> Destination {
-  route = @disk.walk(operand, follows, failed)
+  route = @work.walk(operand, follows, failed)
   is_hidden = not @patterns.is_empty()
     and @patterns.hide(@spelling(operand))
     and not @counts_by_old_name(route.end)
@@ -267,7 +204,7 @@ fn Footprint.follow(
 }
 
 fn Footprint.counts_by_old_name(self, path: Str) -> Bool {
-  @disk.below_moved(path) is some(rest) and not @patterns.hide(rest.trim_prefix("/"))
+  @work.disk.below_moved(path) is some(rest) and not @patterns.hide(rest.trim_prefix("/"))
 }
 
 fn Footprint.spelling(self, operand: Operand) -> Text {
@@ -293,20 +230,20 @@ fn Footprint.probe(edit self, end: Destination) {
 
 fn Footprint.find(edit self, end: Destination, use: Use = :asked) {
   if end.is_hidden { return }
-  match @disk.source(end.path) {
+  match @work.disk.source(end.path) {
     :foreign(origin) => {
       if @found.add(origin) { @fresh.add(origin) }
       if use is :opened { @opened.add(origin) }
-      if use is :read or (use is :opened and not @earlier.traces_reads) { @read.add(origin) }
+      if use is :read or (use is :opened and not @traces_reads) { @read.add(origin) }
     }
-    :vacant => @strangers.add(end.path)
+    :vacant => @work.note_stranger(end.path)
     :own => {}
   }
 }
 
 fn Footprint.list(edit self, end: Destination) {
   if end.is_hidden { return }
-  match @disk.source(end.path) {
+  match @work.disk.source(end.path) {
     :foreign(origin) => if @listed.add(origin) { @fresh.add(origin) }
     :vacant => @listed.add(end.path)
     :own => {}
@@ -314,129 +251,95 @@ fn Footprint.list(edit self, end: Destination) {
 }
 
 fn Footprint.miss(edit self, end: Destination) {
-  if not end.is_hidden and @disk.source(end.path) is :foreign(origin) { @missed.add(origin) }
+  if not end.is_hidden and @work.disk.source(end.path) is :foreign(origin) { @missed.add(origin) }
 }
 
+// Returns true if the run doesn't depend on this path, since it's the run's own. A file that it
+// read before it took the path over still counts. A folder that it opened to list had no bytes to
+// read.
 fn Footprint.is_own(self, path: Str) -> Bool {
-  if @read.has(path) and not @listed.has(path) {
-    // It may have been the developer's file. But once a run has removed it, the next makes its own.
-    return @earlier.removes_appended and @maybe_made.has(path) and @disk.is_gone(path)
-  }
-
-  @has_taken_over(path)
+  is_read_file = @read.has(path) and not @listed.has(path)
+  if is_read_file { @work.has_remade_and_removed(path) } else { @work.has_taken_over(path) }
 }
 
-fn Footprint.has_taken_over(self, path: Str) -> Bool {
-  @has_cleared(path) or (path_text.is_within(path, @taken) and not @disk.is_in_place(path))
-}
-
-fn Footprint.has_cleared(self, path: Str) -> Bool {
-  (@maybe_made.has(path) or @earlier.leftovers.has(path)) and @disk.is_gone(path)
-}
-
-pub fn Footprint.lessons(self) -> Lessons {
-  Lessons {
-    leftovers: @made.union(@maybe_made).filter(path => {
-      not @disk.is_gone(path) and (@maybe_made.has(path) or not @disk.is_in_place(path))
-    }),
-    removes_appended: @earlier.removes_appended or @maybe_made.any(path => @disk.is_gone(path)),
-    traces_reads: @opened.any(path => {
-      is_sure =
-        @listed.has(path) or @maybe_made.has(path) or (@earlier.traces_reads and @read.has(path))
-      not is_sure and @has_taken_over(path)
-    }),
-    links: Map.of_pairs(
-      @disk.links_within(@litter.borrowed)
-        .filter_map(((path, _, target)) => (copy path, copy try target))
-    ),
-  }
-}
-
-// The disk is ahead of the trace, so a link may have been aside when it was looked up. Returns the
-// inputs that weren't followed as they should have been, which the run can't rest on.
-pub fn Footprint.misread_links(self) -> Set<Text> {
-  links = @disk.links_within(@litter.borrowed.union(Set.of(@earlier.links.keys())))
-  Set.of(links.filter_map(((path, taken_for, target)) => {
-    if taken_for == target { none } else { @glance_at(path) }
-  }))
-}
-
-// Says whether one of a test's inputs is now the run's own, or may turn out to be.
-pub fn Footprint.owns(self, input: Str) -> Bool {
+// Says whether one of a test's inputs is now the run's own, or may turn out to be. This is for an
+// earlier run's inputs, so it can say yes in doubt: if this run needs one, its report has it.
+pub fn Footprint.may_own(self, input: Str) -> Bool {
   path = @long_form(input)
-  @is_own(path) or @maybe_made.has(path)
+  @is_own(path) or @work.may_have_created(path)
 }
+
+// Says whether it was the run that made all these names come or go in a listed folder. With no
+// names to go by, it says whether the run has changed anything there.
+pub fn Footprint.explains(self, listing: Str, names: [Text]) -> Bool {
+  if glance.is_one(listing) { return false }
+  folder = @long_form(listing)
+  if names.is_empty() { return @work.disk.was_filled(folder) }
+  names.all(name => @work.has_stirred(path_text.join(folder, name)))
+}
+
+// Says whether it's the run that has added this name to a listed folder, or else that has taken
+// away or replaced one that `was_there`. Unlike `explains`, it's about how the name is now.
+pub fn Footprint.has_scratch(self, listing: Str, name: Str, was_there: Bool) -> Bool {
+  path = path_text.join(@long_form(listing), name)
+  if was_there { @work.has_stirred(path) } else { @work.has_added(path) }
+}
+
+// Returns the names that may have been the run's scratch when a folder was first listed.
+pub fn Footprint.new_names(self, listing: Str) -> List<Text> {
+  @work.new_names_in(@long_form(listing))
+}
+
+pub fn Footprint.litter(self) -> read Litter { @work.litter }
 
 // Says whether the run has moved one of a test's inputs aside, and not put it back yet.
 pub fn Footprint.has_aside(self, input: Str) -> Bool {
-  not @litter.aside.is_empty() and path_text.is_within(@long_form(input), @litter.aside)
+  aside = @work.litter.aside
+  not aside.is_empty() and path_text.is_within(@long_form(input), aside)
 }
 
 // Returns none unless the run has borrowed what one of these paths names.
 pub fn Footprint.traced_moves(self, spellings: Set<Text>) -> TracedMoves? {
-  spellings.filter_map(path => @litter.traced_moves(@long_form(path))).first()
+  spellings.filter_map(path => @work.litter.traced_moves(@long_form(path))).first()
 }
 
-// Says whether it's the run that has added this name to a listed folder, or else that has taken
-// away or replaced one that `was_there`.
-pub fn Footprint.has_scratch(self, listing: Str, name: Str, was_there: Bool) -> Bool {
-  if was_there { return @explains(listing, [copy name]) }
-  path = path_text.join(@long_form(listing), name)
-  (@taken.has(path) or @maybe_made.has(path)) and not @disk.is_gone(path)
-}
-
-// Returns the names that the run has made in a listed folder, and that may not have been there
-// before.
-pub fn Footprint.new_names(self, listing: Str) -> List<Text> {
-  folder = @long_form(listing)
-  @litter.names_in(folder).filter(name => {
-    path = path_text.join(folder, name)
-    (@taken.has(path) or @maybe_made.has(path))
-      and not @litter.aside.has(path)
-      and (@disk.is_moved_here(path) or @disk.is_new(path) != false)
-  })
-}
-
-// Says whether it was the run that made all these names come or go in a listed folder.
-pub fn Footprint.explains(self, listing: Str, names: [Text]) -> Bool {
-  if glance.is_one(listing) { return false }
-  folder = @long_form(listing)
-  (@disk.was_filled(folder) or not names.is_empty()) and names.all(name => {
-    path = path_text.join(folder, name)
-    @made.has(path)
-      or @taken.has(path)
-      or @litter.borrowed.has(path)
-      or @maybe_made.has(path)
-      or @has_cleared(path)
-  })
+// Returns the links that the run can't rest on, since they were aside when they were looked up.
+pub fn Footprint.misread_links(self) -> Set<Text> {
+  Set.of(@work.misread_links().filter_map(path => @glance_at(path)))
 }
 
 // Returns the paths that the run missed, made and removed. A folder that it filled is no lock, and
 // nor is anything in a folder of its own.
 pub fn Footprint.locks(self) -> Set<Text> {
-  locks = @missed.filter(path => {
-    @taken.has(path)
-      and @disk.is_gone(path)
-      and not @disk.was_filled(path)
-      and not @is_own(path_text.parent(path))
-  })
-
+  locks =
+    @missed.filter(path => @work.has_held_as_lock(path) and not @is_own(path_text.parent(path)))
   Set.of(locks.filter_map(path => @glance_at(path)))
 }
 
 // Returns the paths that the run has read since this was last asked. Those that it has moved aside
 // wait until they're back, since a look would find something else there.
 pub fn Footprint.new_reads(edit self) -> Set<Text> {
-  waiting = @fresh.filter(path => path_text.is_within(path, @litter.aside))
+  waiting = @fresh.filter(path => path_text.is_within(path, @work.litter.aside))
   ready = replace(edit @fresh, waiting).difference(@fresh)
   @inputs_at(ready.filter(path => not @is_own(path)).keys())
 }
 
 pub fn Footprint.report(self) -> Report {
   found = @found.keys().filter(path => not @is_own(path))
-  strangers = @strangers.keys().filter(path => lookup.metadata_at(path) is not none)
+  strangers = @work.strangers.keys().filter(path => lookup.metadata_at(path) is not none)
   missing = @missed.filter(path => not @is_own(path)).filter_map(path => @glance_at(path))
   Report { found: @inputs_at(found + strangers), missing: Set.of(missing).union(@locks()) }
+}
+
+pub fn Footprint.lessons(self) -> Lessons {
+  @work.lessons(traces_reads: @opened.any(path => @needs_reads_traced(path)))
+}
+
+// Returns true if the run has opened a file and then taken it over, and it isn't known whether it
+// took any bytes first.
+fn Footprint.needs_reads_traced(self, path: Str) -> Bool {
+  is_sure = @listed.has(path) or @work.may_have_created(path) or (@traces_reads and @read.has(path))
+  not is_sure and @work.has_taken_over(path)
 }
 
 fn Footprint.inputs_at(self, paths: [Text]) -> Set<Text> {

@@ -1,5 +1,5 @@
 // What a traced run has done in folders that aren't its own, where other tests may see it. Each
-// name goes by its home: its real path, before the run had moved any folder above it.
+// name goes by its home, as in Handiwork.
 import ./path_text
 
 pub type Litter {

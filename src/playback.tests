@@ -2,9 +2,9 @@
 import file_details
 import system { FakeDisk }
 import tasks
-import ./footprint { Lessons }
 import ./glance
 import ./ignore { Patterns }
+import ./lessons { Lessons }
 import ./printed
 import ./report { Report }
 import ./trace { Trace }

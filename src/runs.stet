@@ -7,8 +7,9 @@ import fnv
 import io
 import system
 import tasks
-import ./footprint { Footprint, Lessons }
+import ./footprint { Footprint }
 import ./ignore { Patterns }
+import ./lessons { Lessons }
 import ./litter { Litter }
 import ./lookup
 import ./record { Failure, Outcome }
@@ -186,7 +187,7 @@ pub fn Runs.last_litter(self, name: Str) -> read Litter? { @bygone.get(name)?.li
 pub fn Runs.litter(self, since: MonotonicTime, except: Str? = none) -> List<read Litter> {
   var all = List<read Litter>()
   for name, seen in @traces {
-    if name != except { all.push(seen.footprint.litter) }
+    if name != except { all.push(seen.footprint.litter()) }
   }
 
   for name, run in @bygone {
@@ -245,7 +246,7 @@ pub fn Runs.next_ended(edit self) -> Ended? {
       var seen = @traces.swap_remove(name) else return collect(name, result.status, @patterns)
       seen.close()
       @lessons[name] = seen.footprint.lessons()
-      @bygone[name] = Bygone { litter: seen.footprint.litter, ended: Clock.monotonic() }
+      @bygone[name] = Bygone { litter: seen.footprint.litter(), ended: Clock.monotonic() }
       return collect_traced(name, result.status, @patterns, seen)
     }
   }

@@ -356,10 +356,10 @@ fn Session.unexplained_changes(self, name: Str) -> Set<Text>? {
   start = try test.start
   footprint = try @runs.footprint(name)
   test.record.changed.filter(path => {
-    if not test.record.inputs.has(path) or footprint.owns(path) { return false }
+    if not test.record.inputs.has(path) or footprint.may_own(path) { return false }
 
     // Stopping the run for what it has borrowed would leave something aside.
-    if footprint.litter.has_moved(@long_form(path)) and not footprint.litter.aside.is_empty() {
+    if footprint.litter().has_moved(@long_form(path)) and not footprint.litter().aside.is_empty() {
       return false
     }
 
@@ -459,7 +459,7 @@ fn own_paths(
       and footprint.explains(path, tracker.names_against(path, start))
   })
 
-  (inputs.filter(path => footprint.owns(path)), locks.union(listings))
+  (inputs.filter(path => footprint.may_own(path)), locks.union(listings))
 }
 
 fn verdict_on(ended: Ended, tracker: Tracker, changed: Set<Text>) -> Outcome {

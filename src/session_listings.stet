@@ -93,7 +93,7 @@ fn Session.discount_scratch(edit self, paths: Set<Text>) {
   claim every path: Text { @tracker.tracks(path) == (old @tracker).tracks(path) }
 
   for test in @board.schedule.running.keys() {
-    began = @runs.footprint(test)?.litter.began else continue
+    began = @runs.footprint(test)?.litter().began else continue
     for path in paths {
       if not @tracker.was_first_listed_since(path, began) { continue }
       names = @runs.footprint(test)?.new_names(path) else []

@@ -43,7 +43,7 @@ fn Session.end_loans_to(edit self, name: Str, footprint: Footprint) {
 
   for spot in @tracker.loans.keys() {
     homes = @tracker.loans[spot].homes
-    if not homes.any(home => footprint.litter.has_name_at(@long_form(home))) { continue }
+    if not homes.any(home => footprint.litter().has_name_at(@long_form(home))) { continue }
     var borrowers = @borrowers(spot)
     if footprint.traced_moves(homes) is some(it) { borrowers[name] = it }
     @end_loan(spot, borrowers)

@@ -53,8 +53,8 @@ fn Session.threat(self, test: Str, path: Str, now: MonotonicTime) -> Threat {
   var is_quiet = false, has_disturbed = false
   if @runs.footprint(test) is some(run) {
     if run.has_aside(path) or not @scratch_names(run, path).is_empty() { return :present }
-    is_quiet = now - run.litter.last_move >= quiet_time
-    has_disturbed = @disturbs(run.litter, path)
+    is_quiet = now - run.litter().last_move >= quiet_time
+    has_disturbed = @disturbs(run.litter(), path)
   }
 
   if not has_disturbed {

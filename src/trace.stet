@@ -1,8 +1,9 @@
 // Follows one traced run: which folder each of its processes is in, and which paths they use.
 import io
 import ./calls
-import ./footprint { Footprint, Lessons }
+import ./footprint { Footprint }
 import ./ignore { Patterns }
+import ./lessons { Lessons }
 import ./lookup
 import ./path_text
 import ./strace { Call, Event, Reader, Unreadable }
