@@ -9,7 +9,7 @@ import ./board { Board, Test }
 import ./footprint { Footprint }
 import ./glance
 import ./ignore { Patterns }
-import ./litter { TracedMoves, Litter }
+import ./litter { Litter, TracedMoves }
 import ./lookup { Spot, Stamp }
 import ./memory { Memory }
 import ./mode { Mode }
