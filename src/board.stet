@@ -232,8 +232,8 @@ pub fn Board.start_next(edit self, now: Start, exists: fn(Str) -> Bool) -> Text?
   name
 }
 
-// A running test has reported that it read these paths. `missed` is as for `finish`.
-pub fn Board.note_reads(edit self, name: Str, paths: Set<Text>, missed: Set<Text>) {
+// A running test has reported that it read these paths.
+pub fn Board.note_reads(edit self, name: Str, paths: Set<Text>) {
   require @tests.get(name)?.start is not none
 
   claim every path: Text {
@@ -246,9 +246,21 @@ pub fn Board.note_reads(edit self, name: Str, paths: Set<Text>, missed: Set<Text
     other == name or identical(@tests.get(other), (old @tests).get(other))
   }
 
-  edit record = @tests[name].record
-  record.note_reads(paths)
-  _ = record.note_changes(missed)
+  @tests[name].record.note_reads(paths)
+}
+
+// These paths count as changed for this one run, which can't rest on them. No other test is told.
+pub fn Board.spoil_run(edit self, name: Str, paths: Set<Text>) {
+  require @tests.get(name)?.start is not none
+
+  claim every path in paths { @tests[name].record.changed.has(path) }
+  claim identical(@tests[name].record.inputs, (old @tests)[name].record.inputs)
+  claim identical(@schedule, old @schedule)
+  claim every other: Text {
+    other == name or identical(@tests.get(other), (old @tests).get(other))
+  }
+
+  _ = @tests[name].record.note_changes(paths)
 }
 
 // A traced run has made the paths in `own` its own, and it was what changed those in `overlooked`.

@@ -154,18 +154,18 @@ pub fn Session.rerun_failures(edit self) { @board.rerun_failures(Clock.monotonic
 // Returns the summary as of this moment. Events may be queued, as they are after Ctrl-Z, so it
 // deals with those first.
 pub fn Session.rows(edit self) -> List<Row> {
-  @look_at(Set())
+  @catch_up()
   @shown_stirred = @tracker.listings.stirred.keys()
   @shown_loans = @tracker.loans.keys()
   @order.map(name => {
     record = @test(name).record
     if @is_held_by_scratch(name) { return summary.row_before_repeat(name, record) }
-    on_loan = @on_loan_among(record.inputs).keys()
-    if on_loan.is_empty() {
-      summary.row(name, record, @shown_stirred)
-    } else {
-      summary.row(name, record, on_loan)
-    }
+    summary.row(
+      name,
+      record,
+      stirred: @shown_stirred,
+      on_loan: @on_loan_among(record.inputs).keys(),
+    )
   })
 }
 
@@ -318,7 +318,8 @@ fn Session.follow_report(edit self, name: Str) {
     missed = missed.filter(path => @tracker.was_modified_since(path, start))
   }
 
-  @board.note_reads(name, paths, missed)
+  @board.note_reads(name, paths)
+  @board.spoil_run(name, missed)
 }
 
 fn Session.stop_spoiled_runs(edit self) {
@@ -393,7 +394,7 @@ fn Session.finish(edit self, ended: Ended) {
 
   Ended { name, report, .. } = ended
   if ended.footprint is some(footprint) {
-    @look_at(Set())
+    @catch_up()
     @end_loans_to(name, footprint)
     @judge_names_left_by(footprint)
   }
@@ -496,6 +497,9 @@ fn problem_with(report: Report, tracker: Tracker, changed: Set<Text>) -> Text? {
 
   none
 }
+
+// Notes every change that has happened so far, including those whose events are still queued.
+fn Session.catch_up(edit self) { @look_at(Set()) }
 
 // Tracks these paths, and notes every change that has happened so far.
 fn Session.look_at(edit self, paths: Set<Text>, saved: Map<Text, Stamp> = Map()) {

@@ -116,7 +116,7 @@ fn Session.judge_listings_of(edit self, ended: Ended) {
   listed = stirred.filter(path => @tracker.may_have_been_listed(path))
   @note_changes(@tracker.list(listed))
   for path in listed { @note_changes(@tracker.judge(path, lasting: Set())) }
-  @look_at(Set())  // That listing may have got ahead of some events.
+  @catch_up()  // That listing may have got ahead of some events.
 }
 
 // A traced run may list a scratch name, and so ask about it, as `ls -l` does. The listing says all
@@ -139,7 +139,7 @@ fn Session.arm_listings(edit self) {
   @note_changes(@tracker.list(calm))
 
   // Otherwise the next save would be taken for one that this listing had got ahead of.
-  if not calm.is_empty() and @tracker.has_overtaken() { @look_at(Set()) }
+  if not calm.is_empty() and @tracker.has_overtaken() { @catch_up() }
 }
 
 // Our own listing would leave any scratch names exposed, so it's only worth that if somebody has

@@ -69,7 +69,7 @@ fn Session.end_loan(edit self, spot: Spot, borrowers: Map<Text, TracedMoves>) {
   for name in @board.schedule.running.keys() {
     start = copy @board.tests.get(name)?.start else continue
     if start.monotonic <= loan.burst.last_save and borrowers.keys() != [copy name] {
-      @board.note_reads(name, Set(), missed: loan.paths)
+      @board.spoil_run(name, loan.paths)
     }
   }
 }

@@ -4,20 +4,21 @@ import ./record { Record, Status }
 
 pub data Row { name: Text, status: Status, is_running: Bool, detail: Text }
 
-// A result that depends on a `stirred` listing, or a path that's on loan, is held back until that
-// has been judged.
-pub fn row(name: Str, record: Record, stirred: [Text] = []) -> Row {
+// A result that depends on a `stirred` listing, or on a path that's `on_loan`, is held back until
+// that has been judged.
+pub fn row(name: Str, record: Record, stirred: [Text] = [], on_loan: [Text] = []) -> Row {
   claim result.name == name
   claim result.status
-    == if stirred.any(path => record.inputs.has(path)) {
-      Status.out_of_date
-    } else {
-      record.status()
-    }
+    == if stirred.any(path => record.inputs.has(path))
+        or on_loan.any(path => record.inputs.has(path)) {
+          Status.out_of_date
+        } else {
+          record.status()
+        }
 
   status = record.status()
   if status is not :out_of_date
-      and stirred.first_where(path => record.inputs.has(path)) is some(path) {
+      and (first_input(record, on_loan) else first_input(record, stirred)) is some(path) {
     return Row {
       name,
       status: :out_of_date,
@@ -27,6 +28,10 @@ pub fn row(name: Str, record: Record, stirred: [Text] = []) -> Row {
   }
 
   Row { name, status, is_running: record.is_running, detail: detail(record) }
+}
+
+fn first_input(record: Record, paths: [Text]) -> Text? {
+  paths.first_where(path => record.inputs.has(path))
 }
 
 // A repeat can't come before another test's scratch file has gone, which may take as long as that
