@@ -1,6 +1,6 @@
 // Ties the parts together: changes put results out of date, those tests are scheduled, and each run
 // that ends says which paths to track.
-part session_listings, session_loans, session_turns
+part session_finish, session_listings, session_loans, session_traced, session_turns
 
 import io
 import tasks
@@ -30,10 +30,6 @@ const paths_per_sweep = 2500
 
 // An editor may empty the list of tests before it writes the new one.
 const reload_delay = 100ms
-
-// A change may be heard before the trace shows that the run made it, so it has to go unexplained
-// for this long before it stops a traced run.
-const review_interval = 100ms
 
 pub data Limits { max_running: Jobs, time_limit: Duration }
 
@@ -332,170 +328,6 @@ fn Session.stop_if_spoiled(edit self, name: Str, excused: Set<Text>) {
   @note_loss(name, start, saved: @test(name).record.changed.difference(excused))
   @runs.stop(name)
   @has_news = true
-}
-
-fn Session.next_review(self) -> MonotonicTime? {
-  is_needed = @mode.is_traced and not @board.schedule.running.is_empty()
-  if is_needed { @last_review + review_interval } else { none }
-}
-
-fn Session.review_traced_runs(edit self) {
-  earlier = replace(edit @suspects, Map())
-  for name in @board.schedule.running.keys() {
-    suspects = @unexplained_changes(name) else continue
-    confirmed = suspects.filter(path => earlier.get(name)?.has(path) == true)
-    @stop_if_spoiled(name, excused: @test(name).record.changed.difference(confirmed))
-    @suspects[name] = suspects
-  }
-
-  @last_review = Clock.monotonic()
-}
-
-// Returns none unless the test has a traced run whose result is still wanted.
-fn Session.unexplained_changes(self, name: Str) -> Set<Text>? {
-  test = try @board.tests.get(name)
-  start = try test.start
-  footprint = try @runs.footprint(name)
-  test.record.changed.filter(path => {
-    if not test.record.inputs.has(path) or footprint.may_own(path) { return false }
-
-    // Stopping the run for what it has borrowed would leave something aside.
-    if footprint.litter().has_moved(@long_form(path)) and not footprint.litter().aside.is_empty() {
-      return false
-    }
-
-    if is_in_passing(path, test.record, @tracker) { return false }
-    not footprint.explains(path, @tracker.names_changed(path, start.monotonic, @last_review))
-  })
-}
-
-// The test counts as running until every change so far has been noted, so its outcome can't show
-// even for a moment if it's already out of date.
-fn Session.finish(edit self, ended: Ended) {
-  proved require not @runs.alive.has(ended.name)
-
-  claim @runs.alive == old @runs.alive
-  claim every name: Text {
-    @board.schedule.running.has(name)
-      == (name != ended.name and (old @board.schedule.running).has(name))
-  }
-
-  // A run never passes if it read something that isn't there, unless it also called that missing.
-  claim if (old @board.tests).get(ended.name)?.start is not none {
-    @board.tests[ended.name].record.status() is not :passing or every path in ended.report.found {
-      @tracker.last_seen(path) != Stamp.absent or ended.report.missing.has(path)
-    }
-  }
-
-  // Nor does it pass if any of its trace was lost.
-  claim if (old @board.tests).get(ended.name)?.start is not none and ended.has_lost_trace {
-    @board.tests[ended.name].record.outcome is some(:failed(_))
-  }
-
-  Ended { name, report, .. } = ended
-  if ended.footprint is some(footprint) {
-    @catch_up()
-    @end_loans_to(name, footprint)
-    @judge_names_left_by(footprint)
-  }
-
-  start =
-    copy @board.tests.get(name)?.start else return @board.finish_stopped(name, Clock.monotonic())
-
-  // A close is judged by a file's digest, so that has to be of the bytes that this run read.
-  @note_changes(@tracker.read_again(report.found.keys()))
-  @look_at(report.found.union(report.missing))
-  @discount_scratch(report.found)
-  @judge_listings_of(ended)
-  var missed = report.found.filter(path => @tracker.may_have_missed(path, start, was_found: true))
-  for path in report.missing {
-    if @tracker.may_have_missed(path, start, was_found: false) { missed.add(path) }
-  }
-
-  @note_changes(@tracker.watch_files(missed))
-  missed.add_all(@tracker.listings_seen_in_passing(start))
-  if ended.footprint is some(it) { missed.add_all(it.misread_links()) }
-  missed.add_all(@on_loan_among(report.found.union(report.missing)))
-
-  earlier_inputs = copy @test(name).record.inputs
-  (own, overlooked) = own_paths(ended, @tracker, earlier_inputs, start)
-  missed = missed.difference(overlooked)
-  passing = earlier_inputs.filter(path => {
-    not report.found.has(path) and is_in_passing(path, @test(name).record, @tracker)
-  })
-
-  @board.set_aside(name, own.union(passing), overlooked)
-
-  saved = copy @test(name).record.changed
-  verdict = verdict_on(ended, @tracker, changed: missed.union(saved))
-  @board.finish(name, verdict, report, missed, Clock.monotonic())
-  @note_loss(name, start, saved)
-  prove @board.tests[name].record.status() is not :passing or every path in report.found {
-    @tracker.last_seen(path) != Stamp.absent or report.missing.has(path)
-  }
-
-  @remember(name)
-  @release(earlier_inputs.difference(@test(name).record.inputs))
-  @has_news = true
-}
-
-// Returns the `inputs` that a traced run has made its own, and the paths that it depends on though
-// it has changed them itself. Those are its locks, and the listings in which only its own files
-// have counted. Whatever else happens to such a folder shows in the glance at it.
-fn own_paths(
-  ended: Ended,
-  tracker: Tracker,
-  inputs: Set<Text>,
-  start: Start,
-) -> (Set<Text>, Set<Text>) {
-  claim if ended.footprint is none { result.0.is_empty() and result.1.is_empty() }
-
-  footprint = ended.footprint else return (Set(), Set())
-  locks = footprint.locks().filter(path => not tracker.exists(path))
-  listings = inputs.filter(path => {
-    names = tracker.names_changed(path, start.monotonic, Clock.monotonic())
-    names.any(name => footprint.explains(path, [copy name]))
-      and not ended.reported.has(path)
-      and tracker.has_heard_every_name(path, start)
-      and footprint.explains(path, tracker.names_against(path, start))
-  })
-
-  (inputs.filter(path => footprint.may_own(path)), locks.union(listings))
-}
-
-fn verdict_on(ended: Ended, tracker: Tracker, changed: Set<Text>) -> Outcome {
-  claim if result is :passed {
-    ended.outcome is :passed and not ended.has_lost_trace and every path in ended.report.found {
-      tracker.last_seen(path) != Stamp.absent or ended.report.missing.has(path) or changed.has(path)
-    }
-  }
-
-  if ended.outcome is not :passed { return ended.outcome }
-  if problem_with(ended.report, tracker, changed) is some(reason) { return runs.failed(reason) }
-  if ended.has_lost_trace { runs.failed(runs.untraced) } else { :passed }
-}
-
-// Returns why a pass can't rest on this report. The paths that `changed` during the run may have
-// been there when they were read, so they're left for the next run to decide.
-fn problem_with(report: Report, tracker: Tracker, changed: Set<Text>) -> Text? {
-  claim if result is none {
-    every path in report.found {
-      tracker.last_seen(path) != Stamp.absent or report.missing.has(path) or changed.has(path)
-    }
-  }
-
-  for path in report.found {
-    if tracker.stamp(path) == :unreachable {
-      return "it read {glance.bare(path)}, which can't be looked at"
-    }
-  }
-
-  for path in report.found {
-    if report.missing.has(path) or changed.has(path) { continue }
-    if tracker.stamp(path) == :absent { return "it read {glance.bare(path)}, which isn't there" }
-  }
-
-  none
 }
 
 // Notes every change that has happened so far, including those whose events are still queued.

@@ -119,14 +119,6 @@ fn Session.judge_listings_of(edit self, ended: Ended) {
   @catch_up()  // That listing may have got ahead of some events.
 }
 
-// A traced run may list a scratch name, and so ask about it, as `ls -l` does. The listing says all
-// that matters about such a path, unless a run has missed it.
-fn is_in_passing(path: Str, record: Record, tracker: Tracker) -> Bool {
-  record.inputs.has(glance.at(glance.bare(path)))
-    and not record.unfound.has(path)
-    and tracker.is_unlisted(path, record.inputs)
-}
-
 fn Session.next_arming(self) -> MonotonicTime? {
   if @board.schedule.running.is_empty() { none } else { @tracker.next_arming() }
 }
