@@ -392,6 +392,12 @@ fn is_sure_change(event: unix.Change, path: Str, stamp: Stamp) -> Bool {
 // Follows the path again, and returns true if it has changed. A stirred listing's names aren't
 // read, since that would spend the access time that shows whether a run has seen them.
 fn Tracker.refresh(edit self, path: Str, must_read: Bool = false) -> Bool {
+  claim (old self).tracks(path) and @tracks(path) and every other: Text {
+    other == path or @last_seen(other) == (old self).last_seen(other)
+  }
+
+  claim result == (@last_seen(path) != (old self).last_seen(path))
+
   @follow_again(path, must_read, reads_names: @stir_of(path) is none)
 }
 
